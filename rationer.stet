@@ -1,1 +1,59 @@
-// Decides when a solar minigrid starts its generator, and which lines it switches off and on.
+// Decides when a solar minigrid starts its generator, and which lines it switches off and on. The
+// daemon that owns the hardware reads the meters, calls `step`, and carries out the orders.
+
+import ./darkness { CycleTime }
+import ./site { BadReading, BadSite, Reading, Site }
+import ./switching { Circuit, Limit, Limits, Load }
+import ./tracker { Tracker }
+
+// What the daemon has to do before it takes its next reading.
+pub data Orders {
+  // The lines to switch off, in this order.
+  cuts: List<Size>,
+  // The most that the village can draw.
+  available_watts: Int,
+}
+
+pub type Rationer { site: Site, trackers: List<Tracker>, time: CycleTime = 0 }
+  where trackers.size == site.lines.size
+
+export fn Rationer.new(site: Site) -> Rationer fails BadSite {
+  site.check()
+  Rationer { site, trackers: List.filled(site.lines.size, Tracker.new()) }
+}
+
+// How long a line has been dark in the last four weeks, or none if there's no such line.
+export fn Rationer.dark_minutes(self, line: Int) -> Int? {
+  (try @trackers.get(line)).dark_seconds() / 60
+}
+
+// Takes a reading, and returns what to do about it. Call it every few seconds, or at least once a
+// minute, and again straight after making any cuts. A reading that's refused changes nothing.
+export fn Rationer.step(edit self, reading: Reading) -> Orders fails BadReading {
+  if reading.meters.size != @site.lines.size { fail :wrong_meter_count }
+
+  @observe(reading)
+  available_watts = Int(reading.solar_watts)
+    + if reading.charge_watt_hours > 0 { @site.battery.max_watts } else { 0 }
+
+  limit = Limit { watts: available_watts }
+  limits = Limits { flexible: limit, ordinary: limit, essential: limit }
+  Orders { cuts: switching.shed(@circuits(reading), limits), available_watts }
+}
+
+fn Rationer.observe(edit self, reading: Reading) {
+  for line, meter in reading.meters {
+    @trackers[line].observe(meter, @time, reading.elapsed_seconds)
+  }
+
+  @time = darkness.advance(@time, reading.elapsed_seconds)
+}
+
+fn Rationer.circuits(self, reading: Reading) -> List<Circuit> {
+  List.filled_by(@trackers.size, line => Circuit {
+    kind: @site.lines[line].kind,
+    is_on: reading.meters[line].state == :on,
+    dark_seconds: @trackers[line].dark_seconds(),
+    load: Load { watts: reading.meters[line].watts },
+  })
+}

@@ -10,3 +10,50 @@ pub table Kind | importance: Int {
   ordinary     | 1
   essential    | 2
 }
+
+pub data Line {
+  // Any number of the daemon's choosing that no other line has, such as its switch's address.
+  id: u32,
+  kind: Kind,
+}
+
+pub data Battery {
+  // The most that the inverter can supply from the battery.
+  max_watts: Watts,
+}
+
+pub data Site {
+  // Readings and orders refer to a line by its position here. List essential lines with the most
+  // important first.
+  lines: List<Line>,
+  battery: Battery,
+}
+
+pub type BadSite = repeated_id(u32)
+
+pub fn Site.check(self) fails BadSite {
+  var ids = Set<u32>()
+  for line in @lines {
+    if ids.has(line.id) { fail :repeated_id(line.id) }
+    ids.add(line.id)
+  }
+}
+
+// Where a line's switch really is, whatever it was told. One that's `locked_out` is off, and has to
+// stay off, as when someone is working on the line.
+pub type Switch = off | on | locked_out
+
+pub data Meter { state: Switch, watts: Watts }
+
+pub data Reading {
+  // The time since the last reading that was accepted, by a clock that's never set.
+  elapsed_seconds: u32,
+  // The usable charge, which is 0 at the level where the battery mustn't be drained further.
+  charge_watt_hours: WattHours,
+  // What the panels can supply now.
+  solar_watts: Watts,
+  // One for each of the site's lines, in the same order.
+  meters: [Meter],
+}
+
+pub type BadReading = wrong_meter_count

@@ -1,0 +1,56 @@
+// A small village for tests, with switches that do as they're told and meters that a test sets.
+
+import ./rationer { Orders, Rationer }
+import ./site { Battery, Line, Meter, Reading, Site }
+
+pub const clinic = 0
+pub const north = 1
+pub const south = 2
+pub const mill = 3
+
+pub fn small_site() -> Site {
+  Site {
+    lines: [
+      Line { id: 10, kind: :essential },
+      Line { id: 11, kind: :ordinary },
+      Line { id: 12, kind: :ordinary },
+      Line { id: 13, kind: :flexible },
+    ],
+    battery: Battery { max_watts: 10_000 },
+  }
+}
+
+pub data Bench {
+  rationer: Rationer,
+  // A meter's watts are what its line draws whenever it's on.
+  meters: List<Meter>,
+  charge: u32 = 100_000,
+  solar: u32 = 0,
+}
+
+// Every line is on, and draws 1 kW.
+pub fn Bench.new(site: Site = small_site()) -> Bench {
+  Bench {
+    rationer: Rationer.new(site),
+    meters: List.filled(site.lines.size, Meter { state: :on, watts: 1000 }),
+  }
+}
+
+// Takes a reading after some time, and leaves the switches alone.
+pub fn Bench.ask(edit self, seconds: u32) -> Orders {
+  meters =
+    @meters.map(meter => if meter.state == :on { meter } else { Meter { ..meter, watts: 0 } })
+  @rationer.step(Reading {
+    elapsed_seconds: seconds,
+    charge_watt_hours: @charge,
+    solar_watts: @solar,
+    meters,
+  })
+}
+
+// Takes a reading after some time, and carries out the orders.
+pub fn Bench.step(edit self, seconds: u32 = 60) -> Orders {
+  orders = @ask(seconds)
+  for line in orders.cuts { @meters[line].state = :off }
+  orders
+}

@@ -1,0 +1,82 @@
+// Checks what crosses between C and the library. The rules themselves are tested in Stet.
+#include <stdio.h>
+#include <stdlib.h>
+#include "rationer.h"
+
+#define EXPECT(condition) expect(condition, #condition, __LINE__)
+
+static void expect(bool is_true, const char *condition, int line) {
+  if (is_true) return;
+  fprintf(stderr, "test_api.c:%d: failed: %s\n", line, condition);
+  exit(1);
+}
+
+enum { CLINIC, NORTH, SOUTH, MILL, LINE_COUNT };
+
+static rationer_Line lines[LINE_COUNT] = {
+  {.id = 10, .kind = rationer_Kind_essential},
+  {.id = 11, .kind = rationer_Kind_ordinary},
+  {.id = 12, .kind = rationer_Kind_ordinary},
+  {.id = 13, .kind = rationer_Kind_flexible},
+};
+
+static const rationer_Site site = {
+  .lines = {lines, LINE_COUNT, 0},
+  .battery = {.max_watts = 10000},
+};
+
+static rationer_Meter meters[LINE_COUNT];
+static rationer_Reading reading;
+
+// Starts a test at noon, with a full battery and every line drawing 1 kW.
+static rationer_Rationer start(void) {
+  for (int line = 0; line < LINE_COUNT; line++) meters[line] = (rationer_Meter){rationer_Switch_on, 1000};
+  reading = (rationer_Reading){.elapsed_seconds = 600, .charge_watt_hours = 100000, .meters = {meters, LINE_COUNT}};
+
+  rationer_RationerOrBadSite made = rationer_Rationer_new(&site);
+  EXPECT(made.kind == rationer_RationerOrBadSite_ok);
+  return made.ok;
+}
+
+static rationer_Orders step(rationer_Rationer *rationer) {
+  rationer_OrdersOrBadReading answer = rationer_Rationer_step(rationer, &reading);
+  EXPECT(answer.kind == rationer_OrdersOrBadReading_ok);
+  return answer.ok;
+}
+
+static void test_cuts_arrive_in_order(void) {
+  rationer_Rationer rationer = start();
+  meters[NORTH] = (rationer_Meter){rationer_Switch_locked_out, 0};
+  rationer_Orders orders = step(&rationer);
+  EXPECT(orders.cuts.size == 0 && orders.available_watts == 10000);
+  EXPECT(rationer_Rationer_dark_minutes(&rationer, NORTH).value == 10);
+  EXPECT(!rationer_Rationer_dark_minutes(&rationer, LINE_COUNT).is_some);
+  rationer_drop_Orders(&orders);
+
+  meters[NORTH] = (rationer_Meter){rationer_Switch_on, 9000};
+  orders = step(&rationer);
+  EXPECT(orders.cuts.size == 2 && orders.cuts.data[0] == MILL && orders.cuts.data[1] == SOUTH);
+  rationer_drop_Orders(&orders);
+  rationer_drop_Rationer(&rationer);
+}
+
+static void test_bad_input_is_refused(void) {
+  rationer_Rationer rationer = start();
+  reading.meters.size = LINE_COUNT - 1;
+  rationer_OrdersOrBadReading answer = rationer_Rationer_step(&rationer, &reading);
+  EXPECT(answer.kind == rationer_OrdersOrBadReading_failed);
+  EXPECT(answer.failed == rationer_BadReading_wrong_meter_count);
+  rationer_drop_Rationer(&rationer);
+
+  rationer_Line twins[] = {lines[NORTH], lines[NORTH]};
+  rationer_Site bad_site = site;
+  bad_site.lines = (rationer_LineList){twins, 2, 0};
+  rationer_RationerOrBadSite made = rationer_Rationer_new(&bad_site);
+  EXPECT(made.kind == rationer_RationerOrBadSite_failed);
+  EXPECT(made.failed.kind == rationer_BadSite_repeated_id && made.failed.repeated_id == 11);
+}
+
+int main(void) {
+  test_cuts_arrive_in_order();
+  test_bad_input_is_refused();
+}

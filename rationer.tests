@@ -1,0 +1,38 @@
+import ./bench { Bench, clinic, mill, north, small_site, south }
+
+test "an overload cuts the mill, and then the neighborhood that has been dark least" {
+  var bench = Bench.new()
+  bench.meters[north].state = :locked_out
+  expect bench.step(600).cuts == []
+  expect bench.rationer.dark_minutes(north) == 10 and bench.rationer.dark_minutes(south) == 0
+
+  bench.meters[north].state = :on
+  bench.meters[north].watts = 9000
+  expect bench.step().cuts == [mill, south]
+}
+
+test "with an empty battery the clinic goes last, and only if the panels can't carry it" {
+  var bench = Bench.new()
+  (bench.charge, bench.solar) = (0, 999)
+  expect bench.step().cuts == [mill, north, south]
+  bench.solar = 1000
+  expect bench.step(0).cuts == []
+  bench.solar = 999
+  expect bench.step(0).cuts == [clinic]
+}
+
+test "two lines can't share an id" {
+  var site = small_site()
+  site.lines[mill].id = 11
+  expect Rationer.new(site) fails :repeated_id(11)
+}
+
+test "a reading needs one meter for each line" {
+  var bench = Bench.new()
+  _ = bench.meters.pop()
+  expect bench.step() fails :wrong_meter_count
+}
+
+test "there are no dark minutes for a line that doesn't exist" {
+  expect Rationer.new(small_site()).dark_minutes(each(-1, 4)) is none
+}

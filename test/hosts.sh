@@ -1,0 +1,13 @@
+#!/bin/sh
+# Builds the library for C, and runs its callers. It runs in the package's folder.
+set -eu
+
+stet build --lib c rationer.stet -o dist/c
+
+compile() {
+  cc -O2 -Wall -Wextra -Werror -iquote dist/c "hosts/c/$1.c" dist/c/rationer_rt.c dist/c/librationer.a \
+    -pthread -lm -o "dist/$1"
+}
+
+compile test_api
+dist/test_api
