@@ -11,10 +11,10 @@ pub const mill = 3
 pub fn small_site() -> Site {
   Site {
     lines: [
-      Line { id: 10, kind: :essential },
-      Line { id: 11, kind: :ordinary },
-      Line { id: 12, kind: :ordinary },
-      Line { id: 13, kind: :flexible },
+      Line { id: 10, kind: :essential, usual_watts: 1000, starting_watts: 2000 },
+      Line { id: 11, kind: :ordinary, usual_watts: 1000, starting_watts: 2000 },
+      Line { id: 12, kind: :ordinary, usual_watts: 1000, starting_watts: 2000 },
+      Line { id: 13, kind: :flexible, usual_watts: 1000, starting_watts: 2000 },
     ],
     battery: Battery { max_watts: 10_000 },
   }
@@ -52,5 +52,6 @@ pub fn Bench.ask(edit self, seconds: u32) -> Orders {
 pub fn Bench.step(edit self, seconds: u32 = 60) -> Orders {
   orders = @ask(seconds)
   for line in orders.cuts { @meters[line].state = :off }
+  if orders.restore is some(line) { @meters[line].state = :on }
   orders
 }

@@ -3,19 +3,29 @@
 
 import ./darkness { CycleTime }
 import ./site { BadReading, BadSite, Reading, Site }
-import ./switching { Circuit, Limit, Limits, Load }
+import ./switching { Budget, Circuit, Limit, Limits }
 import ./tracker { Tracker }
+
+// The time that a restored line's surge is given to die away before the next line is restored.
+const settling_time = 30s
 
 // What the daemon has to do before it takes its next reading.
 pub data Orders {
   // The lines to switch off, in this order.
   cuts: List<Size>,
+  // A line to switch on. There's never one in the same orders as a cut.
+  restore: Size?,
   // The most that the village can draw.
   available_watts: Int,
 }
 
-pub type Rationer { site: Site, trackers: List<Tracker>, time: CycleTime = 0 }
-  where trackers.size == site.lines.size
+pub type Rationer {
+  site: Site,
+  trackers: List<Tracker>,
+  time: CycleTime = 0,
+  // This starts at zero in case the daemon restored a line just before it was restarted.
+  since_restore: Duration = 0s,
+} where trackers.size == site.lines.size
 
 export fn Rationer.new(site: Site) -> Rationer fails BadSite {
   site.check()
@@ -38,7 +48,15 @@ export fn Rationer.step(edit self, reading: Reading) -> Orders fails BadReading 
 
   limit = Limit { watts: available_watts }
   limits = Limits { flexible: limit, ordinary: limit, essential: limit }
-  Orders { cuts: switching.shed(@circuits(reading), limits), available_watts }
+  budget = Budget { keep: limits, restore: limits }
+  var orders = Orders { cuts: [], restore: none, available_watts }
+  match switching.choose(@circuits(reading), budget, @since_restore >= settling_time) {
+    :wait => {}
+    :cut(cuts) => orders.cuts = cuts
+    :restore(line) => (orders.restore, @since_restore) = (line, 0s)
+  }
+
+  orders
 }
 
 fn Rationer.observe(edit self, reading: Reading) {
@@ -47,13 +65,12 @@ fn Rationer.observe(edit self, reading: Reading) {
   }
 
   @time = darkness.advance(@time, reading.elapsed_seconds)
+  @since_restore += Duration.from_seconds(reading.elapsed_seconds)
 }
 
 fn Rationer.circuits(self, reading: Reading) -> List<Circuit> {
-  List.filled_by(@trackers.size, line => Circuit {
-    kind: @site.lines[line].kind,
-    is_on: reading.meters[line].state == :on,
-    dark_seconds: @trackers[line].dark_seconds(),
-    load: Load { watts: reading.meters[line].watts },
-  })
+  List.filled_by(
+    @trackers.size,
+    line => @trackers[line].circuit(@site.lines[line], reading.meters[line]),
+  )
 }

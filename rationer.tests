@@ -36,3 +36,36 @@ test "a reading needs one meter for each line" {
 test "there are no dark minutes for a line that doesn't exist" {
   expect Rationer.new(small_site()).dark_minutes(each(-1, 4)) is none
 }
+
+test "after a blackout the lines come back one at a time, half a minute apart" {
+  var bench = Bench.new()
+  for edit meter in bench.meters { meter.state = :off }
+  for line in [clinic, south, north, mill] {
+    expect bench.step(29).restore is none
+    expect bench.step(1).restore == line
+  }
+}
+
+test "a line rests for five minutes after it goes off" {
+  var bench = Bench.new()
+  _ = bench.step()
+  bench.meters[north].state = :off
+  expect bench.step(299).restore is none
+  expect bench.step(1).restore == north
+}
+
+test "a line that overloaded the inverter is expected to again, for an hour" {
+  var bench = Bench.new()
+  bench.meters[north].watts = 9500
+  expect bench.step().cuts == [mill, north]
+  expect bench.step(3599).restore is none
+  expect bench.step(1).restore == north
+}
+
+test "a line that's locked out stays off until it's released" {
+  var bench = Bench.new()
+  bench.meters[clinic].state = :locked_out
+  expect bench.step(9999).restore is none
+  bench.meters[clinic].state = :off
+  expect bench.step().restore == clinic
+}

@@ -15,6 +15,10 @@ pub data Line {
   // Any number of the daemon's choosing that no other line has, such as its switch's address.
   id: u32,
   kind: Kind,
+  // Its average draw.
+  usual_watts: Watts,
+  // The extra that it draws for a few seconds when all its refrigerators and motors start together.
+  starting_watts: Watts,
 }
 
 pub data Battery {

@@ -5,18 +5,32 @@ import ./site { Kind }
 // The power that's drawn now, and the energy that's needed for the time that is being planned.
 pub data Load { watts: Int = 0, watt_hours: Int = 0 }
 
+fn Load.plus(self, other: Load) -> Load {
+  Load { watts: @watts + other.watts, watt_hours: @watt_hours + other.watt_hours }
+}
+
 fn Load.minus(self, other: Load) -> Load {
   Load { watts: @watts - other.watts, watt_hours: @watt_hours - other.watt_hours }
 }
 
+// A line that's `resting` will be `ready` to come back on in a few minutes. Nothing waits for one
+// that's `out_of_service`.
+pub type State = on | resting | ready | out_of_service
+
 // All that's known of one line at this moment.
 pub data Circuit {
   kind: Kind,
-  is_on: Bool,
+  state: State,
   dark_seconds: Int,
   // What it takes while it's on. For a line that's off, this is an estimate.
   load: Load,
+  // The most that it's expected to draw as it comes back on.
+  surge_watts: Int,
 }
+
+pub fn Circuit.is_on(self) -> Bool { @state == :on }
+
+fn Circuit.is_waiting(self) -> Bool { @state is :resting | :ready }
 
 // How much the whole village may be drawing for a line of some kind to be on. With no
 // `watt_hours`, only the power matters.
@@ -36,6 +50,16 @@ fn Limits.of(self, kind: Kind) -> Limit {
   }
 }
 
+// The limits for keeping a line on, and the tighter ones for bringing one back. The gap between
+// them stops lines from flickering. In each, a less important kind's limit is never the looser.
+pub data Budget { keep: Limits, restore: Limits }
+
+// Whether a line that's off could be added to `load`.
+fn Budget.has_room(self, circuit: Circuit, load: Load) -> Bool {
+  load.watts + circuit.surge_watts <= @keep.of(circuit.kind).watts
+    and @restore.of(circuit.kind).allows(load.plus(circuit.load))
+}
+
 pub spec fn Limits.most_watts(self) -> Int {
   max(@flexible.watts, max(@ordinary.watts, @essential.watts))
 }
@@ -53,9 +77,9 @@ pub spec fn is_cut_before(first: Circuit, second: Circuit) -> Bool {
 // Whether a line is on, and isn't an essential one that has to wait for an ordinary one to go off.
 pub spec fn may_cut(line: Int, circuits: [Circuit]) -> Bool {
   0 <= line < circuits.size
-    and circuits[line].is_on
+    and circuits[line].is_on()
     and if circuits[line].kind == :essential {
-      every other in circuits { not (other.is_on and other.kind == :ordinary) }
+      every other in circuits { not (other.is_on() and other.kind == :ordinary) }
     }
 }
 
@@ -63,7 +87,7 @@ pub spec fn may_cut(line: Int, circuits: [Circuit]) -> Bool {
 pub spec fn are_fair(cuts: [Size], circuits: [Circuit]) -> Bool {
   every turn, line in cuts {
     may_cut(line, circuits) and not cuts[..turn].has(line) and every other, circuit in circuits {
-      if circuit.is_on and is_cut_before(circuit, circuits[line]) { cuts[..turn].has(other) }
+      if circuit.is_on() and is_cut_before(circuit, circuits[line]) { cuts[..turn].has(other) }
     }
   }
 }
@@ -84,7 +108,7 @@ fn cut_order(circuits: [Circuit]) -> List<Size> {
     if may_cut(line, circuits) { result.has(line) }
   }
 
-  spares_essentials = circuits.any(circuit => circuit.is_on and circuit.kind == :ordinary)
+  spares_essentials = circuits.any(circuit => circuit.is_on() and circuit.kind == :ordinary)
   var order = List<Size>()
   for line, circuit in circuits {
     invariant every listed in order { listed < line and may_cut(listed, circuits) }
@@ -96,7 +120,9 @@ fn cut_order(circuits: [Circuit]) -> List<Size> {
       every j in 0..i { order[j] != order[i] }
     }
 
-    if circuit.is_on and not (spares_essentials and circuit.kind == :essential) { order.push(line) }
+    if circuit.is_on() and not (spares_essentials and circuit.kind == :essential) {
+      order.push(line)
+    }
   }
 
   order.sort_by(line => cut_key(circuits, line))
@@ -118,20 +144,19 @@ fn cut_order(circuits: [Circuit]) -> List<Size> {
 
 fn lit_load(circuits: [Circuit]) -> Load {
   Load {
-    watts: circuits.sum(circuit => if circuit.is_on { circuit.load.watts } else { 0 }),
-    watt_hours: circuits.sum(circuit => if circuit.is_on { circuit.load.watt_hours } else { 0 }),
+    watts: circuits.sum(circuit => if circuit.is_on() { circuit.load.watts } else { 0 }),
+    watt_hours: circuits.sum(circuit => if circuit.is_on() { circuit.load.watt_hours } else { 0 }),
   }
 }
 
 // The power that the village will still draw once these cuts are made.
 pub spec fn watts_after(cuts: [Size], circuits: [Circuit]) -> Int {
-  circuits.sum(circuit => if circuit.is_on { circuit.load.watts } else { 0 })
+  circuits.sum(circuit => if circuit.is_on() { circuit.load.watts } else { 0 })
     - cuts.sum(line => if circuits.get(line) is some(circuit) { circuit.load.watts } else { 0 })
 }
 
-// Returns the lines to cut, in order, to bring the load within the limits. A less important kind's
-// limit mustn't be looser than a more important kind's.
-pub fn shed(circuits: [Circuit], limits: Limits) -> List<Size> {
+// Returns the lines to cut, in order, to bring the load within the limits.
+fn shed(circuits: [Circuit], limits: Limits) -> List<Size> {
   claim are_fair(result, circuits)
 
   // A line that could be cut is only left on if there's power for it.
@@ -151,4 +176,57 @@ pub fn shed(circuits: [Circuit], limits: Limits) -> List<Size> {
   }
 
   cuts
+}
+
+// The lines that are waiting, with the most deserving first.
+fn restore_order(circuits: [Circuit]) -> List<Size> {
+  claim every line in result { line < circuits.size }
+
+  var order = List<Size>()
+  for line, circuit in circuits {
+    if circuit.is_waiting() { order.push(line) }
+  }
+
+  order.sort_by(line => cut_key(circuits, line))
+  order.reversed()
+}
+
+// A line is restored only on the strength of what the meters show, and never in the hope that a cut
+// will work. So a step makes cuts or restores a line, but not both.
+pub type Move = wait | cut(List<Size>) | restore(Size)
+
+// Looks for the most deserving line that there's room for.
+fn bring_back(circuits: [Circuit], budget: Budget) -> Move {
+  claim result is not :cut(_)
+  claim if result is :restore(line) { may_restore(line, circuits, budget.keep) }
+
+  load = lit_load(circuits)
+  is_village_waiting = circuits.any(circuit => circuit.is_waiting() and circuit.kind != :flexible)
+  for line in restore_order(circuits) {
+    circuit = circuits[line]
+    if circuit.kind == :flexible and is_village_waiting { break }
+
+    // Anything that was restored now might only have to make way for it again.
+    if circuit.kind == :essential and circuit.state == :resting { break }
+    if circuit.state != :ready { continue }
+    if budget.has_room(circuit, load) { return :restore(line) }
+  }
+
+  :wait
+}
+
+pub spec fn may_restore(line: Int, circuits: [Circuit], limits: Limits) -> Bool {
+  0 <= line < circuits.size
+    and circuits[line].state == :ready
+    and watts_after([], circuits) + circuits[line].surge_watts <= limits.most_watts()
+}
+
+// Decides this step's move. `is_settled` says that the last restored line's surge is over.
+pub fn choose(circuits: [Circuit], budget: Budget, is_settled: Bool) -> Move {
+  claim if result is :cut(cuts) { are_fair(cuts, circuits) }
+  claim if result is :restore(line) { is_settled and may_restore(line, circuits, budget.keep) }
+
+  cuts = shed(circuits, budget.keep)
+  if not cuts.is_empty() { return :cut(cuts) }
+  if is_settled { bring_back(circuits, budget) } else { :wait }
 }

@@ -1,14 +1,19 @@
-// A line that draws 100 W, and needs 1,000 Wh.
+// A line that draws 100 W, surges to 250 W, and needs 1,000 Wh.
 fn lit(kind: Kind, dark_seconds: Int = 0) -> Circuit {
-  Circuit { kind, is_on: true, dark_seconds, load: Load { watts: 100, watt_hours: 1000 } }
+  load = Load { watts: 100, watt_hours: 1000 }
+  Circuit { kind, state: :on, dark_seconds, load, surge_watts: 250 }
 }
 
-fn dark(kind: Kind, dark_seconds: Int = 0) -> Circuit {
-  Circuit { ..lit(kind, dark_seconds), is_on: false }
+fn dark(kind: Kind, dark_seconds: Int = 0, state: State = :ready) -> Circuit {
+  Circuit { ..lit(kind, dark_seconds), state }
 }
 
 fn up_to(watts: Int) -> Limits {
   Limits { flexible: Limit { watts }, ordinary: Limit { watts }, essential: Limit { watts } }
+}
+
+fn move_with(watts: Int, circuits: [Circuit]) -> Move {
+  choose(circuits, Budget { keep: up_to(watts), restore: up_to(watts) }, true)
 }
 
 test "nothing is cut while the load fits" {
@@ -41,4 +46,35 @@ test "a shortage of energy cuts only the kinds that it applies to" {
   limits = Limits { ..up_to(999), flexible: short, ordinary: short }
   expect shed([lit(:essential), lit(:ordinary)], limits) == [1]
   expect shed([lit(:essential), dark(:ordinary)], limits) == []
+}
+
+test "a line comes back only if its surge fits on top of the load" {
+  expect move_with(349, [lit(:essential), dark(:ordinary)]) == :wait
+  expect move_with(350, [lit(:essential), dark(:ordinary)]) == :restore(1)
+}
+
+test "essential lines come back first, and then the line that has been dark longest" {
+  expect move_with(999, [dark(:ordinary, 99), dark(:essential), dark(:essential, 9)]) == :restore(1)
+  expect move_with(999, [dark(:ordinary, 1), dark(:ordinary, 3), dark(:ordinary, 2)]) == :restore(1)
+}
+
+test "a line that doesn't fit doesn't hold up a smaller one" {
+  large = Circuit { ..dark(:ordinary, 99), surge_watts: 5000 }
+  expect move_with(999, [large, dark(:ordinary)]) == :restore(1)
+}
+
+test "neighborhoods wait for a resting essential line, but not for one that's out of service" {
+  expect move_with(999, [dark(:essential, state: :resting), dark(:ordinary)]) == :wait
+  expect move_with(999, [dark(:essential, state: :out_of_service), dark(:ordinary)]) == :restore(1)
+}
+
+test "the mill waits for every neighborhood" {
+  expect move_with(999, [dark(:ordinary, state: :resting), dark(:flexible)]) == :wait
+  expect move_with(999, [lit(:ordinary), dark(:flexible)]) == :restore(1)
+}
+
+test "a line that could be kept on isn't always brought back" {
+  budget = Budget { keep: up_to(999), restore: up_to(99) }
+  expect choose([lit(:ordinary)], budget, true) == :wait
+  expect choose([dark(:ordinary)], budget, true) == :wait
 }

@@ -1,9 +1,21 @@
 // What's remembered about one line from one reading to the next.
 
 import ./darkness { CycleTime, DarkLog }
-import ./site { Meter }
+import ./site { Line, Meter }
+import ./switching { Circuit, Load, State }
 
-pub type Tracker { darkness: DarkLog = DarkLog.new() }
+// A compressor that's restarted before its pressure has fallen stalls, and can burn out.
+const rest_time = 5m
+
+// Whatever was plugged in when a line went off is taken to be there still for this long.
+const recall_time = 1h
+
+pub type Tracker {
+  darkness: DarkLog = DarkLog.new(),
+  // A line that's off at startup is taken to have been off for a long time.
+  time_off: Duration = recall_time,
+  last_watts: u32 = 0,
+}
 
 pub fn Tracker.new() -> Tracker { Tracker {} }
 
@@ -13,4 +25,33 @@ pub fn Tracker.dark_seconds(self) -> Int { @darkness.seconds() }
 // `seconds` since `start`.
 pub fn Tracker.observe(edit self, meter: Meter, start: CycleTime, seconds: u32) {
   @darkness.record(start, seconds, meter.state != :on)
+  if meter.state == :on {
+    (@time_off, @last_watts) = (0s, meter.watts)
+  } else {
+    @time_off += Duration.from_seconds(seconds)
+  }
+}
+
+// What a line that's off would draw once its surge was over.
+fn Tracker.expected_watts(self, line: Line) -> Int {
+  if @time_off < recall_time { max(line.usual_watts, @last_watts) } else { line.usual_watts }
+}
+
+fn Tracker.state(self, meter: Meter) -> State {
+  match meter.state {
+    :on => :on
+    :locked_out => :out_of_service
+    :off => if @time_off < rest_time { :resting } else { :ready }
+  }
+}
+
+pub fn Tracker.circuit(self, line: Line, meter: Meter) -> Circuit {
+  expected_watts = @expected_watts(line)
+  Circuit {
+    kind: line.kind,
+    state: @state(meter),
+    dark_seconds: @dark_seconds(),
+    load: Load { watts: if meter.state == :on { meter.watts } else { expected_watts } },
+    surge_watts: expected_watts + line.starting_watts,
+  }
 }

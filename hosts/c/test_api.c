@@ -14,10 +14,10 @@ static void expect(bool is_true, const char *condition, int line) {
 enum { CLINIC, NORTH, SOUTH, MILL, LINE_COUNT };
 
 static rationer_Line lines[LINE_COUNT] = {
-  {.id = 10, .kind = rationer_Kind_essential},
-  {.id = 11, .kind = rationer_Kind_ordinary},
-  {.id = 12, .kind = rationer_Kind_ordinary},
-  {.id = 13, .kind = rationer_Kind_flexible},
+  {.id = 10, .kind = rationer_Kind_essential, .usual_watts = 1000, .starting_watts = 2000},
+  {.id = 11, .kind = rationer_Kind_ordinary, .usual_watts = 1000, .starting_watts = 2000},
+  {.id = 12, .kind = rationer_Kind_ordinary, .usual_watts = 1000, .starting_watts = 2000},
+  {.id = 13, .kind = rationer_Kind_flexible, .usual_watts = 1000, .starting_watts = 2000},
 };
 
 static const rationer_Site site = {
@@ -60,6 +60,15 @@ static void test_cuts_arrive_in_order(void) {
   rationer_drop_Rationer(&rationer);
 }
 
+static void test_a_line_is_restored(void) {
+  rationer_Rationer rationer = start();
+  meters[SOUTH] = (rationer_Meter){rationer_Switch_off, 0};
+  rationer_Orders orders = step(&rationer);
+  EXPECT(orders.cuts.size == 0 && orders.restore.is_some && orders.restore.value == SOUTH);
+  rationer_drop_Orders(&orders);
+  rationer_drop_Rationer(&rationer);
+}
+
 static void test_bad_input_is_refused(void) {
   rationer_Rationer rationer = start();
   reading.meters.size = LINE_COUNT - 1;
@@ -78,5 +87,6 @@ static void test_bad_input_is_refused(void) {
 
 int main(void) {
   test_cuts_arrive_in_order();
+  test_a_line_is_restored();
   test_bad_input_is_refused();
 }
