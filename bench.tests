@@ -55,3 +55,7 @@ pub fn Bench.step(edit self, seconds: u32 = 60) -> Orders {
   if orders.restore is some(line) { @meters[line].state = :on }
   orders
 }
+
+pub fn Bench.dark_minutes(self, line: Int) -> Int {
+  @rationer.dark_minutes(line) else panic("no such line")
+}

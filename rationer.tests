@@ -69,3 +69,18 @@ test "a line that's locked out stays off until it's released" {
   bench.meters[clinic].state = :off
   expect bench.step().restore == clinic
 }
+
+test "two neighborhoods that can't both be on take turns of about an hour" {
+  var site = small_site()
+  for line in [north, south] { site.lines[line].usual_watts = 5000 }
+  var bench = Bench.new(site), cuts = 0
+  bench.meters[mill].state = :locked_out
+  for line in [north, south] { bench.meters[line].watts = 5000 }
+
+  for _ in 0..12 * 60 { cuts += bench.step().cuts.size }
+
+  (north_minutes, south_minutes) = (bench.dark_minutes(north), bench.dark_minutes(south))
+  expect (north_minutes - south_minutes).abs() <= 31
+  expect north_minutes + south_minutes < 13 * 60
+  expect bench.dark_minutes(clinic) == 0 and cuts == 13
+}

@@ -195,11 +195,42 @@ fn restore_order(circuits: [Circuit]) -> List<Size> {
 // will work. So a step makes cuts or restores a line, but not both.
 pub type Move = wait | cut(List<Size>) | restore(Size)
 
-// Looks for the most deserving line that there's room for.
+// How much more dark time a waiting line needs than a lit one to take its place. Two lines that
+// share one place therefore swap every hour.
+const rotation_lead_seconds = 30 * 60
+
+fn Circuit.may_displace(self, lit: Circuit) -> Bool {
+  if @kind != lit.kind { return @kind.importance > lit.kind.importance }
+  @kind != :essential and @dark_seconds - lit.dark_seconds >= rotation_lead_seconds
+}
+
+// Returns how many of the lines in `order` have to go for `waiting` to fit, or none if it wouldn't
+// fit even with all those cut that it may displace.
+fn cuts_to_fit(
+  waiting: Circuit,
+  order: [Size],
+  circuits: [Circuit],
+  lit: Load,
+  budget: Budget,
+) -> Size? {
+  claim if result is some(count) { count <= order.size }
+
+  var load = lit
+  for turn, line in order {
+    if not waiting.may_displace(circuits[line]) { break }
+    load = load.minus(circuits[line].load)
+    if budget.has_room(waiting, load) { return turn + 1 }
+  }
+
+  none
+}
+
+// Restores the most deserving line that there can be room for, or makes the room for it.
 fn bring_back(circuits: [Circuit], budget: Budget) -> Move {
-  claim result is not :cut(_)
+  claim if result is :cut(cuts) { are_fair(cuts, circuits) }
   claim if result is :restore(line) { may_restore(line, circuits, budget.keep) }
 
+  order = cut_order(circuits)
   load = lit_load(circuits)
   is_village_waiting = circuits.any(circuit => circuit.is_waiting() and circuit.kind != :flexible)
   for line in restore_order(circuits) {
@@ -210,6 +241,9 @@ fn bring_back(circuits: [Circuit], budget: Budget) -> Move {
     if circuit.kind == :essential and circuit.state == :resting { break }
     if circuit.state != :ready { continue }
     if budget.has_room(circuit, load) { return :restore(line) }
+    if cuts_to_fit(circuit, order, circuits, load, budget) is some(count) {
+      return :cut(order[..count])
+    }
   }
 
   :wait

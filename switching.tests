@@ -78,3 +78,26 @@ test "a line that could be kept on isn't always brought back" {
   expect choose([lit(:ordinary)], budget, true) == :wait
   expect choose([dark(:ordinary)], budget, true) == :wait
 }
+
+test "a neighborhood's turn ends when another has been dark for half an hour more" {
+  expect move_with(250, [lit(:ordinary, 100), dark(:ordinary, 1899)]) == :wait
+  expect move_with(250, [lit(:ordinary, 100), dark(:ordinary, 1900)]) == :cut([0])
+}
+
+test "a large neighborhood takes the place of several small ones, least dark first" {
+  large = Circuit { ..dark(:ordinary, 9000), surge_watts: 300 }
+  expect move_with(400, [lit(:ordinary, 3), lit(:ordinary, 2), lit(:ordinary, 1), large])
+    == :cut([2, 1])
+}
+
+test "nobody is cut for a line that still wouldn't fit" {
+  large = Circuit { ..dark(:ordinary, 9000), surge_watts: 301 }
+  expect move_with(400, [lit(:ordinary, 0), lit(:ordinary, 8000), large]) == :wait
+}
+
+test "a more important line takes a place at once, but never an essential line's" {
+  expect move_with(250, [lit(:ordinary, 9000), dark(:essential)]) == :cut([0])
+  expect move_with(250, [lit(:flexible, 9000), dark(:ordinary)]) == :cut([0])
+  expect move_with(250, [lit(:ordinary), dark(:flexible, 9000)]) == :wait
+  expect move_with(250, [dark(:essential, 9000), lit(:essential)]) == :wait
+}
