@@ -24,6 +24,8 @@ pub data Bench {
   rationer: Rationer,
   // A meter's watts are what its line draws whenever it's on.
   meters: List<Meter>,
+  // The time of day, which only moves when a test moves it.
+  minute: u16 = 12 * 60,
   charge: u32 = 100_000,
   solar: u32 = 0,
 }
@@ -42,6 +44,7 @@ pub fn Bench.ask(edit self, seconds: u32) -> Orders {
     @meters.map(meter => if meter.state == :on { meter } else { Meter { ..meter, watts: 0 } })
   @rationer.step(Reading {
     elapsed_seconds: seconds,
+    minute_of_day: @minute,
     charge_watt_hours: @charge,
     solar_watts: @solar,
     meters,

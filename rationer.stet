@@ -2,9 +2,9 @@
 // daemon that owns the hardware reads the meters, calls `step`, and carries out the orders.
 
 import ./darkness { CycleTime }
-import ./site { BadReading, BadSite, Reading, Site }
+import ./site { BadReading, BadSite, MinuteOfDay, Reading, Site }
 import ./switching { Budget, Circuit, Limit, Limits }
-import ./tracker { Tracker }
+import ./tracker { Interval, Tracker }
 
 // The time that a restored line's surge is given to die away before the next line is restored.
 const settling_time = 30s
@@ -29,7 +29,7 @@ pub type Rationer {
 
 export fn Rationer.new(site: Site) -> Rationer fails BadSite {
   site.check()
-  Rationer { site, trackers: List.filled(site.lines.size, Tracker.new()) }
+  Rationer { site, trackers: site.lines.map(line => Tracker.new(line)) }
 }
 
 // How long a line has been dark in the last four weeks, or none if there's no such line.
@@ -41,8 +41,9 @@ export fn Rationer.dark_minutes(self, line: Int) -> Int? {
 // minute, and again straight after making any cuts. A reading that's refused changes nothing.
 export fn Rationer.step(edit self, reading: Reading) -> Orders fails BadReading {
   if reading.meters.size != @site.lines.size { fail :wrong_meter_count }
+  minute = MinuteOfDay.of(reading.minute_of_day) else fail :bad_minute_of_day
 
-  @observe(reading)
+  @observe(reading, minute)
   available_watts = Int(reading.solar_watts)
     + if reading.charge_watt_hours > 0 { @site.battery.max_watts } else { 0 }
 
@@ -50,7 +51,7 @@ export fn Rationer.step(edit self, reading: Reading) -> Orders fails BadReading 
   limits = Limits { flexible: limit, ordinary: limit, essential: limit }
   budget = Budget { keep: limits, restore: limits }
   var orders = Orders { cuts: [], restore: none, available_watts }
-  match switching.choose(@circuits(reading), budget, @since_restore >= settling_time) {
+  match switching.choose(@circuits(reading, minute), budget, @since_restore >= settling_time) {
     :wait => {}
     :cut(cuts) => orders.cuts = cuts
     :restore(line) => (orders.restore, @since_restore) = (line, 0s)
@@ -59,18 +60,17 @@ export fn Rationer.step(edit self, reading: Reading) -> Orders fails BadReading 
   orders
 }
 
-fn Rationer.observe(edit self, reading: Reading) {
-  for line, meter in reading.meters {
-    @trackers[line].observe(meter, @time, reading.elapsed_seconds)
-  }
+fn Rationer.observe(edit self, reading: Reading, minute: MinuteOfDay) {
+  interval = Interval { start: @time, seconds: reading.elapsed_seconds, minute }
+  for line, meter in reading.meters { @trackers[line].observe(@site.lines[line], meter, interval) }
 
   @time = darkness.advance(@time, reading.elapsed_seconds)
   @since_restore += Duration.from_seconds(reading.elapsed_seconds)
 }
 
-fn Rationer.circuits(self, reading: Reading) -> List<Circuit> {
+fn Rationer.circuits(self, reading: Reading, minute: MinuteOfDay) -> List<Circuit> {
   List.filled_by(
     @trackers.size,
-    line => @trackers[line].circuit(@site.lines[line], reading.meters[line]),
+    line => @trackers[line].circuit(@site.lines[line], reading.meters[line], minute),
   )
 }

@@ -33,6 +33,12 @@ test "a reading needs one meter for each line" {
   expect bench.step() fails :wrong_meter_count
 }
 
+test "a reading needs a real time of day" {
+  var bench = Bench.new()
+  bench.minute = 1440
+  expect bench.step() fails :bad_minute_of_day
+}
+
 test "there are no dark minutes for a line that doesn't exist" {
   expect Rationer.new(small_site()).dark_minutes(each(-1, 4)) is none
 }
@@ -83,4 +89,18 @@ test "two neighborhoods that can't both be on take turns of about an hour" {
   expect (north_minutes - south_minutes).abs() <= 31
   expect north_minutes + south_minutes < 13 * 60
   expect bench.dark_minutes(clinic) == 0 and cuts == 13
+}
+
+test "a line's surge is estimated from what it has drawn at this hour" {
+  var bench = Bench.new()
+  bench.meters[mill].state = :locked_out
+  bench.meters[north].watts = 7000
+  for _ in 0..100 { _ = bench.step(300) }
+
+  bench.meters[north].state = :locked_out
+  _ = bench.step(3600)
+  bench.meters[north].state = :off
+  expect bench.ask(60).restore is none
+  bench.minute += 60
+  expect bench.ask(60).restore == north
 }

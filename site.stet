@@ -3,6 +3,9 @@
 pub type Watts = u32
 pub type WattHours = u32
 
+pub const minutes_per_day = 24 * 60
+pub type MinuteOfDay = Int where 0 <= it < minutes_per_day
+
 // What a line feeds. A `flexible` load, such as a grain mill, can wait for spare power. An
 // `ordinary` line feeds a neighborhood, and an `essential` one a clinic or a water pump.
 pub table Kind | importance: Int {
@@ -15,7 +18,8 @@ pub data Line {
   // Any number of the daemon's choosing that no other line has, such as its switch's address.
   id: u32,
   kind: Kind,
-  // Its average draw.
+  // Its average draw, as a first guess until its meter has shown its daily pattern. For a flexible
+  // line, this is its draw while it's working, and is always used.
   usual_watts: Watts,
   // The extra that it draws for a few seconds when all its refrigerators and motors start together.
   starting_watts: Watts,
@@ -52,6 +56,8 @@ pub data Meter { state: Switch, watts: Watts }
 pub data Reading {
   // The time since the last reading that was accepted, by a clock that's never set.
   elapsed_seconds: u32,
+  // The local time, from 0 to 1439.
+  minute_of_day: u16,
   // The usable charge, which is 0 at the level where the battery mustn't be drained further.
   charge_watt_hours: WattHours,
   // What the panels can supply now.
@@ -60,4 +66,4 @@ pub data Reading {
   meters: [Meter],
 }
 
-pub type BadReading = wrong_meter_count
+pub type BadReading = wrong_meter_count | bad_minute_of_day

@@ -1,7 +1,8 @@
 // What's remembered about one line from one reading to the next.
 
 import ./darkness { CycleTime, DarkLog }
-import ./site { Line, Meter }
+import ./demand { Profile }
+import ./site { Line, Meter, MinuteOfDay }
 import ./switching { Circuit, Load, State }
 
 // A compressor that's restarted before its pressure has fallen stalls, and can burn out.
@@ -12,29 +13,39 @@ const recall_time = 1h
 
 pub type Tracker {
   darkness: DarkLog = DarkLog.new(),
+  profile: Profile,
   // A line that's off at startup is taken to have been off for a long time.
   time_off: Duration = recall_time,
   last_watts: u32 = 0,
 }
 
-pub fn Tracker.new() -> Tracker { Tracker {} }
+pub fn Tracker.new(line: Line) -> Tracker { Tracker { profile: Profile.flat(line.usual_watts) } }
 
 pub fn Tracker.dark_seconds(self) -> Int { @darkness.seconds() }
 
-// Switches move just after a reading, so what the meter shows now is taken to have held for all the
-// `seconds` since `start`.
-pub fn Tracker.observe(edit self, meter: Meter, start: CycleTime, seconds: u32) {
-  @darkness.record(start, seconds, meter.state != :on)
+// The time from one reading to the next, which was taken at `minute`.
+pub data Interval { start: CycleTime, seconds: u32, minute: MinuteOfDay }
+
+// Switches move just after a reading, so what the meter shows now is taken to have held for the
+// whole interval.
+pub fn Tracker.observe(edit self, line: Line, meter: Meter, interval: Interval) {
+  @darkness.record(interval.start, interval.seconds, meter.state != :on)
   if meter.state == :on {
     (@time_off, @last_watts) = (0s, meter.watts)
+
+    // A mill that has been kept waiting starts work when it can, whatever it usually does then.
+    if line.kind != :flexible {
+      @profile.learn(interval.minute, meter.watts, interval.seconds)
+    }
   } else {
-    @time_off += Duration.from_seconds(seconds)
+    @time_off += Duration.from_seconds(interval.seconds)
   }
 }
 
 // What a line that's off would draw once its surge was over.
-fn Tracker.expected_watts(self, line: Line) -> Int {
-  if @time_off < recall_time { max(line.usual_watts, @last_watts) } else { line.usual_watts }
+fn Tracker.expected_watts(self, minute: MinuteOfDay) -> Int {
+  usual_watts = @profile.watts(minute)
+  if @time_off < recall_time { max(usual_watts, @last_watts) } else { usual_watts }
 }
 
 fn Tracker.state(self, meter: Meter) -> State {
@@ -45,8 +56,8 @@ fn Tracker.state(self, meter: Meter) -> State {
   }
 }
 
-pub fn Tracker.circuit(self, line: Line, meter: Meter) -> Circuit {
-  expected_watts = @expected_watts(line)
+pub fn Tracker.circuit(self, line: Line, meter: Meter, minute: MinuteOfDay) -> Circuit {
+  expected_watts = @expected_watts(minute)
   Circuit {
     kind: line.kind,
     state: @state(meter),

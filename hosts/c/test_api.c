@@ -31,7 +31,12 @@ static rationer_Reading reading;
 // Starts a test at noon, with a full battery and every line drawing 1 kW.
 static rationer_Rationer start(void) {
   for (int line = 0; line < LINE_COUNT; line++) meters[line] = (rationer_Meter){rationer_Switch_on, 1000};
-  reading = (rationer_Reading){.elapsed_seconds = 600, .charge_watt_hours = 100000, .meters = {meters, LINE_COUNT}};
+  reading = (rationer_Reading){
+    .elapsed_seconds = 600,
+    .minute_of_day = 12 * 60,
+    .charge_watt_hours = 100000,
+    .meters = {meters, LINE_COUNT},
+  };
 
   rationer_RationerOrBadSite made = rationer_Rationer_new(&site);
   EXPECT(made.kind == rationer_RationerOrBadSite_ok);

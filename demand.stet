@@ -1,0 +1,38 @@
+// Learns what a line draws at each hour of the day. A dark line's meter shows nothing, and the
+// evening's peak says little about the small hours, so the night is projected from this.
+
+import ./site { MinuteOfDay, Watts }
+
+// Averages are kept in microwatts, so that a reading that stands for one second still moves them.
+const micro = 1_000_000
+type Microwatts = Int where 0 <= it <= 0xffff_ffff * micro
+
+// With this, each day makes up about two fifths of an hour's average.
+const averaging_seconds = 2 * 3600
+
+// A reading after a long gap says nothing about most of that gap.
+const longest_sample_seconds = 300
+
+pub type Profile { hours: [Microwatts; 24] }
+
+pub fn Profile.flat(watts: Watts) -> Profile { Profile { hours: [Int(watts) * micro; 24] } }
+
+pub fn Profile.learn(edit self, minute: MinuteOfDay, watts: Watts, seconds: u32) {
+  edit average = @hours[minute / 60]
+  weight = min(Int(seconds), longest_sample_seconds)
+  average += (Int(watts) * micro - average) * weight / averaging_seconds
+}
+
+pub fn Profile.watts(self, minute: MinuteOfDay) -> Int { @hours[minute / 60].ceil_div(micro) }
+
+// The energy that's expected to be used in the `minutes` after `start`, rounded up.
+pub fn Profile.watt_hours(self, start: MinuteOfDay, minutes: MinuteOfDay) -> Int {
+  end = start + minutes
+  var watt_minutes = 0
+  for hour in start / 60..=end / 60 {
+    overlap = min(end, (hour + 1) * 60) - max(start, hour * 60)
+    watt_minutes += @watts(hour % 24 * 60) * overlap
+  }
+
+  watt_minutes.ceil_div(60)
+}
