@@ -16,7 +16,9 @@ pub fn small_site() -> Site {
       Line { id: 12, kind: :ordinary, usual_watts: 1000, starting_watts: 2000 },
       Line { id: 13, kind: :flexible, usual_watts: 1000, starting_watts: 2000 },
     ],
-    battery: Battery { max_watts: 10_000 },
+    battery: Battery { capacity_watt_hours: 100_000, reserve_watt_hours: 2000, max_watts: 10_000 },
+    morning_minute: 8 * 60,
+    evening_minute: 18 * 60,
   }
 }
 

@@ -1,6 +1,7 @@
 // Learns what a line draws at each hour of the day. A dark line's meter shows nothing, and the
 // evening's peak says little about the small hours, so the night is projected from this.
 
+import ./daylight { Span }
 import ./site { MinuteOfDay, Watts }
 
 // Averages are kept in microwatts, so that a reading that stands for one second still moves them.
@@ -25,9 +26,9 @@ pub fn Profile.learn(edit self, minute: MinuteOfDay, watts: Watts, seconds: u32)
 
 pub fn Profile.watts(self, minute: MinuteOfDay) -> Int { @hours[minute / 60].ceil_div(micro) }
 
-// The energy that's expected to be used in the `minutes` after `start`, rounded up.
-pub fn Profile.watt_hours(self, start: MinuteOfDay, minutes: MinuteOfDay) -> Int {
-  end = start + minutes
+// The energy that's expected to be used in a span, rounded up.
+pub fn Profile.watt_hours(self, span: Span) -> Int {
+  (start, end) = (span.start, span.start + span.minutes)
   var watt_minutes = 0
   for hour in start / 60..=end / 60 {
     overlap = min(end, (hour + 1) * 60) - max(start, hour * 60)

@@ -4,8 +4,8 @@ fn show_hour(edit profile: Profile, hour: Int, watts: Watts, seconds: u32 = 60) 
 }
 
 test "a new profile expects the usual draw all day" {
-  expect Profile.flat(600).watt_hours(23 * 60 + 30, 90) == 900
-  expect Profile.flat(600).watt_hours(0, 0) == 0
+  expect Profile.flat(600).watt_hours(Span { start: 23 * 60 + 30, minutes: 90 }) == 900
+  expect Profile.flat(600).watt_hours(Span { start: 0, minutes: 1 }) == 10
 }
 
 test "an evening peak is learned in a week, and changes no other hour" {
@@ -27,14 +27,13 @@ test "one reading after a long gap only counts for five minutes" {
   expect profile.watts(0) == 100
 }
 
-test "energy is the sum of each minute's draw" (
-  profile: Profile,
-  start: MinuteOfDay,
-  minutes: MinuteOfDay,
-) {
+test "energy is the sum of each minute's draw" (profile: Profile, span: Span) {
   var watt_minutes = 0
-  for minute in start..start + minutes { watt_minutes += profile.watts(minute % 1440) }
-  expect 0 <= profile.watt_hours(start, minutes) * 60 - watt_minutes < 60
+  for minute in span.start..span.start + span.minutes {
+    watt_minutes += profile.watts(minute % 1440)
+  }
+
+  expect 0 <= profile.watt_hours(span) * 60 - watt_minutes < 60
 }
 
 test "an average never passes the reading that moves it" (

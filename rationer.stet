@@ -2,8 +2,10 @@
 // daemon that owns the hardware reads the meters, calls `step`, and carries out the orders.
 
 import ./darkness { CycleTime }
+import ./daylight { Daylight }
+import ./outlook { Outlook }
 import ./site { BadReading, BadSite, MinuteOfDay, Reading, Site }
-import ./switching { Budget, Circuit, Limit, Limits }
+import ./switching { Circuit }
 import ./tracker { Interval, Tracker }
 
 // The time that a restored line's surge is given to die away before the next line is restored.
@@ -17,10 +19,14 @@ pub data Orders {
   restore: Size?,
   // The most that the village can draw.
   available_watts: Int,
+  // The energy that's missing for every essential and ordinary line to stay on until morning, or by
+  // day for the next hour.
+  shortfall_watt_hours: Int,
 }
 
 pub type Rationer {
   site: Site,
+  daylight: Daylight,
   trackers: List<Tracker>,
   time: CycleTime = 0,
   // This starts at zero in case the daemon restored a line just before it was restarted.
@@ -29,7 +35,8 @@ pub type Rationer {
 
 export fn Rationer.new(site: Site) -> Rationer fails BadSite {
   site.check()
-  Rationer { site, trackers: site.lines.map(line => Tracker.new(line)) }
+  daylight = Daylight.between(site.morning_minute, site.evening_minute) else fail :bad_daylight
+  Rationer { site, daylight, trackers: site.lines.map(line => Tracker.new(line)) }
 }
 
 // How long a line has been dark in the last four weeks, or none if there's no such line.
@@ -44,14 +51,17 @@ export fn Rationer.step(edit self, reading: Reading) -> Orders fails BadReading 
   minute = MinuteOfDay.of(reading.minute_of_day) else fail :bad_minute_of_day
 
   @observe(reading, minute)
-  available_watts = Int(reading.solar_watts)
-    + if reading.charge_watt_hours > 0 { @site.battery.max_watts } else { 0 }
+  circuits = @circuits(reading, minute)
+  outlook = Outlook.new(@site.battery, @daylight, minute, reading, circuits)
 
-  limit = Limit { watts: available_watts }
-  limits = Limits { flexible: limit, ordinary: limit, essential: limit }
-  budget = Budget { keep: limits, restore: limits }
-  var orders = Orders { cuts: [], restore: none, available_watts }
-  match switching.choose(@circuits(reading, minute), budget, @since_restore >= settling_time) {
+  var orders = Orders {
+    cuts: [],
+    restore: none,
+    available_watts: outlook.available_watts(),
+    shortfall_watt_hours: max(outlook.village_shortfall(), 0),
+  }
+
+  match switching.choose(circuits, outlook.budget(), @since_restore >= settling_time) {
     :wait => {}
     :cut(cuts) => orders.cuts = cuts
     :restore(line) => (orders.restore, @since_restore) = (line, 0s)
@@ -71,6 +81,6 @@ fn Rationer.observe(edit self, reading: Reading, minute: MinuteOfDay) {
 fn Rationer.circuits(self, reading: Reading, minute: MinuteOfDay) -> List<Circuit> {
   List.filled_by(
     @trackers.size,
-    line => @trackers[line].circuit(@site.lines[line], reading.meters[line], minute),
+    line => @trackers[line].circuit(@site.lines[line], reading.meters[line], @daylight, minute),
   )
 }

@@ -27,6 +27,14 @@ test "two lines can't share an id" {
   expect Rationer.new(site) fails :repeated_id(11)
 }
 
+test "a site needs a day, and room in its battery for the reserve" {
+  var site = small_site()
+  site.evening_minute = site.morning_minute
+  expect Rationer.new(site) fails :bad_daylight
+  site.battery.reserve_watt_hours = 100_001
+  expect Rationer.new(site) fails :reserve_over_capacity
+}
+
 test "a reading needs one meter for each line" {
   var bench = Bench.new()
   _ = bench.meters.pop()

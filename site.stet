@@ -26,6 +26,11 @@ pub data Line {
 }
 
 pub data Battery {
+  // The usable charge when it's full.
+  capacity_watt_hours: WattHours,
+  // Charge that only essential lines may use, on top of what they're projected to need. It covers a
+  // night on which they draw more than usual, or a morning that comes late.
+  reserve_watt_hours: WattHours,
   // The most that the inverter can supply from the battery.
   max_watts: Watts,
 }
@@ -35,11 +40,17 @@ pub data Site {
   // important first.
   lines: List<Line>,
   battery: Battery,
+  // The local times between which the panels can carry the village on a fair day, in minutes after
+  // midnight. The rest is the night.
+  morning_minute: u16,
+  evening_minute: u16,
 }
 
-pub type BadSite = repeated_id(u32)
+pub type BadSite = repeated_id(u32) | reserve_over_capacity | bad_daylight
 
 pub fn Site.check(self) fails BadSite {
+  if @battery.reserve_watt_hours > @battery.capacity_watt_hours { fail :reserve_over_capacity }
+
   var ids = Set<u32>()
   for line in @lines {
     if ids.has(line.id) { fail :repeated_id(line.id) }

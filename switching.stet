@@ -26,6 +26,8 @@ pub data Circuit {
   load: Load,
   // The most that it's expected to draw as it comes back on.
   surge_watts: Int,
+  // What it would use in a whole night.
+  night_watt_hours: Int = 0,
 }
 
 pub fn Circuit.is_on(self) -> Bool { @state == :on }
@@ -54,10 +56,11 @@ fn Limits.of(self, kind: Kind) -> Limit {
 // them stops lines from flickering. In each, a less important kind's limit is never the looser.
 pub data Budget { keep: Limits, restore: Limits }
 
-// Whether a line that's off could be added to `load`.
+// Whether a line that's off could be added to `load`, with energy to spare for half an hour more.
 fn Budget.has_room(self, circuit: Circuit, load: Load) -> Bool {
+  margin = Load { watt_hours: circuit.load.watts / 2 }
   load.watts + circuit.surge_watts <= @keep.of(circuit.kind).watts
-    and @restore.of(circuit.kind).allows(load.plus(circuit.load))
+    and @restore.of(circuit.kind).allows(load.plus(circuit.load).plus(margin))
 }
 
 pub spec fn Limits.most_watts(self) -> Int {

@@ -1,6 +1,7 @@
 // What's remembered about one line from one reading to the next.
 
 import ./darkness { CycleTime, DarkLog }
+import ./daylight { Daylight }
 import ./demand { Profile }
 import ./site { Line, Meter, MinuteOfDay }
 import ./switching { Circuit, Load, State }
@@ -56,13 +57,30 @@ fn Tracker.state(self, meter: Meter) -> State {
   }
 }
 
-pub fn Tracker.circuit(self, line: Line, meter: Meter, minute: MinuteOfDay) -> Circuit {
-  expected_watts = @expected_watts(minute)
+pub fn Tracker.circuit(
+  self,
+  line: Line,
+  meter: Meter,
+  daylight: Daylight,
+  now: MinuteOfDay,
+) -> Circuit {
+  expected_watts = @expected_watts(now)
+  watts = if meter.state == :on { meter.watts } else { expected_watts }
+  horizon = daylight.horizon(now)
+
+  // A flexible line can stop at any time, so it's only given energy for an hour at once.
+  watt_hours = if line.kind == :flexible {
+    (max(watts, expected_watts) * min(horizon.minutes, 60)).ceil_div(60)
+  } else {
+    @profile.watt_hours(horizon)
+  }
+
   Circuit {
     kind: line.kind,
     state: @state(meter),
     dark_seconds: @dark_seconds(),
-    load: Load { watts: if meter.state == :on { meter.watts } else { expected_watts } },
+    load: Load { watts, watt_hours },
     surge_watts: expected_watts + line.starting_watts,
+    night_watt_hours: @profile.watt_hours(daylight.night()),
   }
 }

@@ -22,7 +22,9 @@ static rationer_Line lines[LINE_COUNT] = {
 
 static const rationer_Site site = {
   .lines = {lines, LINE_COUNT, 0},
-  .battery = {.max_watts = 10000},
+  .battery = {.capacity_watt_hours = 100000, .reserve_watt_hours = 2000, .max_watts = 10000},
+  .morning_minute = 8 * 60,
+  .evening_minute = 18 * 60,
 };
 
 static rationer_Meter meters[LINE_COUNT];

@@ -1,0 +1,42 @@
+// Divides the day from the night, and says how far ahead to plan.
+
+import ./site { MinuteOfDay, minutes_per_day }
+
+pub type Minutes = Int where 1 <= it < minutes_per_day
+
+// A stretch of time, which may run past midnight.
+pub data Span { start: MinuteOfDay, minutes: Minutes }
+
+// The part of each day in which the panels normally carry the village.
+pub type Daylight { morning: MinuteOfDay, evening: MinuteOfDay } where morning < evening
+
+// Returns none unless both are times of day, and the morning comes first.
+pub fn Daylight.between(morning: Int, evening: Int) -> Daylight? {
+  if not 0 <= morning < evening < minutes_per_day { return none }
+  Daylight { morning, evening }
+}
+
+pub fn Daylight.has(self, minute: MinuteOfDay) -> Bool { @morning <= minute < @evening }
+
+pub fn Daylight.night(self) -> Span {
+  Span { start: @evening, minutes: minutes_per_day - @evening + @morning }
+}
+
+// At night, the plan runs until morning. By day it covers an hour at most, since the sunshine of
+// this moment is the only forecast there is.
+pub fn Daylight.horizon(self, now: MinuteOfDay) -> Span {
+  minutes = if @has(now) {
+    min(60, @evening - now)
+  } else {
+    (@morning - now).floor_mod(minutes_per_day)
+  }
+
+  Span { start: now, minutes }
+}
+
+// How much of what the coming night needs should be stored by the end of the horizon. It grows
+// evenly through the day. At night it's 0, as the horizon itself then covers the need.
+pub fn Daylight.share_due(self, now: MinuteOfDay, watt_hours: Int) -> Int {
+  if not @has(now) { return 0 }
+  watt_hours * (now + @horizon(now).minutes - @morning) / (@evening - @morning)
+}

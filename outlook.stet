@@ -1,0 +1,115 @@
+// Projects the battery's charge, and turns the projection into limits for each kind of line.
+
+import ./daylight { Daylight }
+import ./site { Battery, Kind, MinuteOfDay, Reading }
+import ./switching { Budget, Circuit, Limit, Limits }
+
+// What some lines would take if they were all on.
+data Need {
+  // Until the end of the horizon, and the part of that for the lines that are off.
+  watt_hours: Int = 0,
+  unlit_watt_hours: Int = 0,
+  // Over a whole night.
+  night_watt_hours: Int = 0,
+}
+
+// The need of the lines that are in service, and at least as important as `least`.
+fn need_of(circuits: [Circuit], least: Kind) -> Need {
+  var need = Need {}
+  for circuit in circuits {
+    if circuit.state == :out_of_service or circuit.kind.importance < least.importance { continue }
+    need.watt_hours += circuit.load.watt_hours
+    need.night_watt_hours += circuit.night_watt_hours
+    if not circuit.is_on() { need.unlit_watt_hours += circuit.load.watt_hours }
+  }
+
+  need
+}
+
+// In these names, the village is the essential and the ordinary lines together.
+pub type Outlook {
+  battery: Battery,
+  daylight: Daylight,
+  now: MinuteOfDay,
+  charge: Int,
+  solar_watts: Int,
+  essential: Need,
+  village: Need,
+}
+
+pub fn Outlook.new(
+  battery: Battery,
+  daylight: Daylight,
+  now: MinuteOfDay,
+  reading: Reading,
+  circuits: [Circuit],
+) -> Outlook {
+  Outlook {
+    battery,
+    daylight,
+    now,
+    charge: reading.charge_watt_hours,
+    solar_watts: reading.solar_watts,
+    essential: need_of(circuits, :essential),
+    village: need_of(circuits, :ordinary),
+  }
+}
+
+fn Outlook.minutes(self) -> Int { @daylight.horizon(@now).minutes }
+
+// The energy that there is until the end of the horizon. The evening's last light isn't counted,
+// because it's about to go.
+fn Outlook.stock(self) -> Int {
+  @charge + if @daylight.has(@now) { @solar_watts * @minutes() / 60 } else { 0 }
+}
+
+// What has to be left at the end of the horizon, for these lines to get through the coming night.
+fn Outlook.due(self, need: Need) -> Int {
+  room = Int(@battery.capacity_watt_hours) - @battery.reserve_watt_hours
+  @battery.reserve_watt_hours + @daylight.share_due(@now, min(need.night_watt_hours, room))
+}
+
+// The energy that's missing for the village to stay lit, or a negative number if there's some over.
+pub fn Outlook.village_shortfall(self) -> Int { @village.watt_hours + @due(@essential) - @stock() }
+
+// The charge that isn't being held for essential lines.
+fn Outlook.free_charge(self) -> Int {
+  @charge - @due(@essential) - if @daylight.has(@now) { 0 } else { @essential.watt_hours }
+}
+
+// The power that the battery can give now, from this much of its charge.
+fn Outlook.instant_watts(self, charge: Int) -> Int {
+  if charge > 0 { @battery.max_watts } else { 0 }
+}
+
+// The power that it can keep up for half an hour, or until morning if that's sooner.
+fn Outlook.lasting_watts(self, charge: Int) -> Int {
+  minutes = if @daylight.has(@now) { 30 } else { min(30, @minutes()) }
+  min(@instant_watts(charge), max(charge, 0) * 60 / minutes)
+}
+
+// The most that the village can draw at this moment.
+pub fn Outlook.available_watts(self) -> Int { @solar_watts + @instant_watts(@charge) }
+
+pub fn Outlook.budget(self) -> Budget {
+  free = @free_charge()
+  Budget {
+    keep: @limits(@instant_watts(@charge), @instant_watts(free)),
+    restore: @limits(@lasting_watts(@charge), @lasting_watts(free)),
+  }
+}
+
+// Takes the power that the battery offers to essential lines, and to the others.
+fn Outlook.limits(self, essential_watts: Int, other_watts: Int) -> Limits {
+  watts = @solar_watts + other_watts
+  Limits {
+    // A flexible line only gets what would be left with the whole village lit.
+    flexible: Limit { watts, watt_hours: @stock() - @due(@village) - @village.unlit_watt_hours },
+    ordinary: Limit {
+      watts,
+      watt_hours: @stock() - @due(@essential) - @essential.unlit_watt_hours,
+    },
+    // No forecast is a good enough reason to cut an essential line.
+    essential: Limit { watts: @solar_watts + essential_watts },
+  }
+}
