@@ -1,7 +1,7 @@
 // A small village for tests, with switches that do as they're told and meters that a test sets.
 
 import ./rationer { Orders, Rationer }
-import ./site { Battery, Line, Meter, Reading, Site }
+import ./site { Battery, Generator, Line, Meter, Reading, Site }
 
 pub const clinic = 0
 pub const north = 1
@@ -17,6 +17,7 @@ pub fn small_site() -> Site {
       Line { id: 13, kind: :flexible, usual_watts: 1000, starting_watts: 2000 },
     ],
     battery: Battery { capacity_watt_hours: 100_000, reserve_watt_hours: 2000, max_watts: 10_000 },
+    generator: Generator { watts: 4000, milliliters_per_hour: 2000, reserve_milliliters: 5000 },
     morning_minute: 8 * 60,
     evening_minute: 18 * 60,
   }
@@ -30,6 +31,8 @@ pub data Bench {
   minute: u16 = 12 * 60,
   charge: u32 = 100_000,
   solar: u32 = 0,
+  fuel: u32 = 0,
+  is_generator_running: Bool = false,
 }
 
 // Every line is on, and draws 1 kW.
@@ -40,7 +43,7 @@ pub fn Bench.new(site: Site = small_site()) -> Bench {
   }
 }
 
-// Takes a reading after some time, and leaves the switches alone.
+// Takes a reading after some time, and leaves the switches and the generator alone.
 pub fn Bench.ask(edit self, seconds: u32) -> Orders {
   meters =
     @meters.map(meter => if meter.state == :on { meter } else { Meter { ..meter, watts: 0 } })
@@ -49,6 +52,8 @@ pub fn Bench.ask(edit self, seconds: u32) -> Orders {
     minute_of_day: @minute,
     charge_watt_hours: @charge,
     solar_watts: @solar,
+    fuel_milliliters: @fuel,
+    is_generator_running: @is_generator_running,
     meters,
   })
 }
@@ -58,6 +63,7 @@ pub fn Bench.step(edit self, seconds: u32 = 60) -> Orders {
   orders = @ask(seconds)
   for line in orders.cuts { @meters[line].state = :off }
   if orders.restore is some(line) { @meters[line].state = :on }
+  @is_generator_running = orders.run_generator
   orders
 }
 

@@ -1,11 +1,15 @@
 // Projects the battery's charge, and turns the projection into limits for each kind of line.
 
 import ./daylight { Daylight }
+import ./engine { Backing, Demand, Shortage }
 import ./site { Battery, Kind, MinuteOfDay, Reading }
 import ./switching { Budget, Circuit, Limit, Limits }
 
 // What some lines would take if they were all on.
 data Need {
+  watts: Int = 0,
+  // The most that restoring one of them would add to that for a moment.
+  starting_watts: Int = 0,
   // Until the end of the horizon, and the part of that for the lines that are off.
   watt_hours: Int = 0,
   unlit_watt_hours: Int = 0,
@@ -18,9 +22,13 @@ fn need_of(circuits: [Circuit], least: Kind) -> Need {
   var need = Need {}
   for circuit in circuits {
     if circuit.state == :out_of_service or circuit.kind.importance < least.importance { continue }
+    need.watts += circuit.load.watts
     need.watt_hours += circuit.load.watt_hours
     need.night_watt_hours += circuit.night_watt_hours
-    if not circuit.is_on() { need.unlit_watt_hours += circuit.load.watt_hours }
+    if not circuit.is_on() {
+      need.unlit_watt_hours += circuit.load.watt_hours
+      need.starting_watts = max(need.starting_watts, circuit.surge_watts - circuit.load.watts)
+    }
   }
 
   need
@@ -55,7 +63,7 @@ pub fn Outlook.new(
   }
 }
 
-fn Outlook.minutes(self) -> Int { @daylight.horizon(@now).minutes }
+pub fn Outlook.minutes(self) -> Int { @daylight.horizon(@now).minutes }
 
 // The energy that there is until the end of the horizon. The evening's last light isn't counted,
 // because it's about to go.
@@ -68,9 +76,6 @@ fn Outlook.due(self, need: Need) -> Int {
   room = Int(@battery.capacity_watt_hours) - @battery.reserve_watt_hours
   @battery.reserve_watt_hours + @daylight.share_due(@now, min(need.night_watt_hours, room))
 }
-
-// The energy that's missing for the village to stay lit, or a negative number if there's some over.
-pub fn Outlook.village_shortfall(self) -> Int { @village.watt_hours + @due(@essential) - @stock() }
 
 // The charge that isn't being held for essential lines.
 fn Outlook.free_charge(self) -> Int {
@@ -88,28 +93,58 @@ fn Outlook.lasting_watts(self, charge: Int) -> Int {
   min(@instant_watts(charge), max(charge, 0) * 60 / minutes)
 }
 
-// The most that the village can draw at this moment.
-pub fn Outlook.available_watts(self) -> Int { @solar_watts + @instant_watts(@charge) }
-
-pub fn Outlook.budget(self) -> Budget {
-  free = @free_charge()
-  Budget {
-    keep: @limits(@instant_watts(@charge), @instant_watts(free)),
-    restore: @limits(@lasting_watts(@charge), @lasting_watts(free)),
+// Takes the charge that these lines may draw on, and the charge that they have to leave at the end.
+fn Outlook.shortage(self, need: Need, charge: Int, due: Int) -> Shortage {
+  Shortage {
+    watts: need.watts - @solar_watts - @lasting_watts(charge),
+    surge_watts: need.watts + need.starting_watts - @solar_watts - @instant_watts(charge),
+    watt_hours: need.watt_hours + due - @stock(),
   }
 }
 
+// What's missing without the generator.
+pub fn Outlook.demand(self) -> Demand {
+  due = @due(@essential)
+  Demand {
+    // Essential lines spend the battery's reserve before they spend the fuel's.
+    essential: @shortage(@essential, @charge, due - @battery.reserve_watt_hours),
+    village: @shortage(@village, @free_charge(), due),
+    room_watt_hours: @battery.capacity_watt_hours - @charge,
+  }
+}
+
+// The most that the village can draw at this moment.
+pub fn Outlook.available_watts(self, backing: Backing) -> Int {
+  @solar_watts + backing.watts + @instant_watts(@charge)
+}
+
+pub fn Outlook.budget(self, backing: Backing) -> Budget {
+  free = @free_charge()
+  Budget {
+    keep: @limits(backing, @instant_watts(@charge), @instant_watts(free)),
+    restore: @limits(backing, @lasting_watts(@charge), @lasting_watts(free)),
+  }
+}
+
+// No load is within this, not even an idle one.
+const postponed = Limit { watts: -1 }
+
 // Takes the power that the battery offers to essential lines, and to the others.
-fn Outlook.limits(self, essential_watts: Int, other_watts: Int) -> Limits {
-  watts = @solar_watts + other_watts
+fn Outlook.limits(self, backing: Backing, essential_watts: Int, other_watts: Int) -> Limits {
+  fresh_watts = @solar_watts + backing.watts
+  watts = fresh_watts + other_watts
   Limits {
-    // A flexible line only gets what would be left with the whole village lit.
-    flexible: Limit { watts, watt_hours: @stock() - @due(@village) - @village.unlit_watt_hours },
+    // A flexible line only gets what would be left with the whole village lit, and never fuel.
+    flexible: if backing.is_ordered {
+      postponed
+    } else {
+      Limit { watts, watt_hours: @stock() - @due(@village) - @village.unlit_watt_hours }
+    },
     ordinary: Limit {
       watts,
-      watt_hours: @stock() - @due(@essential) - @essential.unlit_watt_hours,
+      watt_hours: @stock() + backing.watt_hours - @due(@essential) - @essential.unlit_watt_hours,
     },
     // No forecast is a good enough reason to cut an essential line.
-    essential: Limit { watts: @solar_watts + essential_watts },
+    essential: Limit { watts: fresh_watts + essential_watts },
   }
 }

@@ -3,6 +3,7 @@
 
 import ./darkness { CycleTime }
 import ./daylight { Daylight }
+import ./engine { Engine }
 import ./outlook { Outlook }
 import ./site { BadReading, BadSite, MinuteOfDay, Reading, Site }
 import ./switching { Circuit }
@@ -17,10 +18,15 @@ pub data Orders {
   cuts: List<Size>,
   // A line to switch on. There's never one in the same orders as a cut.
   restore: Size?,
-  // The most that the village can draw.
+  // Whether the generator should be running. Make the cuts before stopping it.
+  run_generator: Bool,
+  // It didn't start, or it stopped by itself. It's tried again every so often while it's needed.
+  has_generator_failed: Bool,
+  // The most that the village can draw: from the panels, from the battery unless it's empty, and
+  // from the generator if it's running and is to keep running.
   available_watts: Int,
-  // The energy that's missing for every essential and ordinary line to stay on until morning, or by
-  // day for the next hour.
+  // The energy that the battery lacks for every essential and ordinary line to stay on until
+  // morning, or by day for the next hour.
   shortfall_watt_hours: Int,
 }
 
@@ -28,6 +34,7 @@ pub type Rationer {
   site: Site,
   daylight: Daylight,
   trackers: List<Tracker>,
+  engine: Engine = Engine.new(),
   time: CycleTime = 0,
   // This starts at zero in case the daemon restored a line just before it was restarted.
   since_restore: Duration = 0s,
@@ -53,15 +60,20 @@ export fn Rationer.step(edit self, reading: Reading) -> Orders fails BadReading 
   @observe(reading, minute)
   circuits = @circuits(reading, minute)
   outlook = Outlook.new(@site.battery, @daylight, minute, reading, circuits)
+  demand = outlook.demand()
+  @engine.step(@site.generator, reading, demand)
+  backing = @engine.backing(@site.generator, reading, outlook.minutes())
 
   var orders = Orders {
     cuts: [],
     restore: none,
-    available_watts: outlook.available_watts(),
-    shortfall_watt_hours: max(outlook.village_shortfall(), 0),
+    run_generator: @engine.is_ordered,
+    has_generator_failed: @engine.has_failed,
+    available_watts: outlook.available_watts(backing),
+    shortfall_watt_hours: max(demand.village.watt_hours, 0),
   }
 
-  match switching.choose(circuits, outlook.budget(), @since_restore >= settling_time) {
+  match switching.choose(circuits, outlook.budget(backing), @since_restore >= settling_time) {
     :wait => {}
     :cut(cuts) => orders.cuts = cuts
     :restore(line) => (orders.restore, @since_restore) = (line, 0s)

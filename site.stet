@@ -35,21 +35,33 @@ pub data Battery {
   max_watts: Watts,
 }
 
+// A site that has no generator leaves these at 0.
+pub data Generator {
+  // Its output. What the village doesn't draw is taken to charge the battery.
+  watts: Watts,
+  // The fuel that it burns at that output.
+  milliliters_per_hour: u32,
+  // Fuel that's only burned for essential lines.
+  reserve_milliliters: u32,
+}
+
 pub data Site {
   // Readings and orders refer to a line by its position here. List essential lines with the most
   // important first.
   lines: List<Line>,
   battery: Battery,
+  generator: Generator,
   // The local times between which the panels can carry the village on a fair day, in minutes after
   // midnight. The rest is the night.
   morning_minute: u16,
   evening_minute: u16,
 }
 
-pub type BadSite = repeated_id(u32) | reserve_over_capacity | bad_daylight
+pub type BadSite = repeated_id(u32) | reserve_over_capacity | generator_burns_nothing | bad_daylight
 
 pub fn Site.check(self) fails BadSite {
   if @battery.reserve_watt_hours > @battery.capacity_watt_hours { fail :reserve_over_capacity }
+  if @generator.watts > 0 and @generator.milliliters_per_hour == 0 { fail :generator_burns_nothing }
 
   var ids = Set<u32>()
   for line in @lines {
@@ -73,6 +85,10 @@ pub data Reading {
   charge_watt_hours: WattHours,
   // What the panels can supply now.
   solar_watts: Watts,
+  // The usable fuel, which is 0 at the level where the generator has to be stopped.
+  fuel_milliliters: u32,
+  // Whether it's supplying the village, whatever it was told.
+  is_generator_running: Bool,
   // One for each of the site's lines, in the same order.
   meters: [Meter],
 }

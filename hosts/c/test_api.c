@@ -23,6 +23,7 @@ static rationer_Line lines[LINE_COUNT] = {
 static const rationer_Site site = {
   .lines = {lines, LINE_COUNT, 0},
   .battery = {.capacity_watt_hours = 100000, .reserve_watt_hours = 2000, .max_watts = 10000},
+  .generator = {.watts = 4000, .milliliters_per_hour = 2000, .reserve_milliliters = 5000},
   .morning_minute = 8 * 60,
   .evening_minute = 18 * 60,
 };
@@ -76,6 +77,17 @@ static void test_a_line_is_restored(void) {
   rationer_drop_Rationer(&rationer);
 }
 
+static void test_the_generator_is_ordered(void) {
+  rationer_Rationer rationer = start();
+  reading.minute_of_day = 22 * 60;
+  reading.charge_watt_hours = 25000;
+  reading.fuel_milliliters = 50000;
+  rationer_Orders orders = step(&rationer);
+  EXPECT(orders.run_generator && !orders.has_generator_failed && orders.shortfall_watt_hours == 7000);
+  rationer_drop_Orders(&orders);
+  rationer_drop_Rationer(&rationer);
+}
+
 static void test_bad_input_is_refused(void) {
   rationer_Rationer rationer = start();
   reading.meters.size = LINE_COUNT - 1;
@@ -95,5 +107,6 @@ static void test_bad_input_is_refused(void) {
 int main(void) {
   test_cuts_arrive_in_order();
   test_a_line_is_restored();
+  test_the_generator_is_ordered();
   test_bad_input_is_refused();
 }

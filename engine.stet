@@ -1,0 +1,111 @@
+// Decides when the generator runs. It's started as soon as a shortage is foreseen, and not at the
+// last moment, so that there's still charge to ration if it fails.
+
+import ./site { Generator, Reading }
+
+// Short runs wear a diesel engine out.
+const shortest_run_minutes = 30
+
+// The time that it's given to start, and the wait before it's tried again if it doesn't.
+const starting_time = 3m
+const retry_time = 15m
+
+// What some lines lack without the generator. A negative number is a surplus.
+pub data Shortage {
+  watts: Int,
+  // At the moment when the hardest of them to start is restored.
+  surge_watts: Int,
+  watt_hours: Int,
+}
+
+pub data Demand {
+  essential: Shortage,
+  village: Shortage,
+  // How much more the battery can take.
+  room_watt_hours: Int,
+}
+
+// What the generator can be relied on for.
+pub data Backing {
+  is_ordered: Bool,
+  // The power that it gives now.
+  watts: Int,
+  // The energy that it can give within the horizon, without the fuel that's kept for essentials.
+  watt_hours: Int,
+}
+
+pub type Engine {
+  pub readonly is_ordered: Bool = false,
+  // It didn't start, or it stopped by itself, and it hasn't been seen running since.
+  pub readonly has_failed: Bool = false,
+  since_order: Duration = 0s,
+}
+
+pub fn Engine.new() -> Engine { Engine {} }
+
+// Takes in a reading, and decides whether the generator should be running.
+pub fn Engine.step(edit self, generator: Generator, reading: Reading, demand: Demand) {
+  claim if @is_ordered { reading.fuel_milliliters > 0 }
+
+  // The reserve is only burned while essential lines lack power, or have less to spare than the
+  // generator makes in a quarter of an hour.
+  claim if @is_ordered and reading.fuel_milliliters <= generator.reserve_milliliters {
+    demand.essential.watts > 0
+      or demand.essential.surge_watts > 0
+      or -demand.essential.watt_hours * 4 < generator.watts
+  }
+
+  @since_order += Duration.from_seconds(reading.elapsed_seconds)
+  if reading.is_generator_running {
+    @has_failed = false
+  } else if @is_ordered and @since_order >= starting_time {
+    (@has_failed, @is_ordered, @since_order) = (true, false, 0s)
+  }
+
+  should_run = @should_run(generator, reading.fuel_milliliters, demand)
+  if should_run != @is_ordered { (@is_ordered, @since_order) = (should_run, 0s) }
+}
+
+fn Engine.should_run(self, generator: Generator, fuel: u32, demand: Demand) -> Bool {
+  if generator.watts == 0 or fuel == 0 { return false }
+  if @has_failed and not @is_ordered and @since_order < retry_time { return false }
+  if @would_help(generator, demand.essential, demand.room_watt_hours) { return true }
+  if @spare_fuel(generator, fuel) == 0 { return false }
+
+  (@is_ordered and @since_order < 1m * shortest_run_minutes)
+    or @would_help(generator, demand.village, demand.room_watt_hours)
+}
+
+fn Engine.would_help(self, generator: Generator, shortage: Shortage, room: Int) -> Bool {
+  // A surge that's too large even with the generator would keep it running for nothing.
+  if shortage.watts > 0 or 0 < shortage.surge_watts <= generator.watts { return true }
+
+  // Once it's running, it makes a quarter of an hour's extra, so that it isn't soon needed again.
+  if @is_ordered {
+    return room > 0 and -shortage.watt_hours * 4 < generator.watts
+  }
+
+  shortage.watt_hours > 0 and room * 60 >= Int(generator.watts) * shortest_run_minutes
+}
+
+// The fuel that may be burned for ordinary lines. Too little for the shortest run isn't worth a
+// start.
+fn Engine.spare_fuel(self, generator: Generator, fuel: u32) -> Int {
+  spare = Int(fuel) - generator.reserve_milliliters
+  is_worth_starting = spare * 60 >= Int(generator.milliliters_per_hour) * shortest_run_minutes
+  if spare > 0 and (@is_ordered or is_worth_starting) { spare } else { 0 }
+}
+
+pub fn Engine.backing(self, generator: Generator, reading: Reading, minutes: Int) -> Backing {
+  if generator.watts == 0 or @has_failed {
+    return Backing { is_ordered: @is_ordered, watts: 0, watt_hours: 0 }
+  }
+
+  fuel_minutes =
+    @spare_fuel(generator, reading.fuel_milliliters) * 60 / generator.milliliters_per_hour
+  Backing {
+    is_ordered: @is_ordered,
+    watts: if @is_ordered and reading.is_generator_running { generator.watts } else { 0 },
+    watt_hours: min(fuel_minutes, minutes) * generator.watts / 60,
+  }
+}
