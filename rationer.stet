@@ -18,6 +18,8 @@ pub data Orders {
   cuts: List<Size>,
   // A line to switch on. There's never one in the same orders as a cut.
   restore: Size?,
+  // The lines whose switches didn't do as they were told, which someone should look at.
+  faulty_lines: List<Size>,
   // Whether the generator should be running. Make the cuts before stopping it.
   run_generator: Bool,
   // It didn't start, or it stopped by itself. It's tried again every so often while it's needed.
@@ -67,6 +69,7 @@ export fn Rationer.step(edit self, reading: Reading) -> Orders fails BadReading 
   var orders = Orders {
     cuts: [],
     restore: none,
+    faulty_lines: @faulty_lines(),
     run_generator: @engine.is_ordered,
     has_generator_failed: @engine.has_failed,
     available_watts: outlook.available_watts(backing),
@@ -76,9 +79,10 @@ export fn Rationer.step(edit self, reading: Reading) -> Orders fails BadReading 
   match switching.choose(circuits, outlook.budget(backing), @since_restore >= settling_time) {
     :wait => {}
     :cut(cuts) => orders.cuts = cuts
-    :restore(line) => (orders.restore, @since_restore) = (line, 0s)
+    :restore(line) => orders.restore = line
   }
 
+  @remember(orders)
   orders
 }
 
@@ -88,6 +92,23 @@ fn Rationer.observe(edit self, reading: Reading, minute: MinuteOfDay) {
 
   @time = darkness.advance(@time, reading.elapsed_seconds)
   @since_restore += Duration.from_seconds(reading.elapsed_seconds)
+}
+
+fn Rationer.remember(edit self, orders: Orders) {
+  for line in orders.cuts { @trackers[line].note(:cut) }
+  if orders.restore is some(line) {
+    @trackers[line].note(:restore)
+    @since_restore = 0s
+  }
+}
+
+fn Rationer.faulty_lines(self) -> List<Size> {
+  var lines = List<Size>()
+  for line, tracker in @trackers {
+    if tracker.is_faulty() { lines.push(line) }
+  }
+
+  lines
 }
 
 fn Rationer.circuits(self, reading: Reading, minute: MinuteOfDay) -> List<Circuit> {

@@ -112,3 +112,30 @@ test "a line's surge is estimated from what it has drawn at this hour" {
   bench.minute += 60
   expect bench.ask(60).restore == north
 }
+
+test "a line that's stuck on is reported, and another is cut in its place" {
+  var bench = Bench.new()
+  bench.meters[mill].state = :locked_out
+  bench.meters[south].watts = 8500
+  expect bench.ask(60) is Orders { cuts: [1], faulty_lines: [], .. }
+  expect bench.step(0) is Orders { cuts: [1, 2], faulty_lines: [1], .. }
+  expect bench.step(0) is Orders { cuts: [], faulty_lines: [], .. }
+}
+
+test "the clinic isn't cut while a neighborhood is stuck on" {
+  var bench = Bench { ..Bench.new(), charge: 0 }
+  for _ in 0..3 {
+    expect not bench.step().cuts.has(clinic)
+    bench.meters[north].state = :on
+  }
+}
+
+test "a switch that won't close holds nobody up, and is tried again in half an hour" {
+  var bench = Bench.new()
+  for line in [clinic, north] { bench.meters[line].state = :off }
+  expect bench.ask(60).restore == clinic
+  expect bench.step(60) is Orders { restore: some(1), faulty_lines: [0], .. }
+  expect bench.step(1739).restore is none
+  expect bench.step(1) is Orders { restore: some(0), faulty_lines: [0], .. }
+  expect bench.step().faulty_lines == []
+}

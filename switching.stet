@@ -21,6 +21,8 @@ pub type State = on | resting | ready | out_of_service
 pub data Circuit {
   kind: Kind,
   state: State,
+  // It stayed on when it was last cut. It's still cut in its turn, but nothing is expected of that.
+  is_stuck_on: Bool = false,
   dark_seconds: Int,
   // What it takes while it's on. For a line that's off, this is an estimate.
   load: Load,
@@ -31,6 +33,11 @@ pub data Circuit {
 }
 
 pub fn Circuit.is_on(self) -> Bool { @state == :on }
+
+// The load that cutting it would take away.
+fn Circuit.relief(self) -> Load {
+  if @is_stuck_on { Load {} } else { @load }
+}
 
 fn Circuit.is_waiting(self) -> Bool { @state is :resting | :ready }
 
@@ -152,10 +159,14 @@ fn lit_load(circuits: [Circuit]) -> Load {
   }
 }
 
-// The power that the village will still draw once these cuts are made.
+// The power that the village will still draw once these cuts are made, if stuck lines stay on.
 pub spec fn watts_after(cuts: [Size], circuits: [Circuit]) -> Int {
   circuits.sum(circuit => if circuit.is_on() { circuit.load.watts } else { 0 })
-    - cuts.sum(line => if circuits.get(line) is some(circuit) { circuit.load.watts } else { 0 })
+    - cuts.sum(line => if circuits.get(line) is some(circuit) and not circuit.is_stuck_on {
+      circuit.load.watts
+    } else {
+      0
+    })
 }
 
 // Returns the lines to cut, in order, to bring the load within the limits.
@@ -175,7 +186,7 @@ fn shed(circuits: [Circuit], limits: Limits) -> List<Size> {
     circuit = circuits[line]
     if limits.of(circuit.kind).allows(load) { break }
     cuts.push(line)
-    load = load.minus(circuit.load)
+    load = load.minus(circuit.relief())
   }
 
   cuts
@@ -221,7 +232,7 @@ fn cuts_to_fit(
   var load = lit
   for turn, line in order {
     if not waiting.may_displace(circuits[line]) { break }
-    load = load.minus(circuits[line].load)
+    load = load.minus(circuits[line].relief())
     if budget.has_room(waiting, load) { return turn + 1 }
   }
 

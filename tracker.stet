@@ -3,7 +3,7 @@
 import ./darkness { CycleTime, DarkLog }
 import ./daylight { Daylight }
 import ./demand { Profile }
-import ./site { Line, Meter, MinuteOfDay }
+import ./site { Line, Meter, MinuteOfDay, Switch }
 import ./switching { Circuit, Load, State }
 
 // A compressor that's restarted before its pressure has fallen stalls, and can burn out.
@@ -12,17 +12,38 @@ const rest_time = 5m
 // Whatever was plugged in when a line went off is taken to be there still for this long.
 const recall_time = 1h
 
+// The wait before another try at a switch that didn't close.
+const retry_time = 30m
+
+pub type Order = cut | restore
+
 pub type Tracker {
   darkness: DarkLog = DarkLog.new(),
   profile: Profile,
   // A line that's off at startup is taken to have been off for a long time.
   time_off: Duration = recall_time,
   last_watts: u32 = 0,
+  // The order that the next reading should show the effect of.
+  pending: Order? = none,
+  // An order that its switch didn't obey, until the line is seen as it was ordered or is locked
+  // out.
+  disobeyed: Order? = none,
+  since_order: Duration = 0s,
 }
 
 pub fn Tracker.new(line: Line) -> Tracker { Tracker { profile: Profile.flat(line.usual_watts) } }
 
 pub fn Tracker.dark_seconds(self) -> Int { @darkness.seconds() }
+
+pub fn Tracker.is_faulty(self) -> Bool { @disobeyed is not none }
+
+pub fn Tracker.note(edit self, order: Order) { (@pending, @since_order) = (order, 0s) }
+
+table obeys(order: Order, switch: Switch) -> Bool {
+  :cut     | :on  => false
+  :restore | :off => false
+  _        | _    => true
+}
 
 // The time from one reading to the next, which was taken at `minute`.
 pub data Interval { start: CycleTime, seconds: u32, minute: MinuteOfDay }
@@ -31,6 +52,10 @@ pub data Interval { start: CycleTime, seconds: u32, minute: MinuteOfDay }
 // whole interval.
 pub fn Tracker.observe(edit self, line: Line, meter: Meter, interval: Interval) {
   @darkness.record(interval.start, interval.seconds, meter.state != :on)
+  @since_order += Duration.from_seconds(interval.seconds)
+  expected = @pending.take() else @disobeyed
+  @disobeyed = if expected is some(order) and not obeys(order, meter.state) { order } else { none }
+
   if meter.state == :on {
     (@time_off, @last_watts) = (0s, meter.watts)
 
@@ -53,6 +78,7 @@ fn Tracker.state(self, meter: Meter) -> State {
   match meter.state {
     :on => :on
     :locked_out => :out_of_service
+    :off if @disobeyed == :restore and @since_order < retry_time => :out_of_service
     :off => if @time_off < rest_time { :resting } else { :ready }
   }
 }
@@ -78,6 +104,7 @@ pub fn Tracker.circuit(
   Circuit {
     kind: line.kind,
     state: @state(meter),
+    is_stuck_on: @disobeyed == :cut,
     dark_seconds: @dark_seconds(),
     load: Load { watts, watt_hours },
     surge_watts: expected_watts + line.starting_watts,
