@@ -15,7 +15,7 @@ data Need {
   unlit_watt_hours: Int = 0,
   // Over a whole night.
   night_watt_hours: Int = 0,
-}
+} where watt_hours >= 0 and night_watt_hours >= 0
 
 // The need of the lines that are in service, and at least as important as `least`.
 fn need_of(circuits: [Circuit], least: Kind) -> Need {
@@ -43,7 +43,7 @@ pub type Outlook {
   solar_watts: Int,
   essential: Need,
   village: Need,
-}
+} where battery.reserve_watt_hours <= battery.capacity_watt_hours
 
 pub fn Outlook.new(
   battery: Battery,
@@ -119,6 +119,10 @@ pub fn Outlook.available_watts(self, backing: Backing) -> Int {
 }
 
 pub fn Outlook.budget(self, backing: Backing) -> Budget {
+  claim if backing.watts >= 0 and @solar_watts >= 0 {
+    result.keep.most_watts() <= @available_watts(backing)
+  }
+
   free = @free_charge()
   Budget {
     keep: @limits(backing, @instant_watts(@charge), @instant_watts(free)),

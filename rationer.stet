@@ -1,10 +1,12 @@
 // Decides when a solar minigrid starts its generator, and which lines it switches off and on. The
 // daemon that owns the hardware reads the meters, calls `step`, and carries out the orders.
 
+import ./bridge
 import ./darkness { CycleTime }
 import ./daylight { Daylight }
 import ./engine { Engine }
 import ./outlook { Outlook }
+import ./rules
 import ./site { BadReading, BadSite, MinuteOfDay, Reading, Site }
 import ./switching { Circuit }
 import ./tracker { Interval, Tracker }
@@ -53,9 +55,51 @@ export fn Rationer.dark_minutes(self, line: Int) -> Int? {
   (try @trackers.get(line)).dark_seconds() / 60
 }
 
+spec fn Rationer.dark_seconds(self) -> [Int] { @trackers.map(tracker => tracker.dark_seconds()) }
+
 // Takes a reading, and returns what to do about it. Call it every few seconds, or at least once a
 // minute, and again straight after making any cuts. A reading that's refused changes nothing.
 export fn Rationer.step(edit self, reading: Reading) -> Orders fails BadReading {
+  spec lines = (old @site).lines
+  spec meters = reading.meters
+  claim fails == (meters.size != lines.size or reading.minute_of_day >= 1440)
+  claim if fails { identical(self, old self) } else { identical(@site, old @site) }
+
+  claim if succeeds { rules.spares_essentials(result.cuts, lines, meters) }
+  claim if succeeds { rules.cuts_flexible_first(result.cuts, lines, meters) }
+  claim if succeeds {
+    rules.cuts_least_dark_first(result.cuts, lines, meters, @dark_seconds())
+  }
+
+  claim if succeeds {
+    rules.ends_overload(result.cuts, lines, meters, result.available_watts)
+  }
+
+  claim if succeeds {
+    result.available_watts == rules.supply(@site, reading, result.run_generator)
+  }
+
+  claim if succeeds and result.run_generator { reading.fuel_milliliters > 0 }
+
+  // A line that's restored is off and not locked out, and its surge fits.
+  claim if succeeds and result.restore is some(line) {
+    surge = @trackers[line].surge_watts(lines[line], reading.minute_of_day)
+    meters[line].state == :off
+      and result.cuts.is_empty()
+      and surge >= lines[line].starting_watts
+      and rules.metered_watts(meters) + surge <= result.available_watts
+  }
+
+  // Restorations are at least 30 seconds apart.
+  claim if succeeds {
+    waited = old @since_restore + Duration.from_seconds(reading.elapsed_seconds)
+    if result.restore is none {
+      @since_restore == waited
+    } else {
+      waited >= 30s and @since_restore == 0s
+    }
+  }
+
   if reading.meters.size != @site.lines.size { fail :wrong_meter_count }
   minute = MinuteOfDay.of(reading.minute_of_day) else fail :bad_minute_of_day
 
@@ -76,11 +120,19 @@ export fn Rationer.step(edit self, reading: Reading) -> Orders fails BadReading 
     shortfall_watt_hours: max(demand.village.watt_hours, 0),
   }
 
-  match switching.choose(circuits, outlook.budget(backing), @since_restore >= settling_time) {
+  budget = outlook.budget(backing)
+  match switching.choose(circuits, budget, @since_restore >= settling_time) {
     :wait => {}
     :cut(cuts) => orders.cuts = cuts
     :restore(line) => orders.restore = line
   }
+
+  spec dark = @dark_seconds()
+  proof bridge.same_load(circuits, meters)
+  proof bridge.fair_cuts_keep_rules(orders.cuts, circuits, lines, meters, dark)
+  proof bridge.enough_cuts_end_overload(
+    orders.cuts, circuits, budget.keep, lines, meters, dark, orders.available_watts,
+  )
 
   @remember(orders)
   orders
@@ -95,7 +147,17 @@ fn Rationer.observe(edit self, reading: Reading, minute: MinuteOfDay) {
 }
 
 fn Rationer.remember(edit self, orders: Orders) {
-  for line in orders.cuts { @trackers[line].note(:cut) }
+  claim @trackers.size == old @trackers.size
+  claim every at, tracker in @trackers { tracker.knows_same_as((old @trackers)[at]) }
+  claim @dark_seconds() == (old self).dark_seconds()
+
+  for line in orders.cuts {
+    invariant @trackers.size == old @trackers.size
+    invariant every at, tracker in @trackers { tracker.knows_same_as((old @trackers)[at]) }
+
+    @trackers[line].note(:cut)
+  }
+
   if orders.restore is some(line) {
     @trackers[line].note(:restore)
     @since_restore = 0s
@@ -112,6 +174,12 @@ fn Rationer.faulty_lines(self) -> List<Size> {
 }
 
 fn Rationer.circuits(self, reading: Reading, minute: MinuteOfDay) -> List<Circuit> {
+  require reading.meters.size == @site.lines.size
+  claim bridge.describes(result, @site.lines, reading.meters, @dark_seconds())
+  claim every at, circuit in result {
+    circuit.surge_watts == @trackers[at].surge_watts(@site.lines[at], minute)
+  }
+
   List.filled_by(
     @trackers.size,
     line => @trackers[line].circuit(@site.lines[line], reading.meters[line], @daylight, minute),

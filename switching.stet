@@ -30,7 +30,7 @@ pub data Circuit {
   surge_watts: Int,
   // What it would use in a whole night.
   night_watt_hours: Int = 0,
-}
+} where load.watts >= 0 and load.watt_hours >= 0 and night_watt_hours >= 0
 
 pub fn Circuit.is_on(self) -> Bool { @state == :on }
 
@@ -169,14 +169,17 @@ pub spec fn watts_after(cuts: [Size], circuits: [Circuit]) -> Int {
     })
 }
 
+// A line that could be cut is only left on if there's power for it.
+pub spec fn is_enough(cuts: [Size], circuits: [Circuit], limits: Limits) -> Bool {
+  watts_after(cuts, circuits) <= limits.most_watts() or every line in 0..circuits.size {
+    if may_cut(line, circuits) { cuts.has(line) }
+  }
+}
+
 // Returns the lines to cut, in order, to bring the load within the limits.
 fn shed(circuits: [Circuit], limits: Limits) -> List<Size> {
   claim are_fair(result, circuits)
-
-  // A line that could be cut is only left on if there's power for it.
-  claim watts_after(result, circuits) <= limits.most_watts() or every line in 0..circuits.size {
-    if may_cut(line, circuits) { result.has(line) }
-  }
+  claim is_enough(result, circuits, limits)
 
   order = cut_order(circuits)
   var load = lit_load(circuits), cuts = List<Size>()
@@ -273,6 +276,12 @@ pub spec fn may_restore(line: Int, circuits: [Circuit], limits: Limits) -> Bool 
 pub fn choose(circuits: [Circuit], budget: Budget, is_settled: Bool) -> Move {
   claim if result is :cut(cuts) { are_fair(cuts, circuits) }
   claim if result is :restore(line) { is_settled and may_restore(line, circuits, budget.keep) }
+
+  claim if result is :cut(cuts) {
+    is_enough(cuts, circuits, budget.keep)
+  } else {
+    is_enough([], circuits, budget.keep)
+  }
 
   cuts = shed(circuits, budget.keep)
   if not cuts.is_empty() { return :cut(cuts) }

@@ -37,6 +37,11 @@ pub fn Tracker.dark_seconds(self) -> Int { @darkness.seconds() }
 
 pub fn Tracker.is_faulty(self) -> Bool { @disobeyed is not none }
 
+// Whether two trackers differ only in the orders that they've been told of.
+pub spec fn Tracker.knows_same_as(self, other: Tracker) -> Bool {
+  identical(self, Tracker { ..other, pending: @pending, since_order: @since_order })
+}
+
 pub fn Tracker.note(edit self, order: Order) { (@pending, @since_order) = (order, 0s) }
 
 table obeys(order: Order, switch: Switch) -> Bool {
@@ -74,6 +79,10 @@ fn Tracker.expected_watts(self, minute: MinuteOfDay) -> Int {
   if @time_off < recall_time { max(usual_watts, @last_watts) } else { usual_watts }
 }
 
+pub fn Tracker.surge_watts(self, line: Line, now: MinuteOfDay) -> Int {
+  @expected_watts(now) + line.starting_watts
+}
+
 fn Tracker.state(self, meter: Meter) -> State {
   match meter.state {
     :on => :on
@@ -107,7 +116,7 @@ pub fn Tracker.circuit(
     is_stuck_on: @disobeyed == :cut,
     dark_seconds: @dark_seconds(),
     load: Load { watts, watt_hours },
-    surge_watts: expected_watts + line.starting_watts,
+    surge_watts: @surge_watts(line, now),
     night_watt_hours: @profile.watt_hours(daylight.night()),
   }
 }

@@ -1,0 +1,71 @@
+// The rules that every step's orders keep, in terms of what the daemon gave and what it got back.
+// They share no code with the planning that they judge.
+
+import ./site { Kind, Line, Meter, Reading, Site }
+
+spec fn is_lit(line: Int, kind: Kind, lines: [Line], meters: [Meter]) -> Bool {
+  0 <= line < lines.size
+    and line < meters.size
+    and lines[line].kind == kind
+    and meters[line].state == :on
+}
+
+// An essential line is cut only if the meters show every ordinary line off.
+pub spec fn spares_essentials(cuts: [Size], lines: [Line], meters: [Meter]) -> Bool {
+  every line in cuts {
+    if is_lit(line, :essential, lines, meters) {
+      every other in 0..lines.size { not is_lit(other, :ordinary, lines, meters) }
+    }
+  }
+}
+
+// No other kind of line is cut until every flexible line has been.
+pub spec fn cuts_flexible_first(cuts: [Size], lines: [Line], meters: [Meter]) -> Bool {
+  every turn, line in cuts {
+    every other in 0..lines.size {
+      if is_lit(other, :flexible, lines, meters) and not is_lit(line, :flexible, lines, meters) {
+        cuts[..turn].has(other)
+      }
+    }
+  }
+}
+
+// No ordinary line is cut until every one that has been dark for less time has been.
+pub spec fn cuts_least_dark_first(
+  cuts: [Size],
+  lines: [Line],
+  meters: [Meter],
+  dark: [Int],
+) -> Bool {
+  dark.size == lines.size and every turn, line in cuts {
+    every other in 0..lines.size {
+      if is_lit(line, :ordinary, lines, meters)
+          and is_lit(other, :ordinary, lines, meters)
+          and dark[other] < dark[line] {
+        cuts[..turn].has(other)
+      }
+    }
+  }
+}
+
+pub spec fn supply(site: Site, reading: Reading, run_generator: Bool) -> Int {
+  reading.solar_watts
+    + (if reading.charge_watt_hours > 0 { site.battery.max_watts } else { 0 })
+    + (if reading.is_generator_running and run_generator { site.generator.watts } else { 0 })
+}
+
+pub spec fn metered_watts(meters: [Meter]) -> Int {
+  meters.sum(meter => if meter.state == :on { meter.watts } else { 0 })
+}
+
+// Either the cuts bring the load within the supply, or they include every line that may be cut.
+pub spec fn ends_overload(cuts: [Size], lines: [Line], meters: [Meter], supply_watts: Int) -> Bool {
+  relief = cuts.sum(line => if meters.get(line) is some(meter) { meter.watts } else { 0 })
+  has_ordinary = any other in 0..lines.size { is_lit(other, :ordinary, lines, meters) }
+  metered_watts(meters) - relief <= supply_watts or every line in 0..lines.size {
+    cuts.has(line)
+      or not (is_lit(line, :flexible, lines, meters)
+        or is_lit(line, :ordinary, lines, meters)
+        or (is_lit(line, :essential, lines, meters) and not has_ordinary))
+  }
+}
