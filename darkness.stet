@@ -1,5 +1,7 @@
 // Remembers how long a line has been dark over the last four weeks.
 
+import bytes { Bytes }
+
 const seconds_per_day = 86_400
 const days_remembered = 28
 const seconds_remembered = days_remembered * seconds_per_day
@@ -12,10 +14,16 @@ pub fn advance(time: CycleTime, seconds: u32) -> CycleTime { (time + seconds) % 
 
 // The dark seconds of each day in the cycle. A day's slot is cleared when its turn comes again.
 pub type DarkLog { days: [u32; days_remembered] = [0; days_remembered] }
+pub DarkLog is Bytes
 
 pub fn DarkLog.new() -> DarkLog { DarkLog {} }
 
 pub fn DarkLog.seconds(self) -> Int { @days.sum(day => Int(day)) }
+
+pub fn DarkLog.is_possible_at(self, time: CycleTime) -> Bool {
+  @days.all(day => day <= seconds_per_day)
+    and @days[time / seconds_per_day] <= time % seconds_per_day
+}
 
 // Accounts for the `seconds` that passed after `start`, which may span any number of days.
 pub fn DarkLog.record(edit self, start: CycleTime, seconds: u32, is_dark: Bool) {

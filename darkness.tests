@@ -12,6 +12,7 @@ fn logged(spells: [Spell]) -> Int {
   for spell in spells {
     log.record(time, spell.seconds, spell.is_dark)
     time = advance(time, spell.seconds)
+    expect log.is_possible_at(time)
   }
 
   log.seconds()

@@ -1,6 +1,7 @@
 // Learns what a line draws at each hour of the day. A dark line's meter shows nothing, and the
 // evening's peak says little about the small hours, so the night is projected from this.
 
+import bytes { Bytes }
 import ./daylight { Span }
 import ./site { MinuteOfDay, Watts }
 
@@ -15,6 +16,7 @@ const averaging_seconds = 2 * 3600
 const longest_sample_seconds = 300
 
 pub type Profile { hours: [Microwatts; 24] }
+pub Profile is Bytes
 
 pub fn Profile.flat(watts: Watts) -> Profile { Profile { hours: [Int(watts) * micro; 24] } }
 

@@ -5,6 +5,7 @@ import ./bridge
 import ./darkness { CycleTime }
 import ./daylight { Daylight }
 import ./engine { Engine }
+import ./history { History }
 import ./outlook { Outlook }
 import ./rules
 import ./site { BadReading, BadSite, MinuteOfDay, Reading, Site }
@@ -53,6 +54,25 @@ export fn Rationer.new(site: Site) -> Rationer fails BadSite {
 // How long a line has been dark in the last four weeks, or none if there's no such line.
 export fn Rationer.dark_minutes(self, line: Int) -> Int? {
   (try @trackers.get(line)).dark_seconds() / 60
+}
+
+// Returns each line's dark time and pattern of demand, for the daemon to store every so often.
+export fn Rationer.save(self) -> List<u8> {
+  lines = List.filled_by(@trackers.size, line => @trackers[line].history(@site.lines[line]))
+  History { time: @time, lines }.encode()
+}
+
+pub type BadHistory = damaged
+
+// Takes back what `save` returned before a restart. Lines are matched by id, so the site may have
+// changed since.
+export fn Rationer.load(edit self, saved: [u8]) fails BadHistory {
+  claim if fails { identical(self, old self) }
+
+  past = history.decode(saved) else fail :damaged
+  by_id = Map.of(past.lines, line => (line.id, line))
+  for at, line in @site.lines { @trackers[at].recall(line, by_id.get(line.id)) }
+  @time = past.time
 }
 
 spec fn Rationer.dark_seconds(self) -> [Int] { @trackers.map(tracker => tracker.dark_seconds()) }

@@ -3,6 +3,7 @@
 import ./darkness { CycleTime, DarkLog }
 import ./daylight { Daylight }
 import ./demand { Profile }
+import ./history { LineHistory }
 import ./site { Line, Meter, MinuteOfDay, Switch }
 import ./switching { Circuit, Load, State }
 
@@ -32,6 +33,18 @@ pub type Tracker {
 }
 
 pub fn Tracker.new(line: Line) -> Tracker { Tracker { profile: Profile.flat(line.usual_watts) } }
+
+pub fn Tracker.history(self, line: Line) -> LineHistory {
+  LineHistory { id: line.id, darkness: @darkness, profile: @profile }
+}
+
+// Replaces what it has learned with what was saved, or with nothing if the line is new.
+pub fn Tracker.recall(edit self, line: Line, saved: read LineHistory?) {
+  (@darkness, @profile) = (DarkLog.new(), Profile.flat(line.usual_watts))
+  history = saved else return
+  @darkness = history.darkness
+  if line.kind != :flexible { @profile = history.profile }
+}
 
 pub fn Tracker.dark_seconds(self) -> Int { @darkness.seconds() }
 

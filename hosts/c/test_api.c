@@ -88,6 +88,23 @@ static void test_the_generator_is_ordered(void) {
   rationer_drop_Rationer(&rationer);
 }
 
+static void test_history_survives_a_restart(void) {
+  rationer_Rationer before = start(), after = start();
+  meters[NORTH] = (rationer_Meter){rationer_Switch_locked_out, 0};
+  rationer_Orders orders = step(&before);
+  rationer_U8List saved = rationer_Rationer_save(&before);
+
+  rationer_Bytes whole = {saved.data, saved.size}, torn = {saved.data, saved.size - 1};
+  EXPECT(rationer_Rationer_load(&after, torn).kind == rationer_NothingOrBadHistory_failed);
+  EXPECT(rationer_Rationer_load(&after, whole).kind == rationer_NothingOrBadHistory_ok);
+  EXPECT(rationer_Rationer_dark_minutes(&after, NORTH).value == 10);
+
+  rationer_drop_U8List(&saved);
+  rationer_drop_Orders(&orders);
+  rationer_drop_Rationer(&before);
+  rationer_drop_Rationer(&after);
+}
+
 static void test_bad_input_is_refused(void) {
   rationer_Rationer rationer = start();
   reading.meters.size = LINE_COUNT - 1;
@@ -108,5 +125,6 @@ int main(void) {
   test_cuts_arrive_in_order();
   test_a_line_is_restored();
   test_the_generator_is_ordered();
+  test_history_survives_a_restart();
   test_bad_input_is_refused();
 }
