@@ -5,9 +5,33 @@ set -eu
 stet build --lib c rationer.stet -o dist/c
 
 compile() {
-  cc -O2 -Wall -Wextra -Werror -iquote dist/c "hosts/c/$1.c" dist/c/rationer_rt.c dist/c/librationer.a \
-    -pthread -lm -o "dist/$1"
+  program=$1
+  shift
+  cc -O2 -Wall -Wextra -Werror -iquote dist/c "$@" dist/c/rationer_rt.c dist/c/librationer.a -pthread -lm -o "$program"
 }
 
-compile test_api
+compile dist/test_api hosts/c/test_api.c
 dist/test_api
+
+compile dist/daemon hosts/c/daemon.c hosts/c/village.c
+dist/daemon > dist/month.txt
+cat dist/month.txt
+
+# The columns of the totals are the generator, two essential lines, four neighborhoods and the mill.
+awk '
+  function expect(is_true, what) { checks++; if (!is_true) { print "FAILED: " what; failed = 1 } }
+  $1 == "Total" {
+    least = most = $5
+    for (i = 6; i <= 8; i++) { if ($i < least) least = $i; if ($i > most) most = $i }
+    expect($3 == 0 && $4 == 1, "essential lines are only dark while the village is first switched on")
+    expect(least > 0 && most - least <= 60, "the neighborhoods share their dark time to within an hour")
+    expect(most < 28 * 1440 / 6, "each neighborhood is lit for five sixths of the month")
+    expect($9 < 28 * 1440 * 3 / 4, "the mill gets its turns")
+  }
+  $1 == "Starts," {
+    expect($3 <= 28, "the generator starts once a day at most, on average")
+    for (i = 6; i <= 10; i++) expect($i <= 2 * 28, "no line flickers")
+  }
+  $1 == "Overloads:" { expect($2 == 0, "no load or surge trips the inverter") }
+  END { exit failed || checks != 11 }
+' dist/month.txt
