@@ -1,0 +1,132 @@
+// Whole nights with a battery that drains, and readings that no sane meter would give.
+
+import ./bench { Bench, clinic, north, small_site, south }
+import ./rationer { Rationer }
+import ./site { Battery, Generator, Kind, Line, Meter, Reading, Site }
+
+type Draw = u32 where it <= 4000
+type Charge = u32 where it <= 60_000
+type Fuel = u32 where it <= 30_000
+
+// Runs from 10 pm to 8 am, five minutes at a time. The generator is dead from step `dies_at` on.
+fn run_night(edit bench: Bench, dies_at: Int) {
+  for step in 0..120 {
+    bench.minute = u16((22 * 60 + step * 5) % 1440)
+    if not bench.step(300).cuts.is_empty() {
+      if step >= dies_at { bench.is_generator_running = false }
+      _ = bench.step(0)
+    }
+
+    if step >= dies_at { bench.is_generator_running = false }
+    var watts = bench.meters.sum(meter => if meter.state == :on { Int(meter.watts) } else { 0 })
+    if bench.is_generator_running {
+      watts -= 4000
+      bench.fuel = u32(max(Int(bench.fuel) - 167, 0))
+    }
+
+    bench.charge = u32(max(Int(bench.charge) - watts.ceil_div(12), 0))
+  }
+}
+
+fn village(charge: u32, fuel: u32, north_watts: u32, south_watts: u32) -> Bench {
+  var bench = Bench { ..Bench.new(), charge, fuel }
+  (bench.meters[north].watts, bench.meters[south].watts) = (north_watts, south_watts)
+  bench
+}
+
+// The neighborhoods draw up to four times what's expected of them.
+test "a battery that could carry the clinic until morning does, whatever else goes wrong" (
+  extra: Charge,
+  fuel: Fuel,
+  north_watts: Draw,
+  south_watts: Draw,
+  dies_at: u8,
+) {
+  var bench = village(10_200 + extra, fuel, north_watts, south_watts)
+  run_night(edit bench, dies_at)
+  expect bench.dark_minutes(clinic) == 0 and bench.charge > 0
+}
+
+// The battery and the generator have 33 kWh between them, and the night needs 32.
+test "nobody goes dark if the battery and the spare fuel are enough" {
+  charge = each(u32(13_000), 20_000, 33_000)
+  var bench = village(charge, 5500 + (33_000 - charge) / 2, 1000, 1000)
+  run_night(edit bench, 999)
+  expect [clinic, north, south].all(line => bench.dark_minutes(line) == 0)
+}
+
+test "the fuel reserve is left alone while the battery can carry the clinic" (
+  extra: Charge,
+  north_watts: Draw,
+  south_watts: Draw,
+) {
+  var bench = village(10_200 + extra, 5000, north_watts, south_watts)
+  run_night(edit bench, 999)
+  expect bench.fuel == 5000
+}
+
+test "the fuel reserve gets the clinic through a night that the battery couldn't" {
+  var bench = village(1000, 5000, 1000, 1000)
+  run_night(edit bench, 999)
+  expect bench.dark_minutes(clinic) == 0
+}
+
+type Minute = u16 where it < 1440
+
+data Sample {
+  seconds: u32,
+  minute: Minute,
+  charge: u32,
+  solar: u32,
+  fuel: u32,
+  is_running: Bool,
+  meters: [Meter; 4],
+}
+
+test "no readings cause a panic, a mill on fuel, or a history that can't be loaded" (
+  lines: [Line; 4],
+  battery: Battery,
+  generator: Generator,
+  morning: Minute,
+  evening: Minute,
+  samples: List<Sample>,
+) {
+  site = Site {
+    lines: List.filled_by(4, at => Line { ..lines[at], id: u32(at) }),
+    battery: Battery {
+      ..battery,
+      reserve_watt_hours: min(battery.reserve_watt_hours, battery.capacity_watt_hours),
+    },
+    generator: Generator {
+      ..generator,
+      milliliters_per_hour: max(generator.milliliters_per_hour, 1),
+    },
+    morning_minute: min(morning, evening),
+    evening_minute: max(morning, evening),
+  }
+
+  if morning == evening {
+    expect Rationer.new(site) fails :bad_daylight
+    return
+  }
+
+  var rationer = Rationer.new(site)
+  for sample in samples {
+    orders = rationer.step(Reading {
+      elapsed_seconds: sample.seconds,
+      minute_of_day: sample.minute,
+      charge_watt_hours: sample.charge,
+      solar_watts: sample.solar,
+      fuel_milliliters: sample.fuel,
+      is_generator_running: sample.is_running,
+      meters: sample.meters,
+    })
+
+    for at, line in lines {
+      is_on = (sample.meters[at].state == :on and not orders.cuts.has(at)) or orders.restore == at
+      expect not (is_on and line.kind == :flexible and orders.run_generator)
+    }
+  }
+
+  rationer.load(rationer.save())
+}
