@@ -159,7 +159,9 @@ export fn Rationer.step(edit self, reading: Reading) -> Orders fails BadReading 
 }
 
 fn Rationer.observe(edit self, reading: Reading, minute: MinuteOfDay) {
-  interval = Interval { start: @time, seconds: reading.elapsed_seconds, minute }
+  // An inverter can give about twice its rating for a moment.
+  possible_watts = 2 * (Int(reading.solar_watts) + @site.battery.max_watts + @site.generator.watts)
+  interval = Interval { start: @time, seconds: reading.elapsed_seconds, minute, possible_watts }
   for line, meter in reading.meters { @trackers[line].observe(@site.lines[line], meter, interval) }
 
   @time = darkness.advance(@time, reading.elapsed_seconds)

@@ -139,3 +139,15 @@ test "a switch that won't close holds nobody up, and is tried again in half an h
   expect bench.step(1) is Orders { restore: some(0), faulty_lines: [0], .. }
   expect bench.step().faulty_lines == []
 }
+
+test "one impossible reading from a meter is soon forgotten" {
+  var bench = Bench { ..Bench.new(), minute: 22 * 60 }
+  bench.meters[clinic].watts = 0xffff_ffff
+  _ = bench.step()
+  expect bench.step(0).cuts == [clinic]
+
+  bench.meters[clinic].watts = 1000
+  expect bench.step(300).restore == clinic
+  for _ in 0..3 { _ = bench.step() }
+  expect bench.meters.all(meter => meter.state == :on)
+}

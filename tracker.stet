@@ -64,7 +64,13 @@ table obeys(order: Order, switch: Switch) -> Bool {
 }
 
 // The time from one reading to the next, which was taken at `minute`.
-pub data Interval { start: CycleTime, seconds: u32, minute: MinuteOfDay }
+pub data Interval {
+  start: CycleTime,
+  seconds: u32,
+  minute: MinuteOfDay,
+  // A meter that shows more than this is wrong.
+  possible_watts: Int,
+}
 
 // Switches move just after a reading, so what the meter shows now is taken to have held for the
 // whole interval.
@@ -74,15 +80,20 @@ pub fn Tracker.observe(edit self, line: Line, meter: Meter, interval: Interval) 
   expected = @pending.take() else @disobeyed
   @disobeyed = if expected is some(order) and not obeys(order, meter.state) { order } else { none }
 
-  if meter.state == :on {
-    (@time_off, @last_watts) = (0s, meter.watts)
-
-    // A mill that has been kept waiting starts work when it can, whatever it usually does then.
-    if line.kind != :flexible {
-      @profile.learn(interval.minute, meter.watts, interval.seconds)
-    }
-  } else {
+  if meter.state != :on {
     @time_off += Duration.from_seconds(interval.seconds)
+    return
+  }
+
+  @time_off = 0s
+
+  // A line that's believed to need too much is kept dark, and so could never correct that belief.
+  if meter.watts > interval.possible_watts { return }
+  @last_watts = meter.watts
+
+  // A mill that has been kept waiting starts work when it can, whatever it usually does then.
+  if line.kind != :flexible {
+    @profile.learn(interval.minute, meter.watts, interval.seconds)
   }
 }
 
