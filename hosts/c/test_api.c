@@ -105,6 +105,37 @@ static void test_history_survives_a_restart(void) {
   rationer_drop_Rationer(&after);
 }
 
+// The slowest case: each dark line could displace each lit one, and still wouldn't fit.
+static void test_a_huge_site(void) {
+  enum { COUNT = 10000 };
+  static rationer_Line many_lines[COUNT];
+  static rationer_Meter many_meters[COUNT];
+  for (int line = 0; line < COUNT; line++) {
+    many_lines[line] = (rationer_Line){.id = line, .kind = rationer_Kind_ordinary, .usual_watts = 1, .starting_watts = 20000};
+    many_meters[line] = (rationer_Meter){line % 2 ? rationer_Switch_off : rationer_Switch_on, 1};
+  }
+
+  rationer_Site huge = site;
+  huge.lines = (rationer_LineList){many_lines, COUNT, 0};
+  rationer_RationerOrBadSite made = rationer_Rationer_new(&huge);
+  EXPECT(made.kind == rationer_RationerOrBadSite_ok);
+
+  reading = (rationer_Reading){.elapsed_seconds = 3600, .charge_watt_hours = 100000, .meters = {many_meters, COUNT}};
+  rationer_Orders orders = step(&made.ok);
+  EXPECT(orders.cuts.size == 0 && !orders.restore.is_some);
+  rationer_drop_Orders(&orders);
+
+  reading.charge_watt_hours = 0;
+  orders = step(&made.ok);
+  EXPECT(orders.cuts.size == COUNT / 2);
+  rationer_drop_Orders(&orders);
+
+  rationer_U8List saved = rationer_Rationer_save(&made.ok);
+  EXPECT(rationer_Rationer_load(&made.ok, (rationer_Bytes){saved.data, saved.size}).kind == rationer_NothingOrBadHistory_ok);
+  rationer_drop_U8List(&saved);
+  rationer_drop_Rationer(&made.ok);
+}
+
 static void test_bad_input_is_refused(void) {
   rationer_Rationer rationer = start();
   reading.meters.size = LINE_COUNT - 1;
@@ -126,5 +157,6 @@ int main(void) {
   test_a_line_is_restored();
   test_the_generator_is_ordered();
   test_history_survives_a_restart();
+  test_a_huge_site();
   test_bad_input_is_refused();
 }
