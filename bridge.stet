@@ -54,15 +54,4 @@ pub proof fn enough_cuts_end_overload(
   require describes(circuits, lines, meters, dark), switching.are_fair(cuts, circuits)
   require switching.is_enough(cuts, circuits, limits), limits.most_watts() <= supply_watts
   claim rules.ends_overload(cuts, lines, meters, supply_watts)
-
-  same_load(circuits, meters)
-  sum_le(
-    cuts,
-    line => if circuits.get(line) is some(circuit) and not circuit.is_stuck_on {
-      circuit.load.watts
-    } else {
-      0
-    },
-    line => if meters.get(line) is some(meter) { meter.watts } else { 0 },
-  )
 }

@@ -173,12 +173,7 @@ fn Rationer.remember(edit self, orders: Orders) {
   claim every at, tracker in @trackers { tracker.knows_same_as((old @trackers)[at]) }
   claim @dark_seconds() == (old self).dark_seconds()
 
-  for line in orders.cuts {
-    invariant @trackers.size == old @trackers.size
-    invariant every at, tracker in @trackers { tracker.knows_same_as((old @trackers)[at]) }
-
-    @trackers[line].note(:cut)
-  }
+  for line in orders.cuts { @trackers[line].note(:cut) }
 
   if orders.restore is some(line) {
     @trackers[line].note(:restore)

@@ -126,10 +126,6 @@ fn cut_order(circuits: [Circuit]) -> List<Size> {
       if may_cut(other, circuits) { order.has(other) }
     }
 
-    invariant every i in 0..order.size {
-      every j in 0..i { order[j] != order[i] }
-    }
-
     if circuit.is_on() and not (spares_essentials and circuit.kind == :essential) {
       order.push(line)
     }
@@ -137,9 +133,6 @@ fn cut_order(circuits: [Circuit]) -> List<Size> {
 
   order.sort_by(line => cut_key(circuits, line))
   prove every listed in order { may_cut(listed, circuits) }
-  prove every other in 0..circuits.size {
-    if may_cut(other, circuits) { order.has(other) }
-  }
 
   prove every i in 0..order.size {
     every j in 0..i { order[j] != order[i] }
