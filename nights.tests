@@ -124,7 +124,8 @@ test "no readings cause a panic, a mill on fuel, or a history that can't be load
 
     for at, line in lines {
       is_on = (sample.meters[at].state == :on and not orders.cuts.has(at)) or orders.restore == at
-      expect not (is_on and line.kind == :flexible and orders.run_generator)
+      is_stuck_on = sample.meters[at].state == :on and orders.faulty_lines.has(at)
+      expect not (is_on and line.kind == :flexible and orders.run_generator) or is_stuck_on
     }
   }
 

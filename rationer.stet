@@ -78,7 +78,7 @@ export fn Rationer.load(edit self, saved: [u8]) fails BadHistory {
 spec fn Rationer.dark_seconds(self) -> [Int] { @trackers.map(tracker => tracker.dark_seconds()) }
 
 // Takes a reading, and returns what to do about it. Call it every few seconds, or at least once a
-// minute, and again straight after making any cuts. A reading that's refused changes nothing.
+// minute, and once more straight after making cuts. A reading that's refused changes nothing.
 export fn Rationer.step(edit self, reading: Reading) -> Orders fails BadReading {
   spec lines = (old @site).lines
   spec meters = reading.meters

@@ -151,3 +151,11 @@ test "one impossible reading from a meter is soon forgotten" {
   for _ in 0..3 { _ = bench.step() }
   expect bench.meters.all(meter => meter.state == :on)
 }
+
+test "a mill that's stuck on doesn't keep the clinic from coming back" {
+  var bench = Bench { ..Bench.new(), minute: 22 * 60, charge: 31_000, fuel: 50_000 }
+  bench.meters[clinic].state = :off
+  expect bench.ask(60).cuts == [mill]
+  expect bench.step(60) is Orders { restore: some(0), faulty_lines: [3], .. }
+  expect bench.step(60).cuts == [mill]
+}

@@ -30,7 +30,7 @@ pub data Circuit {
   surge_watts: Int,
   // What it would use in a whole night.
   night_watt_hours: Int = 0,
-} where load.watts >= 0 and load.watt_hours >= 0 and night_watt_hours >= 0
+} where load.watts >= 0 and surge_watts >= 0 and load.watt_hours >= 0 and night_watt_hours >= 0
 
 pub fn Circuit.is_on(self) -> Bool { @state == :on }
 
@@ -224,9 +224,15 @@ fn cuts_to_fit(
   budget: Budget,
 ) -> Size? {
   claim if result is some(count) { count <= order.size }
+  claim if result is some(count) and lit.watts == watts_after([], circuits) {
+    watts_after(order[..count], circuits) <= budget.keep.most_watts()
+  }
 
   var load = lit
   for turn, line in order {
+    invariant lit.watts - load.watts
+      == watts_after([], circuits) - watts_after(order[..turn], circuits)
+
     if not waiting.may_displace(circuits[line]) { break }
     load = load.minus(circuits[line].relief())
     if budget.has_room(waiting, load) { return turn + 1 }
@@ -237,7 +243,10 @@ fn cuts_to_fit(
 
 // Restores the most deserving line that there can be room for, or makes the room for it.
 fn bring_back(circuits: [Circuit], budget: Budget) -> Move {
-  claim if result is :cut(cuts) { are_fair(cuts, circuits) }
+  claim if result is :cut(cuts) {
+    are_fair(cuts, circuits) and watts_after(cuts, circuits) <= budget.keep.most_watts()
+  }
+
   claim if result is :restore(line) { may_restore(line, circuits, budget.keep) }
 
   order = cut_order(circuits)
@@ -277,6 +286,9 @@ pub fn choose(circuits: [Circuit], budget: Budget, is_settled: Bool) -> Move {
   }
 
   cuts = shed(circuits, budget.keep)
-  if not cuts.is_empty() { return :cut(cuts) }
-  if is_settled { bring_back(circuits, budget) } else { :wait }
+  if cuts.any(line => not circuits[line].is_stuck_on) { return :cut(cuts) }
+
+  // Asking a stuck switch again can wait for a step, or it would hold up every restoration.
+  move = if is_settled { bring_back(circuits, budget) } else { :wait }
+  if move is :wait and not cuts.is_empty() { :cut(cuts) } else { move }
 }
