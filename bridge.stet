@@ -37,6 +37,7 @@ pub proof fn fair_cuts_keep_rules(
   dark: [Int],
 ) {
   require describes(circuits, lines, meters, dark), switching.are_fair(cuts, circuits)
+  claim rules.cuts_lit_lines(cuts, meters)
   claim rules.spares_essentials(cuts, lines, meters)
   claim rules.cuts_flexible_first(cuts, lines, meters)
   claim rules.cuts_least_dark_first(cuts, lines, meters, dark)

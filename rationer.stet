@@ -85,10 +85,15 @@ export fn Rationer.step(edit self, reading: Reading) -> Orders fails BadReading 
   claim fails == (meters.size != lines.size or reading.minute_of_day >= 1440)
   claim if fails { identical(self, old self) } else { identical(@site, old @site) }
 
+  claim if succeeds { rules.cuts_lit_lines(result.cuts, meters) }
   claim if succeeds { rules.spares_essentials(result.cuts, lines, meters) }
   claim if succeeds { rules.cuts_flexible_first(result.cuts, lines, meters) }
   claim if succeeds {
     rules.cuts_least_dark_first(result.cuts, lines, meters, @dark_seconds())
+  }
+
+  claim if succeeds {
+    rules.cuts_essentials_only_on_overload(result.cuts, lines, meters, result.available_watts)
   }
 
   claim if succeeds {
@@ -159,6 +164,8 @@ export fn Rationer.step(edit self, reading: Reading) -> Orders fails BadReading 
 }
 
 fn Rationer.observe(edit self, reading: Reading, minute: MinuteOfDay) {
+  claim @since_restore == old @since_restore + Duration.from_seconds(reading.elapsed_seconds)
+
   // An inverter can give about twice its rating for a moment.
   possible_watts = 2 * (Int(reading.solar_watts) + @site.battery.max_watts + @site.generator.watts)
   interval = Interval { start: @time, seconds: reading.elapsed_seconds, minute, possible_watts }
@@ -172,6 +179,7 @@ fn Rationer.remember(edit self, orders: Orders) {
   claim @trackers.size == old @trackers.size
   claim every at, tracker in @trackers { tracker.knows_same_as((old @trackers)[at]) }
   claim @dark_seconds() == (old self).dark_seconds()
+  claim @since_restore == if orders.restore is none { old @since_restore } else { 0s }
 
   for line in orders.cuts { @trackers[line].note(:cut) }
 

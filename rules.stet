@@ -10,6 +10,13 @@ spec fn is_lit(line: Int, kind: Kind, lines: [Line], meters: [Meter]) -> Bool {
     and meters[line].state == :on
 }
 
+// Only lines that are on are cut, and none of them twice.
+pub spec fn cuts_lit_lines(cuts: [Size], meters: [Meter]) -> Bool {
+  every turn, line in cuts {
+    line < meters.size and meters[line].state == :on and not cuts[..turn].has(line)
+  }
+}
+
 // An essential line is cut only if the meters show every ordinary line off.
 pub spec fn spares_essentials(cuts: [Size], lines: [Line], meters: [Meter]) -> Bool {
   every line in cuts {
@@ -56,6 +63,17 @@ pub spec fn supply(site: Site, reading: Reading, run_generator: Bool) -> Int {
 
 pub spec fn metered_watts(meters: [Meter]) -> Int {
   meters.sum(meter => if meter.state == :on { meter.watts } else { 0 })
+}
+
+// An essential line is cut only if the village is drawing more than can be supplied.
+pub spec fn cuts_essentials_only_on_overload(
+  cuts: [Size],
+  lines: [Line],
+  meters: [Meter],
+  supply_watts: Int,
+) -> Bool {
+  metered_watts(meters) > supply_watts
+    or every line in cuts { not is_lit(line, :essential, lines, meters) }
 }
 
 // Either the cuts bring the load within the supply, or they include every line that may be cut.

@@ -169,15 +169,25 @@ pub spec fn is_enough(cuts: [Size], circuits: [Circuit], limits: Limits) -> Bool
   }
 }
 
+// Whether the cuts leave every essential line alone, unless their limit is exceeded.
+pub spec fn is_forced(cuts: [Size], circuits: [Circuit], limit: Limit) -> Bool {
+  limit.watt_hours is not none
+    or watts_after([], circuits) > limit.watts
+    or every line in cuts { line < circuits.size and circuits[line].kind != :essential }
+}
+
 // Returns the lines to cut, in order, to bring the load within the limits.
 fn shed(circuits: [Circuit], limits: Limits) -> List<Size> {
   claim are_fair(result, circuits)
   claim is_enough(result, circuits, limits)
+  claim is_forced(result, circuits, limits.essential)
 
   order = cut_order(circuits)
   var load = lit_load(circuits), cuts = List<Size>()
   for turn, line in order {
     invariant cuts == order[..turn] and load.watts == watts_after(cuts, circuits)
+    invariant load.watts <= watts_after([], circuits)
+      and is_forced(cuts, circuits, limits.essential)
 
     circuit = circuits[line]
     if limits.of(circuit.kind).allows(load) { break }
@@ -224,6 +234,10 @@ fn cuts_to_fit(
   budget: Budget,
 ) -> Size? {
   claim if result is some(count) { count <= order.size }
+  claim if result is some(count) {
+    every line in order[..count] { circuits[line].kind != :essential }
+  }
+
   claim if result is some(count) and lit.watts == watts_after([], circuits) {
     watts_after(order[..count], circuits) <= budget.keep.most_watts()
   }
@@ -243,6 +257,7 @@ fn cuts_to_fit(
 
 // Restores the most deserving line that there can be room for, or makes the room for it.
 fn bring_back(circuits: [Circuit], budget: Budget) -> Move {
+  claim if result is :cut(cuts) { is_forced(cuts, circuits, budget.keep.essential) }
   claim if result is :cut(cuts) {
     are_fair(cuts, circuits) and watts_after(cuts, circuits) <= budget.keep.most_watts()
   }
@@ -276,6 +291,7 @@ pub spec fn may_restore(line: Int, circuits: [Circuit], limits: Limits) -> Bool 
 
 // Decides this step's move. `is_settled` says that the last restored line's surge is over.
 pub fn choose(circuits: [Circuit], budget: Budget, is_settled: Bool) -> Move {
+  claim if result is :cut(cuts) { is_forced(cuts, circuits, budget.keep.essential) }
   claim if result is :cut(cuts) { are_fair(cuts, circuits) }
   claim if result is :restore(line) { is_settled and may_restore(line, circuits, budget.keep) }
 
