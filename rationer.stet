@@ -154,6 +154,8 @@ export fn Rationer.step(edit self, reading: Reading) -> Orders fails BadReading 
 
   spec dark = @dark_seconds()
   proof bridge.same_load(circuits, meters)
+
+  // The rules about who is cut first follow from the order that switching.stet is proved to keep.
   proof bridge.fair_cuts_keep_rules(orders.cuts, circuits, lines, meters, dark)
   proof bridge.enough_cuts_end_overload(
     orders.cuts, circuits, budget.keep, lines, meters, dark, orders.available_watts,

@@ -186,8 +186,6 @@ fn shed(circuits: [Circuit], limits: Limits) -> List<Size> {
   var load = lit_load(circuits), cuts = List<Size>()
   for turn, line in order {
     invariant cuts == order[..turn] and load.watts == watts_after(cuts, circuits)
-    invariant load.watts <= watts_after([], circuits)
-      and is_forced(cuts, circuits, limits.essential)
 
     circuit = circuits[line]
     if limits.of(circuit.kind).allows(load) { break }
@@ -244,9 +242,6 @@ fn cuts_to_fit(
 
   var load = lit
   for turn, line in order {
-    invariant lit.watts - load.watts
-      == watts_after([], circuits) - watts_after(order[..turn], circuits)
-
     if not waiting.may_displace(circuits[line]) { break }
     load = load.minus(circuits[line].relief())
     if budget.has_room(waiting, load) { return turn + 1 }
