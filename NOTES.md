@@ -6,6 +6,10 @@
   is stuck on, even if the inverter then has to trip by itself.
 - **How long is "recent"?** Taken as four weeks: the current day and the 27 before it. A minute
   counts the same by day or by night, and whatever made the line dark.
+- **How should a new line be treated?** It starts with no dark minutes, so by the spec's rule it's
+  cut first, perhaps for whole nights, until it has caught up with the others.
+- **How much fuel may one night use?** All of it above the reserve. The library isn't told when the
+  next delivery comes, so it doesn't spread fuel over a cloudy week.
 
 ## Rules that must always hold
 1. The clinic never loses power while a neighborhood still has it: an essential line is cut only
@@ -17,3 +21,45 @@
 5. An overload is never left standing while there's a line that may be cut.
 6. A line that's locked out, because someone is working on it, is never switched on.
 7. The generator is never run dry, and the fuel that's kept for essential lines is left for them.
+
+## Other rules
+Planning:
+- At night, the battery holds back what essential lines are projected to need until morning, and
+  its reserve. Ordinary lines share the rest, and whatever the spare fuel can make.
+- By day the plan looks an hour ahead at the present sunshine, and the essential lines' night is
+  stored evenly between morning and evening. So neighborhoods can be cut on a very dull day.
+- A flexible line runs only on what's left once the whole village's night is provided for in the
+  same way, and never while the generator is ordered to run.
+- Each line's draw is learned for each hour of the day, in about a week. A night that's unlike the
+  others shows only as the charge falls, and the reserves have to cover it.
+- Nothing is learned from a meter that shows over twice what the site could supply. The reading
+  still counts as an overload.
+- No energy is set aside for a line that's locked out, or whose switch won't close.
+
+Switching:
+- No forecast cuts an essential line. On an overload they go from the last listed to the first.
+- Ordinary lines with equal dark time are cut in the order listed, and restored in the reverse.
+- A dark line takes the place of less important ones at once, and of ordinary or flexible lines of
+  its own kind once it has had 30 more dark minutes than they have.
+- Essential lines come back first, and then those that have been dark longest. One that can't fit is
+  passed over, but flexible lines wait until every other line in service is on.
+- A line rests for 5 minutes after it goes off, and comes back only with energy to spare for half an
+  hour. One that's off at startup doesn't rest, but nothing is restored in the first 30 seconds.
+- A line's estimated surge is its `starting_watts` plus its usual draw at that hour, or plus its
+  last draw if that was higher and it went off within the hour.
+- A switch that hasn't obeyed by the next reading is reported. Other lines are cut in place of one
+  that's stuck on, and one that won't close is tried every 30 minutes.
+
+The generator:
+- It starts as soon as a shortage of energy is foreseen, if the battery has room for half an hour of
+  its output. It also starts when the village needs more power than it has, even for a surge.
+- It runs for at least 30 minutes unless the fuel falls to the reserve, and stops when the battery
+  is full or the shortage is covered with 15 minutes of its output over.
+- It isn't started for ordinary lines with less than 30 minutes of fuel above the reserve.
+- If it isn't running 3 minutes after its order, or stops by itself, it's reported and not relied
+  on. It's tried again after 15 minutes.
+- One that was started by hand isn't counted on, unless the library wants it running too.
+
+Restarts:
+- Dark time and learned demand are saved. Timers and faults aren't.
+- The time that a daemon was down counts only if it's passed as `elapsed_seconds`.
