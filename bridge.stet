@@ -2,7 +2,7 @@
 
 import ./rules
 import ./site { Line, Meter }
-import ./switching { Circuit, Limits }
+import ./switching { Circuit, Limit, Limits }
 
 // Whether the circuits are true to these lines, meters and dark times.
 pub spec fn describes(circuits: [Circuit], lines: [Line], meters: [Meter], dark: [Int]) -> Bool {
@@ -41,6 +41,7 @@ pub proof fn fair_cuts_keep_rules(
   claim rules.spares_essentials(cuts, lines, meters)
   claim rules.cuts_flexible_first(cuts, lines, meters)
   claim rules.cuts_least_dark_first(cuts, lines, meters, dark)
+  claim rules.cuts_last_essential_first(cuts, lines, meters)
 }
 
 pub proof fn enough_cuts_end_overload(
@@ -55,4 +56,33 @@ pub proof fn enough_cuts_end_overload(
   require describes(circuits, lines, meters, dark), switching.are_fair(cuts, circuits)
   require switching.is_enough(cuts, circuits, limits), limits.most_watts() <= supply_watts
   claim rules.ends_overload(cuts, lines, meters, supply_watts)
+}
+
+// Whether the lines that are on and reported as faulty are just those that are stuck.
+pub spec fn reports_stuck(faulty_lines: [Size], circuits: [Circuit]) -> Bool {
+  every at, circuit in circuits {
+    if circuit.state == :on { circuit.is_stuck_on == faulty_lines.has(at) }
+  }
+}
+
+pub proof fn forced_cuts_are_fewest(
+  cuts: [Size],
+  circuits: [Circuit],
+  limit: Limit,
+  lines: [Line],
+  meters: [Meter],
+  dark: [Int],
+  faulty_lines: [Size],
+) {
+  require describes(circuits, lines, meters, dark), reports_stuck(faulty_lines, circuits)
+  require switching.are_fair(cuts, circuits)
+  require switching.is_forced(cuts, circuits, limit), limit.watt_hours is none
+  claim rules.cuts_fewest_essentials(cuts, lines, meters, faulty_lines, limit.watts)
+  claim rules.cuts_essentials_only_on_overload(cuts, lines, meters, limit.watts)
+
+  same_load(circuits, meters)
+  prove every turn in 0..=cuts.size {
+    switching.watts_after(cuts[..turn], circuits)
+      == rules.metered_watts(meters) - rules.relief_watts(cuts[..turn], meters, faulty_lines)
+  }
 }

@@ -97,6 +97,14 @@ export fn Rationer.step(edit self, reading: Reading) -> Orders fails BadReading 
   }
 
   claim if succeeds {
+    rules.cuts_fewest_essentials(
+      result.cuts, lines, meters, result.faulty_lines, result.available_watts,
+    )
+  }
+
+  claim if succeeds { rules.cuts_last_essential_first(result.cuts, lines, meters) }
+
+  claim if succeeds {
     rules.ends_overload(result.cuts, lines, meters, result.available_watts)
   }
 
@@ -161,11 +169,17 @@ export fn Rationer.step(edit self, reading: Reading) -> Orders fails BadReading 
     orders.cuts, circuits, budget.keep, lines, meters, dark, orders.available_watts,
   )
 
+  proof bridge.forced_cuts_are_fewest(
+    orders.cuts, circuits, budget.keep.essential, lines, meters, dark, orders.faulty_lines,
+  )
+
   @remember(orders)
   orders
 }
 
 fn Rationer.observe(edit self, reading: Reading, minute: MinuteOfDay) {
+  require reading.meters.size == @site.lines.size
+  claim every at, tracker in @trackers { tracker.agrees_with(reading.meters[at]) }
   claim @since_restore == old @since_restore + Duration.from_seconds(reading.elapsed_seconds)
 
   // An inverter can give about twice its rating for a moment.
@@ -192,6 +206,8 @@ fn Rationer.remember(edit self, orders: Orders) {
 }
 
 fn Rationer.faulty_lines(self) -> List<Size> {
+  claim every at, tracker in @trackers { result.has(at) == tracker.is_faulty() }
+
   var lines = List<Size>()
   for line, tracker in @trackers {
     if tracker.is_faulty() { lines.push(line) }
@@ -205,6 +221,12 @@ fn Rationer.circuits(self, reading: Reading, minute: MinuteOfDay) -> List<Circui
   claim bridge.describes(result, @site.lines, reading.meters, @dark_seconds())
   claim every at, circuit in result {
     circuit.surge_watts == @trackers[at].surge_watts(@site.lines[at], minute)
+  }
+
+  claim every at, circuit in result {
+    if circuit.state == :on and @trackers[at].agrees_with(reading.meters[at]) {
+      circuit.is_stuck_on == @trackers[at].is_faulty()
+    }
   }
 
   List.filled_by(

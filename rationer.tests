@@ -21,6 +21,20 @@ test "with an empty battery the clinic goes last, and only if the panels can't c
   expect bench.step(0).cuts == [clinic]
 }
 
+test "the clinic stays on if cutting the mill is enough" {
+  var bench = Bench { ..Bench.new(), charge: 0, solar: 1500 }
+  for line in [north, south] { bench.meters[line].state = :off }
+  expect bench.step().cuts == [mill]
+  expect bench.step(0).cuts == []
+}
+
+test "essential lines go from the last listed, and only as many as have to" {
+  var site = small_site()
+  for line in [north, south] { site.lines[line].kind = :essential }
+  var bench = Bench { ..Bench.new(site), charge: 0, solar: 2000 }
+  expect bench.step().cuts == [mill, south]
+}
+
 test "two lines can't share an id" {
   var site = small_site()
   site.lines[mill].id = 11

@@ -76,6 +76,41 @@ pub spec fn cuts_essentials_only_on_overload(
     or every line in cuts { not is_lit(line, :essential, lines, meters) }
 }
 
+// The power that these cuts take away. Nothing is expected of a switch that's reported as faulty.
+pub spec fn relief_watts(cuts: [Size], meters: [Meter], faulty_lines: [Size]) -> Int {
+  cuts.sum(line => if meters.get(line) is some(meter) and not faulty_lines.has(line) {
+    meter.watts
+  } else {
+    0
+  })
+}
+
+// An essential line is cut only if the cuts before it would leave the overload standing.
+pub spec fn cuts_fewest_essentials(
+  cuts: [Size],
+  lines: [Line],
+  meters: [Meter],
+  faulty_lines: [Size],
+  supply_watts: Int,
+) -> Bool {
+  every turn, line in cuts {
+    if is_lit(line, :essential, lines, meters) {
+      metered_watts(meters) - relief_watts(cuts[..turn], meters, faulty_lines) > supply_watts
+    }
+  }
+}
+
+// No essential line is cut until every one that's listed after it has been.
+pub spec fn cuts_last_essential_first(cuts: [Size], lines: [Line], meters: [Meter]) -> Bool {
+  every turn, line in cuts {
+    every other in line + 1..lines.size {
+      if is_lit(line, :essential, lines, meters) and is_lit(other, :essential, lines, meters) {
+        cuts[..turn].has(other)
+      }
+    }
+  }
+}
+
 // Either the cuts bring the load within the supply, or they include every line that may be cut.
 pub spec fn ends_overload(cuts: [Size], lines: [Line], meters: [Meter], supply_watts: Int) -> Bool {
   relief = cuts.sum(line => if meters.get(line) is some(meter) { meter.watts } else { 0 })

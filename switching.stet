@@ -74,13 +74,15 @@ pub spec fn Limits.most_watts(self) -> Int {
   max(@flexible.watts, max(@ordinary.watts, @essential.watts))
 }
 
-// Whether the rules say that `first` has to be cut before `second`.
-pub spec fn is_cut_before(first: Circuit, second: Circuit) -> Bool {
+// Whether the rules say that one line has to be cut before another.
+pub spec fn is_cut_before(line: Int, other: Int, circuits: [Circuit]) -> Bool {
+  first = circuits.get(line) else return false
+  second = circuits.get(other) else return false
   match first.kind {
     :flexible => second.kind != :flexible
     :ordinary => second.kind == :essential
       or (second.kind == :ordinary and first.dark_seconds < second.dark_seconds)
-    :essential => false
+    :essential => second.kind == :essential and line > other
   }
 }
 
@@ -97,7 +99,7 @@ pub spec fn may_cut(line: Int, circuits: [Circuit]) -> Bool {
 pub spec fn are_fair(cuts: [Size], circuits: [Circuit]) -> Bool {
   every turn, line in cuts {
     may_cut(line, circuits) and not cuts[..turn].has(line) and every other, circuit in circuits {
-      if circuit.is_on() and is_cut_before(circuit, circuits[line]) { cuts[..turn].has(other) }
+      if circuit.is_on() and is_cut_before(other, line, circuits) { cuts[..turn].has(other) }
     }
   }
 }
@@ -139,7 +141,7 @@ fn cut_order(circuits: [Circuit]) -> List<Size> {
   }
 
   prove every i in 0..order.size {
-    every j in i..order.size { not is_cut_before(circuits[order[j]], circuits[order[i]]) }
+    every j in i..order.size { not is_cut_before(order[j], order[i], circuits) }
   }
 
   order
@@ -169,11 +171,12 @@ pub spec fn is_enough(cuts: [Size], circuits: [Circuit], limits: Limits) -> Bool
   }
 }
 
-// Whether the cuts leave every essential line alone, unless their limit is exceeded.
+// Whether each essential line that's cut would still be over its limit after the cuts before it.
 pub spec fn is_forced(cuts: [Size], circuits: [Circuit], limit: Limit) -> Bool {
-  limit.watt_hours is not none
-    or watts_after([], circuits) > limit.watts
-    or every line in cuts { line < circuits.size and circuits[line].kind != :essential }
+  limit.watt_hours is not none or every turn, line in cuts {
+    line < circuits.size
+      and if circuits[line].kind == :essential { watts_after(cuts[..turn], circuits) > limit.watts }
+  }
 }
 
 // Returns the lines to cut, in order, to bring the load within the limits.
@@ -186,6 +189,7 @@ fn shed(circuits: [Circuit], limits: Limits) -> List<Size> {
   var load = lit_load(circuits), cuts = List<Size>()
   for turn, line in order {
     invariant cuts == order[..turn] and load.watts == watts_after(cuts, circuits)
+    invariant is_forced(cuts, circuits, limits.essential)
 
     circuit = circuits[line]
     if limits.of(circuit.kind).allows(load) { break }

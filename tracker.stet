@@ -50,6 +50,11 @@ pub fn Tracker.dark_seconds(self) -> Int { @darkness.seconds() }
 
 pub fn Tracker.is_faulty(self) -> Bool { @disobeyed is not none }
 
+// Whether any fault that it knows of is one that this meter still shows.
+pub spec fn Tracker.agrees_with(self, meter: Meter) -> Bool {
+  not (@disobeyed == :restore and meter.state == :on)
+}
+
 // Whether two trackers differ only in the orders that they've been told of.
 pub spec fn Tracker.knows_same_as(self, other: Tracker) -> Bool {
   identical(self, Tracker { ..other, pending: @pending, since_order: @since_order })
