@@ -6,6 +6,7 @@ import ./darkness { CycleTime }
 import ./daylight { Daylight }
 import ./engine { Engine }
 import ./history { History }
+import ./ledger { DarkDays }
 import ./outlook { Outlook }
 import ./rules
 import ./site { BadReading, BadSite, MinuteOfDay, Reading, Site }
@@ -45,7 +46,15 @@ pub type Rationer {
   since_restore: Duration = 0s,
 } where trackers.size == site.lines.size
 
+spec fn Rationer.dark_days(self) -> [DarkDays] {
+  @trackers.map(tracker => tracker.dark_days(@time))
+}
+
+spec fn Rationer.dark_seconds(self) -> [Int] { @dark_days().map(days => days.seconds()) }
+
 export fn Rationer.new(site: Site) -> Rationer fails BadSite {
+  claim if succeeds { result.dark_days() == site.lines.map(_ => DarkDays.new()) }
+
   site.check()
   daylight = Daylight.between(site.morning_minute, site.evening_minute) else fail :bad_daylight
   Rationer { site, daylight, trackers: site.lines.map(line => Tracker.new(line)) }
@@ -53,6 +62,9 @@ export fn Rationer.new(site: Site) -> Rationer fails BadSite {
 
 // How long a line has been dark in the last four weeks, or none if there's no such line.
 export fn Rationer.dark_minutes(self, line: Int) -> Int? {
+  claim (result is none) == not 0 <= line < @site.lines.size
+  claim if result is some(minutes) { minutes == @dark_seconds()[line] / 60 }
+
   (try @trackers.get(line)).dark_seconds() / 60
 }
 
@@ -75,8 +87,6 @@ export fn Rationer.load(edit self, saved: [u8]) fails BadHistory {
   @time = past.time
 }
 
-spec fn Rationer.dark_seconds(self) -> [Int] { @trackers.map(tracker => tracker.dark_seconds()) }
-
 // Takes a reading, and returns what to do about it. Call it every few seconds, or at least once a
 // minute, and once more straight after making cuts. A reading that's refused changes nothing.
 export fn Rationer.step(edit self, reading: Reading) -> Orders fails BadReading {
@@ -84,6 +94,14 @@ export fn Rationer.step(edit self, reading: Reading) -> Orders fails BadReading 
   spec meters = reading.meters
   claim fails == (meters.size != lines.size or reading.minute_of_day >= 1440)
   claim if fails { identical(self, old self) } else { identical(@site, old @site) }
+
+  // The time since the last reading counts as dark for each line that isn't on.
+  claim if succeeds {
+    every at, meter in reading.meters {
+      @dark_days()[at]
+        == (old self).dark_days()[at].after(reading.elapsed_seconds, meter.state != :on)
+    }
+  }
 
   claim if succeeds { rules.cuts_lit_lines(result.cuts, meters) }
   claim if succeeds { rules.spares_essentials(result.cuts, lines, meters) }
@@ -179,6 +197,11 @@ export fn Rationer.step(edit self, reading: Reading) -> Orders fails BadReading 
 
 fn Rationer.observe(edit self, reading: Reading, minute: MinuteOfDay) {
   require reading.meters.size == @site.lines.size
+  claim every at, meter in reading.meters {
+    @dark_days()[at]
+      == (old self).dark_days()[at].after(reading.elapsed_seconds, meter.state != :on)
+  }
+
   claim every at, tracker in @trackers { tracker.agrees_with(reading.meters[at]) }
   claim @since_restore == old @since_restore + Duration.from_seconds(reading.elapsed_seconds)
 
@@ -194,7 +217,7 @@ fn Rationer.observe(edit self, reading: Reading, minute: MinuteOfDay) {
 fn Rationer.remember(edit self, orders: Orders) {
   claim @trackers.size == old @trackers.size
   claim every at, tracker in @trackers { tracker.knows_same_as((old @trackers)[at]) }
-  claim @dark_seconds() == (old self).dark_seconds()
+  claim @dark_days() == (old self).dark_days()
   claim @since_restore == if orders.restore is none { old @since_restore } else { 0s }
 
   for line in orders.cuts { @trackers[line].note(:cut) }

@@ -4,6 +4,7 @@ import ./darkness { CycleTime, DarkLog }
 import ./daylight { Daylight }
 import ./demand { Profile }
 import ./history { LineHistory }
+import ./ledger { DarkDays }
 import ./site { Line, Meter, MinuteOfDay, Switch }
 import ./switching { Circuit, Load, State }
 
@@ -46,7 +47,13 @@ pub fn Tracker.recall(edit self, line: Line, saved: read LineHistory?) {
   if line.kind != :flexible { @profile = history.profile }
 }
 
-pub fn Tracker.dark_seconds(self) -> Int { @darkness.seconds() }
+pub fn Tracker.dark_seconds(self) -> Int {
+  claim every time: CycleTime { result == @dark_days(time).seconds() }
+
+  @darkness.seconds()
+}
+
+pub spec fn Tracker.dark_days(self, time: CycleTime) -> DarkDays { @darkness.dark_days(time) }
 
 pub fn Tracker.is_faulty(self) -> Bool { @disobeyed is not none }
 
@@ -80,6 +87,9 @@ pub data Interval {
 // Switches move just after a reading, so what the meter shows now is taken to have held for the
 // whole interval.
 pub fn Tracker.observe(edit self, line: Line, meter: Meter, interval: Interval) {
+  claim @dark_days(darkness.advance(interval.start, interval.seconds))
+    == (old self).dark_days(interval.start).after(interval.seconds, meter.state != :on)
+
   @darkness.record(interval.start, interval.seconds, meter.state != :on)
   @since_order += Duration.from_seconds(interval.seconds)
   expected = @pending.take() else @disobeyed
