@@ -23,6 +23,8 @@
 7. The generator is never run dry, and the fuel that's kept for essential lines is left for them.
 
 ## Other rules
+A site of more than a million lines is refused, so that no sum can overflow.
+
 Planning:
 - At night, the battery holds back what essential lines are projected to need until morning, and
   its reserve. Ordinary lines share the rest, and whatever the spare fuel can make.

@@ -50,8 +50,9 @@ pub fn DarkLog.is_possible_at(self, time: CycleTime) -> Bool {
 
 // Accounts for the `seconds` that passed after `start`, which may span any number of days.
 pub fn DarkLog.record(edit self, start: CycleTime, seconds: u32, is_dark: Bool) {
+  proved require @is_possible_at(start)
   claim @dark_days(advance(start, seconds)) == (old self).dark_days(start).after(seconds, is_dark)
-  claim if (old self).is_possible_at(start) { @is_possible_at(advance(start, seconds)) }
+  claim @is_possible_at(advance(start, seconds))
 
   end = start + seconds
   (first_day, last_day) = (start / seconds_per_day, end / seconds_per_day)

@@ -1,6 +1,6 @@
 // Divides the day from the night, and says how far ahead to plan.
 
-import ./site { MinuteOfDay, minutes_per_day }
+import ./site { MinuteOfDay, WattHours, minutes_per_day }
 
 pub type Minutes = Int where 1 <= it < minutes_per_day
 
@@ -36,7 +36,9 @@ pub fn Daylight.horizon(self, now: MinuteOfDay) -> Span {
 
 // How much of what the coming night needs should be stored by the end of the horizon. It grows
 // evenly through the day. At night it's 0, as the horizon itself then covers the need.
-pub fn Daylight.share_due(self, now: MinuteOfDay, watt_hours: Int) -> Int {
+pub fn Daylight.share_due(self, now: MinuteOfDay, watt_hours: WattHours) -> Int {
+  claim 0 <= result <= watt_hours
+
   if not @has(now) { return 0 }
   watt_hours * (now + @horizon(now).minutes - @morning) / (@evening - @morning)
 }

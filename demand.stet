@@ -3,7 +3,7 @@
 
 import bytes { Bytes }
 import ./daylight { Span }
-import ./site { MinuteOfDay, Watts }
+import ./site { MinuteOfDay, Watts, most_watt_hours, most_watts }
 
 // Averages are kept in microwatts, so that a reading that stands for one second still moves them.
 const micro = 1_000_000
@@ -30,9 +30,13 @@ pub fn Profile.watts(self, minute: MinuteOfDay) -> Int { @hours[minute / 60].cei
 
 // The energy that's expected to be used in a span, rounded up.
 pub fn Profile.watt_hours(self, span: Span) -> Int {
+  claim 0 <= result <= most_watt_hours
+
   (start, end) = (span.start, span.start + span.minutes)
   var watt_minutes = 0
   for hour in start / 60..=end / 60 {
+    invariant 0 <= watt_minutes <= most_watts * max(min(end, hour * 60) - start, 0)
+
     overlap = min(end, (hour + 1) * 60) - max(start, hour * 60)
     watt_minutes += @watts(hour % 24 * 60) * overlap
   }

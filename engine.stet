@@ -1,7 +1,8 @@
 // Decides when the generator runs. It's started as soon as a shortage is foreseen, and not at the
 // last moment, so that there's still charge to ration if it fails.
 
-import ./site { Generator, Reading }
+import ./daylight { Minutes }
+import ./site { Generator, Reading, Watts, most_watts }
 
 // Short runs wear a diesel engine out.
 const shortest_run_minutes = 30
@@ -10,28 +11,34 @@ const shortest_run_minutes = 30
 const starting_time = 3m
 const retry_time = 15m
 
+// Power or energy for a whole site, with room to spare for the largest one's.
+pub type Amount = Int where -(1 << 60) <= it <= 1 << 60
+
 // What some lines lack without the generator. A negative number is a surplus.
 pub data Shortage {
-  watts: Int,
+  watts: Amount,
   // At the moment when the hardest of them to start is restored.
-  surge_watts: Int,
-  watt_hours: Int,
+  surge_watts: Amount,
+  watt_hours: Amount,
 }
 
 pub data Demand {
   essential: Shortage,
   village: Shortage,
   // How much more the battery can take.
-  room_watt_hours: Int,
+  room_watt_hours: Room,
 }
+
+// This is negative if the charge is more than the battery was said to hold.
+type Room = Int where -most_watts <= it <= most_watts
 
 // What the generator can be relied on for.
 pub data Backing {
   is_ordered: Bool,
   // The power that it gives now.
-  watts: Int,
+  watts: Watts,
   // The energy that it can give within the horizon, without the fuel that's kept for essentials.
-  watt_hours: Int,
+  watt_hours: Amount,
 }
 
 pub type Engine {
@@ -76,7 +83,7 @@ fn Engine.should_run(self, generator: Generator, fuel: u32, demand: Demand) -> B
     or @would_help(generator, demand.village, demand.room_watt_hours)
 }
 
-fn Engine.would_help(self, generator: Generator, shortage: Shortage, room: Int) -> Bool {
+fn Engine.would_help(self, generator: Generator, shortage: Shortage, room: Room) -> Bool {
   // A surge that's too large even with the generator would keep it running for nothing.
   if shortage.watts > 0 or 0 < shortage.surge_watts <= generator.watts { return true }
 
@@ -96,7 +103,9 @@ fn Engine.spare_fuel(self, generator: Generator, fuel: u32) -> Int {
   if spare > 0 and (@is_ordered or is_worth_starting) { spare } else { 0 }
 }
 
-pub fn Engine.backing(self, generator: Generator, reading: Reading, minutes: Int) -> Backing {
+pub fn Engine.backing(self, generator: Generator, reading: Reading, minutes: Minutes) -> Backing {
+  proved require generator.is_sound()
+
   if generator.watts == 0 or @has_failed {
     return Backing { is_ordered: @is_ordered, watts: 0, watt_hours: 0 }
   }

@@ -1,26 +1,36 @@
 // Projects the battery's charge, and turns the projection into limits for each kind of line.
 
-import ./daylight { Daylight }
-import ./engine { Backing, Demand, Shortage }
-import ./site { Battery, Kind, MinuteOfDay, Reading }
+import ./daylight { Daylight, Minutes }
+import ./engine { Amount, Backing, Demand, Shortage }
+import ./site {
+  Battery, Kind, MinuteOfDay, Reading, WattHours, Watts, max_lines, most_watt_hours, most_watts,
+}
 import ./switching { Budget, Circuit, Limit, Limits }
+
+// The sum of something over a site's lines.
+type Total = Int where 0 <= it <= max_lines * most_watt_hours
 
 // What some lines would take if they were all on.
 data Need {
-  watts: Int = 0,
+  watts: Total = 0,
   // The most that restoring one of them would add to that for a moment.
-  starting_watts: Int = 0,
+  starting_watts: Total = 0,
   // Until the end of the horizon, and the part of that for the lines that are off.
-  watt_hours: Int = 0,
-  unlit_watt_hours: Int = 0,
+  watt_hours: Total = 0,
+  unlit_watt_hours: Total = 0,
   // Over a whole night.
-  night_watt_hours: Int = 0,
-} where watt_hours >= 0 and night_watt_hours >= 0
+  night_watt_hours: Total = 0,
+}
 
 // The need of the lines that are in service, and at least as important as `least`.
 fn need_of(circuits: [Circuit], least: Kind) -> Need {
+  proved require circuits.size <= max_lines
+
   var need = Need {}
-  for circuit in circuits {
+  for at, circuit in circuits {
+    invariant need.watts <= at * most_watts and need.night_watt_hours <= at * most_watt_hours
+    invariant need.unlit_watt_hours <= need.watt_hours <= at * most_watt_hours
+
     if circuit.state == :out_of_service or circuit.kind.importance < least.importance { continue }
     need.watts += circuit.load.watts
     need.watt_hours += circuit.load.watt_hours
@@ -39,8 +49,8 @@ pub type Outlook {
   battery: Battery,
   daylight: Daylight,
   now: MinuteOfDay,
-  charge: Int,
-  solar_watts: Int,
+  charge: WattHours,
+  solar_watts: Watts,
   essential: Need,
   village: Need,
 } where battery.reserve_watt_hours <= battery.capacity_watt_hours
@@ -52,6 +62,9 @@ pub fn Outlook.new(
   reading: Reading,
   circuits: [Circuit],
 ) -> Outlook {
+  proved require battery.reserve_watt_hours <= battery.capacity_watt_hours
+  proved require circuits.size <= max_lines
+
   Outlook {
     battery,
     daylight,
@@ -63,7 +76,7 @@ pub fn Outlook.new(
   }
 }
 
-pub fn Outlook.minutes(self) -> Int { @daylight.horizon(@now).minutes }
+pub fn Outlook.minutes(self) -> Minutes { @daylight.horizon(@now).minutes }
 
 // The energy that there is until the end of the horizon. The evening's last light isn't counted,
 // because it's about to go.
@@ -74,11 +87,11 @@ fn Outlook.stock(self) -> Int {
 // What has to be left at the end of the horizon, for these lines to get through the coming night.
 fn Outlook.due(self, need: Need) -> Int {
   room = Int(@battery.capacity_watt_hours) - @battery.reserve_watt_hours
-  @battery.reserve_watt_hours + @daylight.share_due(@now, min(need.night_watt_hours, room))
+  @battery.reserve_watt_hours + @daylight.share_due(@now, u32(min(need.night_watt_hours, room)))
 }
 
 // The charge that isn't being held for essential lines.
-fn Outlook.free_charge(self) -> Int {
+fn Outlook.free_charge(self) -> Amount {
   @charge - @due(@essential) - if @daylight.has(@now) { 0 } else { @essential.watt_hours }
 }
 
@@ -89,12 +102,16 @@ fn Outlook.instant_watts(self, charge: Int) -> Int {
 
 // The power that it can keep up for half an hour, or until morning if that's sooner.
 fn Outlook.lasting_watts(self, charge: Int) -> Int {
+  proved require charge <= @charge
+
   minutes = if @daylight.has(@now) { 30 } else { min(30, @minutes()) }
   min(@instant_watts(charge), max(charge, 0) * 60 / minutes)
 }
 
 // Takes the charge that these lines may draw on, and the charge that they have to leave at the end.
 fn Outlook.shortage(self, need: Need, charge: Int, due: Int) -> Shortage {
+  proved require charge <= @charge, 0 <= due <= @battery.capacity_watt_hours
+
   Shortage {
     watts: need.watts - @solar_watts - @lasting_watts(charge),
     surge_watts: need.watts + need.starting_watts - @solar_watts - @instant_watts(charge),
@@ -109,7 +126,7 @@ pub fn Outlook.demand(self) -> Demand {
     // Essential lines spend the battery's reserve before they spend the fuel's.
     essential: @shortage(@essential, @charge, due - @battery.reserve_watt_hours),
     village: @shortage(@village, @free_charge(), due),
-    room_watt_hours: @battery.capacity_watt_hours - @charge,
+    room_watt_hours: Int(@battery.capacity_watt_hours) - @charge,
   }
 }
 
@@ -119,9 +136,7 @@ pub fn Outlook.available_watts(self, backing: Backing) -> Int {
 }
 
 pub fn Outlook.budget(self, backing: Backing) -> Budget {
-  claim if backing.watts >= 0 and @solar_watts >= 0 {
-    result.keep.most_watts() <= @available_watts(backing)
-  }
+  claim result.keep.most_watts() <= @available_watts(backing)
 
   free = @free_charge()
   Budget {
@@ -135,7 +150,9 @@ const postponed = Limit { watts: -1 }
 
 // Takes the power that the battery offers to essential lines, and to the others.
 fn Outlook.limits(self, backing: Backing, essential_watts: Int, other_watts: Int) -> Limits {
-  fresh_watts = @solar_watts + backing.watts
+  proved require 0 <= essential_watts <= most_watts, 0 <= other_watts <= most_watts
+
+  fresh_watts = Int(@solar_watts) + backing.watts
   watts = fresh_watts + other_watts
   Limits {
     // A flexible line only gets what would be left with the whole village lit, and never fuel.

@@ -1,6 +1,9 @@
 // Decides when a solar minigrid starts its generator, and which lines it switches off and on. The
 // daemon that owns the hardware reads the meters, calls `step`, and carries out the orders.
 
+// A panic would abort the daemon that holds the village's switches.
+must not panic
+
 import ./bridge
 import ./darkness { CycleTime }
 import ./daylight { Daylight }
@@ -45,6 +48,8 @@ pub type Rationer {
   // This starts at zero in case the daemon restored a line just before it was restarted.
   since_restore: Duration = 0s,
 } where trackers.size == site.lines.size
+  claim @site.is_sound()
+  claim every tracker in @trackers { tracker.is_possible_at(@time) }
 
 spec fn Rationer.dark_days(self) -> [DarkDays] {
   @trackers.map(tracker => tracker.dark_days(@time))
@@ -53,6 +58,7 @@ spec fn Rationer.dark_days(self) -> [DarkDays] {
 spec fn Rationer.dark_seconds(self) -> [Int] { @dark_days().map(days => days.seconds()) }
 
 export fn Rationer.new(site: Site) -> Rationer fails BadSite {
+  claim succeeds == rules.is_valid(site)
   claim if succeeds { result.dark_days() == site.lines.map(_ => DarkDays.new()) }
 
   site.check()
@@ -92,6 +98,7 @@ export fn Rationer.load(edit self, saved: [u8]) fails BadHistory {
 export fn Rationer.step(edit self, reading: Reading) -> Orders fails BadReading {
   spec lines = (old @site).lines
   spec meters = reading.meters
+  claim terminates
   claim fails == (meters.size != lines.size or reading.minute_of_day >= 1440)
   claim if fails { identical(self, old self) } else { identical(@site, old @site) }
 
@@ -215,6 +222,8 @@ fn Rationer.observe(edit self, reading: Reading, minute: MinuteOfDay) {
 }
 
 fn Rationer.remember(edit self, orders: Orders) {
+  proved require every line in orders.cuts { line < @trackers.size }
+  proved require if orders.restore is some(line) { line < @trackers.size }
   claim @trackers.size == old @trackers.size
   claim every at, tracker in @trackers { tracker.knows_same_as((old @trackers)[at]) }
   claim @dark_days() == (old self).dark_days()

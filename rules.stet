@@ -3,6 +3,21 @@
 
 import ./site { Kind, Line, Meter, Reading, Site }
 
+pub spec fn has_distinct_ids(lines: [Line]) -> Bool {
+  every at, line in lines {
+    every earlier in 0..at { lines[earlier].id != line.id }
+  }
+}
+
+// The sites that have to be accepted.
+pub spec fn is_valid(site: Site) -> Bool {
+  site.lines.size <= 1_000_000
+    and has_distinct_ids(site.lines)
+    and site.battery.reserve_watt_hours <= site.battery.capacity_watt_hours
+    and (site.generator.watts == 0 or site.generator.milliliters_per_hour > 0)
+    and site.morning_minute < site.evening_minute < 1440
+}
+
 spec fn is_lit(line: Int, kind: Kind, lines: [Line], meters: [Meter]) -> Bool {
   0 <= line < lines.size
     and line < meters.size

@@ -1,7 +1,16 @@
 // What the daemon says about the village: its equipment once, and its meters at each step.
 
+import ./rules
+
 pub type Watts = u32
 pub type WattHours = u32
+
+// The most that one line can draw, and use in a day.
+pub const most_watts = 0xffff_ffff
+pub const most_watt_hours = 24 * most_watts
+
+// With this many lines, each at the largest draw, the projection's sums still fit in 64 bits.
+pub const max_lines = 1_000_000
 
 pub const minutes_per_day = 24 * 60
 pub type MinuteOfDay = Int where 0 <= it < minutes_per_day
@@ -45,6 +54,9 @@ pub data Generator {
   reserve_milliliters: u32,
 }
 
+// Whether it burns fuel to make power, as a real one does.
+pub fn Generator.is_sound(self) -> Bool { @watts == 0 or @milliliters_per_hour > 0 }
+
 pub data Site {
   // Readings and orders refer to a line by its position here. List essential lines with the most
   // important first.
@@ -57,14 +69,35 @@ pub data Site {
   evening_minute: u16,
 }
 
-pub type BadSite = repeated_id(u32) | reserve_over_capacity | generator_burns_nothing | bad_daylight
+pub type BadSite =
+  | repeated_id(u32)
+  | reserve_over_capacity
+  | generator_burns_nothing
+  | bad_daylight
+  | too_many_lines
+
+// What the arithmetic takes for granted about a site.
+pub fn Site.is_sound(self) -> Bool {
+  @lines.size <= max_lines
+    and @battery.reserve_watt_hours <= @battery.capacity_watt_hours
+    and @generator.is_sound()
+}
 
 pub fn Site.check(self) fails BadSite {
+  claim succeeds == (@is_sound() and rules.has_distinct_ids(@lines))
+
+  if @lines.size > max_lines { fail :too_many_lines }
   if @battery.reserve_watt_hours > @battery.capacity_watt_hours { fail :reserve_over_capacity }
-  if @generator.watts > 0 and @generator.milliliters_per_hour == 0 { fail :generator_burns_nothing }
+  if not @generator.is_sound() { fail :generator_burns_nothing }
 
   var ids = Set<u32>()
-  for line in @lines {
+  for at, line in @lines {
+    invariant every id: u32 {
+      ids.has(id) == any earlier in 0..at { @lines[earlier].id == id }
+    }
+
+    invariant rules.has_distinct_ids(@lines[..at])
+
     if ids.has(line.id) { fail :repeated_id(line.id) }
     ids.add(line.id)
   }

@@ -1,15 +1,24 @@
 // Chooses which lines to switch, given how much load the village can carry.
 
-import ./site { Kind }
+import ./site { Kind, max_lines, most_watt_hours, most_watts }
 
 // The power that's drawn now, and the energy that's needed for the time that is being planned.
 pub data Load { watts: Int = 0, watt_hours: Int = 0 }
 
+// Whether it's no further from zero than this many lines could take it.
+spec fn Load.is_within(self, lines: Int) -> Bool {
+  @watts.abs() <= lines * most_watts and @watt_hours.abs() <= lines * most_watt_hours
+}
+
 fn Load.plus(self, other: Load) -> Load {
+  proved require @is_within(3 * max_lines), other.is_within(1)
+
   Load { watts: @watts + other.watts, watt_hours: @watt_hours + other.watt_hours }
 }
 
 fn Load.minus(self, other: Load) -> Load {
+  proved require @is_within(2 * max_lines), other.is_within(1)
+
   Load { watts: @watts - other.watts, watt_hours: @watt_hours - other.watt_hours }
 }
 
@@ -30,7 +39,10 @@ pub data Circuit {
   surge_watts: Int,
   // What it would use in a whole night.
   night_watt_hours: Int = 0,
-} where load.watts >= 0 and surge_watts >= 0 and load.watt_hours >= 0 and night_watt_hours >= 0
+}
+  where 0 <= load.watts <= most_watts and 0 <= surge_watts <= 2 * most_watts,
+    0 <= load.watt_hours <= most_watt_hours and 0 <= night_watt_hours <= most_watt_hours,
+    0 <= dark_seconds
 
 pub fn Circuit.is_on(self) -> Bool { @state == :on }
 
@@ -65,6 +77,8 @@ pub data Budget { keep: Limits, restore: Limits }
 
 // Whether a line that's off could be added to `load`, with energy to spare for half an hour more.
 fn Budget.has_room(self, circuit: Circuit, load: Load) -> Bool {
+  proved require load.is_within(2 * max_lines)
+
   margin = Load { watt_hours: circuit.load.watts / 2 }
   load.watts + circuit.surge_watts <= @keep.of(circuit.kind).watts
     and @restore.of(circuit.kind).allows(load.plus(circuit.load).plus(margin))
@@ -107,6 +121,8 @@ pub spec fn are_fair(cuts: [Size], circuits: [Circuit]) -> Bool {
 // Lines with smaller keys are cut sooner. Essential lines don't take turns: the one that's listed
 // last goes first.
 fn cut_key(circuits: [Circuit], line: Size) -> (Int, Int) {
+  require line < circuits.size
+
   circuit = circuits[line]
   (circuit.kind.importance, if circuit.kind == :essential { -line } else { circuit.dark_seconds })
 }
@@ -115,7 +131,7 @@ fn cut_key(circuits: [Circuit], line: Size) -> (Int, Int) {
 // of this list. Essential lines only join it once every ordinary line has been seen to be off,
 // since a switch can fail to open.
 fn cut_order(circuits: [Circuit]) -> List<Size> {
-  claim are_fair(result, circuits)
+  claim are_fair(result, circuits) and result.size <= circuits.size
   claim every line in 0..circuits.size {
     if may_cut(line, circuits) { result.has(line) }
   }
@@ -148,6 +164,9 @@ fn cut_order(circuits: [Circuit]) -> List<Size> {
 }
 
 fn lit_load(circuits: [Circuit]) -> Load {
+  proved require circuits.size <= max_lines
+  claim result.is_within(max_lines)
+
   Load {
     watts: circuits.sum(circuit => if circuit.is_on() { circuit.load.watts } else { 0 }),
     watt_hours: circuits.sum(circuit => if circuit.is_on() { circuit.load.watt_hours } else { 0 }),
@@ -181,6 +200,7 @@ pub spec fn is_forced(cuts: [Size], circuits: [Circuit], limit: Limit) -> Bool {
 
 // Returns the lines to cut, in order, to bring the load within the limits.
 fn shed(circuits: [Circuit], limits: Limits) -> List<Size> {
+  proved require circuits.size <= max_lines
   claim are_fair(result, circuits)
   claim is_enough(result, circuits, limits)
   claim is_forced(result, circuits, limits.essential)
@@ -190,6 +210,7 @@ fn shed(circuits: [Circuit], limits: Limits) -> List<Size> {
   for turn, line in order {
     invariant cuts == order[..turn] and load.watts == watts_after(cuts, circuits)
     invariant is_forced(cuts, circuits, limits.essential)
+    invariant load.is_within(max_lines + turn)
 
     circuit = circuits[line]
     if limits.of(circuit.kind).allows(load) { break }
@@ -235,6 +256,8 @@ fn cuts_to_fit(
   lit: Load,
   budget: Budget,
 ) -> Size? {
+  proved require every line in order { line < circuits.size }
+  proved require order.size <= max_lines, lit.is_within(max_lines)
   claim if result is some(count) { count <= order.size }
   claim if result is some(count) {
     every line in order[..count] { circuits[line].kind != :essential }
@@ -246,6 +269,8 @@ fn cuts_to_fit(
 
   var load = lit
   for turn, line in order {
+    invariant load.is_within(max_lines + turn)
+
     if not waiting.may_displace(circuits[line]) { break }
     load = load.minus(circuits[line].relief())
     if budget.has_room(waiting, load) { return turn + 1 }
@@ -256,6 +281,7 @@ fn cuts_to_fit(
 
 // Restores the most deserving line that there can be room for, or makes the room for it.
 fn bring_back(circuits: [Circuit], budget: Budget) -> Move {
+  proved require circuits.size <= max_lines
   claim if result is :cut(cuts) { is_forced(cuts, circuits, budget.keep.essential) }
   claim if result is :cut(cuts) {
     are_fair(cuts, circuits) and watts_after(cuts, circuits) <= budget.keep.most_watts()
@@ -290,6 +316,7 @@ pub spec fn may_restore(line: Int, circuits: [Circuit], limits: Limits) -> Bool 
 
 // Decides this step's move. `is_settled` says that the last restored line's surge is over.
 pub fn choose(circuits: [Circuit], budget: Budget, is_settled: Bool) -> Move {
+  proved require circuits.size <= max_lines
   claim if result is :cut(cuts) { is_forced(cuts, circuits, budget.keep.essential) }
   claim if result is :cut(cuts) { are_fair(cuts, circuits) }
   claim if result is :restore(line) { is_settled and may_restore(line, circuits, budget.keep) }

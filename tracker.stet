@@ -55,6 +55,8 @@ pub fn Tracker.dark_seconds(self) -> Int {
 
 pub spec fn Tracker.dark_days(self, time: CycleTime) -> DarkDays { @darkness.dark_days(time) }
 
+pub spec fn Tracker.is_possible_at(self, time: CycleTime) -> Bool { @darkness.is_possible_at(time) }
+
 pub fn Tracker.is_faulty(self) -> Bool { @disobeyed is not none }
 
 // Whether any fault that it knows of is one that this meter still shows.
@@ -87,6 +89,8 @@ pub data Interval {
 // Switches move just after a reading, so what the meter shows now is taken to have held for the
 // whole interval.
 pub fn Tracker.observe(edit self, line: Line, meter: Meter, interval: Interval) {
+  proved require @is_possible_at(interval.start)
+  claim @is_possible_at(darkness.advance(interval.start, interval.seconds))
   claim @dark_days(darkness.advance(interval.start, interval.seconds))
     == (old self).dark_days(interval.start).after(interval.seconds, meter.state != :on)
 

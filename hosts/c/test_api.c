@@ -136,6 +136,35 @@ static void test_a_huge_site(void) {
   rationer_drop_Rationer(&made.ok);
 }
 
+// The sums are at their largest with the most lines, each drawing all it can through the longest night.
+static void test_the_largest_site(void) {
+  enum { COUNT = 1000000 };
+  static rationer_Line many_lines[COUNT + 1];
+  static rationer_Meter many_meters[COUNT];
+  for (int line = 0; line <= COUNT; line++) {
+    many_lines[line] = (rationer_Line){line, rationer_Kind_ordinary, UINT32_MAX, UINT32_MAX};
+  }
+  for (int line = 0; line < COUNT; line++) many_meters[line] = (rationer_Meter){rationer_Switch_on, UINT32_MAX};
+
+  rationer_Site largest = site;
+  largest.morning_minute = 0;
+  largest.evening_minute = 1;
+  largest.lines = (rationer_LineList){many_lines, COUNT + 1, 0};
+  rationer_RationerOrBadSite made = rationer_Rationer_new(&largest);
+  EXPECT(made.kind == rationer_RationerOrBadSite_failed && made.failed.kind == rationer_BadSite_too_many_lines);
+
+  largest.lines.size = COUNT;
+  made = rationer_Rationer_new(&largest);
+  EXPECT(made.kind == rationer_RationerOrBadSite_ok);
+
+  reading = (rationer_Reading){.minute_of_day = 1, .meters = {many_meters, COUNT}};
+  rationer_Orders orders = step(&made.ok);
+  int64_t night_watt_hours = (1439 * (int64_t)UINT32_MAX + 59) / 60;
+  EXPECT(orders.cuts.size == COUNT && orders.shortfall_watt_hours == COUNT * night_watt_hours + 2000);
+  rationer_drop_Orders(&orders);
+  rationer_drop_Rationer(&made.ok);
+}
+
 static void test_bad_input_is_refused(void) {
   rationer_Rationer rationer = start();
   reading.meters.size = LINE_COUNT - 1;
@@ -158,5 +187,6 @@ int main(void) {
   test_the_generator_is_ordered();
   test_history_survives_a_restart();
   test_a_huge_site();
+  test_the_largest_site();
   test_bad_input_is_refused();
 }
