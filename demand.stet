@@ -3,6 +3,7 @@
 
 import bytes { Bytes }
 import ./daylight { Span }
+import ./ledger { Pattern }
 import ./site { MinuteOfDay, Watts, most_watt_hours, most_watts }
 
 // Averages are kept in microwatts, so that a reading that stands for one second still moves them.
@@ -18,9 +19,19 @@ const longest_sample_seconds = 300
 pub type Profile { hours: [Microwatts; 24] }
 pub Profile is Bytes
 
-pub fn Profile.flat(watts: Watts) -> Profile { Profile { hours: [Int(watts) * micro; 24] } }
+pub spec fn Profile.pattern(self) -> Pattern {
+  Pattern { microwatts: @hours.map(hour => Int(hour)) }
+}
+
+pub fn Profile.flat(watts: Watts) -> Profile {
+  claim result.pattern() == Pattern.flat(watts)
+
+  Profile { hours: [Int(watts) * micro; 24] }
+}
 
 pub fn Profile.learn(edit self, minute: MinuteOfDay, watts: Watts, seconds: u32) {
+  claim @pattern() == (old self).pattern().after(minute, watts, seconds)
+
   edit average = @hours[minute / 60]
   weight = min(Int(seconds), longest_sample_seconds)
   average += (Int(watts) * micro - average) * weight / averaging_seconds

@@ -1,6 +1,121 @@
 // What the readings so far say about a line, as the rules understand it. This is never run, and it
 // shares no code or constant with the trackers, which are proved to agree with it.
 
+import ./site { Line, Meter, Reading, Site }
+import ./tracker { Order }
+
+pub spec data Ledger {
+  dark_days: DarkDays,
+  pattern: Pattern,
+  time_off: Duration,
+  // The last draw that its meter showed, and that could have been true.
+  last_watts: Int,
+  // The order that it was given at the last step, and an earlier one that it still hasn't obeyed.
+  pending: Order?,
+  disobeyed: Order?,
+  since_order: Duration,
+}
+
+pub spec fn Ledger.new(line: Line) -> Ledger {
+  Ledger {
+    dark_days: DarkDays.new(),
+    pattern: Pattern.flat(line.usual_watts),
+    time_off: 1h,
+    last_watts: 0,
+    pending: none,
+    disobeyed: none,
+    since_order: 0s,
+  }
+}
+
+// A meter is believed up to twice what the site could supply.
+pub spec fn believable_watts(site: Site, reading: Reading) -> Int {
+  2 * (reading.solar_watts + site.battery.max_watts + site.generator.watts)
+}
+
+// Takes in what a line's meter shows at `minute`, which is `seconds` after the last reading.
+pub spec fn Ledger.after_meter(
+  self,
+  line: Line,
+  meter: Meter,
+  seconds: u32,
+  minute: Int,
+  believable: Int,
+) -> Ledger {
+  is_on = meter.state == :on
+  is_believed = is_on and meter.watts <= believable
+  order = if @pending is none { @disobeyed } else { @pending }
+  is_disobeyed = (order == :cut and is_on) or (order == :restore and meter.state == :off)
+  Ledger {
+    dark_days: @dark_days.after(seconds, not is_on),
+    pattern: if is_believed and line.kind != :flexible {
+      @pattern.after(minute, meter.watts, seconds)
+    } else {
+      @pattern
+    },
+    time_off: if is_on { 0s } else { @time_off + Duration.from_seconds(seconds) },
+    last_watts: if is_believed { meter.watts } else { @last_watts },
+    pending: none,
+    disobeyed: if is_disobeyed { order } else { none },
+    since_order: @since_order + Duration.from_seconds(seconds),
+  }
+}
+
+pub spec fn after_reading(ledgers: [Ledger], site: Site, reading: Reading) -> [Ledger] {
+  if not ledgers.size == site.lines.size == reading.meters.size { return ledgers }
+  range_list(0, ledgers.size).map(
+    at => ledgers[at].after_meter(
+      site.lines[at],
+      reading.meters[at],
+      reading.elapsed_seconds,
+      reading.minute_of_day,
+      believable_watts(site, reading),
+    )
+  )
+}
+
+pub spec fn Ledger.after_order(self, order: Order) -> Ledger {
+  Ledger { ..self, pending: order, since_order: 0s }
+}
+
+pub spec fn after_orders(ledgers: [Ledger], cuts: [Size], restore: Size?) -> [Ledger] {
+  range_list(0, ledgers.size).map(at => if restore is some(line) and line == at {
+    ledgers[at].after_order(:restore)
+  } else if cuts.any(line => line == at) {
+    ledgers[at].after_order(:cut)
+  } else {
+    ledgers[at]
+  })
+}
+
+// Its usual draw at this hour, or its last draw if that was higher and within the hour.
+pub spec fn Ledger.expected_watts(self, minute: Int) -> Int {
+  max(@pattern.watts(minute), if @time_off < 1h { @last_watts } else { 0 })
+}
+
+pub spec fn Ledger.surge_watts(self, line: Line, minute: Int) -> Int {
+  line.starting_watts + @expected_watts(minute)
+}
+
+// A line's usual draw in each hour of the day.
+pub spec data Pattern { microwatts: [Int] }
+
+pub spec fn Pattern.flat(watts: Int) -> Pattern {
+  Pattern { microwatts: range_list(0, 24).map(_ => watts * 1_000_000) }
+}
+
+// A reading moves its hour's average a part of the way, and counts for five minutes at most.
+pub spec fn Pattern.after(self, minute: Int, watts: Int, seconds: Int) -> Pattern {
+  average = @microwatts.get(minute / 60) else return self
+  moved = average + (watts * 1_000_000 - average) * min(seconds, 300) / 7200
+  Pattern { microwatts: @microwatts.with_item_at(minute / 60, moved) }
+}
+
+// Minutes past the end of the day belong to the next.
+pub spec fn Pattern.watts(self, minute: Int) -> Int {
+  (@microwatts.get(minute / 60 % 24) else 0).ceil_div(1_000_000)
+}
+
 // The seconds that a line was dark on each of the last 28 days, ending with today.
 pub spec data DarkDays { days: [Int], second_of_day: Int }
 

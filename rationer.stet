@@ -9,7 +9,7 @@ import ./darkness { CycleTime }
 import ./daylight { Daylight }
 import ./engine { Engine }
 import ./history { History }
-import ./ledger { DarkDays }
+import ./ledger { Ledger }
 import ./outlook { Outlook }
 import ./rules
 import ./site { BadReading, BadSite, MinuteOfDay, Reading, Site }
@@ -51,15 +51,15 @@ pub type Rationer {
   claim @site.is_sound()
   claim every tracker in @trackers { tracker.is_possible_at(@time) }
 
-spec fn Rationer.dark_days(self) -> [DarkDays] {
-  @trackers.map(tracker => tracker.dark_days(@time))
-}
+spec fn Rationer.ledgers(self) -> [Ledger] { @trackers.map(tracker => tracker.ledger(@time)) }
 
-spec fn Rationer.dark_seconds(self) -> [Int] { @dark_days().map(days => days.seconds()) }
+spec fn Rationer.dark_seconds(self) -> [Int] { @ledgers().map(each => each.dark_days.seconds()) }
 
 export fn Rationer.new(site: Site) -> Rationer fails BadSite {
   claim succeeds == rules.is_valid(site)
-  claim if succeeds { result.dark_days() == site.lines.map(_ => DarkDays.new()) }
+  claim if succeeds {
+    result.ledgers() == site.lines.map(line => Ledger.new(line)) and identical(result.site, site)
+  }
 
   site.check()
   daylight = Daylight.between(site.morning_minute, site.evening_minute) else fail :bad_daylight
@@ -98,23 +98,24 @@ export fn Rationer.load(edit self, saved: [u8]) fails BadHistory {
 export fn Rationer.step(edit self, reading: Reading) -> Orders fails BadReading {
   spec lines = (old @site).lines
   spec meters = reading.meters
+  spec ledgers = ledger.after_reading((old self).ledgers(), old @site, reading)
+  spec dark = ledgers.map(each => each.dark_days.seconds())
   claim terminates
   claim fails == (meters.size != lines.size or reading.minute_of_day >= 1440)
   claim if fails { identical(self, old self) } else { identical(@site, old @site) }
 
-  // The time since the last reading counts as dark for each line that isn't on.
+  // All that it knows of a line comes from that line's meter, and the orders that it was given.
   claim if succeeds {
-    every at, meter in reading.meters {
-      @dark_days()[at]
-        == (old self).dark_days()[at].after(reading.elapsed_seconds, meter.state != :on)
-    }
+    @ledgers() == ledger.after_orders(ledgers, result.cuts, result.restore)
   }
+
+  claim if succeeds { rules.reports_faults(result.faulty_lines, ledgers) }
 
   claim if succeeds { rules.cuts_lit_lines(result.cuts, meters) }
   claim if succeeds { rules.spares_essentials(result.cuts, lines, meters) }
   claim if succeeds { rules.cuts_flexible_first(result.cuts, lines, meters) }
   claim if succeeds {
-    rules.cuts_least_dark_first(result.cuts, lines, meters, @dark_seconds())
+    rules.cuts_least_dark_first(result.cuts, lines, meters, dark)
   }
 
   claim if succeeds {
@@ -141,7 +142,7 @@ export fn Rationer.step(edit self, reading: Reading) -> Orders fails BadReading 
 
   // A line that's restored is off and not locked out, and its surge fits.
   claim if succeeds and result.restore is some(line) {
-    surge = @trackers[line].surge_watts(lines[line], reading.minute_of_day)
+    surge = ledgers[line].surge_watts(lines[line], reading.minute_of_day)
     meters[line].state == :off
       and result.cuts.is_empty()
       and surge >= lines[line].starting_watts
@@ -185,7 +186,6 @@ export fn Rationer.step(edit self, reading: Reading) -> Orders fails BadReading 
     :restore(line) => orders.restore = line
   }
 
-  spec dark = @dark_seconds()
   proof bridge.same_load(circuits, meters)
 
   // The rules about who is cut first follow from the order that switching.stet is proved to keep.
@@ -203,13 +203,8 @@ export fn Rationer.step(edit self, reading: Reading) -> Orders fails BadReading 
 }
 
 fn Rationer.observe(edit self, reading: Reading, minute: MinuteOfDay) {
-  require reading.meters.size == @site.lines.size
-  claim every at, meter in reading.meters {
-    @dark_days()[at]
-      == (old self).dark_days()[at].after(reading.elapsed_seconds, meter.state != :on)
-  }
-
-  claim every at, tracker in @trackers { tracker.agrees_with(reading.meters[at]) }
+  require reading.meters.size == @site.lines.size, minute == reading.minute_of_day
+  claim @ledgers() == ledger.after_reading((old self).ledgers(), @site, reading)
   claim @since_restore == old @since_restore + Duration.from_seconds(reading.elapsed_seconds)
 
   // An inverter can give about twice its rating for a moment.
@@ -224,9 +219,7 @@ fn Rationer.observe(edit self, reading: Reading, minute: MinuteOfDay) {
 fn Rationer.remember(edit self, orders: Orders) {
   proved require every line in orders.cuts { line < @trackers.size }
   proved require if orders.restore is some(line) { line < @trackers.size }
-  claim @trackers.size == old @trackers.size
-  claim every at, tracker in @trackers { tracker.knows_same_as((old @trackers)[at]) }
-  claim @dark_days() == (old self).dark_days()
+  claim @ledgers() == ledger.after_orders((old self).ledgers(), orders.cuts, orders.restore)
   claim @since_restore == if orders.restore is none { old @since_restore } else { 0s }
 
   for line in orders.cuts { @trackers[line].note(:cut) }
@@ -238,7 +231,7 @@ fn Rationer.remember(edit self, orders: Orders) {
 }
 
 fn Rationer.faulty_lines(self) -> List<Size> {
-  claim every at, tracker in @trackers { result.has(at) == tracker.is_faulty() }
+  claim rules.reports_faults(result, @ledgers())
 
   var lines = List<Size>()
   for line, tracker in @trackers {
@@ -252,13 +245,8 @@ fn Rationer.circuits(self, reading: Reading, minute: MinuteOfDay) -> List<Circui
   require reading.meters.size == @site.lines.size
   claim bridge.describes(result, @site.lines, reading.meters, @dark_seconds())
   claim every at, circuit in result {
-    circuit.surge_watts == @trackers[at].surge_watts(@site.lines[at], minute)
-  }
-
-  claim every at, circuit in result {
-    if circuit.state == :on and @trackers[at].agrees_with(reading.meters[at]) {
-      circuit.is_stuck_on == @trackers[at].is_faulty()
-    }
+    circuit.surge_watts == @ledgers()[at].surge_watts(@site.lines[at], minute)
+      and circuit.is_stuck_on == (@ledgers()[at].disobeyed == :cut)
   }
 
   List.filled_by(

@@ -1,6 +1,7 @@
 // The rules that every step's orders keep, in terms of what the daemon gave and what it got back.
 // They share no code with the planning that they judge.
 
+import ./ledger { Ledger }
 import ./site { Kind, Line, Meter, Reading, Site }
 
 pub spec fn has_distinct_ids(lines: [Line]) -> Bool {
@@ -89,6 +90,12 @@ pub spec fn cuts_essentials_only_on_overload(
 ) -> Bool {
   metered_watts(meters) > supply_watts
     or every line in cuts { not is_lit(line, :essential, lines, meters) }
+}
+
+// A line is reported just when its switch hasn't done as it was told.
+pub spec fn reports_faults(faulty_lines: [Size], ledgers: [Ledger]) -> Bool {
+  (every line in faulty_lines { line < ledgers.size })
+    and every line, each in ledgers { faulty_lines.has(line) == (each.disobeyed is not none) }
 }
 
 // The power that these cuts take away. Nothing is expected of a switch that's reported as faulty.

@@ -4,7 +4,7 @@ import ./darkness { CycleTime, DarkLog }
 import ./daylight { Daylight }
 import ./demand { Profile }
 import ./history { LineHistory }
-import ./ledger { DarkDays }
+import ./ledger { Ledger }
 import ./site { Line, Meter, MinuteOfDay, Switch }
 import ./switching { Circuit, Load, State }
 
@@ -33,7 +33,24 @@ pub type Tracker {
   since_order: Duration = 0s,
 }
 
-pub fn Tracker.new(line: Line) -> Tracker { Tracker { profile: Profile.flat(line.usual_watts) } }
+// What it knows at this point in the cycle, in the rules' terms.
+pub spec fn Tracker.ledger(self, time: CycleTime) -> Ledger {
+  Ledger {
+    dark_days: @darkness.dark_days(time),
+    pattern: @profile.pattern(),
+    time_off: @time_off,
+    last_watts: @last_watts,
+    pending: @pending,
+    disobeyed: @disobeyed,
+    since_order: @since_order,
+  }
+}
+
+pub fn Tracker.new(line: Line) -> Tracker {
+  claim result.ledger(0) == Ledger.new(line)
+
+  Tracker { profile: Profile.flat(line.usual_watts) }
+}
 
 pub fn Tracker.history(self, line: Line) -> LineHistory {
   LineHistory { id: line.id, darkness: @darkness, profile: @profile }
@@ -48,26 +65,14 @@ pub fn Tracker.recall(edit self, line: Line, saved: read LineHistory?) {
 }
 
 pub fn Tracker.dark_seconds(self) -> Int {
-  claim every time: CycleTime { result == @dark_days(time).seconds() }
+  claim every time: CycleTime { result == @ledger(time).dark_days.seconds() }
 
   @darkness.seconds()
 }
 
-pub spec fn Tracker.dark_days(self, time: CycleTime) -> DarkDays { @darkness.dark_days(time) }
-
 pub spec fn Tracker.is_possible_at(self, time: CycleTime) -> Bool { @darkness.is_possible_at(time) }
 
 pub fn Tracker.is_faulty(self) -> Bool { @disobeyed is not none }
-
-// Whether any fault that it knows of is one that this meter still shows.
-pub spec fn Tracker.agrees_with(self, meter: Meter) -> Bool {
-  not (@disobeyed == :restore and meter.state == :on)
-}
-
-// Whether two trackers differ only in the orders that they've been told of.
-pub spec fn Tracker.knows_same_as(self, other: Tracker) -> Bool {
-  identical(self, Tracker { ..other, pending: @pending, since_order: @since_order })
-}
 
 pub fn Tracker.note(edit self, order: Order) { (@pending, @since_order) = (order, 0s) }
 
@@ -91,8 +96,9 @@ pub data Interval {
 pub fn Tracker.observe(edit self, line: Line, meter: Meter, interval: Interval) {
   proved require @is_possible_at(interval.start)
   claim @is_possible_at(darkness.advance(interval.start, interval.seconds))
-  claim @dark_days(darkness.advance(interval.start, interval.seconds))
-    == (old self).dark_days(interval.start).after(interval.seconds, meter.state != :on)
+  claim @ledger(darkness.advance(interval.start, interval.seconds))
+    == (old self).ledger(interval.start)
+      .after_meter(line, meter, interval.seconds, interval.minute, interval.possible_watts)
 
   @darkness.record(interval.start, interval.seconds, meter.state != :on)
   @since_order += Duration.from_seconds(interval.seconds)
@@ -123,6 +129,8 @@ fn Tracker.expected_watts(self, minute: MinuteOfDay) -> Int {
 }
 
 pub fn Tracker.surge_watts(self, line: Line, now: MinuteOfDay) -> Int {
+  claim every time: CycleTime { result == @ledger(time).surge_watts(line, now) }
+
   @expected_watts(now) + line.starting_watts
 }
 
