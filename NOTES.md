@@ -57,6 +57,8 @@ The generator:
   its output. It also starts when the village needs more power than it has, even for a surge.
 - It runs for at least 30 minutes unless the fuel falls to the reserve, and stops when the battery
   is full or the shortage is covered with 15 minutes of its output over.
+- It burns the reserve only while an essential line is in service, and those lines are short or have
+  less than 15 minutes of its output over.
 - It isn't started for ordinary lines with less than 30 minutes of fuel above the reserve.
 - If it isn't running 3 minutes after its order, or stops by itself, it's reported and not relied
   on. It's tried again after 15 minutes.

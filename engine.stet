@@ -23,7 +23,8 @@ pub data Shortage {
 }
 
 pub data Demand {
-  essential: Shortage,
+  // This is none if no essential line is in service.
+  essential: Shortage?,
   village: Shortage,
   // How much more the battery can take.
   room_watt_hours: Room,
@@ -57,9 +58,8 @@ pub fn Engine.step(edit self, generator: Generator, reading: Reading, demand: De
   // The reserve is only burned while essential lines lack power, or have less to spare than the
   // generator makes in a quarter of an hour.
   claim if @is_ordered and reading.fuel_milliliters <= generator.reserve_milliliters {
-    demand.essential.watts > 0
-      or demand.essential.surge_watts > 0
-      or -demand.essential.watt_hours * 4 < generator.watts
+    demand.essential is some(short)
+      and (short.watts > 0 or short.surge_watts > 0 or -short.watt_hours * 4 < generator.watts)
   }
 
   @since_order += Duration.from_seconds(reading.elapsed_seconds)
@@ -76,7 +76,11 @@ pub fn Engine.step(edit self, generator: Generator, reading: Reading, demand: De
 fn Engine.should_run(self, generator: Generator, fuel: u32, demand: Demand) -> Bool {
   if generator.watts == 0 or fuel == 0 { return false }
   if @has_failed and not @is_ordered and @since_order < retry_time { return false }
-  if @would_help(generator, demand.essential, demand.room_watt_hours) { return true }
+  if demand.essential is some(shortage)
+      and @would_help(generator, shortage, demand.room_watt_hours) {
+    return true
+  }
+
   if @spare_fuel(generator, fuel) == 0 { return false }
 
   (@is_ordered and @since_order < 1m * shortest_run_minutes)

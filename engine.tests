@@ -61,6 +61,14 @@ test "it stops at the fuel reserve, however short its run has been" {
   expect bench.meters[north].state == :off and bench.meters[south].state == :on
 }
 
+test "it stops at the fuel reserve if there's no essential line to run for" {
+  var bench = at_night(999, 50_000)
+  bench.meters[clinic].state = :locked_out
+  expect bench.step().run_generator
+  bench.fuel = 5000
+  expect not bench.step().run_generator
+}
+
 test "it waits for room in a battery that's too small for the night" {
   var site = small_site()
   site.battery.capacity_watt_hours = 25_000

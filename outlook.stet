@@ -12,6 +12,7 @@ type Total = Int where 0 <= it <= max_lines * most_watt_hours
 
 // What some lines would take if they were all on.
 data Need {
+  has_lines: Bool = false,
   watts: Total = 0,
   // The most that restoring one of them would add to that for a moment.
   starting_watts: Total = 0,
@@ -32,6 +33,7 @@ fn need_of(circuits: [Circuit], least: Kind) -> Need {
     invariant need.unlit_watt_hours <= need.watt_hours <= at * most_watt_hours
 
     if circuit.state == :out_of_service or circuit.kind.importance < least.importance { continue }
+    need.has_lines = true
     need.watts += circuit.load.watts
     need.watt_hours += circuit.load.watt_hours
     need.night_watt_hours += circuit.night_watt_hours
@@ -122,9 +124,11 @@ fn Outlook.shortage(self, need: Need, charge: Int, due: Int) -> Shortage {
 // What's missing without the generator.
 pub fn Outlook.demand(self) -> Demand {
   due = @due(@essential)
+
+  // Essential lines spend the battery's reserve before they spend the fuel's.
+  essential = @shortage(@essential, @charge, due - @battery.reserve_watt_hours)
   Demand {
-    // Essential lines spend the battery's reserve before they spend the fuel's.
-    essential: @shortage(@essential, @charge, due - @battery.reserve_watt_hours),
+    essential: if @essential.has_lines { essential } else { none },
     village: @shortage(@village, @free_charge(), due),
     room_watt_hours: Int(@battery.capacity_watt_hours) - @charge,
   }
