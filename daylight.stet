@@ -1,6 +1,6 @@
 // Divides the day from the night, and says how far ahead to plan.
 
-import ./site { MinuteOfDay, WattHours, minutes_per_day }
+import ./site { MinuteOfDay, Site, WattHours, minutes_per_day }
 
 pub type Minutes = Int where 1 <= it < minutes_per_day
 
@@ -14,6 +14,10 @@ pub type Daylight { morning: MinuteOfDay, evening: MinuteOfDay } where morning <
 pub fn Daylight.between(morning: Int, evening: Int) -> Daylight? {
   if not 0 <= morning < evening < minutes_per_day { return none }
   Daylight { morning, evening }
+}
+
+pub spec fn Daylight.is_of(self, site: Site) -> Bool {
+  @morning == site.morning_minute and @evening == site.evening_minute
 }
 
 pub fn Daylight.has(self, minute: MinuteOfDay) -> Bool { @morning <= minute < @evening }

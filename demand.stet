@@ -42,12 +42,15 @@ pub fn Profile.watts(self, minute: MinuteOfDay) -> Int { @hours[minute / 60].cei
 // The energy that's expected to be used in a span, rounded up.
 pub fn Profile.watt_hours(self, span: Span) -> Int {
   claim 0 <= result <= most_watt_hours
+  claim result == @pattern().watt_hours(span.start, span.start + span.minutes)
 
   (start, end) = (span.start, span.start + span.minutes)
   var watt_minutes = 0
   for hour in start / 60..=end / 60 {
     invariant 0 <= watt_minutes <= most_watts * max(min(end, hour * 60) - start, 0)
+    invariant watt_minutes == @pattern().watt_minutes(start, max(min(end, hour * 60), start))
 
+    proof ledger.hour_is_flat(@pattern(), hour, max(start, hour * 60), min(end, (hour + 1) * 60))
     overlap = min(end, (hour + 1) * 60) - max(start, hour * 60)
     watt_minutes += @watts(hour % 24 * 60) * overlap
   }

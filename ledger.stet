@@ -116,6 +116,22 @@ pub spec fn Pattern.watts(self, minute: Int) -> Int {
   (@microwatts.get(minute / 60 % 24) else 0).ceil_div(1_000_000)
 }
 
+pub spec fn Pattern.watt_minutes(self, start: Int, end: Int) -> Int {
+  range_list(start, end).sum(minute => @watts(minute))
+}
+
+pub spec fn Pattern.watt_hours(self, start: Int, end: Int) -> Int {
+  @watt_minutes(start, end).ceil_div(60)
+}
+
+pub proof fn hour_is_flat(pattern: Pattern, hour: Int, start: Int, end: Int) {
+  require 0 <= hour * 60 <= start <= end <= (hour + 1) * 60
+  claim pattern.watt_minutes(start, end) == pattern.watts(hour * 60) * (end - start)
+  decreases end - start
+
+  if start < end { hour_is_flat(pattern, hour, start, end - 1) }
+}
+
 // The seconds that a line was dark on each of the last 28 days, ending with today.
 pub spec data DarkDays { days: [Int], second_of_day: Int }
 

@@ -2,6 +2,7 @@
 
 import ./daylight { Daylight, Minutes }
 import ./engine { Amount, Backing, Demand, Shortage }
+import ./forecast { Forecast, Group, Needs }
 import ./site {
   Battery, Kind, MinuteOfDay, Reading, WattHours, Watts, max_lines, most_watt_hours, most_watts,
 }
@@ -23,12 +24,26 @@ data Need {
   night_watt_hours: Total = 0,
 }
 
+spec fn Need.needs(self) -> Needs {
+  Needs {
+    has_lines: @has_lines,
+    watts: @watts,
+    starting_watts: @starting_watts,
+    watt_hours: @watt_hours,
+    unlit_watt_hours: @unlit_watt_hours,
+    night_watt_hours: @night_watt_hours,
+  }
+}
+
 // The need of the lines that are in service, and at least as important as `least`.
 fn need_of(circuits: [Circuit], least: Kind) -> Need {
-  proved require circuits.size <= max_lines
+  proved require circuits.size <= max_lines and least != :flexible
+  spec group = if least == :essential { Group.essentials } else { Group.village }
+  claim result.needs() == Needs.of(switching.estimates(circuits), group)
 
   var need = Need {}
   for at, circuit in circuits {
+    invariant need.needs() == Needs.of(switching.estimates(circuits)[..at], group)
     invariant need.watts <= at * most_watts and need.night_watt_hours <= at * most_watt_hours
     invariant need.unlit_watt_hours <= need.watt_hours <= at * most_watt_hours
 
@@ -56,6 +71,17 @@ pub type Outlook {
   essential: Need,
   village: Need,
 } where battery.reserve_watt_hours <= battery.capacity_watt_hours
+
+// Whether it's made from the same facts as the rules' forecast.
+pub spec fn Outlook.is_of(self, forecast: Forecast) -> Bool {
+  @battery == forecast.site.battery
+    and @daylight.is_of(forecast.site)
+    and @now == forecast.now
+    and @charge == forecast.charge
+    and @solar_watts == forecast.solar_watts
+    and @essential.needs() == forecast.needs(:essentials)
+    and @village.needs() == forecast.needs(:village)
+}
 
 pub fn Outlook.new(
   battery: Battery,
@@ -172,4 +198,9 @@ fn Outlook.limits(self, backing: Backing, essential_watts: Int, other_watts: Int
     // No forecast is a good enough reason to cut an essential line.
     essential: Limit { watts: fresh_watts + essential_watts },
   }
+}
+
+pub proof fn Outlook.demand_is_forecast(self, forecast: Forecast) {
+  require @is_of(forecast)
+  claim @demand().village.watt_hours == forecast.lacking_watt_hours(:village)
 }

@@ -18,6 +18,13 @@ test cuts_at_night {
   1      => [mill, north, south]
 }
 
+test "a mill that's idle is still given energy for an hour's work" {
+  (charge, is_cut) = each((33_000, false), (32_999, true))
+  var bench = at_night(u32(charge))
+  bench.meters[mill].watts = 0
+  expect bench.step().cuts == if is_cut { [mill] } else { [] }
+}
+
 test "the orders say how much energy the night is short of" {
   var short = at_night(25_000), ample = at_night(50_000)
   expect short.step().shortfall_watt_hours == 7000 and ample.step().shortfall_watt_hours == 0

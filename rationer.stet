@@ -8,6 +8,7 @@ import ./bridge
 import ./darkness { CycleTime }
 import ./daylight { Daylight }
 import ./engine { Engine }
+import ./forecast { Forecast }
 import ./history { History }
 import ./ledger { Ledger }
 import ./outlook { Outlook }
@@ -48,7 +49,7 @@ pub type Rationer {
   // This starts at zero in case the daemon restored a line just before it was restarted.
   since_restore: Duration = 0s,
 } where trackers.size == site.lines.size
-  claim @site.is_sound()
+  claim @site.is_sound() and @daylight.is_of(@site)
   claim every tracker in @trackers { tracker.is_possible_at(@time) }
 
 spec fn Rationer.ledgers(self) -> [Ledger] { @trackers.map(tracker => tracker.ledger(@time)) }
@@ -100,6 +101,7 @@ export fn Rationer.step(edit self, reading: Reading) -> Orders fails BadReading 
   spec meters = reading.meters
   spec ledgers = ledger.after_reading((old self).ledgers(), old @site, reading)
   spec dark = ledgers.map(each => each.dark_days.seconds())
+  spec ahead = Forecast.new(old @site, reading, ledgers)
   claim terminates
   claim fails == (meters.size != lines.size or reading.minute_of_day >= 1440)
   claim if fails { identical(self, old self) } else { identical(@site, old @site) }
@@ -138,6 +140,10 @@ export fn Rationer.step(edit self, reading: Reading) -> Orders fails BadReading 
     result.available_watts == rules.supply(@site, reading, result.run_generator)
   }
 
+  claim if succeeds {
+    result.shortfall_watt_hours == max(ahead.lacking_watt_hours(:village), 0)
+  }
+
   claim if succeeds and result.run_generator { reading.fuel_milliliters > 0 }
 
   // A line that's restored is off and not locked out, and its surge fits.
@@ -165,6 +171,8 @@ export fn Rationer.step(edit self, reading: Reading) -> Orders fails BadReading 
   @observe(reading, minute)
   circuits = @circuits(reading, minute)
   outlook = Outlook.new(@site.battery, @daylight, minute, reading, circuits)
+  prove outlook.is_of(ahead)
+  proof outlook.demand_is_forecast(ahead)
   demand = outlook.demand()
   @engine.step(@site.generator, reading, demand)
   backing = @engine.backing(@site.generator, reading, outlook.minutes())
@@ -244,9 +252,8 @@ fn Rationer.faulty_lines(self) -> List<Size> {
 fn Rationer.circuits(self, reading: Reading, minute: MinuteOfDay) -> List<Circuit> {
   require reading.meters.size == @site.lines.size
   claim bridge.describes(result, @site.lines, reading.meters, @dark_seconds())
-  claim every at, circuit in result {
-    circuit.surge_watts == @ledgers()[at].surge_watts(@site.lines[at], minute)
-      and circuit.is_stuck_on == (@ledgers()[at].disobeyed == :cut)
+  claim if minute == reading.minute_of_day {
+    switching.estimates(result) == Forecast.new(@site, reading, @ledgers()).lines
   }
 
   List.filled_by(

@@ -1,5 +1,6 @@
 // Chooses which lines to switch, given how much load the village can carry.
 
+import ./forecast { Estimate }
 import ./site { Kind, max_lines, most_watt_hours, most_watts }
 
 // The power that's drawn now, and the energy that's needed for the time that is being planned.
@@ -45,6 +46,26 @@ pub data Circuit {
     0 <= dark_seconds
 
 pub fn Circuit.is_on(self) -> Bool { @state == :on }
+
+pub spec fn Circuit.estimate(self) -> Estimate {
+  Estimate {
+    kind: @kind,
+    is_on: @state == :on,
+    is_waiting: @state is :resting | :ready,
+    is_ready: @state == :ready,
+    is_stuck_on: @is_stuck_on,
+    dark_seconds: @dark_seconds,
+    watts: @load.watts,
+    surge_watts: @surge_watts,
+    watt_hours: @load.watt_hours,
+    night_watt_hours: @night_watt_hours,
+  }
+}
+
+// The circuits in the rules' terms.
+pub spec fn estimates(circuits: [Circuit]) -> [Estimate] {
+  circuits.map(circuit => circuit.estimate())
+}
 
 // The load that cutting it would take away.
 fn Circuit.relief(self) -> Load {

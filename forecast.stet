@@ -1,0 +1,143 @@
+// The projection that the rules judge a step by, worked out plainly from the reading and the
+// ledgers. This is never run, and it shares no code or constant with the planning.
+
+import ./ledger { Ledger }
+import ./site { Battery, Kind, Line, Meter, Reading, Site }
+
+spec fn is_day(site: Site, minute: Int) -> Bool {
+  site.morning_minute <= minute < site.evening_minute
+}
+
+// The minutes that are planned for: until morning, or by day an hour or until evening.
+pub spec fn horizon(site: Site, minute: Int) -> Int {
+  if is_day(site, minute) { return min(60, site.evening_minute - minute) }
+  site.morning_minute - minute + if minute < site.morning_minute { 0 } else { 1440 }
+}
+
+// What one line takes while it's on.
+pub spec data Estimate {
+  kind: Kind,
+  is_on: Bool,
+  // It's off, but isn't locked out, and its switch hasn't just failed to close.
+  is_waiting: Bool,
+  // It's waiting, and has had its rest.
+  is_ready: Bool,
+  is_stuck_on: Bool,
+  dark_seconds: Int,
+  watts: Int,
+  surge_watts: Int,
+  // Until the end of the horizon, and over a whole night.
+  watt_hours: Int,
+  night_watt_hours: Int,
+}
+
+pub spec fn Estimate.new(
+  site: Site,
+  line: Line,
+  meter: Meter,
+  ledger: Ledger,
+  now: Int,
+) -> Estimate {
+  watts = if meter.state == :on { meter.watts } else { ledger.expected_watts(now) }
+  is_waiting =
+    meter.state == :off and not (ledger.disobeyed == :restore and ledger.since_order < 30m)
+
+  // A mill that's idle can start at any moment, so it's given an hour of work at least.
+  watt_hours = if line.kind == :flexible {
+    (max(watts, ledger.expected_watts(now)) * min(horizon(site, now), 60)).ceil_div(60)
+  } else {
+    ledger.pattern.watt_hours(now, now + horizon(site, now))
+  }
+
+  Estimate {
+    kind: line.kind,
+    is_on: meter.state == :on,
+    is_waiting,
+    is_ready: is_waiting and ledger.time_off >= 5m,
+    is_stuck_on: ledger.disobeyed == :cut,
+    dark_seconds: ledger.dark_days.seconds(),
+    watts,
+    surge_watts: ledger.surge_watts(line, now),
+    watt_hours,
+    night_watt_hours: ledger.pattern.watt_hours(site.evening_minute, 1440 + site.morning_minute),
+  }
+}
+
+// Lines that are provided for together. The village is the essential and the ordinary ones.
+pub type Group = essentials | village
+
+pub spec fn Estimate.is_in(self, group: Group) -> Bool {
+  (@is_on or @is_waiting) and (@kind == :essential or (@kind == :ordinary and group == :village))
+}
+
+// What a group would take if it were all on.
+pub spec data Needs {
+  has_lines: Bool,
+  watts: Int,
+  // What the hardest to start of those that are off would add for a moment.
+  starting_watts: Int,
+  watt_hours: Int,
+  unlit_watt_hours: Int,
+  night_watt_hours: Int,
+}
+
+spec fn hardest_start(lines: [Estimate], group: Group) -> Int {
+  last = lines.last() else return 0
+  extra = if last.is_in(group) and last.is_waiting { last.surge_watts - last.watts } else { 0 }
+  max(hardest_start(lines[..lines.size - 1], group), extra)
+}
+
+pub spec fn Needs.of(lines: [Estimate], group: Group) -> Needs {
+  Needs {
+    has_lines: lines.any(line => line.is_in(group)),
+    watts: lines.sum(line => if line.is_in(group) { line.watts } else { 0 }),
+    starting_watts: hardest_start(lines, group),
+    watt_hours: lines.sum(line => if line.is_in(group) { line.watt_hours } else { 0 }),
+    unlit_watt_hours: lines.sum(line => if line.is_in(group) and not line.is_on {
+      line.watt_hours
+    } else {
+      0
+    }),
+    night_watt_hours: lines.sum(line => if line.is_in(group) { line.night_watt_hours } else { 0 }),
+  }
+}
+
+pub spec data Forecast { site: Site, now: Int, charge: Int, solar_watts: Int, lines: [Estimate] }
+
+pub spec fn Forecast.new(site: Site, reading: Reading, ledgers: [Ledger]) -> Forecast {
+  now = reading.minute_of_day
+  count = min(site.lines.size, min(reading.meters.size, ledgers.size))
+  Forecast {
+    site,
+    now,
+    charge: reading.charge_watt_hours,
+    solar_watts: reading.solar_watts,
+    lines: range_list(0, count)
+      .map(at => Estimate.new(site, site.lines[at], reading.meters[at], ledgers[at], now)),
+  }
+}
+
+pub spec fn Forecast.needs(self, group: Group) -> Needs { Needs.of(@lines, group) }
+
+// The charge, and by day what the present sunshine adds within the horizon.
+pub spec fn Forecast.stock(self) -> Int {
+  @charge + if is_day(@site, @now) { @solar_watts * horizon(@site, @now) / 60 } else { 0 }
+}
+
+// What has to be left at the end of the horizon: the battery's reserve, and by day the part of the
+// group's night that should be stored by then.
+pub spec fn Forecast.due(self, group: Group) -> Int {
+  Battery { capacity_watt_hours, reserve_watt_hours, .. } = @site.battery
+  if not is_day(@site, @now) { return reserve_watt_hours }
+  night = min(@needs(group).night_watt_hours, capacity_watt_hours - reserve_watt_hours)
+  (morning, evening) = (@site.morning_minute, @site.evening_minute)
+  reserve_watt_hours + night * (@now + horizon(@site, @now) - morning) / (evening - morning)
+}
+
+// The energy that a group lacks without the generator. Only essential lines may use the reserve.
+pub spec fn Forecast.lacking_watt_hours(self, group: Group) -> Int {
+  @needs(group).watt_hours
+    + @due(:essentials)
+    - @stock()
+    - if group == :essentials { @site.battery.reserve_watt_hours } else { 0 }
+}
