@@ -2,6 +2,9 @@
 // last moment, so that there's still charge to ration if it fails.
 
 import ./daylight { Minutes }
+import ./forecast { Forecast, Group }
+import ./ledger { EngineLedger }
+import ./rules
 import ./site { Generator, Reading, Watts, most_watts }
 
 // Short runs wear a diesel engine out.
@@ -30,6 +33,20 @@ pub data Demand {
   room_watt_hours: Room,
 }
 
+spec fn Shortage.is_of(self, ahead: Forecast, group: Group) -> Bool {
+  @watts == ahead.lacking_watts(group)
+    and @surge_watts == ahead.lacking_surge_watts(group)
+    and @watt_hours == ahead.lacking_watt_hours(group)
+}
+
+// Whether it's what the rules' forecast says is missing.
+pub spec fn Demand.is_of(self, ahead: Forecast) -> Bool {
+  (@essential is not none) == ahead.needs(:essentials).has_lines
+    and (if @essential is some(shortage) { shortage.is_of(ahead, :essentials) })
+    and @village.is_of(ahead, :village)
+    and @room_watt_hours == ahead.site.battery.capacity_watt_hours - ahead.charge
+}
+
 // This is negative if the charge is more than the battery was said to hold.
 type Room = Int where -most_watts <= it <= most_watts
 
@@ -51,8 +68,22 @@ pub type Engine {
 
 pub fn Engine.new() -> Engine { Engine {} }
 
+pub spec fn Engine.ledger(self) -> EngineLedger {
+  EngineLedger { is_ordered: @is_ordered, has_failed: @has_failed, since_order: @since_order }
+}
+
 // Takes in a reading, and decides whether the generator should be running.
 pub fn Engine.step(edit self, generator: Generator, reading: Reading, demand: Demand) {
+  spec before = (old self).ledger().after_reading(reading)
+  claim @ledger() == before.after_order(@is_ordered)
+  claim every ahead: Forecast {
+    if demand.is_of(ahead)
+        and ahead.site.generator == generator
+        and ahead.fuel == reading.fuel_milliliters {
+      @is_ordered == rules.needs_generator(ahead, before)
+    }
+  }
+
   claim if @is_ordered { reading.fuel_milliliters > 0 }
 
   // The reserve is only burned while essential lines lack power, or have less to spare than the

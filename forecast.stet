@@ -102,7 +102,14 @@ pub spec fn Needs.of(lines: [Estimate], group: Group) -> Needs {
   }
 }
 
-pub spec data Forecast { site: Site, now: Int, charge: Int, solar_watts: Int, lines: [Estimate] }
+pub spec data Forecast {
+  site: Site,
+  now: Int,
+  charge: Int,
+  solar_watts: Int,
+  fuel: Int,
+  lines: [Estimate],
+}
 
 pub spec fn Forecast.new(site: Site, reading: Reading, ledgers: [Ledger]) -> Forecast {
   now = reading.minute_of_day
@@ -112,6 +119,7 @@ pub spec fn Forecast.new(site: Site, reading: Reading, ledgers: [Ledger]) -> For
     now,
     charge: reading.charge_watt_hours,
     solar_watts: reading.solar_watts,
+    fuel: reading.fuel_milliliters,
     lines: range_list(0, count)
       .map(at => Estimate.new(site, site.lines[at], reading.meters[at], ledgers[at], now)),
   }
@@ -140,4 +148,50 @@ pub spec fn Forecast.lacking_watt_hours(self, group: Group) -> Int {
     + @due(:essentials)
     - @stock()
     - if group == :essentials { @site.battery.reserve_watt_hours } else { 0 }
+}
+
+// The charge that a group may draw on. The rest is held for the essential lines.
+pub spec fn Forecast.charge_for(self, group: Group) -> Int {
+  if group == :essentials { return @charge }
+  @charge - @due(:essentials) - if is_day(@site, @now) { 0 } else { @needs(:essentials).watt_hours }
+}
+
+// The power that a group can have at this moment, without the generator.
+pub spec fn Forecast.instant_watts(self, group: Group) -> Int {
+  @solar_watts + if @charge_for(group) > 0 { @site.battery.max_watts } else { 0 }
+}
+
+// The part of that which can be kept up for half an hour, or until morning if that's sooner.
+pub spec fn Forecast.lasting_watts(self, group: Group) -> Int {
+  minutes = if is_day(@site, @now) { 30 } else { horizon(@site, @now).clamp(1, 30) }
+  min(@instant_watts(group), @solar_watts + max(@charge_for(group), 0) * 60 / minutes)
+}
+
+pub spec fn Forecast.lacking_watts(self, group: Group) -> Int {
+  @needs(group).watts - @lasting_watts(group)
+}
+
+pub spec fn Forecast.lacking_surge_watts(self, group: Group) -> Int {
+  @needs(group).watts + @needs(group).starting_watts - @instant_watts(group)
+}
+
+// Whether a group has a use for the generator. One that's running goes on until there's a quarter
+// of an hour's output over, and one that isn't needs room in the battery for half an hour's.
+pub spec fn Forecast.wants_generator(self, group: Group, is_ordered: Bool) -> Bool {
+  output = @site.generator.watts
+  room = @site.battery.capacity_watt_hours - @charge
+  lacks_power = @lacking_watts(group) > 0 or 0 < @lacking_surge_watts(group) <= output
+  lacks_energy = if is_ordered {
+    room > 0 and 4 * @lacking_watt_hours(group) + output > 0
+  } else {
+    2 * room >= output and @lacking_watt_hours(group) > 0
+  }
+
+  lacks_power or lacks_energy
+}
+
+// The fuel that ordinary lines may have. Less than half an hour's isn't worth a start.
+pub spec fn Forecast.spare_fuel(self, is_ordered: Bool) -> Int {
+  spare = max(@fuel - @site.generator.reserve_milliliters, 0)
+  if is_ordered or 2 * spare >= @site.generator.milliliters_per_hour { spare } else { 0 }
 }

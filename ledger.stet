@@ -1,5 +1,6 @@
-// What the readings so far say about a line, as the rules understand it. This is never run, and it
-// shares no code or constant with the trackers, which are proved to agree with it.
+// What the readings so far say about each line and the generator, as the rules understand it. This
+// is never run, and it shares no code or constant with the trackers or the engine, which are proved
+// to agree with it.
 
 import ./site { Line, Meter, Reading, Site }
 import ./tracker { Order }
@@ -95,6 +96,35 @@ pub spec fn Ledger.expected_watts(self, minute: Int) -> Int {
 
 pub spec fn Ledger.surge_watts(self, line: Line, minute: Int) -> Int {
   line.starting_watts + @expected_watts(minute)
+}
+
+// What's known of the generator.
+pub spec data EngineLedger { is_ordered: Bool, has_failed: Bool, since_order: Duration }
+
+pub spec fn EngineLedger.new() -> EngineLedger {
+  EngineLedger { is_ordered: false, has_failed: false, since_order: 0s }
+}
+
+// An order lapses if the generator isn't running three minutes after it, or at any time later.
+pub spec fn EngineLedger.after_reading(self, reading: Reading) -> EngineLedger {
+  since_order = @since_order + Duration.from_seconds(reading.elapsed_seconds)
+  if reading.is_generator_running {
+    return EngineLedger { ..self, has_failed: false, since_order }
+  }
+
+  if @is_ordered and since_order >= 3m {
+    return EngineLedger { is_ordered: false, has_failed: true, since_order: 0s }
+  }
+
+  EngineLedger { ..self, since_order }
+}
+
+pub spec fn EngineLedger.after_order(self, is_ordered: Bool) -> EngineLedger {
+  if is_ordered == @is_ordered {
+    self
+  } else {
+    EngineLedger { ..self, is_ordered, since_order: 0s }
+  }
 }
 
 // A line's usual draw in each hour of the day.

@@ -202,5 +202,5 @@ fn Outlook.limits(self, backing: Backing, essential_watts: Int, other_watts: Int
 
 pub proof fn Outlook.demand_is_forecast(self, forecast: Forecast) {
   require @is_of(forecast)
-  claim @demand().village.watt_hours == forecast.lacking_watt_hours(:village)
+  claim @demand().is_of(forecast)
 }

@@ -10,7 +10,7 @@ import ./daylight { Daylight }
 import ./engine { Engine }
 import ./forecast { Forecast }
 import ./history { History }
-import ./ledger { Ledger }
+import ./ledger { EngineLedger, Ledger }
 import ./outlook { Outlook }
 import ./rules
 import ./site { BadReading, BadSite, MinuteOfDay, Reading, Site }
@@ -62,6 +62,10 @@ export fn Rationer.new(site: Site) -> Rationer fails BadSite {
     result.ledgers() == site.lines.map(line => Ledger.new(line)) and identical(result.site, site)
   }
 
+  claim if succeeds {
+    result.engine.ledger() == EngineLedger.new() and result.since_restore == 0s
+  }
+
   site.check()
   daylight = Daylight.between(site.morning_minute, site.evening_minute) else fail :bad_daylight
   Rationer { site, daylight, trackers: site.lines.map(line => Tracker.new(line)) }
@@ -102,6 +106,7 @@ export fn Rationer.step(edit self, reading: Reading) -> Orders fails BadReading 
   spec ledgers = ledger.after_reading((old self).ledgers(), old @site, reading)
   spec dark = ledgers.map(each => each.dark_days.seconds())
   spec ahead = Forecast.new(old @site, reading, ledgers)
+  spec generator = (old @engine).ledger().after_reading(reading)
   claim terminates
   claim fails == (meters.size != lines.size or reading.minute_of_day >= 1440)
   claim if fails { identical(self, old self) } else { identical(@site, old @site) }
@@ -145,6 +150,15 @@ export fn Rationer.step(edit self, reading: Reading) -> Orders fails BadReading 
   }
 
   claim if succeeds and result.run_generator { reading.fuel_milliliters > 0 }
+  claim if succeeds { rules.saves_fuel_reserve(result.run_generator, ahead) }
+  claim if succeeds {
+    result.run_generator == rules.needs_generator(ahead, generator)
+  }
+
+  claim if succeeds { result.has_generator_failed == generator.has_failed }
+  claim if succeeds {
+    @engine.ledger() == generator.after_order(result.run_generator)
+  }
 
   // A line that's restored is off and not locked out, and its surge fits.
   claim if succeeds and result.restore is some(line) {

@@ -1,7 +1,8 @@
 // The rules that every step's orders keep, in terms of what the daemon gave and what it got back.
 // They share no code with the planning that they judge.
 
-import ./ledger { Ledger }
+import ./forecast { Forecast }
+import ./ledger { EngineLedger, Ledger }
 import ./site { Kind, Line, Meter, Reading, Site }
 
 pub spec fn has_distinct_ids(lines: [Line]) -> Bool {
@@ -142,5 +143,30 @@ pub spec fn ends_overload(cuts: [Size], lines: [Line], meters: [Meter], supply_w
       or not (is_lit(line, :flexible, lines, meters)
         or is_lit(line, :ordinary, lines, meters)
         or (is_lit(line, :essential, lines, meters) and not has_ordinary))
+  }
+}
+
+// Whether the generator has to be running. If not, it has to be stopped.
+pub spec fn needs_generator(ahead: Forecast, engine: EngineLedger) -> Bool {
+  is_resting = engine.has_failed and not engine.is_ordered and engine.since_order < 15m
+  is_run_short = engine.is_ordered and engine.since_order < 30m
+  for_essentials =
+    ahead.needs(:essentials).has_lines and ahead.wants_generator(:essentials, engine.is_ordered)
+  for_village = ahead.spare_fuel(engine.is_ordered) > 0
+    and (is_run_short or ahead.wants_generator(:village, engine.is_ordered))
+  ahead.site.generator.watts > 0
+    and ahead.fuel > 0
+    and not is_resting
+    and (for_essentials or for_village)
+}
+
+// The fuel reserve is burned only while essential lines lack power, or have less energy to spare
+// than the generator makes in a quarter of an hour.
+pub spec fn saves_fuel_reserve(run_generator: Bool, ahead: Forecast) -> Bool {
+  if run_generator and ahead.fuel <= ahead.site.generator.reserve_milliliters {
+    ahead.lines.any(line => line.is_in(:essentials))
+      and (ahead.lacking_watts(:essentials) > 0
+        or ahead.lacking_surge_watts(:essentials) > 0
+        or -4 * ahead.lacking_watt_hours(:essentials) < ahead.site.generator.watts)
   }
 }
