@@ -4,6 +4,7 @@
 import ./daylight { Minutes }
 import ./forecast { Forecast, Group }
 import ./ledger { EngineLedger }
+import ./plan
 import ./rules
 import ./site { Generator, Reading, Watts, most_watts }
 
@@ -57,6 +58,12 @@ pub data Backing {
   watts: Watts,
   // The energy that it can give within the horizon, without the fuel that's kept for essentials.
   watt_hours: Amount,
+}
+
+pub spec fn Backing.is_of(self, ahead: Forecast, engine: EngineLedger, is_running: Bool) -> Bool {
+  @is_ordered == engine.is_ordered
+    and @watts == (if engine.is_ordered and is_running { ahead.site.generator.watts } else { 0 })
+    and @watt_hours == plan.spare_watt_hours(ahead, engine)
 }
 
 pub type Engine {

@@ -3,6 +3,8 @@
 import ./daylight { Daylight, Minutes }
 import ./engine { Amount, Backing, Demand, Shortage }
 import ./forecast { Forecast, Group, Needs }
+import ./ledger { EngineLedger }
+import ./plan { Plan }
 import ./site {
   Battery, Kind, MinuteOfDay, Reading, WattHours, Watts, max_lines, most_watt_hours, most_watts,
 }
@@ -203,4 +205,15 @@ fn Outlook.limits(self, backing: Backing, essential_watts: Int, other_watts: Int
 pub proof fn Outlook.demand_is_forecast(self, forecast: Forecast) {
   require @is_of(forecast)
   claim @demand().is_of(forecast)
+}
+
+pub proof fn Outlook.budget_is_plan(
+  self,
+  forecast: Forecast,
+  backing: Backing,
+  engine: EngineLedger,
+  is_running: Bool,
+) {
+  require @is_of(forecast), backing.is_of(forecast, engine, is_running)
+  claim @budget(backing).plan(forecast.lines) == Plan.new(forecast, engine, is_running)
 }

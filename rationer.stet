@@ -12,6 +12,7 @@ import ./forecast { Forecast }
 import ./history { History }
 import ./ledger { EngineLedger, Ledger }
 import ./outlook { Outlook }
+import ./plan { Plan }
 import ./rules
 import ./site { BadReading, BadSite, MinuteOfDay, Reading, Site }
 import ./switching { Circuit }
@@ -49,7 +50,7 @@ pub type Rationer {
   // This starts at zero in case the daemon restored a line just before it was restarted.
   since_restore: Duration = 0s,
 } where trackers.size == site.lines.size
-  claim @site.is_sound() and @daylight.is_of(@site)
+  claim rules.is_valid(@site) and @daylight.is_of(@site)
   claim every tracker in @trackers { tracker.is_possible_at(@time) }
 
 spec fn Rationer.ledgers(self) -> [Ledger] { @trackers.map(tracker => tracker.ledger(@time)) }
@@ -160,6 +161,20 @@ export fn Rationer.step(edit self, reading: Reading) -> Orders fails BadReading 
     @engine.ledger() == generator.after_order(result.run_generator)
   }
 
+  claim if succeeds {
+    rules.keeps_flexible_off_fuel(result.cuts, result.restore, result.run_generator, ahead)
+  }
+
+  claim if succeeds {
+    rules.provides_for_essentials(result.cuts, result.restore, ahead)
+  }
+
+  claim if succeeds {
+    allowed =
+      Plan.new(ahead, generator.after_order(result.run_generator), reading.is_generator_running)
+    allowed.covers(result.cuts, result.restore)
+  }
+
   // A line that's restored is off and not locked out, and its surge fits.
   claim if succeeds and result.restore is some(line) {
     surge = ledgers[line].surge_watts(lines[line], reading.minute_of_day)
@@ -202,6 +217,9 @@ export fn Rationer.step(edit self, reading: Reading) -> Orders fails BadReading 
   }
 
   budget = outlook.budget(backing)
+  prove backing.is_of(ahead, @engine.ledger(), reading.is_generator_running)
+  proof outlook.budget_is_plan(ahead, backing, @engine.ledger(), reading.is_generator_running)
+  proof plan.is_ranked(ahead, @engine.ledger(), reading.is_generator_running)
   match switching.choose(circuits, budget, @since_restore >= settling_time) {
     :wait => {}
     :cut(cuts) => orders.cuts = cuts
@@ -218,6 +236,14 @@ export fn Rationer.step(edit self, reading: Reading) -> Orders fails BadReading 
 
   proof bridge.forced_cuts_are_fewest(
     orders.cuts, circuits, budget.keep.essential, lines, meters, dark, orders.faulty_lines,
+  )
+
+  proof plan.does_no_harm(
+    ahead,
+    @engine.ledger(),
+    reading.is_generator_running,
+    orders.cuts,
+    orders.restore,
   )
 
   @remember(orders)

@@ -1,8 +1,9 @@
 // The rules that every step's orders keep, in terms of what the daemon gave and what it got back.
 // They share no code with the planning that they judge.
 
-import ./forecast { Forecast }
+import ./forecast { Estimate, Forecast }
 import ./ledger { EngineLedger, Ledger }
+import ./plan { Plan }
 import ./site { Kind, Line, Meter, Reading, Site }
 
 pub spec fn has_distinct_ids(lines: [Line]) -> Bool {
@@ -168,5 +169,45 @@ pub spec fn saves_fuel_reserve(run_generator: Bool, ahead: Forecast) -> Bool {
       and (ahead.lacking_watts(:essentials) > 0
         or ahead.lacking_surge_watts(:essentials) > 0
         or -4 * ahead.lacking_watt_hours(:essentials) < ahead.site.generator.watts)
+  }
+}
+
+// A line that could have been cut is left on only if the plan can carry it.
+pub spec fn keeps_within(cuts: [Size], allowed: Plan) -> Bool {
+  has_ordinary = allowed.lines.any(line => line.is_on and line.kind == :ordinary)
+  every at, line in allowed.lines {
+    may_cut = line.is_on and not line.is_stuck_on and not (line.kind == :essential and has_ordinary)
+    if may_cut and not cuts.any(cut => cut == at) { allowed.can_keep(line.kind, cuts) }
+  }
+}
+
+// Whether a line is on once the orders have been carried out, and not just because it's stuck.
+spec fn is_given_power(at: Int, line: Estimate, cuts: [Size], restore: Size?) -> Bool {
+  (restore is some(restored) and restored == at)
+    or (line.is_on and not line.is_stuck_on and not cuts.any(cut => cut == at))
+}
+
+// No flexible line is left on or restored while the generator is ordered to run.
+pub spec fn keeps_flexible_off_fuel(
+  cuts: [Size],
+  restore: Size?,
+  run_generator: Bool,
+  ahead: Forecast,
+) -> Bool {
+  every at, line in ahead.lines {
+    not (run_generator and line.kind == :flexible and is_given_power(at, line, cuts, restore))
+  }
+}
+
+// No other line has power unless the essential lines are projected to get through on the battery
+// and the fuel, without touching the reserve of either.
+pub spec fn provides_for_essentials(cuts: [Size], restore: Size?, ahead: Forecast) -> Bool {
+  generator = ahead.site.generator
+  from_fuel = max(ahead.fuel - generator.reserve_milliliters, 0) * generator.watts
+    / max(generator.milliliters_per_hour, 1)
+  every at, line in ahead.lines {
+    if line.kind != :essential and is_given_power(at, line, cuts, restore) {
+      ahead.needs(:essentials).watt_hours + ahead.due(:essentials) <= ahead.stock() + from_fuel
+    }
   }
 }

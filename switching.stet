@@ -1,6 +1,8 @@
 // Chooses which lines to switch, given how much load the village can carry.
 
 import ./forecast { Estimate }
+import ./plan { Allowance, Allowances, Draw, Plan }
+import ./rules
 import ./site { Kind, max_lines, most_watt_hours, most_watts }
 
 // The power that's drawn now, and the energy that's needed for the time that is being planned.
@@ -10,6 +12,8 @@ pub data Load { watts: Int = 0, watt_hours: Int = 0 }
 spec fn Load.is_within(self, lines: Int) -> Bool {
   @watts.abs() <= lines * most_watts and @watt_hours.abs() <= lines * most_watt_hours
 }
+
+spec fn Load.draw(self) -> Draw { Draw { watts: @watts, watt_hours: @watt_hours } }
 
 fn Load.plus(self, other: Load) -> Load {
   proved require @is_within(3 * max_lines), other.is_within(1)
@@ -95,6 +99,21 @@ fn Limits.of(self, kind: Kind) -> Limit {
 // The limits for keeping a line on, and the tighter ones for bringing one back. The gap between
 // them stops lines from flickering. In each, a less important kind's limit is never the looser.
 pub data Budget { keep: Limits, restore: Limits }
+
+spec fn Limit.allowance(self) -> Allowance { Allowance { watts: @watts, watt_hours: @watt_hours } }
+
+spec fn Limits.allowances(self) -> Allowances {
+  Allowances {
+    flexible: @flexible.allowance(),
+    ordinary: @ordinary.allowance(),
+    essential: @essential.allowance(),
+  }
+}
+
+// The budget for these circuits, in the rules' terms.
+pub spec fn Budget.plan(self, lines: [Estimate]) -> Plan {
+  Plan { lines, keep: @keep.allowances(), restore: @restore.allowances() }
+}
 
 // Whether a line that's off could be added to `load`, with energy to spare for half an hour more.
 fn Budget.has_room(self, circuit: Circuit, load: Load) -> Bool {
@@ -187,6 +206,7 @@ fn cut_order(circuits: [Circuit]) -> List<Size> {
 fn lit_load(circuits: [Circuit]) -> Load {
   proved require circuits.size <= max_lines
   claim result.is_within(max_lines)
+  claim result.draw() == plan.draw_after([], estimates(circuits))
 
   Load {
     watts: circuits.sum(circuit => if circuit.is_on() { circuit.load.watts } else { 0 }),
@@ -225,6 +245,15 @@ fn shed(circuits: [Circuit], limits: Limits) -> List<Size> {
   claim are_fair(result, circuits)
   claim is_enough(result, circuits, limits)
   claim is_forced(result, circuits, limits.essential)
+  claim if limits.allowances().are_ranked() {
+    every line in 0..circuits.size {
+      if may_cut(line, circuits) and not result.has(line) {
+        limits.allowances()
+          .of(circuits[line].kind)
+          .admits(plan.draw_after(result, estimates(circuits)))
+      }
+    }
+  }
 
   order = cut_order(circuits)
   var load = lit_load(circuits), cuts = List<Size>()
@@ -232,13 +261,16 @@ fn shed(circuits: [Circuit], limits: Limits) -> List<Size> {
     invariant cuts == order[..turn] and load.watts == watts_after(cuts, circuits)
     invariant is_forced(cuts, circuits, limits.essential)
     invariant load.is_within(max_lines + turn)
+    invariant load.draw() == plan.draw_after(cuts, estimates(circuits))
 
     circuit = circuits[line]
     if limits.of(circuit.kind).allows(load) { break }
+    proof plan.one_more_cut(cuts, line, estimates(circuits))
     cuts.push(line)
     load = load.minus(circuit.relief())
   }
 
+  proof plan.cuts_only_lessen(cuts, cuts, estimates(circuits))
   cuts
 }
 
@@ -258,6 +290,14 @@ fn restore_order(circuits: [Circuit]) -> List<Size> {
 // A line is restored only on the strength of what the meters show, and never in the hope that a cut
 // will work. So a step makes cuts or restores a line, but not both.
 pub type Move = wait | cut(List<Size>) | restore(Size)
+
+spec fn Move.cuts(self) -> [Size] {
+  if self is :cut(lines) { lines } else { [] }
+}
+
+spec fn Move.restored(self) -> Size? {
+  if self is :restore(line) { line } else { none }
+}
 
 // How much more dark time a waiting line needs than a lit one to take its place. Two lines that
 // share one place therefore swap every hour.
@@ -309,6 +349,9 @@ fn bring_back(circuits: [Circuit], budget: Budget) -> Move {
   }
 
   claim if result is :restore(line) { may_restore(line, circuits, budget.keep) }
+  claim if result is :restore(line) {
+    budget.plan(estimates(circuits)).has_room(circuits[line].estimate(), [])
+  }
 
   order = cut_order(circuits)
   load = lit_load(circuits)
@@ -348,10 +391,14 @@ pub fn choose(circuits: [Circuit], budget: Budget, is_settled: Bool) -> Move {
     is_enough([], circuits, budget.keep)
   }
 
+  spec allowed = budget.plan(estimates(circuits))
+  claim if allowed.keep.are_ranked() { allowed.covers(result.cuts(), result.restored()) }
+
   cuts = shed(circuits, budget.keep)
   if cuts.any(line => not circuits[line].is_stuck_on) { return :cut(cuts) }
 
   // Asking a stuck switch again can wait for a step, or it would hold up every restoration.
   move = if is_settled { bring_back(circuits, budget) } else { :wait }
+  proof plan.cuts_only_lessen(cuts, move.cuts(), allowed.lines)
   if move is :wait and not cuts.is_empty() { :cut(cuts) } else { move }
 }

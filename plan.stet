@@ -1,0 +1,132 @@
+// How much load the forecast allows for each kind of line, and what that means for switching. This
+// is never run, and it shares no code or constant with the planning.
+
+part proofs/plan
+
+import ./forecast { Estimate, Forecast }
+import ./ledger { EngineLedger }
+import ./rules
+import ./site { Kind }
+
+// The power that some lines draw now, and the energy that they need within the horizon.
+pub spec data Draw { watts: Int, watt_hours: Int }
+
+// A line that's stuck on stays on whatever it's told.
+spec fn stays_on(line: Int, cuts: [Size], lines: [Estimate]) -> Bool {
+  lines.get(line) is some(each)
+    and each.is_on
+    and (each.is_stuck_on or not cuts.any(cut => cut == line))
+}
+
+pub spec fn draw_after(cuts: [Size], lines: [Estimate]) -> Draw {
+  Draw {
+    watts: range_list(0, lines.size)
+      .sum(at => if stays_on(at, cuts, lines) { lines[at].watts } else { 0 }),
+    watt_hours: range_list(0, lines.size)
+      .sum(at => if stays_on(at, cuts, lines) { lines[at].watt_hours } else { 0 }),
+  }
+}
+
+// The most that the whole village may draw while a line of some kind is on.
+pub spec data Allowance { watts: Int, watt_hours: Int? }
+
+pub spec fn Allowance.admits(self, draw: Draw) -> Bool {
+  draw.watts <= @watts and if @watt_hours is some(most) { draw.watt_hours <= most }
+}
+
+pub spec data Allowances { flexible: Allowance, ordinary: Allowance, essential: Allowance }
+
+pub spec fn Allowances.of(self, kind: Kind) -> Allowance {
+  match kind {
+    :flexible => @flexible
+    :ordinary => @ordinary
+    :essential => @essential
+  }
+}
+
+// What the generator can make within the horizon from the spare fuel, in whole minutes of running.
+pub spec fn spare_watt_hours(ahead: Forecast, engine: EngineLedger) -> Int {
+  generator = ahead.site.generator
+  if engine.has_failed or generator.milliliters_per_hour == 0 { return 0 }
+  minutes = ahead.spare_fuel(engine.is_ordered) * 60 / generator.milliliters_per_hour
+  min(minutes, forecast.horizon(ahead.site, ahead.now)) * generator.watts / 60
+}
+
+// Takes the power that essential lines may have, and the power that the others may. A line's energy
+// comes after what's due for the more important lines, including those that are off.
+spec fn allowances(
+  ahead: Forecast,
+  engine: EngineLedger,
+  essential_watts: Int,
+  watts: Int,
+) -> Allowances {
+  left_by_essentials =
+    ahead.stock() - ahead.due(:essentials) - ahead.needs(:essentials).unlit_watt_hours
+  left_by_village = ahead.stock() - ahead.due(:village) - ahead.needs(:village).unlit_watt_hours
+  Allowances {
+    flexible: if engine.is_ordered {
+      Allowance { watts: -1, watt_hours: none }
+    } else {
+      Allowance { watts, watt_hours: left_by_village }
+    },
+    ordinary: Allowance { watts, watt_hours: left_by_essentials + spare_watt_hours(ahead, engine) },
+    essential: Allowance { watts: essential_watts, watt_hours: none },
+  }
+}
+
+// The allowances for keeping a line on, and for bringing one back.
+pub spec data Plan { lines: [Estimate], keep: Allowances, restore: Allowances }
+
+// Takes the generator as it's ordered at this step.
+pub spec fn Plan.new(ahead: Forecast, engine: EngineLedger, is_running: Bool) -> Plan {
+  output = if engine.is_ordered and is_running { ahead.site.generator.watts } else { 0 }
+  Plan {
+    lines: ahead.lines,
+    keep: allowances(
+      ahead,
+      engine,
+      output + ahead.instant_watts(:essentials),
+      output + ahead.instant_watts(:village),
+    ),
+    restore: allowances(
+      ahead,
+      engine,
+      output + ahead.lasting_watts(:essentials),
+      output + ahead.lasting_watts(:village),
+    ),
+  }
+}
+
+// Whether a line of this kind could stay on once these cuts were made.
+pub spec fn Plan.can_keep(self, kind: Kind, cuts: [Size]) -> Bool {
+  @keep.of(kind).admits(draw_after(cuts, @lines))
+}
+
+// Whether a line could then come back: its surge fits, and so does its draw, with energy to spare
+// for half an hour more.
+pub spec fn Plan.has_room(self, line: Estimate, cuts: [Size]) -> Bool {
+  draw = draw_after(cuts, @lines)
+  watt_hours = draw.watt_hours + line.watt_hours + line.watts / 2
+  draw.watts + line.surge_watts <= @keep.of(line.kind).watts
+    and @restore.of(line.kind).admits(Draw { watts: draw.watts + line.watts, watt_hours })
+}
+
+// Whether a less important kind's allowance is never the looser.
+pub spec fn Allowances.are_ranked(self) -> Bool {
+  is_within(@flexible, @ordinary) and is_within(@ordinary, @essential)
+}
+
+spec fn is_within(inner: Allowance, outer: Allowance) -> Bool {
+  inner.watts <= outer.watts
+    and if inner.watts >= 0 and outer.watt_hours is some(most) {
+      inner.watt_hours is some(less) and less <= most
+    }
+}
+
+// Whether these orders stay within the plan.
+pub spec fn Plan.covers(self, cuts: [Size], restore: Size?) -> Bool {
+  rules.keeps_within(cuts, self)
+    and if restore is some(line) {
+      cuts.is_empty() and line < @lines.size and @has_room(@lines[line], [])
+    }
+}
