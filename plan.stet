@@ -111,6 +111,41 @@ pub spec fn Plan.has_room(self, line: Estimate, cuts: [Size]) -> Bool {
     and @restore.of(line.kind).admits(Draw { watts: draw.watts + line.watts, watt_hours })
 }
 
+// Whether one line comes back before another: essential lines as they're listed, then ordinary
+// lines, then flexible ones, with the darkest first.
+pub spec fn Plan.goes_before(self, at: Int, other_at: Int) -> Bool {
+  line = @lines.get(at) else return false
+  other = @lines.get(other_at) else return false
+  match line.kind {
+    :essential => other.kind != :essential or at < other_at
+    :ordinary => other.kind == :flexible
+      or (other.kind == :ordinary and line.dark_seconds > other.dark_seconds)
+    :flexible => other.kind == :flexible and line.dark_seconds > other.dark_seconds
+  }
+}
+
+// Whether a line has had its rest, and needn't wait for another. Lines wait for a resting essential
+// one that goes before them, and flexible lines wait for every other kind.
+pub spec fn Plan.is_due(self, at: Int) -> Bool {
+  line = @lines.get(at) else return false
+  line.is_ready and every other_at, other in @lines {
+    is_ahead = (line.kind == :flexible and other.kind != :flexible)
+      or (other.kind == :essential and not other.is_ready and @goes_before(other_at, at))
+    not (other.is_waiting and is_ahead)
+  }
+}
+
+// Whether a dark line may take a lit one's place: at once if it's more important, and after 30 more
+// dark minutes if they're of a kind that takes turns.
+pub spec fn may_replace(dark: Estimate, lit: Estimate) -> Bool {
+  match lit.kind {
+    :essential => false
+    :ordinary => dark.kind == :essential
+      or (dark.kind == :ordinary and dark.dark_seconds >= lit.dark_seconds + 1800)
+    :flexible => dark.kind != :flexible or dark.dark_seconds >= lit.dark_seconds + 1800
+  }
+}
+
 // Whether a less important kind's allowance is never the looser.
 pub spec fn Allowances.are_ranked(self) -> Bool {
   is_within(@flexible, @ordinary) and is_within(@ordinary, @essential)

@@ -108,6 +108,7 @@ export fn Rationer.step(edit self, reading: Reading) -> Orders fails BadReading 
   spec dark = ledgers.map(each => each.dark_days.seconds())
   spec ahead = Forecast.new(old @site, reading, ledgers)
   spec generator = (old @engine).ledger().after_reading(reading)
+  spec waited = old @since_restore + Duration.from_seconds(reading.elapsed_seconds)
   claim terminates
   claim fails == (meters.size != lines.size or reading.minute_of_day >= 1440)
   claim if fails { identical(self, old self) } else { identical(@site, old @site) }
@@ -165,14 +166,23 @@ export fn Rationer.step(edit self, reading: Reading) -> Orders fails BadReading 
     rules.keeps_flexible_off_fuel(result.cuts, result.restore, result.run_generator, ahead)
   }
 
+  // No other line gets what the essential ones need, and no home is cut when there's enough.
   claim if succeeds {
     rules.provides_for_essentials(result.cuts, result.restore, ahead)
   }
 
+  claim if succeeds { rules.spares_village_in_plenty(result.cuts, ahead) }
+
+  // Lines are on as far as the plan allows, and no further.
   claim if succeeds {
     allowed =
       Plan.new(ahead, generator.after_order(result.run_generator), reading.is_generator_running)
     allowed.covers(result.cuts, result.restore)
+      and rules.cuts_only_as_needed(result.cuts, allowed)
+      and rules.restores_in_turn(result.restore, allowed)
+      and if waited >= 30s and rules.could_restore(allowed) {
+        rules.makes_a_move(result.cuts, result.restore, allowed)
+      }
   }
 
   // A line that's restored is off and not locked out, and its surge fits.
@@ -186,7 +196,6 @@ export fn Rationer.step(edit self, reading: Reading) -> Orders fails BadReading 
 
   // Restorations are at least 30 seconds apart.
   claim if succeeds {
-    waited = old @since_restore + Duration.from_seconds(reading.elapsed_seconds)
     if result.restore is none {
       @since_restore == waited
     } else {
@@ -245,6 +254,8 @@ export fn Rationer.step(edit self, reading: Reading) -> Orders fails BadReading 
     orders.cuts,
     orders.restore,
   )
+
+  proof plan.plenty_is_kept(ahead, @engine.ledger(), reading.is_generator_running, orders.cuts)
 
   @remember(orders)
   orders

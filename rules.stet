@@ -211,3 +211,66 @@ pub spec fn provides_for_essentials(cuts: [Size], restore: Size?, ahead: Forecas
     }
   }
 }
+
+// Each of these lines is one that the plan couldn't carry, even after the cuts before it.
+pub spec fn are_forced(cuts: [Size], allowed: Plan) -> Bool {
+  every turn, at in cuts {
+    allowed.lines.get(at) is some(line) and not allowed.can_keep(line.kind, cuts[..turn])
+  }
+}
+
+// These cuts make room for a line that may take their place, and stop as soon as they have.
+pub spec fn make_room_for(line: Estimate, cuts: [Size], allowed: Plan) -> Bool {
+  allowed.has_room(line, cuts) and every turn, at in cuts {
+    allowed.lines.get(at) is some(lit)
+      and plan.may_replace(line, lit)
+      and not allowed.has_room(line, cuts[..turn])
+  }
+}
+
+// No line is cut for nothing.
+pub spec fn cuts_only_as_needed(cuts: [Size], allowed: Plan) -> Bool {
+  are_forced(cuts, allowed)
+    or any at, line in allowed.lines { allowed.is_due(at) and make_room_for(line, cuts, allowed) }
+}
+
+// A line is restored only when it's due, and never ahead of one that goes before it and fits.
+pub spec fn restores_in_turn(restore: Size?, allowed: Plan) -> Bool {
+  if restore is some(restored) {
+    allowed.is_due(restored) and every at, line in allowed.lines {
+      not (allowed.goes_before(at, restored) and line.is_ready and allowed.has_room(line, []))
+    }
+  }
+}
+
+// Whether some line is due, and fits now or would in the place of one that it may replace.
+pub spec fn could_restore(allowed: Plan) -> Bool {
+  any at, line in allowed.lines { allowed.is_due(at) and could_fit(line, allowed) }
+}
+
+pub spec fn could_fit(line: Estimate, allowed: Plan) -> Bool {
+  allowed.has_room(line, []) or any other in 0..allowed.lines.size {
+    lit = allowed.lines[other]
+    lit.is_on and plan.may_replace(line, lit) and allowed.has_room(line, [Size(other)])
+  }
+}
+
+// Whether the orders restore a line, or cut one whose switch works.
+pub spec fn makes_a_move(cuts: [Size], restore: Size?, allowed: Plan) -> Bool {
+  restore is not none
+    or any at in cuts { allowed.lines.get(at) is some(line) and not line.is_stuck_on }
+}
+
+// Only flexible lines are cut while the whole village is on, and lacks neither energy nor power,
+// unless a flexible line is stuck on.
+pub spec fn spares_village_in_plenty(cuts: [Size], ahead: Forecast) -> Bool {
+  is_plenty = ahead.lacking_watt_hours(:village) <= 0
+    and ahead.needs(:village).watts <= ahead.instant_watts(:village)
+  is_in_order = every line in ahead.lines {
+    if line.kind == :flexible { not line.is_stuck_on } else { not line.is_waiting }
+  }
+
+  if is_plenty and is_in_order {
+    every at in cuts { ahead.lines.get(at) is some(line) and line.kind == :flexible }
+  }
+}

@@ -133,7 +133,7 @@ pub spec fn is_cut_before(line: Int, other: Int, circuits: [Circuit]) -> Bool {
   first = circuits.get(line) else return false
   second = circuits.get(other) else return false
   match first.kind {
-    :flexible => second.kind != :flexible
+    :flexible => second.kind != :flexible or first.dark_seconds < second.dark_seconds
     :ordinary => second.kind == :essential
       or (second.kind == :ordinary and first.dark_seconds < second.dark_seconds)
     :essential => second.kind == :essential and line > other
@@ -245,6 +245,12 @@ fn shed(circuits: [Circuit], limits: Limits) -> List<Size> {
   claim are_fair(result, circuits)
   claim is_enough(result, circuits, limits)
   claim is_forced(result, circuits, limits.essential)
+  claim every turn, line in result {
+    not limits.allowances()
+      .of(circuits[line].kind)
+      .admits(plan.draw_after(result[..turn], estimates(circuits)))
+  }
+
   claim if limits.allowances().are_ranked() {
     every line in 0..circuits.size {
       if may_cut(line, circuits) and not result.has(line) {
@@ -262,6 +268,11 @@ fn shed(circuits: [Circuit], limits: Limits) -> List<Size> {
     invariant is_forced(cuts, circuits, limits.essential)
     invariant load.is_within(max_lines + turn)
     invariant load.draw() == plan.draw_after(cuts, estimates(circuits))
+    invariant every earlier, cut in cuts {
+      not limits.allowances()
+        .of(circuits[cut].kind)
+        .admits(plan.draw_after(cuts[..earlier], estimates(circuits)))
+    }
 
     circuit = circuits[line]
     if limits.of(circuit.kind).allows(load) { break }
@@ -276,10 +287,22 @@ fn shed(circuits: [Circuit], limits: Limits) -> List<Size> {
 
 // The lines that are waiting, with the most deserving first.
 fn restore_order(circuits: [Circuit]) -> List<Size> {
-  claim every line in result { line < circuits.size }
+  claim every line in result { line < circuits.size and circuits[line].is_waiting() }
+  claim every line in 0..circuits.size {
+    if circuits[line].is_waiting() { result.has(line) }
+  }
+
+  claim every turn, line in result {
+    every later in result[turn..] { cut_key(circuits, later) <= cut_key(circuits, line) }
+  }
 
   var order = List<Size>()
   for line, circuit in circuits {
+    invariant every listed in order { listed < line and circuits[listed].is_waiting() }
+    invariant every other in 0..line {
+      if circuits[other].is_waiting() { order.has(other) }
+    }
+
     if circuit.is_waiting() { order.push(line) }
   }
 
@@ -317,9 +340,24 @@ fn cuts_to_fit(
   lit: Load,
   budget: Budget,
 ) -> Size? {
-  proved require every line in order { line < circuits.size }
+  spec allowed = budget.plan(estimates(circuits))
+  proved require are_fair(order, circuits)
+  proved require every line in 0..circuits.size {
+    if may_cut(line, circuits) { order.has(line) }
+  }
+
+  proved require lit.draw() == plan.draw_after([], allowed.lines),
+    not allowed.has_room(waiting.estimate(), [])
   proved require order.size <= max_lines, lit.is_within(max_lines)
-  claim if result is some(count) { count <= order.size }
+  claim if result is some(count) {
+    0 < count <= order.size and not circuits[order[count - 1]].is_stuck_on
+  }
+
+  claim if result is some(count) {
+    rules.make_room_for(waiting.estimate(), order[..count], allowed)
+  }
+
+  claim if result is none { not rules.could_fit(waiting.estimate(), allowed) }
   claim if result is some(count) {
     every line in order[..count] { circuits[line].kind != :essential }
   }
@@ -332,11 +370,24 @@ fn cuts_to_fit(
   for turn, line in order {
     invariant load.is_within(max_lines + turn)
 
-    if not waiting.may_displace(circuits[line]) { break }
+    invariant load.draw() == plan.draw_after(order[..turn], allowed.lines)
+    invariant every count in 0..=turn { not allowed.has_room(waiting.estimate(), order[..count]) }
+    invariant every cut in order[..turn] {
+      plan.may_replace(waiting.estimate(), allowed.lines[cut])
+    }
+
+    if not waiting.may_displace(circuits[line]) {
+      proof plan.no_one_cut_would_do(waiting.estimate(), order[..turn], allowed)
+      return none
+    }
+
+    proof plan.one_more_cut(order[..turn], line, allowed.lines)
+    prove order[..turn] + [line] == order[..turn + 1]
     load = load.minus(circuits[line].relief())
     if budget.has_room(waiting, load) { return turn + 1 }
   }
 
+  proof plan.no_one_cut_would_do(waiting.estimate(), order, allowed)
   none
 }
 
@@ -349,20 +400,36 @@ fn bring_back(circuits: [Circuit], budget: Budget) -> Move {
   }
 
   claim if result is :restore(line) { may_restore(line, circuits, budget.keep) }
-  claim if result is :restore(line) {
-    budget.plan(estimates(circuits)).has_room(circuits[line].estimate(), [])
+  spec allowed = budget.plan(estimates(circuits))
+  claim if result is :restore(line) { allowed.has_room(circuits[line].estimate(), []) }
+  claim rules.cuts_only_as_needed(result.cuts(), allowed)
+  claim rules.restores_in_turn(result.restored(), allowed)
+  claim if result is :wait {
+    not rules.could_restore(allowed)
+  } else {
+    rules.makes_a_move(result.cuts(), result.restored(), allowed)
   }
 
   order = cut_order(circuits)
   load = lit_load(circuits)
   is_village_waiting = circuits.any(circuit => circuit.is_waiting() and circuit.kind != :flexible)
-  for line in restore_order(circuits) {
+  waiting = restore_order(circuits)
+  for turn, line in waiting {
+    invariant every passed in waiting[..turn] {
+      if circuits[passed].state == :ready {
+        not rules.could_fit(allowed.lines[passed], allowed)
+      } else {
+        circuits[passed].kind != :essential
+      }
+    }
+
     circuit = circuits[line]
     if circuit.kind == :flexible and is_village_waiting { break }
 
     // Anything that was restored now might only have to make way for it again.
     if circuit.kind == :essential and circuit.state == :resting { break }
     if circuit.state != :ready { continue }
+    prove allowed.is_due(line)
     if budget.has_room(circuit, load) { return :restore(line) }
     if cuts_to_fit(circuit, order, circuits, load, budget) is some(count) {
       return :cut(order[..count])
@@ -393,6 +460,11 @@ pub fn choose(circuits: [Circuit], budget: Budget, is_settled: Bool) -> Move {
 
   spec allowed = budget.plan(estimates(circuits))
   claim if allowed.keep.are_ranked() { allowed.covers(result.cuts(), result.restored()) }
+  claim rules.cuts_only_as_needed(result.cuts(), allowed)
+  claim rules.restores_in_turn(result.restored(), allowed)
+  claim if is_settled and rules.could_restore(allowed) {
+    rules.makes_a_move(result.cuts(), result.restored(), allowed)
+  }
 
   cuts = shed(circuits, budget.keep)
   if cuts.any(line => not circuits[line].is_stuck_on) { return :cut(cuts) }

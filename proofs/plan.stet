@@ -8,6 +8,7 @@ pub spec fn are_sound(lines: [Estimate]) -> Bool {
       and line.watt_hours >= 0
       and line.night_watt_hours >= 0
       and not (line.is_on and line.is_waiting)
+      and (if line.is_ready { line.is_waiting })
   }
 }
 
@@ -114,4 +115,51 @@ proof fn fuel_makes_no_more(spare: Int, fuel: Int, per_hour: Int, watts: Int, ho
   prove minutes * per_hour * watts <= fuel * 60 * watts
   prove minutes * watts / 60 * 60 * per_hour <= minutes * watts * per_hour
   prove minutes * watts / 60 * per_hour <= fuel * watts
+}
+
+pub proof fn no_one_cut_would_do(line: Estimate, cuts: [Size], allowed: Plan) {
+  require are_sound(allowed.lines), not allowed.has_room(line, []), not allowed.has_room(line, cuts)
+  require every at, lit in allowed.lines {
+    if lit.is_on and may_replace(line, lit) { cuts.any(cut => cut == at) }
+  }
+
+  claim not rules.could_fit(line, allowed)
+
+  prove every cut in cuts { not allowed.has_room(line, [cut]) } by {
+    cuts_only_lessen([cut], cuts, allowed.lines)
+  }
+}
+
+pub proof fn plenty_is_kept(ahead: Forecast, engine: EngineLedger, is_running: Bool, cuts: [Size]) {
+  spec lines = ahead.lines
+  spec allowed = Plan.new(ahead, engine, is_running)
+
+  require are_sound(lines),
+    rules.is_valid(ahead.site),
+    0 <= ahead.now < 1440,
+    ahead.solar_watts >= 0
+  require rules.cuts_only_as_needed(cuts, allowed)
+  require every turn, at in cuts {
+    at < lines.size and every other, line in lines {
+      if lines[at].kind != :flexible and line.kind == :flexible and line.is_on {
+        cuts[..turn].any(cut => cut == other)
+      }
+    }
+  }
+
+  claim rules.spares_village_in_plenty(cuts, ahead)
+
+  is_ranked(ahead, engine, is_running)
+  prove spare_watt_hours(ahead, engine) >= 0
+  if every line in lines {
+    if line.kind == :flexible { not line.is_stuck_on } else { not line.is_waiting }
+  } {
+    prove ahead.needs(:essentials).unlit_watt_hours == 0
+    prove every turn, at in cuts {
+      if lines[at].kind != :flexible {
+        draw_after(cuts[..turn], lines).watts <= ahead.needs(:village).watts
+          and draw_after(cuts[..turn], lines).watt_hours <= ahead.needs(:village).watt_hours
+      }
+    }
+  }
 }
