@@ -4,6 +4,8 @@
 // A panic would abort the daemon that holds the village's switches.
 must not panic
 
+part proofs/restart
+
 import ./bridge
 import ./darkness { CycleTime }
 import ./daylight { Daylight }
@@ -82,6 +84,14 @@ export fn Rationer.dark_minutes(self, line: Int) -> Int? {
 
 // Returns each line's dark time and pattern of demand, for the daemon to store every so often.
 export fn Rationer.save(self) -> List<u8> {
+  claim history.decode(result) is some(past)
+    and past.lines.size == @site.lines.size
+    and every at, line in past.lines {
+      line.id == @site.lines[at].id
+        and line.darkness.dark_days(past.time) == @ledgers()[at].dark_days
+        and line.profile.pattern() == @ledgers()[at].pattern
+    }
+
   lines = List.filled_by(@trackers.size, line => @trackers[line].history(@site.lines[line]))
   History { time: @time, lines }.encode()
 }
@@ -91,7 +101,14 @@ pub type BadHistory = damaged
 // Takes back what `save` returned before a restart. Lines are matched by id, so the site may have
 // changed since.
 export fn Rationer.load(edit self, saved: [u8]) fails BadHistory {
+  claim fails == (history.decode(saved) is none)
   claim if fails { identical(self, old self) }
+  claim identical(self, Rationer { ..old self, trackers: @trackers, time: @time })
+  claim if history.decode(saved) is some(past) {
+    every at, line in @site.lines {
+      past.accounts_for(line, (old self).ledgers()[at], @ledgers()[at])
+    }
+  }
 
   past = history.decode(saved) else fail :damaged
   by_id = Map.of(past.lines, line => (line.id, line))
