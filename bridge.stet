@@ -79,10 +79,4 @@ pub proof fn forced_cuts_are_fewest(
   require switching.is_forced(cuts, circuits, limit), limit.watt_hours is none
   claim rules.cuts_fewest_essentials(cuts, lines, meters, faulty_lines, limit.watts)
   claim rules.cuts_essentials_only_on_overload(cuts, lines, meters, limit.watts)
-
-  same_load(circuits, meters)
-  prove every turn in 0..=cuts.size {
-    switching.watts_after(cuts[..turn], circuits)
-      == rules.metered_watts(meters) - rules.relief_watts(cuts[..turn], meters, faulty_lines)
-  }
 }

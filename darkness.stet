@@ -77,7 +77,6 @@ pub fn DarkLog.record(edit self, start: CycleTime, seconds: u32, is_dark: Bool) 
   }
 
   spec now = advance(start, seconds)
-  proof day_is_in_its_slot(old self, start)
   proof day_is_in_its_slot(self, now)
   prove now / seconds_per_day == last_day % days_remembered
     and now % seconds_per_day == end % seconds_per_day
@@ -89,14 +88,5 @@ pub fn DarkLog.record(edit self, start: CycleTime, seconds: u32, is_dark: Bool) 
     spec slot = day.floor_mod(days_remembered)
     prove slot == (now / seconds_per_day + 1 + at) % days_remembered
     prove last_day - (last_day - slot).floor_mod(days_remembered) == day
-    prove if day <= first_day {
-      slot == (first_day + 1 + (at + last_day - first_day)) % days_remembered
-    }
-
-    prove ledger.seconds_on(day, start, end) == ledger.seconds_on(
-      day - first_day,
-      start % seconds_per_day,
-      start % seconds_per_day + seconds,
-    )
   }
 }

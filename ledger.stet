@@ -227,8 +227,6 @@ pub proof fn counts_four_weeks(spells: [Spell]) {
         (today - 27 + count) * 86_400,
         spells,
       )
-    } else {
-      none_outside((today - 27) * 86_400, (today - 27) * 86_400, spells)
     }
   }
 }

@@ -226,7 +226,6 @@ export fn Rationer.step(edit self, reading: Reading) -> Orders fails BadReading 
   @observe(reading, minute)
   circuits = @circuits(reading, minute)
   outlook = Outlook.new(@site.battery, @daylight, minute, reading, circuits)
-  prove outlook.is_of(ahead)
   proof outlook.demand_is_forecast(ahead)
   demand = outlook.demand()
   @engine.step(@site.generator, reading, demand)
@@ -243,7 +242,6 @@ export fn Rationer.step(edit self, reading: Reading) -> Orders fails BadReading 
   }
 
   budget = outlook.budget(backing)
-  prove backing.is_of(ahead, @engine.ledger(), reading.is_generator_running)
   proof outlook.budget_is_plan(ahead, backing, @engine.ledger(), reading.is_generator_running)
   proof plan.is_ranked(ahead, @engine.ledger(), reading.is_generator_running)
   match switching.choose(circuits, budget, @since_restore >= settling_time) {

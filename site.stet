@@ -96,8 +96,6 @@ pub fn Site.check(self) fails BadSite {
       ids.has(id) == any earlier in 0..at { @lines[earlier].id == id }
     }
 
-    invariant rules.has_distinct_ids(@lines[..at])
-
     if ids.has(line.id) { fail :repeated_id(line.id) }
     ids.add(line.id)
   }

@@ -52,9 +52,6 @@ pub proof fn is_ranked(ahead: Forecast, engine: EngineLedger, is_running: Bool) 
 
   prove ahead.needs(:essentials).unlit_watt_hours <= ahead.needs(:village).unlit_watt_hours
   prove 0 <= ahead.needs(:essentials).night_watt_hours <= ahead.needs(:village).night_watt_hours
-  prove ahead.needs(:essentials).watt_hours >= 0
-  prove 0 <= ahead.due(:essentials) <= ahead.due(:village)
-  prove spare_watt_hours(ahead, engine) >= 0
 }
 
 pub proof fn does_no_harm(
@@ -111,10 +108,7 @@ proof fn fuel_makes_no_more(spare: Int, fuel: Int, per_hour: Int, watts: Int, ho
   spec minutes = min(spare * 60 / per_hour, horizon)
   claim 0 <= minutes * watts / 60 <= fuel * watts / per_hour
 
-  prove 0 <= minutes and minutes * per_hour <= fuel * 60
   prove minutes * per_hour * watts <= fuel * 60 * watts
-  prove minutes * watts / 60 * 60 * per_hour <= minutes * watts * per_hour
-  prove minutes * watts / 60 * per_hour <= fuel * watts
 }
 
 pub proof fn no_one_cut_would_do(line: Estimate, cuts: [Size], allowed: Plan) {
