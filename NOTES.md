@@ -1,6 +1,10 @@
 # Notes
 
 ## Open questions
+- **Should the generator start for a mill whose switch is stuck on?** Taken as no, since a flexible
+  line gets no fuel. So if that mill overloads the inverter, the neighborhoods and then the clinic are
+  cut while the generator stands idle. If it drains the battery instead, the generator runs for the
+  other lines, even on the reserve, and the mill stays on.
 - **Is a line "off" once it's ordered off, or once it's seen off?** Taken as seen off. So essential
   lines are cut one reading after the last ordinary line, and never while an ordinary line's switch
   is stuck on, even if the inverter then has to trip by itself.
@@ -49,8 +53,9 @@ Switching:
   hour. One that's off at startup doesn't rest, but nothing is restored in the first 30 seconds.
 - A line's estimated surge is its `starting_watts` plus its usual draw at that hour, or plus its
   last draw if that was higher and it went off within the hour.
-- A switch that hasn't obeyed by the next reading is reported. Other lines are cut in place of one
-  that's stuck on, and one that won't close is tried every 30 minutes.
+- A switch that hasn't obeyed by the next reading is reported, until it's seen as it was ordered or
+  is locked out. Other lines are cut in place of one that's stuck on, and one that won't close is
+  tried every 30 minutes.
 
 The generator:
 - It starts as soon as a shortage of energy is foreseen, if the battery has room for half an hour of

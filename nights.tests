@@ -1,8 +1,8 @@
 // Whole nights with a battery that drains, and readings that no sane meter would give.
 
 import ./bench { Bench, clinic, north, small_site, south }
-import ./rationer { Rationer }
-import ./site { Battery, Generator, Kind, Line, Meter, Reading, Site }
+import ./rationer { Orders, Rationer }
+import ./site { Battery, Generator, Kind, Line, Meter, Reading, Site, Switch }
 
 type Draw = u32 where it <= 4000
 type Charge = u32 where it <= 60_000
@@ -65,6 +65,18 @@ test "the fuel reserve is left alone while the battery can carry the clinic" (
   expect bench.fuel == 5000
 }
 
+// The fuel is read every five minutes, in which the generator burns 167 ml.
+test "a run for the neighborhoods ends at the fuel reserve" (
+  extra: Charge,
+  spare: Fuel,
+  north_watts: Draw,
+  south_watts: Draw,
+) {
+  var bench = village(12_000 + extra, 5000 + spare, north_watts, south_watts)
+  run_night(edit bench, 999)
+  expect bench.fuel > 5000 - 167
+}
+
 test "the fuel reserve gets the clinic through a night that the battery couldn't" {
   var bench = village(1000, 5000, 1000, 1000)
   run_night(edit bench, 999)
@@ -72,6 +84,42 @@ test "the fuel reserve gets the clinic through a night that the battery couldn't
 }
 
 type Minute = u16 where it < 1440
+
+// A reading at which the switches and the generator may have done anything.
+data Mishap {
+  seconds: u16,
+  minute: Minute,
+  charge: Charge,
+  fuel: Fuel,
+  is_running: Bool,
+  meters: [(Switch, Draw); 4],
+}
+
+// The longest waits are the 30 minutes before a switch is tried again, and the generator's run.
+test "whatever has gone wrong, every line is back within 35 minutes of a fine day" (
+  mishaps: List<Mishap>,
+) {
+  var bench = Bench.new(), faulty_lines = List<Size>()
+  for mishap in mishaps {
+    (bench.minute, bench.charge, bench.fuel) = (mishap.minute, mishap.charge, mishap.fuel)
+    bench.is_generator_running = mishap.is_running
+    bench.meters = mishap.meters.map(((state, watts)) => Meter { state, watts })
+    faulty_lines = bench.step(mishap.seconds).faulty_lines
+  }
+
+  (bench.minute, bench.charge, bench.solar) = (12 * 60, 100_000, 20_000)
+  for edit meter in bench.meters {
+    if meter.state == :locked_out { meter.state = :off }
+  }
+
+  for _ in 0..35 { _ = bench.step() }
+  expect bench.meters.all(meter => meter.state == :on)
+
+  // A switch that stuck on is reported until it's next seen off.
+  orders = bench.step()
+  expect orders is Orders { cuts: [], run_generator: false, .. }
+  expect orders.faulty_lines.all(line => faulty_lines.has(line))
+}
 
 data Sample {
   seconds: u32,

@@ -173,3 +173,11 @@ test "a mill that's stuck on doesn't keep the clinic from coming back" {
   expect bench.step(60) is Orders { restore: some(0), faulty_lines: [3], .. }
   expect bench.step(60).cuts == [mill]
 }
+
+test "a mill that's stuck on can overload the clinic off, and the generator isn't started for it" {
+  var bench = Bench { ..Bench.new(), fuel: 50_000 }
+  for line in [north, south] { bench.meters[line].state = :locked_out }
+  bench.meters[mill].watts = 9500
+  expect bench.ask(60).cuts == [mill]
+  expect bench.ask(0) is Orders { cuts: [3, 0], faulty_lines: [3], run_generator: false, .. }
+}

@@ -181,6 +181,16 @@ static void test_bad_input_is_refused(void) {
   EXPECT(made.failed.kind == rationer_BadSite_repeated_id && made.failed.repeated_id == 11);
 }
 
+static void test_an_unknown_state_stops_the_call(void) {
+  rationer_Heap heap = {0};
+  rationer_RationerOrBadSite made;
+  EXPECT(rationer_TRY(&heap, made = rationer_Rationer_new(&site)) == rationer_RETURNED);
+
+  rationer_Meter odd_meters[LINE_COUNT] = {[MILL] = {.state = rationer_Switch_locked_out + 1}};
+  reading = (rationer_Reading){.meters = {odd_meters, LINE_COUNT}};
+  EXPECT(rationer_TRY(&heap, rationer_Rationer_step(&made.ok, &reading)) != rationer_RETURNED);
+}
+
 int main(void) {
   test_cuts_arrive_in_order();
   test_a_line_is_restored();
@@ -189,4 +199,5 @@ int main(void) {
   test_a_huge_site();
   test_the_largest_site();
   test_bad_input_is_refused();
+  test_an_unknown_state_stops_the_call();
 }
