@@ -234,11 +234,11 @@ pub spec fn cuts_only_as_needed(cuts: [Size], allowed: Plan) -> Bool {
     or any at, line in allowed.lines { allowed.is_due(at) and make_room_for(line, cuts, allowed) }
 }
 
-// A line is restored only when it's due, and never ahead of one that goes before it and fits.
+// A line is restored only when it's due, and never ahead of one that goes before it and could fit.
 pub spec fn restores_in_turn(restore: Size?, allowed: Plan) -> Bool {
   if restore is some(restored) {
     allowed.is_due(restored) and every at, line in allowed.lines {
-      not (allowed.goes_before(at, restored) and line.is_ready and allowed.has_room(line, []))
+      not (allowed.goes_before(at, restored) and line.is_ready and could_fit(line, allowed))
     }
   }
 }
