@@ -8,12 +8,16 @@
 - **Is a line "off" once it's ordered off, or once it's seen off?** Taken as seen off. So essential
   lines are cut one reading after the last ordinary line, and never while an ordinary line's switch
   is stuck on, even if the inverter then has to trip by itself.
-- **How long is "recent"?** Taken as four weeks: the current day and the 27 before it. A minute
-  counts the same by day or by night, and whatever made the line dark.
+- **How long is "recent"?** Taken as four weeks: the current day and the 27 before it. Those days
+  are counted from the first start, and not from midnight. A minute counts the same by day or by
+  night, and whatever made the line dark.
 - **How should a new line be treated?** It starts with no dark minutes, so by the spec's rule it's
   cut first, perhaps for whole nights, until it has caught up with the others.
 - **How much fuel may one night use?** All of it above the reserve. The library isn't told when the
   next delivery comes, so it doesn't spread fuel over a cloudy week.
+- **How does a line unlearn a draw that was too high?** Only while it's on. One whose estimated surge
+  at some hour is more than the site can supply isn't restored at that hour, even once its load has
+  fallen. Giving it a new id starts it afresh, but also forgets its dark time.
 
 ## Rules that must always hold
 1. The clinic never loses power while a neighborhood still has it: an essential line is cut only
@@ -25,6 +29,9 @@
 5. An overload is never left standing while there's a line that may be cut.
 6. A line that's locked out, because someone is working on it, is never switched on.
 7. The generator is never run dry, and the fuel that's kept for essential lines is left for them.
+8. A flexible line never runs on fuel: it's switched off whenever the generator is ordered to run.
+9. An essential line is never cut once the cuts before it have ended the overload.
+10. No reading or saved file can abort the daemon, as long as it's of the header's types.
 
 ## Other rules
 A site of more than a million lines is refused, so that no sum can overflow.

@@ -30,35 +30,68 @@ with its `rationer_drop_` function, and use a handle from one thread at a time.
 The library doesn't replace breakers, a physical lockout, or the battery's own protection.
 
 ## What's proved
-For any site, any history and any reading, the orders that `step` returns keep these rules
-(rationer.stet and rules.stet):
-- An essential line is cut only if the reading shows every ordinary line off, and the load is more
-  than the available power.
-- Flexible lines are cut before any other, and ordinary lines in order of least recorded dark time.
-  Recording that time is only tested.
-- If the cuts are carried out, the metered load fits the available power, or else every line that may be cut has
-  been.
-- A line is restored only if it's off and not locked out, and the metered load plus its estimated
-  surge fits the available power. The estimate is at least the line's `starting_watts`, and the rest
-  of it is only tested.
-- Lines are restored one at a time, at least 30 seconds apart, and never along with a cut.
-- The generator is never ordered to run with no fuel.
-- A reading is refused only for the wrong number of meters or an impossible time of day, and then
-  changes nothing.
+These hold for any site, any history and any reading. The claims are in rationer.stet, and the rules
+that they name are in rules.stet. They judge the code by plain versions that share none of it:
+ledger.stet for what the readings have shown, forecast.stet for the projection, and plan.stet for
+the load that the projection allows. To change a timing or an estimate, change it there too.
+
+Cuts:
+- An essential line is cut only if the reading shows every ordinary line off, and the cuts before it
+  would leave the load over the available power. They go from the last listed to the first.
+- Flexible lines are cut before any other, and ordinary lines in order of least dark time.
+- If the cuts are carried out, the metered load fits the available power, or else every line that
+  may be cut has been. A switch that's stuck on isn't counted on, so others are cut in its place.
+- A line is cut only if the plan can't carry it, or to make just enough room for a line that may
+  take its place. While the whole village is on and lacks neither energy nor power, only flexible
+  lines are cut, unless one of those is stuck on.
+- No other line is left on or restored unless the essential lines are projected to get through
+  without the battery's reserve or the fuel's. A line that's stuck on is the exception.
+
+Restorations:
+- A line is restored only if it's off, rested and not locked out, and the metered load plus its
+  estimated surge fits the available power. The estimate is the one that NOTES.md gives.
+- Lines are restored one at a time, in their turn, at least 30 seconds apart, and never along with a
+  cut.
+- Once those 30 seconds are up, a step restores or cuts a line whenever one that's due would fit,
+  as things are or in the place of one line that it may replace.
+
+The generator:
+- It's ordered to run just when the rules in NOTES.md call for it, and never with no fuel.
+- With the fuel at or below its reserve, it's ordered only while essential lines lack power, or have
+  less than 15 minutes of its output to spare.
+- While it's ordered, no flexible line is restored, and each one that's on is cut unless it's stuck.
+  One may later run on charge that the generator left in the battery.
+
+Records and reports:
+- A line's dark time is the time for which readings showed it off or locked out, in the current day
+  and the 27 before it. `dark_minutes` returns that, rounded down.
+- The faulty lines, a failed generator, the available power and the shortfall are reported exactly.
+- `load` accepts what `save` wrote, and gives each line the dark time that was saved under its id,
+  and the learned demand unless it's flexible.
+
+Calls:
+- No arithmetic overflows, no index is out of range, and nothing else panics once a call has begun.
+- `new` refuses only a site that `rules.is_valid` rules out. A reading is refused only for the wrong
+  number of meters or an impossible time of day. A refused reading or history changes nothing.
 
 The available power is that of the panels, the inverter unless the battery is empty, and the
 generator if it's running and is to keep running.
 
-## What's only tested
-- That the village gets as much light as it can: ordinary lines are cut only when they have to be,
-  lines do come back, turns rotate, and dark time evens out.
-- The projection, including that essential lines are left enough to reach the morning.
-- When the generator runs. It's proved to burn reserve fuel only while the projection shows essential
-  lines short or nearly so, but the projection isn't proved.
-- Faulty switches, a failed generator, saving and loading, and the C callers.
+The proofs stop at the readings and the orders. They show that the estimates are worked out as
+described, and not that a real night or a real surge will match them. They also rely on Stet's
+standard library, a few of whose claims aren't proved.
 
-Arithmetic and indexes are checked at run time, and tested with extreme readings. A failed check
-aborts the process, as does a `kind` or a `state` that isn't one of the header's constants, unless
-the call is made inside `rationer_TRY`. Nothing has been tried on real hardware.
+## What's only tested
+- What many steps add up to: a battery that could carry the clinic until morning does, a run for the
+  neighborhoods ends at the fuel reserve, turns rotate without flickering, dark time evens out over
+  a month, and every line comes back after faults.
+- That room is made for a line that needs the places of several others.
+- That `load` refuses a damaged file.
+- The C callers, up to a site of a million lines. In the worst case, a step's time grows with the
+  square of the number of lines.
+
+## What's checked at run time
+A `kind` or a `state` that isn't one of the header's constants aborts the process, as does running
+out of memory, unless the call is made inside `rationer_TRY`. Nothing has been tried on real hardware.
 
 NOTES.md has the open questions, and the timings and smaller rules.
