@@ -86,6 +86,8 @@ pub fn DarkLog.record(edit self, start: CycleTime, seconds: u32, is_dark: Bool) 
   } by {
     spec day = last_day - 27 + at
     spec slot = day.floor_mod(days_remembered)
+
+    // Each of the last 28 days has the slot that `dark_days` reads, and is the latest to have it.
     prove slot == (now / seconds_per_day + 1 + at) % days_remembered
     prove last_day - (last_day - slot).floor_mod(days_remembered) == day
   }
