@@ -115,3 +115,13 @@ test "a site can have no generator, but not one that burns nothing" {
   var bench = Bench { ..Bench.new(site), charge: 1, fuel: 50_000 }
   expect not bench.step().run_generator and bench.meters[clinic].state == :on
 }
+
+test "it's started for the clinic's surge, even beside a pump that it could never start" {
+  var site = small_site()
+  site.lines[clinic].starting_watts = 10_000
+  (site.lines[south].kind, site.lines[south].starting_watts) = (:essential, 15_000)
+  var bench = Bench { ..Bench.new(site), fuel: 50_000 }
+  for line in [clinic, south] { bench.meters[line].state = :off }
+  expect bench.step().run_generator
+  expect bench.step().restore == clinic
+}
