@@ -1,0 +1,51 @@
+// What the generator's power does for lines of any size. It's noon on a dark day, with a full
+// battery, so energy is never short. The inverter gives 10 kW, and the generator 4 kW more.
+
+import ./bench { Bench, small_site }
+import ./site { Kind, Line, Meter }
+
+const most_watts = 14_000
+
+type Kilowatts = u32 where it <= 15
+
+data Feeder { kind: Kind, draw: Kilowatts, starting: Kilowatts, is_on: Bool }
+
+fn Feeder.surge_watts(self) -> Int { 1000 * (@draw + @starting) }
+
+fn village(feeders: [Feeder], fuel: u32) -> Bench {
+  var site = small_site()
+  site.battery.capacity_watt_hours = 1_000_000
+  site.lines = List.filled_by(feeders.size, at => Line {
+    id: u32(at),
+    kind: feeders[at].kind,
+    usual_watts: 1000 * feeders[at].draw,
+    starting_watts: 1000 * feeders[at].starting,
+  })
+
+  meters = feeders.map(feeder => Meter {
+    state: if feeder.is_on { :on } else { :off },
+    watts: 1000 * feeder.draw,
+  })
+
+  Bench { ..Bench.new(site), meters, charge: 1_000_000, fuel }
+}
+
+// Essential lines may have the last 5 liters, and ordinary lines may not.
+test "no line stays dark that the generator could start" (feeders: [Feeder; 4]) {
+  (fuel, least) = each((50_000, Kind.ordinary), (5000, Kind.essential))
+  var bench = village(feeders, u32(fuel))
+  for _ in 0..20 { _ = bench.step() }
+
+  var lit_watts = 0
+  for at, meter in bench.meters {
+    if meter.state == :on and feeders[at].kind.importance >= least.importance {
+      lit_watts += meter.watts
+    }
+  }
+
+  for at, feeder in feeders {
+    if bench.meters[at].state == :off and feeder.kind.importance >= least.importance {
+      expect lit_watts + feeder.surge_watts() > most_watts
+    }
+  }
+}
