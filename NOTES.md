@@ -66,7 +66,8 @@ Switching:
 
 The generator:
 - It starts as soon as a shortage of energy is foreseen, if the battery has room for half an hour of
-  its output. It also starts when the village needs more power than it has, even for a surge.
+  its output. It also starts when the village needs more power than it has, or when it makes the
+  difference to any one line's surge, on top of the essential and ordinary lines that are on.
 - It runs for at least 30 minutes unless the fuel falls to the reserve, and stops when the battery
   is full or the shortage is covered with 15 minutes of its output over.
 - It burns the reserve only while an essential line is in service, and those lines are short or have

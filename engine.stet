@@ -21,8 +21,8 @@ pub type Amount = Int where -(1 << 60) <= it <= 1 << 60
 // What some lines lack without the generator. A negative number is a surplus.
 pub data Shortage {
   watts: Amount,
-  // At the moment when the hardest of them to start is restored.
-  surge_watts: Amount,
+  // One of them can be started with the generator's power, and not without it.
+  needs_boost: Bool,
   watt_hours: Amount,
 }
 
@@ -36,7 +36,7 @@ pub data Demand {
 
 spec fn Shortage.is_of(self, ahead: Forecast, group: Group) -> Bool {
   @watts == ahead.lacking_watts(group)
-    and @surge_watts == ahead.lacking_surge_watts(group)
+    and @needs_boost == ahead.needs_boost(group)
     and @watt_hours == ahead.lacking_watt_hours(group)
 }
 
@@ -97,7 +97,7 @@ pub fn Engine.step(edit self, generator: Generator, reading: Reading, demand: De
   // generator makes in a quarter of an hour.
   claim if @is_ordered and reading.fuel_milliliters <= generator.reserve_milliliters {
     demand.essential is some(short)
-      and (short.watts > 0 or short.surge_watts > 0 or -short.watt_hours * 4 < generator.watts)
+      and (short.watts > 0 or short.needs_boost or -short.watt_hours * 4 < generator.watts)
   }
 
   @since_order += Duration.from_seconds(reading.elapsed_seconds)
@@ -126,8 +126,7 @@ fn Engine.should_run(self, generator: Generator, fuel: u32, demand: Demand) -> B
 }
 
 fn Engine.would_help(self, generator: Generator, shortage: Shortage, room: Room) -> Bool {
-  // A surge that's too large even with the generator would keep it running for nothing.
-  if shortage.watts > 0 or 0 < shortage.surge_watts <= generator.watts { return true }
+  if shortage.watts > 0 or shortage.needs_boost { return true }
 
   // Once it's running, it makes a quarter of an hour's extra, so that it isn't soon needed again.
   if @is_ordered {

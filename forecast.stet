@@ -74,24 +74,20 @@ pub spec fn Estimate.is_in(self, group: Group) -> Bool {
 pub spec data Needs {
   has_lines: Bool,
   watts: Int,
-  // What the hardest to start of those that are off would add for a moment.
-  starting_watts: Int,
   watt_hours: Int,
   unlit_watt_hours: Int,
   night_watt_hours: Int,
 }
 
-spec fn hardest_start(lines: [Estimate], group: Group) -> Int {
-  last = lines.last() else return 0
-  extra = if last.is_in(group) and last.is_waiting { last.surge_watts - last.watts } else { 0 }
-  max(hardest_start(lines[..lines.size - 1], group), extra)
+// What the group's lines draw now.
+pub spec fn lit_watts(lines: [Estimate], group: Group) -> Int {
+  lines.sum(line => if line.is_on and line.is_in(group) { line.watts } else { 0 })
 }
 
 pub spec fn Needs.of(lines: [Estimate], group: Group) -> Needs {
   Needs {
     has_lines: lines.any(line => line.is_in(group)),
     watts: lines.sum(line => if line.is_in(group) { line.watts } else { 0 }),
-    starting_watts: hardest_start(lines, group),
     watt_hours: lines.sum(line => if line.is_in(group) { line.watt_hours } else { 0 }),
     unlit_watt_hours: lines.sum(line => if line.is_in(group) and not line.is_on {
       line.watt_hours
@@ -171,8 +167,13 @@ pub spec fn Forecast.lacking_watts(self, group: Group) -> Int {
   @needs(group).watts - @lasting_watts(group)
 }
 
-pub spec fn Forecast.lacking_surge_watts(self, group: Group) -> Int {
-  @needs(group).watts + @needs(group).starting_watts - @instant_watts(group)
+// Whether the generator makes the difference to starting one of a group's lines.
+pub spec fn Forecast.needs_boost(self, group: Group) -> Bool {
+  without = @instant_watts(group)
+  any line in @lines {
+    peak = lit_watts(@lines, group) + line.surge_watts
+    line.is_in(group) and line.is_waiting and without < peak <= without + @site.generator.watts
+  }
 }
 
 // Whether a group has a use for the generator. One that's running goes on until there's a quarter
@@ -180,7 +181,7 @@ pub spec fn Forecast.lacking_surge_watts(self, group: Group) -> Int {
 pub spec fn Forecast.wants_generator(self, group: Group, is_ordered: Bool) -> Bool {
   output = @site.generator.watts
   room = @site.battery.capacity_watt_hours - @charge
-  lacks_power = @lacking_watts(group) > 0 or 0 < @lacking_surge_watts(group) <= output
+  lacks_power = @lacking_watts(group) > 0 or @needs_boost(group)
   lacks_energy = if is_ordered {
     room > 0 and 4 * @lacking_watt_hours(group) + output > 0
   } else {

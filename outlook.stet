@@ -6,7 +6,8 @@ import ./forecast { Forecast, Group, Needs }
 import ./ledger { EngineLedger }
 import ./plan { Plan }
 import ./site {
-  Battery, Kind, MinuteOfDay, Reading, WattHours, Watts, max_lines, most_watt_hours, most_watts,
+  Battery, Generator, Kind, MinuteOfDay, Reading, WattHours, Watts, max_lines, most_watt_hours,
+  most_watts,
 }
 import ./switching { Budget, Circuit, Limit, Limits }
 
@@ -17,8 +18,6 @@ type Total = Int where 0 <= it <= max_lines * most_watt_hours
 data Need {
   has_lines: Bool = false,
   watts: Total = 0,
-  // The most that restoring one of them would add to that for a moment.
-  starting_watts: Total = 0,
   // Until the end of the horizon, and the part of that for the lines that are off.
   watt_hours: Total = 0,
   unlit_watt_hours: Total = 0,
@@ -30,17 +29,32 @@ spec fn Need.needs(self) -> Needs {
   Needs {
     has_lines: @has_lines,
     watts: @watts,
-    starting_watts: @starting_watts,
     watt_hours: @watt_hours,
     unlit_watt_hours: @unlit_watt_hours,
     night_watt_hours: @night_watt_hours,
   }
 }
 
+spec fn group_of(least: Kind) -> Group {
+  if least == :essential { :essentials } else { :village }
+}
+
+// The power that's drawn now by the lines that are at least as important as `least`.
+fn lit_watts(circuits: [Circuit], least: Kind) -> Total {
+  proved require circuits.size <= max_lines and least != :flexible
+  claim result == forecast.lit_watts(switching.estimates(circuits), group_of(least))
+
+  circuits.sum(circuit => if circuit.is_on() and circuit.is_among(least) {
+    circuit.load.watts
+  } else {
+    0
+  })
+}
+
 // The need of the lines that are in service, and at least as important as `least`.
 fn need_of(circuits: [Circuit], least: Kind) -> Need {
   proved require circuits.size <= max_lines and least != :flexible
-  spec group = if least == :essential { Group.essentials } else { Group.village }
+  spec group = group_of(least)
   claim result.needs() == Needs.of(switching.estimates(circuits), group)
 
   var need = Need {}
@@ -49,15 +63,12 @@ fn need_of(circuits: [Circuit], least: Kind) -> Need {
     invariant need.watts <= at * most_watts and need.night_watt_hours <= at * most_watt_hours
     invariant need.unlit_watt_hours <= need.watt_hours <= at * most_watt_hours
 
-    if circuit.state == :out_of_service or circuit.kind.importance < least.importance { continue }
+    if not circuit.is_among(least) { continue }
     need.has_lines = true
     need.watts += circuit.load.watts
     need.watt_hours += circuit.load.watt_hours
     need.night_watt_hours += circuit.night_watt_hours
-    if not circuit.is_on() {
-      need.unlit_watt_hours += circuit.load.watt_hours
-      need.starting_watts = max(need.starting_watts, circuit.surge_watts - circuit.load.watts)
-    }
+    if not circuit.is_on() { need.unlit_watt_hours += circuit.load.watt_hours }
   }
 
   need
@@ -66,6 +77,7 @@ fn need_of(circuits: [Circuit], least: Kind) -> Need {
 // In these names, the village is the essential and the ordinary lines together.
 pub type Outlook {
   battery: Battery,
+  generator_watts: Watts,
   daylight: Daylight,
   now: MinuteOfDay,
   charge: WattHours,
@@ -77,6 +89,7 @@ pub type Outlook {
 // Whether it's made from the same facts as the rules' forecast.
 pub spec fn Outlook.is_of(self, forecast: Forecast) -> Bool {
   @battery == forecast.site.battery
+    and @generator_watts == forecast.site.generator.watts
     and @daylight.is_of(forecast.site)
     and @now == forecast.now
     and @charge == forecast.charge
@@ -87,6 +100,7 @@ pub spec fn Outlook.is_of(self, forecast: Forecast) -> Bool {
 
 pub fn Outlook.new(
   battery: Battery,
+  generator: Generator,
   daylight: Daylight,
   now: MinuteOfDay,
   reading: Reading,
@@ -97,6 +111,7 @@ pub fn Outlook.new(
 
   Outlook {
     battery,
+    generator_watts: generator.watts,
     daylight,
     now,
     charge: reading.charge_watt_hours,
@@ -138,26 +153,36 @@ fn Outlook.lasting_watts(self, charge: Int) -> Int {
   min(@instant_watts(charge), max(charge, 0) * 60 / minutes)
 }
 
-// Takes the charge that these lines may draw on, and the charge that they have to leave at the end.
-fn Outlook.shortage(self, need: Need, charge: Int, due: Int) -> Shortage {
+// What's lacked by the lines that are at least as important as `least`. Takes the charge that they
+// may draw on, and the charge that they have to leave at the end.
+fn Outlook.shortage(self, circuits: [Circuit], least: Kind, charge: Int, due: Int) -> Shortage {
+  proved require circuits.size <= max_lines and least != :flexible
   proved require charge <= @charge, 0 <= due <= @battery.capacity_watt_hours
 
+  need = if least == :essential { @essential } else { @village }
+  spare_watts = @solar_watts + @instant_watts(charge) - lit_watts(circuits, least)
   Shortage {
     watts: need.watts - @solar_watts - @lasting_watts(charge),
-    surge_watts: need.watts + need.starting_watts - @solar_watts - @instant_watts(charge),
+    needs_boost: circuits.any(
+      circuit => circuit.is_among(least)
+        and not circuit.is_on()
+        and 0 < circuit.surge_watts - spare_watts <= @generator_watts
+    ),
     watt_hours: need.watt_hours + due - @stock(),
   }
 }
 
 // What's missing without the generator.
-pub fn Outlook.demand(self) -> Demand {
+pub fn Outlook.demand(self, circuits: [Circuit]) -> Demand {
+  proved require circuits.size <= max_lines
+
   due = @due(@essential)
 
   // Essential lines spend the battery's reserve before they spend the fuel's.
-  essential = @shortage(@essential, @charge, due - @battery.reserve_watt_hours)
+  essential = @shortage(circuits, :essential, @charge, due - @battery.reserve_watt_hours)
   Demand {
     essential: if @essential.has_lines { essential } else { none },
-    village: @shortage(@village, @free_charge(), due),
+    village: @shortage(circuits, :ordinary, @free_charge(), due),
     room_watt_hours: Int(@battery.capacity_watt_hours) - @charge,
   }
 }
@@ -202,9 +227,11 @@ fn Outlook.limits(self, backing: Backing, essential_watts: Int, other_watts: Int
   }
 }
 
-pub proof fn Outlook.demand_is_forecast(self, forecast: Forecast) {
-  require @is_of(forecast)
-  claim @demand().is_of(forecast)
+pub proof fn Outlook.demand_is_forecast(self, circuits: [Circuit], forecast: Forecast) {
+  require @is_of(forecast),
+    circuits.size <= max_lines,
+    switching.estimates(circuits) == forecast.lines
+  claim @demand(circuits).is_of(forecast)
 }
 
 pub proof fn Outlook.budget_is_plan(

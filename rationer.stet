@@ -225,9 +225,9 @@ export fn Rationer.step(edit self, reading: Reading) -> Orders fails BadReading 
 
   @observe(reading, minute)
   circuits = @circuits(reading, minute)
-  outlook = Outlook.new(@site.battery, @daylight, minute, reading, circuits)
-  proof outlook.demand_is_forecast(ahead)
-  demand = outlook.demand()
+  outlook = Outlook.new(@site.battery, @site.generator, @daylight, minute, reading, circuits)
+  proof outlook.demand_is_forecast(circuits, ahead)
+  demand = outlook.demand(circuits)
   @engine.step(@site.generator, reading, demand)
   backing = @engine.backing(@site.generator, reading, outlook.minutes())
 

@@ -71,6 +71,11 @@ pub spec fn estimates(circuits: [Circuit]) -> [Estimate] {
   circuits.map(circuit => circuit.estimate())
 }
 
+// Whether it's in service, and at least as important as `least`.
+pub fn Circuit.is_among(self, least: Kind) -> Bool {
+  @state != :out_of_service and @kind.importance >= least.importance
+}
+
 // The load that cutting it would take away.
 fn Circuit.relief(self) -> Load {
   if @is_stuck_on { Load {} } else { @load }
