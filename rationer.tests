@@ -174,10 +174,18 @@ test "a mill that's stuck on doesn't keep the clinic from coming back" {
   expect bench.step(60).cuts == [mill]
 }
 
-test "a mill that's stuck on can overload the clinic off, and the generator isn't started for it" {
-  var bench = Bench { ..Bench.new(), fuel: 50_000 }
+test "the generator brings back a clinic that a stuck mill has overloaded off" {
+  var bench = Bench { ..Bench.new(), fuel: each(u32(5000), 50_000) }
   for line in [north, south] { bench.meters[line].state = :locked_out }
   bench.meters[mill].watts = 9500
   expect bench.ask(60).cuts == [mill]
-  expect bench.ask(0) is Orders { cuts: [3, 0], faulty_lines: [3], run_generator: false, .. }
+  expect bench.ask(0) is Orders { cuts: [3, 0], faulty_lines: [3], .. }
+
+  bench.meters[clinic].state = :off
+  for _ in 0..10 {
+    _ = bench.step()
+    bench.meters[mill].state = :on
+  }
+
+  expect bench.meters[clinic].state == :on and bench.is_generator_running
 }
