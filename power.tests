@@ -8,7 +8,7 @@ const most_watts = 14_000
 
 type Kilowatts = u32 where it <= 15
 
-data Feeder { kind: Kind, draw: Kilowatts, starting: Kilowatts, is_on: Bool }
+data Feeder { kind: Kind, draw: Kilowatts, starting: Kilowatts, is_on: Bool, is_stuck: Bool }
 
 fn Feeder.surge_watts(self) -> Int { 1000 * (@draw + @starting) }
 
@@ -30,22 +30,33 @@ fn village(feeders: [Feeder], fuel: u32) -> Bench {
   Bench { ..Bench.new(site), meters, charge: 1_000_000, fuel }
 }
 
+// A switch that's stuck stays on once it's on.
+fn run_a_minute(edit bench: Bench, feeders: [Feeder]) {
+  before = copy bench.meters
+  _ = bench.step()
+  for at, feeder in feeders {
+    if feeder.is_stuck and before[at].state == :on { bench.meters[at].state = :on }
+  }
+}
+
 // Essential lines may have the last 5 liters, and ordinary lines may not.
-test "no line stays dark that the generator could start" (feeders: [Feeder; 4]) {
+test "no line stays dark, or overloaded, if the generator could carry it" (feeders: [Feeder; 4]) {
   (fuel, least) = each((50_000, Kind.ordinary), (5000, Kind.essential))
   var bench = village(feeders, u32(fuel))
-  for _ in 0..20 { _ = bench.step() }
+  for _ in 0..20 { run_a_minute(edit bench, feeders) }
 
   var lit_watts = 0
   for at, meter in bench.meters {
-    if meter.state == :on and feeders[at].kind.importance >= least.importance {
-      lit_watts += meter.watts
-    }
+    is_firm = feeders[at].is_stuck or feeders[at].kind.importance >= least.importance
+    if meter.state == :on and is_firm { lit_watts += meter.watts }
   }
 
   for at, feeder in feeders {
-    if bench.meters[at].state == :off and feeder.kind.importance >= least.importance {
+    if feeder.kind.importance < least.importance { continue }
+    if bench.meters[at].state == :off {
       expect lit_watts + feeder.surge_watts() > most_watts
+    } else if 10_000 < lit_watts <= most_watts {
+      expect bench.is_generator_running
     }
   }
 }
