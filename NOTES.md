@@ -1,10 +1,9 @@
 # Notes
 
 ## Open questions
-- **Should the generator start for a mill whose switch is stuck on?** Taken as no, since a flexible
-  line gets no fuel. So if that mill overloads the inverter, the neighborhoods and then the clinic are
-  cut while the generator stands idle. If it drains the battery instead, the generator runs for the
-  other lines, even on the reserve, and the mill stays on.
+- **May the generator run because a mill's switch is stuck on?** Taken as yes, if that keeps other
+  lines on, and even on the reserve for essential ones. The mill then runs on fuel until someone
+  locks it out. The alternative saves the fuel, and leaves the clinic dark.
 - **Is a line "off" once it's ordered off, or once it's seen off?** Taken as seen off. So essential
   lines are cut one reading after the last ordinary line, and never while an ordinary line's switch
   is stuck on, even if the inverter then has to trip by itself.
@@ -29,7 +28,8 @@
 5. An overload is never left standing while there's a line that may be cut.
 6. A line that's locked out, because someone is working on it, is never switched on.
 7. The generator is never run dry, and the fuel that's kept for essential lines is left for them.
-8. A flexible line never runs on fuel: it's switched off whenever the generator is ordered to run.
+8. A flexible line never runs on fuel unless it's stuck on: it's switched off whenever the generator
+   is ordered to run.
 9. An essential line is never cut once the cuts before it have ended the overload.
 10. No reading or saved file can abort the daemon, as long as it's of the header's types.
 
@@ -67,7 +67,8 @@ Switching:
 The generator:
 - It starts as soon as a shortage of energy is foreseen, if the battery has room for half an hour of
   its output. It also starts when the village needs more power than it has, or when it makes the
-  difference to any one line's surge, on top of the essential and ordinary lines that are on.
+  difference to starting any one line or keeping it on. That counts the essential and ordinary lines
+  that are on, or for the reserve just the essential ones, and any line that's stuck on.
 - It runs for at least 30 minutes unless the fuel falls to the reserve, and stops when the battery
   is full or the shortage is covered with 15 minutes of its output over.
 - It burns the reserve only while an essential line is in service, and those lines are short or have

@@ -21,7 +21,7 @@ pub type Amount = Int where -(1 << 60) <= it <= 1 << 60
 // What some lines lack without the generator. A negative number is a surplus.
 pub data Shortage {
   watts: Amount,
-  // One of them can be started with the generator's power, and not without it.
+  // One of them can be started or kept on with the generator's power, and not without it.
   needs_boost: Bool,
   watt_hours: Amount,
 }

@@ -79,9 +79,13 @@ pub spec data Needs {
   night_watt_hours: Int,
 }
 
-// What the group's lines draw now.
+// What the group's lines draw now, along with any others that are stuck on.
 pub spec fn lit_watts(lines: [Estimate], group: Group) -> Int {
-  lines.sum(line => if line.is_on and line.is_in(group) { line.watts } else { 0 })
+  lines.sum(line => if line.is_on and (line.is_in(group) or line.is_stuck_on) {
+    line.watts
+  } else {
+    0
+  })
 }
 
 pub spec fn Needs.of(lines: [Estimate], group: Group) -> Needs {
@@ -167,12 +171,12 @@ pub spec fn Forecast.lacking_watts(self, group: Group) -> Int {
   @needs(group).watts - @lasting_watts(group)
 }
 
-// Whether the generator makes the difference to starting one of a group's lines.
+// Whether the generator makes the difference to starting one of a group's lines, or keeping it on.
 pub spec fn Forecast.needs_boost(self, group: Group) -> Bool {
   without = @instant_watts(group)
   any line in @lines {
-    peak = lit_watts(@lines, group) + line.surge_watts
-    line.is_in(group) and line.is_waiting and without < peak <= without + @site.generator.watts
+    peak = lit_watts(@lines, group) + if line.is_on { 0 } else { line.surge_watts }
+    line.is_in(group) and without < peak <= without + @site.generator.watts
   }
 }
 

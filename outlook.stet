@@ -39,12 +39,13 @@ spec fn group_of(least: Kind) -> Group {
   if least == :essential { :essentials } else { :village }
 }
 
-// The power that's drawn now by the lines that are at least as important as `least`.
+// The power that's drawn now by the lines that are at least as important as `least`, and by any
+// that are stuck on, since those can't be made to give way.
 fn lit_watts(circuits: [Circuit], least: Kind) -> Total {
   proved require circuits.size <= max_lines and least != :flexible
   claim result == forecast.lit_watts(switching.estimates(circuits), group_of(least))
 
-  circuits.sum(circuit => if circuit.is_on() and circuit.is_among(least) {
+  circuits.sum(circuit => if circuit.is_on() and (circuit.is_among(least) or circuit.is_stuck_on) {
     circuit.load.watts
   } else {
     0
@@ -165,8 +166,7 @@ fn Outlook.shortage(self, circuits: [Circuit], least: Kind, charge: Int, due: In
     watts: need.watts - @solar_watts - @lasting_watts(charge),
     needs_boost: circuits.any(
       circuit => circuit.is_among(least)
-        and not circuit.is_on()
-        and 0 < circuit.surge_watts - spare_watts <= @generator_watts
+        and 0 < circuit.added_watts() - spare_watts <= @generator_watts
     ),
     watt_hours: need.watt_hours + due - @stock(),
   }

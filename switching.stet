@@ -76,6 +76,11 @@ pub fn Circuit.is_among(self, least: Kind) -> Bool {
   @state != :out_of_service and @kind.importance >= least.importance
 }
 
+// The most that having it on would add to what the village draws now.
+pub fn Circuit.added_watts(self) -> Int {
+  if @is_on() { 0 } else { @surge_watts }
+}
+
 // The load that cutting it would take away.
 fn Circuit.relief(self) -> Load {
   if @is_stuck_on { Load {} } else { @load }
