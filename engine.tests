@@ -125,3 +125,12 @@ test "it's started for the clinic's surge, even beside a pump that it could neve
   expect bench.step().run_generator
   expect bench.step().restore == clinic
 }
+
+test "the fuel reserve isn't burned for a stalled pump that's too much even for the generator" {
+  var site = small_site()
+  site.lines[south].kind = :essential
+  var bench = Bench { ..Bench.new(site), fuel: 5000 }
+  bench.meters[south].watts = 20_000
+  for _ in 0..120 { expect not bench.step().run_generator }
+  expect bench.meters[clinic].state == :on
+}
