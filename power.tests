@@ -7,6 +7,7 @@ import ./site { Kind, Line, Meter }
 const most_watts = 14_000
 
 type Kilowatts = u32 where it <= 15
+type Draw = u32 where it <= 2 * most_watts
 
 data Feeder { kind: Kind, draw: Kilowatts, starting: Kilowatts, is_on: Bool, is_stuck: Bool }
 
@@ -58,5 +59,25 @@ test "no line stays dark, or overloaded, if the generator could carry it" (feede
     } else if 10_000 < lit_watts <= most_watts {
       expect bench.is_generator_running
     }
+  }
+}
+
+// The line draws anything that its meter could show, whatever was expected of it. A line rests for
+// 5 minutes before it's restored, and the shortest run is 30.
+test "the generator is only started to bring a line back, and doesn't run on without it" (
+  feeder: Feeder,
+  draw: Draw,
+) {
+  clinic = Feeder { kind: :essential, draw: 1, starting: 0, is_on: true, is_stuck: false }
+  var bench = village([clinic, feeder], each(u32(50_000), 5000))
+  bench.meters[1].watts = draw
+
+  var has_restored = false, unused_minutes = 0
+  for _ in 0..150 {
+    orders = bench.step()
+    has_restored = orders.run_generator and (has_restored or orders.restore == 1)
+    is_unused = orders.run_generator and bench.meters[1].state == :off
+    unused_minutes = if is_unused { unused_minutes + 1 } else { 0 }
+    expect unused_minutes <= if has_restored { 30 } else { 5 }
   }
 }
