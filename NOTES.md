@@ -69,6 +69,9 @@ The generator:
   its output. It also starts when the village needs more power than it has, or when it makes the
   difference to starting any one line or keeping it on. That counts the essential and ordinary lines
   that are on, or for the reserve just the essential ones, and any line that's stuck on.
+- It isn't run to give power to a line whose surge is more than the whole site could supply, beside
+  the essential and stuck lines that are on. So on an overload it's started at the reading after the
+  cuts, unless a switch is stuck on.
 - It runs for at least 30 minutes unless the fuel falls to the reserve, and stops when the battery
   is full or the shortage is covered with 15 minutes of its output over.
 - It burns the reserve only while an essential line is in service, and those lines are short or have

@@ -23,6 +23,8 @@ pub data Shortage {
   watts: Amount,
   // One of them can be started or kept on with the generator's power, and not without it.
   needs_boost: Bool,
+  // They draw more than there is, and no switch is stuck, so cuts are about to end that.
+  awaits_cuts: Bool,
   watt_hours: Amount,
 }
 
@@ -37,6 +39,7 @@ pub data Demand {
 spec fn Shortage.is_of(self, ahead: Forecast, group: Group) -> Bool {
   @watts == ahead.lacking_watts(group)
     and @needs_boost == ahead.needs_boost(group)
+    and @awaits_cuts == ahead.awaits_cuts(group)
     and @watt_hours == ahead.lacking_watt_hours(group)
 }
 
@@ -86,7 +89,8 @@ pub fn Engine.step(edit self, generator: Generator, reading: Reading, demand: De
   claim every ahead: Forecast {
     if demand.is_of(ahead)
         and ahead.site.generator == generator
-        and ahead.fuel == reading.fuel_milliliters {
+        and ahead.fuel == reading.fuel_milliliters
+        and ahead.is_generator_running == reading.is_generator_running {
       @is_ordered == rules.needs_generator(ahead, before)
     }
   }
@@ -107,26 +111,36 @@ pub fn Engine.step(edit self, generator: Generator, reading: Reading, demand: De
     (@has_failed, @is_ordered, @since_order) = (true, false, 0s)
   }
 
-  should_run = @should_run(generator, reading.fuel_milliliters, demand)
+  should_run = @should_run(generator, reading, demand)
   if should_run != @is_ordered { (@is_ordered, @since_order) = (should_run, 0s) }
 }
 
-fn Engine.should_run(self, generator: Generator, fuel: u32, demand: Demand) -> Bool {
+fn Engine.should_run(self, generator: Generator, reading: Reading, demand: Demand) -> Bool {
+  fuel = reading.fuel_milliliters
   if generator.watts == 0 or fuel == 0 { return false }
   if @has_failed and not @is_ordered and @since_order < retry_time { return false }
   if demand.essential is some(shortage)
-      and @would_help(generator, shortage, demand.room_watt_hours) {
+      and @would_help(generator, reading, shortage, demand.room_watt_hours) {
     return true
   }
 
   if @spare_fuel(generator, fuel) == 0 { return false }
 
   (@is_ordered and @since_order < 1m * shortest_run_minutes)
-    or @would_help(generator, demand.village, demand.room_watt_hours)
+    or @would_help(generator, reading, demand.village, demand.room_watt_hours)
 }
 
-fn Engine.would_help(self, generator: Generator, shortage: Shortage, room: Room) -> Bool {
-  if shortage.watts > 0 or shortage.needs_boost { return true }
+fn Engine.would_help(
+  self,
+  generator: Generator,
+  reading: Reading,
+  shortage: Shortage,
+  room: Room,
+) -> Bool {
+  // It can't start in time to prevent cuts, and the reading after them shows whether it could bring
+  // those lines back.
+  is_too_late = shortage.awaits_cuts and not @is_ordered and not reading.is_generator_running
+  if (shortage.watts > 0 or shortage.needs_boost) and not is_too_late { return true }
 
   // Once it's running, it makes a quarter of an hour's extra, so that it isn't soon needed again.
   if @is_ordered {

@@ -134,3 +134,16 @@ test "the fuel reserve isn't burned for a stalled pump that's too much even for 
   for _ in 0..120 { expect not bench.step().run_generator }
   expect bench.meters[clinic].state == :on
 }
+
+test "an overload starts it straight after the cuts" {
+  var bench = Bench { ..Bench.new(), fuel: 50_000 }
+  bench.meters[north].watts = 9000
+  expect bench.step() is Orders { run_generator: false, cuts: [3, 1], .. }
+  expect bench.step(0).run_generator
+}
+
+test "a restarted daemon leaves it running if the village needs its power" {
+  var bench = Bench { ..Bench.new(), fuel: 50_000, is_generator_running: true }
+  bench.meters[north].watts = 9000
+  expect bench.step() is Orders { run_generator: true, cuts: [3], .. }
+}

@@ -73,6 +73,7 @@ pub spec fn Estimate.is_in(self, group: Group) -> Bool {
 // What a group would take if it were all on.
 pub spec data Needs {
   has_lines: Bool,
+  // This leaves out the lines that are off, and whose surge is out of reach.
   watts: Int,
   watt_hours: Int,
   unlit_watt_hours: Int,
@@ -88,10 +89,14 @@ pub spec fn lit_watts(lines: [Estimate], group: Group) -> Int {
   })
 }
 
-pub spec fn Needs.of(lines: [Estimate], group: Group) -> Needs {
+pub spec fn Needs.of(lines: [Estimate], group: Group, reach: Int) -> Needs {
   Needs {
     has_lines: lines.any(line => line.is_in(group)),
-    watts: lines.sum(line => if line.is_in(group) { line.watts } else { 0 }),
+    watts: lines.sum(line => if line.is_in(group) and (line.is_on or line.surge_watts <= reach) {
+      line.watts
+    } else {
+      0
+    }),
     watt_hours: lines.sum(line => if line.is_in(group) { line.watt_hours } else { 0 }),
     unlit_watt_hours: lines.sum(line => if line.is_in(group) and not line.is_on {
       line.watt_hours
@@ -108,6 +113,7 @@ pub spec data Forecast {
   charge: Int,
   solar_watts: Int,
   fuel: Int,
+  is_generator_running: Bool,
   lines: [Estimate],
 }
 
@@ -120,12 +126,19 @@ pub spec fn Forecast.new(site: Site, reading: Reading, ledgers: [Ledger]) -> For
     charge: reading.charge_watt_hours,
     solar_watts: reading.solar_watts,
     fuel: reading.fuel_milliliters,
+    is_generator_running: reading.is_generator_running,
     lines: range_list(0, count)
       .map(at => Estimate.new(site, site.lines[at], reading.meters[at], ledgers[at], now)),
   }
 }
 
-pub spec fn Forecast.needs(self, group: Group) -> Needs { Needs.of(@lines, group) }
+// The largest surge that the site could supply with all that it has, beside the lines that won't
+// make way.
+spec fn Forecast.reach(self) -> Int {
+  @solar_watts + @site.battery.max_watts + @site.generator.watts - lit_watts(@lines, :essentials)
+}
+
+pub spec fn Forecast.needs(self, group: Group) -> Needs { Needs.of(@lines, group, @reach()) }
 
 // The charge, and by day what the present sunshine adds within the horizon.
 pub spec fn Forecast.stock(self) -> Int {
@@ -180,12 +193,18 @@ pub spec fn Forecast.needs_boost(self, group: Group) -> Bool {
   }
 }
 
+// Whether a group is overloaded, and has switches that will end that.
+pub spec fn Forecast.awaits_cuts(self, group: Group) -> Bool {
+  lit_watts(@lines, group) > @instant_watts(group) and not @lines.any(line => line.is_stuck_on)
+}
+
 // Whether a group has a use for the generator. One that's running goes on until there's a quarter
 // of an hour's output over, and one that isn't needs room in the battery for half an hour's.
 pub spec fn Forecast.wants_generator(self, group: Group, is_ordered: Bool) -> Bool {
   output = @site.generator.watts
   room = @site.battery.capacity_watt_hours - @charge
-  lacks_power = @lacking_watts(group) > 0 or @needs_boost(group)
+  lacks_power = (@lacking_watts(group) > 0 or @needs_boost(group))
+    and (is_ordered or @is_generator_running or not @awaits_cuts(group))
   lacks_energy = if is_ordered {
     room > 0 and 4 * @lacking_watt_hours(group) + output > 0
   } else {

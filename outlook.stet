@@ -17,6 +17,7 @@ type Total = Int where 0 <= it <= max_lines * most_watt_hours
 // What some lines would take if they were all on.
 data Need {
   has_lines: Bool = false,
+  // This leaves out any line that can't be restored, or the generator would run for it in vain.
   watts: Total = 0,
   // Until the end of the horizon, and the part of that for the lines that are off.
   watt_hours: Total = 0,
@@ -52,21 +53,22 @@ fn lit_watts(circuits: [Circuit], least: Kind) -> Total {
   })
 }
 
-// The need of the lines that are in service, and at least as important as `least`.
-fn need_of(circuits: [Circuit], least: Kind) -> Need {
+// The need of the lines that are in service, and at least as important as `least`. No line can be
+// restored if its surge is over `reach_watts`.
+fn need_of(circuits: [Circuit], least: Kind, reach_watts: Int) -> Need {
   proved require circuits.size <= max_lines and least != :flexible
   spec group = group_of(least)
-  claim result.needs() == Needs.of(switching.estimates(circuits), group)
+  claim result.needs() == Needs.of(switching.estimates(circuits), group, reach_watts)
 
   var need = Need {}
   for at, circuit in circuits {
-    invariant need.needs() == Needs.of(switching.estimates(circuits)[..at], group)
+    invariant need.needs() == Needs.of(switching.estimates(circuits)[..at], group, reach_watts)
     invariant need.watts <= at * most_watts and need.night_watt_hours <= at * most_watt_hours
     invariant need.unlit_watt_hours <= need.watt_hours <= at * most_watt_hours
 
     if not circuit.is_among(least) { continue }
     need.has_lines = true
-    need.watts += circuit.load.watts
+    if circuit.is_on() or circuit.surge_watts <= reach_watts { need.watts += circuit.load.watts }
     need.watt_hours += circuit.load.watt_hours
     need.night_watt_hours += circuit.night_watt_hours
     if not circuit.is_on() { need.unlit_watt_hours += circuit.load.watt_hours }
@@ -110,6 +112,8 @@ pub fn Outlook.new(
   proved require battery.reserve_watt_hours <= battery.capacity_watt_hours
   proved require circuits.size <= max_lines
 
+  best_watts = Int(reading.solar_watts) + battery.max_watts + generator.watts
+  reach_watts = best_watts - lit_watts(circuits, :essential)
   Outlook {
     battery,
     generator_watts: generator.watts,
@@ -117,8 +121,8 @@ pub fn Outlook.new(
     now,
     charge: reading.charge_watt_hours,
     solar_watts: reading.solar_watts,
-    essential: need_of(circuits, :essential),
-    village: need_of(circuits, :ordinary),
+    essential: need_of(circuits, :essential, reach_watts),
+    village: need_of(circuits, :ordinary, reach_watts),
   }
 }
 
@@ -168,6 +172,7 @@ fn Outlook.shortage(self, circuits: [Circuit], least: Kind, charge: Int, due: In
       circuit => circuit.is_among(least)
         and 0 < circuit.added_watts() - spare_watts <= @generator_watts
     ),
+    awaits_cuts: spare_watts < 0 and not circuits.any(circuit => circuit.is_stuck_on),
     watt_hours: need.watt_hours + due - @stock(),
   }
 }
