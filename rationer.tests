@@ -166,6 +166,13 @@ test "one impossible reading from a meter is soon forgotten" {
   expect bench.meters.all(meter => meter.state == :on)
 }
 
+test "a clinic's meter that stays broken doesn't keep the neighborhoods dark" {
+  var bench = Bench.new()
+  bench.meters[clinic].watts = 0xffff_ffff
+  for _ in 0..60 { _ = bench.step() }
+  expect bench.dark_minutes(north) <= 10 and bench.dark_minutes(south) <= 10
+}
+
 test "a mill that's stuck on doesn't keep the clinic from coming back" {
   var bench = Bench { ..Bench.new(), minute: 22 * 60, charge: 31_000, fuel: 50_000 }
   bench.meters[clinic].state = :off
