@@ -8,6 +8,7 @@ const most_watts = 14_000
 
 type Kilowatts = u32 where it <= 15
 type Draw = u32 where it <= 2 * most_watts
+type Lag = Int where 0 <= it <= 2
 
 data Feeder { kind: Kind, draw: Kilowatts, starting: Kilowatts, is_on: Bool, is_stuck: Bool }
 
@@ -80,4 +81,23 @@ test "the generator is only started to bring a line back, and doesn't run on wit
     unused_minutes = if is_unused { unused_minutes + 1 } else { 0 }
     expect unused_minutes <= if has_restored { 30 } else { 5 }
   }
+}
+
+// Each try at the line cuts the others for a rest of 5 minutes and the wait for their turns. Its
+// meter may take a reading or two to show the trouble.
+test "a line that overloads the site whenever it's on costs the others little" (
+  kind: Kind,
+  excess: u32,
+  lag: Lag,
+) {
+  sound = Feeder { kind: :ordinary, draw: 1, starting: 2, is_on: true, is_stuck: false }
+  feeders = [Feeder { ..sound, kind }, Feeder { ..sound, kind: :essential }, sound, sound]
+  var bench = village(feeders, 0), minutes_on = 0
+  for _ in 0..300 {
+    minutes_on = if bench.meters[0].state == :on { minutes_on + 1 } else { 0 }
+    bench.meters[0].watts = if minutes_on > lag { excess.saturating_add(10_001) } else { 1000 }
+    _ = bench.step()
+  }
+
+  for line in 1..4 { expect bench.dark_minutes(line) <= 60 }
 }
