@@ -46,7 +46,8 @@ Planning:
 - Each line's draw is learned for each hour of the day, in about a week. A night that's unlike the
   others shows only as the charge falls, and the reserves have to cover it.
 - Nothing is learned from a meter that shows over twice what the site could supply. The reading
-  still counts as an overload.
+  still counts as an overload. If the meter's last such reading was from 5 minutes to 2 hours
+  before, it's also taken as the line's last draw, so the line stays off for an hour.
 - No energy is set aside for a line that's locked out, or whose switch won't close.
 
 Switching:

@@ -9,8 +9,10 @@ pub spec data Ledger {
   dark_days: DarkDays,
   pattern: Pattern,
   time_off: Duration,
-  // The last draw that its meter showed, and that could have been true.
+  // The last draw that its meter showed, apart from a glitch.
   last_watts: Int,
+  // The time since its meter showed a draw that couldn't have been true.
+  since_misread: Duration,
   // The order that it was given at the last step, and an earlier one that it still hasn't obeyed.
   pending: Order?,
   disobeyed: Order?,
@@ -23,6 +25,7 @@ pub spec fn Ledger.new(line: Line) -> Ledger {
     pattern: Pattern.flat(line.usual_watts),
     time_off: 1h,
     last_watts: 0,
+    since_misread: 2h,
     pending: none,
     disobeyed: none,
     since_order: 0s,
@@ -45,6 +48,9 @@ pub spec fn Ledger.after_meter(
 ) -> Ledger {
   is_on = meter.state == :on
   is_believed = is_on and meter.watts <= believable
+  is_misread = is_on and not is_believed
+  since_misread = @since_misread + Duration.from_seconds(seconds)
+  is_repeated = is_misread and 5m <= since_misread < 2h
   order = if @pending is none { @disobeyed } else { @pending }
   is_disobeyed = (order == :cut and is_on) or (order == :restore and meter.state == :off)
   Ledger {
@@ -55,7 +61,8 @@ pub spec fn Ledger.after_meter(
       @pattern
     },
     time_off: if is_on { 0s } else { @time_off + Duration.from_seconds(seconds) },
-    last_watts: if is_believed { meter.watts } else { @last_watts },
+    last_watts: if is_believed or is_repeated { meter.watts } else { @last_watts },
+    since_misread: if is_misread { 0s } else { since_misread },
     pending: none,
     disobeyed: if is_disobeyed { order } else { none },
     since_order: @since_order + Duration.from_seconds(seconds),

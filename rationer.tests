@@ -166,11 +166,24 @@ test "one impossible reading from a meter is soon forgotten" {
   expect bench.meters.all(meter => meter.state == :on)
 }
 
+test "an impossible reading that's repeated within two hours keeps its line off for an hour" {
+  (gap, wait) = each((7199, 3600), (7200, 300))
+  var bench = Bench.new()
+  bench.meters[mill].watts = 0xffff_ffff
+  expect bench.step().cuts == [mill]
+  expect bench.step(300).restore == mill
+  expect bench.step(u32(gap - 300)).cuts == [mill]
+  expect bench.step(u32(wait - 1)).restore is none
+  expect bench.step(1).restore == mill
+}
+
 test "a clinic's meter that stays broken doesn't keep the neighborhoods dark" {
   var bench = Bench.new()
   bench.meters[clinic].watts = 0xffff_ffff
   for _ in 0..60 { _ = bench.step() }
-  expect bench.dark_minutes(north) <= 10 and bench.dark_minutes(south) <= 10
+
+  // They wait out the clinic's two rests, two readings that cut it, and then their own turns.
+  expect bench.dark_minutes(south) == 12 and bench.dark_minutes(north) == 13
 }
 
 test "a mill that's stuck on doesn't keep the clinic from coming back" {

@@ -17,6 +17,9 @@ const recall_time = 1h
 // The wait before another try at a switch that didn't close.
 const retry_time = 30m
 
+// An impossible reading is no glitch if there was another within this time, and before a rest.
+const doubt_time = 2h
+
 pub type Order = cut | restore
 
 pub type Tracker {
@@ -25,6 +28,8 @@ pub type Tracker {
   // A line that's off at startup is taken to have been off for a long time.
   time_off: Duration = recall_time,
   last_watts: u32 = 0,
+  // The time since its meter last showed an impossible draw.
+  since_misread: Duration = doubt_time,
   // The order that the next reading should show the effect of.
   pending: Order? = none,
   // An order that its switch didn't obey, until the line is seen as it was ordered or is locked
@@ -40,6 +45,7 @@ pub spec fn Tracker.ledger(self, time: CycleTime) -> Ledger {
     pattern: @profile.pattern(),
     time_off: @time_off,
     last_watts: @last_watts,
+    since_misread: @since_misread,
     pending: @pending,
     disobeyed: @disobeyed,
     since_order: @since_order,
@@ -102,6 +108,7 @@ pub fn Tracker.observe(edit self, line: Line, meter: Meter, interval: Interval) 
 
   @darkness.record(interval.start, interval.seconds, meter.state != :on)
   @since_order += Duration.from_seconds(interval.seconds)
+  @since_misread += Duration.from_seconds(interval.seconds)
   expected = @pending.take() else @disobeyed
   @disobeyed = if expected is some(order) and not obeys(order, meter.state) { order } else { none }
 
@@ -113,7 +120,14 @@ pub fn Tracker.observe(edit self, line: Line, meter: Meter, interval: Interval) 
   @time_off = 0s
 
   // A line that's believed to need too much is kept dark, and so could never correct that belief.
-  if meter.watts > interval.possible_watts { return }
+  // But one that does it again after a rest is kept off for a while, like any other that overloads,
+  // since each try cuts the rest of the village.
+  if meter.watts > interval.possible_watts {
+    if rest_time <= @since_misread < doubt_time { @last_watts = meter.watts }
+    @since_misread = 0s
+    return
+  }
+
   @last_watts = meter.watts
 
   // A mill that has been kept waiting starts work when it can, whatever it usually does then.
