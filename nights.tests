@@ -83,6 +83,46 @@ test "the fuel reserve gets the clinic through a night that the battery couldn't
   expect bench.dark_minutes(clinic) == 0
 }
 
+// Returns the fuel that's left after a day with no sun, which starts with a low battery and only
+// the fuel reserve. The neighborhoods are small, and the generator makes 4 kWh in a quarter of an
+// hour.
+fn fuel_after_dark_day(battery_reserve: u32, neighborhoods: Switch) -> Int {
+  var site = small_site()
+  site.battery.reserve_watt_hours = battery_reserve
+  site.generator = Generator {
+    watts: 16_000,
+    milliliters_per_hour: 6000,
+    reserve_milliliters: 20_000,
+  }
+
+  for line in [north, south] { site.lines[line].usual_watts = 500 }
+
+  var bench = Bench { ..Bench.new(site), charge: 1000, fuel: 20_000 }
+  for line in [north, south] {
+    bench.meters[line] = Meter { state: neighborhoods, watts: 500 }
+  }
+
+  for minute in 8 * 60..32 * 60 {
+    bench.minute = u16(minute % 1440)
+    _ = bench.step()
+    var watts = bench.meters.sum(meter => if meter.state == :on { Int(meter.watts) } else { 0 })
+    if bench.is_generator_running {
+      watts -= 16_000
+      bench.fuel -= 100
+    }
+
+    bench.charge = u32(max(Int(bench.charge) - watts / 60, 0))
+  }
+
+  bench.fuel
+}
+
+test "the fuel reserve lasts as long with the neighborhoods as without them" {
+  battery_reserve = each(u32(0), 2000, 4000)
+  expect fuel_after_dark_day(battery_reserve, :off)
+    == fuel_after_dark_day(battery_reserve, :locked_out)
+}
+
 type Minute = u16 where it < 1440
 
 // A reading at which the switches and the generator may have done anything.
