@@ -188,6 +188,10 @@ export fn Rationer.step(edit self, reading: Reading) -> Orders fails BadReading 
     rules.provides_for_essentials(result.cuts, result.restore, ahead)
   }
 
+  claim if succeeds {
+    rules.keeps_others_off_fuel_reserve(result.cuts, result.restore, ahead)
+  }
+
   claim if succeeds { rules.spares_village_in_plenty(result.cuts, ahead) }
 
   // Lines are on as far as the plan allows, and no further.

@@ -212,6 +212,21 @@ pub spec fn provides_for_essentials(cuts: [Size], restore: Size?, ahead: Forecas
   }
 }
 
+// Once the fuel reserve is in use, no other line gets energy that it would be burned to replace.
+// The generator runs until essential lines have a quarter of an hour's output over, or a full
+// battery.
+pub spec fn keeps_others_off_fuel_reserve(cuts: [Size], restore: Size?, ahead: Forecast) -> Bool {
+  Site { battery, generator, .. } = ahead.site
+  every at, line in ahead.lines {
+    if ahead.fuel < generator.reserve_milliliters
+        and line.kind != :essential
+        and is_given_power(at, line, cuts, restore) {
+      -4 * ahead.lacking_watt_hours(:essentials)
+        >= min(generator.watts, 4 * battery.capacity_watt_hours)
+    }
+  }
+}
+
 // Each of these lines is one that the plan couldn't carry, even after the cuts before it.
 pub spec fn are_forced(cuts: [Size], allowed: Plan) -> Bool {
   every turn, at in cuts {
