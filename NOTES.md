@@ -39,6 +39,8 @@ A site of more than a million lines is refused, so that no sum can overflow.
 Planning:
 - At night, the battery holds back what essential lines are projected to need until morning, and
   its reserve. Ordinary lines share the rest, and whatever the spare fuel can make.
+- While the fuel is below its reserve, the battery's reserve is at least 15 minutes of the
+  generator's output, or the whole battery if that's less.
 - By day the plan looks an hour ahead at the present sunshine, and the essential lines' night is
   stored evenly between morning and evening. So neighborhoods can be cut on a very dull day.
 - A flexible line runs only on what's left once the whole village's night is provided for in the

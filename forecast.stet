@@ -2,7 +2,7 @@
 // ledgers. This is never run, and it shares no code or constant with the planning.
 
 import ./ledger { Ledger }
-import ./site { Battery, Kind, Line, Meter, Reading, Site }
+import ./site { Kind, Line, Meter, Reading, Site }
 
 spec fn is_day(site: Site, minute: Int) -> Bool {
   site.morning_minute <= minute < site.evening_minute
@@ -145,10 +145,18 @@ pub spec fn Forecast.stock(self) -> Int {
   @charge + if is_day(@site, @now) { @solar_watts * horizon(@site, @now) / 60 } else { 0 }
 }
 
+// Once the fuel is below its reserve, the battery's is a quarter of an hour's output at least.
+pub spec fn Forecast.battery_reserve(self) -> Int {
+  Site { battery, generator, .. } = @site
+  least = if @fuel < generator.reserve_milliliters { (generator.watts + 3) / 4 } else { 0 }
+  max(battery.reserve_watt_hours, min(least, battery.capacity_watt_hours))
+}
+
 // What has to be left at the end of the horizon: the battery's reserve, and by day the part of the
 // group's night that should be stored by then.
 pub spec fn Forecast.due(self, group: Group) -> Int {
-  Battery { capacity_watt_hours, reserve_watt_hours, .. } = @site.battery
+  (capacity_watt_hours, reserve_watt_hours) =
+    (@site.battery.capacity_watt_hours, @battery_reserve())
   if not is_day(@site, @now) { return reserve_watt_hours }
   night = min(@needs(group).night_watt_hours, capacity_watt_hours - reserve_watt_hours)
   (morning, evening) = (@site.morning_minute, @site.evening_minute)
@@ -160,7 +168,7 @@ pub spec fn Forecast.lacking_watt_hours(self, group: Group) -> Int {
   @needs(group).watt_hours
     + @due(:essentials)
     - @stock()
-    - if group == :essentials { @site.battery.reserve_watt_hours } else { 0 }
+    - if group == :essentials { @battery_reserve() } else { 0 }
 }
 
 // The charge that a group may draw on. The rest is held for the essential lines.

@@ -91,7 +91,9 @@ pub type Outlook {
 
 // Whether it's made from the same facts as the rules' forecast.
 pub spec fn Outlook.is_of(self, forecast: Forecast) -> Bool {
-  @battery == forecast.site.battery
+  @battery.capacity_watt_hours == forecast.site.battery.capacity_watt_hours
+    and @battery.reserve_watt_hours == forecast.battery_reserve()
+    and @battery.max_watts == forecast.site.battery.max_watts
     and @generator_watts == forecast.site.generator.watts
     and @daylight.is_of(forecast.site)
     and @now == forecast.now
@@ -99,6 +101,14 @@ pub spec fn Outlook.is_of(self, forecast: Forecast) -> Bool {
     and @solar_watts == forecast.solar_watts
     and @essential.needs() == forecast.needs(:essentials)
     and @village.needs() == forecast.needs(:village)
+}
+
+// The charge that's kept from all but essential lines. A run on the fuel reserve makes a quarter of
+// an hour's extra, and would only have to make it again if the neighborhoods were given it.
+fn battery_reserve(battery: Battery, generator: Generator, fuel: u32) -> WattHours {
+  if fuel >= generator.reserve_milliliters { return battery.reserve_watt_hours }
+  extra = min(generator.watts.ceil_div(4), battery.capacity_watt_hours)
+  max(battery.reserve_watt_hours, extra)
 }
 
 pub fn Outlook.new(
@@ -114,8 +124,9 @@ pub fn Outlook.new(
 
   best_watts = Int(reading.solar_watts) + battery.max_watts + generator.watts
   reach_watts = best_watts - lit_watts(circuits, :essential)
+  reserve_watt_hours = battery_reserve(battery, generator, reading.fuel_milliliters)
   Outlook {
-    battery,
+    battery: Battery { ..battery, reserve_watt_hours },
     generator_watts: generator.watts,
     daylight,
     now,
