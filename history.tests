@@ -1,3 +1,4 @@
+import codec
 import ./bench { Bench, mill, north, small_site, south }
 import ./site { Line }
 
@@ -65,4 +66,20 @@ test "a history with more dark time than there has been is refused" {
   lines: List<LineHistory> = [LineHistory { id: 1, darkness, profile: Profile.flat(0) }]
   expect decode(History { time: 60, lines }.encode()) is not none
   expect decode(History { time: 59, lines }.encode()) is none
+}
+
+// The C library wrote this for North alone, dark for ten minutes and then drawing 7 kW at noon.
+test "a file in the first format still loads" {
+  hex = "82d8c6d8c7198403a1030637d85d9a8c811b24e9181c580200000000000000000000000000000000"
+    + "00000000000000000000000000000000000000000000000000000000000000000000000000000b81"
+    + "cb05ea181800ca9a3b00ca9a3b00ca9a3b00ca9a3b00ca9a3b00ca9a3b00ca9a3b00ca9a3b00ca9a"
+    + "3b00ca9a3b00ca9a3b00ca9a3b807c814a00ca9a3b00ca9a3b00ca9a3b00ca9a3b00ca9a3b00ca9a"
+    + "3b00ca9a3b00ca9a3b00ca9a3b00ca9a3b00ca9a3bff9df1c9"
+  saved = codec.from_hex(hex) else panic("not hex")
+  var site = small_site()
+  site.lines = [site.lines[north]]
+  var bench = Bench.new(site)
+  bench.rationer.load(saved)
+  expect bench.dark_minutes(0) == 10 and bench.rationer.save() == saved
+  expect decode(saved) is some(past) and past.lines[0].profile.watts(12 * 60) == 1250
 }
