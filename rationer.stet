@@ -185,7 +185,7 @@ export fn Rationer.step(edit self, reading: Reading) -> Orders fails BadReading 
 
   // No other line gets what the essential ones need, and no home is cut when there's enough.
   claim if succeeds {
-    rules.provides_for_essentials(result.cuts, result.restore, ahead)
+    rules.provides_for_essentials(result.cuts, result.restore, result.has_generator_failed, ahead)
   }
 
   claim if succeeds {

@@ -200,14 +200,20 @@ pub spec fn keeps_flexible_off_fuel(
 }
 
 // No other line has power unless the essential lines are projected to get through on the battery
-// and the fuel, without touching the reserve of either.
-pub spec fn provides_for_essentials(cuts: [Size], restore: Size?, ahead: Forecast) -> Bool {
+// and the fuel, without touching the reserve of either. Fuel is no use to a failed generator.
+pub spec fn provides_for_essentials(
+  cuts: [Size],
+  restore: Size?,
+  has_failed: Bool,
+  ahead: Forecast,
+) -> Bool {
   generator = ahead.site.generator
   from_fuel = max(ahead.fuel - generator.reserve_milliliters, 0) * generator.watts
     / max(generator.milliliters_per_hour, 1)
   every at, line in ahead.lines {
     if line.kind != :essential and is_given_power(at, line, cuts, restore) {
-      ahead.needs(:essentials).watt_hours + ahead.due(:essentials) <= ahead.stock() + from_fuel
+      ahead.needs(:essentials).watt_hours + ahead.due(:essentials)
+        <= ahead.stock() + if has_failed { 0 } else { from_fuel }
     }
   }
 }

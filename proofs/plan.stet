@@ -76,7 +76,7 @@ pub proof fn does_no_harm(
   }
 
   claim rules.keeps_flexible_off_fuel(cuts, restore, engine.is_ordered, ahead)
-  claim rules.provides_for_essentials(cuts, restore, ahead)
+  claim rules.provides_for_essentials(cuts, restore, engine.has_failed, ahead)
   claim rules.keeps_others_off_fuel_reserve(cuts, restore, ahead)
 
   spec lines = ahead.lines
