@@ -1,4 +1,5 @@
 import ./bench { Bench, clinic, mill, north, small_site, south }
+import ./site { Meter }
 
 test "an overload cuts the mill, and then the neighborhood that has been dark least" {
   var bench = Bench.new()
@@ -208,4 +209,26 @@ test "the generator brings back a clinic that a stuck mill has overloaded off" {
   }
 
   expect bench.meters[clinic].state == :on and bench.is_generator_running
+}
+
+// The next two pin what NOTES.md puts to the owner.
+test "a line stays dark at an hour for which it has learned too high a draw, even weeks later" {
+  var bench = Bench.new()
+  bench.meters[mill].state = :locked_out
+  bench.meters[north].watts = 7500
+  for _ in 0..100 { _ = bench.step(300) }
+
+  bench.meters[north] = Meter { state: :off, watts: 1000 }
+  for _ in 0..28 { expect bench.step(86_400).restore is none }
+}
+
+test "each try at a switch that won't close can cost another neighborhood its power" {
+  var bench = Bench { ..Bench.new(), minute: 22 * 60, charge: 24_000 }, cuts = 0
+  bench.meters[mill].state = :locked_out
+  for _ in 0..4 * 60 {
+    bench.meters[south].state = :off
+    cuts += bench.step().cuts.size
+  }
+
+  expect cuts == 7 and bench.dark_minutes(north) == 35
 }
