@@ -19,13 +19,14 @@ explains every field.
 | `rationer_Rationer_new` | At startup, with the lines, the battery, the generator and the hours of daylight |
 | `rationer_Rationer_step` | Every few seconds or at least once a minute, and once more straight after making cuts |
 | `rationer_Rationer_save` | Every few minutes. Write the bytes to a new file, sync it, and rename it over the last |
-| `rationer_Rationer_load` | After `new`, if there's a saved file. A damaged one is refused |
+| `rationer_Rationer_load` | After `new`, if there's a saved file. If it's refused as damaged, carry on without it |
 | `rationer_Rationer_dark_minutes` | To show a line's recent dark time |
 
 Carry out each step's orders before the next reading: the cuts in order, then the generator, then
-the line to restore. Report where each switch really is, and report a line as `locked_out` if it's
-being worked on or has a fault, **or the library will switch it back on.** Free what you're given
-with its `rationer_drop_` function, and use a handle from one thread at a time.
+the line to restore. Don't loop until there are no more cuts, since a stuck switch is cut again each
+time. Report where each switch really is, and report a line as `locked_out` if it's being worked on
+or has a fault, **or the library will switch it back on.** Free what you're given with its
+`rationer_drop_` function, and use a handle from one thread at a time.
 
 The library doesn't replace breakers, a physical lockout, or the battery's own protection.
 
@@ -45,7 +46,8 @@ Cuts:
   take its place. While the whole village is on and lacks neither energy nor power, only flexible
   lines are cut, unless one of those is stuck on.
 - No other line is left on or restored unless the essential lines are projected to get through
-  without the battery's reserve or the fuel's. A line that's stuck on is the exception.
+  without the battery's reserve or the fuel's, and without a generator that has failed. A line
+  that's stuck on is the exception.
 
 Restorations:
 - A line is restored only if it's off, rested and not locked out, and the metered load plus its
@@ -58,7 +60,9 @@ Restorations:
 The generator:
 - It's ordered to run just when the rules in NOTES.md call for it, and never with no fuel.
 - With the fuel at or below its reserve, it's ordered only while essential lines lack power, or have
-  less than 15 minutes of its output to spare.
+  less than 15 minutes of its output to spare. They can lack power because another line is stuck on.
+- With the fuel below its reserve, no other line is left on or restored unless it's stuck, or the
+  essential lines have those 15 minutes to spare, or a whole battery if that's less.
 - While it's ordered, no flexible line is restored, and each one that's on is cut unless it's stuck.
   One may later run on charge that the generator left in the battery.
 
@@ -82,13 +86,18 @@ described, and not that a real night or a real surge will match them. They also 
 standard library, a few of whose claims aren't proved.
 
 ## What's only tested
-- What many steps add up to: a battery that could carry the clinic until morning does, a run for the
-  neighborhoods ends at the fuel reserve, turns rotate without flickering, dark time evens out over
-  a month, and every line comes back after faults.
+- What many steps add up to: a battery that could carry the clinic until morning does, turns rotate
+  without flickering, the demo's dark time evens out over a month, and every line comes back after
+  faults.
+- That a run for the neighborhoods ends at the fuel reserve. If the battery's reserve is less than
+  15 minutes of the generator's output, it can go on until the essential lines have that to spare.
+- That the generator's rules do their job: no line stays dark that it could start, even beside stuck
+  switches, and it doesn't run on for a line that it can't bring back.
+- That a line that keeps overloading, or whose meter is broken, costs the others little.
 - That room is made for a line that needs the places of several others.
 - That `load` refuses a damaged file.
 - The C callers, up to a site of a million lines. In the worst case, a step's time grows with the
-  square of the number of lines.
+  square of the number of lines, and is about 3 seconds for 100,000.
 
 ## What's checked at run time
 A `kind` or a `state` that isn't one of the header's constants aborts the process, as does running

@@ -38,7 +38,8 @@ pub data Battery {
   // The usable charge when it's full.
   capacity_watt_hours: WattHours,
   // Charge that only essential lines may use, on top of what they're projected to need. It covers a
-  // night on which they draw more than usual, or a morning that comes late.
+  // night on which they draw more than usual, or a morning that comes late. Make it at least a
+  // quarter of an hour of the generator's output, or a run can go that far into the fuel reserve.
   reserve_watt_hours: WattHours,
   // The most that the inverter can supply from the battery.
   max_watts: Watts,
