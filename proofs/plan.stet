@@ -50,7 +50,6 @@ pub proof fn is_ranked(ahead: Forecast, engine: EngineLedger, is_running: Bool) 
     ahead.solar_watts >= 0
   claim Plan.new(ahead, engine, is_running).keep.are_ranked()
 
-  prove ahead.needs(:essentials).unlit_watt_hours <= ahead.needs(:village).unlit_watt_hours
   prove 0 <= ahead.needs(:essentials).night_watt_hours <= ahead.needs(:village).night_watt_hours
 }
 
