@@ -1,11 +1,11 @@
 # Notes
 
 ## Open questions
-- **How does a line unlearn a draw that was too high?** Only while it's on. One whose estimated surge
-  at some hour is more than the site can supply isn't restored at that hour, even once its load has
-  fallen, so it can be dark every night for good. Correcting its `usual_watts` doesn't help once
-  there's a saved history. Giving it a new id starts it afresh, but also forgets its dark time. The
-  alternative is to let the estimate fade while the line is dark, and risk tripping the village.
+- **How does a line unlearn a draw that was too high?** Only while it's on. One whose estimated
+  surge at some hour is more than the site can supply isn't restored at that hour, even once its
+  load has fallen, so it can be dark every night for good. Correcting its `usual_watts` doesn't help
+  once there's a saved history. Giving it a new id starts it afresh, but also forgets its dark time.
+  The alternative is to let the estimate fade while the line is dark, and risk tripping the village.
 - **May the generator run because a mill's switch is stuck on?** Taken as yes, if that keeps other
   lines on, and even on the reserve for essential ones. The mill then runs on fuel until someone
   locks it out. The alternative saves the fuel, and leaves the clinic dark.
@@ -17,12 +17,12 @@
   until it's locked out, each try can cut other neighborhoods for 5 minutes, or start the generator.
   The alternative is to try it only when there's room to spare, which may not be until morning.
 - **Should a small neighborhood use what a large one can't?** Taken as yes. So under long rationing,
-  one that's much smaller than the rest can have a third of their dark time. The alternative is equal
-  minutes, with some energy left unused.
-- **Should the generator run with the battery full?** Taken as yes, if lines need its power. The plan
-  still counts on its whole output, so where the battery can't hold even the essential lines' night,
-  it runs part loaded while neighborhoods are cut. The alternative is to plan by what it really
-  delivers, for which the site would have to say what it burns at part load.
+  one that's much smaller than the rest can have a third of their dark time. The alternative is
+  equal minutes, with some energy left unused.
+- **Should the generator run with the battery full?** Taken as yes, if lines need its power. The
+  plan still counts on its whole output, so where the battery can't hold even the essential lines'
+  night, it runs part loaded while neighborhoods are cut. The alternative is to plan by what it
+  really delivers, for which the site would have to say what it burns at part load.
 - **Should an unknown `kind` or `state` from C be refused?** It aborts the process, outside
   `rationer_TRY`. Refusing it would mean passing plain numbers in place of the header's constants.
 - **Is a line "off" once it's ordered off, or once it's seen off?** Taken as seen off. So essential
@@ -68,7 +68,8 @@ Planning:
 - Nothing is learned from a meter that shows over twice what the site could supply. The reading
   still counts as an overload. If the meter's last such reading was from 5 minutes to 2 hours
   before, it's also taken as the line's last draw, so the line stays off for an hour.
-- No energy is set aside for a line that's locked out, or between tries at a switch that won't close.
+- No energy is set aside for a line that's locked out, or between tries at a switch that won't
+  close.
 
 Switching:
 - No forecast cuts an essential line. On an overload they go from the last listed to the first.
