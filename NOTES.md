@@ -6,35 +6,13 @@
   load has fallen, so it can be dark every night for good. Correcting its `usual_watts` doesn't help
   once there's a saved history. Giving it a new id starts it afresh, but also forgets its dark time.
   The alternative is to let the estimate fade while the line is dark, and risk tripping the village.
-- **May the generator run because a mill's switch is stuck on?** Taken as yes, if that keeps other
-  lines on, and even on the reserve for essential ones. The mill then runs on fuel until someone
-  locks it out. The alternative saves the fuel, and leaves the clinic dark.
-- **Should a meter that shows an impossible draw be ignored?** Taken as no, since it may be a real
-  fault. So while a meter stays broken, its line is dark, the neighborhoods are cut for about 5
-  minutes each hour when it's tried, and it isn't in `faulty_lines`. The alternative is to go by the
-  line's usual draw, and leave real faults to the breakers.
 - **Should a switch that won't close keep its turn?** Taken as yes, in case it works next time. So
   until it's locked out, each try can cut other neighborhoods for 5 minutes, or start the generator.
   The alternative is to try it only when there's room to spare, which may not be until morning.
-- **Should a small neighborhood use what a large one can't?** Taken as yes. So under long rationing,
-  one that's much smaller than the rest can have a third of their dark time. The alternative is
-  equal minutes, with some energy left unused.
 - **Should the generator run with the battery full?** Taken as yes, if lines need its power. The
   plan still counts on its whole output, so where the battery can't hold even the essential lines'
   night, it runs part loaded while neighborhoods are cut. The alternative is to plan by what it
   really delivers, for which the site would have to say what it burns at part load.
-- **Should an unknown `kind` or `state` from C be refused?** It aborts the process, outside
-  `rationer_TRY`. Refusing it would mean passing plain numbers in place of the header's constants.
-- **Is a line "off" once it's ordered off, or once it's seen off?** Taken as seen off. So essential
-  lines are cut one reading after the last ordinary line, and never while an ordinary line's switch
-  is stuck on, even if the inverter then has to trip by itself.
-- **How long is "recent"?** Taken as four weeks: the current day and the 27 before it. Those days
-  are counted from the first start, and not from midnight. A minute counts the same by day or by
-  night, and whatever made the line dark.
-- **How should a new line be treated?** It starts with no dark minutes, so by the spec's rule it's
-  cut first, perhaps for whole nights, until it has caught up with the others.
-- **How much fuel may one night use?** All of it above the reserve. The library isn't told when the
-  next delivery comes, so it doesn't spread fuel over a cloudy week.
 
 ## Rules that must always hold
 1. The clinic never loses power while a neighborhood still has it: an essential line is cut only
@@ -54,6 +32,15 @@
 ## Other rules
 A site of more than a million lines is refused, so that no sum can overflow.
 
+Dark time:
+- "Recent" is four weeks: the current day and the 27 before it. Those days are counted from the
+  first start, and not from midnight. A minute counts the same by day or by night, and whatever made
+  the line dark.
+- A new line starts with no dark minutes, so it's cut first, perhaps for whole nights, until it has
+  caught up with the others.
+- A small neighborhood may use what a large one can't. So under long rationing, one that's much
+  smaller than the rest can have a third of their dark time.
+
 Planning:
 - At night, the battery holds back what essential lines are projected to need until morning, and
   its reserve. Ordinary lines share the rest, and whatever the spare fuel can make.
@@ -68,10 +55,16 @@ Planning:
 - Nothing is learned from a meter that shows over twice what the site could supply. The reading
   still counts as an overload. If the meter's last such reading was from 5 minutes to 2 hours
   before, it's also taken as the line's last draw, so the line stays off for an hour.
+- An impossible draw is treated as real. So while a meter stays broken, its line is dark, the
+  neighborhoods are cut for about 5 minutes each hour when it's tried, and it isn't in
+  `faulty_lines`.
 - No energy is set aside for a line that's locked out, or between tries at a switch that won't
   close.
 
 Switching:
+- A line is off once it's seen off, and not once it's ordered off. So essential lines are cut one
+  reading after the last ordinary line, and never while an ordinary line's switch is stuck on, even
+  if the inverter then has to trip by itself.
 - No forecast cuts an essential line. On an overload they go from the last listed to the first.
 - Ordinary lines with equal dark time are cut in the order listed, and restored in the reverse.
 - A dark line takes the place of less important ones at once, and of ordinary or flexible lines of
@@ -91,11 +84,14 @@ The generator:
   its output. It also starts when the village needs more power than it has, or when it makes the
   difference to starting any one line or keeping it on. That counts the essential and ordinary lines
   that are on, or for the reserve just the essential ones, and any line that's stuck on.
+- It may run because a mill's switch is stuck on, if that keeps other lines on, and even on the
+  reserve for essential ones. The mill then runs on fuel until someone locks it out.
 - It isn't run to give power to a line whose surge is more than the whole site could supply, beside
   the essential and stuck lines that are on. So on an overload it's started at the reading after the
   cuts, unless a switch is stuck on.
 - It runs for at least 30 minutes unless the fuel falls to the reserve, and stops when the battery
   is full or the shortage is covered with 15 minutes of its output over.
+- One night may use all the fuel above the reserve. None is held back for the rest of a cloudy week.
 - It burns the reserve only while an essential line is in service, and those lines are short or have
   less than 15 minutes of its output over.
 - It isn't started for ordinary lines with less than 30 minutes of fuel above the reserve.
