@@ -23,6 +23,13 @@ pub fn small_site() -> Site {
   }
 }
 
+// The clinic and the two neighborhoods alone.
+pub fn site_without_mill() -> Site {
+  var site = small_site()
+  site.lines.truncate(mill)
+  site
+}
+
 pub data Bench {
   rationer: Rationer,
   // A meter's watts are what its line draws whenever it's on.

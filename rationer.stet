@@ -31,6 +31,10 @@ pub data Orders {
   restore: Size?,
   // The lines whose switches didn't do as they were told, which someone should look at.
   faulty_lines: List<Size>,
+  // The essential and ordinary lines that are off because they're too large to start, in the site's
+  // order. Each one's estimated surge, on top of the essential and stuck lines that are on, is more
+  // than the panels, the inverter's rating and the generator, if it's ordered, could supply.
+  too_large_lines: List<Size>,
   // Whether the generator should be running. Make the cuts before stopping it.
   run_generator: Bool,
   // It didn't start, or it stopped by itself. It's tried again every so often while it's needed.
@@ -239,6 +243,7 @@ export fn Rationer.step(edit self, reading: Reading) -> Orders fails BadReading 
     cuts: [],
     restore: none,
     faulty_lines: @faulty_lines(),
+    too_large_lines: [],
     run_generator: @engine.is_ordered,
     has_generator_failed: @engine.has_failed,
     available_watts: outlook.available_watts(backing),
