@@ -140,6 +140,9 @@ export fn Rationer.step(edit self, reading: Reading) -> Orders fails BadReading 
   }
 
   claim if succeeds { rules.reports_faults(result.faulty_lines, ledgers) }
+  claim if succeeds {
+    rules.lists_too_large(result.too_large_lines, result.run_generator, meters, ahead)
+  }
 
   claim if succeeds { rules.cuts_lit_lines(result.cuts, meters) }
   claim if succeeds { rules.spares_essentials(result.cuts, lines, meters) }

@@ -100,6 +100,33 @@ pub spec fn reports_faults(faulty_lines: [Size], ledgers: [Ledger]) -> Bool {
     and every line, each in ledgers { faulty_lines.has(line) == (each.disobeyed is not none) }
 }
 
+// Whether a line is off because even the inverter's whole rating, with the panels and a generator
+// that's ordered, couldn't start it beside the lines that won't make way.
+spec fn is_too_large(at: Int, run_generator: Bool, meters: [Meter], ahead: Forecast) -> Bool {
+  line = ahead.lines.get(at) else return false
+  meter = meters.get(at) else return false
+  Site { battery, generator, .. } = ahead.site
+  line.kind != :flexible
+    and meter.state == :off
+    and line.surge_watts + forecast.lit_watts(ahead.lines, :essentials)
+      > ahead.solar_watts + battery.max_watts + if run_generator { generator.watts } else { 0 }
+}
+
+// Every line that's too large to start is listed, in the site's order, and no other.
+pub spec fn lists_too_large(
+  listed: [Size],
+  run_generator: Bool,
+  meters: [Meter],
+  ahead: Forecast,
+) -> Bool {
+  (every turn, line in listed {
+    line < meters.size and (turn == 0 or listed[turn - 1] < line)
+  })
+    and every line in 0..meters.size {
+      listed.has(line) == is_too_large(line, run_generator, meters, ahead)
+    }
+}
+
 // The power that these cuts take away. Nothing is expected of a switch that's reported as faulty.
 pub spec fn relief_watts(cuts: [Size], meters: [Meter], faulty_lines: [Size]) -> Int {
   cuts.sum(line => if meters.get(line) is some(meter) and not faulty_lines.has(line) {
