@@ -28,6 +28,11 @@ time. Report where each switch really is, and report a line as `locked_out` if i
 or has a fault, **or the library will switch it back on.** Free what you're given with its
 `rationer_drop_` function, and use a handle from one thread at a time.
 
+Show the operator each step's `faulty_lines` and `too_large_lines`. A line is too large to start if
+it's essential or ordinary, it's off but not locked out, and its estimated surge is more than the
+panels, the inverter's rating and an ordered generator could supply beside the essential and stuck
+lines that are on. The list changes no order.
+
 The library doesn't replace breakers, a physical lockout, or the battery's own protection.
 
 ## What's proved
@@ -70,6 +75,7 @@ Records and reports:
 - A line's dark time is the time for which readings showed it off or locked out, in the current day
   and the 27 before it. `dark_minutes` returns that, rounded down.
 - The faulty lines, a failed generator, the available power and the shortfall are reported exactly.
+- Every line that's too large to start is listed, in the site's order, and no other.
 - `load` accepts what `save` wrote, and gives each line the dark time that was saved under its id,
   and the learned demand unless it's flexible.
 

@@ -53,22 +53,35 @@ fn lit_watts(circuits: [Circuit], least: Kind) -> Total {
   })
 }
 
+// The largest surge that could be supplied with the inverter at its rating, beside the lines that
+// won't make way.
+pub fn reach_watts(
+  circuits: [Circuit],
+  battery: Battery,
+  solar_watts: Watts,
+  generator_watts: Watts,
+) -> Int {
+  proved require circuits.size <= max_lines
+
+  Int(solar_watts) + battery.max_watts + generator_watts - lit_watts(circuits, :essential)
+}
+
 // The need of the lines that are in service, and at least as important as `least`. No line can be
-// restored if its surge is over `reach_watts`.
-fn need_of(circuits: [Circuit], least: Kind, reach_watts: Int) -> Need {
+// restored if its surge is over `reach`.
+fn need_of(circuits: [Circuit], least: Kind, reach: Int) -> Need {
   proved require circuits.size <= max_lines and least != :flexible
   spec group = group_of(least)
-  claim result.needs() == Needs.of(switching.estimates(circuits), group, reach_watts)
+  claim result.needs() == Needs.of(switching.estimates(circuits), group, reach)
 
   var need = Need {}
   for at, circuit in circuits {
-    invariant need.needs() == Needs.of(switching.estimates(circuits)[..at], group, reach_watts)
+    invariant need.needs() == Needs.of(switching.estimates(circuits)[..at], group, reach)
     invariant need.watts <= at * most_watts and need.night_watt_hours <= at * most_watt_hours
     invariant need.unlit_watt_hours <= need.watt_hours <= at * most_watt_hours
 
     if not circuit.is_among(least) { continue }
     need.has_lines = true
-    if circuit.is_on() or circuit.surge_watts <= reach_watts { need.watts += circuit.load.watts }
+    if circuit.is_on() or circuit.surge_watts <= reach { need.watts += circuit.load.watts }
     need.watt_hours += circuit.load.watt_hours
     need.night_watt_hours += circuit.night_watt_hours
     if not circuit.is_on() { need.unlit_watt_hours += circuit.load.watt_hours }
@@ -122,8 +135,7 @@ pub fn Outlook.new(
   proved require battery.reserve_watt_hours <= battery.capacity_watt_hours
   proved require circuits.size <= max_lines
 
-  best_watts = Int(reading.solar_watts) + battery.max_watts + generator.watts
-  reach_watts = best_watts - lit_watts(circuits, :essential)
+  reach = reach_watts(circuits, battery, reading.solar_watts, generator.watts)
   reserve_watt_hours = battery_reserve(battery, generator, reading.fuel_milliliters)
   Outlook {
     battery: Battery { ..battery, reserve_watt_hours },
@@ -132,8 +144,8 @@ pub fn Outlook.new(
     now,
     charge: reading.charge_watt_hours,
     solar_watts: reading.solar_watts,
-    essential: need_of(circuits, :essential, reach_watts),
-    village: need_of(circuits, :ordinary, reach_watts),
+    essential: need_of(circuits, :essential, reach),
+    village: need_of(circuits, :ordinary, reach),
   }
 }
 

@@ -16,7 +16,7 @@ import ./ledger { EngineLedger, Ledger }
 import ./outlook { Outlook }
 import ./plan { Plan }
 import ./rules
-import ./site { BadReading, BadSite, MinuteOfDay, Reading, Site }
+import ./site { BadReading, BadSite, MinuteOfDay, Reading, Site, max_lines }
 import ./switching { Circuit }
 import ./tracker { Interval, Tracker }
 
@@ -246,7 +246,7 @@ export fn Rationer.step(edit self, reading: Reading) -> Orders fails BadReading 
     cuts: [],
     restore: none,
     faulty_lines: @faulty_lines(),
-    too_large_lines: [],
+    too_large_lines: @too_large_lines(circuits, reading),
     run_generator: @engine.is_ordered,
     has_generator_failed: @engine.has_failed,
     available_watts: outlook.available_watts(backing),
@@ -322,6 +322,28 @@ fn Rationer.faulty_lines(self) -> List<Size> {
   var lines = List<Size>()
   for line, tracker in @trackers {
     if tracker.is_faulty() { lines.push(line) }
+  }
+
+  lines
+}
+
+fn Rationer.too_large_lines(self, circuits: [Circuit], reading: Reading) -> List<Size> {
+  proved require circuits.size == reading.meters.size <= max_lines
+  claim every ahead: Forecast {
+    if ahead.lines == switching.estimates(circuits)
+        and ahead.site.battery == @site.battery
+        and ahead.site.generator == @site.generator
+        and ahead.solar_watts == reading.solar_watts {
+      rules.lists_too_large(result, @engine.is_ordered, reading.meters, ahead)
+    }
+  }
+
+  generator_watts = if @engine.is_ordered { @site.generator.watts } else { 0 }
+  reach = outlook.reach_watts(circuits, @site.battery, reading.solar_watts, generator_watts)
+  var lines = List<Size>()
+  for line, circuit in circuits {
+    is_off = reading.meters[line].state == :off
+    if is_off and circuit.kind != :flexible and circuit.surge_watts > reach { lines.push(line) }
   }
 
   lines

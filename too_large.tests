@@ -1,6 +1,6 @@
 // Lines that are too large to start, and how the operator hears of them.
 
-import ./bench { Bench, clinic, north, site_without_mill }
+import ./bench { Bench, clinic, mill, north, site_without_mill, south }
 import ./rationer { Orders }
 import ./site { Meter }
 
@@ -60,4 +60,15 @@ test "a line whose meter is broken is listed from its second cut until its hour 
   expect bench.step(0).too_large_lines == [north]
   for _ in 0..59 { expect bench.step().too_large_lines == [north] }
   expect bench.step() is Orders { restore: some(1), too_large_lines: [], .. }
+}
+
+// North is stuck on at a watt more than the inverter gives, and the others surge to 3 kW.
+test "lines are listed in the site's order, beside a stuck line, but a mill never is" {
+  var bench = Bench.new()
+  for line in [clinic, south, mill] { bench.meters[line].state = :off }
+  bench.meters[north].watts = 10_001
+  expect bench.ask(60) is Orders { cuts: [1], too_large_lines: [], .. }
+  expect bench.ask(0).too_large_lines == [clinic, south]
+  bench.solar = 3001
+  expect bench.ask(60).too_large_lines == []
 }

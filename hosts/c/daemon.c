@@ -31,6 +31,9 @@ static bool control(rationer_Rationer *rationer, uint32_t elapsed_seconds) {
   for (size_t i = 0; i < orders.faulty_lines.size; i++) {
     fprintf(stderr, "The switch of %s is faulty\n", line_names[orders.faulty_lines.data[i]]);
   }
+  for (size_t i = 0; i < orders.too_large_lines.size; i++) {
+    fprintf(stderr, "%s is too large to start\n", line_names[orders.too_large_lines.data[i]]);
+  }
 
   bool has_cut = orders.cuts.size > 0;
   rationer_drop_Orders(&orders);

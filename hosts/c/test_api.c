@@ -77,6 +77,19 @@ static void test_a_line_is_restored(void) {
   rationer_drop_Rationer(&rationer);
 }
 
+static void test_a_line_is_too_large(void) {
+  rationer_Rationer rationer = start();
+  meters[NORTH].watts = 9500;
+  rationer_Orders orders = step(&rationer);
+  rationer_drop_Orders(&orders);
+
+  meters[NORTH] = meters[MILL] = (rationer_Meter){rationer_Switch_off, 0};
+  orders = step(&rationer);
+  EXPECT(orders.too_large_lines.size == 1 && orders.too_large_lines.data[0] == NORTH);
+  rationer_drop_Orders(&orders);
+  rationer_drop_Rationer(&rationer);
+}
+
 static void test_the_generator_is_ordered(void) {
   rationer_Rationer rationer = start();
   reading.minute_of_day = 22 * 60;
@@ -122,7 +135,7 @@ static void test_a_huge_site(void) {
 
   reading = (rationer_Reading){.elapsed_seconds = 3600, .charge_watt_hours = 100000, .meters = {many_meters, COUNT}};
   rationer_Orders orders = step(&made.ok);
-  EXPECT(orders.cuts.size == 0 && !orders.restore.is_some);
+  EXPECT(orders.cuts.size == 0 && !orders.restore.is_some && orders.too_large_lines.size == COUNT / 2);
   rationer_drop_Orders(&orders);
 
   reading.charge_watt_hours = 0;
@@ -194,6 +207,7 @@ static void test_an_unknown_state_stops_the_call(void) {
 int main(void) {
   test_cuts_arrive_in_order();
   test_a_line_is_restored();
+  test_a_line_is_too_large();
   test_the_generator_is_ordered();
   test_history_survives_a_restart();
   test_a_huge_site();
