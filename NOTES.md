@@ -1,11 +1,6 @@
 # Notes
 
 ## Open questions
-- **How does a line unlearn a draw that was too high?** Only while it's on. One whose estimated
-  surge at some hour is more than the site can supply isn't restored at that hour, even once its
-  load has fallen, so it can be dark every night for good. Correcting its `usual_watts` doesn't help
-  once there's a saved history. Giving it a new id starts it afresh, but also forgets its dark time.
-  The alternative is to let the estimate fade while the line is dark, and risk tripping the village.
 - **Should a switch that won't close keep its turn?** Taken as yes, in case it works next time. So
   until it's locked out, each try can cut other neighborhoods for 5 minutes, or start the generator.
   The alternative is to try it only when there's room to spare, which may not be until morning.
@@ -28,6 +23,8 @@
    is ordered to run.
 9. An essential line is never cut once the cuts before it have ended the overload.
 10. No reading or saved file can abort the daemon, as long as it's of the header's types.
+11. Every line that's too large to start is listed, and no other.
+12. A reset never changes anyone's dark minutes.
 
 ## Other rules
 A site of more than a million lines is refused, so that no sum can overflow.
@@ -57,7 +54,8 @@ Planning:
   before, it's also taken as the line's last draw, so the line stays off for an hour.
 - An impossible draw is treated as real. So while a meter stays broken, its line is dark, the
   neighborhoods are cut for about 5 minutes each hour when it's tried, and it isn't in
-  `faulty_lines`.
+  `faulty_lines`. A reset doesn't forget that its meter misread, so one more such reading within
+  those 2 hours keeps it off for an hour again.
 - No energy is set aside for a line that's locked out, or between tries at a switch that won't
   close.
 

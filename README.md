@@ -21,6 +21,7 @@ explains every field.
 | `rationer_Rationer_save` | Every few minutes. Write the bytes to a new file, sync it, and rename it over the last |
 | `rationer_Rationer_load` | After `new`, if there's a saved file. If it's refused as damaged, carry on without it |
 | `rationer_Rationer_dark_minutes` | To show a line's recent dark time |
+| `rationer_Rationer_reset_estimate` | Once someone has inspected a line that's too large to start, and found that its load has fallen |
 
 Carry out each step's orders before the next reading: the cuts in order, then the generator, then
 the line to restore. Don't loop until there are no more cuts, since a stuck switch is cut again each
@@ -32,6 +33,11 @@ Show the operator each step's `faulty_lines` and `too_large_lines`. A line is to
 it's essential or ordinary, it's off but not locked out, and its estimated surge is more than the
 panels, the inverter's rating and an ordered generator could supply beside the essential and stuck
 lines that are on. The list changes no order.
+
+A line learns only while it's on, and estimates don't fade. So **only a reset frees such a line from
+a learned draw,** and correcting its `usual_watts` isn't enough once there's a saved history. A
+reset puts its learned draw back to `usual_watts` for every hour, and forgets its last draw.
+**Resetting a line whose load is still high can trip the village.**
 
 The library doesn't replace breakers, a physical lockout, or the battery's own protection.
 
@@ -76,6 +82,8 @@ Records and reports:
   and the 27 before it. `dark_minutes` returns that, rounded down.
 - The faulty lines, a failed generator, the available power and the shortfall are reported exactly.
 - Every line that's too large to start is listed, in the site's order, and no other.
+- A reset changes that line's learned draw and last draw, and nothing else, so it never changes
+  anyone's dark minutes. It's refused only for a line that doesn't exist, and then changes nothing.
 - `load` accepts what `save` wrote, and gives each line the dark time that was saved under its id,
   and the learned demand unless it's flexible.
 

@@ -96,6 +96,10 @@ pub spec fn after_orders(ledgers: [Ledger], cuts: [Size], restore: Size?) -> [Le
   })
 }
 
+pub spec fn Ledger.after_reset(self, line: Line) -> Ledger {
+  Ledger { ..self, pattern: Pattern.flat(line.usual_watts), last_watts: 0 }
+}
+
 // Its usual draw at this hour, or its last draw if that was higher and within the hour.
 pub spec fn Ledger.expected_watts(self, minute: Int) -> Int {
   max(@pattern.watts(minute), if @time_off < 1h { @last_watts } else { 0 })

@@ -86,6 +86,26 @@ export fn Rationer.dark_minutes(self, line: Int) -> Int? {
   (try @trackers.get(line)).dark_seconds() / 60
 }
 
+pub type BadLine = no_such_line
+
+// Puts a line's learned draw back to its `usual_watts` for every hour, and forgets its last draw.
+// Call it once someone has inspected a line that's too large to start. If its load is still high,
+// restoring it can trip the village.
+export fn Rationer.reset_estimate(edit self, line: Int) fails BadLine {
+  claim fails == not 0 <= line < (old @site).lines.size
+  claim if fails { identical(self, old self) }
+  claim identical(self, Rationer { ..old self, trackers: @trackers })
+  claim every at, before in (old self).ledgers() {
+    @ledgers()[at] == if at == line { before.after_reset(@site.lines[at]) } else { before }
+  }
+
+  // Nobody's turn in the dark is changed by it.
+  claim every at: Int { @dark_minutes(at) == (old self).dark_minutes(at) }
+
+  if not 0 <= line < @trackers.size { fail :no_such_line }
+  @trackers[line].reset_estimate(@site.lines[line])
+}
+
 // Returns each line's dark time and pattern of demand, for the daemon to store every so often.
 export fn Rationer.save(self) -> List<u8> {
   claim history.decode(result) is some(past)

@@ -211,7 +211,6 @@ test "the generator brings back a clinic that a stuck mill has overloaded off" {
   expect bench.meters[clinic].state == :on and bench.is_generator_running
 }
 
-// The next two pin what NOTES.md puts to the owner.
 test "a line stays dark at an hour for which it has learned too high a draw, even weeks later" {
   var bench = Bench.new()
   bench.meters[mill].state = :locked_out
@@ -222,6 +221,7 @@ test "a line stays dark at an hour for which it has learned too high a draw, eve
   for _ in 0..28 { expect bench.step(86_400).restore is none }
 }
 
+// This pins what NOTES.md puts to the owner.
 test "each try at a switch that won't close can cost another neighborhood its power" {
   var bench = Bench { ..Bench.new(), minute: 22 * 60, charge: 24_000 }, cuts = 0
   bench.meters[mill].state = :locked_out

@@ -1,7 +1,7 @@
-// Lines that are too large to start, and how the operator hears of them.
+// Lines that are too large to start, how the operator hears of them, and the reset that frees them.
 
 import ./bench { Bench, clinic, mill, north, site_without_mill, south }
-import ./rationer { Orders }
+import ./rationer { Orders, Rationer }
 import ./site { Meter }
 
 // North has drawn 7.5 kW for some evenings. Its load has since fallen, and it has gone off.
@@ -71,4 +71,39 @@ test "lines are listed in the site's order, beside a stuck line, but a mill neve
   expect bench.ask(0).too_large_lines == [clinic, south]
   bench.solar = 3001
   expect bench.ask(60).too_large_lines == []
+}
+
+test "a reset brings back a line that had learned too high a draw" {
+  var bench = after_heavy_evenings()
+  _ = bench.step(86_400)
+  bench.rationer.reset_estimate(north)
+  expect bench.step() is Orders { too_large_lines: [], restore: some(1), .. }
+  expect bench.dark_minutes(north) == 1441
+}
+
+test "a reset outlives a restart" {
+  var bench = after_heavy_evenings()
+  _ = bench.step(86_400)
+  bench.rationer.reset_estimate(north)
+  saved = bench.rationer.save()
+  bench.rationer = Rationer.new(site_without_mill())
+  bench.rationer.load(saved)
+  expect bench.step().restore == north
+}
+
+test "a reset of a line that doesn't exist is refused, and changes nothing" {
+  var bench = after_heavy_evenings()
+  _ = bench.step(86_400)
+  saved = bench.rationer.save()
+  expect bench.rationer.reset_estimate(each(3, -1)) fails :no_such_line
+  expect bench.rationer.save() == saved and bench.step().too_large_lines == [north]
+}
+
+test "a reset forgets a broken meter's draw, but doesn't shorten its line's rest" {
+  var bench = after_second_misreading()
+  _ = bench.step(0)
+  expect bench.step().too_large_lines == [north]
+  bench.rationer.reset_estimate(north)
+  expect bench.step(239) is Orders { too_large_lines: [], restore: none, .. }
+  expect bench.step(1).restore == north
 }

@@ -70,6 +70,10 @@ pub fn Tracker.recall(edit self, line: Line, saved: read LineHistory?) {
   if line.kind != :flexible { @profile = history.profile }
 }
 
+pub fn Tracker.reset_estimate(edit self, line: Line) {
+  (@profile, @last_watts) = (Profile.flat(line.usual_watts), 0)
+}
+
 pub fn Tracker.dark_seconds(self) -> Int {
   claim every time: CycleTime { result == @ledger(time).dark_days.seconds() }
 

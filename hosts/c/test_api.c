@@ -77,7 +77,7 @@ static void test_a_line_is_restored(void) {
   rationer_drop_Rationer(&rationer);
 }
 
-static void test_a_line_is_too_large(void) {
+static void test_a_line_is_too_large_until_it_is_reset(void) {
   rationer_Rationer rationer = start();
   meters[NORTH].watts = 9500;
   rationer_Orders orders = step(&rationer);
@@ -86,6 +86,13 @@ static void test_a_line_is_too_large(void) {
   meters[NORTH] = meters[MILL] = (rationer_Meter){rationer_Switch_off, 0};
   orders = step(&rationer);
   EXPECT(orders.too_large_lines.size == 1 && orders.too_large_lines.data[0] == NORTH);
+  rationer_drop_Orders(&orders);
+
+  rationer_NothingOrBadLine reset = rationer_Rationer_reset_estimate(&rationer, LINE_COUNT);
+  EXPECT(reset.kind == rationer_NothingOrBadLine_failed && reset.failed == rationer_BadLine_no_such_line);
+  EXPECT(rationer_Rationer_reset_estimate(&rationer, NORTH).kind == rationer_NothingOrBadLine_ok);
+  orders = step(&rationer);
+  EXPECT(orders.too_large_lines.size == 0 && orders.restore.is_some && orders.restore.value == NORTH);
   rationer_drop_Orders(&orders);
   rationer_drop_Rationer(&rationer);
 }
@@ -174,6 +181,7 @@ static void test_the_largest_site(void) {
   rationer_Orders orders = step(&made.ok);
   int64_t night_watt_hours = (1439 * (int64_t)UINT32_MAX + 59) / 60;
   EXPECT(orders.cuts.size == COUNT && orders.shortfall_watt_hours == COUNT * night_watt_hours + 2000);
+  EXPECT(rationer_Rationer_reset_estimate(&made.ok, COUNT - 1).kind == rationer_NothingOrBadLine_ok);
   rationer_drop_Orders(&orders);
   rationer_drop_Rationer(&made.ok);
 }
@@ -207,7 +215,7 @@ static void test_an_unknown_state_stops_the_call(void) {
 int main(void) {
   test_cuts_arrive_in_order();
   test_a_line_is_restored();
-  test_a_line_is_too_large();
+  test_a_line_is_too_large_until_it_is_reset();
   test_the_generator_is_ordered();
   test_history_survives_a_restart();
   test_a_huge_site();
