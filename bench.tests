@@ -77,3 +77,40 @@ pub fn Bench.step(edit self, seconds: u32 = 60) -> Orders {
 pub fn Bench.dark_minutes(self, line: Int) -> Int {
   @rationer.dark_minutes(line) else panic("no such line")
 }
+
+// A bench whose clock runs, and whose charge and fuel follow the load with no losses.
+pub data Night {
+  site: Site,
+  bench: Bench,
+  // Sixty times the bench's charge and fuel, so that no minute's use is rounded.
+  watt_minutes: Int,
+  fuel_sixtieths: Int,
+}
+
+// Every line is on, and draws what it usually does.
+pub fn Night.new(site: Site, hour: Int, charge: u32, fuel: u32) -> Night {
+  meters = site.lines.map(line => Meter { state: :on, watts: line.usual_watts })
+  Night {
+    site,
+    bench: Bench { ..Bench.new(site), meters, minute: u16(hour * 60), charge, fuel },
+    watt_minutes: 60 * Int(charge),
+    fuel_sixtieths: 60 * Int(fuel),
+  }
+}
+
+// Takes a reading, and another straight after any cuts, and then lets a minute pass.
+pub fn Night.run_a_minute(edit self) -> List<Orders> {
+  var orders: List<Orders> = [@bench.step()]
+  if not orders[0].cuts.is_empty() { orders.push(@bench.step(0)) }
+
+  @watt_minutes -= @bench.meters.sum(meter => if meter.state == :on { Int(meter.watts) } else { 0 })
+  if @bench.is_generator_running {
+    @watt_minutes += @site.generator.watts
+    @fuel_sixtieths = max(@fuel_sixtieths - @site.generator.milliliters_per_hour, 0)
+  }
+
+  @watt_minutes = @watt_minutes.clamp(0, 60 * Int(@site.battery.capacity_watt_hours))
+  (@bench.charge, @bench.fuel) = (u32(@watt_minutes / 60), u32(@fuel_sixtieths / 60))
+  @bench.minute = (@bench.minute + 1) % 1440
+  orders
+}
