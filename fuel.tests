@@ -1,6 +1,7 @@
 // Nights with a battery that's too small for them, when fuel is wasted unless it lights someone.
 
 import ./bench { Night, clinic, north, site_without_mill, south }
+import ./site { Line, Site }
 
 test "the spare fuel lights homes, and isn't burned beside a full battery while they're dark" {
   var site = site_without_mill()
@@ -17,4 +18,95 @@ test "the spare fuel lights homes, and isn't burned beside a full battery while 
   expect night.bench.dark_minutes(clinic) == 0 and night.bench.fuel > 4900
   expect wasted_minutes <= 30
   expect lit_minutes >= 180
+}
+
+type Hundreds = u32 where it <= 40
+type Kilo = u32 where it <= 30
+
+data Home { draw: Hundreds, starting: Kilo }
+
+// With the generator, the site could start any line beside all the others. So a neighborhood that
+// stays dark does so for lack of energy.
+fn village(homes: [Home], clinic_watts: u32, kilowatt_hours: u32) -> Site {
+  var site = site_without_mill()
+  site.lines = [Line { id: 99, kind: :essential, usual_watts: clinic_watts, starting_watts: 0 }]
+  for at, home in homes {
+    (usual_watts, starting_watts) = (100 * home.draw, 200 * home.starting)
+    site.lines.push(Line { id: u32(at), kind: :ordinary, usual_watts, starting_watts })
+  }
+
+  peak_watts = site.lines.sum(line => Int(line.usual_watts))
+    + (site.lines.map(line => line.starting_watts).max() else 0)
+  site.battery.max_watts = u32(max(peak_watts - 4000, 1000))
+  site.battery.capacity_watt_hours = 4000 + 1000 * kilowatt_hours
+  site
+}
+
+fn lit_watts(night: Night) -> Int {
+  night.bench.meters.sum(meter => if meter.state == :on { Int(meter.watts) } else { 0 })
+}
+
+fn has_lit_home(night: Night) -> Bool { night.bench.meters[1..].any(meter => meter.state == :on) }
+
+// Whether the load needs the generator, because the inverter is too small, or the
+// battery hasn't half an hour's charge for it over the clinic's.
+fn needs_power(night: Night, minutes_left: Int) -> Bool {
+  clinic_watt_hours = (Int(night.site.lines[clinic].usual_watts) * minutes_left).ceil_div(60)
+  free = night.bench.charge - clinic_watt_hours - night.site.battery.reserve_watt_hours
+  lit_watts(night) > min(Int(night.site.battery.max_watts), 2 * free)
+}
+
+// It has work while it charges the battery, or carries a neighborhood. A start without work has to
+// bring a line back once that has had its rest of 5 minutes, and the shortest run is 30.
+fn expect_no_idle_runs(site: Site, liters: u32) {
+  var night = Night(site, 18, site.battery.capacity_watt_hours, 5000 + 1000 * liters)
+  var run_minutes = 0, idle_minutes = 0, has_worked = false
+  for minutes_left in reverse 1..=14 * 60 {
+    room = site.battery.capacity_watt_hours - night.bench.charge
+    was_needed = needs_power(night, minutes_left)
+    orders = night.run_a_minute()
+    if orders.any(each => not each.run_generator) {
+      (run_minutes, idle_minutes, has_worked) = (0, 0, false)
+    }
+
+    if not night.bench.is_generator_running { continue }
+    has_restored = orders.any(each => each.restore is not none)
+    is_charging = if run_minutes == 0 { room >= 2000 } else { room > 0 and has_worked }
+    is_working = is_charging or (was_needed and has_lit_home(night)) or has_restored
+    run_minutes += 1
+    has_worked = has_worked or is_working
+    idle_minutes = if is_working or (has_worked and run_minutes <= 30) {
+      0
+    } else {
+      idle_minutes + 1
+    }
+
+    expect idle_minutes <= 6
+  }
+}
+
+test "the generator isn't started or kept running without work, or a line to bring back" (
+  homes: [Home; 3],
+  has_clinic: Bool,
+  kilowatt_hours: Kilo,
+  liters: Kilo,
+) {
+  expect_no_idle_runs(village(homes, if has_clinic { 1000 } else { 0 }, kilowatt_hours), liters)
+}
+
+// At 6 pm, the battery's spare 1 kWh can't carry the homes for half an hour, and both are cut.
+test "the generator isn't started for homes that are being cut for lack of energy" {
+  var site = site_without_mill()
+  site.battery.capacity_watt_hours = 17_000
+  expect_no_idle_runs(site, 6)
+}
+
+// The first of these has 16 Wh to spare beyond the fuel that would be burned during its rest.
+test "the generator isn't started for a line whose energy it would burn before the line was back" {
+  homes = [
+    Home { draw: 1, starting: 4 },
+    Home { draw: 2, starting: 0 },
+    Home { draw: 3, starting: 0 },
+  ]
+  expect_no_idle_runs(village(homes, 0, 0), 2)
 }

@@ -197,6 +197,7 @@ export fn Rationer.step(edit self, reading: Reading) -> Orders fails BadReading 
 
   claim if succeeds and result.run_generator { reading.fuel_milliliters > 0 }
   claim if succeeds { rules.saves_fuel_reserve(result.run_generator, ahead) }
+  claim if succeeds { rules.wastes_no_fuel(result.run_generator, ahead, generator) }
   claim if succeeds {
     result.run_generator == rules.needs_generator(ahead, generator)
   }

@@ -199,6 +199,30 @@ pub spec fn saves_fuel_reserve(run_generator: Bool, ahead: Forecast) -> Bool {
   }
 }
 
+// Beside a full battery with every neighborhood off, the generator is ordered only for essential
+// lines, to finish its shortest run, or for a neighborhood that there's the energy to light.
+pub spec fn wastes_no_fuel(run_generator: Bool, ahead: Forecast, engine: EngineLedger) -> Bool {
+  is_idle = ahead.charge >= ahead.site.battery.capacity_watt_hours
+    and not ahead.lines.any(line => line.kind == :ordinary and line.is_on)
+  is_run_short = engine.is_ordered and engine.since_order < 30m
+  left = ahead.stock()
+    + spare_fuel_watt_hours(ahead)
+    - ahead.needs(:essentials).watt_hours
+    - ahead.due(:essentials)
+  if run_generator and is_idle and not is_run_short {
+    ahead.wants_generator(:essentials, engine.is_ordered) or any line in ahead.lines {
+      line.kind == :ordinary and line.is_waiting and line.watt_hours <= left
+    }
+  }
+}
+
+// The most that the fuel above the reserve could make.
+pub spec fn spare_fuel_watt_hours(ahead: Forecast) -> Int {
+  generator = ahead.site.generator
+  max(ahead.fuel - generator.reserve_milliliters, 0) * generator.watts
+    / max(generator.milliliters_per_hour, 1)
+}
+
 // A line that could have been cut is left on only if the plan can carry it.
 pub spec fn keeps_within(cuts: [Size], allowed: Plan) -> Bool {
   has_ordinary = allowed.lines.any(line => line.is_on and line.kind == :ordinary)
@@ -234,13 +258,10 @@ pub spec fn provides_for_essentials(
   has_failed: Bool,
   ahead: Forecast,
 ) -> Bool {
-  generator = ahead.site.generator
-  from_fuel = max(ahead.fuel - generator.reserve_milliliters, 0) * generator.watts
-    / max(generator.milliliters_per_hour, 1)
   every at, line in ahead.lines {
     if line.kind != :essential and is_given_power(at, line, cuts, restore) {
       ahead.needs(:essentials).watt_hours + ahead.due(:essentials)
-        <= ahead.stock() + if has_failed { 0 } else { from_fuel }
+        <= ahead.stock() + if has_failed { 0 } else { spare_fuel_watt_hours(ahead) }
     }
   }
 }
