@@ -4,10 +4,6 @@
 - **Should a switch that won't close keep its turn?** Taken as yes, in case it works next time. So
   until it's locked out, each try can cut other neighborhoods for 5 minutes, or start the generator.
   The alternative is to try it only when there's room to spare, which may not be until morning.
-- **Should the generator run with the battery full?** Taken as yes, if lines need its power. The
-  plan still counts on its whole output, so where the battery can't hold even the essential lines'
-  night, it runs part loaded while neighborhoods are cut. The alternative is to plan by what it
-  really delivers, for which the site would have to say what it burns at part load.
 
 ## Rules that must always hold
 1. The clinic never loses power while a neighborhood still has it: an essential line is cut only
@@ -84,6 +80,14 @@ The generator:
   that are on, or for the reserve just the essential ones, and any line that's stuck on.
 - It may run because a mill's switch is stuck on, if that keeps other lines on, and even on the
   reserve for essential ones. The mill then runs on fuel until someone locks it out.
+- It's neither started nor kept running to give power to a neighborhood that would be dark anyway for
+  lack of energy. That energy includes the spare fuel's, less 10 minutes of it unless the generator
+  is already running, and what the neighborhood would get by taking others' places.
+- While there isn't energy for every dark neighborhood, each is judged by itself, and the generator
+  isn't started for one until those that can come back without it have.
+- With every neighborhood off, it gives them power only if one could then come back. While all the
+  charge is held for the essential lines that are on, a dark neighborhood waits for its next run to
+  charge the battery.
 - It isn't run to give power to a line whose surge is more than the whole site could supply, beside
   the essential and stuck lines that are on. So on an overload it's started at the reading after the
   cuts, unless a switch is stuck on.

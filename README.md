@@ -39,6 +39,11 @@ a learned draw,** and correcting its `usual_watts` isn't enough once there's a s
 reset puts its learned draw back to `usual_watts` for every hour, and forgets its last draw.
 **Resetting a line whose load is still high can trip the village.**
 
+The generator isn't run to give power to a neighborhood that would stay dark for lack of energy.
+**It may still run part loaded for a neighborhood that's on,** and always finishes its shortest run of
+30 minutes. The plan counts on its whole output, so beside a full battery the fuel lights homes for
+less time than was planned.
+
 The library doesn't replace breakers, a physical lockout, or the battery's own protection.
 
 ## What's proved
@@ -74,6 +79,8 @@ The generator:
   less than 15 minutes of its output to spare. They can lack power because another line is stuck on.
 - With the fuel below its reserve, no other line is left on or restored unless it's stuck, or the
   essential lines have those 15 minutes to spare, or a whole battery if that's less.
+- Beside a full battery with every neighborhood off, it's ordered only for essential lines, to finish
+  its shortest run, or for a neighborhood that the charge and the spare fuel could light.
 - While it's ordered, no flexible line is restored, and each one that's on is cut unless it's stuck.
   One may later run on charge that the generator left in the battery.
 
@@ -107,6 +114,8 @@ standard library, a few of whose claims aren't proved.
   15 minutes of the generator's output, it can go on until the essential lines have that to spare.
 - That the generator's rules do their job: no line stays dark that it could start, even beside stuck
   switches, and it doesn't run on for a line that it can't bring back.
+- That over a whole night it isn't started or kept running for neighborhoods that stay dark, even
+  while others are on, and that one which needs its power still gets its turn.
 - That a line that keeps overloading, or whose meter is broken, costs the others little.
 - That room is made for a line that needs the places of several others.
 - That `load` refuses a damaged file.

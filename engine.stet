@@ -15,6 +15,10 @@ const shortest_run_minutes = 30
 const starting_time = 3m
 const retry_time = 15m
 
+// How long it may run before the line that it was started for is back: that line's rest, a few
+// readings, and the fuel gauge's rounding.
+const lead_minutes = 10
+
 // Power or energy for a whole site, with room to spare for the largest one's.
 pub type Amount = Int where -(1 << 60) <= it <= 1 << 60
 
@@ -25,8 +29,12 @@ pub data Shortage {
   needs_boost: Bool,
   // They draw more than there is, and no switch is stuck, so cuts are about to end that.
   awaits_cuts: Bool,
+  // The power that they lack would go to no neighborhood that there's the energy for.
+  is_power_useless: Bool = false,
   watt_hours: Amount,
 }
+
+pub fn Shortage.lacks_power(self) -> Bool { @watts > 0 or @needs_boost }
 
 pub data Demand {
   // This is none if no essential line is in service.
@@ -38,9 +46,11 @@ pub data Demand {
 
 spec fn Shortage.is_of(self, ahead: Forecast, group: Group) -> Bool {
   @watts == ahead.lacking_watts(group)
-    and @needs_boost == ahead.needs_boost(group)
+    and @needs_boost == ahead.needs_boost(group, group)
     and @awaits_cuts == ahead.awaits_cuts(group)
     and @watt_hours == ahead.lacking_watt_hours(group)
+    and @is_power_useless
+      == (group == :village and @lacks_power() and not ahead.has_home_to_power())
 }
 
 // Whether it's what the rules' forecast says is missing.
@@ -140,7 +150,7 @@ fn Engine.would_help(
   // It can't start in time to prevent cuts, and the reading after them shows whether it could bring
   // those lines back.
   is_too_late = shortage.awaits_cuts and not @is_ordered and not reading.is_generator_running
-  if (shortage.watts > 0 or shortage.needs_boost) and not is_too_late { return true }
+  if shortage.lacks_power() and not shortage.is_power_useless and not is_too_late { return true }
 
   // Once it's running, it makes a quarter of an hour's extra, so that it isn't soon needed again.
   if @is_ordered {
@@ -172,4 +182,16 @@ pub fn Engine.backing(self, generator: Generator, reading: Reading, minutes: Min
     watts: if @is_ordered and reading.is_generator_running { generator.watts } else { 0 },
     watt_hours: min(fuel_minutes, minutes) * generator.watts / 60,
   }
+}
+
+// The energy that it could give the neighborhoods within the horizon, if it ran and didn't fail.
+// With a full battery, what it burns before a line is back is lost, so that isn't counted.
+pub fn prospect_watt_hours(generator: Generator, reading: Reading, minutes: Minutes) -> Amount {
+  proved require generator.is_sound()
+
+  if generator.watts == 0 { return 0 }
+  spare = max(Int(reading.fuel_milliliters) - generator.reserve_milliliters, 0)
+  lost_minutes = if reading.is_generator_running { 0 } else { lead_minutes }
+  fuel_minutes = spare * 60 / generator.milliliters_per_hour
+  (fuel_minutes - lost_minutes).clamp(0, minutes) * generator.watts / 60
 }

@@ -2,6 +2,7 @@
 // ledgers. This is never run, and it shares no code or constant with the planning.
 
 import ./ledger { Ledger }
+import ./plan { Draw }
 import ./site { Kind, Line, Meter, Reading, Site }
 
 spec fn is_day(site: Site, minute: Int) -> Bool {
@@ -69,6 +70,10 @@ pub type Group = essentials | village
 pub spec fn Estimate.is_in(self, group: Group) -> Bool {
   (@is_on or @is_waiting) and (@kind == :essential or (@kind == :ordinary and group == :village))
 }
+
+pub spec fn Estimate.is_lit_home(self) -> Bool { @kind == :ordinary and @is_on }
+
+pub spec fn Estimate.is_dark_home(self) -> Bool { @kind == :ordinary and @is_waiting }
 
 // What a group would take if it were all on.
 pub spec data Needs {
@@ -193,12 +198,89 @@ pub spec fn Forecast.lacking_watts(self, group: Group) -> Int {
 }
 
 // Whether the generator makes the difference to starting one of a group's lines, or keeping it on.
-pub spec fn Forecast.needs_boost(self, group: Group) -> Bool {
+// Of the lines that are off, only those in `dark` count.
+pub spec fn Forecast.needs_boost(self, group: Group, dark: Group) -> Bool {
   without = @instant_watts(group)
   any line in @lines {
     peak = lit_watts(@lines, group) + if line.is_on { 0 } else { line.surge_watts }
-    line.is_in(group) and without < peak <= without + @site.generator.watts
+    line.is_in(if line.is_on { group } else { dark })
+      and without < peak <= without + @site.generator.watts
   }
+}
+
+// What the generator could make from the spare fuel, if it ran and didn't fail. One that has yet to
+// start loses ten minutes' fuel.
+pub spec fn Forecast.fuel_watt_hours(self) -> Int {
+  generator = @site.generator
+  if generator.milliliters_per_hour == 0 { return 0 }
+  fuel_minutes = @spare_fuel(true) * 60 / generator.milliliters_per_hour
+  minutes = max(fuel_minutes - if @is_generator_running { 0 } else { 10 }, 0)
+  min(minutes, horizon(@site, @now)) * generator.watts / 60
+}
+
+// The energy that there would then be for the lines that are on, and the neighborhoods that are
+// off.
+spec fn Forecast.fueled_watt_hours(self) -> Int {
+  @stock() + @fuel_watt_hours() - @due(:essentials) - @needs(:essentials).unlit_watt_hours
+}
+
+// Whether that's enough to bring back every dark neighborhood, in nobody's place.
+pub spec fn Forecast.has_energy_for_all(self) -> Bool {
+  @lines.sum(line => if line.is_dark_home() {
+    line.watt_hours + line.watts / 2
+  } else if line.is_on and (line.kind != :flexible or line.is_stuck_on) {
+    line.watt_hours
+  } else {
+    0
+  }) <= @fueled_watt_hours()
+}
+
+// Whether a dark neighborhood could come back on that energy, in the place of every line that it
+// may replace, with this much power from the generator.
+pub spec fn Forecast.could_light(self, home: Estimate, output: Int) -> Bool {
+  Draw { watts, watt_hours } = plan.draw_beside(home, @lines)
+  home.is_dark_home()
+    and watt_hours + home.watt_hours + home.watts / 2 <= @fueled_watt_hours()
+    and watts + home.surge_watts <= @instant_watts(:village) + output
+    and watts + home.watts <= @lasting_watts(:village) + output
+}
+
+// Whether some neighborhood is on. A start waits until those are off that wouldn't have the energy
+// even if all the others were cut.
+pub spec fn Forecast.has_lit_home(self) -> Bool {
+  held = @lines.sum(line => if line.is_on and (line.kind == :essential or line.is_stuck_on) {
+    line.watt_hours
+  } else {
+    0
+  })
+
+  is_going_off = @lines.any(
+    home => home.is_lit_home()
+      and not home.is_stuck_on
+      and held + home.watt_hours > @fueled_watt_hours()
+  )
+  @lines.any(line => line.is_lit_home()) and (@is_generator_running or not is_going_off)
+}
+
+// Whether the village would still lack power if its dark neighborhoods were left off.
+pub spec fn Forecast.lit_homes_lack_power(self) -> Bool {
+  homes_watts = @lines.sum(line => if line.is_lit_home() { line.watts } else { 0 })
+  @needs(:essentials).watts + homes_watts > @lasting_watts(:village)
+    or @needs_boost(:village, :essentials)
+}
+
+// Whether the power that the village lacks would go to a neighborhood that can stay on, or come
+// back. If there isn't energy for them all, those that can do without it have theirs first.
+pub spec fn Forecast.has_home_to_power(self) -> Bool {
+  output = @site.generator.watts
+  is_lit = @has_lit_home()
+  if @has_energy_for_all() {
+    return is_lit or @lines.any(home => @could_light(home, output))
+  }
+
+  (is_lit and @lit_homes_lack_power())
+    or (@lines.any(home => @could_light(home, output) and not @could_light(home, 0))
+      and (@is_generator_running or not @lines.any(home => @could_light(home, 0))))
 }
 
 // Whether a group is overloaded, and has switches that will end that.
@@ -211,7 +293,8 @@ pub spec fn Forecast.awaits_cuts(self, group: Group) -> Bool {
 pub spec fn Forecast.wants_generator(self, group: Group, is_ordered: Bool) -> Bool {
   output = @site.generator.watts
   room = @site.battery.capacity_watt_hours - @charge
-  lacks_power = (@lacking_watts(group) > 0 or @needs_boost(group))
+  lacks_power = (@lacking_watts(group) > 0 or @needs_boost(group, group))
+    and (group == :essentials or @has_home_to_power())
     and (is_ordered or @is_generator_running or not @awaits_cuts(group))
   lacks_energy = if is_ordered {
     room > 0 and 4 * @lacking_watt_hours(group) + output > 0

@@ -1,6 +1,7 @@
 // Nights with a battery that's too small for them, when fuel is wasted unless it lights someone.
 
-import ./bench { Night, clinic, north, site_without_mill, south }
+import ./bench { Bench, Night, clinic, north, site_without_mill, south }
+import ./rationer { Orders }
 import ./site { Line, Site }
 
 test "the spare fuel lights homes, and isn't burned beside a full battery while they're dark" {
@@ -101,6 +102,13 @@ test "the generator isn't started for homes that are being cut for lack of energ
   expect_no_idle_runs(site, 6)
 }
 
+// There's energy to keep one of the smaller homes on, but they're cut before the largest, and
+// there's too little to bring one back.
+test "the generator isn't started for a home that's about to be cut along with a larger one" {
+  small = Home { draw: 23, starting: 0 }
+  expect_no_idle_runs(village([small, small, Home { draw: 24, starting: 20 }], 1000, 13), 16)
+}
+
 // The first of these has 16 Wh to spare beyond the fuel that would be burned during its rest.
 test "the generator isn't started for a line whose energy it would burn before the line was back" {
   homes = [
@@ -109,4 +117,48 @@ test "the generator isn't started for a line whose energy it would burn before t
     Home { draw: 3, starting: 0 },
   ]
   expect_no_idle_runs(village(homes, 0, 0), 2)
+}
+
+// It's 10 pm, and the battery is full. The clinic and the reserve leave 8 kWh of it, each
+// neighborhood needs 10, and 4 liters over the fuel reserve make 8 more. North can't start without
+// the generator's power.
+fn with_energy_for_one(fuel: u32 = 9000) -> Bench {
+  var site = site_without_mill()
+  site.battery.capacity_watt_hours = 20_000
+  site.lines[north].starting_watts = 10_000
+  var bench = Bench { ..Bench.new(site), minute: 22 * 60, charge: 20_000, fuel }
+  bench.meters[north].state = :off
+  bench
+}
+
+// North needs 2.5 kWh from the fuel, which is 38 minutes of it, and 10 more are allowed for the
+// start.
+test "the generator is started for a neighborhood's surge just when there's energy for it" {
+  (fuel, is_enough) = each((6600, true), (6599, false))
+  var bench = with_energy_for_one(u32(fuel))
+  bench.meters[south].state = :locked_out
+  expect bench.step().run_generator == is_enough
+  expect (bench.step().restore == north) == is_enough
+}
+
+test "the generator is started for a neighborhood once it may take another's place" {
+  var bench = with_energy_for_one()
+  expect not bench.step(1799).run_generator
+  expect bench.step(1).run_generator
+  expect bench.step().cuts == [south]
+  expect bench.step(0).restore == north
+}
+
+test "the generator isn't started for a neighborhood whose energy another is about to take" {
+  var bench = with_energy_for_one()
+  bench.meters[south].state = :off
+  expect bench.step() is Orders { restore: some(2), run_generator: false, .. }
+  expect not bench.step().run_generator
+}
+
+test "a generator that has failed is tried again for a neighborhood that needs its fuel" {
+  var bench = with_energy_for_one()
+  bench.meters[south].state = :locked_out
+  expect bench.ask(60).run_generator and bench.ask(180).has_generator_failed
+  expect bench.step(900).run_generator and bench.step().restore == north
 }

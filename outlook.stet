@@ -1,5 +1,7 @@
 // Projects the battery's charge, and turns the projection into limits for each kind of line.
 
+part proofs/outlook
+
 import ./daylight { Daylight, Minutes }
 import ./engine { Amount, Backing, Demand, Shortage }
 import ./forecast { Forecast, Group, Needs }
@@ -90,10 +92,26 @@ fn need_of(circuits: [Circuit], least: Kind, reach: Int) -> Need {
   need
 }
 
+// The energy that it would take to bring back every dark neighborhood, in nobody's place.
+fn wanted_watt_hours(circuits: [Circuit]) -> Int {
+  proved require circuits.size <= max_lines
+
+  circuits.sum(circuit => if circuit.is_dark_home() {
+    circuit.load.watt_hours + circuit.load.watts / 2
+  } else if circuit.is_firm() {
+    circuit.load.watt_hours
+  } else {
+    0
+  })
+}
+
 // In these names, the village is the essential and the ordinary lines together.
 pub type Outlook {
   battery: Battery,
   generator_watts: Watts,
+  is_generator_running: Bool,
+  // What the generator could make for the neighborhoods, whether or not it's ordered to.
+  fuel_watt_hours: Amount,
   daylight: Daylight,
   now: MinuteOfDay,
   charge: WattHours,
@@ -108,6 +126,8 @@ pub spec fn Outlook.is_of(self, forecast: Forecast) -> Bool {
     and @battery.reserve_watt_hours == forecast.battery_reserve()
     and @battery.max_watts == forecast.site.battery.max_watts
     and @generator_watts == forecast.site.generator.watts
+    and @is_generator_running == forecast.is_generator_running
+    and @fuel_watt_hours == forecast.fuel_watt_hours()
     and @daylight.is_of(forecast.site)
     and @now == forecast.now
     and @charge == forecast.charge
@@ -133,13 +153,15 @@ pub fn Outlook.new(
   circuits: [Circuit],
 ) -> Outlook {
   proved require battery.reserve_watt_hours <= battery.capacity_watt_hours
-  proved require circuits.size <= max_lines
+  proved require circuits.size <= max_lines, generator.is_sound()
 
   reach = reach_watts(circuits, battery, reading.solar_watts, generator.watts)
   reserve_watt_hours = battery_reserve(battery, generator, reading.fuel_milliliters)
   Outlook {
     battery: Battery { ..battery, reserve_watt_hours },
     generator_watts: generator.watts,
+    is_generator_running: reading.is_generator_running,
+    fuel_watt_hours: engine.prospect_watt_hours(generator, reading, daylight.horizon(now).minutes),
     daylight,
     now,
     charge: reading.charge_watt_hours,
@@ -181,6 +203,31 @@ fn Outlook.lasting_watts(self, charge: Int) -> Int {
   min(@instant_watts(charge), max(charge, 0) * 60 / minutes)
 }
 
+// The power that's left by the lines that are stuck on, or at least as important as `least`.
+fn Outlook.spare_watts(self, circuits: [Circuit], least: Kind, charge: Int) -> Int {
+  proved require circuits.size <= max_lines and least != :flexible
+
+  @solar_watts + @instant_watts(charge) - lit_watts(circuits, least)
+}
+
+// Whether the generator makes the difference to keeping on a line that's at least as important as
+// `least`, or to starting one that's at least as important as `least_dark`.
+fn Outlook.needs_boost(
+  self,
+  circuits: [Circuit],
+  least: Kind,
+  least_dark: Kind,
+  charge: Int,
+) -> Bool {
+  proved require circuits.size <= max_lines and least != :flexible
+
+  spare_watts = @spare_watts(circuits, least, charge)
+  circuits.any(
+    circuit => circuit.is_among(if circuit.is_on() { least } else { least_dark })
+      and 0 < circuit.added_watts() - spare_watts <= @generator_watts
+  )
+}
+
 // What's lacked by the lines that are at least as important as `least`. Takes the charge that they
 // may draw on, and the charge that they have to leave at the end.
 fn Outlook.shortage(self, circuits: [Circuit], least: Kind, charge: Int, due: Int) -> Shortage {
@@ -188,16 +235,61 @@ fn Outlook.shortage(self, circuits: [Circuit], least: Kind, charge: Int, due: In
   proved require charge <= @charge, 0 <= due <= @battery.capacity_watt_hours
 
   need = if least == :essential { @essential } else { @village }
-  spare_watts = @solar_watts + @instant_watts(charge) - lit_watts(circuits, least)
   Shortage {
     watts: need.watts - @solar_watts - @lasting_watts(charge),
-    needs_boost: circuits.any(
-      circuit => circuit.is_among(least)
-        and 0 < circuit.added_watts() - spare_watts <= @generator_watts
-    ),
-    awaits_cuts: spare_watts < 0 and not circuits.any(circuit => circuit.is_stuck_on),
+    needs_boost: @needs_boost(circuits, least, least, charge),
+    awaits_cuts: @spare_watts(circuits, least, charge) < 0
+      and not circuits.any(circuit => circuit.is_stuck_on),
     watt_hours: need.watt_hours + due - @stock(),
   }
+}
+
+// Whether some neighborhood is on. One that lacks the energy even by itself may take the others
+// with it when it's cut, so a start waits for the reading after that.
+fn Outlook.has_lit_home(self, circuits: [Circuit]) -> Bool {
+  proved require circuits.size <= max_lines
+
+  held = circuits.sum(circuit => if circuit.is_held() { circuit.load.watt_hours } else { 0 })
+  left = @ordinary_watt_hours(@fuel_watt_hours) - held
+  is_going_off = circuits.any(
+    circuit => circuit.is_lit_home() and not circuit.is_stuck_on and circuit.load.watt_hours > left
+  )
+  circuits.any(circuit => circuit.is_lit_home()) and (@is_generator_running or not is_going_off)
+}
+
+// Whether the village would still lack power if its dark neighborhoods were left off.
+fn Outlook.lit_homes_lack_power(self, circuits: [Circuit]) -> Bool {
+  proved require circuits.size <= max_lines
+
+  free = @free_charge()
+  watts = circuits.sum(circuit => if circuit.is_lit_home() { circuit.load.watts } else { 0 })
+  @essential.watts + watts > @solar_watts + @lasting_watts(free)
+    or @needs_boost(circuits, :ordinary, :essential, free)
+}
+
+// The budget that there would be with the spare fuel's energy, and this much of the generator's
+// power.
+fn Outlook.fueled_budget(self, watts: Watts) -> Budget {
+  @budget(Backing { is_ordered: true, watts, watt_hours: @fuel_watt_hours })
+}
+
+// Whether the power that the village lacks would go to a neighborhood that there's the energy to
+// keep on, or to bring back.
+fn Outlook.has_home_to_power(self, circuits: [Circuit]) -> Bool {
+  proved require circuits.size <= max_lines
+
+  (boosted, unboosted) = (@fueled_budget(@generator_watts), @fueled_budget(0))
+  is_lit = @has_lit_home(circuits)
+  if wanted_watt_hours(circuits) <= @ordinary_watt_hours(@fuel_watt_hours) {
+    return is_lit or switching.contenders(circuits).any(home => home.fits(boosted))
+  }
+
+  if is_lit and @lit_homes_lack_power(circuits) { return true }
+
+  // A neighborhood that can do without it would be back before it had started, and take the energy.
+  homes = switching.contenders(circuits)
+  homes.any(home => home.fits(boosted) and not home.fits(unboosted))
+    and (@is_generator_running or not homes.any(home => home.fits(unboosted)))
 }
 
 // What's missing without the generator.
@@ -208,9 +300,11 @@ pub fn Outlook.demand(self, circuits: [Circuit]) -> Demand {
 
   // Essential lines spend the battery's reserve before they spend the fuel's.
   essential = @shortage(circuits, :essential, @charge, due - @battery.reserve_watt_hours)
+  var village = @shortage(circuits, :ordinary, @free_charge(), due)
+  village.is_power_useless = village.lacks_power() and not @has_home_to_power(circuits)
   Demand {
     essential: if @essential.has_lines { essential } else { none },
-    village: @shortage(circuits, :ordinary, @free_charge(), due),
+    village,
     room_watt_hours: Int(@battery.capacity_watt_hours) - @charge,
   }
 }
@@ -230,6 +324,11 @@ pub fn Outlook.budget(self, backing: Backing) -> Budget {
   }
 }
 
+// The most that the lines that are on may need, while a neighborhood is among them.
+fn Outlook.ordinary_watt_hours(self, fuel_watt_hours: Amount) -> Int {
+  @stock() + fuel_watt_hours - @due(@essential) - @essential.unlit_watt_hours
+}
+
 // No load is within this, not even an idle one.
 const postponed = Limit { watts: -1 }
 
@@ -246,10 +345,7 @@ fn Outlook.limits(self, backing: Backing, essential_watts: Int, other_watts: Int
     } else {
       Limit { watts, watt_hours: @stock() - @due(@village) - @village.unlit_watt_hours }
     },
-    ordinary: Limit {
-      watts,
-      watt_hours: @stock() + backing.watt_hours - @due(@essential) - @essential.unlit_watt_hours,
-    },
+    ordinary: Limit { watts, watt_hours: @ordinary_watt_hours(backing.watt_hours) },
     // No forecast is a good enough reason to cut an essential line.
     essential: Limit { watts: fresh_watts + essential_watts },
   }
@@ -260,6 +356,8 @@ pub proof fn Outlook.demand_is_forecast(self, circuits: [Circuit], forecast: For
     circuits.size <= max_lines,
     switching.estimates(circuits) == forecast.lines
   claim @demand(circuits).is_of(forecast)
+
+  @home_to_power_is_forecast(circuits, forecast)
 }
 
 pub proof fn Outlook.budget_is_plan(

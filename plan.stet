@@ -146,6 +146,18 @@ pub spec fn may_replace(dark: Estimate, lit: Estimate) -> Bool {
   }
 }
 
+// Whether a line would stay on if a dark one took every place that it may.
+pub spec fn stays_beside(dark: Estimate, line: Estimate) -> Bool {
+  line.is_on and (line.is_stuck_on or not may_replace(dark, line))
+}
+
+pub spec fn draw_beside(dark: Estimate, lines: [Estimate]) -> Draw {
+  Draw {
+    watts: lines.sum(line => if stays_beside(dark, line) { line.watts } else { 0 }),
+    watt_hours: lines.sum(line => if stays_beside(dark, line) { line.watt_hours } else { 0 }),
+  }
+}
+
 // Whether a less important kind's allowance is never the looser.
 pub spec fn Allowances.are_ranked(self) -> Bool {
   is_within(@flexible, @ordinary) and is_within(@ordinary, @essential)

@@ -261,6 +261,7 @@ export fn Rationer.step(edit self, reading: Reading) -> Orders fails BadReading 
   proof outlook.demand_is_forecast(circuits, ahead)
   demand = outlook.demand(circuits)
   @engine.step(@site.generator, reading, demand)
+  proof plan.runs_for_someone(ahead, generator)
   backing = @engine.backing(@site.generator, reading, outlook.minutes())
 
   var orders = Orders {

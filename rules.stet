@@ -194,7 +194,7 @@ pub spec fn saves_fuel_reserve(run_generator: Bool, ahead: Forecast) -> Bool {
   if run_generator and ahead.fuel <= ahead.site.generator.reserve_milliliters {
     ahead.lines.any(line => line.is_in(:essentials))
       and (ahead.lacking_watts(:essentials) > 0
-        or ahead.needs_boost(:essentials)
+        or ahead.needs_boost(:essentials, :essentials)
         or -4 * ahead.lacking_watt_hours(:essentials) < ahead.site.generator.watts)
   }
 }

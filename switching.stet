@@ -1,5 +1,7 @@
 // Chooses which lines to switch, given how much load the village can carry.
 
+part proofs/switching
+
 import ./forecast { Estimate }
 import ./plan { Allowance, Allowances, Draw, Plan }
 import ./rules
@@ -87,6 +89,16 @@ fn Circuit.relief(self) -> Load {
 }
 
 fn Circuit.is_waiting(self) -> Bool { @state is :resting | :ready }
+
+// Whether it's on, and won't make way for any other line.
+pub fn Circuit.is_held(self) -> Bool { @is_on() and (@kind == :essential or @is_stuck_on) }
+
+// Whether it's on, and would stay on if the generator were ordered.
+pub fn Circuit.is_firm(self) -> Bool { @is_on() and (@kind != :flexible or @is_stuck_on) }
+
+pub fn Circuit.is_lit_home(self) -> Bool { @kind == :ordinary and @is_on() }
+
+pub fn Circuit.is_dark_home(self) -> Bool { @kind == :ordinary and @is_waiting() }
 
 // How much the whole village may be drawing for a line of some kind to be on. With no
 // `watt_hours`, only the power matters.
@@ -339,6 +351,57 @@ const rotation_lead_seconds = 30 * 60
 fn Circuit.may_displace(self, lit: Circuit) -> Bool {
   if @kind != lit.kind { return @kind.importance > lit.kind.importance }
   @kind != :essential and @dark_seconds - lit.dark_seconds >= rotation_lead_seconds
+}
+
+// A dark neighborhood, and the load that would stay on if it took every place that it may.
+pub type Contender { pub readonly home: Circuit, beside: Load }
+  claim @beside.is_within(max_lines)
+
+pub fn Contender.fits(self, budget: Budget) -> Bool { budget.has_room(@home, @beside) }
+
+pub spec fn Contender.is_among(self, circuits: [Circuit]) -> Bool {
+  circuits.has(@home)
+    and @home.is_dark_home()
+    and @beside.draw() == plan.draw_beside(@home.estimate(), estimates(circuits))
+}
+
+// In this order, a dark neighborhood comes after just those firm lines that won't make way for it.
+fn Circuit.place_key(self) -> (Int, Int) {
+  if not @is_on() { return (rotation_lead_seconds - @dark_seconds, 0) }
+  if @is_held() { (Int.min_value(), 0) } else { (-@dark_seconds, 1) }
+}
+
+// Returns every dark neighborhood. Sorting saves a pass over the lit lines for each one.
+pub fn contenders(circuits: [Circuit]) -> List<Contender> {
+  proved require circuits.size <= max_lines
+  claim every contender in result { contender.is_among(circuits) }
+  claim every circuit in circuits {
+    if circuit.is_dark_home() {
+      any contender in result { contender.home == circuit }
+    }
+  }
+
+  queue = circuits.sorted_by(circuit => circuit.place_key())
+  var found = List<Contender>(), load = Load {}
+  for at, circuit in queue {
+    invariant load.is_within(at)
+    invariant load.draw() == firm_draw(queue[..at])
+    invariant every contender in found { contender.is_among(circuits) }
+    invariant every each in queue[..at] {
+      if each.is_dark_home() {
+        any contender in found { contender.home == each }
+      }
+    }
+
+    if circuit.is_dark_home() {
+      proof stays_if_earlier(circuits, queue, at)
+      found.push(Contender { home: circuit, beside: load })
+    }
+
+    if circuit.is_firm() { load = load.plus(circuit.load) }
+  }
+
+  found
 }
 
 // Returns how many of the lines in `order` have to go for `waiting` to fit, or none if it wouldn't

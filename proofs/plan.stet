@@ -102,6 +102,28 @@ pub proof fn does_no_harm(
   }
 }
 
+pub proof fn runs_for_someone(ahead: Forecast, engine: EngineLedger) {
+  require are_sound(ahead.lines), rules.is_valid(ahead.site), 0 <= ahead.now < 1440
+  claim rules.wastes_no_fuel(rules.needs_generator(ahead, engine), ahead, engine)
+
+  spec generator = ahead.site.generator
+  spec essentials = ahead.needs(:essentials)
+  if generator.milliliters_per_hour > 0 {
+    fuel_makes_no_more(
+      ahead.spare_fuel(true),
+      ahead.spare_fuel(true),
+      generator.milliliters_per_hour,
+      generator.watts,
+      forecast.horizon(ahead.site, ahead.now),
+    )
+  }
+
+  prove ahead.fuel_watt_hours() <= rules.spare_fuel_watt_hours(ahead)
+  prove every home in ahead.lines {
+    essentials.watt_hours - essentials.unlit_watt_hours <= draw_beside(home, ahead.lines).watt_hours
+  }
+}
+
 proof fn fuel_makes_no_more(spare: Int, fuel: Int, per_hour: Int, watts: Int, horizon: Int) {
   require 0 <= spare <= fuel, per_hour > 0, watts >= 0, horizon >= 0
 
