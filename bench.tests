@@ -40,6 +40,8 @@ pub data Bench {
   solar: u32 = 0,
   fuel: u32 = 0,
   is_generator_running: Bool = false,
+  // A line whose switch never closes.
+  broken_line: Size? = none,
 }
 
 // Every line is on, and draws 1 kW.
@@ -69,7 +71,7 @@ pub fn Bench.ask(edit self, seconds: u32) -> Orders {
 pub fn Bench.step(edit self, seconds: u32 = 60) -> Orders {
   orders = @ask(seconds)
   for line in orders.cuts { @meters[line].state = :off }
-  if orders.restore is some(line) { @meters[line].state = :on }
+  if orders.restore is some(line) and orders.restore != @broken_line { @meters[line].state = :on }
   @is_generator_running = orders.run_generator
   orders
 }

@@ -1,0 +1,50 @@
+// What a switch that won't close may cost the rest of the village.
+
+import ./bench { Night, clinic, north, site_without_mill, south }
+import ./site { Site }
+
+// It's 10 pm, and the line is off.
+fn with_broken(line: Size, site: Site, charge: u32, fuel: u32) -> Night {
+  var night = Night(site, 22, charge, fuel)
+  (night.bench.broken_line, night.bench.meters[line].state) = (line, :off)
+  night
+}
+
+// The minutes at which things were ordered, counted from 10 pm.
+data Log { cuts: List<(Int, Size)> = [], tries: List<Int> = [], starts: List<Int> = [] }
+
+fn run(edit night: Night, minutes: Int) -> Log {
+  var log = Log {}, is_running = false
+  for minute in 0..minutes {
+    for orders in night.run_a_minute() {
+      expect log.tries.is_empty() == orders.faulty_lines.is_empty()
+      for line in orders.cuts { log.cuts.push((minute, line)) }
+      if orders.restore == night.bench.broken_line { log.tries.push(minute) }
+      if orders.run_generator and not is_running { log.starts.push(minute) }
+      is_running = orders.run_generator
+    }
+  }
+
+  log
+}
+
+test "a neighborhood is cut for the first try at a switch that won't close, and never again" {
+  var night = with_broken(south, site_without_mill(), 24_000, 0)
+  log = run(edit night, 600)
+  expect log.cuts == [(29, north)]
+  expect log.tries.size > 1 and log.tries[0] == 29
+}
+
+test "the generator isn't started again for a switch that won't close" {
+  var night = with_broken(south, site_without_mill(), 24_000, 50_000)
+  log = run(edit night, 600)
+  expect log.starts == [0] and log.cuts == []
+}
+
+test "a clinic whose switch won't close keeps its turn" {
+  var site = site_without_mill()
+  site.battery.max_watts = 4500
+  var night = with_broken(clinic, site, 100_000, 0)
+  log = run(edit night, 120)
+  expect log.tries == [0, 30, 60, 90] and log.cuts.map(((minute, _)) => minute) == log.tries
+}
