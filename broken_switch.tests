@@ -1,6 +1,7 @@
 // What a switch that won't close may cost the rest of the village.
 
-import ./bench { Night, clinic, north, site_without_mill, south }
+import ./bench { Night, clinic, mill, north, site_without_mill, small_site, south }
+import ./rationer { Orders }
 import ./site { Site }
 
 // It's 10 pm, and the line is off.
@@ -47,4 +48,48 @@ test "a clinic whose switch won't close keeps its turn" {
   var night = with_broken(clinic, site, 100_000, 0)
   log = run(edit night, 120)
   expect log.tries == [0, 30, 60, 90] and log.cuts.map(((minute, _)) => minute) == log.tries
+}
+
+type Hundreds = u32 where it <= 30
+type Kilo = u32 where it <= 60
+type Hour = Int where 0 <= it < 24
+
+data Feeder { draw: Hundreds, starting: Hundreds }
+
+test "a neighborhood or mill that won't close costs the others no more than if it were locked out" (
+  feeders: [Feeder; 4],
+  is_mill: Bool,
+  hour: Hour,
+  kilowatt_hours: Kilo,
+  liters: Kilo,
+) {
+  var site = small_site()
+  for at, feeder in feeders {
+    site.lines[at].usual_watts = 100 * feeder.draw
+    site.lines[at].starting_watts = 300 * feeder.starting
+  }
+
+  // The fault is found in sunshine that has room for every line.
+  line = if is_mill { mill } else { south }
+  var broken = with_broken(Size(line), site, 1000 * kilowatt_hours, 500 * liters)
+  (broken.bench.minute, broken.bench.solar) = (12 * 60, 200_000)
+  expect broken.bench.step().restore == line
+
+  (broken.bench.minute, broken.bench.solar) = (u16(hour * 60), 0)
+  var locked = copy broken
+  locked.bench.meters[line].state = :locked_out
+  for _ in 0..8 * 60 {
+    (given, expected) = (broken.run_a_minute(), locked.run_a_minute())
+    expect given.map(orders => for_others(orders, line))
+      == expected.map(orders => for_others(orders, line))
+  }
+}
+
+fn for_others(orders: Orders, line: Int) -> Orders {
+  Orders {
+    ..orders,
+    restore: if orders.restore == line { none } else { orders.restore },
+    faulty_lines: orders.faulty_lines.filter(each => each != line),
+    too_large_lines: orders.too_large_lines.filter(each => each != line),
+  }
 }

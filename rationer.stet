@@ -234,6 +234,17 @@ export fn Rationer.step(edit self, reading: Reading) -> Orders fails BadReading 
       }
   }
 
+  // A switch that won't close has no room made for it, and is tried at most every half hour.
+  claim if succeeds {
+    allowed =
+      Plan.new(ahead, generator.after_order(result.run_generator), reading.is_generator_running)
+    rules.cuts_for_no_broken_switch(result.cuts, result.faulty_lines, allowed)
+  }
+
+  claim if succeeds and result.restore is some(line) and result.faulty_lines.has(line) {
+    ledgers[line].since_order >= 30m
+  }
+
   // A line that's restored is off and not locked out, and its surge fits.
   claim if succeeds and result.restore is some(line) {
     surge = ledgers[line].surge_watts(lines[line], reading.minute_of_day)

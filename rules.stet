@@ -303,6 +303,15 @@ pub spec fn cuts_only_as_needed(cuts: [Size], allowed: Plan) -> Bool {
     or any at, line in allowed.lines { allowed.is_due(at) and make_room_for(line, cuts, allowed) }
 }
 
+// No line is cut to make room for a neighborhood or mill whose switch is known not to close.
+pub spec fn cuts_for_no_broken_switch(cuts: [Size], faulty_lines: [Size], allowed: Plan) -> Bool {
+  are_forced(cuts, allowed) or any at, line in allowed.lines {
+    not line.is_on
+      and (line.kind == :essential or not faulty_lines.has(at))
+      and make_room_for(line, cuts, allowed)
+  }
+}
+
 // A line is restored only when it's due, and never ahead of one that goes before it and could fit.
 pub spec fn restores_in_turn(restore: Size?, allowed: Plan) -> Bool {
   if restore is some(restored) {
