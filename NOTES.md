@@ -1,9 +1,7 @@
 # Notes
 
 ## Open questions
-- **Should a switch that won't close keep its turn?** Taken as yes, in case it works next time. So
-  until it's locked out, each try can cut other neighborhoods for 5 minutes, or start the generator.
-  The alternative is to try it only when there's room to spare, which may not be until morning.
+None.
 
 ## Rules that must always hold
 1. The clinic never loses power while a neighborhood still has it: an essential line is cut only
@@ -21,6 +19,7 @@
 10. No reading or saved file can abort the daemon, as long as it's of the header's types.
 11. Every line that's too large to start is listed, and no other.
 12. A reset never changes anyone's dark minutes.
+13. No line is cut to make room for a neighborhood or mill whose switch is known not to close.
 
 ## Other rules
 A site of more than a million lines is refused, so that no sum can overflow.
@@ -52,8 +51,8 @@ Planning:
   neighborhoods are cut for about 5 minutes each hour when it's tried, and it isn't in
   `faulty_lines`. A reset doesn't forget that its meter misread, so one more such reading within
   those 2 hours keeps it off for an hour again.
-- No energy is set aside for a line that's locked out, or between tries at a switch that won't
-  close.
+- No energy is set aside for a line that's locked out, for a neighborhood or mill whose switch won't
+  close, or between tries at an essential line's. The shortfall leaves them out too.
 
 Switching:
 - A line is off once it's seen off, and not once it's ordered off. So essential lines are cut one
@@ -70,8 +69,12 @@ Switching:
 - A line's estimated surge is its `starting_watts` plus its usual draw at that hour, or plus its
   last draw if that was higher and it went off within the hour.
 - A switch that hasn't obeyed by the next reading is reported, until it's seen as it was ordered or
-  is locked out. Other lines are cut in place of one that's stuck on, and one that won't close is
-  tried every 30 minutes.
+  is locked out. Other lines are cut in place of one that's stuck on.
+- An essential line whose switch won't close keeps its turn, and is tried every 30 minutes.
+- A neighborhood or mill whose switch won't close is tried at most every 30 minutes, when it fits as
+  things are and no other line can be brought back. No line is cut for it or waits for it, and the
+  generator is neither started nor kept running for it. Since the switch may close after all, a try
+  is followed by the usual 30 seconds in which nothing is restored.
 
 The generator:
 - It starts as soon as a shortage of energy is foreseen, if the battery has room for half an hour of

@@ -61,6 +61,7 @@ Cuts:
 - A line is cut only if the plan can't carry it, or to make just enough room for a line that may
   take its place. While the whole village is on and lacks neither energy nor power, only flexible
   lines are cut, unless one of those is stuck on.
+- No line is cut to make room for a neighborhood or mill whose switch is known not to close.
 - No other line is left on or restored unless the essential lines are projected to get through
   without the battery's reserve or the fuel's, and without a generator that has failed. A line
   that's stuck on is the exception.
@@ -72,6 +73,9 @@ Restorations:
   cut.
 - Once those 30 seconds are up, a step restores or cuts a line whenever one that's due would fit,
   as things are or in the place of one line that it may replace.
+- A switch that didn't close is tried at most every 30 minutes. A neighborhood's or a mill's is tried
+  only if it fits as things are, and no line that's due would fit in either of those ways. It's then
+  tried, unless the step restores or cuts another line.
 
 The generator:
 - It's ordered to run just when the rules in NOTES.md call for it, and never with no fuel.
@@ -117,6 +121,8 @@ standard library, a few of whose claims aren't proved.
 - That over a whole night it isn't started or kept running for neighborhoods that stay dark, even
   while others are on, and that one which needs its power still gets its turn.
 - That a line that keeps overloading, or whose meter is broken, costs the others little.
+- That a neighborhood or mill whose switch won't close costs the other lines and the generator no
+  more, over a night, than if it were locked out.
 - That room is made for a line that needs the places of several others.
 - That `load` refuses a damaged file.
 - The C callers, up to a site of a million lines. In the worst case, a step's time grows with the

@@ -11,7 +11,7 @@ pub spec fn describes(circuits: [Circuit], lines: [Line], meters: [Meter], dark:
       and circuit.dark_seconds == dark[at]
       and (circuit.state == :on) == (meters[at].state == :on)
       and (if circuit.state == :on { circuit.load.watts == meters[at].watts })
-      and (if circuit.state == :ready { meters[at].state == :off })
+      and (if circuit.state is :ready | :worth_a_try { meters[at].state == :off })
   }
 }
 

@@ -2,7 +2,7 @@
 
 import ./bench { Night, clinic, mill, north, site_without_mill, small_site, south }
 import ./rationer { Orders }
-import ./site { Site }
+import ./site { Site, Switch }
 
 // It's 10 pm, and the line is off.
 fn with_broken(line: Size, site: Site, charge: u32, fuel: u32) -> Night {
@@ -92,4 +92,15 @@ fn for_others(orders: Orders, line: Int) -> Orders {
     faulty_lines: orders.faulty_lines.filter(each => each != line),
     too_large_lines: orders.too_large_lines.filter(each => each != line),
   }
+}
+
+test "a switch that has been seen on or locked out has room made for it again" {
+  var night = with_broken(south, site_without_mill(), 24_000, 0)
+  _ = run(edit night, 70)
+  night.bench.meters[north].state = :locked_out
+  night.bench.meters[south].state = each(Switch.on, Switch.locked_out)
+  expect night.bench.ask(0).faulty_lines == []
+
+  (night.bench.meters[north].state, night.bench.meters[south].state) = (:on, :off)
+  expect night.bench.ask(300).cuts == [north]
 }

@@ -19,10 +19,14 @@ pub spec fn horizon(site: Site, minute: Int) -> Int {
 pub spec data Estimate {
   kind: Kind,
   is_on: Bool,
-  // It's off, but isn't locked out, and its switch hasn't just failed to close.
+  // It's off, but isn't locked out. If its switch failed to close, it's an essential line, and that
+  // was half an hour ago or more.
   is_waiting: Bool,
   // It's waiting, and has had its rest.
   is_ready: Bool,
+  // It would be ready, but it isn't essential, and its switch failed to close when it was last
+  // tried.
+  is_worth_a_try: Bool,
   is_stuck_on: Bool,
   dark_seconds: Int,
   watts: Int,
@@ -40,8 +44,10 @@ pub spec fn Estimate.new(
   now: Int,
 ) -> Estimate {
   watts = if meter.state == :on { meter.watts } else { ledger.expected_watts(now) }
-  is_waiting =
-    meter.state == :off and not (ledger.disobeyed == :restore and ledger.since_order < 30m)
+  has_failed = ledger.disobeyed == :restore
+  is_off = meter.state == :off and not (has_failed and ledger.since_order < 30m)
+  is_doubted = has_failed and line.kind != :essential
+  is_rested = ledger.time_off >= 5m
 
   // A mill that's idle can start at any moment, so it's given an hour of work at least.
   watt_hours = if line.kind == :flexible {
@@ -53,8 +59,9 @@ pub spec fn Estimate.new(
   Estimate {
     kind: line.kind,
     is_on: meter.state == :on,
-    is_waiting,
-    is_ready: is_waiting and ledger.time_off >= 5m,
+    is_waiting: is_off and not is_doubted,
+    is_ready: is_off and not is_doubted and is_rested,
+    is_worth_a_try: is_off and is_doubted and is_rested,
     is_stuck_on: ledger.disobeyed == :cut,
     dark_seconds: ledger.dark_days.seconds(),
     watts,

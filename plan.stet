@@ -124,15 +124,27 @@ pub spec fn Plan.goes_before(self, at: Int, other_at: Int) -> Bool {
   }
 }
 
-// Whether a line has had its rest, and needn't wait for another. Lines wait for a resting essential
-// one that goes before them, and flexible lines wait for every other kind.
-pub spec fn Plan.is_due(self, at: Int) -> Bool {
+// Whether a line needn't wait for another. Lines wait for a resting essential one that goes before
+// them, and flexible lines wait for every other kind.
+spec fn Plan.waits_for_none(self, at: Int) -> Bool {
   line = @lines.get(at) else return false
-  line.is_ready and every other_at, other in @lines {
+  every other_at, other in @lines {
     is_ahead = (line.kind == :flexible and other.kind != :flexible)
       or (other.kind == :essential and not other.is_ready and @goes_before(other_at, at))
     not (other.is_waiting and is_ahead)
   }
+}
+
+pub spec fn Plan.is_due(self, at: Int) -> Bool {
+  @lines.get(at) is some(line) and line.is_ready and @waits_for_none(at)
+}
+
+// A neighborhood or mill whose switch didn't close is tried only when it fits as things are.
+pub spec fn Plan.may_try(self, at: Int) -> Bool {
+  @lines.get(at) is some(line)
+    and line.is_worth_a_try
+    and @waits_for_none(at)
+    and @has_room(line, [])
 }
 
 // Whether a dark line may take a lit one's place: at once if it's more important, and after 30 more

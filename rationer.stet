@@ -42,8 +42,8 @@ pub data Orders {
   // The most that the village can draw: from the panels, from the battery unless it's empty, and
   // from the generator if it's running and is to keep running.
   available_watts: Int,
-  // The energy that the battery lacks for every essential and ordinary line to stay on until
-  // morning, or by day for the next hour.
+  // The energy that the battery lacks for every essential and ordinary line in service to stay on
+  // until morning, or by day for the next hour.
   shortfall_watt_hours: Int,
 }
 
@@ -229,7 +229,7 @@ export fn Rationer.step(edit self, reading: Reading) -> Orders fails BadReading 
     allowed.covers(result.cuts, result.restore)
       and rules.cuts_only_as_needed(result.cuts, allowed)
       and rules.restores_in_turn(result.restore, allowed)
-      and if waited >= 30s and rules.could_restore(allowed) {
+      and if waited >= 30s and (rules.could_restore(allowed) or rules.could_try(allowed)) {
         rules.makes_a_move(result.cuts, result.restore, allowed)
       }
   }
@@ -316,6 +316,12 @@ export fn Rationer.step(edit self, reading: Reading) -> Orders fails BadReading 
   )
 
   proof plan.plenty_is_kept(ahead, @engine.ledger(), reading.is_generator_running, orders.cuts)
+
+  proof plan.broken_switch_is_never_due(
+    orders.cuts,
+    orders.faulty_lines,
+    Plan.new(ahead, @engine.ledger(), reading.is_generator_running),
+  )
 
   @remember(orders)
   orders

@@ -220,15 +220,3 @@ test "a line stays dark at an hour for which it has learned too high a draw, eve
   bench.meters[north] = Meter { state: :off, watts: 1000 }
   for _ in 0..28 { expect bench.step(86_400).restore is none }
 }
-
-// This pins what NOTES.md puts to the owner.
-test "each try at a switch that won't close can cost another neighborhood its power" {
-  var bench = Bench { ..Bench.new(), minute: 22 * 60, charge: 24_000 }, cuts = 0
-  bench.meters[mill].state = :locked_out
-  for _ in 0..4 * 60 {
-    bench.meters[south].state = :off
-    cuts += bench.step().cuts.size
-  }
-
-  expect cuts == 7 and bench.dark_minutes(north) == 35
-}

@@ -307,18 +307,31 @@ pub spec fn cuts_only_as_needed(cuts: [Size], allowed: Plan) -> Bool {
 pub spec fn cuts_for_no_broken_switch(cuts: [Size], faulty_lines: [Size], allowed: Plan) -> Bool {
   are_forced(cuts, allowed) or any at, line in allowed.lines {
     not line.is_on
-      and (line.kind == :essential or not faulty_lines.has(at))
+      and (line.kind == :essential or not faulty_lines.any(faulty => faulty == at))
       and make_room_for(line, cuts, allowed)
   }
 }
 
 // A line is restored only when it's due, and never ahead of one that goes before it and could fit.
+// One whose switch didn't close comes after every line that's due and could fit.
 pub spec fn restores_in_turn(restore: Size?, allowed: Plan) -> Bool {
   if restore is some(restored) {
-    allowed.is_due(restored) and every at, line in allowed.lines {
+    is_in_turn = allowed.is_due(restored) and every at, line in allowed.lines {
       not (allowed.goes_before(at, restored) and line.is_ready and could_fit(line, allowed))
     }
+
+    is_in_turn or (is_next_to_try(restored, allowed) and not could_restore(allowed))
   }
+}
+
+pub spec fn is_next_to_try(line: Int, allowed: Plan) -> Bool {
+  allowed.may_try(line) and every at in 0..allowed.lines.size {
+    not (allowed.may_try(at) and allowed.goes_before(at, line))
+  }
+}
+
+pub spec fn could_try(allowed: Plan) -> Bool {
+  any at in 0..allowed.lines.size { allowed.may_try(at) }
 }
 
 // Whether some line is due, and fits now or would in the place of one that it may replace.

@@ -30,8 +30,8 @@ fn Load.minus(self, other: Load) -> Load {
 }
 
 // A line that's `resting` will be `ready` to come back on in a few minutes. Nothing waits for one
-// that's `out_of_service`.
-pub type State = on | resting | ready | out_of_service
+// that's `out_of_service`, or for one whose switch didn't close and is now `worth_a_try`.
+pub type State = on | resting | ready | worth_a_try | out_of_service
 
 // All that's known of one line at this moment.
 pub data Circuit {
@@ -49,7 +49,8 @@ pub data Circuit {
 }
   where 0 <= load.watts <= most_watts and 0 <= surge_watts <= 2 * most_watts,
     0 <= load.watt_hours <= most_watt_hours and 0 <= night_watt_hours <= most_watt_hours,
-    0 <= dark_seconds
+    0 <= dark_seconds,
+    state != :worth_a_try or kind != :essential
 
 pub fn Circuit.is_on(self) -> Bool { @state == :on }
 
@@ -59,6 +60,7 @@ pub spec fn Circuit.estimate(self) -> Estimate {
     is_on: @state == :on,
     is_waiting: @state is :resting | :ready,
     is_ready: @state == :ready,
+    is_worth_a_try: @state == :worth_a_try,
     is_stuck_on: @is_stuck_on,
     dark_seconds: @dark_seconds,
     watts: @load.watts,
@@ -75,7 +77,7 @@ pub spec fn estimates(circuits: [Circuit]) -> [Estimate] {
 
 // Whether it's in service, and at least as important as `least`.
 pub fn Circuit.is_among(self, least: Kind) -> Bool {
-  @state != :out_of_service and @kind.importance >= least.importance
+  (@is_on() or @is_waiting()) and @kind.importance >= least.importance
 }
 
 // The most that having it on would add to what the village draws now.
@@ -512,9 +514,44 @@ fn bring_back(circuits: [Circuit], budget: Budget) -> Move {
   :wait
 }
 
+// Returns the most deserving of the lines that are worth a try, and that fit as things are.
+fn line_to_try(circuits: [Circuit], budget: Budget) -> Size? {
+  spec allowed = budget.plan(estimates(circuits))
+  proved require circuits.size <= max_lines
+  claim if result is some(line) {
+    may_restore(line, circuits, budget.keep) and rules.is_next_to_try(line, allowed)
+  } else {
+    not rules.could_try(allowed)
+  }
+
+  if circuits.any(circuit => circuit.kind == :essential and circuit.state == :resting) {
+    return none
+  }
+
+  load = lit_load(circuits)
+  is_village_waiting = circuits.any(circuit => circuit.is_waiting() and circuit.kind != :flexible)
+  var best: Size? = none
+  for line, circuit in circuits {
+    invariant if best is some(found) { found < line and allowed.may_try(found) }
+    invariant every other in 0..line {
+      if allowed.may_try(other) {
+        best is some(found) and not allowed.goes_before(other, found)
+      }
+    }
+
+    if circuit.state != :worth_a_try or not budget.has_room(circuit, load) { continue }
+    if circuit.kind == :flexible and is_village_waiting { continue }
+    if best is not some(found) or cut_key(circuits, found) <= cut_key(circuits, line) {
+      best = line
+    }
+  }
+
+  best
+}
+
 pub spec fn may_restore(line: Int, circuits: [Circuit], limits: Limits) -> Bool {
   0 <= line < circuits.size
-    and circuits[line].state == :ready
+    and circuits[line].state is :ready | :worth_a_try
     and watts_after([], circuits) + circuits[line].surge_watts <= limits.most_watts()
 }
 
@@ -535,7 +572,7 @@ pub fn choose(circuits: [Circuit], budget: Budget, is_settled: Bool) -> Move {
   claim if allowed.keep.are_ranked() { allowed.covers(result.cuts(), result.restored()) }
   claim rules.cuts_only_as_needed(result.cuts(), allowed)
   claim rules.restores_in_turn(result.restored(), allowed)
-  claim if is_settled and rules.could_restore(allowed) {
+  claim if is_settled and (rules.could_restore(allowed) or rules.could_try(allowed)) {
     rules.makes_a_move(result.cuts(), result.restored(), allowed)
   }
 
@@ -543,7 +580,11 @@ pub fn choose(circuits: [Circuit], budget: Budget, is_settled: Bool) -> Move {
   if cuts.any(line => not circuits[line].is_stuck_on) { return :cut(cuts) }
 
   // Asking a stuck switch again can wait for a step, or it would hold up every restoration.
-  move = if is_settled { bring_back(circuits, budget) } else { :wait }
+  var move: Move = if is_settled { bring_back(circuits, budget) } else { :wait }
+  if is_settled and move is :wait and line_to_try(circuits, budget) is some(line) {
+    move = :restore(line)
+  }
+
   proof plan.cuts_only_lessen(cuts, move.cuts(), allowed.lines)
   if move is :wait and not cuts.is_empty() { :cut(cuts) } else { move }
 }

@@ -101,3 +101,15 @@ test "a more important line takes a place at once, but never an essential line's
   expect move_with(250, [lit(:ordinary), dark(:flexible, 9000)]) == :wait
   expect move_with(250, [dark(:essential, 9000), lit(:essential)]) == :wait
 }
+
+test "a line whose switch didn't close is tried if it fits as things are, and takes nobody's place" {
+  broken = dark(:ordinary, 9000, :worth_a_try)
+  expect move_with(350, [lit(each(Kind.ordinary, Kind.flexible)), broken]) == :restore(1)
+  expect move_with(349, [lit(each(Kind.ordinary, Kind.flexible)), broken]) == :wait
+}
+
+test "no line waits for one whose switch didn't close, and those keep their order" {
+  broken = dark(:ordinary, 9000, :worth_a_try)
+  expect move_with(999, [broken, dark(each(Kind.ordinary, Kind.flexible))]) == :restore(1)
+  expect move_with(999, [dark(:flexible, 9999, :worth_a_try), broken]) == :restore(1)
+}

@@ -152,11 +152,16 @@ pub fn Tracker.surge_watts(self, line: Line, now: MinuteOfDay) -> Int {
   @expected_watts(now) + line.starting_watts
 }
 
-fn Tracker.state(self, meter: Meter) -> State {
+fn Tracker.state(self, line: Line, meter: Meter) -> State {
   match meter.state {
     :on => :on
     :locked_out => :out_of_service
     :off if @disobeyed == :restore and @since_order < retry_time => :out_of_service
+    :off if @disobeyed == :restore and line.kind != :essential => if @time_off < rest_time {
+      :out_of_service
+    } else {
+      :worth_a_try
+    }
     :off => if @time_off < rest_time { :resting } else { :ready }
   }
 }
@@ -181,7 +186,7 @@ pub fn Tracker.circuit(
 
   Circuit {
     kind: line.kind,
-    state: @state(meter),
+    state: @state(line, meter),
     is_stuck_on: @disobeyed == :cut,
     dark_seconds: @dark_seconds(),
     load: Load { watts, watt_hours },

@@ -179,3 +179,14 @@ pub proof fn plenty_is_kept(ahead: Forecast, engine: EngineLedger, is_running: B
     }
   }
 }
+
+pub proof fn broken_switch_is_never_due(cuts: [Size], faulty_lines: [Size], allowed: Plan) {
+  require rules.cuts_only_as_needed(cuts, allowed)
+  require every at, line in allowed.lines {
+    if line.is_ready {
+      not line.is_on and (line.kind == :essential or not faulty_lines.any(faulty => faulty == at))
+    }
+  }
+
+  claim rules.cuts_for_no_broken_switch(cuts, faulty_lines, allowed)
+}
