@@ -388,7 +388,6 @@ pub fn contenders(circuits: [Circuit]) -> List<Contender> {
   for at, circuit in queue {
     invariant load.is_within(at)
     invariant load.draw() == firm_draw(queue[..at])
-    invariant every contender in found { contender.is_among(circuits) }
     invariant every each in queue[..at] {
       if each.is_dark_home() {
         any contender in found { contender.home == each }

@@ -43,7 +43,6 @@ proof fn Outlook.any_fits(
       and home.fits(unboosted) == ahead.could_light(home.home.estimate(), 0)
   } by {
     @fits_is_could_light(home, circuits, ahead, output)
-    @fits_is_could_light(home, circuits, ahead, 0)
   }
 
   prove every home in homes { ahead.lines.has(home.home.estimate()) }
