@@ -1,7 +1,10 @@
 # Notes
 
 ## Open questions
-None.
+- **Should a charging run start early for a dark neighborhood?** Taken as no. While all the charge
+  is held for the essential lines that are on, a dark neighborhood waits for the next run to charge
+  the battery, even with fuel to spare. That run needs room for half an hour of the generator's
+  output, which can take hours with a small clinic. The alternative is more runs at part load.
 
 ## Rules that must always hold
 1. The clinic never loses power while a neighborhood still has it: an essential line is cut only
@@ -83,14 +86,14 @@ The generator:
   that are on, or for the reserve just the essential ones, and any line that's stuck on.
 - It may run because a mill's switch is stuck on, if that keeps other lines on, and even on the
   reserve for essential ones. The mill then runs on fuel until someone locks it out.
-- It's neither started nor kept running to give power to a neighborhood that would be dark anyway for
-  lack of energy. That energy includes the spare fuel's, less 10 minutes of it unless the generator
-  is already running, and what the neighborhood would get by taking others' places.
+- It's neither started nor kept running to give power to a neighborhood that would be dark anyway
+  for lack of energy. That energy includes the spare fuel's, less 10 minutes of it unless the
+  generator is already running, and what the neighborhood would get by taking others' places.
+- It isn't started for power while a neighborhood that's on lacks that energy even by itself, unless
+  a dark one needs it.
 - While there isn't energy for every dark neighborhood, each is judged by itself, and the generator
   isn't started for one until those that can come back without it have.
-- With every neighborhood off, it gives them power only if one could then come back. While all the
-  charge is held for the essential lines that are on, a dark neighborhood waits for its next run to
-  charge the battery.
+- With every neighborhood off, it gives them power only if one could then come back.
 - It isn't run to give power to a line whose surge is more than the whole site could supply, beside
   the essential and stuck lines that are on. So on an overload it's started at the reading after the
   cuts, unless a switch is stuck on.

@@ -40,8 +40,8 @@ reset puts its learned draw back to `usual_watts` for every hour, and forgets it
 **Resetting a line whose load is still high can trip the village.**
 
 The generator isn't run to give power to a neighborhood that would stay dark for lack of energy.
-**It may still run part loaded for a neighborhood that's on,** and always finishes its shortest run of
-30 minutes. The plan counts on its whole output, so beside a full battery the fuel lights homes for
+**It may still run part loaded for a neighborhood that's on,** and to finish its shortest run of 30
+minutes. The plan counts on its whole output, so beside a full battery the fuel lights homes for
 less time than was planned.
 
 The library doesn't replace breakers, a physical lockout, or the battery's own protection.
@@ -73,9 +73,9 @@ Restorations:
   cut.
 - Once those 30 seconds are up, a step restores or cuts a line whenever one that's due would fit,
   as things are or in the place of one line that it may replace.
-- A switch that didn't close is tried at most every 30 minutes. A neighborhood's or a mill's is tried
-  only if it fits as things are, and no line that's due would fit in either of those ways. It's then
-  tried, unless the step restores or cuts another line.
+- A switch that didn't close is tried at most every 30 minutes. A neighborhood's or a mill's is
+  tried only if it fits as things are, and no line that's due would fit in either of those ways. If
+  it fits and has no line to wait for, the step tries it, or else restores or cuts another line.
 
 The generator:
 - It's ordered to run just when the rules in NOTES.md call for it, and never with no fuel.
@@ -83,8 +83,8 @@ The generator:
   less than 15 minutes of its output to spare. They can lack power because another line is stuck on.
 - With the fuel below its reserve, no other line is left on or restored unless it's stuck, or the
   essential lines have those 15 minutes to spare, or a whole battery if that's less.
-- Beside a full battery with every neighborhood off, it's ordered only for essential lines, to finish
-  its shortest run, or for a neighborhood that the charge and the spare fuel could light.
+- Beside a full battery with every neighborhood off, it's ordered only for essential lines, to
+  finish its shortest run, or if the charge and the spare fuel have the energy for a neighborhood.
 - While it's ordered, no flexible line is restored, and each one that's on is cut unless it's stuck.
   One may later run on charge that the generator left in the battery.
 
@@ -116,8 +116,8 @@ standard library, a few of whose claims aren't proved.
   faults.
 - That a run for the neighborhoods ends at the fuel reserve. If the battery's reserve is less than
   15 minutes of the generator's output, it can go on until the essential lines have that to spare.
-- That the generator's rules do their job: no line stays dark that it could start, even beside stuck
-  switches, and it doesn't run on for a line that it can't bring back.
+- That the generator's rules do their job: with charge to spare, no line stays dark that it could
+  start, even beside stuck switches, and it doesn't run on for a line that it can't bring back.
 - That over a whole night it isn't started or kept running for neighborhoods that stay dark, even
   while others are on, and that one which needs its power still gets its turn.
 - That a line that keeps overloading, or whose meter is broken, costs the others little.
