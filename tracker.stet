@@ -153,16 +153,14 @@ pub fn Tracker.surge_watts(self, line: Line, now: MinuteOfDay) -> Int {
 }
 
 fn Tracker.state(self, line: Line, meter: Meter) -> State {
+  has_failed = @disobeyed == :restore
+  is_rested = @time_off >= rest_time
   match meter.state {
     :on => :on
     :locked_out => :out_of_service
-    :off if @disobeyed == :restore and @since_order < retry_time => :out_of_service
-    :off if @disobeyed == :restore and line.kind != :essential => if @time_off < rest_time {
-      :out_of_service
-    } else {
-      :worth_a_try
-    }
-    :off => if @time_off < rest_time { :resting } else { :ready }
+    :off if has_failed and @since_order < retry_time => :out_of_service
+    :off if not has_failed or line.kind == :essential => if is_rested { :ready } else { :resting }
+    :off => if is_rested { :worth_a_try } else { :out_of_service }
   }
 }
 
