@@ -126,7 +126,7 @@ standard library, a few of whose claims aren't proved.
 - That room is made for a line that needs the places of several others.
 - That `load` refuses a damaged file.
 - The C callers, up to a site of a million lines. In the worst case, a step's time grows with the
-  square of the number of lines, and is about 3 seconds for 100,000.
+  square of the number of lines, and has been timed at 3 to 15 seconds for 100,000.
 
 ## What's checked at run time
 A `kind` or a `state` that isn't one of the header's constants aborts the process, as does running
