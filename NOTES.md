@@ -1,10 +1,7 @@
 # Notes
 
 ## Open questions
-- **Should a charging run start early for a dark neighborhood?** Taken as no. While all the charge
-  is held for the essential lines that are on, a dark neighborhood waits for the next run to charge
-  the battery, even with fuel to spare. That run needs room for half an hour of the generator's
-  output, which can take hours with a small clinic. The alternative is more runs at part load.
+None.
 
 ## Rules that must always hold
 1. The clinic never loses power while a neighborhood still has it: an essential line is cut only
@@ -23,6 +20,11 @@
 11. Every line that's too large to start is listed, and no other.
 12. A reset never changes anyone's dark minutes.
 13. No line is cut to make room for a neighborhood or mill whose switch is known not to close.
+14. From bedtime until morning, the generator is ordered only for essential lines, or to finish its
+    shortest run.
+15. Unless it's stuck on, a neighborhood has power in the evening only if the battery, with what the
+    generator can make by bedtime, is projected to carry the essential lines until morning.
+16. A site with no bedtime gets the same orders as it did before there were bedtimes.
 
 ## Other rules
 A site of more than a million lines is refused, so that no sum can overflow.
@@ -38,7 +40,8 @@ Dark time:
 
 Planning:
 - At night, the battery holds back what essential lines are projected to need until morning, and
-  its reserve. Ordinary lines share the rest, and whatever the spare fuel can make.
+  its reserve. Ordinary lines share the rest, and whatever the spare fuel can make before any
+  bedtime.
 - While the fuel is below its reserve, the battery's reserve is at least 15 minutes of the
   generator's output, or the whole battery if that's less.
 - By day the plan looks an hour ahead at the present sunshine, and the essential lines' night is
@@ -84,6 +87,8 @@ The generator:
   its output. It also starts when the village needs more power than it has, or when it makes the
   difference to starting any one line or keeping it on. That counts the essential and ordinary lines
   that are on, or for the reserve just the essential ones, and any line that's stuck on.
+- A charging run doesn't start early for a dark neighborhood. While all the charge is held for the
+  essential lines that are on, it waits for the battery to have that room, even with fuel to spare.
 - It may run because a mill's switch is stuck on, if that keeps other lines on, and even on the
   reserve for essential ones. The mill then runs on fuel until someone locks it out.
 - It's neither started nor kept running to give power to a neighborhood that would be dark anyway
@@ -107,6 +112,27 @@ The generator:
   on. It's tried again after 15 minutes.
 - One that was started by hand isn't counted on, unless the library wants it running too.
 
+With a bedtime, these come before the rules above. "The evening" runs from the evening time until
+bedtime.
+- A bedtime is at least an hour after the evening time, and is before the morning time. It may be
+  midnight or later. Any other is refused as `bad_bedtime`.
+- By day, what the neighborhoods in service usually take over the evening is stored on top of the
+  essential lines' night and the reserve, as far as the battery has room. It falls due evenly from
+  halfway between the morning and evening times until the evening time, looking an hour ahead. That
+  halfway minute and the amount due are rounded down.
+- Neighborhoods get only the energy that's left, but what's being stored still counts toward their
+  power, so it may supply a surge. The shortfall counts it, so the generator may start for it.
+- In the evening, a neighborhood needs energy only until bedtime to stay on or come back. One that's
+  stuck on is counted until morning, and a mill waits until the whole village is provided for until
+  morning.
+- The evening's shortfall is the whole night's, and the generator runs for it. But the plan counts
+  only on what it can make by bedtime.
+- With less than 30 minutes to go until bedtime, it isn't started for neighborhoods, and no fuel is
+  counted on for them unless it's ordered. An order for essential lines in the same step counts.
+- From bedtime until morning, it isn't started or kept running for neighborhoods, whether they lack
+  energy or power, except to finish its shortest run. They share what the battery can spare until
+  morning, as on a night with no spare fuel.
+
 Restarts:
-- Dark time and learned demand are saved. Timers and faults aren't.
+- Dark time and learned demand are saved. Timers, faults and the bedtime aren't.
 - The time that a daemon was down counts only if it's passed as `elapsed_seconds`.
