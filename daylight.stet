@@ -7,8 +7,17 @@ pub type Minutes = Int where 1 <= it < minutes_per_day
 // A stretch of time, which may run past midnight.
 pub data Span { start: MinuteOfDay, minutes: Minutes }
 
-// The part of each day in which the panels normally carry the village.
-pub type Daylight { morning: MinuteOfDay, evening: MinuteOfDay } where morning < evening
+// The part of each day in which the panels normally carry the village, and the site's bedtime.
+pub type Daylight {
+  morning: MinuteOfDay,
+  evening: MinuteOfDay,
+  // The time from `evening` until bedtime, or none if there's no bedtime.
+  evening_minutes: Minutes? = none,
+}
+  where morning < evening,
+    evening_minutes is not some(minutes) or evening + minutes < minutes_per_day + morning
+
+const shortest_evening_minutes = 60
 
 // Returns none unless both are times of day, and the morning comes first.
 pub fn Daylight.between(morning: Int, evening: Int) -> Daylight? {
@@ -16,8 +25,21 @@ pub fn Daylight.between(morning: Int, evening: Int) -> Daylight? {
   Daylight { morning, evening }
 }
 
+// Returns none unless it's a time of night, and at least an hour into it.
+pub fn Daylight.with_bedtime(self, bedtime: Int) -> Daylight? {
+  minutes = ((try MinuteOfDay.of(bedtime)) - @evening).floor_mod(minutes_per_day)
+  if not shortest_evening_minutes <= minutes < @night().minutes { return none }
+  Daylight { ..self, evening_minutes: minutes }
+}
+
 pub spec fn Daylight.is_of(self, site: Site) -> Bool {
-  @morning == site.morning_minute and @evening == site.evening_minute
+  @morning == site.morning_minute
+    and @evening == site.evening_minute
+    and if @evening_minutes is some(minutes) {
+      site.bedtime_minute is some(bedtime) and bedtime == (@evening + minutes) % minutes_per_day
+    } else {
+      site.bedtime_minute is none
+    }
 }
 
 pub fn Daylight.has(self, minute: MinuteOfDay) -> Bool { @morning <= minute < @evening }

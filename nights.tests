@@ -177,9 +177,10 @@ test "no readings cause a panic, a mill on fuel, or a history that can't be load
   generator: Generator,
   morning: Minute,
   evening: Minute,
+  bedtime: Minute?,
   samples: List<Sample>,
 ) {
-  site = Site {
+  var site = Site {
     lines: List.filled_by(4, at => Line { ..lines[at], id: u32(at) }),
     battery: Battery {
       ..battery,
@@ -196,6 +197,13 @@ test "no readings cause a panic, a mill on fuel, or a history that can't be load
   if morning == evening {
     expect Rationer.new(site) fails :bad_daylight
     return
+  }
+
+  // A bedtime that would be refused leaves the site with none.
+  if bedtime is some(minute) {
+    (since_evening, night) =
+      (Int(minute) - site.evening_minute, 1440 - (Int(evening) - morning).abs())
+    if 60 <= since_evening.floor_mod(1440) < night { site.bedtime_minute = minute }
   }
 
   var rationer = Rationer.new(site)

@@ -74,7 +74,11 @@ export fn Rationer.new(site: Site) -> Rationer fails BadSite {
   }
 
   site.check()
-  daylight = Daylight.between(site.morning_minute, site.evening_minute) else fail :bad_daylight
+  var daylight = Daylight.between(site.morning_minute, site.evening_minute) else fail :bad_daylight
+  if site.bedtime_minute is some(bedtime) {
+    daylight = daylight.with_bedtime(bedtime) else fail :bad_bedtime
+  }
+
   Rationer { site, daylight, trackers: site.lines.map(line => Tracker.new(line)) }
 }
 

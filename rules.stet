@@ -19,6 +19,10 @@ pub spec fn is_valid(site: Site) -> Bool {
     and site.battery.reserve_watt_hours <= site.battery.capacity_watt_hours
     and (site.generator.watts == 0 or site.generator.milliliters_per_hour > 0)
     and site.morning_minute < site.evening_minute < 1440
+    and if site.bedtime_minute is some(bedtime) {
+      (site.evening_minute + 60 <= bedtime < 1440)
+        or (bedtime < site.morning_minute and site.evening_minute + 60 <= 1440 + bedtime)
+    }
 }
 
 spec fn is_lit(line: Int, kind: Kind, lines: [Line], meters: [Meter]) -> Bool {

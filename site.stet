@@ -68,6 +68,10 @@ pub data Site {
   // midnight. The rest is the night.
   morning_minute: u16,
   evening_minute: u16,
+  // The local time at which the village goes to bed, if the evening is to be lit first and the rest
+  // of the night kept quiet. It's at least an hour after `evening_minute`, and is before the next
+  // `morning_minute`. Midnight is 0.
+  bedtime_minute: u16? = none,
 }
 
 pub type BadSite =
@@ -76,6 +80,7 @@ pub type BadSite =
   | generator_burns_nothing
   | bad_daylight
   | too_many_lines
+  | bad_bedtime
 
 // What the arithmetic takes for granted about a site.
 pub fn Site.is_sound(self) -> Bool {
