@@ -1,7 +1,7 @@
 // A site with a bedtime, which stores the evening, lights it first, and then keeps quiet.
 
-import ./bench { Bench, north, site_without_mill }
-import ./rationer { Rationer }
+import ./bench { Bench, Night, clinic, north, site_without_mill, south }
+import ./rationer { Orders, Rationer }
 import ./site { Site }
 
 fn at(hour: Int, minute: Int = 0) -> u16 { u16(hour * 60 + minute) }
@@ -32,4 +32,91 @@ test "the bedtime isn't saved, and a history loads with or without one" {
   var after = Bench.new(with_bedtime(each(none, at(22), at(0))))
   after.rationer.load(before.rationer.save())
   expect after.dark_minutes(north) == 10
+}
+
+fn bench_at(minute: u16, charge: u32, fuel: u32 = 0, site: Site = with_bedtime()) -> Bench {
+  Bench { ..Bench.new(site), minute, charge, fuel }
+}
+
+// The orders for a new handle's first reading.
+fn first_orders(minute: u16, charge: u32, fuel: u32 = 0, site: Site = with_bedtime()) -> Orders {
+  var bench = bench_at(minute, charge, fuel, site)
+  bench.step()
+}
+
+// The times at which things were ordered.
+data Log {
+  cuts: List<(u16, Size)> = [],
+  restores: List<(u16, Size)> = [],
+  starts: List<u16> = [],
+  stops: List<u16> = [],
+}
+
+fn run_until_morning(edit night: Night) -> Log {
+  var log = Log {}, is_running = false
+  while night.bench.minute != at(8) {
+    now = night.bench.minute
+    for orders in night.run_a_minute() {
+      for line in orders.cuts { log.cuts.push((now, line)) }
+      if orders.restore is some(line) { log.restores.push((now, line)) }
+      if orders.run_generator and not is_running { log.starts.push(now) }
+      if is_running and not orders.run_generator { log.stops.push(now) }
+      is_running = orders.run_generator
+    }
+  }
+
+  log
+}
+
+test "from bedtime, the generator is started only for the clinic" {
+  (charge, is_clinic_short) = each((10_000, false), (9999, true))
+  orders = first_orders(at(22), u32(charge), 50_000)
+  expect orders.cuts == [north, south] and orders.run_generator == is_clinic_short
+}
+
+test "a run for the clinic doesn't go on for the neighborhoods" {
+  var night = Night(with_bedtime(), 22, 9999, 50_000)
+  log = run_until_morning(edit night)
+  expect log.starts == [at(22)] and log.stops == [at(22, 30)]
+  expect night.bench.dark_minutes(clinic) == 0
+}
+
+test "from bedtime, the neighborhoods share the battery as if there were no spare fuel" {
+  charge = each(u32(21_999), 22_000, 31_999, 32_000)
+  expect first_orders(at(22), charge, 50_000) == first_orders(at(22), charge, 0, with_bedtime(none))
+}
+
+test "a surge starts the generator until half an hour before bedtime, or at any time for the clinic" {
+  (minute, is_in_time) = each(
+    (at(21, 30), true),
+    (at(21, 31), false),
+    (at(22), false),
+    (at(7, 59), false),
+    (at(8), true),
+  )
+  line = each(clinic, north)
+  var site = with_bedtime()
+  site.lines[line].starting_watts = 10_000
+  var bench = bench_at(minute, 100_000, 50_000, site)
+  bench.meters[line].state = :off
+  expect bench.step().run_generator == (is_in_time or line == clinic)
+}
+
+test "at bedtime, the load is cut to what the inverter can carry as the generator stops" {
+  var bench = Bench { ..bench_at(at(21), 100_000, 50_000), is_generator_running: true }
+  bench.meters[south].watts = 8500
+  expect bench.step() is Orders { run_generator: true, cuts: [], .. }
+  bench.minute = at(21, 59)
+  expect bench.step(59 * 60) is Orders { run_generator: true, cuts: [], .. }
+  bench.minute = at(22)
+  expect bench.step() is Orders { run_generator: false, cuts: [1], available_watts: 10_000, .. }
+}
+
+// The order is given late in the minute, so its half hour isn't up at bedtime.
+test "a run finishes its half hour after bedtime, and none of its energy is counted on" {
+  var bench = bench_at(at(21, 30), 32_000, 50_000)
+  expect bench.step() is Orders { run_generator: true, cuts: [], .. }
+  (bench.minute, bench.charge) = (at(22), 31_999)
+  expect bench.step(1799) is Orders { run_generator: true, cuts: [1], .. }
+  expect not bench.step(1).run_generator
 }

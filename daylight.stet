@@ -4,6 +4,9 @@ import ./site { MinuteOfDay, Site, WattHours, minutes_per_day }
 
 pub type Minutes = Int where 1 <= it < minutes_per_day
 
+// The time that's left until bedtime, which is 0 from then until morning.
+pub type MinutesLeft = Int where 0 <= it < minutes_per_day
+
 // A stretch of time, which may run past midnight.
 pub data Span { start: MinuteOfDay, minutes: Minutes }
 
@@ -58,6 +61,17 @@ pub fn Daylight.horizon(self, now: MinuteOfDay) -> Span {
   }
 
   Span { start: now, minutes }
+}
+
+// Returns none by day, or if there's no bedtime.
+pub fn Daylight.until_bedtime(self, now: MinuteOfDay) -> MinutesLeft? {
+  if @has(now) { return none }
+  max((try @evening_minutes) - (now - @evening).floor_mod(minutes_per_day), 0)
+}
+
+// The part of the horizon in which the generator may run for the neighborhoods.
+pub fn Daylight.running_minutes(self, now: MinuteOfDay) -> MinutesLeft {
+  @until_bedtime(now) else @horizon(now).minutes
 }
 
 // How much of what the coming night needs should be stored by the end of the horizon. It grows

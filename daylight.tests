@@ -24,3 +24,20 @@ test "the morning has to come before the evening" {
   expect Daylight.between(600, each(599, 600, 1440)) is none
   expect Daylight.between(0, 1439) is not none
 }
+
+fn minutes_until_bedtime(bedtime_hour: Int, hours: Int, minutes: Int) -> Int? {
+  daylight = eight_to_six().with_bedtime(bedtime_hour * hour) else panic("it's a time of night")
+  daylight.until_bedtime(hours * hour + minutes)
+}
+
+test minutes_until_bedtime {
+  22, 17, 59 => none
+  22, 18, 0  => 240
+  22, 21, 59 => 1
+  22, 22, 0  => 0
+  22, 7, 59  => 0
+  22, 8, 0   => none
+  1, 23, 59  => 61
+  1, 0, 59   => 1
+  1, 1, 0    => 0
+}

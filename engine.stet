@@ -1,12 +1,12 @@
 // Decides when the generator runs. It's started as soon as a shortage is foreseen, and not at the
 // last moment, so that there's still charge to ration if it fails.
 
-import ./daylight { Minutes }
+import ./daylight { Daylight, MinutesLeft }
 import ./forecast { Forecast, Group }
 import ./ledger { EngineLedger }
 import ./plan
 import ./rules
-import ./site { Generator, Reading, Watts, most_watts }
+import ./site { Generator, MinuteOfDay, Reading, Watts, most_watts }
 
 // Short runs wear a diesel engine out.
 const shortest_run_minutes = 30
@@ -42,6 +42,8 @@ pub data Demand {
   village: Shortage,
   // How much more the battery can take.
   room_watt_hours: Room,
+  // This is none by day, or if there's no bedtime.
+  until_bedtime: MinutesLeft?,
 }
 
 spec fn Shortage.is_of(self, ahead: Forecast, group: Group) -> Bool {
@@ -59,6 +61,7 @@ pub spec fn Demand.is_of(self, ahead: Forecast) -> Bool {
     and (if @essential is some(shortage) { shortage.is_of(ahead, :essentials) })
     and @village.is_of(ahead, :village)
     and @room_watt_hours == ahead.site.battery.capacity_watt_hours - ahead.charge
+    and @until_bedtime == forecast.until_bedtime(ahead.site, ahead.now)
 }
 
 // This is negative if the charge is more than the battery was said to hold.
@@ -69,7 +72,8 @@ pub data Backing {
   is_ordered: Bool,
   // The power that it gives now.
   watts: Watts,
-  // The energy that it can give within the horizon, without the fuel that's kept for essentials.
+  // The energy that it can give within the horizon and before any bedtime, without the fuel that's
+  // kept for essentials.
   watt_hours: Amount,
 }
 
@@ -137,7 +141,14 @@ fn Engine.should_run(self, generator: Generator, reading: Reading, demand: Deman
   if @spare_fuel(generator, fuel) == 0 { return false }
 
   (@is_ordered and @since_order < 1m * shortest_run_minutes)
-    or @would_help(generator, reading, demand.village, demand.room_watt_hours)
+    or (not @is_too_late_for_homes(demand.until_bedtime)
+      and @would_help(generator, reading, demand.village, demand.room_watt_hours))
+}
+
+// A run for the neighborhoods ends at bedtime, so none starts without time for its shortest run.
+fn Engine.is_too_late_for_homes(self, until_bedtime: MinutesLeft?) -> Bool {
+  minutes = until_bedtime else return false
+  if @is_ordered { minutes == 0 } else { minutes < shortest_run_minutes }
 }
 
 fn Engine.would_help(
@@ -168,7 +179,13 @@ fn Engine.spare_fuel(self, generator: Generator, fuel: u32) -> Int {
   if spare > 0 and (@is_ordered or is_worth_starting) { spare } else { 0 }
 }
 
-pub fn Engine.backing(self, generator: Generator, reading: Reading, minutes: Minutes) -> Backing {
+pub fn Engine.backing(
+  self,
+  generator: Generator,
+  reading: Reading,
+  daylight: Daylight,
+  now: MinuteOfDay,
+) -> Backing {
   proved require generator.is_sound()
 
   if generator.watts == 0 or @has_failed {
@@ -177,6 +194,8 @@ pub fn Engine.backing(self, generator: Generator, reading: Reading, minutes: Min
 
   fuel_minutes =
     @spare_fuel(generator, reading.fuel_milliliters) * 60 / generator.milliliters_per_hour
+  is_too_late = @is_too_late_for_homes(daylight.until_bedtime(now))
+  minutes = if is_too_late { 0 } else { daylight.running_minutes(now) }
   Backing {
     is_ordered: @is_ordered,
     watts: if @is_ordered and reading.is_generator_running { generator.watts } else { 0 },
@@ -184,9 +203,9 @@ pub fn Engine.backing(self, generator: Generator, reading: Reading, minutes: Min
   }
 }
 
-// The energy that it could give the neighborhoods within the horizon, if it ran and didn't fail.
+// The energy that it could give the neighborhoods in these minutes, if it ran and didn't fail.
 // With a full battery, what it burns before a line is back is lost, so that isn't counted.
-pub fn prospect_watt_hours(generator: Generator, reading: Reading, minutes: Minutes) -> Amount {
+pub fn prospect_watt_hours(generator: Generator, reading: Reading, minutes: MinutesLeft) -> Amount {
   proved require generator.is_sound()
 
   if generator.watts == 0 { return 0 }

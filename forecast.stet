@@ -15,6 +15,19 @@ pub spec fn horizon(site: Site, minute: Int) -> Int {
   site.morning_minute - minute + if minute < site.morning_minute { 0 } else { 1440 }
 }
 
+// The minutes that are left of the evening, or 0 from bedtime until morning. It's none by day, or
+// if there's no bedtime.
+pub spec fn until_bedtime(site: Site, minute: Int) -> Int? {
+  bedtime = try site.bedtime_minute
+  if is_day(site, minute) { return none }
+  max(on_night_clock(site, bedtime) - on_night_clock(site, minute), 0)
+}
+
+// A time of night, counted from the midnight before that night began.
+spec fn on_night_clock(site: Site, minute: Int) -> Int {
+  if minute < site.morning_minute { minute + 1440 } else { minute }
+}
+
 // What one line takes while it's on.
 pub spec data Estimate {
   kind: Kind,
@@ -215,6 +228,17 @@ pub spec fn Forecast.needs_boost(self, group: Group, dark: Group) -> Bool {
   }
 }
 
+// The minutes of the horizon that come before any bedtime.
+pub spec fn Forecast.running_minutes(self) -> Int {
+  until_bedtime(@site, @now) else horizon(@site, @now)
+}
+
+// Whether the generator may run for neighborhoods: until bedtime, if it's ordered with half an hour
+// to go.
+pub spec fn Forecast.has_time_to_run(self, is_ordered: Bool) -> Bool {
+  if until_bedtime(@site, @now) is some(minutes) { minutes >= 30 or (is_ordered and minutes > 0) }
+}
+
 // What the generator could make from the spare fuel, if it ran and didn't fail. One that has yet to
 // start loses ten minutes' fuel.
 pub spec fn Forecast.fuel_watt_hours(self) -> Int {
@@ -222,7 +246,7 @@ pub spec fn Forecast.fuel_watt_hours(self) -> Int {
   if generator.milliliters_per_hour == 0 { return 0 }
   fuel_minutes = @spare_fuel(true) * 60 / generator.milliliters_per_hour
   minutes = max(fuel_minutes - if @is_generator_running { 0 } else { 10 }, 0)
-  min(minutes, horizon(@site, @now)) * generator.watts / 60
+  min(minutes, @running_minutes()) * generator.watts / 60
 }
 
 // The energy that there would then be for the lines that are on, and the neighborhoods that are

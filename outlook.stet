@@ -161,7 +161,7 @@ pub fn Outlook.new(
     battery: Battery { ..battery, reserve_watt_hours },
     generator_watts: generator.watts,
     is_generator_running: reading.is_generator_running,
-    fuel_watt_hours: engine.prospect_watt_hours(generator, reading, daylight.horizon(now).minutes),
+    fuel_watt_hours: engine.prospect_watt_hours(generator, reading, daylight.running_minutes(now)),
     daylight,
     now,
     charge: reading.charge_watt_hours,
@@ -171,7 +171,7 @@ pub fn Outlook.new(
   }
 }
 
-pub fn Outlook.minutes(self) -> Minutes { @daylight.horizon(@now).minutes }
+fn Outlook.minutes(self) -> Minutes { @daylight.horizon(@now).minutes }
 
 // The energy that there is until the end of the horizon. The evening's last light isn't counted,
 // because it's about to go.
@@ -306,6 +306,7 @@ pub fn Outlook.demand(self, circuits: [Circuit]) -> Demand {
     essential: if @essential.has_lines { essential } else { none },
     village,
     room_watt_hours: Int(@battery.capacity_watt_hours) - @charge,
+    until_bedtime: @daylight.until_bedtime(@now),
   }
 }
 

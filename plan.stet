@@ -44,12 +44,14 @@ pub spec fn Allowances.of(self, kind: Kind) -> Allowance {
   }
 }
 
-// What the generator can make within the horizon from the spare fuel, in whole minutes of running.
+// What the generator can make from the spare fuel, in whole minutes of running, within the horizon
+// and before any bedtime.
 pub spec fn spare_watt_hours(ahead: Forecast, engine: EngineLedger) -> Int {
   generator = ahead.site.generator
   if engine.has_failed or generator.milliliters_per_hour == 0 { return 0 }
+  if not ahead.has_time_to_run(engine.is_ordered) { return 0 }
   minutes = ahead.spare_fuel(engine.is_ordered) * 60 / generator.milliliters_per_hour
-  min(minutes, forecast.horizon(ahead.site, ahead.now)) * generator.watts / 60
+  min(minutes, ahead.running_minutes()) * generator.watts / 60
 }
 
 // Takes the power that essential lines may have, and the power that the others may. A line's energy

@@ -277,7 +277,7 @@ export fn Rationer.step(edit self, reading: Reading) -> Orders fails BadReading 
   demand = outlook.demand(circuits)
   @engine.step(@site.generator, reading, demand)
   proof plan.runs_for_someone(ahead, generator)
-  backing = @engine.backing(@site.generator, reading, outlook.minutes())
+  backing = @engine.backing(@site.generator, reading, @daylight, minute)
 
   var orders = Orders {
     cuts: [],

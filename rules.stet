@@ -184,8 +184,9 @@ pub spec fn needs_generator(ahead: Forecast, engine: EngineLedger) -> Bool {
   is_run_short = engine.is_ordered and engine.since_order < 30m
   for_essentials =
     ahead.needs(:essentials).has_lines and ahead.wants_generator(:essentials, engine.is_ordered)
-  for_village = ahead.spare_fuel(engine.is_ordered) > 0
-    and (is_run_short or ahead.wants_generator(:village, engine.is_ordered))
+  is_wanted =
+    ahead.has_time_to_run(engine.is_ordered) and ahead.wants_generator(:village, engine.is_ordered)
+  for_village = ahead.spare_fuel(engine.is_ordered) > 0 and (is_run_short or is_wanted)
   ahead.site.generator.watts > 0
     and ahead.fuel > 0
     and not is_resting

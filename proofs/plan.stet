@@ -89,7 +89,7 @@ pub proof fn does_no_harm(
       max(ahead.fuel - generator.reserve_milliliters, 0),
       generator.milliliters_per_hour,
       generator.watts,
-      forecast.horizon(ahead.site, ahead.now),
+      ahead.running_minutes(),
     )
   }
 
@@ -114,7 +114,7 @@ pub proof fn runs_for_someone(ahead: Forecast, engine: EngineLedger) {
       ahead.spare_fuel(true),
       generator.milliliters_per_hour,
       generator.watts,
-      forecast.horizon(ahead.site, ahead.now),
+      ahead.running_minutes(),
     )
   }
 
