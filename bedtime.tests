@@ -1,6 +1,6 @@
 // A site with a bedtime, which stores the evening, lights it first, and then keeps quiet.
 
-import ./bench { Bench, Night, clinic, north, site_without_mill, south }
+import ./bench { Bench, Night, clinic, mill, north, site_without_mill, small_site, south }
 import ./rationer { Orders, Rationer }
 import ./site { Site }
 
@@ -119,4 +119,76 @@ test "a run finishes its half hour after bedtime, and none of its energy is coun
   (bench.minute, bench.charge) = (at(22), 31_999)
   expect bench.step(1799) is Orders { run_generator: true, cuts: [1], .. }
   expect not bench.step(1).run_generator
+}
+
+// The clinic and the reserve need 16 kWh, and each neighborhood needs 1 kWh an hour.
+fn cuts_at_dusk(bedtime_hour: Int?, charge: u32) -> List<Size> {
+  first_orders(at(18), charge, 0, with_bedtime(bedtime_hour.map(hour => at(hour)))).cuts
+}
+
+test cuts_at_dusk {
+  22, 24_000   => []
+  none, 24_000 => [north, south]
+  22, 23_999   => [north]
+  0, 28_000    => []
+  0, 27_999    => [north]
+}
+
+test "the evening's shortfall is the whole night's" {
+  expect first_orders(at(18), 24_000).shortfall_watt_hours == 20_000
+}
+
+test "a battery that's enough for the evening lights it, and the homes go dark at bedtime" {
+  var night = Night(with_bedtime(), 18, 24_100, 0)
+  expect run_until_morning(edit night) == Log { cuts: [(at(22), north), (at(22), south)] }
+}
+
+test "the generator charges the battery until bedtime, and the homes then take turns on it" {
+  var night = Night(with_bedtime(), 18, 17_000, 50_000)
+  log = run_until_morning(edit night)
+  expect log.starts == [at(18)] and log.stops == [at(22)] and night.bench.fuel == 42_000
+  expect log.cuts[..2] == [(at(22), north), (at(22), south)]
+  expect [north, south].all(home => log.restores.count(((_, line)) => line == home) > 1)
+  expect night.bench.dark_minutes(clinic) == 0
+}
+
+test "with less than half an hour to go, the generator isn't started or counted on" {
+  expect first_orders(at(21, 30), 13_000, 50_000) is Orders { run_generator: true, cuts: [], .. }
+  expect first_orders(at(21, 31), 13_000, 50_000) is Orders { run_generator: false, cuts: [1], .. }
+}
+
+test "in that half hour, a generator that's already ordered is counted on" {
+  var bench = bench_at(at(21, 30), 13_000, 50_000)
+  _ = bench.step()
+  bench.minute = at(21, 31)
+  expect bench.step() is Orders { run_generator: true, cuts: [], .. }
+}
+
+// At 21:00 the village needs 15 kWh, and the hour that's left makes 4. All the charge is held for
+// the clinic, so the homes have power only because the generator is running.
+test "the plan counts only on what the generator can make by bedtime" {
+  (charge, is_enough) = each((11_000, true), (10_999, false))
+  var bench = Bench { ..bench_at(at(21), u32(charge), 50_000), is_generator_running: true }
+  expect bench.step().cuts == if is_enough { [] } else { [north] }
+}
+
+test "a neighborhood comes back with energy until bedtime, and half an hour's to spare" {
+  (charge, is_enough) = each((24_500, true), (24_499, false))
+  var bench = bench_at(at(18), u32(charge))
+  bench.meters[south].state = :off
+  expect (bench.step().restore == south) == is_enough
+}
+
+test "a neighborhood that's stuck on is counted until morning" {
+  (charge, is_enough) = each((34_000, true), (33_999, false))
+  var bench = bench_at(at(18), 23_999)
+  expect bench.ask(60).cuts == [north]
+  bench.charge = u32(charge)
+  expect bench.ask(0).cuts == if is_enough { [] } else { [north, south] }
+}
+
+test "a mill waits until the whole village is provided for until morning" {
+  site = Site { ..small_site(), bedtime_minute: at(22) }
+  expect first_orders(at(18), 45_000, 0, site).cuts == []
+  expect first_orders(at(18), 44_999, 0, site).cuts == [mill]
 }

@@ -69,6 +69,14 @@ pub fn Daylight.until_bedtime(self, now: MinuteOfDay) -> MinutesLeft? {
   max((try @evening_minutes) - (now - @evening).floor_mod(minutes_per_day), 0)
 }
 
+// The part of the horizon that a neighborhood needs energy for. In the evening, it ends at bedtime.
+pub fn Daylight.home_horizon(self, now: MinuteOfDay) -> Span {
+  claim result.start == now and result.minutes <= @horizon(now).minutes
+
+  if @until_bedtime(now) is some(minutes) and minutes > 0 { return Span { start: now, minutes } }
+  @horizon(now)
+}
+
 // The part of the horizon in which the generator may run for the neighborhoods.
 pub fn Daylight.running_minutes(self, now: MinuteOfDay) -> MinutesLeft {
   @until_bedtime(now) else @horizon(now).minutes

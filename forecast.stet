@@ -44,8 +44,9 @@ pub spec data Estimate {
   dark_seconds: Int,
   watts: Int,
   surge_watts: Int,
-  // Until the end of the horizon, and over a whole night.
+  // For the time that it's planned for, for the rest of the horizon, and over a whole night.
   watt_hours: Int,
+  late_watt_hours: Int,
   night_watt_hours: Int,
 }
 
@@ -63,10 +64,18 @@ pub spec fn Estimate.new(
   is_rested = ledger.time_off >= 5m
 
   // A mill that's idle can start at any moment, so it's given an hour of work at least.
-  watt_hours = if line.kind == :flexible {
+  whole_watt_hours = if line.kind == :flexible {
     (max(watts, ledger.expected_watts(now)) * min(horizon(site, now), 60)).ceil_div(60)
   } else {
     ledger.pattern.watt_hours(now, now + horizon(site, now))
+  }
+
+  // In the evening, a neighborhood is planned only until bedtime, unless it's stuck on.
+  minutes_left = until_bedtime(site, now) else 0
+  watt_hours = if line.kind == :ordinary and ledger.disobeyed != :cut and minutes_left > 0 {
+    ledger.pattern.watt_hours(now, now + minutes_left)
+  } else {
+    whole_watt_hours
   }
 
   Estimate {
@@ -80,6 +89,7 @@ pub spec fn Estimate.new(
     watts,
     surge_watts: ledger.surge_watts(line, now),
     watt_hours,
+    late_watt_hours: whole_watt_hours - watt_hours,
     night_watt_hours: ledger.pattern.watt_hours(site.evening_minute, 1440 + site.morning_minute),
   }
 }
@@ -102,6 +112,7 @@ pub spec data Needs {
   watts: Int,
   watt_hours: Int,
   unlit_watt_hours: Int,
+  late_watt_hours: Int,
   night_watt_hours: Int,
 }
 
@@ -128,6 +139,7 @@ pub spec fn Needs.of(lines: [Estimate], group: Group, reach: Int) -> Needs {
     } else {
       0
     }),
+    late_watt_hours: lines.sum(line => if line.is_in(group) { line.late_watt_hours } else { 0 }),
     night_watt_hours: lines.sum(line => if line.is_in(group) { line.night_watt_hours } else { 0 }),
   }
 }
@@ -191,6 +203,7 @@ pub spec fn Forecast.due(self, group: Group) -> Int {
 // The energy that a group lacks without the generator. Only essential lines may use the reserve.
 pub spec fn Forecast.lacking_watt_hours(self, group: Group) -> Int {
   @needs(group).watt_hours
+    + @needs(group).late_watt_hours
     + @due(:essentials)
     - @stock()
     - if group == :essentials { @battery_reserve() } else { 0 }

@@ -21,9 +21,11 @@ data Need {
   has_lines: Bool = false,
   // This leaves out any line that can't be restored, or the generator would run for it in vain.
   watts: Total = 0,
-  // Until the end of the horizon, and the part of that for the lines that are off.
+  // For the time that each is planned for, and the part of that for the lines that are off.
   watt_hours: Total = 0,
   unlit_watt_hours: Total = 0,
+  // For the rest of the horizon, if some are only planned until bedtime.
+  late_watt_hours: Total = 0,
   // Over a whole night.
   night_watt_hours: Total = 0,
 }
@@ -34,6 +36,7 @@ spec fn Need.needs(self) -> Needs {
     watts: @watts,
     watt_hours: @watt_hours,
     unlit_watt_hours: @unlit_watt_hours,
+    late_watt_hours: @late_watt_hours,
     night_watt_hours: @night_watt_hours,
   }
 }
@@ -80,11 +83,13 @@ fn need_of(circuits: [Circuit], least: Kind, reach: Int) -> Need {
     invariant need.needs() == Needs.of(switching.estimates(circuits)[..at], group, reach)
     invariant need.watts <= at * most_watts and need.night_watt_hours <= at * most_watt_hours
     invariant need.unlit_watt_hours <= need.watt_hours <= at * most_watt_hours
+    invariant need.late_watt_hours <= at * most_watt_hours
 
     if not circuit.is_among(least) { continue }
     need.has_lines = true
     if circuit.is_on() or circuit.surge_watts <= reach { need.watts += circuit.load.watts }
     need.watt_hours += circuit.load.watt_hours
+    need.late_watt_hours += circuit.late_watt_hours
     need.night_watt_hours += circuit.night_watt_hours
     if not circuit.is_on() { need.unlit_watt_hours += circuit.load.watt_hours }
   }
@@ -240,7 +245,7 @@ fn Outlook.shortage(self, circuits: [Circuit], least: Kind, charge: Int, due: In
     needs_boost: @needs_boost(circuits, least, least, charge),
     awaits_cuts: @spare_watts(circuits, least, charge) < 0
       and not circuits.any(circuit => circuit.is_stuck_on),
-    watt_hours: need.watt_hours + due - @stock(),
+    watt_hours: need.watt_hours + need.late_watt_hours + due - @stock(),
   }
 }
 
@@ -339,12 +344,14 @@ fn Outlook.limits(self, backing: Backing, essential_watts: Int, other_watts: Int
 
   fresh_watts = Int(@solar_watts) + backing.watts
   watts = fresh_watts + other_watts
+  unplanned_watt_hours = @village.unlit_watt_hours + @village.late_watt_hours
   Limits {
-    // A flexible line only gets what would be left with the whole village lit, and never fuel.
+    // A flexible line only gets what would be left with the whole village lit until the end of the
+    // horizon, and never fuel.
     flexible: if backing.is_ordered {
       postponed
     } else {
-      Limit { watts, watt_hours: @stock() - @due(@village) - @village.unlit_watt_hours }
+      Limit { watts, watt_hours: @stock() - @due(@village) - unplanned_watt_hours }
     },
     ordinary: Limit { watts, watt_hours: @ordinary_watt_hours(backing.watt_hours) },
     // No forecast is a good enough reason to cut an essential line.

@@ -8,7 +8,7 @@ import ./ledger { EngineLedger }
 import ./rules
 import ./site { Kind }
 
-// The power that some lines draw now, and the energy that they need within the horizon.
+// The power that some lines draw now, and the energy for the time that they're planned for.
 pub spec data Draw { watts: Int, watt_hours: Int }
 
 // A line that's stuck on stays on whatever it's told.
@@ -64,7 +64,9 @@ spec fn allowances(
 ) -> Allowances {
   left_by_essentials =
     ahead.stock() - ahead.due(:essentials) - ahead.needs(:essentials).unlit_watt_hours
-  left_by_village = ahead.stock() - ahead.due(:village) - ahead.needs(:village).unlit_watt_hours
+  village = ahead.needs(:village)
+  left_by_village =
+    ahead.stock() - ahead.due(:village) - village.unlit_watt_hours - village.late_watt_hours
   Allowances {
     flexible: if engine.is_ordered {
       Allowance { watts: -1, watt_hours: none }

@@ -44,11 +44,14 @@ pub data Circuit {
   load: Load,
   // The most that it's expected to draw as it comes back on.
   surge_watts: Int,
+  // What it would use after bedtime, which an evening's `load` leaves out for a neighborhood.
+  late_watt_hours: Int = 0,
   // What it would use in a whole night.
   night_watt_hours: Int = 0,
 }
   where 0 <= load.watts <= most_watts and 0 <= surge_watts <= 2 * most_watts,
     0 <= load.watt_hours <= most_watt_hours and 0 <= night_watt_hours <= most_watt_hours,
+    0 <= late_watt_hours <= most_watt_hours - load.watt_hours,
     0 <= dark_seconds,
     state != :worth_a_try or kind != :essential
 
@@ -66,6 +69,7 @@ pub spec fn Circuit.estimate(self) -> Estimate {
     watts: @load.watts,
     surge_watts: @surge_watts,
     watt_hours: @load.watt_hours,
+    late_watt_hours: @late_watt_hours,
     night_watt_hours: @night_watt_hours,
   }
 }

@@ -174,21 +174,32 @@ pub fn Tracker.circuit(
   expected_watts = @expected_watts(now)
   watts = if meter.state == :on { meter.watts } else { expected_watts }
   horizon = daylight.horizon(now)
+  is_stuck_on = @disobeyed == :cut
 
   // A flexible line can stop at any time, so it's only given energy for an hour at once.
-  watt_hours = if line.kind == :flexible {
+  whole_watt_hours = if line.kind == :flexible {
     (max(watts, expected_watts) * min(horizon.minutes, 60)).ceil_div(60)
   } else {
     @profile.watt_hours(horizon)
   }
 
+  // A neighborhood that's stuck on can't be switched off at bedtime.
+  planned = if line.kind == :ordinary and not is_stuck_on {
+    daylight.home_horizon(now)
+  } else {
+    horizon
+  }
+
+  watt_hours = if planned == horizon { whole_watt_hours } else { @profile.watt_hours(planned) }
+
   Circuit {
     kind: line.kind,
     state: @state(line, meter),
-    is_stuck_on: @disobeyed == :cut,
+    is_stuck_on,
     dark_seconds: @dark_seconds(),
     load: Load { watts, watt_hours },
     surge_watts: @surge_watts(line, now),
+    late_watt_hours: whole_watt_hours - watt_hours,
     night_watt_hours: @profile.watt_hours(daylight.night()),
   }
 }

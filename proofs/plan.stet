@@ -6,6 +6,7 @@ pub spec fn are_sound(lines: [Estimate]) -> Bool {
   every line in lines {
     line.watts >= 0
       and line.watt_hours >= 0
+      and line.late_watt_hours >= 0
       and line.night_watt_hours >= 0
       and not (line.is_on and line.is_waiting)
       and (if line.is_ready { line.is_waiting })
