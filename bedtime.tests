@@ -192,3 +192,63 @@ test "a mill waits until the whole village is provided for until morning" {
   expect first_orders(at(18), 45_000, 0, site).cuts == []
   expect first_orders(at(18), 44_999, 0, site).cuts == [mill]
 }
+
+fn in_sun(minute: u16, charge: u32, fuel: u32 = 0, site: Site = with_bedtime()) -> Bench {
+  Bench { ..bench_at(minute, charge, fuel, site), solar: 3000 }
+}
+
+// The sun just carries the village, so what an empty battery lacks is what's due. The reserve is
+// 2 kWh, the clinic's night is 14, and the neighborhoods' evening is 8. In the last minute, each
+// line's 16.7 Wh is rounded up.
+fn due_at(hour: Int, minute: Int, capacity: u32) -> Int {
+  var site = with_bedtime()
+  site.battery.capacity_watt_hours = capacity
+  var bench = in_sun(at(hour, minute), 0, 0, site)
+  bench.step().shortfall_watt_hours
+}
+
+test due_at {
+  8, 0, 100_000   => 3400
+  12, 0, 100_000  => 9000
+  12, 1, 100_000  => 9049
+  15, 0, 100_000  => 18_000
+  17, 0, 100_000  => 24_000
+  17, 59, 100_000 => 24_001
+  15, 0, 20_000   => 15_600
+  17, 0, 20_000   => 20_000
+  17, 0, 15_000   => 15_000
+}
+
+// Halfway is 13:00 and not 13:01, so a three-hundredth of the evening is due.
+test "the halfway minute is rounded down" {
+  var bench = in_sun(at(12, 1), 0, 0, Site { ..with_bedtime(), morning_minute: at(8, 1) })
+  var plain = in_sun(at(12, 1), 0, 0, Site { ..with_bedtime(none), morning_minute: at(8, 1) })
+  expect bench.step().shortfall_watt_hours == plain.step().shortfall_watt_hours + 26
+}
+
+test "in the afternoon, the neighborhoods get what's left once their evening is stored" {
+  var at_noon = in_sun(at(12), 9000), enough = in_sun(at(15), 18_000)
+  expect at_noon.step().cuts == [] and enough.step().cuts == []
+  var short = in_sun(at(15), 17_999)
+  expect short.step() is Orders { cuts: [1], shortfall_watt_hours: 1, run_generator: false, .. }
+}
+
+test "the generator is started to store the evening, but not on the fuel reserve" {
+  var fueled = in_sun(at(15), 17_999, 50_000), low = in_sun(at(15), 13_200, 5000)
+  expect fueled.step() is Orders { cuts: [], run_generator: true, .. }
+  expect not low.step().run_generator
+}
+
+// South's surge takes the load to 5 kW, with all the charge due for the night and the evening.
+test "what's being stored may supply a surge" {
+  (charge, is_enough) = each((17_500, true), (17_499, false))
+  var bench = Bench { ..bench_at(at(15), u32(charge)), solar: 4000 }
+  bench.meters[south].state = :off
+  expect (bench.step().restore == south) == is_enough
+}
+
+test "no evening is stored for a neighborhood that's locked out" {
+  var bench = Bench { ..bench_at(at(15), 0), solar: 2000 }
+  bench.meters[south].state = :locked_out
+  expect bench.step().shortfall_watt_hours == 13_200 + 2400
+}

@@ -51,6 +51,11 @@ pub fn Daylight.night(self) -> Span {
   Span { start: @evening, minutes: minutes_per_day - @evening + @morning }
 }
 
+// The part of the night that's before bedtime, or none if there's no bedtime.
+pub fn Daylight.evening_span(self) -> Span? {
+  Span { start: @evening, minutes: try @evening_minutes }
+}
+
 // At night, the plan runs until morning. By day it covers an hour at most, since the sunshine of
 // this moment is the only forecast there is.
 pub fn Daylight.horizon(self, now: MinuteOfDay) -> Span {
@@ -89,4 +94,14 @@ pub fn Daylight.share_due(self, now: MinuteOfDay, watt_hours: WattHours) -> Int 
 
   if not @has(now) { return 0 }
   watt_hours * (now + @horizon(now).minutes - @morning) / (@evening - @morning)
+}
+
+// The same for what the neighborhoods' evening needs, which grows through the second half of the
+// day.
+pub fn Daylight.afternoon_share_due(self, now: MinuteOfDay, watt_hours: WattHours) -> Int {
+  claim 0 <= result <= watt_hours
+
+  if not @has(now) { return 0 }
+  halfway = (@morning + @evening) / 2
+  watt_hours * max(now + @horizon(now).minutes - halfway, 0) / (@evening - halfway)
 }

@@ -48,6 +48,8 @@ pub spec data Estimate {
   watt_hours: Int,
   late_watt_hours: Int,
   night_watt_hours: Int,
+  // From the evening time until bedtime, if it's a neighborhood and there is a bedtime.
+  evening_watt_hours: Int,
 }
 
 pub spec fn Estimate.new(
@@ -91,6 +93,11 @@ pub spec fn Estimate.new(
     watt_hours,
     late_watt_hours: whole_watt_hours - watt_hours,
     night_watt_hours: ledger.pattern.watt_hours(site.evening_minute, 1440 + site.morning_minute),
+    evening_watt_hours: if line.kind == :ordinary and site.bedtime_minute is some(bedtime) {
+      ledger.pattern.watt_hours(site.evening_minute, on_night_clock(site, bedtime))
+    } else {
+      0
+    },
   }
 }
 
@@ -114,6 +121,7 @@ pub spec data Needs {
   unlit_watt_hours: Int,
   late_watt_hours: Int,
   night_watt_hours: Int,
+  evening_watt_hours: Int,
 }
 
 // What the group's lines draw now, along with any others that are stuck on.
@@ -141,6 +149,11 @@ pub spec fn Needs.of(lines: [Estimate], group: Group, reach: Int) -> Needs {
     }),
     late_watt_hours: lines.sum(line => if line.is_in(group) { line.late_watt_hours } else { 0 }),
     night_watt_hours: lines.sum(line => if line.is_in(group) { line.night_watt_hours } else { 0 }),
+    evening_watt_hours: lines.sum(line => if line.is_in(group) {
+      line.evening_watt_hours
+    } else {
+      0
+    }),
   }
 }
 
@@ -200,13 +213,25 @@ pub spec fn Forecast.due(self, group: Group) -> Int {
   reserve_watt_hours + night * (@now + horizon(@site, @now) - morning) / (evening - morning)
 }
 
-// The energy that a group lacks without the generator. Only essential lines may use the reserve.
+// By day, the part of the neighborhoods' evening that should be stored by the end of the horizon.
+// It has the room that the reserve and the essential lines' night leave.
+pub spec fn Forecast.evening_due(self) -> Int {
+  (morning, evening) = (@site.morning_minute, @site.evening_minute)
+  (halfway, end) = ((morning + evening) / 2, @now + horizon(@site, @now))
+  room =
+    @site.battery.capacity_watt_hours - @battery_reserve() - @needs(:essentials).night_watt_hours
+  if not is_day(@site, @now) or end <= halfway or room <= 0 { return 0 }
+  min(@needs(:village).evening_watt_hours, room) * (end - halfway) / (evening - halfway)
+}
+
+// The energy that a group lacks without the generator. Only essential lines may use the reserve, or
+// what's stored for the evening.
 pub spec fn Forecast.lacking_watt_hours(self, group: Group) -> Int {
   @needs(group).watt_hours
     + @needs(group).late_watt_hours
     + @due(:essentials)
     - @stock()
-    - if group == :essentials { @battery_reserve() } else { 0 }
+    + if group == :essentials { -@battery_reserve() } else { @evening_due() }
 }
 
 // The charge that a group may draw on. The rest is held for the essential lines.
@@ -265,7 +290,11 @@ pub spec fn Forecast.fuel_watt_hours(self) -> Int {
 // The energy that there would then be for the lines that are on, and the neighborhoods that are
 // off.
 spec fn Forecast.fueled_watt_hours(self) -> Int {
-  @stock() + @fuel_watt_hours() - @due(:essentials) - @needs(:essentials).unlit_watt_hours
+  @stock()
+    + @fuel_watt_hours()
+    - @due(:essentials)
+    - @evening_due()
+    - @needs(:essentials).unlit_watt_hours
 }
 
 // Whether that's enough to bring back every dark neighborhood, in nobody's place.

@@ -26,8 +26,9 @@ data Need {
   unlit_watt_hours: Total = 0,
   // For the rest of the horizon, if some are only planned until bedtime.
   late_watt_hours: Total = 0,
-  // Over a whole night.
+  // Over a whole night, and the neighborhoods' part of that before any bedtime.
   night_watt_hours: Total = 0,
+  evening_watt_hours: Total = 0,
 }
 
 spec fn Need.needs(self) -> Needs {
@@ -38,6 +39,7 @@ spec fn Need.needs(self) -> Needs {
     unlit_watt_hours: @unlit_watt_hours,
     late_watt_hours: @late_watt_hours,
     night_watt_hours: @night_watt_hours,
+    evening_watt_hours: @evening_watt_hours,
   }
 }
 
@@ -84,6 +86,7 @@ fn need_of(circuits: [Circuit], least: Kind, reach: Int) -> Need {
     invariant need.watts <= at * most_watts and need.night_watt_hours <= at * most_watt_hours
     invariant need.unlit_watt_hours <= need.watt_hours <= at * most_watt_hours
     invariant need.late_watt_hours <= at * most_watt_hours
+    invariant need.evening_watt_hours <= at * most_watt_hours
 
     if not circuit.is_among(least) { continue }
     need.has_lines = true
@@ -91,6 +94,7 @@ fn need_of(circuits: [Circuit], least: Kind, reach: Int) -> Need {
     need.watt_hours += circuit.load.watt_hours
     need.late_watt_hours += circuit.late_watt_hours
     need.night_watt_hours += circuit.night_watt_hours
+    need.evening_watt_hours += circuit.evening_watt_hours
     if not circuit.is_on() { need.unlit_watt_hours += circuit.load.watt_hours }
   }
 
@@ -190,7 +194,15 @@ fn Outlook.due(self, need: Need) -> Int {
   @battery.reserve_watt_hours + @daylight.share_due(@now, u32(min(need.night_watt_hours, room)))
 }
 
-// The charge that isn't being held for essential lines.
+// What has to be left on top of the essential lines' due, for the neighborhoods' evening.
+fn Outlook.evening_due(self) -> Int {
+  room = Int(@battery.capacity_watt_hours) - @battery.reserve_watt_hours
+  left = max(room - @essential.night_watt_hours, 0)
+  @daylight.afternoon_share_due(@now, u32(min(@village.evening_watt_hours, left)))
+}
+
+// The charge that isn't being held for essential lines. What's stored for the evening is part of
+// it, so that it can supply a surge.
 fn Outlook.free_charge(self) -> Amount {
   @charge - @due(@essential) - if @daylight.has(@now) { 0 } else { @essential.watt_hours }
 }
@@ -305,7 +317,7 @@ pub fn Outlook.demand(self, circuits: [Circuit]) -> Demand {
 
   // Essential lines spend the battery's reserve before they spend the fuel's.
   essential = @shortage(circuits, :essential, @charge, due - @battery.reserve_watt_hours)
-  var village = @shortage(circuits, :ordinary, @free_charge(), due)
+  var village = @shortage(circuits, :ordinary, @free_charge(), due + @evening_due())
   village.is_power_useless = village.lacks_power() and not @has_home_to_power(circuits)
   Demand {
     essential: if @essential.has_lines { essential } else { none },
@@ -332,7 +344,7 @@ pub fn Outlook.budget(self, backing: Backing) -> Budget {
 
 // The most that the lines that are on may need, while a neighborhood is among them.
 fn Outlook.ordinary_watt_hours(self, fuel_watt_hours: Amount) -> Int {
-  @stock() + fuel_watt_hours - @due(@essential) - @essential.unlit_watt_hours
+  @stock() + fuel_watt_hours - @due(@essential) - @evening_due() - @essential.unlit_watt_hours
 }
 
 // No load is within this, not even an idle one.

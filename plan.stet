@@ -55,15 +55,18 @@ pub spec fn spare_watt_hours(ahead: Forecast, engine: EngineLedger) -> Int {
 }
 
 // Takes the power that essential lines may have, and the power that the others may. A line's energy
-// comes after what's due for the more important lines, including those that are off.
+// comes after what's due for the more important lines, including those that are off, and for the
+// neighborhoods' evening.
 spec fn allowances(
   ahead: Forecast,
   engine: EngineLedger,
   essential_watts: Int,
   watts: Int,
 ) -> Allowances {
-  left_by_essentials =
-    ahead.stock() - ahead.due(:essentials) - ahead.needs(:essentials).unlit_watt_hours
+  left_by_essentials = ahead.stock()
+    - ahead.due(:essentials)
+    - ahead.evening_due()
+    - ahead.needs(:essentials).unlit_watt_hours
   village = ahead.needs(:village)
   left_by_village =
     ahead.stock() - ahead.due(:village) - village.unlit_watt_hours - village.late_watt_hours

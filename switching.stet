@@ -48,10 +48,13 @@ pub data Circuit {
   late_watt_hours: Int = 0,
   // What it would use in a whole night.
   night_watt_hours: Int = 0,
+  // The part of that before bedtime, for a neighborhood on a site that has one.
+  evening_watt_hours: Int = 0,
 }
   where 0 <= load.watts <= most_watts and 0 <= surge_watts <= 2 * most_watts,
     0 <= load.watt_hours <= most_watt_hours and 0 <= night_watt_hours <= most_watt_hours,
     0 <= late_watt_hours <= most_watt_hours - load.watt_hours,
+    0 <= evening_watt_hours <= night_watt_hours,
     0 <= dark_seconds,
     state != :worth_a_try or kind != :essential
 
@@ -71,6 +74,7 @@ pub spec fn Circuit.estimate(self) -> Estimate {
     watt_hours: @load.watt_hours,
     late_watt_hours: @late_watt_hours,
     night_watt_hours: @night_watt_hours,
+    evening_watt_hours: @evening_watt_hours,
   }
 }
 

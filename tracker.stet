@@ -192,6 +192,8 @@ pub fn Tracker.circuit(
 
   watt_hours = if planned == horizon { whole_watt_hours } else { @profile.watt_hours(planned) }
 
+  evening = if line.kind == :ordinary { daylight.evening_span() } else { none }
+
   Circuit {
     kind: line.kind,
     state: @state(line, meter),
@@ -201,5 +203,6 @@ pub fn Tracker.circuit(
     surge_watts: @surge_watts(line, now),
     late_watt_hours: whole_watt_hours - watt_hours,
     night_watt_hours: @profile.watt_hours(daylight.night()),
+    evening_watt_hours: if evening is some(span) { @profile.watt_hours(span) } else { 0 },
   }
 }

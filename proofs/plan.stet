@@ -7,7 +7,8 @@ pub spec fn are_sound(lines: [Estimate]) -> Bool {
     line.watts >= 0
       and line.watt_hours >= 0
       and line.late_watt_hours >= 0
-      and line.night_watt_hours >= 0
+      and 0 <= line.evening_watt_hours <= line.night_watt_hours
+      and (if line.kind != :ordinary { line.evening_watt_hours == 0 })
       and not (line.is_on and line.is_waiting)
       and (if line.is_ready { line.is_waiting })
   }
