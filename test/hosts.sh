@@ -35,3 +35,34 @@ awk '
   $1 == "Overloads:" { expect($2 == 0, "no load or surge trips the inverter") }
   END { exit failed || checks != 11 }
 ' dist/month.txt
+
+# With no bedtime, the month is just what it was before there were bedtimes.
+diff test/month.txt dist/month.txt
+
+dist/daemon 22:00 > dist/bedtime.txt
+cat dist/bedtime.txt
+
+# The row for the evenings has nothing under the generator.
+awk '
+  function expect(is_true, what) { checks++; if (!is_true) { print "FAILED: " what; failed = 1 } }
+  $1 == "Total" {
+    least = most = $5
+    for (i = 6; i <= 8; i++) { if ($i < least) least = $i; if ($i > most) most = $i }
+    expect($3 == 0, "the clinic is never dark")
+    expect(most - least <= 120, "the neighborhoods share their dark time to within two hours")
+    expect($5 + $6 + $7 + $8 <= 30000, "the month has at most 30,000 dark minutes")
+  }
+  $1 == "Evenings" { expect($4 + $5 + $6 + $7 <= 4400, "the evenings have at most 4,400 dark minutes") }
+  $1 == "After" { expect($3 == 0, "the generator never runs from bedtime until morning") }
+  $1 == "Overloads:" { expect($2 == 0, "no load or surge trips the inverter") }
+  END { exit failed || checks != 6 }
+' dist/bedtime.txt
+
+for bedtime in 17:59 8:00 24:00 22:60 22 22:00pm ''; do
+  status=0
+  dist/daemon "$bedtime" > dist/refused.txt 2>&1 || status=$?
+  if [ $status != 1 ] || ! grep -q '^daemon: the bedtime has to be' dist/refused.txt; then
+    echo "FAILED: a bedtime of '$bedtime' is refused"
+    exit 1
+  fi
+done

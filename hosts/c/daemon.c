@@ -1,5 +1,5 @@
 // A minigrid's daemon, run against a simulated village. It prints a line for each day. To control a
-// real one, replace village.c.
+// real one, replace village.c. It may be given a bedtime, as in `daemon 22:00`.
 #include <stdio.h>
 #include <stdlib.h>
 #include "village.h"
@@ -9,8 +9,22 @@ static void die(const char *why) {
   exit(1);
 }
 
+static void set_bedtime(const char *text) {
+  unsigned hour, minute;
+  char extra;
+  if (sscanf(text, "%2u:%2u%c", &hour, &minute, &extra) != 2 || hour > 23 || minute > 59) {
+    die("the bedtime has to be a time from 0:00 to 23:59");
+  }
+
+  village_site.bedtime_minute.is_some = true;
+  village_site.bedtime_minute.value = hour * 60 + minute;
+}
+
 static rationer_Rationer start(void) {
   rationer_RationerOrBadSite made = rationer_Rationer_new(&village_site);
+  if (made.kind == rationer_RationerOrBadSite_failed && made.failed.kind == rationer_BadSite_bad_bedtime) {
+    die("the bedtime has to be at least an hour after the evening time, and be before the morning time");
+  }
   if (made.kind != rationer_RationerOrBadSite_ok) die("the site was refused");
   return made.ok;
 }
@@ -59,12 +73,21 @@ static void print_minutes(const Tally *since) {
   putchar('\n');
 }
 
-int main(void) {
+static void print_around_bedtime(void) {
+  printf("Evenings%11s", "");
+  for (int line = 0; line < LINE_COUNT; line++) printf("%10ld", village_tally.evening_dark_minutes[line]);
+  printf("\nAfter bedtime%6ld\n", village_tally.late_generator_minutes);
+}
+
+int main(int argc, char **argv) {
+  if (argc > 2) die("the only argument is a bedtime, such as 22:00");
+  if (argc == 2) set_bedtime(argv[1]);
+  rationer_Rationer rationer = start();
+
   printf("Minutes that the generator ran, and that each line was off\nDay   Sun Generator");
   for (int line = 0; line < LINE_COUNT; line++) printf("%10s", line_names[line]);
   putchar('\n');
 
-  rationer_Rationer rationer = start();
   for (int day = 1; day <= 28; day++) {
     Tally before = village_tally;
     printf("%3d %4d%%", day, village_sunshine());
@@ -80,6 +103,7 @@ int main(void) {
 
   printf("Total    ");
   print_minutes(&(Tally){0});
+  if (village_site.bedtime_minute.is_some) print_around_bedtime();
   printf("Starts, cuts%7ld", village_tally.generator_starts);
   for (int line = 0; line < LINE_COUNT; line++) printf("%10ld", village_tally.cuts[line]);
   printf("\nOverloads: %ld\n", village_tally.overloads);

@@ -108,6 +108,30 @@ static void test_the_generator_is_ordered(void) {
   rationer_drop_Rationer(&rationer);
 }
 
+static void test_a_bedtime_is_kept_or_refused(void) {
+  rationer_Rationer plain = start();
+  rationer_Site with_bedtime = site;
+  with_bedtime.bedtime_minute.is_some = true;
+  with_bedtime.bedtime_minute.value = 12 * 60;
+  rationer_RationerOrBadSite made = rationer_Rationer_new(&with_bedtime);
+  EXPECT(made.kind == rationer_RationerOrBadSite_failed && made.failed.kind == rationer_BadSite_bad_bedtime);
+
+  // A bedtime of midnight isn't the same as the zeroed field of a site that has none.
+  with_bedtime.bedtime_minute.value = 0;
+  made = rationer_Rationer_new(&with_bedtime);
+  EXPECT(made.kind == rationer_RationerOrBadSite_ok);
+
+  reading.minute_of_day = 60;
+  reading.charge_watt_hours = 20000;
+  reading.fuel_milliliters = 50000;
+  rationer_Orders quiet = step(&made.ok), usual = step(&plain);
+  EXPECT(!quiet.run_generator && usual.run_generator);
+  rationer_drop_Orders(&quiet);
+  rationer_drop_Orders(&usual);
+  rationer_drop_Rationer(&made.ok);
+  rationer_drop_Rationer(&plain);
+}
+
 static void test_history_survives_a_restart(void) {
   rationer_Rationer before = start(), after = start();
   meters[NORTH] = (rationer_Meter){rationer_Switch_locked_out, 0};
@@ -157,7 +181,7 @@ static void test_a_huge_site(void) {
 }
 
 // The sums are at their largest with the most lines, each drawing all it can through the longest night.
-static void test_the_largest_site(void) {
+static void test_the_largest_site(bool has_bedtime) {
   enum { COUNT = 1000000 };
   static rationer_Line many_lines[COUNT + 1];
   static rationer_Meter many_meters[COUNT];
@@ -169,6 +193,8 @@ static void test_the_largest_site(void) {
   rationer_Site largest = site;
   largest.morning_minute = 0;
   largest.evening_minute = 1;
+  largest.bedtime_minute.is_some = has_bedtime;
+  largest.bedtime_minute.value = 1439;
   largest.lines = (rationer_LineList){many_lines, COUNT + 1, 0};
   rationer_RationerOrBadSite made = rationer_Rationer_new(&largest);
   EXPECT(made.kind == rationer_RationerOrBadSite_failed && made.failed.kind == rationer_BadSite_too_many_lines);
@@ -217,9 +243,11 @@ int main(void) {
   test_a_line_is_restored();
   test_a_line_is_too_large_until_it_is_reset();
   test_the_generator_is_ordered();
+  test_a_bedtime_is_kept_or_refused();
   test_history_survives_a_restart();
   test_a_huge_site();
-  test_the_largest_site();
+  test_the_largest_site(false);
+  test_the_largest_site(true);
   test_bad_input_is_refused();
   test_an_unknown_state_stops_the_call();
 }

@@ -16,7 +16,7 @@ static rationer_Line lines[LINE_COUNT] = {
   {.id = 7, .kind = rationer_Kind_flexible, .usual_watts = 3000, .starting_watts = 6000},
 };
 
-const rationer_Site village_site = {
+rationer_Site village_site = {
   .lines = {lines, LINE_COUNT, 0},
   .battery = {.capacity_watt_hours = 70000, .reserve_watt_hours = 2000, .max_watts = 14000},
   .generator = {.watts = 8000, .milliliters_per_hour = 2800, .reserve_milliliters = 8000},
@@ -96,9 +96,20 @@ void village_run_generator(bool should_run) {
   is_generator_running = should_run;
 }
 
+static long since_evening(long minute) { return (minute + MINUTES_PER_DAY - village_site.evening_minute) % MINUTES_PER_DAY; }
+
+static void count_around_bedtime(long bedtime) {
+  if (since_evening(now) < since_evening(bedtime)) {
+    for (int line = 0; line < LINE_COUNT; line++) village_tally.evening_dark_minutes[line] += !is_lit[line];
+  } else if (since_evening(now) < since_evening(MORNING)) {
+    village_tally.late_generator_minutes += is_generator_running;
+  }
+}
+
 void village_wait_a_minute(void) {
   count_overload(load_watts());
   for (int line = 0; line < LINE_COUNT; line++) village_tally.dark_minutes[line] += !is_lit[line];
+  if (village_site.bedtime_minute.is_some) count_around_bedtime(village_site.bedtime_minute.value);
 
   // The battery gives back nine tenths of what it's given.
   double surplus = (fresh_watts() - load_watts()) / 60;

@@ -4,13 +4,17 @@
 enum { CLINIC, WATER_PUMP, MARKET, RIVERSIDE, HILLTOP, SCHOOL_ROAD, GRAIN_MILL, LINE_COUNT };
 
 extern const char *const line_names[LINE_COUNT];
-extern const rationer_Site village_site;
+
+// It has no bedtime, unless the daemon sets one before it starts.
+extern rationer_Site village_site;
 
 // What has really happened, by the village's own count and not the library's.
 typedef struct {
   long dark_minutes[LINE_COUNT];
   long cuts[LINE_COUNT];
   long generator_minutes, generator_starts;
+  // With a bedtime: the dark minutes in the evening, and the generator's from bedtime until morning.
+  long evening_dark_minutes[LINE_COUNT], late_generator_minutes;
   // Minutes in which the load, or a surge, was more than could be supplied.
   long overloads;
 } Tally;
