@@ -1,6 +1,6 @@
 // A site with a bedtime, which stores the evening, lights it first, and then keeps quiet.
 
-import ./bench { Bench, Night, clinic, mill, north, site_without_mill, small_site, south }
+import ./bench { Bedtime, Bench, Night, clinic, mill, north, site_without_mill, small_site, south }
 import ./rationer { Orders, Rationer }
 import ./site { Site }
 
@@ -251,4 +251,30 @@ test "no evening is stored for a neighborhood that's locked out" {
   var bench = Bench { ..bench_at(at(15), 0), solar: 2000 }
   bench.meters[south].state = :locked_out
   expect bench.step().shortfall_watt_hours == 13_200 + 2400
+}
+
+type Draw = u32 where it <= 4000
+type Spare = u32 where it <= 40_000
+
+// The homes may draw more or less than is expected of them, and may need the generator's power.
+test "a night whose battery can carry the clinic is quiet from bedtime, and the clinic stays lit" (
+  bedtime: Bedtime,
+  usual_watts: [Draw; 2],
+  drawn_watts: [Draw; 2],
+  inverter_watts: Draw,
+  spare_charge: Spare,
+  fuel: Spare,
+) {
+  var site = with_bedtime(bedtime % 1440)
+  site.battery.max_watts = 1000 + inverter_watts
+  for home in [north, south] { site.lines[home].usual_watts = usual_watts[home - north] }
+  var night = Night(site, 18, 16_000 + spare_charge, fuel)
+  for home in [north, south] { night.bench.meters[home].watts = drawn_watts[home - north] }
+
+  for minute in 18 * 60..32 * 60 {
+    orders = night.run_a_minute()
+    if minute >= bedtime { expect not orders.any(each => each.run_generator) }
+  }
+
+  expect night.bench.dark_minutes(clinic) == 0
 }

@@ -23,6 +23,14 @@ pub fn small_site() -> Site {
   }
 }
 
+// Any bedtime that the small site could have, counted on past midnight.
+pub type Bedtime = u16 where 19 * 60 <= it < 32 * 60
+
+// The site as it is, and then with this bedtime.
+pub fn each_with(site: Site, bedtime: Bedtime) -> Site {
+  Site { ..site, bedtime_minute: each(none, bedtime % 1440) }
+}
+
 // The clinic and the two neighborhoods alone.
 pub fn site_without_mill() -> Site {
   var site = small_site()

@@ -1,6 +1,8 @@
 // What a switch that won't close may cost the rest of the village.
 
-import ./bench { Night, clinic, mill, north, site_without_mill, small_site, south }
+import ./bench {
+  Bedtime, Night, clinic, each_with, mill, north, site_without_mill, small_site, south,
+}
 import ./rationer { Orders }
 import ./site { Site, Switch }
 
@@ -62,8 +64,9 @@ test "a neighborhood or mill that won't close costs the others no more than if i
   hour: Hour,
   kilowatt_hours: Kilo,
   liters: Kilo,
+  bedtime: Bedtime,
 ) {
-  var site = small_site()
+  var site = each_with(small_site(), bedtime)
   for at, feeder in feeders {
     site.lines[at].usual_watts = 100 * feeder.draw
     site.lines[at].starting_watts = 300 * feeder.starting

@@ -1,6 +1,6 @@
 // Nights with a battery that's too small for them, when fuel is wasted unless it lights someone.
 
-import ./bench { Bench, Night, clinic, north, site_without_mill, south }
+import ./bench { Bedtime, Bench, Night, clinic, each_with, north, site_without_mill, south }
 import ./rationer { Orders }
 import ./site { Line, Site }
 
@@ -91,8 +91,10 @@ test "the generator isn't started or kept running without work, or a line to bri
   has_clinic: Bool,
   kilowatt_hours: Kilo,
   liters: Kilo,
+  bedtime: Bedtime,
 ) {
-  expect_no_idle_runs(village(homes, if has_clinic { 1000 } else { 0 }, kilowatt_hours), liters)
+  site = village(homes, if has_clinic { 1000 } else { 0 }, kilowatt_hours)
+  expect_no_idle_runs(each_with(site, bedtime), liters)
 }
 
 // At 6 pm, the battery's spare 1 kWh can't carry the homes for half an hour, and both are cut.

@@ -1,6 +1,6 @@
 // Whole nights with a battery that drains, and readings that no sane meter would give.
 
-import ./bench { Bench, clinic, north, small_site, south }
+import ./bench { Bedtime, Bench, clinic, each_with, north, small_site, south }
 import ./rationer { Orders, Rationer }
 import ./site { Battery, Generator, Kind, Line, Meter, Reading, Site, Switch }
 
@@ -28,8 +28,14 @@ fn run_night(edit bench: Bench, dies_at: Int) {
   }
 }
 
-fn village(charge: u32, fuel: u32, north_watts: u32, south_watts: u32) -> Bench {
-  var bench = Bench { ..Bench.new(), charge, fuel }
+fn village(
+  charge: u32,
+  fuel: u32,
+  north_watts: u32,
+  south_watts: u32,
+  site: Site = small_site(),
+) -> Bench {
+  var bench = Bench { ..Bench.new(site), charge, fuel }
   (bench.meters[north].watts, bench.meters[south].watts) = (north_watts, south_watts)
   bench
 }
@@ -41,8 +47,10 @@ test "a battery that could carry the clinic until morning does, whatever else go
   north_watts: Draw,
   south_watts: Draw,
   dies_at: u8,
+  bedtime: Bedtime,
 ) {
-  var bench = village(10_200 + extra, fuel, north_watts, south_watts)
+  site = each_with(small_site(), bedtime)
+  var bench = village(10_200 + extra, fuel, north_watts, south_watts, site)
   run_night(edit bench, dies_at)
   expect bench.dark_minutes(clinic) == 0 and bench.charge > 0
 }
@@ -71,8 +79,10 @@ test "a run for the neighborhoods ends at the fuel reserve" (
   spare: Fuel,
   north_watts: Draw,
   south_watts: Draw,
+  bedtime: Bedtime,
 ) {
-  var bench = village(12_000 + extra, 5000 + spare, north_watts, south_watts)
+  site = each_with(small_site(), bedtime)
+  var bench = village(12_000 + extra, 5000 + spare, north_watts, south_watts, site)
   run_night(edit bench, 999)
   expect bench.fuel > 5000 - 167
 }
