@@ -57,3 +57,8 @@ pub fn Profile.watt_hours(self, span: Span) -> Int {
 
   watt_minutes.ceil_div(60)
 }
+
+pub proof fn Profile.shorter_takes_less(self, part: Span, whole: Span) {
+  require part.start == whole.start, part.minutes <= whole.minutes
+  claim @watt_hours(part) <= @watt_hours(whole)
+}

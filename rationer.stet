@@ -201,6 +201,10 @@ export fn Rationer.step(edit self, reading: Reading) -> Orders fails BadReading 
 
   claim if succeeds and result.run_generator { reading.fuel_milliliters > 0 }
   claim if succeeds { rules.saves_fuel_reserve(result.run_generator, ahead) }
+  claim if succeeds {
+    rules.keeps_night_quiet(result.run_generator, ahead, generator)
+  }
+
   claim if succeeds { rules.wastes_no_fuel(result.run_generator, ahead, generator) }
   claim if succeeds {
     result.run_generator == rules.needs_generator(ahead, generator)
@@ -222,6 +226,14 @@ export fn Rationer.step(edit self, reading: Reading) -> Orders fails BadReading 
 
   claim if succeeds {
     rules.keeps_others_off_fuel_reserve(result.cuts, result.restore, ahead)
+  }
+
+  claim if succeeds {
+    rules.needs_no_fuel_after_bedtime(result.cuts, result.restore, ahead)
+  }
+
+  claim if succeeds {
+    rules.serves_village_before_flexible(result.cuts, result.restore, ahead)
   }
 
   claim if succeeds { rules.spares_village_in_plenty(result.cuts, ahead) }
@@ -312,6 +324,14 @@ export fn Rationer.step(edit self, reading: Reading) -> Orders fails BadReading 
   )
 
   proof plan.does_no_harm(
+    ahead,
+    @engine.ledger(),
+    reading.is_generator_running,
+    orders.cuts,
+    orders.restore,
+  )
+
+  proof plan.flexible_comes_last(
     ahead,
     @engine.ledger(),
     reading.is_generator_running,

@@ -193,14 +193,34 @@ pub spec fn needs_generator(ahead: Forecast, engine: EngineLedger) -> Bool {
     and (for_essentials or for_village)
 }
 
-// The fuel reserve is burned only while essential lines lack power, or have less energy to spare
-// than the generator makes in a quarter of an hour.
+// Whether essential lines lack power, or have less energy to spare than the generator makes in a
+// quarter of an hour.
+spec fn are_essentials_short(ahead: Forecast) -> Bool {
+  ahead.lines.any(line => line.is_in(:essentials))
+    and (ahead.lacking_watts(:essentials) > 0
+      or ahead.needs_boost(:essentials, :essentials)
+      or -4 * ahead.lacking_watt_hours(:essentials) < ahead.site.generator.watts)
+}
+
+// The fuel reserve is burned only while essential lines are short.
 pub spec fn saves_fuel_reserve(run_generator: Bool, ahead: Forecast) -> Bool {
   if run_generator and ahead.fuel <= ahead.site.generator.reserve_milliliters {
-    ahead.lines.any(line => line.is_in(:essentials))
-      and (ahead.lacking_watts(:essentials) > 0
-        or ahead.needs_boost(:essentials, :essentials)
-        or -4 * ahead.lacking_watt_hours(:essentials) < ahead.site.generator.watts)
+    are_essentials_short(ahead)
+  }
+}
+
+// Whether a clock that ran on from `start` would come to `minute` before it came to `end`.
+spec fn is_between(start: Int, minute: Int, end: Int) -> Bool {
+  if start <= end { start <= minute < end } else { minute >= start or minute < end }
+}
+
+// From bedtime until morning, the generator is ordered only for essential lines, or to finish its
+// shortest run. In the 29 minutes before, it's started only for them.
+pub spec fn keeps_night_quiet(run_generator: Bool, ahead: Forecast, engine: EngineLedger) -> Bool {
+  bedtime = ahead.site.bedtime_minute else return true
+  quiet_from = if engine.is_ordered { Int(bedtime) } else { (Int(bedtime) + 1440 - 29) % 1440 }
+  if run_generator and is_between(quiet_from, ahead.now, ahead.site.morning_minute) {
+    are_essentials_short(ahead) or (engine.is_ordered and engine.since_order < 30m)
   }
 }
 
@@ -267,6 +287,33 @@ pub spec fn provides_for_essentials(
     if line.kind != :essential and is_given_power(at, line, cuts, restore) {
       ahead.needs(:essentials).watt_hours + ahead.due(:essentials)
         <= ahead.stock() + if has_failed { 0 } else { spare_fuel_watt_hours(ahead) }
+    }
+  }
+}
+
+// On a night with a bedtime, no other line has power unless the battery, with what the generator
+// can make by bedtime, is projected to carry the essential lines until morning and keep its
+// reserve.
+pub spec fn needs_no_fuel_after_bedtime(cuts: [Size], restore: Size?, ahead: Forecast) -> Bool {
+  Site { battery, generator, morning_minute, evening_minute, .. } = ahead.site
+  bedtime = ahead.site.bedtime_minute else return true
+  is_evening = is_between(evening_minute, ahead.now, bedtime)
+  minutes = if is_evening { (bedtime + 1440 - ahead.now) % 1440 } else { 0 }
+  made = min(minutes * generator.watts / 60, spare_fuel_watt_hours(ahead))
+  is_night = is_between(evening_minute, ahead.now, morning_minute)
+  every at, line in ahead.lines {
+    if is_night and line.kind != :essential and is_given_power(at, line, cuts, restore) {
+      ahead.needs(:essentials).watt_hours + battery.reserve_watt_hours <= ahead.charge + made
+    }
+  }
+}
+
+// No flexible line has power while the village lacks energy, even if that's only for the evening
+// that's being stored, or for the hours after bedtime.
+pub spec fn serves_village_before_flexible(cuts: [Size], restore: Size?, ahead: Forecast) -> Bool {
+  every at, line in ahead.lines {
+    if line.kind == :flexible and is_given_power(at, line, cuts, restore) {
+      ahead.lacking_watt_hours(:village) <= 0
     }
   }
 }

@@ -55,6 +55,7 @@ pub data Circuit {
     0 <= load.watt_hours <= most_watt_hours and 0 <= night_watt_hours <= most_watt_hours,
     0 <= late_watt_hours <= most_watt_hours - load.watt_hours,
     0 <= evening_watt_hours <= night_watt_hours,
+    kind == :ordinary or late_watt_hours == evening_watt_hours == 0,
     0 <= dark_seconds,
     state != :worth_a_try or kind != :essential
 

@@ -193,6 +193,8 @@ pub fn Tracker.circuit(
   watt_hours = if planned == horizon { whole_watt_hours } else { @profile.watt_hours(planned) }
 
   evening = if line.kind == :ordinary { daylight.evening_span() } else { none }
+  proof @profile.shorter_takes_less(planned, horizon)
+  proof @profile.shorter_takes_less(evening else daylight.night(), daylight.night())
 
   Circuit {
     kind: line.kind,

@@ -8,7 +8,7 @@ pub spec fn are_sound(lines: [Estimate]) -> Bool {
       and line.watt_hours >= 0
       and line.late_watt_hours >= 0
       and 0 <= line.evening_watt_hours <= line.night_watt_hours
-      and (if line.kind != :ordinary { line.evening_watt_hours == 0 })
+      and (if line.kind != :ordinary { line.evening_watt_hours == 0 and line.late_watt_hours == 0 })
       and not (line.is_on and line.is_waiting)
       and (if line.is_ready { line.is_waiting })
   }
@@ -52,7 +52,54 @@ pub proof fn is_ranked(ahead: Forecast, engine: EngineLedger, is_running: Bool) 
     ahead.solar_watts >= 0
   claim Plan.new(ahead, engine, is_running).keep.are_ranked()
 
-  prove 0 <= ahead.needs(:essentials).night_watt_hours <= ahead.needs(:village).night_watt_hours
+  village_due_has_evening(ahead)
+}
+
+// The evening is part of the village's night, and falls due later. So what's held back from a
+// flexible line includes it.
+proof fn village_due_has_evening(ahead: Forecast) {
+  require are_sound(ahead.lines), rules.is_valid(ahead.site), 0 <= ahead.now < 1440
+  claim 0 <= ahead.evening_due() <= ahead.due(:village) - ahead.due(:essentials)
+
+  spec night = ahead.needs(:essentials).night_watt_hours
+  spec village = ahead.needs(:village)
+  spec room = ahead.site.battery.capacity_watt_hours - ahead.battery_reserve()
+  spec morning = ahead.site.morning_minute
+  spec evening = ahead.site.evening_minute
+  spec halfway = (morning + evening) / 2
+  spec end = ahead.now + forecast.horizon(ahead.site, ahead.now)
+  prove 0 <= night and 0 <= village.evening_watt_hours <= village.night_watt_hours - night
+  if morning <= ahead.now < evening and end > halfway and night < room {
+    shares_add_up(
+      night,
+      min(village.evening_watt_hours, room - night),
+      min(village.night_watt_hours, room),
+      morning,
+      halfway,
+      end,
+      evening,
+    )
+  }
+}
+
+proof fn shares_add_up(
+  early: Int,
+  late: Int,
+  whole: Int,
+  start: Int,
+  later: Int,
+  now: Int,
+  end: Int,
+) {
+  require early >= 0, late >= 0, early + late <= whole, start <= later < now <= end
+
+  spec late_share = late * (now - later) / (end - later)
+  claim 0 <= late_share
+  claim early * (now - start) / (end - start) + late_share <= whole * (now - start) / (end - start)
+
+  prove (now - later) * (end - start) <= (now - start) * (end - later)
+  prove late_share * (end - later) * (end - start) <= late * (now - start) * (end - later)
+  prove late_share * (end - start) <= late * (now - start)
 }
 
 pub proof fn does_no_harm(
@@ -79,6 +126,7 @@ pub proof fn does_no_harm(
   claim rules.keeps_flexible_off_fuel(cuts, restore, engine.is_ordered, ahead)
   claim rules.provides_for_essentials(cuts, restore, engine.has_failed, ahead)
   claim rules.keeps_others_off_fuel_reserve(cuts, restore, ahead)
+  claim rules.needs_no_fuel_after_bedtime(cuts, restore, ahead)
 
   spec lines = ahead.lines
   spec generator = ahead.site.generator
@@ -96,11 +144,49 @@ pub proof fn does_no_harm(
   }
 
   prove essentials.unlit_watt_hours <= ahead.needs(:village).unlit_watt_hours
-  prove ahead.due(:essentials) <= ahead.due(:village)
+  village_due_has_evening(ahead)
+  fuel_ends_at_bedtime(ahead, engine)
+  prove essentials.late_watt_hours == 0
   prove if every at, line in lines {
     if line.kind == :essential and line.is_on { stays_on(at, cuts, lines) }
   } {
     essentials.watt_hours - essentials.unlit_watt_hours <= draw_after(cuts, lines).watt_hours
+  }
+}
+
+proof fn fuel_ends_at_bedtime(ahead: Forecast, engine: EngineLedger) {
+  require rules.is_valid(ahead.site), 0 <= ahead.now < 1440
+  claim spare_watt_hours(ahead, engine) <= ahead.running_minutes() * ahead.site.generator.watts / 60
+}
+
+pub proof fn flexible_comes_last(
+  ahead: Forecast,
+  engine: EngineLedger,
+  is_running: Bool,
+  cuts: [Size],
+  restore: Size?,
+) {
+  spec lines = ahead.lines
+
+  require are_sound(lines), rules.is_valid(ahead.site), 0 <= ahead.now < 1440
+  require Plan.new(ahead, engine, is_running).covers(cuts, restore)
+  require every at, line in lines {
+    if line.kind != :flexible and line.is_on and not stays_on(at, cuts, lines) {
+      every other, each in lines {
+        if each.kind == :flexible and each.is_on { cuts.any(cut => cut == other) }
+      }
+    }
+  }
+
+  claim rules.serves_village_before_flexible(cuts, restore, ahead)
+
+  spec village = ahead.needs(:village)
+  village_due_has_evening(ahead)
+  cuts_only_lessen(cuts, cuts, lines)
+  prove if every at, line in lines {
+    if line.kind != :flexible and line.is_on { stays_on(at, cuts, lines) }
+  } {
+    village.watt_hours - village.unlit_watt_hours <= draw_after(cuts, lines).watt_hours
   }
 }
 
