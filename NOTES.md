@@ -1,7 +1,11 @@
 # Notes
 
 ## Open questions
-None.
+- **Should a start for a dark neighborhood leave 10 minutes out of the time until bedtime, as it
+  does out of the fuel?** Taken as no. So beside a full battery, one that only just has the energy
+  until bedtime can lose it during its rest, and the generator then runs its 30 minutes for nobody.
+  That takes a battery with little over the essential lines' night. The alternative refuses some
+  starts that would have lit a home.
 
 ## Rules that must always hold
 1. The clinic never loses power while a neighborhood still has it: an essential line is cut only
@@ -132,6 +136,8 @@ bedtime.
 - From bedtime until morning, it isn't started or kept running for neighborhoods, whether they lack
   energy or power, except to finish its shortest run. They share what the battery can spare until
   morning, as on a night with no spare fuel.
+- A run that's under way at bedtime goes on for essential lines as any other would, until they have
+  15 minutes of its output over.
 
 Restarts:
 - Dark time and learned demand are saved. Timers, faults and the bedtime aren't.

@@ -13,6 +13,33 @@ That runs a simulated village through a rainy month, and prints each day's gener
 line's dark minutes. Start your own daemon from hosts/c/daemon.c. The header, dist/c/rationer.h,
 explains every field.
 
+## A bedtime
+A site may set a bedtime, to light the evening first and keep the night quiet:
+
+    site.bedtime_minute.is_some = true;
+    site.bedtime_minute.value = 22 * 60;
+
+It has to be at least an hour after `evening_minute` and be before the next `morning_minute`, or
+`new` refuses it as `bad_bedtime`. A daemon that leaves the field zeroed has none. It isn't saved.
+
+The afternoon then stores what the neighborhoods usually take from the evening time until bedtime,
+and in the evening they need energy only until bedtime. From then until morning, the generator is
+started only for essential lines. To run the demo with a bedtime:
+
+    dist/daemon 22:00
+
+That prints two more rows: each line's dark minutes in the evenings, and the generator's minutes
+from bedtime until morning.
+
+| Minutes in the demo's month | No bedtime | Bedtime at 22:00 |
+|-|-:|-:|
+| Neighborhoods dark from 17:00 to 22:00 | 7,431 | 3,955 |
+| Neighborhoods dark in all | 24,497 | 28,641 |
+| Generator running from 22:00 to 8:00 | 192 | 0 |
+
+**A bedtime has its costs.** There's more dark time in all. Neighborhoods are cut on dull
+afternoons, to store their evening. And homes can be dark after bedtime with fuel in the tank.
+
 ## Calling it
 | Call | When |
 |-|-|
@@ -32,7 +59,8 @@ or has a fault, **or the library will switch it back on.** Free what you're give
 Show the operator each step's `faulty_lines` and `too_large_lines`. A line is too large to start if
 it's essential or ordinary, it's off but not locked out, and its estimated surge is more than the
 panels, the inverter's rating and an ordered generator could supply beside the essential and stuck
-lines that are on. The list changes no order.
+lines that are on. The list changes no order. After bedtime it includes any dark neighborhood that
+could only be started with the generator, and that needs no reset.
 
 A line learns only while it's on, and estimates don't fade. So **only a reset frees such a line from
 a learned draw,** and correcting its `usual_watts` isn't enough once there's a saved history. A
@@ -88,6 +116,18 @@ The generator:
 - While it's ordered, no flexible line is restored, and each one that's on is cut unless it's stuck.
   One may later run on charge that the generator left in the battery.
 
+With a bedtime:
+- From bedtime until morning, the generator is ordered only to finish its shortest run, or while
+  essential lines lack power or have less than 15 minutes of its output to spare. In the 29 minutes
+  before bedtime, it's started only for them.
+- From the evening time until morning, no other line is left on or restored unless it's stuck, or
+  the battery, with what the spare fuel can make by bedtime, is projected to carry the essential
+  lines until morning and keep its reserve.
+- No flexible line is left on or restored while there's a shortfall, unless it's stuck. That counts
+  the evening that's being stored, and the hours after bedtime.
+- The plan and the shortfall in the other rules store the evening, and plan the neighborhoods until
+  bedtime, as NOTES.md describes.
+
 Records and reports:
 - A line's dark time is the time for which readings showed it off or locked out, in the current day
   and the 27 before it. `dark_minutes` returns that, rounded down.
@@ -119,10 +159,14 @@ standard library, a few of whose claims aren't proved.
 - That the generator's rules do their job: with charge to spare, no line stays dark that it could
   start, even beside stuck switches, and it doesn't run on for a line that it can't bring back.
 - That over a whole night it isn't started or kept running for neighborhoods that stay dark, even
-  while others are on, and that one which needs its power still gets its turn.
+  while others are on, and that one which needs its power still gets its turn. NOTES.md's open
+  question has a known exception before bedtime.
 - That a line that keeps overloading, or whose meter is broken, costs the others little.
 - That a neighborhood or mill whose switch won't close costs the other lines and the generator no
   more, over a night, than if it were locked out.
+- That a bedtime lights more of the demo's evenings, and that a bad one is refused as `bad_bedtime`.
+- That a site with no bedtime gets the orders that it did before there were bedtimes. The demo's
+  month is compared with test/month.txt.
 - That room is made for a line that needs the places of several others.
 - That `load` refuses a damaged file.
 - The C callers, up to a site of a million lines. In the worst case, a step's time grows with the
@@ -130,6 +174,7 @@ standard library, a few of whose claims aren't proved.
 
 ## What's checked at run time
 A `kind` or a `state` that isn't one of the header's constants aborts the process, as does running
-out of memory, unless the call is made inside `rationer_TRY`. Nothing has been tried on real hardware.
+out of memory, unless the call is made inside `rationer_TRY`. Nothing has been tried on real
+hardware.
 
 NOTES.md has the open questions, and the timings and smaller rules.

@@ -86,7 +86,7 @@ test "from bedtime, the neighborhoods share the battery as if there were no spar
   expect first_orders(at(22), charge, 50_000) == first_orders(at(22), charge, 0, with_bedtime(none))
 }
 
-test "a surge starts the generator until half an hour before bedtime, or at any time for the clinic" {
+test "a home's surge starts the generator until half an hour before bedtime, a clinic's always" {
   (minute, is_in_time) = each(
     (at(21, 30), true),
     (at(21, 31), false),
