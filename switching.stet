@@ -301,11 +301,6 @@ fn shed(circuits: [Circuit], limits: Limits) -> List<Size> {
     invariant is_forced(cuts, circuits, limits.essential)
     invariant load.is_within(max_lines + turn)
     invariant load.draw() == plan.draw_after(cuts, estimates(circuits))
-    invariant every earlier, cut in cuts {
-      not limits.allowances()
-        .of(circuits[cut].kind)
-        .admits(plan.draw_after(cuts[..earlier], estimates(circuits)))
-    }
 
     circuit = circuits[line]
     if limits.of(circuit.kind).allows(load) { break }

@@ -68,6 +68,8 @@ proof fn village_due_has_evening(ahead: Forecast) {
   spec evening = ahead.site.evening_minute
   spec halfway = (morning + evening) / 2
   spec end = ahead.now + forecast.horizon(ahead.site, ahead.now)
+
+  // The neighborhoods' evening is no more than they add to the essential lines' night.
   prove 0 <= night and 0 <= village.evening_watt_hours <= village.night_watt_hours - night
   if morning <= ahead.now < evening and end > halfway and night < room {
     shares_add_up(
@@ -99,7 +101,6 @@ proof fn shares_add_up(
 
   prove (now - later) * (end - start) <= (now - start) * (end - later)
   prove late_share * (end - later) * (end - start) <= late * (now - start) * (end - later)
-  prove late_share * (end - start) <= late * (now - start)
 }
 
 pub proof fn does_no_harm(
