@@ -1,11 +1,13 @@
 # Notes
 
 ## Open questions
-- **Should a start for a dark neighborhood leave 10 minutes out of the time until bedtime, as it
-  does out of the fuel?** Taken as no. So beside a full battery, one that only just has the energy
-  until bedtime can lose it during its rest, and the generator then runs its 30 minutes for nobody.
-  That takes a battery with little over the essential lines' night. The alternative refuses some
-  starts that would have lit a home.
+- **May a darker neighborhood be cut ahead of one that's in its ten minutes?** Taken as no, since
+  the ticket doesn't lift rule 2. So while the ten minutes keep a neighborhood on, those that have
+  had more dark time stay on with it, and keep their places. The alternative saves that energy, but
+  cuts homes out of turn.
+- **Do the ten minutes hold through an overload?** The ticket doesn't list it as an exception. Taken
+  as no, by rules 2 and 5: the neighborhood is cut in its usual turn, even if cutting a darker one
+  instead would have ended the overload.
 
 ## Rules that must always hold
 1. The clinic never loses power while a neighborhood still has it: an essential line is cut only
@@ -28,7 +30,11 @@
     shortest run.
 15. Unless it's stuck on, a neighborhood has power in the evening only if the battery, with what the
     generator can make by bedtime, is projected to carry the essential lines until morning.
-16. A site with no bedtime gets the same orders as it did before there were bedtimes.
+16. The bedtime's rules don't touch a site that has no bedtime.
+17. A neighborhood that came back less than ten minutes ago is never cut to give another
+    neighborhood its turn.
+18. While no neighborhood is in its ten minutes, a step gives the same orders as it did before there
+    was such a rule.
 
 ## Other rules
 A site of more than a million lines is refused, so that no sum can overflow.
@@ -86,6 +92,19 @@ Switching:
   generator is neither started nor kept running for it. Since the switch may close after all, a try
   is followed by the usual 30 seconds in which nothing is restored.
 
+A neighborhood's ten minutes come before the rules for planning and switching, with or without a
+bedtime:
+- They last while fewer than 600 seconds have passed since the step that restored it. They end early
+  if it's cut, or if a reading shows it off or locked out. One that's on at startup or is switched
+  on by hand gets none, and nor does a mill.
+- It stays on even if the sun goes in, the charge falls, bedtime comes or another neighborhood is
+  due its turn. It may use what's being stored for the evening.
+- It's still cut at once if the plan lacks the energy for the essential lines alone, with the
+  reserves, or to make room for a dark essential line. That plan counts on the spare fuel as usual.
+- It's also cut in its turn if the village draws more than the available power.
+- It's cut after any other neighborhood with equal dark time, and before any with more. So those
+  with more stay on for as long as it does.
+
 The generator:
 - It starts as soon as a shortage of energy is foreseen, if the battery has room for half an hour of
   its output. It also starts when the village needs more power than it has, or when it makes the
@@ -133,6 +152,8 @@ bedtime.
   only on what it can make by bedtime.
 - With less than 30 minutes to go until bedtime, it isn't started for neighborhoods, and no fuel is
   counted on for them unless it's ordered. An order for essential lines in the same step counts.
+- A start for a dark neighborhood counts on all the time until bedtime. The 10 minutes that are left
+  out of the fuel aren't left out of that time.
 - From bedtime until morning, it isn't started or kept running for neighborhoods, whether they lack
   energy or power, except to finish its shortest run. They share what the battery can spare until
   morning, as on a night with no spare fuel.
@@ -140,5 +161,6 @@ bedtime.
   15 minutes of its output over.
 
 Restarts:
-- Dark time and learned demand are saved. Timers, faults and the bedtime aren't.
+- Dark time and learned demand are saved. Timers, faults, the bedtime and a neighborhood's ten
+  minutes aren't.
 - The time that a daemon was down counts only if it's passed as `elapsed_seconds`.

@@ -40,6 +40,11 @@ from bedtime until morning.
 **A bedtime has its costs.** There's more dark time in all. Neighborhoods are cut on dull
 afternoons, to store their evening. And homes can be dark after bedtime with fuel in the tank.
 
+**A start shortly before bedtime can be wasted.** Beside a full battery with little over the
+essential lines' night, the generator may be started for a neighborhood that only just has the
+energy until bedtime. That can be lost during its 5-minute rest, and the generator then runs its 30
+minutes for nobody.
+
 ## Calling it
 | Call | When |
 |-|-|
@@ -159,8 +164,8 @@ standard library, a few of whose claims aren't proved.
 - That the generator's rules do their job: with charge to spare, no line stays dark that it could
   start, even beside stuck switches, and it doesn't run on for a line that it can't bring back.
 - That over a whole night it isn't started or kept running for neighborhoods that stay dark, even
-  while others are on, and that one which needs its power still gets its turn. NOTES.md's open
-  question has a known exception before bedtime.
+  while others are on, and that one which needs its power still gets its turn. The exception is a
+  wasted start shortly before bedtime, as described above.
 - That a line that keeps overloading, or whose meter is broken, costs the others little.
 - That a neighborhood or mill whose switch won't close costs the other lines and the generator no
   more, over a night, than if it were locked out.
