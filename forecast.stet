@@ -41,6 +41,8 @@ pub spec data Estimate {
   // tried.
   is_worth_a_try: Bool,
   is_stuck_on: Bool,
+  // It's a neighborhood that's in its ten minutes.
+  is_just_back: Bool,
   dark_seconds: Int,
   watts: Int,
   surge_watts: Int,
@@ -87,6 +89,10 @@ pub spec fn Estimate.new(
     is_ready: is_off and not is_doubted and is_rested,
     is_worth_a_try: is_off and is_doubted and is_rested,
     is_stuck_on: ledger.disobeyed == :cut,
+    is_just_back: line.kind == :ordinary
+      and meter.state == :on
+      and ledger.is_restored
+      and ledger.since_order < 600s,
     dark_seconds: ledger.dark_days.seconds(),
     watts,
     surge_watts: ledger.surge_watts(line, now),

@@ -17,6 +17,8 @@ pub spec data Ledger {
   pending: Order?,
   disobeyed: Order?,
   since_order: Duration,
+  // It was restored, and hasn't been cut or seen off or locked out since.
+  is_restored: Bool,
 }
 
 pub spec fn Ledger.new(line: Line) -> Ledger {
@@ -29,6 +31,7 @@ pub spec fn Ledger.new(line: Line) -> Ledger {
     pending: none,
     disobeyed: none,
     since_order: 0s,
+    is_restored: false,
   }
 }
 
@@ -66,6 +69,7 @@ pub spec fn Ledger.after_meter(
     pending: none,
     disobeyed: if is_disobeyed { order } else { none },
     since_order: @since_order + Duration.from_seconds(seconds),
+    is_restored: @is_restored and is_on,
   }
 }
 
@@ -83,7 +87,7 @@ pub spec fn after_reading(ledgers: [Ledger], site: Site, reading: Reading) -> [L
 }
 
 pub spec fn Ledger.after_order(self, order: Order) -> Ledger {
-  Ledger { ..self, pending: order, since_order: 0s }
+  Ledger { ..self, pending: order, since_order: 0s, is_restored: order == :restore }
 }
 
 pub spec fn after_orders(ledgers: [Ledger], cuts: [Size], restore: Size?) -> [Ledger] {

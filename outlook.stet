@@ -339,6 +339,7 @@ pub fn Outlook.budget(self, backing: Backing) -> Budget {
   Budget {
     keep: @limits(backing, @instant_watts(@charge), @instant_watts(free)),
     restore: @limits(backing, @lasting_watts(@charge), @lasting_watts(free)),
+    has_essential_energy: @essential.watt_hours + @due(@essential) <= @stock() + backing.watt_hours,
   }
 }
 

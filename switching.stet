@@ -39,6 +39,8 @@ pub data Circuit {
   state: State,
   // It stayed on when it was last cut. It's still cut in its turn, but nothing is expected of that.
   is_stuck_on: Bool = false,
+  // It's a neighborhood that was restored less than ten minutes ago, and has been on ever since.
+  is_just_back: Bool = false,
   dark_seconds: Int,
   // What it takes while it's on. For a line that's off, this is an estimate.
   load: Load,
@@ -57,7 +59,8 @@ pub data Circuit {
     0 <= evening_watt_hours <= night_watt_hours,
     kind == :ordinary or late_watt_hours == evening_watt_hours == 0,
     0 <= dark_seconds,
-    state != :worth_a_try or kind != :essential
+    state != :worth_a_try or kind != :essential,
+    not is_just_back or (kind == :ordinary and state == :on)
 
 pub fn Circuit.is_on(self) -> Bool { @state == :on }
 
@@ -69,6 +72,7 @@ pub spec fn Circuit.estimate(self) -> Estimate {
     is_ready: @state == :ready,
     is_worth_a_try: @state == :worth_a_try,
     is_stuck_on: @is_stuck_on,
+    is_just_back: @is_just_back,
     dark_seconds: @dark_seconds,
     watts: @load.watts,
     surge_watts: @surge_watts,
@@ -131,7 +135,18 @@ fn Limits.of(self, kind: Kind) -> Limit {
 
 // The limits for keeping a line on, and the tighter ones for bringing one back. The gap between
 // them stops lines from flickering. In each, a less important kind's limit is never the looser.
-pub data Budget { keep: Limits, restore: Limits }
+pub data Budget {
+  keep: Limits,
+  restore: Limits,
+  // Whether there's the energy for the essential lines alone, with the reserves.
+  has_essential_energy: Bool,
+}
+
+// A neighborhood that's just back has an essential line's limit, while those have their energy.
+fn Budget.can_keep(self, circuit: Circuit, load: Load) -> Bool {
+  @keep.of(circuit.kind).allows(load)
+    or (circuit.is_just_back and @has_essential_energy and @keep.essential.allows(load))
+}
 
 spec fn Limit.allowance(self) -> Allowance { Allowance { watts: @watts, watt_hours: @watt_hours } }
 
@@ -192,12 +207,13 @@ pub spec fn are_fair(cuts: [Size], circuits: [Circuit]) -> Bool {
 }
 
 // Lines with smaller keys are cut sooner. Essential lines don't take turns: the one that's listed
-// last goes first.
-fn cut_key(circuits: [Circuit], line: Size) -> (Int, Int) {
+// last goes first. Being just back only breaks a tie.
+fn cut_key(circuits: [Circuit], line: Size) -> (Int, Int, Bool) {
   require line < circuits.size
 
   circuit = circuits[line]
-  (circuit.kind.importance, if circuit.kind == :essential { -line } else { circuit.dark_seconds })
+  turn = if circuit.kind == :essential { -line } else { circuit.dark_seconds }
+  (circuit.kind.importance, turn, circuit.is_just_back)
 }
 
 // Returns the lines that may be cut now, in the order that they'd go. Any set of cuts is a prefix
@@ -272,8 +288,10 @@ pub spec fn is_forced(cuts: [Size], circuits: [Circuit], limit: Limit) -> Bool {
   }
 }
 
-// Returns the lines to cut, in order, to bring the load within the limits.
-fn shed(circuits: [Circuit], limits: Limits) -> List<Size> {
+// Returns the lines to cut, in order, to bring the load within the limits. No line is cut out of
+// turn, so a neighborhood that stays on because it's just back keeps the darker ones on too.
+fn shed(circuits: [Circuit], budget: Budget) -> List<Size> {
+  spec limits = budget.keep
   proved require circuits.size <= max_lines
   claim are_fair(result, circuits)
   claim is_enough(result, circuits, limits)
@@ -303,7 +321,7 @@ fn shed(circuits: [Circuit], limits: Limits) -> List<Size> {
     invariant load.draw() == plan.draw_after(cuts, estimates(circuits))
 
     circuit = circuits[line]
-    if limits.of(circuit.kind).allows(load) { break }
+    if budget.can_keep(circuit, load) { break }
     proof plan.one_more_cut(cuts, line, estimates(circuits))
     cuts.push(line)
     load = load.minus(circuit.relief())
@@ -579,7 +597,7 @@ pub fn choose(circuits: [Circuit], budget: Budget, is_settled: Bool) -> Move {
     rules.makes_a_move(result.cuts(), result.restored(), allowed)
   }
 
-  cuts = shed(circuits, budget.keep)
+  cuts = shed(circuits, budget)
   if cuts.any(line => not circuits[line].is_stuck_on) { return :cut(cuts) }
 
   // Asking a stuck switch again can wait for a step, or it would hold up every restoration.

@@ -8,13 +8,13 @@ fn dark(kind: Kind, dark_seconds: Int = 0, state: State = :ready) -> Circuit {
   Circuit { ..lit(kind, dark_seconds), state }
 }
 
-fn up_to(watts: Int) -> Limits {
-  Limits { flexible: Limit { watts }, ordinary: Limit { watts }, essential: Limit { watts } }
+fn up_to(watts: Int) -> Budget {
+  limit = Limit { watts }
+  limits = Limits { flexible: limit, ordinary: limit, essential: limit }
+  Budget { keep: limits, restore: limits, has_essential_energy: true }
 }
 
-fn move_with(watts: Int, circuits: [Circuit]) -> Move {
-  choose(circuits, Budget { keep: up_to(watts), restore: up_to(watts) }, true)
-}
+fn move_with(watts: Int, circuits: [Circuit]) -> Move { choose(circuits, up_to(watts), true) }
 
 test "nothing is cut while the load fits" {
   expect shed([lit(:ordinary), lit(:flexible), dark(:ordinary)], up_to(200)) == []
@@ -43,9 +43,10 @@ test "essential lines are cut from the end of the list, however dark they've bee
 
 test "a shortage of energy cuts only the kinds that it applies to" {
   short = Limit { watts: 999, watt_hours: 500 }
-  limits = Limits { ..up_to(999), flexible: short, ordinary: short }
-  expect shed([lit(:essential), lit(:ordinary)], limits) == [1]
-  expect shed([lit(:essential), dark(:ordinary)], limits) == []
+  var budget = up_to(999)
+  (budget.keep.flexible, budget.keep.ordinary) = (short, short)
+  expect shed([lit(:essential), lit(:ordinary)], budget) == [1]
+  expect shed([lit(:essential), dark(:ordinary)], budget) == []
 }
 
 test "a line comes back only if its surge fits on top of the load" {
@@ -74,7 +75,7 @@ test "the mill waits for every neighborhood" {
 }
 
 test "a line that could be kept on isn't always brought back" {
-  budget = Budget { keep: up_to(999), restore: up_to(99) }
+  budget = Budget { ..up_to(999), restore: up_to(99).restore }
   expect choose([lit(:ordinary)], budget, true) == :wait
   expect choose([dark(:ordinary)], budget, true) == :wait
 }

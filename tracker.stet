@@ -11,6 +11,9 @@ import ./switching { Circuit, Load, State }
 // A compressor that's restarted before its pressure has fallen stalls, and can burn out.
 const rest_time = 5m
 
+// A cut soon after a restoration is hard on refrigerators, and saves little energy.
+const shortest_turn = 10m
+
 // Whatever was plugged in when a line went off is taken to be there still for this long.
 const recall_time = 1h
 
@@ -36,6 +39,8 @@ pub type Tracker {
   // out.
   disobeyed: Order? = none,
   since_order: Duration = 0s,
+  // Its last order was to come back on, and every reading since has shown it on.
+  is_restored: Bool = false,
 }
 
 // What it knows at this point in the cycle, in the rules' terms.
@@ -49,6 +54,7 @@ pub spec fn Tracker.ledger(self, time: CycleTime) -> Ledger {
     pending: @pending,
     disobeyed: @disobeyed,
     since_order: @since_order,
+    is_restored: @is_restored,
   }
 }
 
@@ -84,7 +90,9 @@ pub spec fn Tracker.is_possible_at(self, time: CycleTime) -> Bool { @darkness.is
 
 pub fn Tracker.is_faulty(self) -> Bool { @disobeyed is not none }
 
-pub fn Tracker.note(edit self, order: Order) { (@pending, @since_order) = (order, 0s) }
+pub fn Tracker.note(edit self, order: Order) {
+  (@pending, @since_order, @is_restored) = (order, 0s, order == :restore)
+}
 
 table obeys(order: Order, switch: Switch) -> Bool {
   :cut     | :on  => false
@@ -118,6 +126,7 @@ pub fn Tracker.observe(edit self, line: Line, meter: Meter, interval: Interval) 
 
   if meter.state != :on {
     @time_off += Duration.from_seconds(interval.seconds)
+    @is_restored = false
     return
   }
 
@@ -200,6 +209,10 @@ pub fn Tracker.circuit(
     kind: line.kind,
     state: @state(line, meter),
     is_stuck_on,
+    is_just_back: line.kind == :ordinary
+      and meter.state == :on
+      and @is_restored
+      and @since_order < shortest_turn,
     dark_seconds: @dark_seconds(),
     load: Load { watts, watt_hours },
     surge_watts: @surge_watts(line, now),

@@ -36,7 +36,7 @@ awk '
   END { exit failed || checks != 11 }
 ' dist/month.txt
 
-# With no bedtime, the month is just what it was before there were bedtimes.
+# With no bedtime, the month is just as it was recorded.
 diff test/month.txt dist/month.txt
 
 dist/daemon 22:00 > dist/bedtime.txt

@@ -18,16 +18,16 @@ Day   Sun Generator    Clinic      Pump    Market Riverside   Hilltop School Rd 
  16   60%        78         0         0         0         0         0         0      1397
  17  100%         0         0         0         0         0         0         0       112
  18   30%       378         0         0         0         0         0         0      1412
- 19   15%        60         0         0      1040      1038      1087      1095      1440
- 20   10%         0         0         0      1440      1440      1431      1431      1440
- 21   70%         0         0         0        12         5       129       126      1415
+ 19   15%        60         0         0      1041      1038      1088      1092      1440
+ 20   10%         0         0         0      1440      1440      1431      1432      1440
+ 21   70%         0         0         0        12         5       128       126      1416
  22   95%         0         0         0         0         0         0         0       405
  23  100%         0         0         0         0         0         0         0       305
  24   50%       177         0         0         0         0         0         0      1399
  25   35%       371         0         0         0         0         0         0      1411
- 26   40%         0         0         0       463       506       761       750      1438
+ 26   40%         0         0         0       461       505       761       753      1438
  27   90%         0         0         0         0         0        10         0       441
  28  100%         0         0         0         0        12         0         0       315
-Total          1964         0         1      6133      6128      6116      6120     25949
+Total          1964         0         1      6132      6127      6116      6121     25950
 Starts, cuts     14         0         0        12        22        45        34        33
 Overloads: 0
