@@ -167,3 +167,17 @@ test "it's cut after a neighborhood with equal dark time, whichever is listed fi
   bench.charge = u32(charge)
   expect bench.step().cuts == [other]
 }
+
+test "another neighborhood's turn waits for the ten minutes" {
+  var bench = Bench { ..Bench.new(site_without_mill()), minute: at(22, 55), charge: 21_000 }
+  bench.meters[north].state = :locked_out
+  _ = bench.step(3600)
+  bench.meters[south].state = :off
+  expect step_at(edit bench, at(23)).restore == south
+
+  bench.meters[north].state = :off
+  expect step_at(edit bench, at(23, 1)) is Orders { cuts: [], restore: none, .. }
+  expect bench.dark_minutes(north) == 66 and bench.dark_minutes(south) == 5
+  expect step_at(edit bench, at(23, 10)).cuts == [south]
+  expect bench.step(0).restore == north
+}

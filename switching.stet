@@ -374,7 +374,9 @@ const rotation_lead_seconds = 30 * 60
 
 fn Circuit.may_displace(self, lit: Circuit) -> Bool {
   if @kind != lit.kind { return @kind.importance > lit.kind.importance }
-  @kind != :essential and @dark_seconds - lit.dark_seconds >= rotation_lead_seconds
+  @kind != :essential
+    and not lit.is_just_back
+    and @dark_seconds - lit.dark_seconds >= rotation_lead_seconds
 }
 
 // A dark neighborhood, and the load that would stay on if it took every place that it may.

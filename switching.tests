@@ -114,3 +114,19 @@ test "no line waits for one whose switch didn't close, and those keep their orde
   expect move_with(999, [broken, dark(each(Kind.ordinary, Kind.flexible))]) == :restore(1)
   expect move_with(999, [dark(:flexible, 9999, :worth_a_try), broken]) == :restore(1)
 }
+
+fn just_back(dark_seconds: Int) -> Circuit {
+  Circuit { ..lit(:ordinary, dark_seconds), is_just_back: true }
+}
+
+test "beside a neighborhood that's just back, only one that's no darker gives up its turn" {
+  waiting = dark(:ordinary, 9000)
+  expect move_with(350, [just_back(60), lit(:ordinary, each(59, 60)), waiting]) == :cut([1])
+  expect move_with(350, [just_back(60), lit(:ordinary, 61), waiting]) == :wait
+  expect move_with(250, [just_back(60), lit(:ordinary, 59), waiting]) == :wait
+}
+
+test "room is made for an essential line in the usual order, whoever is just back" {
+  expect move_with(350, [just_back(60), lit(:ordinary, 61), dark(:essential)]) == :cut([0])
+  expect move_with(350, [just_back(60), lit(:ordinary, 59), dark(:essential)]) == :cut([1])
+}
