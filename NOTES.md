@@ -104,6 +104,7 @@ bedtime:
 - It's also cut in its turn if the village draws more than the available power.
 - It's cut after any other neighborhood with equal dark time, and before any with more. So those
   with more stay on for as long as it does.
+- A dark neighborhood can't take any of those places, so the generator's rules don't count on them.
 
 The generator:
 - It starts as soon as a shortage of energy is foreseen, if the battery has room for half an hour of

@@ -158,6 +158,27 @@ test "the generator isn't started for a neighborhood whose energy another is abo
   expect not bench.step().run_generator
 }
 
+test "the generator isn't started for a neighborhood while the place that it needs is kept" {
+  var bench = with_energy_for_one()
+  bench.meters[north].state = :locked_out
+  _ = bench.step(3600)
+  for home in [north, south] { bench.meters[home].state = :off }
+  expect bench.step(300) is Orders { restore: some(2), run_generator: false, .. }
+  expect not bench.step(599).run_generator
+  expect bench.step(1).run_generator
+  expect bench.step().cuts == [south]
+}
+
+// A start that counted on the place of a home that was just back would idle for 9 minutes.
+test "the generator doesn't idle through a neighborhood's ten minutes" {
+  homes = [
+    Home { draw: 22, starting: 2 },
+    Home { draw: 17, starting: 15 },
+    Home { draw: 3, starting: 0 },
+  ]
+  expect_no_idle_runs(village(homes, 0, 22), 14)
+}
+
 test "a generator that has failed is tried again for a neighborhood that needs its fuel" {
   var bench = with_energy_for_one()
   bench.meters[south].state = :locked_out

@@ -391,10 +391,19 @@ pub spec fn Contender.is_among(self, circuits: [Circuit]) -> Bool {
     and @beside.draw() == plan.draw_beside(@home.estimate(), estimates(circuits))
 }
 
+// The least dark time of any neighborhood that's just back. One with more can't be cut before it.
+fn shelter_seconds(circuits: [Circuit]) -> Int? {
+  circuits.filter(circuit => circuit.is_just_back).map(circuit => circuit.dark_seconds).min()
+}
+
+fn Circuit.is_sheltered(self, shelter: Int?) -> Bool {
+  @is_just_back or (@kind == :ordinary and shelter is some(seconds) and @dark_seconds > seconds)
+}
+
 // In this order, a dark neighborhood comes after just those firm lines that won't make way for it.
-fn Circuit.place_key(self) -> (Int, Int) {
+fn Circuit.place_key(self, shelter: Int?) -> (Int, Int) {
   if not @is_on() { return (rotation_lead_seconds - @dark_seconds, 0) }
-  if @is_held() { (Int.min_value(), 0) } else { (-@dark_seconds, 1) }
+  if @is_held() or @is_sheltered(shelter) { (Int.min_value(), 0) } else { (-@dark_seconds, 1) }
 }
 
 // Returns every dark neighborhood. Sorting saves a pass over the lit lines for each one.
@@ -407,7 +416,8 @@ pub fn contenders(circuits: [Circuit]) -> List<Contender> {
     }
   }
 
-  queue = circuits.sorted_by(circuit => circuit.place_key())
+  shelter = shelter_seconds(circuits)
+  queue = circuits.sorted_by(circuit => circuit.place_key(shelter))
   var found = List<Contender>(), load = Load {}
   for at, circuit in queue {
     invariant load.is_within(at)
@@ -419,7 +429,7 @@ pub fn contenders(circuits: [Circuit]) -> List<Contender> {
     }
 
     if circuit.is_dark_home() {
-      proof stays_if_earlier(circuits, queue, at)
+      proof stays_if_earlier(circuits, queue, at, shelter)
       found.push(Contender { home: circuit, beside: load })
     }
 

@@ -13,10 +13,13 @@ spec fn firm_draw(circuits: [Circuit]) -> Draw {
   }
 }
 
-proof fn stays_if_earlier(circuits: [Circuit], queue: [Circuit], at: Int) {
+proof fn stays_if_earlier(circuits: [Circuit], queue: [Circuit], at: Int, shelter: Int?) {
   require is_permutation(circuits, queue), 0 <= at < queue.size, queue[at].is_dark_home()
-  require every earlier in queue[..at] { earlier.place_key() <= queue[at].place_key() }
-  require every later in queue[at..] { queue[at].place_key() <= later.place_key() }
+  require every earlier in queue[..at] {
+    earlier.place_key(shelter) <= queue[at].place_key(shelter)
+  }
+
+  require every later in queue[at..] { queue[at].place_key(shelter) <= later.place_key(shelter) }
   claim firm_draw(queue[..at]) == plan.draw_beside(queue[at].estimate(), estimates(circuits))
 
   spec home = queue[at].estimate()
