@@ -82,7 +82,13 @@ spec fn allowances(
 }
 
 // The allowances for keeping a line on, and for bringing one back.
-pub spec data Plan { lines: [Estimate], keep: Allowances, restore: Allowances }
+pub spec data Plan {
+  lines: [Estimate],
+  keep: Allowances,
+  restore: Allowances,
+  // Whether there's the energy for the essential lines alone, with the reserves.
+  has_essential_energy: Bool,
+}
 
 // Takes the generator as it's ordered at this step.
 pub spec fn Plan.new(ahead: Forecast, engine: EngineLedger, is_running: Bool) -> Plan {
@@ -101,12 +107,20 @@ pub spec fn Plan.new(ahead: Forecast, engine: EngineLedger, is_running: Bool) ->
       output + ahead.lasting_watts(:essentials),
       output + ahead.lasting_watts(:village),
     ),
+    has_essential_energy: ahead.needs(:essentials).watt_hours + ahead.due(:essentials)
+      <= ahead.stock() + spare_watt_hours(ahead, engine),
   }
 }
 
 // Whether a line of this kind could stay on once these cuts were made.
 pub spec fn Plan.can_keep(self, kind: Kind, cuts: [Size]) -> Bool {
   @keep.of(kind).admits(draw_after(cuts, @lines))
+}
+
+// Whether a neighborhood in its ten minutes could: the essential lines have their energy, and
+// there's no overload.
+pub spec fn Plan.can_keep_just_back(self, cuts: [Size]) -> Bool {
+  @has_essential_energy and @can_keep(:essential, cuts)
 }
 
 // Whether a line could then come back: its surge fits, and so does its draw, with energy to spare
@@ -154,26 +168,43 @@ pub spec fn Plan.may_try(self, at: Int) -> Bool {
     and @has_room(line, [])
 }
 
+// Whether one neighborhood is in its ten minutes, and so another that isn't cut before it stays on.
+pub spec fn shelters(back: Estimate, line: Estimate) -> Bool {
+  back.is_just_back
+    and line.kind == :ordinary
+    and (line.is_just_back or line.dark_seconds > back.dark_seconds)
+}
+
+pub spec fn is_sheltered(line: Estimate, lines: [Estimate]) -> Bool {
+  any back in lines { shelters(back, line) }
+}
+
 // Whether a dark line may take a lit one's place: at once if it's more important, and after 30 more
-// dark minutes if they're of a kind that takes turns.
-pub spec fn may_replace(dark: Estimate, lit: Estimate) -> Bool {
+// dark minutes if they're of a kind that takes turns, and nobody's ten minutes are in the way.
+pub spec fn may_replace(dark: Estimate, lit: Estimate, lines: [Estimate]) -> Bool {
   match lit.kind {
     :essential => false
     :ordinary => dark.kind == :essential
-      or (dark.kind == :ordinary and dark.dark_seconds >= lit.dark_seconds + 1800)
+      or (dark.kind == :ordinary
+        and dark.dark_seconds >= lit.dark_seconds + 1800
+        and not is_sheltered(lit, lines))
     :flexible => dark.kind != :flexible or dark.dark_seconds >= lit.dark_seconds + 1800
   }
 }
 
 // Whether a line would stay on if a dark one took every place that it may.
-pub spec fn stays_beside(dark: Estimate, line: Estimate) -> Bool {
-  line.is_on and (line.is_stuck_on or not may_replace(dark, line))
+pub spec fn stays_beside(dark: Estimate, line: Estimate, lines: [Estimate]) -> Bool {
+  line.is_on and (line.is_stuck_on or not may_replace(dark, line, lines))
 }
 
 pub spec fn draw_beside(dark: Estimate, lines: [Estimate]) -> Draw {
   Draw {
-    watts: lines.sum(line => if stays_beside(dark, line) { line.watts } else { 0 }),
-    watt_hours: lines.sum(line => if stays_beside(dark, line) { line.watt_hours } else { 0 }),
+    watts: lines.sum(line => if stays_beside(dark, line, lines) { line.watts } else { 0 }),
+    watt_hours: lines.sum(line => if stays_beside(dark, line, lines) {
+      line.watt_hours
+    } else {
+      0
+    }),
   }
 }
 

@@ -250,6 +250,13 @@ export fn Rationer.step(edit self, reading: Reading) -> Orders fails BadReading 
       }
   }
 
+  // A neighborhood that has just come back is cut only for the essential lines, or on an overload.
+  claim if succeeds {
+    allowed =
+      Plan.new(ahead, generator.after_order(result.run_generator), reading.is_generator_running)
+    rules.keeps_just_back_on(result.cuts, result.available_watts, allowed)
+  }
+
   // A switch that won't close has no room made for it, and is tried at most every half hour.
   claim if succeeds {
     allowed =
@@ -344,6 +351,12 @@ export fn Rationer.step(edit self, reading: Reading) -> Orders fails BadReading 
   proof plan.broken_switch_is_never_due(
     orders.cuts,
     orders.faulty_lines,
+    Plan.new(ahead, @engine.ledger(), reading.is_generator_running),
+  )
+
+  proof plan.just_back_is_kept(
+    orders.cuts,
+    orders.available_watts,
     Plan.new(ahead, @engine.ledger(), reading.is_generator_running),
   )
 

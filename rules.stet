@@ -248,12 +248,24 @@ pub spec fn spare_fuel_watt_hours(ahead: Forecast) -> Int {
     / max(generator.milliliters_per_hour, 1)
 }
 
-// A line that could have been cut is left on only if the plan can carry it.
+// Whether a line may stay on for the sake of a neighborhood's ten minutes. If that neighborhood is
+// cut to make room for an essential line, the next reading deals with the darker ones.
+pub spec fn stays_sheltered(line: Estimate, cuts: [Size], allowed: Plan) -> Bool {
+  is_making_room = allowed.lines.any(dark => dark.kind == :essential and dark.is_ready)
+  allowed.can_keep_just_back(cuts) and any at, back in allowed.lines {
+    plan.shelters(back, line) and (is_making_room or not cuts.any(cut => cut == at))
+  }
+}
+
+// A line that could have been cut is left on only if the plan can carry it, or for those ten
+// minutes.
 pub spec fn keeps_within(cuts: [Size], allowed: Plan) -> Bool {
   has_ordinary = allowed.lines.any(line => line.is_on and line.kind == :ordinary)
   every at, line in allowed.lines {
     may_cut = line.is_on and not line.is_stuck_on and not (line.kind == :essential and has_ordinary)
-    if may_cut and not cuts.any(cut => cut == at) { allowed.can_keep(line.kind, cuts) }
+    if may_cut and not cuts.any(cut => cut == at) {
+      allowed.can_keep(line.kind, cuts) or stays_sheltered(line, cuts, allowed)
+    }
   }
 }
 
@@ -336,7 +348,9 @@ pub spec fn keeps_others_off_fuel_reserve(cuts: [Size], restore: Size?, ahead: F
 // Each of these lines is one that the plan couldn't carry, even after the cuts before it.
 pub spec fn are_forced(cuts: [Size], allowed: Plan) -> Bool {
   every turn, at in cuts {
-    allowed.lines.get(at) is some(line) and not allowed.can_keep(line.kind, cuts[..turn])
+    allowed.lines.get(at) is some(line)
+      and not allowed.can_keep(line.kind, cuts[..turn])
+      and not (line.is_just_back and allowed.can_keep_just_back(cuts[..turn]))
   }
 }
 
@@ -344,7 +358,7 @@ pub spec fn are_forced(cuts: [Size], allowed: Plan) -> Bool {
 pub spec fn make_room_for(line: Estimate, cuts: [Size], allowed: Plan) -> Bool {
   allowed.has_room(line, cuts) and every turn, at in cuts {
     allowed.lines.get(at) is some(lit)
-      and plan.may_replace(line, lit)
+      and plan.may_replace(line, lit, allowed.lines)
       and not allowed.has_room(line, cuts[..turn])
   }
 }
@@ -353,6 +367,21 @@ pub spec fn make_room_for(line: Estimate, cuts: [Size], allowed: Plan) -> Bool {
 pub spec fn cuts_only_as_needed(cuts: [Size], allowed: Plan) -> Bool {
   are_forced(cuts, allowed)
     or any at, line in allowed.lines { allowed.is_due(at) and make_room_for(line, cuts, allowed) }
+}
+
+// A neighborhood in its ten minutes is cut only if the essential lines lack energy, if the cuts
+// before it would leave an overload, or to make room for an essential line. So it's never cut for
+// another neighborhood's turn.
+pub spec fn keeps_just_back_on(cuts: [Size], supply_watts: Int, allowed: Plan) -> Bool {
+  every turn, at in cuts {
+    if allowed.lines.get(at) is some(line) and line.is_just_back {
+      not allowed.has_essential_energy
+        or plan.draw_after(cuts[..turn], allowed.lines).watts > supply_watts
+        or any dark in allowed.lines {
+          dark.kind == :essential and dark.is_ready and make_room_for(dark, cuts, allowed)
+        }
+    }
+  }
 }
 
 // No line is cut to make room for a neighborhood or mill whose switch is known not to close.
@@ -394,7 +423,9 @@ pub spec fn could_restore(allowed: Plan) -> Bool {
 pub spec fn could_fit(line: Estimate, allowed: Plan) -> Bool {
   allowed.has_room(line, []) or any other in 0..allowed.lines.size {
     lit = allowed.lines[other]
-    lit.is_on and plan.may_replace(line, lit) and allowed.has_room(line, [Size(other)])
+    lit.is_on
+      and plan.may_replace(line, lit, allowed.lines)
+      and allowed.has_room(line, [Size(other)])
   }
 }
 

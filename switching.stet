@@ -160,7 +160,12 @@ spec fn Limits.allowances(self) -> Allowances {
 
 // The budget for these circuits, in the rules' terms.
 pub spec fn Budget.plan(self, lines: [Estimate]) -> Plan {
-  Plan { lines, keep: @keep.allowances(), restore: @restore.allowances() }
+  Plan {
+    lines,
+    keep: @keep.allowances(),
+    restore: @restore.allowances(),
+    has_essential_energy: @has_essential_energy,
+  }
 }
 
 // Whether a line that's off could be added to `load`, with energy to spare for half an hour more.
@@ -184,6 +189,9 @@ pub spec fn is_cut_before(line: Int, other: Int, circuits: [Circuit]) -> Bool {
     :flexible => second.kind != :flexible or first.dark_seconds < second.dark_seconds
     :ordinary => second.kind == :essential
       or (second.kind == :ordinary and first.dark_seconds < second.dark_seconds)
+      or (second.is_just_back
+        and not first.is_just_back
+        and first.dark_seconds == second.dark_seconds)
     :essential => second.kind == :essential and line > other
   }
 }
@@ -292,22 +300,17 @@ pub spec fn is_forced(cuts: [Size], circuits: [Circuit], limit: Limit) -> Bool {
 // turn, so a neighborhood that stays on because it's just back keeps the darker ones on too.
 fn shed(circuits: [Circuit], budget: Budget) -> List<Size> {
   spec limits = budget.keep
+  spec allowed = budget.plan(estimates(circuits))
   proved require circuits.size <= max_lines
   claim are_fair(result, circuits)
   claim is_enough(result, circuits, limits)
   claim is_forced(result, circuits, limits.essential)
-  claim every turn, line in result {
-    not limits.allowances()
-      .of(circuits[line].kind)
-      .admits(plan.draw_after(result[..turn], estimates(circuits)))
-  }
-
-  claim if limits.allowances().are_ranked() {
+  claim rules.are_forced(result, allowed)
+  claim if allowed.keep.are_ranked() {
     every line in 0..circuits.size {
       if may_cut(line, circuits) and not result.has(line) {
-        limits.allowances()
-          .of(circuits[line].kind)
-          .admits(plan.draw_after(result, estimates(circuits)))
+        allowed.can_keep(circuits[line].kind, result)
+          or rules.stays_sheltered(allowed.lines[line], result, allowed)
       }
     }
   }
@@ -393,6 +396,10 @@ pub spec fn Contender.is_among(self, circuits: [Circuit]) -> Bool {
 
 // The least dark time of any neighborhood that's just back. One with more can't be cut before it.
 fn shelter_seconds(circuits: [Circuit]) -> Int? {
+  claim every circuit in circuits {
+    circuit.is_sheltered(result) == plan.is_sheltered(circuit.estimate(), estimates(circuits))
+  }
+
   circuits.filter(circuit => circuit.is_just_back).map(circuit => circuit.dark_seconds).min()
 }
 
@@ -481,7 +488,7 @@ fn cuts_to_fit(
     invariant load.draw() == plan.draw_after(order[..turn], allowed.lines)
     invariant every count in 0..=turn { not allowed.has_room(waiting.estimate(), order[..count]) }
     invariant every cut in order[..turn] {
-      plan.may_replace(waiting.estimate(), allowed.lines[cut])
+      plan.may_replace(waiting.estimate(), allowed.lines[cut], allowed.lines)
     }
 
     if not waiting.may_displace(circuits[line]) {
@@ -619,5 +626,6 @@ pub fn choose(circuits: [Circuit], budget: Budget, is_settled: Bool) -> Move {
   }
 
   proof plan.cuts_only_lessen(cuts, move.cuts(), allowed.lines)
+  proof plan.shelter_outlasts_move(cuts, move.cuts(), allowed)
   if move is :wait and not cuts.is_empty() { :cut(cuts) } else { move }
 }

@@ -11,6 +11,7 @@ pub spec fn are_sound(lines: [Estimate]) -> Bool {
       and (if line.kind != :ordinary { line.evening_watt_hours == 0 and line.late_watt_hours == 0 })
       and not (line.is_on and line.is_waiting)
       and (if line.is_ready { line.is_waiting })
+      and (if line.is_just_back { line.kind == :ordinary and line.is_on })
   }
 }
 
@@ -225,7 +226,7 @@ proof fn fuel_makes_no_more(spare: Int, fuel: Int, per_hour: Int, watts: Int, ho
 pub proof fn no_one_cut_would_do(line: Estimate, cuts: [Size], allowed: Plan) {
   require are_sound(allowed.lines), not allowed.has_room(line, []), not allowed.has_room(line, cuts)
   require every at, lit in allowed.lines {
-    if lit.is_on and may_replace(line, lit) { cuts.any(cut => cut == at) }
+    if lit.is_on and may_replace(line, lit, allowed.lines) { cuts.any(cut => cut == at) }
   }
 
   claim not rules.could_fit(line, allowed)
@@ -278,4 +279,36 @@ pub proof fn broken_switch_is_never_due(cuts: [Size], faulty_lines: [Size], allo
   }
 
   claim rules.cuts_for_no_broken_switch(cuts, faulty_lines, allowed)
+}
+
+pub proof fn just_back_is_kept(cuts: [Size], supply_watts: Int, allowed: Plan) {
+  require are_sound(allowed.lines), rules.cuts_only_as_needed(cuts, allowed)
+  require allowed.keep.essential == Allowance { watts: supply_watts, watt_hours: none }
+  claim rules.keeps_just_back_on(cuts, supply_watts, allowed)
+}
+
+// Once only stuck lines are left to shed, a neighborhood that's just back and may stay on is cut
+// only to make room for an essential line.
+pub proof fn shelter_outlasts_move(stuck: [Size], cuts: [Size], allowed: Plan) {
+  spec lines = allowed.lines
+
+  require are_sound(lines), rules.cuts_only_as_needed(cuts, allowed)
+  require every at in 0..lines.size {
+    if lines[at].is_on { stays_on(at, stuck, lines) }
+  }
+
+  claim every line in lines {
+    if rules.stays_sheltered(line, stuck, allowed) { rules.stays_sheltered(line, cuts, allowed) }
+  }
+
+  cuts_only_lessen(stuck, cuts, lines)
+  if allowed.can_keep_just_back(stuck) {
+    prove every turn in 0..cuts.size { allowed.can_keep_just_back(cuts[..turn]) } by {
+      cuts_only_lessen(stuck, cuts[..turn], lines)
+    }
+
+    prove if not lines.any(dark => dark.kind == :essential and dark.is_ready) {
+      every at in cuts { at < lines.size and not lines[at].is_just_back }
+    }
+  }
 }

@@ -13,6 +13,22 @@ spec fn firm_draw(circuits: [Circuit]) -> Draw {
   }
 }
 
+// What some of the site's lines would draw beside a dark neighborhood.
+spec fn staying_draw(home: Estimate, circuits: [Circuit], lines: [Estimate]) -> Draw {
+  Draw {
+    watts: circuits.sum(each => if plan.stays_beside(home, each.estimate(), lines) {
+      each.load.watts
+    } else {
+      0
+    }),
+    watt_hours: circuits.sum(each => if plan.stays_beside(home, each.estimate(), lines) {
+      each.load.watt_hours
+    } else {
+      0
+    }),
+  }
+}
+
 proof fn stays_if_earlier(circuits: [Circuit], queue: [Circuit], at: Int, shelter: Int?) {
   require is_permutation(circuits, queue), 0 <= at < queue.size, queue[at].is_dark_home()
   require every earlier in queue[..at] {
@@ -20,13 +36,26 @@ proof fn stays_if_earlier(circuits: [Circuit], queue: [Circuit], at: Int, shelte
   }
 
   require every later in queue[at..] { queue[at].place_key(shelter) <= later.place_key(shelter) }
+  require every each in circuits {
+    each.is_sheltered(shelter) == plan.is_sheltered(each.estimate(), estimates(circuits))
+  }
+
   claim firm_draw(queue[..at]) == plan.draw_beside(queue[at].estimate(), estimates(circuits))
 
   spec home = queue[at].estimate()
-  prove every each in queue[..at] { plan.stays_beside(home, each.estimate()) == each.is_firm() }
-  prove every each in queue[at..] { not plan.stays_beside(home, each.estimate()) }
-  prove plan.draw_beside(home, estimates(circuits)) == plan.draw_beside(home, estimates(queue))
-  prove plan.draw_beside(home, estimates(queue[..at])) == firm_draw(queue[..at])
-  prove plan.draw_beside(home, estimates(queue[at..])) == Draw { watts: 0, watt_hours: 0 }
-  prove estimates(queue) == estimates(queue[..at]) + estimates(queue[at..])
+  spec lines = estimates(circuits)
+  prove every each in queue {
+    each.is_sheltered(shelter) == plan.is_sheltered(each.estimate(), lines)
+  }
+
+  prove every each in queue[..at] {
+    plan.stays_beside(home, each.estimate(), lines) == each.is_firm()
+  }
+
+  prove every each in queue[at..] { not plan.stays_beside(home, each.estimate(), lines) }
+  prove plan.draw_beside(home, lines) == staying_draw(home, circuits, lines)
+  prove staying_draw(home, circuits, lines) == staying_draw(home, queue, lines)
+  prove staying_draw(home, queue[..at], lines) == firm_draw(queue[..at])
+  prove staying_draw(home, queue[at..], lines) == Draw { watts: 0, watt_hours: 0 }
+  prove queue == queue[..at] + queue[at..]
 }
