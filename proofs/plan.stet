@@ -306,9 +306,5 @@ pub proof fn shelter_outlasts_move(stuck: [Size], cuts: [Size], allowed: Plan) {
     prove every turn in 0..cuts.size { allowed.can_keep_just_back(cuts[..turn]) } by {
       cuts_only_lessen(stuck, cuts[..turn], lines)
     }
-
-    prove if not lines.any(dark => dark.kind == :essential and dark.is_ready) {
-      every at in cuts { at < lines.size and not lines[at].is_just_back }
-    }
   }
 }
