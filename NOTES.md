@@ -92,20 +92,6 @@ Switching:
   generator is neither started nor kept running for it. Since the switch may close after all, a try
   is followed by the usual 30 seconds in which nothing is restored.
 
-A neighborhood's ten minutes come before the rules for planning and switching, with or without a
-bedtime:
-- They last while fewer than 600 seconds have passed since the step that restored it. They end early
-  if it's cut, or if a reading shows it off or locked out. One that's on at startup or is switched
-  on by hand gets none, and nor does a mill.
-- It stays on even if the sun goes in, the charge falls, bedtime comes or another neighborhood is
-  due its turn. It may use what's being stored for the evening.
-- It's still cut at once if the plan lacks the energy for the essential lines alone, with the
-  reserves, or to make room for a dark essential line. That plan counts on the spare fuel as usual.
-- It's also cut in its turn if the village draws more than the available power.
-- It's cut after any other neighborhood with equal dark time, and before any with more. So those
-  with more stay on for as long as it does.
-- A dark neighborhood can't take any of those places, so the generator's rules don't count on them.
-
 The generator:
 - It starts as soon as a shortage of energy is foreseen, if the battery has room for half an hour of
   its output. It also starts when the village needs more power than it has, or when it makes the
@@ -160,6 +146,19 @@ bedtime.
   morning, as on a night with no spare fuel.
 - A run that's under way at bedtime goes on for essential lines as any other would, until they have
   15 minutes of its output over.
+
+A neighborhood's ten minutes come before the rules above on who is cut, with or without a bedtime:
+- They last while fewer than 600 seconds have passed since the step that restored it. They end early
+  if it's cut, or if a reading shows it off or locked out. One that's on at startup or is switched
+  on by hand gets none, and nor does a mill.
+- It stays on even if the sun goes in, the charge falls, bedtime comes or another neighborhood is
+  due its turn. It may use what's being stored for the evening.
+- It's still cut at once if the plan lacks the energy for the essential lines alone, with the
+  reserves, or to make room for a dark essential line. That plan counts on the spare fuel as usual.
+- It's also cut in its turn if the village draws more than the available power.
+- It's cut after any other neighborhood with equal dark time, and before any with more. So those
+  with more stay on for as long as it does.
+- A dark neighborhood can't take any of those places, so the generator's rules don't count on them.
 
 Restarts:
 - Dark time and learned demand are saved. Timers, faults, the bedtime and a neighborhood's ten

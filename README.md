@@ -13,6 +13,17 @@ That runs a simulated village through a rainy month, and prints each day's gener
 line's dark minutes. Start your own daemon from hosts/c/daemon.c. The header, dist/c/rationer.h,
 explains every field.
 
+## A neighborhood's ten minutes
+Once the library restores a neighborhood, it keeps it on for ten minutes, even if the sun goes in,
+the charge falls, bedtime comes or another neighborhood is due its turn. There's no setting. It's
+still cut at once on an overload, if the plan lacks the energy for the essential lines alone with
+the reserves, or to make room for a dark essential line. A mill gets no such time, and nor does a
+neighborhood that's on at startup or is switched on by hand.
+
+Neighborhoods are still cut in order of least dark time, so **those that have had more dark time
+stay on with it.** Meanwhile they may use what's being stored for the evening, and even the
+essential lines' charge, as far as the spare fuel is counted on to replace it.
+
 ## A bedtime
 A site may set a bedtime, to light the evening first and keep the night quiet:
 
@@ -33,8 +44,8 @@ from bedtime until morning.
 
 | Minutes in the demo's month | No bedtime | Bedtime at 22:00 |
 |-|-:|-:|
-| Neighborhoods dark from 17:00 to 22:00 | 7,431 | 3,955 |
-| Neighborhoods dark in all | 24,497 | 28,641 |
+| Neighborhoods dark from 17:00 to 22:00 | 7,402 | 3,926 |
+| Neighborhoods dark in all | 24,506 | 28,618 |
 | Generator running from 22:00 to 8:00 | 192 | 0 |
 
 **A bedtime has its costs.** There's more dark time in all. Neighborhoods are cut on dull
@@ -91,6 +102,10 @@ Cuts:
 - Flexible lines are cut before any other, and ordinary lines in order of least dark time.
 - If the cuts are carried out, the metered load fits the available power, or else every line that
   may be cut has been. A switch that's stuck on isn't counted on, so others are cut in its place.
+- A neighborhood in its ten minutes is cut only on an overload that the cuts before it wouldn't end,
+  if the plan lacks the energy for the essential lines alone with the reserves, or to make room for
+  a dark essential line. It's never cut to give another neighborhood its turn. The ten minutes begin
+  and end just as NOTES.md says.
 - A line is cut only if the plan can't carry it, or to make just enough room for a line that may
   take its place. While the whole village is on and lacks neither energy nor power, only flexible
   lines are cut, unless one of those is stuck on.
@@ -105,7 +120,8 @@ Restorations:
 - Lines are restored one at a time, in their turn, at least 30 seconds apart, and never along with a
   cut.
 - Once those 30 seconds are up, a step restores or cuts a line whenever one that's due would fit,
-  as things are or in the place of one line that it may replace.
+  as things are or in the place of one line that it may replace. A neighborhood may not replace one
+  that's in its ten minutes, or one that has had more dark time than that.
 - A switch that didn't close is tried at most every 30 minutes. A neighborhood's or a mill's is
   tried only if it fits as things are, and no line that's due would fit in either of those ways. If
   it fits and has no line to wait for, the step tries it, or else restores or cuts another line.
@@ -170,8 +186,10 @@ standard library, a few of whose claims aren't proved.
 - That a neighborhood or mill whose switch won't close costs the other lines and the generator no
   more, over a night, than if it were locked out.
 - That a bedtime lights more of the demo's evenings, and that a bad one is refused as `bad_bedtime`.
-- That a site with no bedtime gets the orders that it did before there were bedtimes. The demo's
-  month is compared with test/month.txt.
+- That the bedtime's rules don't touch a site that has none. The demo's month is compared with
+  test/month.txt.
+- That while no neighborhood is in its ten minutes, a step gives the orders that it did before there
+  was such a rule. The orders for 40,000 drawn readings are compared with a record of the old ones.
 - That room is made for a line that needs the places of several others.
 - That `load` refuses a damaged file.
 - The C callers, up to a site of a million lines. In the worst case, a step's time grows with the
