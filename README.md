@@ -96,23 +96,41 @@ that they name are in rules.stet. They judge the code by plain versions that sha
 ledger.stet for what the readings have shown, forecast.stet for the projection, and plan.stet for
 the load that the projection allows. To change a timing or an estimate, change it there too.
 
+The rules use these terms:
+- The **available power** is that of the panels, the inverter unless the battery is empty, and the
+  generator if it's running and is to keep running. An **overload** is a draw of more than that, so
+  stopping the generator can cause one.
+- The **plan** is the load that the projection allows. At night it looks ahead until morning. By day
+  it looks an hour ahead at the present sunshine, and stores a share of the coming night. It counts
+  on the **spare fuel**, which is what's above the fuel reserve, even before the generator starts.
+- A dark line is **due** once it has had its rest, and has no other line to wait for.
+
+Two limits apply throughout:
+- **A line that's too large to start still counts as needing energy** until it's locked out. So
+  neighborhoods can be cut for it and fuel burned, even the whole reserve if it's essential.
+- **A restart forgets timers and faults,** including a line's rest and its ten minutes.
+
 Cuts:
 - An essential line is cut only if the reading shows every ordinary line off, and the cuts before it
   would leave the load over the available power. They go from the last listed to the first.
 - Flexible lines are cut before any other, and ordinary lines in order of least dark time.
 - If the cuts are carried out, the metered load fits the available power, or else every line that
-  may be cut has been. A switch that's stuck on isn't counted on, so others are cut in its place.
+  may be cut has been. Others are cut in place of a switch that's stuck on. But no essential line
+  may be cut while a neighborhood is stuck on, so that overload can be left standing.
 - A neighborhood in its ten minutes is cut only on an overload that the cuts before it wouldn't end,
   if the plan lacks the energy for the essential lines alone with the reserves, or to make room for
-  a dark essential line. It's never cut to give another neighborhood its turn. The ten minutes begin
-  and end just as NOTES.md says.
-- A line is cut only if the plan can't carry it, or to make just enough room for a line that may
-  take its place. While the whole village is on and lacks neither energy nor power, only flexible
-  lines are cut, unless one of those is stuck on.
+  a dark essential line. So a cloud on a dull day, or the generator's stop at bedtime, can still cut
+  it. It's never cut to give another neighborhood its turn. The ten minutes begin and end just as
+  NOTES.md says.
+- A line is cut only if the plan can't carry it beside the lines that are still on, or to make room
+  for one that may take its place. Cuts go in order and stop once they're enough, so a small line
+  may go along with a large one that would have been enough alone.
+- While the whole village is on and lacks neither energy nor power, only flexible lines are cut,
+  unless one of those is stuck on.
 - No line is cut to make room for a neighborhood or mill whose switch is known not to close.
-- No other line is left on or restored unless the essential lines are projected to get through
-  without the battery's reserve or the fuel's, and without a generator that has failed. A line
-  that's stuck on is the exception.
+- Unless it's stuck on, a neighborhood or mill has power only if the plan provides for the essential
+  lines and ends with both reserves intact. Fuel doesn't count if the generator has failed. A
+  neighborhood in its ten minutes can draw on the battery's reserve, if fuel is to replace it.
 
 Restorations:
 - A line is restored only if it's off, rested and not locked out, and the metered load plus its
@@ -121,16 +139,18 @@ Restorations:
   cut.
 - Once those 30 seconds are up, a step restores or cuts a line whenever one that's due would fit,
   as things are or in the place of one line that it may replace. A neighborhood may not replace one
-  that's in its ten minutes, or one that has had more dark time than that.
+  that's in its ten minutes, or any that has had more dark time than such a one.
 - A switch that didn't close is tried at most every 30 minutes. A neighborhood's or a mill's is
   tried only if it fits as things are, and no line that's due would fit in either of those ways. If
   it fits and has no line to wait for, the step tries it, or else restores or cuts another line.
 
 The generator:
-- It's ordered to run just when the rules in NOTES.md call for it, and never with no fuel.
+- At each step, it's ordered to run just when `rules.needs_generator` calls for it, and never with
+  no fuel. NOTES.md gives that rule in words. Whether a run goes on to light anyone is only tested.
 - With the fuel at or below its reserve, it's ordered only while essential lines lack power, or have
   less than 15 minutes of its output to spare. They can lack power because another line is stuck on.
-- With the fuel below its reserve, no other line is left on or restored unless it's stuck, or the
+  There's no shortest run then, so passing clouds can start and stop it every minute.
+- With the fuel below its reserve, a neighborhood or mill that isn't stuck on has power only if the
   essential lines have those 15 minutes to spare, or a whole battery if that's less.
 - Beside a full battery with every neighborhood off, it's ordered only for essential lines, to
   finish its shortest run, or if the charge and the spare fuel have the energy for a neighborhood.
@@ -141,13 +161,13 @@ With a bedtime:
 - From bedtime until morning, the generator is ordered only to finish its shortest run, or while
   essential lines lack power or have less than 15 minutes of its output to spare. In the 29 minutes
   before bedtime, it's started only for them.
-- From the evening time until morning, no other line is left on or restored unless it's stuck, or
-  the battery, with what the spare fuel can make by bedtime, is projected to carry the essential
-  lines until morning and keep its reserve.
+- From the evening time until morning, a neighborhood or mill that isn't stuck on has power only if
+  the battery is projected to carry the essential lines until morning and keep its reserve. That
+  counts what the spare fuel can make by bedtime, even if the battery hasn't the room for it.
 - No flexible line is left on or restored while there's a shortfall, unless it's stuck. That counts
   the evening that's being stored, and the hours after bedtime.
-- The plan and the shortfall in the other rules store the evening, and plan the neighborhoods until
-  bedtime, as NOTES.md describes.
+- The other rules still hold. The plan then stores the evening by day, and in the evening it gives
+  neighborhoods energy only until bedtime, as NOTES.md describes.
 
 Records and reports:
 - A line's dark time is the time for which readings showed it off or locked out, in the current day
@@ -163,9 +183,6 @@ Calls:
 - No arithmetic overflows, no index is out of range, and nothing else panics once a call has begun.
 - `new` refuses only a site that `rules.is_valid` rules out. A reading is refused only for the wrong
   number of meters or an impossible time of day. A refused reading or history changes nothing.
-
-The available power is that of the panels, the inverter unless the battery is empty, and the
-generator if it's running and is to keep running.
 
 The proofs stop at the readings and the orders. They show that the estimates are worked out as
 described, and not that a real night or a real surge will match them. They also rely on Stet's
