@@ -1,13 +1,7 @@
 # Notes
 
 ## Open questions
-- **May a darker neighborhood be cut ahead of one that's in its ten minutes?** Taken as no, since
-  the ticket doesn't lift rule 2. So while the ten minutes keep a neighborhood on, those that have
-  had more dark time stay on with it, and keep their places. The alternative saves that energy, but
-  cuts homes out of turn.
-- **Do the ten minutes hold through an overload?** The ticket doesn't list it as an exception. Taken
-  as no, by rules 2 and 5: the neighborhood is cut in its usual turn, even if cutting a darker one
-  instead would have ended the overload.
+None.
 
 ## Rules that must always hold
 1. The clinic never loses power while a neighborhood still has it: an essential line is cut only
@@ -35,6 +29,10 @@
     neighborhood its turn.
 18. While no neighborhood is in its ten minutes, a step gives the same orders as it did before there
     was such a rule.
+19. No neighborhood is cut ahead of a less dark one that's in its ten minutes. The darker one stays
+    on with it, and keeps its place.
+20. The ten minutes don't hold through an overload. The neighborhood is cut in its usual turn, even
+    if cutting a darker one instead would have ended the overload.
 
 ## Other rules
 A site of more than a million lines is refused, so that no sum can overflow.
