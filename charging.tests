@@ -1,0 +1,34 @@
+// When a charging run takes the battery as full.
+
+import ./bench { Bench, Night, clinic, north, site_without_mill, south }
+import ./site { Site }
+
+fn with_large_generator() -> Site {
+  var site = site_without_mill()
+  site.battery.capacity_watt_hours = 20_000
+  (site.generator.watts, site.generator.milliliters_per_hour) = (8000, 4000)
+  site
+}
+
+// Runs from 6 pm to 8 am with 50 liters, on a battery whose charge never rises above `top`.
+fn night_up_to(top: u32, site: Site) -> Night {
+  var night = Night(site, 18, top, 50_000)
+  night.site.battery.capacity_watt_hours = top
+  for _ in 0..14 * 60 { _ = night.run_a_minute() }
+  night
+}
+
+test "a battery that tops out 100 Wh short of its capacity costs little fuel" {
+  night = night_up_to(19_900, with_large_generator())
+  expect [clinic, north, south].all(line => night.bench.dark_minutes(line) == 0)
+  expect night.bench.fuel >= 36_000
+}
+
+test "a charging run ends with room for less than five minutes of the generator's output" {
+  (charge, is_full) = each((19_333, false), (19_334, true))
+  var bench = Bench { ..Bench.new(with_large_generator()), minute: 19 * 60 }
+  (bench.charge, bench.fuel) = (16_000, 50_000)
+  expect bench.step().run_generator
+  (bench.minute, bench.charge, bench.fuel) = (19 * 60 + 30, u32(charge), 48_000)
+  expect bench.step(1800).run_generator != is_full
+}
