@@ -32,3 +32,27 @@ test "a charging run ends with room for less than five minutes of the generator'
   (bench.minute, bench.charge, bench.fuel) = (19 * 60 + 30, u32(charge), 48_000)
   expect bench.step(1800).run_generator != is_full
 }
+
+type Output = u32 where 4000 <= it <= 20_000
+type Capacity = u32 where 20_000 <= it <= 40_000
+type Seconds = u32 where it < 300
+
+// The battery has lost some seconds of the generator's output. It always has the power for the
+// village, so a run can only be for charging.
+test "the generator doesn't outrun its half hour beside a battery that takes no more" (
+  watts: Output,
+  capacity: Capacity,
+  lost: Seconds,
+) {
+  var site = site_without_mill()
+  (site.battery.capacity_watt_hours, site.generator.watts) = (capacity, watts)
+  top = capacity - watts * lost / 3600
+  var night = Night(site, 18, top, 50_000), run_minutes = 0
+  night.site.battery.capacity_watt_hours = top
+  for _ in 0..14 * 60 {
+    is_full = night.bench.charge == top
+    _ = night.run_a_minute()
+    run_minutes = if night.bench.is_generator_running { run_minutes + 1 } else { 0 }
+    expect not (is_full and run_minutes > 30)
+  }
+}
