@@ -88,6 +88,10 @@ The generator isn't run to give power to a neighborhood that would stay dark for
 minutes. The plan counts on its whole output, so beside a full battery the fuel lights homes for
 less time than was planned.
 
+A charging run takes the battery as full once it has room for less than five minutes of the
+generator's output. **A battery that has lost more than that needs its `capacity_watt_hours`
+corrected,** or the generator can run on beside it for the rest of the night.
+
 The library doesn't replace breakers, a physical lockout, or the battery's own protection.
 
 ## What's proved

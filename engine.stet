@@ -11,6 +11,10 @@ import ./site { Generator, MinuteOfDay, Reading, Watts, most_watts }
 // Short runs wear a diesel engine out.
 const shortest_run_minutes = 30
 
+// A battery may never quite reach its stated capacity, so a charging run takes it as full once it
+// has room for less than this much of the generator's output.
+const least_room_minutes = 5
+
 // The time that it's given to start, and the wait before it's tried again if it doesn't.
 const starting_time = 3m
 const retry_time = 15m
@@ -165,7 +169,8 @@ fn Engine.would_help(
 
   // Once it's running, it makes a quarter of an hour's extra, so that it isn't soon needed again.
   if @is_ordered {
-    return room > 0 and -shortage.watt_hours * 4 < generator.watts
+    is_full = room * 60 < Int(generator.watts) * least_room_minutes
+    return not is_full and -shortage.watt_hours * 4 < generator.watts
   }
 
   shortage.watt_hours > 0 and room * 60 >= Int(generator.watts) * shortest_run_minutes

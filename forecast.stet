@@ -368,7 +368,8 @@ pub spec fn Forecast.awaits_cuts(self, group: Group) -> Bool {
 }
 
 // Whether a group has a use for the generator. One that's running goes on until there's a quarter
-// of an hour's output over, and one that isn't needs room in the battery for half an hour's.
+// of an hour's output over, or the battery hasn't room for five minutes'. One that isn't needs room
+// for half an hour's.
 pub spec fn Forecast.wants_generator(self, group: Group, is_ordered: Bool) -> Bool {
   output = @site.generator.watts
   room = @site.battery.capacity_watt_hours - @charge
@@ -376,7 +377,7 @@ pub spec fn Forecast.wants_generator(self, group: Group, is_ordered: Bool) -> Bo
     and (group == :essentials or @has_home_to_power())
     and (is_ordered or @is_generator_running or not @awaits_cuts(group))
   lacks_energy = if is_ordered {
-    room > 0 and 4 * @lacking_watt_hours(group) + output > 0
+    12 * room >= output and 4 * @lacking_watt_hours(group) + output > 0
   } else {
     2 * room >= output and @lacking_watt_hours(group) > 0
   }

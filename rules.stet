@@ -227,7 +227,8 @@ pub spec fn keeps_night_quiet(run_generator: Bool, ahead: Forecast, engine: Engi
 // Beside a full battery with every neighborhood off, the generator is ordered only for essential
 // lines, to finish its shortest run, or for a neighborhood that there's the energy to light.
 pub spec fn wastes_no_fuel(run_generator: Bool, ahead: Forecast, engine: EngineLedger) -> Bool {
-  is_idle = ahead.charge >= ahead.site.battery.capacity_watt_hours
+  room = ahead.site.battery.capacity_watt_hours - ahead.charge
+  is_idle = 60 * room < 5 * ahead.site.generator.watts
     and not ahead.lines.any(line => line.kind == :ordinary and line.is_on)
   is_run_short = engine.is_ordered and engine.since_order < 30m
   left = ahead.stock()
