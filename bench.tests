@@ -113,6 +113,7 @@ pub fn Night.run_a_minute(edit self) -> List<Orders> {
   var orders: List<Orders> = [@bench.step()]
   if not orders[0].cuts.is_empty() { orders.push(@bench.step(0)) }
 
+  @watt_minutes += @bench.solar
   @watt_minutes -= @bench.meters.sum(meter => if meter.state == :on { Int(meter.watts) } else { 0 })
   if @bench.is_generator_running {
     @watt_minutes += @site.generator.watts
@@ -123,4 +124,14 @@ pub fn Night.run_a_minute(edit self) -> List<Orders> {
   (@bench.charge, @bench.fuel) = (u32(@watt_minutes / 60), u32(@fuel_sixtieths / 60))
   @bench.minute = (@bench.minute + 1) % 1440
   orders
+}
+
+// Returns for how many of these minutes the generator was ordered.
+pub fn Night.run_for(edit self, minutes: Int) -> Int {
+  var ordered_minutes = 0
+  for _ in 0..minutes {
+    if @run_a_minute().any(orders => orders.run_generator) { ordered_minutes += 1 }
+  }
+
+  ordered_minutes
 }

@@ -1,0 +1,60 @@
+// A dark line that the site can't start, which is planned for as if it were locked out.
+
+import ./bench { Night, mill, north, site_without_mill, small_site, south }
+import ./rationer { Orders }
+import ./site { Kind, Line }
+
+const pump = south
+
+// It's 6 pm, and the pump is off. Beside the clinic, it may have 9 kW, or 13 with the generator.
+fn with_pump(kind: Kind, starting_watts: u32, charge: u32, fuel: u32) -> Night {
+  var site = site_without_mill()
+  site.lines[pump] = Line { id: 12, kind, usual_watts: 2000, starting_watts }
+  var night = Night(site, 18, charge, fuel)
+  night.bench.meters[pump].state = :off
+  night
+}
+
+test "the fuel reserve isn't burned for a pump that can't be started, and it's listed throughout" {
+  var night = with_pump(:essential, 12_000, 17_000, 5000)
+  for _ in 0..14 * 60 {
+    for orders in night.run_a_minute() {
+      expect orders is Orders { run_generator: false, too_large_lines: [2], .. }
+    }
+  }
+}
+
+test "no neighborhood is cut for a pump that can't be started" {
+  var night = with_pump(:essential, 12_000, 31_000, 0)
+  _ = night.run_for(14 * 60)
+  expect night.bench.dark_minutes(north) == 0
+}
+
+test "no fuel is burned for a neighborhood that can't be started" {
+  var night = with_pump(:ordinary, 12_000, 31_000, 30_000)
+  expect night.run_for(14 * 60) == 0
+}
+
+// The shortfall, and whether the generator is ordered.
+fn at_dusk(starting_watts: u32, fuel: u32) -> (Int, Bool) {
+  var night = with_pump(:essential, starting_watts, 17_000, fuel)
+  orders = night.bench.step()
+  (orders.shortfall_watt_hours, orders.run_generator)
+}
+
+test at_dusk {
+  11_001, 5000 => (13_000, false)
+  11_000, 5000 => (41_000, true)
+  11_000, 0    => (13_000, false)
+}
+
+test "the mill doesn't wait for a neighborhood that can't be started" {
+  var site = small_site()
+  site.lines[south].starting_watts = 40_000
+  (site.lines[mill].usual_watts, site.lines[mill].starting_watts) = (3000, 6000)
+  var day = Night(site, 8, 100_000, 0)
+  day.bench.solar = 15_000
+  for line in [south, mill] { day.bench.meters[line].state = :off }
+  expect day.run_a_minute()[0].restore == mill
+  for _ in 1..10 * 60 { expect day.run_a_minute()[0].cuts == [] }
+}
