@@ -1,6 +1,6 @@
 // A dark line that the site can't start, which is planned for as if it were locked out.
 
-import ./bench { Night, mill, north, site_without_mill, small_site, south }
+import ./bench { Bedtime, Night, each_with, mill, north, site_without_mill, small_site, south }
 import ./rationer { Orders }
 import ./site { Kind, Line }
 
@@ -57,4 +57,47 @@ test "the mill doesn't wait for a neighborhood that can't be started" {
   for line in [south, mill] { day.bench.meters[line].state = :off }
   expect day.run_a_minute()[0].restore == mill
   for _ in 1..10 * 60 { expect day.run_a_minute()[0].cuts == [] }
+}
+
+type Hundreds = u32 where it <= 30
+type Kilo = u32 where it <= 60
+type Hour = Int where 0 <= it < 24
+
+data Feeder { draw: Hundreds, starting: Hundreds }
+
+// South is too large for the site, or would need the generator and has no fuel that it may burn.
+test "a line that can't be started costs the others no more than if it were locked out" (
+  feeders: [Feeder; 4],
+  is_essential: Bool,
+  has_fuel: Bool,
+  excess: Kilo,
+  hour: Hour,
+  sun: Hundreds,
+  kilowatt_hours: Kilo,
+  liters: Kilo,
+  bedtime: Bedtime,
+) {
+  var site = each_with(small_site(), bedtime)
+  for at, feeder in feeders {
+    site.lines[at].usual_watts = 100 * feeder.draw
+    site.lines[at].starting_watts = 300 * feeder.starting
+  }
+
+  supply = 200 * sun + 10_000 + if has_fuel { 4000 } else { 0 }
+  site.lines[south].kind = if is_essential { :essential } else { :ordinary }
+  site.lines[south].starting_watts = supply + 1 + 50 * excess - site.lines[south].usual_watts
+  fuel = if has_fuel { 500 * liters } else if is_essential { 0 } else { 99 * liters }
+
+  var dark = Night(site, hour, 1000 * kilowatt_hours, fuel)
+  (dark.bench.solar, dark.bench.meters[south].state) = (200 * sun, :off)
+  var locked = copy dark
+  locked.bench.meters[south].state = :locked_out
+  for _ in 0..8 * 60 {
+    given = dark.run_a_minute().map(orders => Orders {
+      ..orders,
+      too_large_lines: orders.too_large_lines.filter(line => line != south),
+    })
+
+    expect given == locked.run_a_minute()
+  }
 }
