@@ -1,7 +1,8 @@
 # Notes
 
 ## Open questions
-None.
+- **Does a generator that has failed count toward starting a line?** Taken as yes, if there's fuel
+  for that line, since it's tried again. So a pump that needs it keeps its energy meanwhile.
 
 ## Rules that must always hold
 1. The clinic never loses power while a neighborhood still has it: an essential line is cut only
@@ -27,12 +28,13 @@ None.
 16. The bedtime's rules don't touch a site that has no bedtime.
 17. A neighborhood that came back less than ten minutes ago is never cut to give another
     neighborhood its turn.
-18. While no neighborhood is in its ten minutes, a step gives the same orders as it did before there
-    was such a rule.
+18. While no neighborhood is in its ten minutes, a step gives the same orders as it would if there
+    were no such rule.
 19. No neighborhood is cut ahead of a less dark one that's in its ten minutes. The darker one stays
     on with it, and keeps its place.
 20. The ten minutes don't hold through an overload. The neighborhood is cut in its usual turn, even
     if cutting a darker one instead would have ended the overload.
+21. No fuel is burned and no line is cut for a line that the site can't start.
 
 ## Other rules
 A site of more than a million lines is refused, so that no sum can overflow.
@@ -67,6 +69,13 @@ Planning:
   those 2 hours keeps it off for an hour again.
 - No energy is set aside for a line that's locked out, for a neighborhood or mill whose switch won't
   close, or between tries at an essential line's. The shortfall leaves them out too.
+- A dark essential or ordinary line that can't be started is planned for as if it were locked out,
+  and no line waits for it. It can't be started if its `starting_watts` plus its usual draw at that
+  hour is more than the site can supply beside the essential and stuck lines that are on. So one
+  that's held off only by its last draw keeps its energy.
+- That supply is the panels, the inverter's rating, and the generator if there's fuel that may be
+  burned for that line, as the generator was ordered before the step. So a neighborhood that needs
+  the generator isn't started on a run that's only for essential lines.
 
 Switching:
 - A line is off once it's seen off, and not once it's ordered off. So essential lines are cut one

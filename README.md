@@ -78,6 +78,10 @@ panels, the inverter's rating and an ordered generator could supply beside the e
 lines that are on. The list changes no order. After bedtime it includes any dark neighborhood that
 could only be started with the generator, and that needs no reset.
 
+While a dark line can't be started even at its usual draw, and with any fuel that it may have, it's
+planned for as if it were locked out. It gets no energy or fuel, it isn't in the shortfall, and no
+line waits for it. It comes back once it can start.
+
 A line learns only while it's on, and estimates don't fade. So **only a reset frees such a line from
 a learned draw,** and correcting its `usual_watts` isn't enough once there's a saved history. A
 reset puts its learned draw back to `usual_watts` for every hour, and forgets its last draw.
@@ -109,10 +113,8 @@ The rules use these terms:
   on the **spare fuel**, which is what's above the fuel reserve, even before the generator starts.
 - A dark line is **due** once it has had its rest, and has no other line to wait for.
 
-Two limits apply throughout:
-- **A line that's too large to start still counts as needing energy** until it's locked out. So
-  neighborhoods can be cut for it and fuel burned, even the whole reserve if it's essential.
-- **A restart forgets timers and faults,** including a line's rest and its ten minutes.
+One limit applies throughout. **A restart forgets timers and faults,** including a line's rest and
+its ten minutes.
 
 Cuts:
 - An essential line is cut only if the reading shows every ordinary line off, and the cuts before it
@@ -206,11 +208,12 @@ standard library, a few of whose claims aren't proved.
 - That a line that keeps overloading, or whose meter is broken, costs the others little.
 - That a neighborhood or mill whose switch won't close costs the other lines and the generator no
   more, over a night, than if it were locked out.
+- That a line that can't be started leaves eight hours' orders just as if it were locked out.
 - That a bedtime lights more of the demo's evenings, and that a bad one is refused as `bad_bedtime`.
 - That the bedtime's rules don't touch a site that has none. The demo's month is compared with
   test/month.txt.
-- That while no neighborhood is in its ten minutes, a step gives the orders that it did before there
-  was such a rule. The orders for 40,000 drawn readings are compared with a record of the old ones.
+- That the ten minutes change no order while no neighborhood is in them. The orders for 40,000 such
+  drawn readings are compared with a record.
 - That room is made for a line that needs the places of several others.
 - That `load` refuses a damaged file.
 - The C callers, up to a site of a million lines. In the worst case, a step's time grows with the

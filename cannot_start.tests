@@ -86,7 +86,7 @@ test "a line that can't be started costs the others no more than if it were lock
   supply = 200 * sun + 10_000 + if has_fuel { 4000 } else { 0 }
   site.lines[south].kind = if is_essential { :essential } else { :ordinary }
   site.lines[south].starting_watts = supply + 1 + 50 * excess - site.lines[south].usual_watts
-  fuel = if has_fuel { 500 * liters } else if is_essential { 0 } else { 99 * liters }
+  fuel = if has_fuel { 500 * liters } else if is_essential { 0 } else { 5000 * liters / 60 }
 
   var dark = Night(site, hour, 1000 * kilowatt_hours, fuel)
   (dark.bench.solar, dark.bench.meters[south].state) = (200 * sun, :off)

@@ -6,7 +6,7 @@ import ./forecast { Forecast, Group }
 import ./ledger { EngineLedger }
 import ./plan
 import ./rules
-import ./site { Generator, MinuteOfDay, Reading, Watts, most_watts }
+import ./site { Generator, Kind, MinuteOfDay, Reading, Watts, most_watts }
 
 // Short runs wear a diesel engine out.
 const shortest_run_minutes = 30
@@ -100,9 +100,35 @@ pub spec fn Engine.ledger(self) -> EngineLedger {
   EngineLedger { is_ordered: @is_ordered, has_failed: @has_failed, since_order: @since_order }
 }
 
-// Takes in a reading, and decides whether the generator should be running.
-pub fn Engine.step(edit self, generator: Generator, reading: Reading, demand: Demand) {
-  spec before = (old self).ledger().after_reading(reading)
+pub fn Engine.observe(edit self, reading: Reading) {
+  claim @ledger() == (old self).ledger().after_reading(reading)
+
+  @since_order += Duration.from_seconds(reading.elapsed_seconds)
+  if reading.is_generator_running {
+    @has_failed = false
+  } else if @is_ordered and @since_order >= starting_time {
+    (@has_failed, @is_ordered, @since_order) = (true, false, 0s)
+  }
+}
+
+// Whether there's fuel that may be burned now for a line of this kind.
+pub fn Engine.has_fuel_for(
+  self,
+  kind: Kind,
+  generator: Generator,
+  fuel: u32,
+  until_bedtime: MinutesLeft?,
+) -> Bool {
+  match kind {
+    :flexible => false
+    :ordinary => @spare_fuel(generator, fuel) > 0 and not @is_too_late_for_homes(until_bedtime)
+    :essential => fuel > 0
+  }
+}
+
+// Decides whether the generator should be running.
+pub fn Engine.decide(edit self, generator: Generator, reading: Reading, demand: Demand) {
+  spec before = (old self).ledger()
   claim @ledger() == before.after_order(@is_ordered)
   claim every ahead: Forecast {
     if demand.is_of(ahead)
@@ -120,13 +146,6 @@ pub fn Engine.step(edit self, generator: Generator, reading: Reading, demand: De
   claim if @is_ordered and reading.fuel_milliliters <= generator.reserve_milliliters {
     demand.essential is some(short)
       and (short.watts > 0 or short.needs_boost or -short.watt_hours * 4 < generator.watts)
-  }
-
-  @since_order += Duration.from_seconds(reading.elapsed_seconds)
-  if reading.is_generator_running {
-    @has_failed = false
-  } else if @is_ordered and @since_order >= starting_time {
-    (@has_failed, @is_ordered, @since_order) = (true, false, 0s)
   }
 
   should_run = @should_run(generator, reading, demand)

@@ -32,8 +32,8 @@ spec fn on_night_clock(site: Site, minute: Int) -> Int {
 pub spec data Estimate {
   kind: Kind,
   is_on: Bool,
-  // It's off, but isn't locked out. If its switch failed to close, it's an essential line, and that
-  // was half an hour ago or more.
+  // It's off, isn't locked out, and can be started. If its switch failed to close, it's an
+  // essential line, and that was half an hour ago or more.
   is_waiting: Bool,
   // It's waiting, and has had its rest.
   is_ready: Bool,
@@ -46,6 +46,8 @@ pub spec data Estimate {
   dark_seconds: Int,
   watts: Int,
   surge_watts: Int,
+  // The site could supply that surge, even if it includes a high last draw.
+  is_within_reach: Bool,
   // For the time that it's planned for, for the rest of the horizon, and over a whole night.
   watt_hours: Int,
   late_watt_hours: Int,
@@ -54,16 +56,19 @@ pub spec data Estimate {
   evening_watt_hours: Int,
 }
 
+// `reach` is what the site can supply for this line, beside the lines that won't make way.
 pub spec fn Estimate.new(
   site: Site,
   line: Line,
   meter: Meter,
   ledger: Ledger,
   now: Int,
+  reach: Int,
 ) -> Estimate {
   watts = if meter.state == :on { meter.watts } else { ledger.expected_watts(now) }
   has_failed = ledger.disobeyed == :restore
-  is_off = meter.state == :off and not (has_failed and ledger.since_order < 30m)
+  can_start = line.kind == :flexible or line.starting_watts + ledger.pattern.watts(now) <= reach
+  is_off = meter.state == :off and can_start and not (has_failed and ledger.since_order < 30m)
   is_doubted = has_failed and line.kind != :essential
   is_rested = ledger.time_off >= 5m
 
@@ -96,6 +101,7 @@ pub spec fn Estimate.new(
     dark_seconds: ledger.dark_days.seconds(),
     watts,
     surge_watts: ledger.surge_watts(line, now),
+    is_within_reach: ledger.surge_watts(line, now) <= reach,
     watt_hours,
     late_watt_hours: whole_watt_hours - watt_hours,
     night_watt_hours: ledger.pattern.watt_hours(site.evening_minute, 1440 + site.morning_minute),
@@ -139,10 +145,10 @@ pub spec fn lit_watts(lines: [Estimate], group: Group) -> Int {
   })
 }
 
-pub spec fn Needs.of(lines: [Estimate], group: Group, reach: Int) -> Needs {
+pub spec fn Needs.of(lines: [Estimate], group: Group) -> Needs {
   Needs {
     has_lines: lines.any(line => line.is_in(group)),
-    watts: lines.sum(line => if line.is_in(group) and (line.is_on or line.surge_watts <= reach) {
+    watts: lines.sum(line => if line.is_in(group) and (line.is_on or line.is_within_reach) {
       line.watts
     } else {
       0
@@ -173,28 +179,52 @@ pub spec data Forecast {
   lines: [Estimate],
 }
 
-pub spec fn Forecast.new(site: Site, reading: Reading, ledgers: [Ledger]) -> Forecast {
+// What the meters show for the essential lines and the stuck ones.
+pub spec fn held_watts(lines: [Line], meters: [Meter], ledgers: [Ledger]) -> Int {
+  count = min(lines.size, min(meters.size, ledgers.size))
+  range_list(0, count).sum(at => {
+    is_held = lines[at].kind == :essential or ledgers[at].disobeyed == :cut
+    if meters[at].state == :on and is_held { meters[at].watts } else { 0 }
+  })
+}
+
+// Takes the generator as it's ordered before this step.
+pub spec fn Forecast.new(
+  site: Site,
+  reading: Reading,
+  ledgers: [Ledger],
+  is_ordered: Bool,
+) -> Forecast {
   now = reading.minute_of_day
   count = min(site.lines.size, min(reading.meters.size, ledgers.size))
-  Forecast {
+  bare = Forecast {
     site,
     now,
     charge: reading.charge_watt_hours,
     solar_watts: reading.solar_watts,
     fuel: reading.fuel_milliliters,
     is_generator_running: reading.is_generator_running,
-    lines: range_list(0, count)
-      .map(at => Estimate.new(site, site.lines[at], reading.meters[at], ledgers[at], now)),
+    lines: [],
   }
+
+  held = held_watts(site.lines, reading.meters, ledgers)
+  lines = range_list(0, count).map(at => {
+    reach = bare.supply_for(site.lines[at].kind, is_ordered) - held
+    Estimate.new(site, site.lines[at], reading.meters[at], ledgers[at], now, reach)
+  })
+
+  Forecast { ..bare, lines }
 }
 
-// The largest surge that the site could supply with all that it has, beside the lines that won't
-// make way.
-spec fn Forecast.reach(self) -> Int {
-  @solar_watts + @site.battery.max_watts + @site.generator.watts - lit_watts(@lines, :essentials)
+// The panels, the inverter's rating, and the generator if there's fuel that may be burned now for
+// this kind of line.
+spec fn Forecast.supply_for(self, kind: Kind, is_ordered: Bool) -> Int {
+  has_fuel = (kind == :essential and @fuel > 0)
+    or (kind == :ordinary and @spare_fuel(is_ordered) > 0 and @has_time_to_run(is_ordered))
+  @solar_watts + @site.battery.max_watts + if has_fuel { @site.generator.watts } else { 0 }
 }
 
-pub spec fn Forecast.needs(self, group: Group) -> Needs { Needs.of(@lines, group, @reach()) }
+pub spec fn Forecast.needs(self, group: Group) -> Needs { Needs.of(@lines, group) }
 
 // The charge, and by day what the present sunshine adds within the horizon.
 pub spec fn Forecast.stock(self) -> Int {

@@ -60,29 +60,15 @@ fn lit_watts(circuits: [Circuit], least: Kind) -> Total {
   })
 }
 
-// The largest surge that could be supplied with the inverter at its rating, beside the lines that
-// won't make way.
-pub fn reach_watts(
-  circuits: [Circuit],
-  battery: Battery,
-  solar_watts: Watts,
-  generator_watts: Watts,
-) -> Int {
-  proved require circuits.size <= max_lines
-
-  Int(solar_watts) + battery.max_watts + generator_watts - lit_watts(circuits, :essential)
-}
-
-// The need of the lines that are in service, and at least as important as `least`. No line can be
-// restored if its surge is over `reach`.
-fn need_of(circuits: [Circuit], least: Kind, reach: Int) -> Need {
+// The need of the lines that are in service, and at least as important as `least`.
+fn need_of(circuits: [Circuit], least: Kind) -> Need {
   proved require circuits.size <= max_lines and least != :flexible
   spec group = group_of(least)
-  claim result.needs() == Needs.of(switching.estimates(circuits), group, reach)
+  claim result.needs() == Needs.of(switching.estimates(circuits), group)
 
   var need = Need {}
   for at, circuit in circuits {
-    invariant need.needs() == Needs.of(switching.estimates(circuits)[..at], group, reach)
+    invariant need.needs() == Needs.of(switching.estimates(circuits)[..at], group)
     invariant need.watts <= at * most_watts and need.night_watt_hours <= at * most_watt_hours
     invariant need.unlit_watt_hours <= need.watt_hours <= at * most_watt_hours
     invariant need.late_watt_hours <= at * most_watt_hours
@@ -90,7 +76,7 @@ fn need_of(circuits: [Circuit], least: Kind, reach: Int) -> Need {
 
     if not circuit.is_among(least) { continue }
     need.has_lines = true
-    if circuit.is_on() or circuit.surge_watts <= reach { need.watts += circuit.load.watts }
+    if circuit.is_on() or circuit.is_within_reach { need.watts += circuit.load.watts }
     need.watt_hours += circuit.load.watt_hours
     need.late_watt_hours += circuit.late_watt_hours
     need.night_watt_hours += circuit.night_watt_hours
@@ -164,7 +150,6 @@ pub fn Outlook.new(
   proved require battery.reserve_watt_hours <= battery.capacity_watt_hours
   proved require circuits.size <= max_lines, generator.is_sound()
 
-  reach = reach_watts(circuits, battery, reading.solar_watts, generator.watts)
   reserve_watt_hours = battery_reserve(battery, generator, reading.fuel_milliliters)
   Outlook {
     battery: Battery { ..battery, reserve_watt_hours },
@@ -175,8 +160,8 @@ pub fn Outlook.new(
     now,
     charge: reading.charge_watt_hours,
     solar_watts: reading.solar_watts,
-    essential: need_of(circuits, :essential, reach),
-    village: need_of(circuits, :ordinary, reach),
+    essential: need_of(circuits, :essential),
+    village: need_of(circuits, :ordinary),
   }
 }
 

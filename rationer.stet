@@ -16,7 +16,7 @@ import ./ledger { EngineLedger, Ledger }
 import ./outlook { Outlook }
 import ./plan { Plan }
 import ./rules
-import ./site { BadReading, BadSite, MinuteOfDay, Reading, Site, max_lines }
+import ./site { BadReading, BadSite, Meter, MinuteOfDay, Reading, Site, most_watts }
 import ./switching { Circuit }
 import ./tracker { Interval, Tracker }
 
@@ -151,8 +151,8 @@ export fn Rationer.step(edit self, reading: Reading) -> Orders fails BadReading 
   spec meters = reading.meters
   spec ledgers = ledger.after_reading((old self).ledgers(), old @site, reading)
   spec dark = ledgers.map(each => each.dark_days.seconds())
-  spec ahead = Forecast.new(old @site, reading, ledgers)
   spec generator = (old @engine).ledger().after_reading(reading)
+  spec ahead = Forecast.new(old @site, reading, ledgers, generator.is_ordered)
   spec waited = old @since_restore + Duration.from_seconds(reading.elapsed_seconds)
   claim terminates
   claim fails == (meters.size != lines.size or reading.minute_of_day >= 1440)
@@ -165,7 +165,7 @@ export fn Rationer.step(edit self, reading: Reading) -> Orders fails BadReading 
 
   claim if succeeds { rules.reports_faults(result.faulty_lines, ledgers) }
   claim if succeeds {
-    rules.lists_too_large(result.too_large_lines, result.run_generator, meters, ahead)
+    rules.lists_too_large(result.too_large_lines, result.run_generator, @site, reading, ledgers)
   }
 
   claim if succeeds { rules.cuts_lit_lines(result.cuts, meters) }
@@ -290,11 +290,12 @@ export fn Rationer.step(edit self, reading: Reading) -> Orders fails BadReading 
   minute = MinuteOfDay.of(reading.minute_of_day) else fail :bad_minute_of_day
 
   @observe(reading, minute)
+  @engine.observe(reading)
   circuits = @circuits(reading, minute)
   outlook = Outlook.new(@site.battery, @site.generator, @daylight, minute, reading, circuits)
   proof outlook.demand_is_forecast(circuits, ahead)
   demand = outlook.demand(circuits)
-  @engine.step(@site.generator, reading, demand)
+  @engine.decide(@site.generator, reading, demand)
   proof plan.runs_for_someone(ahead, generator)
   backing = @engine.backing(@site.generator, reading, @daylight, minute)
 
@@ -302,7 +303,7 @@ export fn Rationer.step(edit self, reading: Reading) -> Orders fails BadReading 
     cuts: [],
     restore: none,
     faulty_lines: @faulty_lines(),
-    too_large_lines: @too_large_lines(circuits, reading),
+    too_large_lines: @too_large_lines(reading, minute),
     run_generator: @engine.is_ordered,
     has_generator_failed: @engine.has_failed,
     available_watts: outlook.available_watts(backing),
@@ -403,23 +404,43 @@ fn Rationer.faulty_lines(self) -> List<Size> {
   lines
 }
 
-fn Rationer.too_large_lines(self, circuits: [Circuit], reading: Reading) -> List<Size> {
-  proved require circuits.size == reading.meters.size <= max_lines
-  claim every ahead: Forecast {
-    if ahead.lines == switching.estimates(circuits)
-        and ahead.site.battery == @site.battery
-        and ahead.site.generator == @site.generator
-        and ahead.solar_watts == reading.solar_watts {
-      rules.lists_too_large(result, @engine.is_ordered, reading.meters, ahead)
-    }
+// The power that's drawn by the lines that won't make way: the essential ones, and any that are
+// stuck on.
+fn Rationer.held_watts(self, meters: [Meter]) -> Int {
+  require meters.size == @site.lines.size
+  claim result == forecast.held_watts(@site.lines, meters, @ledgers())
+  claim 0 <= result <= meters.size * most_watts
+
+  var watts = 0
+  for line, meter in meters {
+    invariant 0 <= watts <= line * most_watts
+    invariant watts == forecast.held_watts(@site.lines, meters[..line], @ledgers())
+
+    is_held = @site.lines[line].kind == :essential or @trackers[line].is_stuck_on()
+    if meter.state == :on and is_held { watts += meter.watts }
   }
 
-  generator_watts = if @engine.is_ordered { @site.generator.watts } else { 0 }
-  reach = outlook.reach_watts(circuits, @site.battery, reading.solar_watts, generator_watts)
+  watts
+}
+
+// The largest surge that the panels and the inverter's rating could supply beside those lines.
+fn Rationer.reach_watts(self, reading: Reading) -> Int {
+  require reading.meters.size == @site.lines.size
+
+  Int(reading.solar_watts) + @site.battery.max_watts - @held_watts(reading.meters)
+}
+
+fn Rationer.too_large_lines(self, reading: Reading, minute: MinuteOfDay) -> List<Size> {
+  require reading.meters.size == @site.lines.size, minute == reading.minute_of_day
+  claim rules.lists_too_large(result, @engine.is_ordered, @site, reading, @ledgers())
+
+  reach = @reach_watts(reading) + if @engine.is_ordered { @site.generator.watts } else { 0 }
   var lines = List<Size>()
-  for line, circuit in circuits {
-    is_off = reading.meters[line].state == :off
-    if is_off and circuit.kind != :flexible and circuit.surge_watts > reach { lines.push(line) }
+  for at, line in @site.lines {
+    is_off = reading.meters[at].state == :off
+    if is_off and line.kind != :flexible and @trackers[at].surge_watts(line, minute) > reach {
+      lines.push(at)
+    }
   }
 
   lines
@@ -429,11 +450,16 @@ fn Rationer.circuits(self, reading: Reading, minute: MinuteOfDay) -> List<Circui
   require reading.meters.size == @site.lines.size
   claim bridge.describes(result, @site.lines, reading.meters, @dark_seconds())
   claim if minute == reading.minute_of_day {
-    switching.estimates(result) == Forecast.new(@site, reading, @ledgers()).lines
+    switching.estimates(result)
+      == Forecast.new(@site, reading, @ledgers(), @engine.is_ordered).lines
   }
 
-  List.filled_by(
-    @trackers.size,
-    line => @trackers[line].circuit(@site.lines[line], reading.meters[line], @daylight, minute),
-  )
+  (generator, until_bedtime) = (@site.generator, @daylight.until_bedtime(minute))
+  reach_without_fuel = @reach_watts(reading)
+  List.filled_by(@trackers.size, at => {
+    line = @site.lines[at]
+    has_fuel = @engine.has_fuel_for(line.kind, generator, reading.fuel_milliliters, until_bedtime)
+    reach = reach_without_fuel + if has_fuel { generator.watts } else { 0 }
+    @trackers[at].circuit(line, reading.meters[at], @daylight, minute, reach)
+  })
 }

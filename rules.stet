@@ -106,28 +106,37 @@ pub spec fn reports_faults(faulty_lines: [Size], ledgers: [Ledger]) -> Bool {
 
 // Whether a line is off because even the inverter's whole rating, with the panels and a generator
 // that's ordered, couldn't start it beside the lines that won't make way.
-spec fn is_too_large(at: Int, run_generator: Bool, meters: [Meter], ahead: Forecast) -> Bool {
-  line = ahead.lines.get(at) else return false
-  meter = meters.get(at) else return false
-  Site { battery, generator, .. } = ahead.site
+spec fn is_too_large(
+  at: Int,
+  run_generator: Bool,
+  site: Site,
+  reading: Reading,
+  ledgers: [Ledger],
+) -> Bool {
+  line = site.lines.get(at) else return false
+  meter = reading.meters.get(at) else return false
+  known = ledgers.get(at) else return false
+  held = forecast.held_watts(site.lines, reading.meters, ledgers)
+  output = if run_generator { site.generator.watts } else { 0 }
   line.kind != :flexible
     and meter.state == :off
-    and line.surge_watts + forecast.lit_watts(ahead.lines, :essentials)
-      > ahead.solar_watts + battery.max_watts + if run_generator { generator.watts } else { 0 }
+    and known.surge_watts(line, reading.minute_of_day) + held
+      > reading.solar_watts + site.battery.max_watts + output
 }
 
 // Every line that's too large to start is listed, in the site's order, and no other.
 pub spec fn lists_too_large(
   listed: [Size],
   run_generator: Bool,
-  meters: [Meter],
-  ahead: Forecast,
+  site: Site,
+  reading: Reading,
+  ledgers: [Ledger],
 ) -> Bool {
   (every turn, line in listed {
-    line < meters.size and (turn == 0 or listed[turn - 1] < line)
+    line < reading.meters.size and (turn == 0 or listed[turn - 1] < line)
   })
-    and every line in 0..meters.size {
-      listed.has(line) == is_too_large(line, run_generator, meters, ahead)
+    and every line in 0..reading.meters.size {
+      listed.has(line) == is_too_large(line, run_generator, site, reading, ledgers)
     }
 }
 

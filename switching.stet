@@ -30,7 +30,8 @@ fn Load.minus(self, other: Load) -> Load {
 }
 
 // A line that's `resting` will be `ready` to come back on in a few minutes. Nothing waits for one
-// that's `out_of_service`, or for one whose switch didn't close and is now `worth_a_try`.
+// that's `out_of_service`, as when it's locked out or can't be started, or for one whose switch
+// didn't close and is now `worth_a_try`.
 pub type State = on | resting | ready | worth_a_try | out_of_service
 
 // All that's known of one line at this moment.
@@ -46,6 +47,9 @@ pub data Circuit {
   load: Load,
   // The most that it's expected to draw as it comes back on.
   surge_watts: Int,
+  // The site could supply that beside the essential and stuck lines, with any fuel that it may
+  // have.
+  is_within_reach: Bool = true,
   // What it would use after bedtime, which an evening's `load` leaves out for a neighborhood.
   late_watt_hours: Int = 0,
   // What it would use in a whole night.
@@ -76,6 +80,7 @@ pub spec fn Circuit.estimate(self) -> Estimate {
     dark_seconds: @dark_seconds,
     watts: @load.watts,
     surge_watts: @surge_watts,
+    is_within_reach: @is_within_reach,
     watt_hours: @load.watt_hours,
     late_watt_hours: @late_watt_hours,
     night_watt_hours: @night_watt_hours,

@@ -90,6 +90,8 @@ pub spec fn Tracker.is_possible_at(self, time: CycleTime) -> Bool { @darkness.is
 
 pub fn Tracker.is_faulty(self) -> Bool { @disobeyed is not none }
 
+pub fn Tracker.is_stuck_on(self) -> Bool { @disobeyed == :cut }
+
 pub fn Tracker.note(edit self, order: Order) {
   (@pending, @since_order, @is_restored) = (order, 0s, order == :restore)
 }
@@ -161,29 +163,38 @@ pub fn Tracker.surge_watts(self, line: Line, now: MinuteOfDay) -> Int {
   @expected_watts(now) + line.starting_watts
 }
 
-fn Tracker.state(self, line: Line, meter: Meter) -> State {
+// Whether it's too large for `reach` even without its last draw, which is forgotten in an hour.
+fn Tracker.cannot_start(self, line: Line, now: MinuteOfDay, reach: Int) -> Bool {
+  line.kind != :flexible and @profile.watts(now) + line.starting_watts > reach
+}
+
+fn Tracker.state(self, line: Line, meter: Meter, now: MinuteOfDay, reach: Int) -> State {
   has_failed = @disobeyed == :restore
   is_rested = @time_off >= rest_time
   match meter.state {
     :on => :on
     :locked_out => :out_of_service
+    :off if @cannot_start(line, now, reach) => :out_of_service
     :off if has_failed and @since_order < retry_time => :out_of_service
     :off if not has_failed or line.kind == :essential => if is_rested { :ready } else { :resting }
     :off => if is_rested { :worth_a_try } else { :out_of_service }
   }
 }
 
+// `reach` is the largest surge that the site could supply for this line.
 pub fn Tracker.circuit(
   self,
   line: Line,
   meter: Meter,
   daylight: Daylight,
   now: MinuteOfDay,
+  reach: Int,
 ) -> Circuit {
   expected_watts = @expected_watts(now)
   watts = if meter.state == :on { meter.watts } else { expected_watts }
   horizon = daylight.horizon(now)
-  is_stuck_on = @disobeyed == :cut
+  is_stuck_on = @is_stuck_on()
+  surge_watts = @surge_watts(line, now)
 
   // A flexible line can stop at any time, so it's only given energy for an hour at once.
   whole_watt_hours = if line.kind == :flexible {
@@ -207,7 +218,7 @@ pub fn Tracker.circuit(
 
   Circuit {
     kind: line.kind,
-    state: @state(line, meter),
+    state: @state(line, meter, now, reach),
     is_stuck_on,
     is_just_back: line.kind == :ordinary
       and meter.state == :on
@@ -215,7 +226,8 @@ pub fn Tracker.circuit(
       and @since_order < shortest_turn,
     dark_seconds: @dark_seconds(),
     load: Load { watts, watt_hours },
-    surge_watts: @surge_watts(line, now),
+    surge_watts,
+    is_within_reach: surge_watts <= reach,
     late_watt_hours: whole_watt_hours - watt_hours,
     night_watt_hours: @profile.watt_hours(daylight.night()),
     evening_watt_hours: if evening is some(span) { @profile.watt_hours(span) } else { 0 },
