@@ -1,6 +1,6 @@
 // At night, a neighborhood doesn't get the energy that a much darker one is waiting for.
 
-import ./bench { Night, clinic, north, site_without_mill, south }
+import ./bench { Bedtime, Night, clinic, each_with, north, site_without_mill, south }
 import ./site { Site }
 
 // Returns each line's dark minutes. It starts at 6 pm with a full battery and no fuel, and the sun
@@ -27,4 +27,21 @@ test "a larger neighborhood and a smaller one share four weeks of nights" {
   dark = dark_minutes_in(28, site)
   expect (dark[north] - dark[south]).abs() <= 840
   expect dark[north] + dark[south] <= 26_500 and dark[clinic] == 0
+}
+
+type Draw = u32 where 1000 <= it <= 2000
+type Spare = u32 where 6000 <= it <= 30_000
+
+// Beyond the four hours, a neighborhood may gain on energy that couldn't light the other for an
+// hour. Neither is over twice the other's size, so that's two hours a night at most.
+test "whatever their sizes, no neighborhood falls a whole night behind another" (
+  draws: [Draw; 2],
+  spare: Spare,
+  bedtime: Bedtime,
+) {
+  var site = each_with(site_without_mill(), bedtime)
+  site.battery.capacity_watt_hours = 16_000 + spare
+  for home in [north, south] { site.lines[home].usual_watts = draws[home - north] }
+  dark = dark_minutes_in(4, site)
+  expect (dark[north] - dark[south]).abs() <= 840
 }

@@ -145,6 +145,15 @@ pub spec fn lit_watts(lines: [Estimate], group: Group) -> Int {
   })
 }
 
+// The energy for the lines that are on and won't make way: the essential ones, and the stuck ones.
+pub spec fn held_watt_hours(lines: [Estimate]) -> Int {
+  lines.sum(line => if line.is_on and (line.kind == :essential or line.is_stuck_on) {
+    line.watt_hours
+  } else {
+    0
+  })
+}
+
 pub spec fn Needs.of(lines: [Estimate], group: Group) -> Needs {
   Needs {
     has_lines: lines.any(line => line.is_in(group)),
@@ -357,12 +366,7 @@ pub spec fn Forecast.could_light(self, home: Estimate, output: Int) -> Bool {
 // Whether some neighborhood is on. A start waits until those are off that wouldn't have the energy
 // even if all the others were cut.
 pub spec fn Forecast.has_lit_home(self) -> Bool {
-  held = @lines.sum(line => if line.is_on and (line.kind == :essential or line.is_stuck_on) {
-    line.watt_hours
-  } else {
-    0
-  })
-
+  held = held_watt_hours(@lines)
   is_going_off = @lines.any(
     home => home.is_lit_home()
       and not home.is_stuck_on

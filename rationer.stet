@@ -257,6 +257,13 @@ export fn Rationer.step(edit self, reading: Reading) -> Orders fails BadReading 
     rules.keeps_just_back_on(result.cuts, result.available_watts, allowed)
   }
 
+  // At night, no neighborhood is lit on energy that a much darker one is waiting for.
+  claim if succeeds {
+    allowed =
+      Plan.new(ahead, generator.after_order(result.run_generator), reading.is_generator_running)
+    rules.leaves_energy_for_darker(result.cuts, result.restore, ahead, allowed)
+  }
+
   // A switch that won't close has no room made for it, and is tried at most every half hour.
   claim if succeeds {
     allowed =

@@ -285,6 +285,35 @@ spec fn is_given_power(at: Int, line: Estimate, cuts: [Size], restore: Size?) ->
     or (line.is_on and not line.is_stuck_on and not cuts.any(cut => cut == at))
 }
 
+// At night, a neighborhood has power only if that leaves the energy to bring back any that's
+// waiting with four more dark hours. The exceptions are its ten minutes, and a darker one that
+// couldn't be started, or lit for an hour on all that the neighborhoods may have.
+pub spec fn leaves_energy_for_darker(
+  cuts: [Size],
+  restore: Size?,
+  ahead: Forecast,
+  allowed: Plan,
+) -> Bool {
+  is_night = not ahead.site.morning_minute <= ahead.now < ahead.site.evening_minute
+  most = allowed.keep.ordinary.watt_hours else return false
+  for_homes = most - forecast.held_watt_hours(allowed.lines)
+  planned = plan.draw_after(cuts, allowed.lines).watt_hours
+  every at, line in allowed.lines {
+    is_lit = line.kind == :ordinary and is_given_power(at, line, cuts, restore)
+    left = most - planned - if line.is_on { 0 } else { line.watt_hours }
+    if is_night and is_lit and not plan.is_sheltered(line, allowed.lines) {
+      every darker in allowed.lines {
+        if darker.is_dark_home()
+            and darker.dark_seconds >= line.dark_seconds + 4 * 3600
+            and darker.is_within_reach
+            and darker.watts <= for_homes {
+          darker.watt_hours + darker.watts / 2 <= left
+        }
+      }
+    }
+  }
+}
+
 // No flexible line is left on or restored while the generator is ordered to run.
 pub spec fn keeps_flexible_off_fuel(
   cuts: [Size],
