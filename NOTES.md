@@ -3,6 +3,9 @@
 ## Open questions
 - **Does a generator that has failed count toward starting a line?** Taken as yes, if there's fuel
   for that line, since it's tried again. So a pump that needs it keeps its energy meanwhile.
+- **Is a neighborhood cut for a darker one that's held off only by its last draw?** Taken as no,
+  since that one "couldn't be started anyway". It's still in the shortfall, and the mill waits for
+  it. Otherwise one broken meter could keep the other neighborhoods dark every night.
 
 ## Rules that must always hold
 1. The clinic never loses power while a neighborhood still has it: an essential line is cut only
@@ -35,6 +38,8 @@
 20. The ten minutes don't hold through an overload. The neighborhood is cut in its usual turn, even
     if cutting a darker one instead would have ended the overload.
 21. No fuel is burned and no line is cut for a line that the site can't start.
+22. From the evening time until morning, no neighborhood is lit on energy that one with four more
+    dark hours is waiting for, outside the exceptions under "Dark time".
 
 ## Other rules
 A site of more than a million lines is refused, so that no sum can overflow.
@@ -45,8 +50,14 @@ Dark time:
   the line dark.
 - A new line starts with no dark minutes, so it's cut first, perhaps for whole nights, until it has
   caught up with the others.
-- A small neighborhood may use what a large one can't. So under long rationing, one that's much
-  smaller than the rest can have a third of their dark time.
+- At night, a neighborhood is cut or stays off unless that leaves what each dark one with four more
+  dark hours needs in order to come back, even if charge goes unused for a while. The ten minutes
+  and the order of cuts still stand, so a mill may go first.
+- Nothing is left for a darker one whose estimated surge the site couldn't supply beside the
+  essential and stuck lines, or if the energy that neighborhoods may have is less than an hour of
+  its estimated draw. That energy is what the plan has, with the spare fuel, beyond those lines'.
+- Otherwise a small neighborhood may use what a large one can't. So one that's much smaller than the
+  rest can still have less dark time.
 
 Planning:
 - At night, the battery holds back what essential lines are projected to need until morning, and

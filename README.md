@@ -24,6 +24,12 @@ Neighborhoods are still cut in order of least dark time, so **those that have ha
 stay on with it.** Meanwhile they may use what's being stored for the evening, and even the
 essential lines' charge, as far as the spare fuel is counted on to replace it.
 
+## Sharing the night
+A small neighborhood has the energy to last until morning sooner than a large one does. So that it
+doesn't take every night, it's cut or stays off while one with at least four hours more dark time is
+waiting for that energy. **Both can then be dark for a while, with charge in the battery.** That
+doesn't apply by day, or if the darker one couldn't be started, or lit for an hour.
+
 ## A bedtime
 A site may set a bedtime, to light the evening first and keep the night quiet:
 

@@ -5,7 +5,7 @@ import ./ledger { Ledger }
 import ./plan { Draw }
 import ./site { Kind, Line, Meter, Reading, Site }
 
-spec fn is_day(site: Site, minute: Int) -> Bool {
+pub spec fn is_day(site: Site, minute: Int) -> Bool {
   site.morning_minute <= minute < site.evening_minute
 }
 
@@ -342,7 +342,12 @@ spec fn Forecast.fueled_watt_hours(self) -> Int {
     - @needs(:essentials).unlit_watt_hours
 }
 
-// Whether that's enough to bring back every dark neighborhood, in nobody's place.
+// The part of that which a neighborhood would have to leave for darker ones.
+spec fn Forecast.owed_by(self, home: Estimate) -> Int {
+  plan.owed_watt_hours(plan.waits(self, @fueled_watt_hours()), home.dark_seconds)
+}
+
+// Whether there's enough to bring back every dark neighborhood, in nobody's place.
 pub spec fn Forecast.has_energy_for_all(self) -> Bool {
   @lines.sum(line => if line.is_dark_home() {
     line.watt_hours + line.watts / 2
@@ -358,7 +363,7 @@ pub spec fn Forecast.has_energy_for_all(self) -> Bool {
 pub spec fn Forecast.could_light(self, home: Estimate, output: Int) -> Bool {
   Draw { watts, watt_hours } = plan.draw_beside(home, @lines)
   home.is_dark_home()
-    and watt_hours + home.watt_hours + home.watts / 2 <= @fueled_watt_hours()
+    and watt_hours + home.watt_hours + home.watts / 2 + @owed_by(home) <= @fueled_watt_hours()
     and watts + home.surge_watts <= @instant_watts(:village) + output
     and watts + home.watts <= @lasting_watts(:village) + output
 }
@@ -370,7 +375,7 @@ pub spec fn Forecast.has_lit_home(self) -> Bool {
   is_going_off = @lines.any(
     home => home.is_lit_home()
       and not home.is_stuck_on
-      and held + home.watt_hours > @fueled_watt_hours()
+      and held + home.watt_hours + @owed_by(home) > @fueled_watt_hours()
   )
   @lines.any(line => line.is_lit_home()) and (@is_generator_running or not is_going_off)
 }

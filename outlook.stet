@@ -3,6 +3,7 @@
 part proofs/outlook
 
 import ./daylight { Daylight, Minutes }
+import ./debts { Debt, Debts }
 import ./engine { Amount, Backing, Demand, Shortage }
 import ./forecast { Forecast, Group, Needs }
 import ./ledger { EngineLedger }
@@ -92,12 +93,19 @@ fn wanted_watt_hours(circuits: [Circuit]) -> Int {
   proved require circuits.size <= max_lines
 
   circuits.sum(circuit => if circuit.is_dark_home() {
-    circuit.load.watt_hours + circuit.load.watts / 2
+    circuit.load.watt_hours + circuit.margin_watt_hours()
   } else if circuit.is_firm() {
     circuit.load.watt_hours
   } else {
     0
   })
+}
+
+// The energy for the lines that are on and won't make way.
+fn held_watt_hours(circuits: [Circuit]) -> Int {
+  proved require circuits.size <= max_lines
+
+  circuits.sum(circuit => if circuit.is_held() { circuit.load.watt_hours } else { 0 })
 }
 
 // In these names, the village is the essential and the ordinary lines together.
@@ -251,10 +259,12 @@ fn Outlook.shortage(self, circuits: [Circuit], least: Kind, charge: Int, due: In
 fn Outlook.has_lit_home(self, circuits: [Circuit]) -> Bool {
   proved require circuits.size <= max_lines
 
-  held = circuits.sum(circuit => if circuit.is_held() { circuit.load.watt_hours } else { 0 })
-  left = @ordinary_watt_hours(@fuel_watt_hours) - held
+  left = @ordinary_watt_hours(@fuel_watt_hours) - held_watt_hours(circuits)
+  budget = @fueled_budget(circuits, 0)
   is_going_off = circuits.any(
-    circuit => circuit.is_lit_home() and not circuit.is_stuck_on and circuit.load.watt_hours > left
+    circuit => circuit.is_lit_home()
+      and not circuit.is_stuck_on
+      and circuit.load.watt_hours + budget.owed_by(circuit) > left
   )
   circuits.any(circuit => circuit.is_lit_home()) and (@is_generator_running or not is_going_off)
 }
@@ -271,8 +281,10 @@ fn Outlook.lit_homes_lack_power(self, circuits: [Circuit]) -> Bool {
 
 // The budget that there would be with the spare fuel's energy, and this much of the generator's
 // power.
-fn Outlook.fueled_budget(self, watts: Watts) -> Budget {
-  @budget(Backing { is_ordered: true, watts, watt_hours: @fuel_watt_hours })
+fn Outlook.fueled_budget(self, circuits: [Circuit], watts: Watts) -> Budget {
+  proved require circuits.size <= max_lines
+
+  @budget(circuits, Backing { is_ordered: true, watts, watt_hours: @fuel_watt_hours })
 }
 
 // Whether the power that the village lacks would go to a neighborhood that there's the energy to
@@ -280,7 +292,7 @@ fn Outlook.fueled_budget(self, watts: Watts) -> Budget {
 fn Outlook.has_home_to_power(self, circuits: [Circuit]) -> Bool {
   proved require circuits.size <= max_lines
 
-  (boosted, unboosted) = (@fueled_budget(@generator_watts), @fueled_budget(0))
+  (boosted, unboosted) = (@fueled_budget(circuits, @generator_watts), @fueled_budget(circuits, 0))
   is_lit = @has_lit_home(circuits)
   if wanted_watt_hours(circuits) <= @ordinary_watt_hours(@fuel_watt_hours) {
     return is_lit or switching.contenders(circuits).any(home => home.fits(boosted))
@@ -317,14 +329,36 @@ pub fn Outlook.available_watts(self, backing: Backing) -> Int {
   @solar_watts + backing.watts + @instant_watts(@charge)
 }
 
-pub fn Outlook.budget(self, backing: Backing) -> Budget {
+// What the dark neighborhoods are waiting for at night. Nothing is held for one that couldn't be
+// started, or that all the neighborhoods' energy wouldn't light for an hour.
+fn Outlook.debts(self, circuits: [Circuit], fuel_watt_hours: Amount) -> Debts {
+  proved require circuits.size <= max_lines
+
+  if @daylight.has(@now) { return Debts.new([]) }
+  watt_hours = @ordinary_watt_hours(fuel_watt_hours) - held_watt_hours(circuits)
+  homes = circuits.filter(
+    home => home.is_dark_home() and home.is_within_reach and home.load.watts <= watt_hours
+  )
+
+  Debts.new(homes.map(home => Debt {
+    dark_seconds: home.dark_seconds,
+    watt_hours: home.load.watt_hours + home.margin_watt_hours(),
+  }))
+}
+
+pub fn Outlook.budget(self, circuits: [Circuit], backing: Backing) -> Budget {
+  proved require circuits.size <= max_lines
   claim result.keep.most_watts() <= @available_watts(backing)
 
   free = @free_charge()
+  debts = @debts(circuits, backing.watt_hours)
+  least_dark = circuits.filter(home => home.is_lit_home()).map(home => home.dark_seconds).min()
+  most_owed = if least_dark is some(seconds) { debts.owed_by(seconds) } else { 0 }
   Budget {
-    keep: @limits(backing, @instant_watts(@charge), @instant_watts(free)),
-    restore: @limits(backing, @lasting_watts(@charge), @lasting_watts(free)),
+    keep: @limits(backing, @instant_watts(@charge), @instant_watts(free), most_owed),
+    restore: @limits(backing, @lasting_watts(@charge), @lasting_watts(free), most_owed),
     has_essential_energy: @essential.watt_hours + @due(@essential) <= @stock() + backing.watt_hours,
+    debts,
   }
 }
 
@@ -336,22 +370,31 @@ fn Outlook.ordinary_watt_hours(self, fuel_watt_hours: Amount) -> Int {
 // No load is within this, not even an idle one.
 const postponed = Limit { watts: -1 }
 
-// Takes the power that the battery offers to essential lines, and to the others.
-fn Outlook.limits(self, backing: Backing, essential_watts: Int, other_watts: Int) -> Limits {
+// Takes the power that the battery offers to essential lines, and to the others, and the most
+// energy that any neighborhood that's on owes.
+fn Outlook.limits(
+  self,
+  backing: Backing,
+  essential_watts: Int,
+  other_watts: Int,
+  most_owed: Int,
+) -> Limits {
   proved require 0 <= essential_watts <= most_watts, 0 <= other_watts <= most_watts
+  proved require 0 <= most_owed <= max_lines * 2 * most_watt_hours
 
   fresh_watts = Int(@solar_watts) + backing.watts
   watts = fresh_watts + other_watts
-  unplanned_watt_hours = @village.unlit_watt_hours + @village.late_watt_hours
+  for_homes = @ordinary_watt_hours(backing.watt_hours)
+  left_by_village = @stock() - @due(@village) - @village.unlit_watt_hours - @village.late_watt_hours
   Limits {
     // A flexible line only gets what would be left with the whole village lit until the end of the
-    // horizon, and never fuel.
+    // horizon, and never fuel. It goes before any neighborhood has to for what that owes.
     flexible: if backing.is_ordered {
       postponed
     } else {
-      Limit { watts, watt_hours: @stock() - @due(@village) - unplanned_watt_hours }
+      Limit { watts, watt_hours: min(left_by_village, for_homes - most_owed) }
     },
-    ordinary: Limit { watts, watt_hours: @ordinary_watt_hours(backing.watt_hours) },
+    ordinary: Limit { watts, watt_hours: for_homes },
     // No forecast is a good enough reason to cut an essential line.
     essential: Limit { watts: fresh_watts + essential_watts },
   }
@@ -369,10 +412,12 @@ pub proof fn Outlook.demand_is_forecast(self, circuits: [Circuit], forecast: For
 pub proof fn Outlook.budget_is_plan(
   self,
   forecast: Forecast,
+  circuits: [Circuit],
   backing: Backing,
   engine: EngineLedger,
   is_running: Bool,
 ) {
   require @is_of(forecast), backing.is_of(forecast, engine, is_running)
-  claim @budget(backing).plan(forecast.lines) == Plan.new(forecast, engine, is_running)
+  require circuits.size <= max_lines, switching.estimates(circuits) == forecast.lines
+  claim @budget(circuits, backing).plan(forecast.lines) == Plan.new(forecast, engine, is_running)
 }

@@ -54,19 +54,53 @@ pub spec fn spare_watt_hours(ahead: Forecast, engine: EngineLedger) -> Int {
   min(minutes, ahead.running_minutes()) * generator.watts / 60
 }
 
-// Takes the power that essential lines may have, and the power that the others may. A line's energy
-// comes after what's due for the more important lines, including those that are off, and for the
-// neighborhoods' evening.
+// The energy that a dark neighborhood is waiting for.
+pub spec data Wait { dark_seconds: Int, watt_hours: Int }
+
+// Takes the most energy that may be planned for while a neighborhood is on. Only those count that
+// could be started, and lit for an hour on the neighborhoods' part of it, and only at night.
+pub spec fn waits(ahead: Forecast, watt_hours: Int) -> [Wait] {
+  if forecast.is_day(ahead.site, ahead.now) { return [] }
+  for_homes = watt_hours - forecast.held_watt_hours(ahead.lines)
+  ahead.lines
+    .filter(line => line.is_dark_home() and line.is_within_reach and line.watts <= for_homes)
+    .map(line => Wait {
+      dark_seconds: line.dark_seconds,
+      watt_hours: line.watt_hours + line.watts / 2,
+    })
+}
+
+// What a neighborhood has to leave for those that have had four more dark hours.
+pub spec fn owed_watt_hours(waits: [Wait], dark_seconds: Int) -> Int {
+  waits.sum(wait => if wait.dark_seconds >= dark_seconds + 14_400 { wait.watt_hours } else { 0 })
+}
+
+// A neighborhood's energy comes after what's due for the essential lines, including those that are
+// off, and for the neighborhoods' evening.
+spec fn ordinary_watt_hours(ahead: Forecast, engine: EngineLedger) -> Int {
+  ahead.stock()
+    - ahead.due(:essentials)
+    - ahead.evening_due()
+    - ahead.needs(:essentials).unlit_watt_hours
+    + spare_watt_hours(ahead, engine)
+}
+
+// The most that any neighborhood that's on has to leave.
+spec fn most_owed(waits: [Wait], lines: [Estimate]) -> Int {
+  least = lines.filter(line => line.is_lit_home()).map(line => line.dark_seconds).min()
+  if least is some(seconds) { owed_watt_hours(waits, seconds) } else { 0 }
+}
+
+// Takes the power that essential lines may have, and the power that the others may. A flexible
+// line's energy comes after the whole village's, and after what the neighborhoods that are on owe.
 spec fn allowances(
   ahead: Forecast,
   engine: EngineLedger,
   essential_watts: Int,
   watts: Int,
 ) -> Allowances {
-  left_by_essentials = ahead.stock()
-    - ahead.due(:essentials)
-    - ahead.evening_due()
-    - ahead.needs(:essentials).unlit_watt_hours
+  for_homes = ordinary_watt_hours(ahead, engine)
+  left_by_homes = for_homes - most_owed(waits(ahead, for_homes), ahead.lines)
   village = ahead.needs(:village)
   left_by_village =
     ahead.stock() - ahead.due(:village) - village.unlit_watt_hours - village.late_watt_hours
@@ -74,9 +108,9 @@ spec fn allowances(
     flexible: if engine.is_ordered {
       Allowance { watts: -1, watt_hours: none }
     } else {
-      Allowance { watts, watt_hours: left_by_village }
+      Allowance { watts, watt_hours: min(left_by_village, left_by_homes) }
     },
-    ordinary: Allowance { watts, watt_hours: left_by_essentials + spare_watt_hours(ahead, engine) },
+    ordinary: Allowance { watts, watt_hours: for_homes },
     essential: Allowance { watts: essential_watts, watt_hours: none },
   }
 }
@@ -88,6 +122,7 @@ pub spec data Plan {
   restore: Allowances,
   // Whether there's the energy for the essential lines alone, with the reserves.
   has_essential_energy: Bool,
+  waits: [Wait],
 }
 
 // Takes the generator as it's ordered at this step.
@@ -109,25 +144,31 @@ pub spec fn Plan.new(ahead: Forecast, engine: EngineLedger, is_running: Bool) ->
     ),
     has_essential_energy: ahead.needs(:essentials).watt_hours + ahead.due(:essentials)
       <= ahead.stock() + spare_watt_hours(ahead, engine),
+    waits: waits(ahead, ordinary_watt_hours(ahead, engine)),
   }
 }
 
-// Whether a line of this kind could stay on once these cuts were made.
-pub spec fn Plan.can_keep(self, kind: Kind, cuts: [Size]) -> Bool {
-  @keep.of(kind).admits(draw_after(cuts, @lines))
+pub spec fn Plan.owed_by(self, line: Estimate) -> Int {
+  if line.kind == :ordinary { owed_watt_hours(@waits, line.dark_seconds) } else { 0 }
+}
+
+// Whether a line could stay on once these cuts were made.
+pub spec fn Plan.can_keep(self, line: Estimate, cuts: [Size]) -> Bool {
+  Draw { watts, watt_hours } = draw_after(cuts, @lines)
+  @keep.of(line.kind).admits(Draw { watts, watt_hours: watt_hours + @owed_by(line) })
 }
 
 // Whether a neighborhood in its ten minutes could: the essential lines have their energy, and
 // there's no overload.
 pub spec fn Plan.can_keep_just_back(self, cuts: [Size]) -> Bool {
-  @has_essential_energy and @can_keep(:essential, cuts)
+  @has_essential_energy and @keep.essential.admits(draw_after(cuts, @lines))
 }
 
 // Whether a line could then come back: its surge fits, and so does its draw, with energy to spare
-// for half an hour more.
+// for half an hour more, and for what it owes.
 pub spec fn Plan.has_room(self, line: Estimate, cuts: [Size]) -> Bool {
   draw = draw_after(cuts, @lines)
-  watt_hours = draw.watt_hours + line.watt_hours + line.watts / 2
+  watt_hours = draw.watt_hours + line.watt_hours + line.watts / 2 + @owed_by(line)
   draw.watts + line.surge_watts <= @keep.of(line.kind).watts
     and @restore.of(line.kind).admits(Draw { watts: draw.watts + line.watts, watt_hours })
 }
@@ -208,15 +249,19 @@ pub spec fn draw_beside(dark: Estimate, lines: [Estimate]) -> Draw {
   }
 }
 
-// Whether a less important kind's allowance is never the looser.
-pub spec fn Allowances.are_ranked(self) -> Bool {
-  is_within(@flexible, @ordinary) and is_within(@ordinary, @essential)
+// Whether a less important kind's allowance for staying on is never the looser.
+pub spec fn Plan.is_ranked(self) -> Bool {
+  is_within(@keep.flexible, @keep.ordinary, 0)
+    and is_within(@keep.ordinary, @keep.essential, 0)
+    and every line in @lines {
+      if line.is_lit_home() { is_within(@keep.flexible, @keep.ordinary, @owed_by(line)) }
+    }
 }
 
-spec fn is_within(inner: Allowance, outer: Allowance) -> Bool {
+spec fn is_within(inner: Allowance, outer: Allowance, owed: Int) -> Bool {
   inner.watts <= outer.watts
     and if inner.watts >= 0 and outer.watt_hours is some(most) {
-      inner.watt_hours is some(less) and less <= most
+      inner.watt_hours is some(less) and less + owed <= most
     }
 }
 

@@ -317,8 +317,14 @@ export fn Rationer.step(edit self, reading: Reading) -> Orders fails BadReading 
     shortfall_watt_hours: max(demand.village.watt_hours, 0),
   }
 
-  budget = outlook.budget(backing)
-  proof outlook.budget_is_plan(ahead, backing, @engine.ledger(), reading.is_generator_running)
+  budget = outlook.budget(circuits, backing)
+  proof outlook.budget_is_plan(
+    ahead,
+    circuits,
+    backing,
+    @engine.ledger(),
+    reading.is_generator_running,
+  )
   proof plan.is_ranked(ahead, @engine.ledger(), reading.is_generator_running)
   match switching.choose(circuits, budget, @since_restore >= settling_time) {
     :wait => {}

@@ -274,7 +274,7 @@ pub spec fn keeps_within(cuts: [Size], allowed: Plan) -> Bool {
   every at, line in allowed.lines {
     may_cut = line.is_on and not line.is_stuck_on and not (line.kind == :essential and has_ordinary)
     if may_cut and not cuts.any(cut => cut == at) {
-      allowed.can_keep(line.kind, cuts) or stays_sheltered(line, cuts, allowed)
+      allowed.can_keep(line, cuts) or stays_sheltered(line, cuts, allowed)
     }
   }
 }
@@ -388,7 +388,7 @@ pub spec fn keeps_others_off_fuel_reserve(cuts: [Size], restore: Size?, ahead: F
 pub spec fn are_forced(cuts: [Size], allowed: Plan) -> Bool {
   every turn, at in cuts {
     allowed.lines.get(at) is some(line)
-      and not allowed.can_keep(line.kind, cuts[..turn])
+      and not allowed.can_keep(line, cuts[..turn])
       and not (line.is_just_back and allowed.can_keep_just_back(cuts[..turn]))
   }
 }

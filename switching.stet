@@ -2,6 +2,7 @@
 
 part proofs/switching
 
+import ./debts { Debts }
 import ./forecast { Estimate }
 import ./plan { Allowance, Allowances, Draw, Plan }
 import ./rules
@@ -103,6 +104,9 @@ pub fn Circuit.added_watts(self) -> Int {
   if @is_on() { 0 } else { @surge_watts }
 }
 
+// The half hour's energy that it needs to spare in order to come back.
+pub fn Circuit.margin_watt_hours(self) -> Int { @load.watts / 2 }
+
 // The load that cutting it would take away.
 fn Circuit.relief(self) -> Load {
   if @is_stuck_on { Load {} } else { @load }
@@ -124,8 +128,13 @@ pub fn Circuit.is_dark_home(self) -> Bool { @kind == :ordinary and @is_waiting()
 // `watt_hours`, only the power matters.
 pub data Limit { watts: Int, watt_hours: Int? = none }
 
-fn Limit.allows(self, load: Load) -> Bool {
-  load.watts <= @watts and (@watt_hours is not some(most) or load.watt_hours <= most)
+// Whether the load fits, and leaves the energy that's owed.
+fn Limit.allows(self, load: Load, owed_watt_hours: Int = 0) -> Bool {
+  proved require load.is_within(4 * max_lines)
+  proved require 0 <= owed_watt_hours <= max_lines * 2 * most_watt_hours
+
+  load.watts <= @watts
+    and (@watt_hours is not some(most) or load.watt_hours + owed_watt_hours <= most)
 }
 
 pub data Limits { flexible: Limit, ordinary: Limit, essential: Limit }
@@ -145,11 +154,19 @@ pub data Budget {
   restore: Limits,
   // Whether there's the energy for the essential lines alone, with the reserves.
   has_essential_energy: Bool,
+  debts: Debts = Debts.new([]),
+}
+
+// The energy that a line has to leave for the neighborhoods that have been dark much longer.
+pub fn Budget.owed_by(self, circuit: Circuit) -> Int {
+  if circuit.kind == :ordinary { @debts.owed_by(circuit.dark_seconds) } else { 0 }
 }
 
 // A neighborhood that's just back has an essential line's limit, while those have their energy.
 fn Budget.can_keep(self, circuit: Circuit, load: Load) -> Bool {
-  @keep.of(circuit.kind).allows(load)
+  proved require load.is_within(2 * max_lines)
+
+  @keep.of(circuit.kind).allows(load, @owed_by(circuit))
     or (circuit.is_just_back and @has_essential_energy and @keep.essential.allows(load))
 }
 
@@ -170,6 +187,7 @@ pub spec fn Budget.plan(self, lines: [Estimate]) -> Plan {
     keep: @keep.allowances(),
     restore: @restore.allowances(),
     has_essential_energy: @has_essential_energy,
+    waits: @debts.waits(),
   }
 }
 
@@ -177,9 +195,9 @@ pub spec fn Budget.plan(self, lines: [Estimate]) -> Plan {
 fn Budget.has_room(self, circuit: Circuit, load: Load) -> Bool {
   proved require load.is_within(2 * max_lines)
 
-  margin = Load { watt_hours: circuit.load.watts / 2 }
+  margin = Load { watt_hours: circuit.margin_watt_hours() }
   load.watts + circuit.surge_watts <= @keep.of(circuit.kind).watts
-    and @restore.of(circuit.kind).allows(load.plus(circuit.load).plus(margin))
+    and @restore.of(circuit.kind).allows(load.plus(circuit.load).plus(margin), @owed_by(circuit))
 }
 
 pub spec fn Limits.most_watts(self) -> Int {
@@ -311,10 +329,10 @@ fn shed(circuits: [Circuit], budget: Budget) -> List<Size> {
   claim is_enough(result, circuits, limits)
   claim is_forced(result, circuits, limits.essential)
   claim rules.are_forced(result, allowed)
-  claim if allowed.keep.are_ranked() {
+  claim if allowed.is_ranked() {
     every line in 0..circuits.size {
       if may_cut(line, circuits) and not result.has(line) {
-        allowed.can_keep(circuits[line].kind, result)
+        allowed.can_keep(allowed.lines[line], result)
           or rules.stays_sheltered(allowed.lines[line], result, allowed)
       }
     }
@@ -614,7 +632,7 @@ pub fn choose(circuits: [Circuit], budget: Budget, is_settled: Bool) -> Move {
   }
 
   spec allowed = budget.plan(estimates(circuits))
-  claim if allowed.keep.are_ranked() { allowed.covers(result.cuts(), result.restored()) }
+  claim if allowed.is_ranked() { allowed.covers(result.cuts(), result.restored()) }
   claim rules.cuts_only_as_needed(result.cuts(), allowed)
   claim rules.restores_in_turn(result.restored(), allowed)
   claim if is_settled and (rules.could_restore(allowed) or rules.could_try(allowed)) {

@@ -32,6 +32,6 @@ fn checksum_of_orders(bedtime_hour: Int?) -> u32 {
 }
 
 test checksum_of_orders {
-  none => 4_281_416_359
-  22   => 78_866_223
+  none => 1_433_782_676
+  22   => 3_666_188_046
 }

@@ -10,7 +10,7 @@ proof fn Outlook.fits_is_could_light(
   watts: Watts,
 ) {
   require @is_of(ahead), switching.estimates(circuits) == ahead.lines, home.is_among(circuits)
-  claim home.fits(@fueled_budget(watts)) == ahead.could_light(home.home.estimate(), watts)
+  claim home.fits(@fueled_budget(circuits, watts)) == ahead.could_light(home.home.estimate(), watts)
 }
 
 proof fn Outlook.any_fits(
@@ -20,8 +20,8 @@ proof fn Outlook.any_fits(
   ahead: Forecast,
 ) {
   spec output = @generator_watts
-  spec boosted = @fueled_budget(output)
-  spec unboosted = @fueled_budget(0)
+  spec boosted = @fueled_budget(circuits, output)
+  spec unboosted = @fueled_budget(circuits, 0)
 
   require @is_of(ahead), switching.estimates(circuits) == ahead.lines
   require every home in homes { home.is_among(circuits) }

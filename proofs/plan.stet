@@ -51,7 +51,7 @@ pub proof fn is_ranked(ahead: Forecast, engine: EngineLedger, is_running: Bool) 
     rules.is_valid(ahead.site),
     0 <= ahead.now < 1440,
     ahead.solar_watts >= 0
-  claim Plan.new(ahead, engine, is_running).keep.are_ranked()
+  claim Plan.new(ahead, engine, is_running).is_ranked()
 
   village_due_has_evening(ahead)
 }
