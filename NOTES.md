@@ -6,6 +6,10 @@
 - **Is a neighborhood cut for a darker one that's held off only by its last draw?** Taken as no,
   since that one "couldn't be started anyway". It's still in the shortfall, and the mill waits for
   it. Otherwise one broken meter could keep the other neighborhoods dark every night.
+- **Should the generator start for the turn of a neighborhood that needs both its power and
+  another's place?** It still doesn't while the village lacks neither energy nor steady power, since
+  the ticket only takes runs away. Such a one stays dark and listed as too large, and the mill waits
+  for it. Starting for it would share the light, but could mean a run every hour.
 
 ## Rules that must always hold
 1. The clinic never loses power while a neighborhood still has it: an essential line is cut only
@@ -112,9 +116,14 @@ Switching:
 
 The generator:
 - It starts as soon as a shortage of energy is foreseen, if the battery has room for half an hour of
-  its output. It also starts when the village needs more power than it has, or when it makes the
-  difference to starting any one line or keeping it on. That counts the essential and ordinary lines
-  that are on, or for the reserve just the essential ones, and any line that's stuck on.
+  its output.
+- It's started or kept running for power only if that keeps on a line that would be cut, or lets one
+  come back that couldn't without it. The lines in service also have to lack power all together, or
+  one has to lack no more than its output beside those that are on. That counts the essential and
+  ordinary lines, or for the reserve just the essential ones, and any line that's stuck on.
+- A line would be cut if it lacks power now, if the charge that it may use is to run out within half
+  an hour, or if a dark line is to take its place. At night, neighborhoods' charge isn't to run out
+  if it's enough for as long as they're planned for.
 - A charging run doesn't start early for a dark neighborhood. While all the charge is held for the
   essential lines that are on, it waits for the battery to have that room, even with fuel to spare.
 - It may run because a mill's switch is stuck on, if that keeps other lines on, and even on the
@@ -122,11 +131,14 @@ The generator:
 - It's neither started nor kept running to give power to a neighborhood that would be dark anyway
   for lack of energy. That energy includes the spare fuel's, less 10 minutes of it unless the
   generator is already running, and what the neighborhood would get by taking others' places.
-- It isn't started for power while a neighborhood that's on lacks that energy even by itself, unless
-  a dark one needs it.
-- While there isn't energy for every dark neighborhood, each is judged by itself, and the generator
-  isn't started for one until those that can come back without it have.
-- With every neighborhood off, it gives them power only if one could then come back.
+- It isn't started to keep neighborhoods on while one of them is to be cut at that step, and isn't
+  stopped for that either. The reading after the cuts decides.
+- It isn't started to save a place that's taken at that same step. A line that's resting, a mill
+  that's cut first, or the 30 seconds after a restoration are taken to leave it the time to start.
+- It isn't started for a dark neighborhood until the lines that can come back without it have, unless
+  that one needs it even beside the essential lines alone, and would fit after all the others.
+- It's started for a dark essential line if that would fit after those listed before it, and any
+  that's restored at that step. It's counted on to charge an empty battery for that line.
 - It isn't run to give power to a line whose surge is more than the whole site could supply, beside
   the essential and stuck lines that are on. So on an overload it's started at the reading after the
   cuts, unless a switch is stuck on.

@@ -19,10 +19,6 @@ const least_room_minutes = 5
 const starting_time = 3m
 const retry_time = 15m
 
-// How long it may run before the line that it was started for is back: that line's rest, a few
-// readings, and the fuel gauge's rounding.
-const lead_minutes = 10
-
 // Power or energy for a whole site, with room to spare for the largest one's.
 pub type Amount = Int where -(1 << 60) <= it <= 1 << 60
 
@@ -33,7 +29,7 @@ pub data Shortage {
   needs_boost: Bool,
   // They draw more than there is, and no switch is stuck, so cuts are about to end that.
   awaits_cuts: Bool,
-  // The power that they lack would go to no neighborhood that there's the energy for.
+  // Its power would keep none of them on, and bring none back.
   is_power_useless: Bool = false,
   watt_hours: Amount,
 }
@@ -52,11 +48,10 @@ pub data Demand {
 
 spec fn Shortage.is_of(self, ahead: Forecast, group: Group) -> Bool {
   @watts == ahead.lacking_watts(group)
-    and @needs_boost == ahead.needs_boost(group, group)
+    and @needs_boost == ahead.needs_boost(group)
     and @awaits_cuts == ahead.awaits_cuts(group)
     and @watt_hours == ahead.lacking_watt_hours(group)
-    and @is_power_useless
-      == (group == :village and @lacks_power() and not ahead.has_home_to_power())
+    and @is_power_useless == (@lacks_power() and not ahead.has_line_to_power(group))
 }
 
 // Whether it's what the rules' forecast says is missing.
@@ -227,14 +222,18 @@ pub fn Engine.backing(
   }
 }
 
-// The energy that it could give the neighborhoods in these minutes, if it ran and didn't fail.
-// With a full battery, what it burns before a line is back is lost, so that isn't counted.
-pub fn prospect_watt_hours(generator: Generator, reading: Reading, minutes: MinutesLeft) -> Amount {
+// The energy that it could give the neighborhoods in these minutes, if it ran and didn't fail, and
+// some minutes' fuel were lost.
+pub fn prospect_watt_hours(
+  generator: Generator,
+  reading: Reading,
+  minutes: MinutesLeft,
+  lost_minutes: MinutesLeft,
+) -> Amount {
   proved require generator.is_sound()
 
   if generator.watts == 0 { return 0 }
   spare = max(Int(reading.fuel_milliliters) - generator.reserve_milliliters, 0)
-  lost_minutes = if reading.is_generator_running { 0 } else { lead_minutes }
   fuel_minutes = spare * 60 / generator.milliliters_per_hour
   (fuel_minutes - lost_minutes).clamp(0, minutes) * generator.watts / 60
 }

@@ -124,6 +124,28 @@ pub spec fn Estimate.is_lit_home(self) -> Bool { @kind == :ordinary and @is_on }
 
 pub spec fn Estimate.is_dark_home(self) -> Bool { @kind == :ordinary and @is_waiting }
 
+pub spec fn Estimate.is_dark_essential(self) -> Bool { @kind == :essential and @is_waiting }
+
+// Whether it's on, and would stay on if the generator were ordered.
+pub spec fn Estimate.is_firm(self) -> Bool { @is_on and (@kind != :flexible or @is_stuck_on) }
+
+pub spec fn firm_draw(lines: [Estimate]) -> Draw {
+  Draw {
+    watts: lines.sum(line => if line.is_firm() { line.watts } else { 0 }),
+    watt_hours: lines.sum(line => if line.is_firm() { line.watt_hours } else { 0 }),
+  }
+}
+
+spec fn Estimate.could_be_on(self) -> Bool { @is_firm() or (@is_in(:village) and @is_within_reach) }
+
+// What those lines would draw with every essential and ordinary line that could be started.
+pub spec fn village_draw(lines: [Estimate]) -> Draw {
+  Draw {
+    watts: lines.sum(line => if line.could_be_on() { line.watts } else { 0 }),
+    watt_hours: lines.sum(line => if line.could_be_on() { line.watt_hours } else { 0 }),
+  }
+}
+
 // What a group would take if it were all on.
 pub spec data Needs {
   has_lines: Bool,
@@ -143,6 +165,11 @@ pub spec fn lit_watts(lines: [Estimate], group: Group) -> Int {
   } else {
     0
   })
+}
+
+// The same without those others.
+pub spec fn own_watts(lines: [Estimate], group: Group) -> Int {
+  lines.sum(line => if line.is_on and line.is_in(group) { line.watts } else { 0 })
 }
 
 // The energy for the lines that are on and won't make way: the essential ones, and the stuck ones.
@@ -185,6 +212,8 @@ pub spec data Forecast {
   solar_watts: Int,
   fuel: Int,
   is_generator_running: Bool,
+  // Thirty seconds have passed since the last restoration, or since startup.
+  is_settled: Bool,
   lines: [Estimate],
 }
 
@@ -203,6 +232,7 @@ pub spec fn Forecast.new(
   reading: Reading,
   ledgers: [Ledger],
   is_ordered: Bool,
+  since_restore: Duration,
 ) -> Forecast {
   now = reading.minute_of_day
   count = min(site.lines.size, min(reading.meters.size, ledgers.size))
@@ -213,6 +243,7 @@ pub spec fn Forecast.new(
     solar_watts: reading.solar_watts,
     fuel: reading.fuel_milliliters,
     is_generator_running: reading.is_generator_running,
+    is_settled: since_restore >= 30s,
     lines: [],
   }
 
@@ -285,29 +316,36 @@ pub spec fn Forecast.charge_for(self, group: Group) -> Int {
   @charge - @due(:essentials) - if is_day(@site, @now) { 0 } else { @needs(:essentials).watt_hours }
 }
 
-// The power that a group can have at this moment, without the generator.
-pub spec fn Forecast.instant_watts(self, group: Group) -> Int {
-  @solar_watts + if @charge_for(group) > 0 { @site.battery.max_watts } else { 0 }
+spec fn Forecast.instant_on(self, charge: Int) -> Int {
+  @solar_watts + if charge > 0 { @site.battery.max_watts } else { 0 }
 }
 
-// The part of that which can be kept up for half an hour, or until morning if that's sooner.
-pub spec fn Forecast.lasting_watts(self, group: Group) -> Int {
+// The power that a group can have at this moment, without the generator.
+pub spec fn Forecast.instant_watts(self, group: Group) -> Int { @instant_on(@charge_for(group)) }
+
+// What the panels and this much charge can keep up for half an hour, or until morning if that's
+// sooner.
+spec fn Forecast.lasting_on(self, charge: Int) -> Int {
   minutes = if is_day(@site, @now) { 30 } else { horizon(@site, @now).clamp(1, 30) }
-  min(@instant_watts(group), @solar_watts + max(@charge_for(group), 0) * 60 / minutes)
+  min(@instant_on(charge), @solar_watts + max(charge, 0) * 60 / minutes)
 }
+
+pub spec fn Forecast.lasting_watts(self, group: Group) -> Int { @lasting_on(@charge_for(group)) }
 
 pub spec fn Forecast.lacking_watts(self, group: Group) -> Int {
   @needs(group).watts - @lasting_watts(group)
 }
 
-// Whether the generator makes the difference to starting one of a group's lines, or keeping it on.
-// Of the lines that are off, only those in `dark` count.
-pub spec fn Forecast.needs_boost(self, group: Group, dark: Group) -> Bool {
-  without = @instant_watts(group)
+spec fn Forecast.makes_up(self, peak: Int, without: Int) -> Bool {
+  without < peak <= without + @site.generator.watts
+}
+
+// Whether the generator makes the difference to starting one of a group's lines beside the others,
+// or keeping it on.
+pub spec fn Forecast.needs_boost(self, group: Group) -> Bool {
   any line in @lines {
     peak = lit_watts(@lines, group) + if line.is_on { 0 } else { line.surge_watts }
-    line.is_in(if line.is_on { group } else { dark })
-      and without < peak <= without + @site.generator.watts
+    line.is_in(group) and @makes_up(peak, @instant_watts(group))
   }
 }
 
@@ -322,83 +360,172 @@ pub spec fn Forecast.has_time_to_run(self, is_ordered: Bool) -> Bool {
   if until_bedtime(@site, @now) is some(minutes) { minutes >= 30 or (is_ordered and minutes > 0) }
 }
 
-// What the generator could make from the spare fuel, if it ran and didn't fail. One that has yet to
-// start loses ten minutes' fuel.
-pub spec fn Forecast.fuel_watt_hours(self) -> Int {
+// One that has yet to start loses ten minutes' fuel before a dark line is back.
+pub spec fn Forecast.lost_minutes(self) -> Int {
+  if @is_generator_running { 0 } else { 10 }
+}
+
+// What the generator could make from the spare fuel, if it ran and didn't fail.
+pub spec fn Forecast.fuel_watt_hours(self, lost_minutes: Int) -> Int {
   generator = @site.generator
   if generator.milliliters_per_hour == 0 { return 0 }
   fuel_minutes = @spare_fuel(true) * 60 / generator.milliliters_per_hour
-  minutes = max(fuel_minutes - if @is_generator_running { 0 } else { 10 }, 0)
-  min(minutes, @running_minutes()) * generator.watts / 60
+  min(max(fuel_minutes - lost_minutes, 0), @running_minutes()) * generator.watts / 60
 }
 
-// The energy that there would then be for the lines that are on, and the neighborhoods that are
-// off.
-spec fn Forecast.fueled_watt_hours(self) -> Int {
-  @stock()
-    + @fuel_watt_hours()
-    - @due(:essentials)
-    - @evening_due()
-    - @needs(:essentials).unlit_watt_hours
+// The energy that there is without the generator, for the lines that are on and the neighborhoods
+// that are off.
+pub spec fn Forecast.unfueled_watt_hours(self) -> Int {
+  @stock() - @due(:essentials) - @evening_due() - @needs(:essentials).unlit_watt_hours
 }
 
-// The part of that which a neighborhood would have to leave for darker ones.
-spec fn Forecast.owed_by(self, home: Estimate) -> Int {
-  plan.owed_watt_hours(plan.waits(self, @fueled_watt_hours()), home.dark_seconds)
+// Whether the generator's power would keep on an essential line that would be cut.
+pub spec fn Forecast.keeps_essential_on(self) -> Bool {
+  @lines.any(line => line.is_on and line.kind == :essential)
+    and (own_watts(@lines, :essentials) > @lasting_watts(:essentials)
+      or @makes_up(lit_watts(@lines, :essentials), @instant_watts(:essentials)))
 }
 
-// Whether there's enough to bring back every dark neighborhood, in nobody's place.
-pub spec fn Forecast.has_energy_for_all(self) -> Bool {
-  @lines.sum(line => if line.is_dark_home() {
-    line.watt_hours + line.watts / 2
-  } else if line.is_on and (line.kind != :flexible or line.is_stuck_on) {
-    line.watt_hours
-  } else {
-    0
-  }) <= @fueled_watt_hours()
+pub spec fn Forecast.could_start(
+  self,
+  line: Estimate,
+  beside: Int,
+  charge: Int,
+  output: Int,
+) -> Bool {
+  line.is_dark_essential()
+    and beside + line.surge_watts <= @instant_on(charge) + output
+    and beside + line.watts <= @lasting_on(charge) + output
 }
 
-// Whether a dark neighborhood could come back on that energy, in the place of every line that it
-// may replace, with this much power from the generator.
-pub spec fn Forecast.could_light(self, home: Estimate, output: Int) -> Bool {
-  Draw { watts, watt_hours } = plan.draw_beside(home, @lines)
-  home.is_dark_home()
-    and watt_hours + home.watt_hours + home.watts / 2 + @owed_by(home) <= @fueled_watt_hours()
-    and watts + home.surge_watts <= @instant_watts(:village) + output
-    and watts + home.watts <= @lasting_watts(:village) + output
+// What the essential and stuck lines would draw once those among the first `count` were back that
+// can do without the generator.
+pub spec fn Forecast.watts_before(self, count: Int) -> Int {
+  decreases count
+
+  if not 0 < count <= @lines.size { return lit_watts(@lines, :essentials) }
+  (watts, line) = (@watts_before(count - 1), @lines[count - 1])
+  if @could_start(line, watts, @charge, 0) { watts + line.watts } else { watts }
 }
 
-// Whether some neighborhood is on. A start waits until those are off that wouldn't have the energy
-// even if all the others were cut.
-pub spec fn Forecast.has_lit_home(self) -> Bool {
-  held = held_watt_hours(@lines)
-  is_going_off = @lines.any(
-    home => home.is_lit_home()
-      and not home.is_stuck_on
-      and held + home.watt_hours + @owed_by(home) > @fueled_watt_hours()
-  )
-  @lines.any(line => line.is_lit_home()) and (@is_generator_running or not is_going_off)
+// Whether it could be running before the next line is brought back. A mill would be cut first.
+pub spec fn Forecast.is_in_time(self) -> Bool {
+  @is_generator_running or not @is_settled or @lines.any(line => line.is_on and not line.is_firm())
 }
 
-// Whether the village would still lack power if its dark neighborhoods were left off.
-pub spec fn Forecast.lit_homes_lack_power(self) -> Bool {
-  homes_watts = @lines.sum(line => if line.is_lit_home() { line.watts } else { 0 })
-  @needs(:essentials).watts + homes_watts > @lasting_watts(:village)
-    or @needs_boost(:village, :essentials)
+// What the essential and stuck lines would draw by the time that it was running. The first
+// essential line that can do without it is restored at this step, unless it waits for a rest or for
+// cuts.
+pub spec fn Forecast.watts_at_start(self) -> Int {
+  (held, lit) = (lit_watts(@lines, :essentials), lit_watts(@lines, :village))
+  next = @lines.first_where(
+    line => line.is_dark_essential() and (not line.is_ready or @could_start(line, held, @charge, 0))
+  ) else return held
+
+  are_cuts_due = @lines.any(line => line.is_lit_home() and not line.is_stuck_on)
+    and (lit > @instant_watts(:village) or not @has_energy_for_lit_homes())
+  is_waiting = @is_in_time() or are_cuts_due or not next.is_ready
+  if not is_waiting and @could_start(next, lit, @charge, 0) { held + next.watts } else { held }
 }
 
-// Whether the power that the village lacks would go to a neighborhood that can stay on, or come
-// back. If there isn't energy for them all, those that can do without it have theirs first.
-pub spec fn Forecast.has_home_to_power(self) -> Bool {
-  output = @site.generator.watts
-  is_lit = @has_lit_home()
-  if @has_energy_for_all() {
-    return is_lit or @lines.any(home => @could_light(home, output))
+// Whether an essential line could come back in its turn with the generator, and a battery that it
+// had charged, and can't now without.
+pub spec fn Forecast.brings_essential_back(self) -> Bool {
+  any at in 0..@lines.size { @needs_generator_to_start(at) }
+}
+
+pub spec fn Forecast.needs_generator_to_start(self, at: Int) -> Bool {
+  line = @lines.get(at) else return false
+  full = max(@charge, @site.battery.capacity_watt_hours)
+  @could_start(line, max(@watts_before(at), @watts_at_start()), full, @site.generator.watts)
+    and not @could_start(line, lit_watts(@lines, :essentials), @charge, 0)
+}
+
+// What a neighborhood would have to leave for darker ones, with all the spare fuel counted.
+pub spec fn Forecast.owed_by(self, home: Estimate) -> Int {
+  waits = plan.waits(self, @unfueled_watt_hours() + @fuel_watt_hours(0))
+  plan.owed_watt_hours(waits, home.dark_seconds)
+}
+
+// Whether no neighborhood is to be cut for lack of energy, even with all the spare fuel.
+pub spec fn Forecast.has_energy_for_lit_homes(self) -> Bool {
+  most = @unfueled_watt_hours() + @fuel_watt_hours(0)
+  every home in @lines {
+    if home.is_lit_home() and not home.is_stuck_on {
+      firm_draw(@lines).watt_hours + @owed_by(home) <= most
+    }
+  }
+}
+
+// Whether its power would keep on a neighborhood that would be cut. Cuts that are due now neither
+// start it nor stop it.
+pub spec fn Forecast.keeps_home_on(self) -> Bool {
+  (lit, without) = (lit_watts(@lines, :village), @instant_watts(:village))
+  if not @lines.any(line => line.is_lit_home() and not line.is_stuck_on) {
+    return @lines.any(line => line.is_lit_home()) and @makes_up(lit, @instant_on(@charge))
   }
 
-  (is_lit and @lit_homes_lack_power())
-    or (@lines.any(home => @could_light(home, output) and not @could_light(home, 0))
-      and (@is_generator_running or not @lines.any(home => @could_light(home, 0))))
+  if lit > without { return @is_generator_running }
+  is_running_out = own_watts(@lines, :village) > @lasting_watts(:village)
+    and (is_day(@site, @now) or firm_draw(@lines).watt_hours > @unfueled_watt_hours())
+  is_in_the_way = any line in @lines {
+    line.is_dark_essential()
+      and (@is_in_time() or not line.is_ready)
+      and @makes_up(lit + line.surge_watts, without)
+  }
+
+  (@is_generator_running or @has_energy_for_lit_homes()) and (is_running_out or is_in_the_way)
+}
+
+// Whether a dark neighborhood could come back beside this draw, on the spare fuel's energy, with
+// this much power from the generator.
+pub spec fn Forecast.could_light_beside(self, home: Estimate, draw: Draw, output: Int) -> Bool {
+  most = @unfueled_watt_hours() + @fuel_watt_hours(@lost_minutes())
+  home.is_dark_home()
+    and draw.watt_hours + home.watt_hours + home.watts / 2 + @owed_by(home) <= most
+    and draw.watts + home.surge_watts <= @instant_watts(:village) + output
+    and draw.watts + home.watts <= @lasting_watts(:village) + output
+}
+
+// The same, in the place of every line that it may replace.
+pub spec fn Forecast.could_light(self, home: Estimate, output: Int) -> Bool {
+  @could_light_beside(home, plan.draw_beside(home, @lines), output)
+}
+
+// The same, with the generator, after every other line that could be started.
+pub spec fn Forecast.could_light_last(self, home: Estimate) -> Bool {
+  Draw { watts, watt_hours } = village_draw(@lines)
+  others = Draw { watts: watts - home.watts, watt_hours: watt_hours - home.watt_hours }
+  @could_light_beside(home, others, @site.generator.watts)
+}
+
+// Whether a dark neighborhood needs the generator's power to come back, or to take nobody's place.
+// One that has had its rest may take that place before a start.
+pub spec fn Forecast.gains(self, home: Estimate) -> Bool {
+  (output, lit) = (@site.generator.watts, firm_draw(@lines))
+  if not @could_light(home, 0) { return @could_light(home, output) }
+  (@is_in_time() or not home.is_ready)
+    and @could_light_beside(home, lit, output)
+    and not @could_light_beside(home, lit, 0)
+}
+
+// Whether some neighborhood gains. A start waits for the lines that come back first, unless it's
+// for one that needs it even beside the essential lines alone, and would fit after them all.
+pub spec fn Forecast.brings_home_back(self) -> Bool {
+  is_anyone_first = @lines.any(line => line.is_dark_essential() and line.is_within_reach)
+    or @lines.any(home => @could_light(home, 0) and not @gains(home))
+  if @is_generator_running or not is_anyone_first { return @lines.any(home => @gains(home)) }
+  most_spare = @instant_watts(:village) - lit_watts(@lines, :essentials)
+  @lines.any(home => home.surge_watts > most_spare and @could_light_last(home))
+}
+
+// Whether the generator's power would keep on a line that would be cut, or let one come back that
+// couldn't without it.
+pub spec fn Forecast.has_line_to_power(self, group: Group) -> Bool {
+  match group {
+    :essentials => @keeps_essential_on() or @brings_essential_back()
+    :village => @keeps_home_on() or @brings_home_back()
+  }
 }
 
 // Whether a group is overloaded, and has switches that will end that.
@@ -412,8 +539,8 @@ pub spec fn Forecast.awaits_cuts(self, group: Group) -> Bool {
 pub spec fn Forecast.wants_generator(self, group: Group, is_ordered: Bool) -> Bool {
   output = @site.generator.watts
   room = @site.battery.capacity_watt_hours - @charge
-  lacks_power = (@lacking_watts(group) > 0 or @needs_boost(group, group))
-    and (group == :essentials or @has_home_to_power())
+  lacks_power = (@lacking_watts(group) > 0 or @needs_boost(group))
+    and @has_line_to_power(group)
     and (is_ordered or @is_generator_running or not @awaits_cuts(group))
   lacks_energy = if is_ordered {
     12 * room >= output and 4 * @lacking_watt_hours(group) + output > 0

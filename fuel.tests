@@ -179,6 +179,17 @@ test "the generator doesn't idle through a neighborhood's ten minutes" {
   expect_no_idle_runs(village(homes, 0, 22), 14)
 }
 
+// Only with all the fuel counted is there an hour's energy for the largest, which the smallest then
+// has to leave for it.
+test "the generator isn't started for a neighborhood that will have to wait for a darker one" {
+  homes = [
+    Home { draw: 0, starting: 5 },
+    Home { draw: 30, starting: 0 },
+    Home { draw: 14, starting: 0 },
+  ]
+  expect_no_idle_runs(village(homes, 0, 0), 1)
+}
+
 test "a generator that has failed is tried again for a neighborhood that needs its fuel" {
   var bench = with_energy_for_one()
   bench.meters[south].state = :locked_out

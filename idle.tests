@@ -1,6 +1,7 @@
 // The generator is run for power only if some line is the better for it.
 
-import ./bench { Night, clinic, north, site_without_mill, south }
+import ./bench { Bench, Night, clinic, north, site_without_mill, south }
+import ./rationer { Orders }
 import ./site { Line }
 
 // The inverter carries the clinic and one neighborhood. North has had 15 more dark hours than
@@ -110,4 +111,99 @@ test "it isn't started in a night that the battery and the inverter can carry" (
   site.battery.capacity_watt_hours = u32(watt_hours + 2001 + 10 * extra)
   var night = Night(site, 18, site.battery.capacity_watt_hours, 50_000)
   expect night.run_for(14 * 60) == 0
+}
+
+// The clinic needs all that the site has in order to start, and a pump that's listed after it can
+// do without the generator.
+test "it's started for the clinic only if the pump isn't about to take the room" {
+  (seconds, is_in_time) = each((29, true), (30, false))
+  clinic_line = Feeder { is_essential: true, draw: 4, starting: 2, is_on: false }
+  var bench =
+    village([clinic_line, Feeder { ..clinic_line, draw: 1, starting: 0 }], 2, 2, 50_000).bench
+  expect bench.step(u32(seconds)).run_generator == is_in_time
+  expect (bench.step(30).restore == clinic) == is_in_time
+}
+
+test "it's started for a clinic whose surge needs a battery too small for a charging run" {
+  var site = site_without_mill()
+  (site.battery.capacity_watt_hours, site.battery.reserve_watt_hours) = (1500, 0)
+  site.lines[clinic].starting_watts = 5000
+  var night = Night(site, 18, 0, 50_000)
+  for edit meter in night.bench.meters { meter.state = :off }
+  expect night.run_for(2) == 2 and night.bench.meters[clinic].state == :on
+}
+
+// The inverter carries the clinic and one neighborhood, and the generator the other.
+fn with_room_for_one() -> Bench {
+  var site = site_without_mill()
+  site.battery.max_watts = 4000
+  for home in [north, south] { site.lines[home].usual_watts = 1500 }
+  site.lines[north].starting_watts = 1000
+  Night(site, 18, 100_000, 50_000).bench
+}
+
+test "it's started during a neighborhood's rest, so that it needn't take another's place" {
+  var bench = with_room_for_one()
+  bench.meters[north].state = :locked_out
+  _ = bench.step(3600)
+  bench.meters[north].state = :on
+  _ = bench.step(0)
+  bench.meters[north].state = :off
+  expect bench.step(0).run_generator
+  expect bench.step(300) is Orders { cuts: [], restore: some(1), .. }
+}
+
+// South needs the generator even beside the clinic alone, and north is about to come back.
+test "a start waits for the neighborhood that comes back first, unless both would fit" {
+  (watts, is_room) = each((1000, true), (1001, false))
+  var site = site_without_mill()
+  (site.lines[north].usual_watts, site.lines[south].starting_watts) = (u32(watts), 11_000)
+  var bench = Night(site, 18, 100_000, 50_000).bench
+  for home in [north, south] { bench.meters[home].state = :off }
+  orders = bench.step()
+  expect orders.restore == north and orders.run_generator == is_room
+}
+
+// The clinic takes the lit home's place, and that leaves room for the dark one.
+test "it isn't started for a neighborhood that's about to have room without it" {
+  home = Feeder { is_essential: false, draw: 1, starting: 1, is_on: false }
+  lit_home = Feeder { is_essential: false, draw: 2, starting: 0, is_on: true }
+  clinic_line = Feeder { is_essential: true, draw: 0, starting: 2, is_on: false }
+  var night = village([home, lit_home, clinic_line], 2, 1, 50_000)
+  expect night.run_for(60) == 0 and night.bench.meters.all(meter => meter.state == :on)
+}
+
+// On the reserve there's no shortest run, so an early start would only be stopped again.
+test "it's started once for an essential line that needs it only when the others are back" {
+  feeders = [(2, 0), (3, 0), (5, 5), (0, 3)].map(((draw, starting)) => Feeder {
+    is_essential: true,
+    draw: u32(draw),
+    starting: u32(starting),
+    is_on: false,
+  })
+
+  var night = village(feeders, 5, 3, 5000)
+  expect night.run_for(2) == 0 and night.run_for(60) == 2
+  expect night.bench.meters[3].state == :on
+}
+
+// There's a reading after the cut, and the generator may be running by then.
+test "it's started for the clinic while the pump has to wait for a cut" {
+  clinic_line = Feeder { is_essential: true, draw: 4, starting: 2, is_on: false }
+  pump = Feeder { ..clinic_line, draw: 1, starting: 0 }
+  home = Feeder { is_essential: false, draw: each(4, 5), starting: 0, is_on: true }
+  var night = village([clinic_line, pump, home], 2, 2, 50_000)
+  expect night.run_a_minute()[1].restore == clinic
+}
+
+// The clinic's surge needs the generator, or a neighborhood's place.
+test "it's started so that the clinic needn't take a place, unless that's about to be taken" {
+  (seconds, is_in_time) = each((29, true), (30, false))
+  var site = site_without_mill()
+  site.lines[clinic].starting_watts = 7001
+  var bench = Night(site, 18, 100_000, 50_000).bench
+  bench.meters[clinic].state = :off
+  orders = bench.step(u32(seconds))
+  expect orders.run_generator == is_in_time and orders.cuts.is_empty() == is_in_time
+  expect bench.step(30).restore == clinic
 }

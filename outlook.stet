@@ -12,7 +12,11 @@ import ./site {
   Battery, Generator, Kind, MinuteOfDay, Reading, WattHours, Watts, max_lines, most_watt_hours,
   most_watts,
 }
-import ./switching { Budget, Circuit, Limit, Limits }
+import ./switching { Boost, Budget, Circuit, Limit, Limits }
+
+// How long the generator may run before the line that it was started for is back: that line's rest,
+// a few readings, and the fuel gauge's rounding. With a full battery, that fuel is lost.
+const lead_minutes = 10
 
 // The sum of something over a site's lines.
 type Total = Int where 0 <= it <= max_lines * most_watt_hours
@@ -88,14 +92,13 @@ fn need_of(circuits: [Circuit], least: Kind) -> Need {
   need
 }
 
-// The energy that it would take to bring back every dark neighborhood, in nobody's place.
-fn wanted_watt_hours(circuits: [Circuit]) -> Int {
-  proved require circuits.size <= max_lines
+// The power that's drawn now by the lines that are at least as important as `least`, alone.
+fn own_watts(circuits: [Circuit], least: Kind) -> Total {
+  proved require circuits.size <= max_lines and least != :flexible
+  claim result == forecast.own_watts(switching.estimates(circuits), group_of(least))
 
-  circuits.sum(circuit => if circuit.is_dark_home() {
-    circuit.load.watt_hours + circuit.margin_watt_hours()
-  } else if circuit.is_firm() {
-    circuit.load.watt_hours
+  circuits.sum(circuit => if circuit.is_on() and circuit.is_among(least) {
+    circuit.load.watts
   } else {
     0
   })
@@ -113,7 +116,11 @@ pub type Outlook {
   battery: Battery,
   generator_watts: Watts,
   is_generator_running: Bool,
-  // What the generator could make for the neighborhoods, whether or not it's ordered to.
+  // A line may be restored at this step.
+  is_settled: Bool,
+  // What the generator could make for the neighborhoods that are on, whether or not it's ordered
+  // to, and the part of that which would be left once a dark one was back.
+  whole_fuel_watt_hours: Amount,
   fuel_watt_hours: Amount,
   daylight: Daylight,
   now: MinuteOfDay,
@@ -130,7 +137,9 @@ pub spec fn Outlook.is_of(self, forecast: Forecast) -> Bool {
     and @battery.max_watts == forecast.site.battery.max_watts
     and @generator_watts == forecast.site.generator.watts
     and @is_generator_running == forecast.is_generator_running
-    and @fuel_watt_hours == forecast.fuel_watt_hours()
+    and @is_settled == forecast.is_settled
+    and @whole_fuel_watt_hours == forecast.fuel_watt_hours(0)
+    and @fuel_watt_hours == forecast.fuel_watt_hours(forecast.lost_minutes())
     and @daylight.is_of(forecast.site)
     and @now == forecast.now
     and @charge == forecast.charge
@@ -154,16 +163,21 @@ pub fn Outlook.new(
   now: MinuteOfDay,
   reading: Reading,
   circuits: [Circuit],
+  is_settled: Bool,
 ) -> Outlook {
   proved require battery.reserve_watt_hours <= battery.capacity_watt_hours
   proved require circuits.size <= max_lines, generator.is_sound()
 
   reserve_watt_hours = battery_reserve(battery, generator, reading.fuel_milliliters)
+  minutes = daylight.running_minutes(now)
+  lost_minutes = if reading.is_generator_running { 0 } else { lead_minutes }
   Outlook {
     battery: Battery { ..battery, reserve_watt_hours },
     generator_watts: generator.watts,
     is_generator_running: reading.is_generator_running,
-    fuel_watt_hours: engine.prospect_watt_hours(generator, reading, daylight.running_minutes(now)),
+    is_settled,
+    whole_fuel_watt_hours: engine.prospect_watt_hours(generator, reading, minutes, 0),
+    fuel_watt_hours: engine.prospect_watt_hours(generator, reading, minutes, lost_minutes),
     daylight,
     now,
     charge: reading.charge_watt_hours,
@@ -207,35 +221,33 @@ fn Outlook.instant_watts(self, charge: Int) -> Int {
 
 // The power that it can keep up for half an hour, or until morning if that's sooner.
 fn Outlook.lasting_watts(self, charge: Int) -> Int {
-  proved require charge <= @charge
+  proved require charge <= most_watts
 
   minutes = if @daylight.has(@now) { 30 } else { min(30, @minutes()) }
   min(@instant_watts(charge), max(charge, 0) * 60 / minutes)
 }
 
 // The power that's left by the lines that are stuck on, or at least as important as `least`.
-fn Outlook.spare_watts(self, circuits: [Circuit], least: Kind, charge: Int) -> Int {
+fn Outlook.spare_watts(self, circuits: [Circuit], least: Kind, charge: Int) -> Amount {
   proved require circuits.size <= max_lines and least != :flexible
 
   @solar_watts + @instant_watts(charge) - lit_watts(circuits, least)
 }
 
-// Whether the generator makes the difference to keeping on a line that's at least as important as
-// `least`, or to starting one that's at least as important as `least_dark`.
-fn Outlook.needs_boost(
-  self,
-  circuits: [Circuit],
-  least: Kind,
-  least_dark: Kind,
-  charge: Int,
-) -> Bool {
+// Whether the generator makes the difference to drawing this much more, with so much to spare.
+fn Outlook.makes_up(self, added_watts: Int, spare_watts: Amount) -> Bool {
+  proved require 0 <= added_watts <= 2 * most_watts
+
+  0 < added_watts - spare_watts <= @generator_watts
+}
+
+// Whether it makes the difference to keeping on or starting a line that's at least as important as
+// `least`, beside all the others.
+fn Outlook.needs_boost(self, circuits: [Circuit], least: Kind, charge: Int) -> Bool {
   proved require circuits.size <= max_lines and least != :flexible
 
   spare_watts = @spare_watts(circuits, least, charge)
-  circuits.any(
-    circuit => circuit.is_among(if circuit.is_on() { least } else { least_dark })
-      and 0 < circuit.added_watts() - spare_watts <= @generator_watts
-  )
+  circuits.any(circuit => circuit.is_among(least) and @makes_up(circuit.added_watts(), spare_watts))
 }
 
 // What's lacked by the lines that are at least as important as `least`. Takes the charge that they
@@ -247,63 +259,158 @@ fn Outlook.shortage(self, circuits: [Circuit], least: Kind, charge: Int, due: In
   need = if least == :essential { @essential } else { @village }
   Shortage {
     watts: need.watts - @solar_watts - @lasting_watts(charge),
-    needs_boost: @needs_boost(circuits, least, least, charge),
+    needs_boost: @needs_boost(circuits, least, charge),
     awaits_cuts: @spare_watts(circuits, least, charge) < 0
       and not circuits.any(circuit => circuit.is_stuck_on),
     watt_hours: need.watt_hours + need.late_watt_hours + due - @stock(),
   }
 }
 
-// Whether some neighborhood is on. One that lacks the energy even by itself may take the others
-// with it when it's cut, so a start waits for the reading after that.
-fn Outlook.has_lit_home(self, circuits: [Circuit]) -> Bool {
+// Whether the generator's power would keep on an essential line that would be cut, now or within
+// half an hour.
+fn Outlook.keeps_essential_on(self, circuits: [Circuit]) -> Bool {
   proved require circuits.size <= max_lines
 
-  left = @ordinary_watt_hours(@fuel_watt_hours) - held_watt_hours(circuits)
-  budget = @fueled_budget(circuits, 0)
-  is_going_off = circuits.any(
-    circuit => circuit.is_lit_home()
-      and not circuit.is_stuck_on
-      and circuit.load.watt_hours + budget.owed_by(circuit) > left
-  )
-  circuits.any(circuit => circuit.is_lit_home()) and (@is_generator_running or not is_going_off)
+  circuits.any(circuit => circuit.is_on() and circuit.kind == :essential)
+    and (own_watts(circuits, :essential) > @solar_watts + @lasting_watts(@charge)
+      or @makes_up(0, @spare_watts(circuits, :essential, @charge)))
 }
 
-// Whether the village would still lack power if its dark neighborhoods were left off.
-fn Outlook.lit_homes_lack_power(self, circuits: [Circuit]) -> Bool {
-  proved require circuits.size <= max_lines
-
-  free = @free_charge()
-  watts = circuits.sum(circuit => if circuit.is_lit_home() { circuit.load.watts } else { 0 })
-  @essential.watts + watts > @solar_watts + @lasting_watts(free)
-    or @needs_boost(circuits, :ordinary, :essential, free)
+// Whether an essential line could come back beside `watts`, with this charge and generator power.
+fn Outlook.could_start(
+  self,
+  line: Circuit,
+  watts: Amount,
+  charge: WattHours,
+  output: Watts,
+) -> Bool {
+  fresh_watts = Int(@solar_watts) + output
+  watts + line.surge_watts <= fresh_watts + @instant_watts(charge)
+    and watts + line.load.watts <= fresh_watts + @lasting_watts(charge)
 }
 
-// The budget that there would be with the spare fuel's energy, and this much of the generator's
-// power.
-fn Outlook.fueled_budget(self, circuits: [Circuit], watts: Watts) -> Budget {
-  proved require circuits.size <= max_lines
-
-  @budget(circuits, Backing { is_ordered: true, watts, watt_hours: @fuel_watt_hours })
+// Whether the generator could be running before the next line is brought back. Ordering it cuts any
+// mill first.
+fn Outlook.is_in_time(self, circuits: [Circuit]) -> Bool {
+  @is_generator_running
+    or not @is_settled
+    or circuits.any(line => line.is_on() and not line.is_firm())
 }
 
-// Whether the power that the village lacks would go to a neighborhood that there's the energy to
-// keep on, or to bring back.
-fn Outlook.has_home_to_power(self, circuits: [Circuit]) -> Bool {
+// The draw of the essential line that's restored at this step, before a start could help another.
+fn Outlook.overtaking_watts(self, circuits: [Circuit]) -> Int {
+  proved require circuits.size <= max_lines
+  claim 0 <= result <= most_watts
+
+  held = lit_watts(circuits, :essential)
+  next = circuits.first_where(
+    line => line.is_dark_essential()
+      and (line.state == :resting or @could_start(line, held, @charge, 0))
+  ) else return 0
+
+  are_cuts_due = circuits.any(home => home.is_cuttable_home())
+    and (@spare_watts(circuits, :ordinary, @free_charge()) < 0
+      or not @has_energy_for_lit_homes(circuits))
+  is_restored = next.state == :ready
+    and @could_start(next, lit_watts(circuits, :ordinary), @charge, 0)
+    and not (are_cuts_due or @is_in_time(circuits))
+  if is_restored { next.load.watts } else { 0 }
+}
+
+// Whether it would let an essential line come back that can't now, after those before it that can.
+// It can charge an empty battery for that line, too.
+fn Outlook.brings_essential_back(self, circuits: [Circuit]) -> Bool {
   proved require circuits.size <= max_lines
 
-  (boosted, unboosted) = (@fueled_budget(circuits, @generator_watts), @fueled_budget(circuits, 0))
-  is_lit = @has_lit_home(circuits)
-  if wanted_watt_hours(circuits) <= @ordinary_watt_hours(@fuel_watt_hours) {
-    return is_lit or switching.contenders(circuits).any(home => home.fits(boosted))
+  full = max(@charge, @battery.capacity_watt_hours)
+  lit = lit_watts(circuits, :essential)
+  least_watts = lit + @overtaking_watts(circuits)
+  var watts: Int = lit
+  for at, line in circuits {
+    invariant 0 <= watts <= (max_lines + at) * most_watts
+
+    if not line.is_dark_essential() { continue }
+    if @could_start(line, watts, @charge, 0) {
+      watts += line.load.watts
+    } else if not @could_start(line, lit, @charge, 0)
+        and @could_start(line, max(watts, least_watts), full, @generator_watts) {
+      return true
+    }
   }
 
-  if is_lit and @lit_homes_lack_power(circuits) { return true }
+  false
+}
 
-  // A neighborhood that can do without it would be back before it had started, and take the energy.
+// Whether the spare fuel has the energy for all the neighborhoods that are on.
+fn Outlook.has_energy_for_lit_homes(self, circuits: [Circuit]) -> Bool {
+  proved require circuits.size <= max_lines
+
+  left = @ordinary_watt_hours(@whole_fuel_watt_hours) - switching.firm_load(circuits).watt_hours
+  debts = @debts(circuits, @whole_fuel_watt_hours)
+  circuits.all(home => not home.is_cuttable_home() or debts.owed_by(home.dark_seconds) <= left)
+}
+
+// Whether it would keep on a neighborhood that would be cut: now, within half an hour, or to make
+// room for an essential line.
+fn Outlook.keeps_home_on(self, circuits: [Circuit]) -> Bool {
+  proved require circuits.size <= max_lines
+
+  // One that's stuck stays on anyway, and is only helped through an overload.
+  if not circuits.any(home => home.is_cuttable_home()) {
+    return circuits.any(home => home.is_lit_home())
+      and @makes_up(0, @spare_watts(circuits, :ordinary, @charge))
+  }
+
+  // A start can't prevent cuts that are due now, and the reading after them shows who is left.
+  free = @free_charge()
+  spare_watts = @spare_watts(circuits, :ordinary, free)
+  if spare_watts < 0 { return @is_generator_running }
+  if not @is_generator_running and not @has_energy_for_lit_homes(circuits) { return false }
+
+  // At night, the free charge doesn't run out if it's enough for them until morning.
+  is_draining = own_watts(circuits, :ordinary) > @solar_watts + @lasting_watts(free)
+    and (@daylight.has(@now) or switching.firm_load(circuits).watt_hours > @ordinary_watt_hours(0))
+  is_in_time = @is_in_time(circuits)
+  is_draining
+    or circuits.any(
+      line => line.is_dark_essential()
+        and (is_in_time or line.state == :resting)
+        and @makes_up(line.surge_watts, spare_watts)
+    )
+}
+
+// The budgets that there would be with the spare fuel's energy. The debts are those that the plan
+// will have, since more energy can make a darker neighborhood worth waiting for.
+fn Outlook.boost(self, circuits: [Circuit]) -> Boost {
+  proved require circuits.size <= max_lines
+
+  backing = Backing { is_ordered: true, watts: 0, watt_hours: @fuel_watt_hours }
+  debts = @debts(circuits, @whole_fuel_watt_hours)
+  Boost {
+    boosted: @budget_with(debts, circuits, Backing { ..backing, watts: @generator_watts }),
+    unboosted: @budget_with(debts, circuits, backing),
+    is_in_time: @is_in_time(circuits),
+  }
+}
+
+// Whether it would let a neighborhood come back that couldn't without it, or spare the lines whose
+// places that one would take.
+fn Outlook.brings_home_back(self, circuits: [Circuit]) -> Bool {
+  proved require circuits.size <= max_lines
+
+  boost = @boost(circuits)
   homes = switching.contenders(circuits)
-  homes.any(home => home.fits(boosted) and not home.fits(unboosted))
-    and (@is_generator_running or not homes.any(home => home.fits(unboosted)))
+  lit = switching.firm_load(circuits)
+  if @is_generator_running { return homes.any(home => home.gains(boost, lit)) }
+
+  // A line that's back before it has started may take the room that was counted on, or free some.
+  is_anyone_first = circuits.any(line => line.is_dark_essential() and line.is_within_reach)
+    or homes.any(home => home.fits(boost.unboosted) and not home.gains(boost, lit))
+  if not is_anyone_first { return homes.any(home => home.gains(boost, lit)) }
+
+  everyone = switching.village_load(circuits)
+  most_spare = @spare_watts(circuits, :essential, @free_charge())
+  homes.any(home => home.home.surge_watts > most_spare and home.fits_last(boost.boosted, everyone))
 }
 
 // What's missing without the generator.
@@ -313,9 +420,14 @@ pub fn Outlook.demand(self, circuits: [Circuit]) -> Demand {
   due = @due(@essential)
 
   // Essential lines spend the battery's reserve before they spend the fuel's.
-  essential = @shortage(circuits, :essential, @charge, due - @battery.reserve_watt_hours)
+  var essential = @shortage(circuits, :essential, @charge, due - @battery.reserve_watt_hours)
+  essential.is_power_useless = essential.lacks_power()
+    and not (@keeps_essential_on(circuits) or @brings_essential_back(circuits))
+
   var village = @shortage(circuits, :ordinary, @free_charge(), due + @evening_due())
-  village.is_power_useless = village.lacks_power() and not @has_home_to_power(circuits)
+  village.is_power_useless =
+    village.lacks_power() and not (@keeps_home_on(circuits) or @brings_home_back(circuits))
+
   Demand {
     essential: if @essential.has_lines { essential } else { none },
     village,
@@ -350,8 +462,11 @@ pub fn Outlook.budget(self, circuits: [Circuit], backing: Backing) -> Budget {
   proved require circuits.size <= max_lines
   claim result.keep.most_watts() <= @available_watts(backing)
 
+  @budget_with(@debts(circuits, backing.watt_hours), circuits, backing)
+}
+
+fn Outlook.budget_with(self, take debts: Debts, circuits: [Circuit], backing: Backing) -> Budget {
   free = @free_charge()
-  debts = @debts(circuits, backing.watt_hours)
   least_dark = circuits.filter(home => home.is_lit_home()).map(home => home.dark_seconds).min()
   most_owed = if least_dark is some(seconds) { debts.owed_by(seconds) } else { 0 }
   Budget {
@@ -406,7 +521,7 @@ pub proof fn Outlook.demand_is_forecast(self, circuits: [Circuit], forecast: For
     switching.estimates(circuits) == forecast.lines
   claim @demand(circuits).is_of(forecast)
 
-  @home_to_power_is_forecast(circuits, forecast)
+  @home_back_is_forecast(circuits, forecast)
 }
 
 pub proof fn Outlook.budget_is_plan(

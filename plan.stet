@@ -78,11 +78,7 @@ pub spec fn owed_watt_hours(waits: [Wait], dark_seconds: Int) -> Int {
 // A neighborhood's energy comes after what's due for the essential lines, including those that are
 // off, and for the neighborhoods' evening.
 spec fn ordinary_watt_hours(ahead: Forecast, engine: EngineLedger) -> Int {
-  ahead.stock()
-    - ahead.due(:essentials)
-    - ahead.evening_due()
-    - ahead.needs(:essentials).unlit_watt_hours
-    + spare_watt_hours(ahead, engine)
+  ahead.unfueled_watt_hours() + spare_watt_hours(ahead, engine)
 }
 
 // The most that any neighborhood that's on has to leave.

@@ -152,8 +152,8 @@ export fn Rationer.step(edit self, reading: Reading) -> Orders fails BadReading 
   spec ledgers = ledger.after_reading((old self).ledgers(), old @site, reading)
   spec dark = ledgers.map(each => each.dark_days.seconds())
   spec generator = (old @engine).ledger().after_reading(reading)
-  spec ahead = Forecast.new(old @site, reading, ledgers, generator.is_ordered)
   spec waited = old @since_restore + Duration.from_seconds(reading.elapsed_seconds)
+  spec ahead = Forecast.new(old @site, reading, ledgers, generator.is_ordered, waited)
   claim terminates
   claim fails == (meters.size != lines.size or reading.minute_of_day >= 1440)
   claim if fails { identical(self, old self) } else { identical(@site, old @site) }
@@ -299,7 +299,9 @@ export fn Rationer.step(edit self, reading: Reading) -> Orders fails BadReading 
   @observe(reading, minute)
   @engine.observe(reading)
   circuits = @circuits(reading, minute)
-  outlook = Outlook.new(@site.battery, @site.generator, @daylight, minute, reading, circuits)
+  is_settled = @since_restore >= settling_time
+  outlook =
+    Outlook.new(@site.battery, @site.generator, @daylight, minute, reading, circuits, is_settled)
   proof outlook.demand_is_forecast(circuits, ahead)
   demand = outlook.demand(circuits)
   @engine.decide(@site.generator, reading, demand)
@@ -326,7 +328,7 @@ export fn Rationer.step(edit self, reading: Reading) -> Orders fails BadReading 
     reading.is_generator_running,
   )
   proof plan.is_ranked(ahead, @engine.ledger(), reading.is_generator_running)
-  match switching.choose(circuits, budget, @since_restore >= settling_time) {
+  match switching.choose(circuits, budget, is_settled) {
     :wait => {}
     :cut(cuts) => orders.cuts = cuts
     :restore(line) => orders.restore = line
@@ -464,7 +466,7 @@ fn Rationer.circuits(self, reading: Reading, minute: MinuteOfDay) -> List<Circui
   claim bridge.describes(result, @site.lines, reading.meters, @dark_seconds())
   claim if minute == reading.minute_of_day {
     switching.estimates(result)
-      == Forecast.new(@site, reading, @ledgers(), @engine.is_ordered).lines
+      == Forecast.new(@site, reading, @ledgers(), @engine.is_ordered, @since_restore).lines
   }
 
   (generator, until_bedtime) = (@site.generator, @daylight.until_bedtime(minute))

@@ -207,7 +207,7 @@ pub spec fn needs_generator(ahead: Forecast, engine: EngineLedger) -> Bool {
 spec fn are_essentials_short(ahead: Forecast) -> Bool {
   ahead.lines.any(line => line.is_in(:essentials))
     and (ahead.lacking_watts(:essentials) > 0
-      or ahead.needs_boost(:essentials, :essentials)
+      or ahead.needs_boost(:essentials)
       or -4 * ahead.lacking_watt_hours(:essentials) < ahead.site.generator.watts)
 }
 

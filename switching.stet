@@ -122,7 +122,11 @@ pub fn Circuit.is_firm(self) -> Bool { @is_on() and (@kind != :flexible or @is_s
 
 pub fn Circuit.is_lit_home(self) -> Bool { @kind == :ordinary and @is_on() }
 
+pub fn Circuit.is_cuttable_home(self) -> Bool { @is_lit_home() and not @is_stuck_on }
+
 pub fn Circuit.is_dark_home(self) -> Bool { @kind == :ordinary and @is_waiting() }
+
+pub fn Circuit.is_dark_essential(self) -> Bool { @kind == :essential and @is_waiting() }
 
 // How much the whole village may be drawing for a line of some kind to be on. With no
 // `watt_hours`, only the power matters.
@@ -294,6 +298,33 @@ fn lit_load(circuits: [Circuit]) -> Load {
   }
 }
 
+// The load of the lines that would stay on if the generator were ordered.
+pub fn firm_load(circuits: [Circuit]) -> Load {
+  proved require circuits.size <= max_lines
+  claim result.is_within(max_lines)
+  claim result.draw() == forecast.firm_draw(estimates(circuits))
+
+  Load {
+    watts: circuits.sum(each => if each.is_firm() { each.load.watts } else { 0 }),
+    watt_hours: circuits.sum(each => if each.is_firm() { each.load.watt_hours } else { 0 }),
+  }
+}
+
+// Whether it's firm, or is an essential or ordinary line that could be started.
+fn Circuit.could_be_on(self) -> Bool { @is_firm() or (@is_among(:ordinary) and @is_within_reach) }
+
+// The load once all those lines were on.
+pub fn village_load(circuits: [Circuit]) -> Load {
+  proved require circuits.size <= max_lines
+  claim result.is_within(max_lines)
+  claim result.draw() == forecast.village_draw(estimates(circuits))
+
+  Load {
+    watts: circuits.sum(each => if each.could_be_on() { each.load.watts } else { 0 }),
+    watt_hours: circuits.sum(each => if each.could_be_on() { each.load.watt_hours } else { 0 }),
+  }
+}
+
 // The power that the village will still draw once these cuts are made, if stuck lines stay on.
 pub spec fn watts_after(cuts: [Size], circuits: [Circuit]) -> Int {
   circuits.sum(circuit => if circuit.is_on() { circuit.load.watts } else { 0 })
@@ -410,6 +441,31 @@ pub type Contender { pub readonly home: Circuit, beside: Load }
   claim @beside.is_within(max_lines)
 
 pub fn Contender.fits(self, budget: Budget) -> Bool { budget.has_room(@home, @beside) }
+
+// Whether it could be the last to come back, where the village's load includes its own.
+pub fn Contender.fits_last(self, budget: Budget, village: Load) -> Bool {
+  proved require village.is_within(max_lines)
+
+  budget.has_room(@home, village.minus(@home.load))
+}
+
+// The budgets with the generator's power and without it.
+pub data Boost {
+  boosted: Budget,
+  unboosted: Budget,
+  // It could be running before a line that has had its rest took another's place.
+  is_in_time: Bool,
+}
+
+// Whether it needs that power to come back, or to do so beside the `lit` load, in nobody's place.
+pub fn Contender.gains(self, boost: Boost, lit: Load) -> Bool {
+  proved require lit.is_within(max_lines)
+
+  if not @fits(boost.unboosted) { return @fits(boost.boosted) }
+  (boost.is_in_time or @home.state == :resting)
+    and boost.boosted.has_room(@home, lit)
+    and not boost.unboosted.has_room(@home, lit)
+}
 
 pub spec fn Contender.is_among(self, circuits: [Circuit]) -> Bool {
   circuits.has(@home)

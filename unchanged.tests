@@ -32,6 +32,6 @@ fn checksum_of_orders(bedtime_hour: Int?) -> u32 {
 }
 
 test checksum_of_orders {
-  none => 1_433_782_676
-  22   => 3_666_188_046
+  none => 2_666_392_039
+  22   => 1_868_864_316
 }

@@ -208,7 +208,7 @@ pub proof fn runs_for_someone(ahead: Forecast, engine: EngineLedger) {
     )
   }
 
-  prove ahead.fuel_watt_hours() <= rules.spare_fuel_watt_hours(ahead)
+  prove ahead.fuel_watt_hours(ahead.lost_minutes()) <= rules.spare_fuel_watt_hours(ahead)
   prove every home in ahead.lines {
     essentials.watt_hours - essentials.unlit_watt_hours <= draw_beside(home, ahead.lines).watt_hours
   }
