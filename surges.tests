@@ -1,0 +1,76 @@
+// A restored line's own surge, which shows on its meter if readings come every few seconds.
+
+import ./bench { Bench, Night, mill, site_without_mill, small_site, south }
+import ./rationer { Orders }
+import ./site { Site }
+
+fn with_mill(capacity: u32) -> Site {
+  var site = small_site()
+  (site.lines[mill].usual_watts, site.lines[mill].starting_watts) = (3000, 6000)
+  site.battery.capacity_watt_hours = capacity
+  site
+}
+
+// Reads every 5 seconds for some hours. The first reading after a line is restored shows its
+// `starting_watts` on top.
+fn read_often(edit day: Night, hours: Int) -> List<Orders> {
+  var log = List<Orders>(), watt_seconds = 60 * day.watt_minutes
+  for tick in 1..=hours * 720 {
+    for at, line in day.site.lines {
+      is_starting = log.last() is some(orders) and orders.restore == at
+      day.bench.meters[at].watts = line.usual_watts
+        + if is_starting { line.starting_watts } else { 0 }
+    }
+
+    log.push(day.bench.step(5))
+    if not log[log.size - 1].cuts.is_empty() { log.push(day.bench.step(0)) }
+
+    load = day.bench.meters.sum(meter => if meter.state == :on { Int(meter.watts) } else { 0 })
+    output = if day.bench.is_generator_running { day.site.generator.watts } else { 0 }
+    watt_seconds += 5 * (Int(day.bench.solar) + output - load)
+    watt_seconds = watt_seconds.clamp(0, 3600 * Int(day.site.battery.capacity_watt_hours))
+    day.bench.charge = u32(watt_seconds / 3600)
+    if tick % 12 == 0 { day.bench.minute += 1 }
+  }
+
+  log
+}
+
+test "a mill's surge doesn't cut it" {
+  var day = Night(with_mill(20_000), 16, 20_000, 0)
+  (day.bench.solar, day.bench.meters[mill].state) = (9000, :off)
+  log = read_often(edit day, 2)
+  expect log.filter_map(orders => orders.restore) == [mill]
+  expect log.all(orders => orders.cuts.is_empty())
+}
+
+test "a neighborhood's surge doesn't start the generator" {
+  var site = site_without_mill()
+  site.lines[south].starting_watts = 6000
+  var day = Night(site, 9, 6000, 50_000)
+  (day.bench.solar, day.bench.meters[south].state) = (5000, :off)
+  log = read_often(edit day, 1)
+  expect log.filter_map(orders => orders.restore) == [south]
+  expect log.all(orders => orders.cuts.is_empty() and not orders.run_generator)
+}
+
+// It's 4 pm, and the battery stays full. The mill has just been restored, and draws 9 kW.
+fn with_mill_starting(capacity: u32) -> Bench {
+  var bench = Night(with_mill(capacity), 16, capacity, 0).bench
+  (bench.solar, bench.meters[mill].state) = (9000, :off)
+  expect bench.step(60).restore == mill
+  bench.meters[mill].watts = 9000
+  bench
+}
+
+test "a surge is taken as load once it has lasted for 30 seconds" {
+  var bench = with_mill_starting(20_000)
+  expect bench.step(29).cuts == []
+  expect bench.step(1).cuts == [mill]
+}
+
+test "a reading that shows an overload counts in full" {
+  (solar, is_overload) = each((2000, false), (1999, true))
+  var bench = Bench { ..with_mill_starting(100_000), solar: u32(solar) }
+  expect bench.step(5).cuts == if is_overload { [mill] } else { [] }
+}
