@@ -1,6 +1,7 @@
 // A restored line's own surge, which shows on its meter if readings come every few seconds.
 
-import ./bench { Bench, Night, mill, site_without_mill, small_site, south }
+import random
+import ./bench { Bedtime, Bench, Night, each_with, mill, site_without_mill, small_site, south }
 import ./rationer { Orders }
 import ./site { Site }
 
@@ -73,4 +74,44 @@ test "a reading that shows an overload counts in full" {
   (solar, is_overload) = each((2000, false), (1999, true))
   var bench = Bench { ..with_mill_starting(100_000), solar: u32(solar) }
   expect bench.step(5).cuts == if is_overload { [mill] } else { [] }
+}
+
+type Hundreds = u32 where it <= 30
+
+data Feeder { draw: Hundreds, starting: Hundreds }
+
+// The weather and the charge jump about, so lines often come back. One bench's meters show some of
+// each surge for 30 seconds, as far as the panels and the inverter have room for it.
+test "a surge that fits changes no order, and nothing that's learned" (
+  feeders: [Feeder; 4],
+  bedtime: Bedtime,
+  seed: u64,
+) {
+  var site = each_with(small_site(), bedtime), rng = random.new(seed)
+  for at, feeder in feeders {
+    site.lines[at].usual_watts = 100 * feeder.draw
+    site.lines[at].starting_watts = 300 * feeder.starting
+  }
+
+  var steady = Night(site, 0, 0, 0).bench
+  var surging = copy steady, restored: Size? = none, since_restore = 0
+  for _ in 0..500 {
+    seconds = rng.below(if rng.below(4) == 0 { 600 } else { 15 })
+    (steady.minute, steady.charge) = (u16(rng.below(1440)), u32(1 + rng.below(60_000)))
+    (steady.solar, steady.fuel) = (u32(rng.below(10_000)), u32(rng.below(12_000)))
+    surging = Bench { ..steady, rationer: surging.rationer }
+
+    since_restore += seconds
+    if restored is some(line) and since_restore < 30 {
+      load = steady.meters.sum(meter => if meter.state == :on { Int(meter.watts) } else { 0 })
+      room = max(steady.solar + 10_000 - load, 0)
+      surging.meters[line].watts += u32(min(rng.below(site.lines[line].starting_watts + 1), room))
+    }
+
+    (given, expected) = (surging.step(u32(seconds)), steady.step(u32(seconds)))
+    expect Orders { ..given, too_large_lines: expected.too_large_lines } == expected
+    if expected.restore is not none { (restored, since_restore) = (expected.restore, 0) }
+  }
+
+  expect surging.rationer.save() == steady.rationer.save()
 }
