@@ -44,6 +44,8 @@
 21. No fuel is burned and no line is cut for a line that the site can't start.
 22. From the evening time until morning, no neighborhood is lit on energy that one with four more
     dark hours is waiting for, outside the exceptions under "Dark time".
+23. In the 30 seconds after a line is restored, a surge that fits the available power never cuts a
+    line.
 
 ## Other rules
 A site of more than a million lines is refused, so that no sum can overflow.
@@ -113,6 +115,16 @@ Switching:
   things are and no other line can be brought back. No line is cut for it or waits for it, and the
   generator is neither started nor kept running for it. Since the switch may close after all, a try
   is followed by the usual 30 seconds in which nothing is restored.
+
+Surges:
+- While fewer than 30 seconds have passed since the step that restored a line, what it draws above
+  the draw that was estimated at that step is surge, up to its `starting_watts`. That isn't learned,
+  isn't its last draw, cuts no line and starts no generator.
+- A reading that shows more than the available power counts in full, with the generator as it was
+  ordered before the step.
+- A generator that's carrying a surge isn't stopped until that's over, unless it has no fuel that
+  may be burned for those lines. Rules 5, 7 and 14 then stand, and the surge is cut as an overload.
+- The list of lines that are too large to start goes by the meters, surge and all.
 
 The generator:
 - It starts as soon as a shortage of energy is foreseen, if the battery has room for half an hour of

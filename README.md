@@ -78,6 +78,11 @@ time. Report where each switch really is, and report a line as `locked_out` if i
 or has a fault, **or the library will switch it back on.** Free what you're given with its
 `rationer_drop_` function, and use a handle from one thread at a time.
 
+For 30 seconds after the library restores a line, what it draws above its estimate is taken as
+surge, up to its `starting_watts`. That isn't learned, cuts no line and starts no generator, unless
+the reading shows an overload. **A longer surge, or one on a line that's switched on by hand, is
+taken as load.**
+
 Show the operator each step's `faulty_lines` and `too_large_lines`. A line is too large to start if
 it's essential or ordinary, it's off but not locked out, and its estimated surge is more than the
 panels, the inverter's rating and an ordered generator could supply beside the essential and stuck

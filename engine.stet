@@ -31,6 +31,8 @@ pub data Shortage {
   awaits_cuts: Bool,
   // Its power would keep none of them on, and bring none back.
   is_power_useless: Bool = false,
+  // With a restored line's surge, which the rest of this leaves out, they're an overload.
+  has_surge: Bool,
   watt_hours: Amount,
 }
 
@@ -50,6 +52,7 @@ spec fn Shortage.is_of(self, ahead: Forecast, group: Group) -> Bool {
   @watts == ahead.lacking_watts(group)
     and @needs_boost == ahead.needs_boost(group)
     and @awaits_cuts == ahead.awaits_cuts(group)
+    and @has_surge == ahead.carries_surge(group)
     and @watt_hours == ahead.lacking_watt_hours(group)
     and @is_power_useless == (@lacks_power() and not ahead.has_line_to_power(group))
 }
@@ -140,7 +143,10 @@ pub fn Engine.decide(edit self, generator: Generator, reading: Reading, demand: 
   // generator makes in a quarter of an hour.
   claim if @is_ordered and reading.fuel_milliliters <= generator.reserve_milliliters {
     demand.essential is some(short)
-      and (short.watts > 0 or short.needs_boost or -short.watt_hours * 4 < generator.watts)
+      and (short.watts > 0
+        or short.needs_boost
+        or short.has_surge
+        or -short.watt_hours * 4 < generator.watts)
   }
 
   should_run = @should_run(generator, reading, demand)
@@ -180,6 +186,9 @@ fn Engine.would_help(
   // those lines back.
   is_too_late = shortage.awaits_cuts and not @is_ordered and not reading.is_generator_running
   if shortage.lacks_power() and not shortage.is_power_useless and not is_too_late { return true }
+
+  // A surge doesn't start it, but stopping it in the middle of one would cut lines.
+  if @is_ordered and shortage.has_surge { return true }
 
   // Once it's running, it makes a quarter of an hour's extra, so that it isn't soon needed again.
   if @is_ordered {

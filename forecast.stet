@@ -4,6 +4,7 @@
 import ./ledger { Ledger }
 import ./plan { Draw }
 import ./site { Kind, Line, Meter, Reading, Site }
+import ./surge { Surge }
 
 pub spec fn is_day(site: Site, minute: Int) -> Bool {
   site.morning_minute <= minute < site.evening_minute
@@ -214,6 +215,8 @@ pub spec data Forecast {
   is_generator_running: Bool,
   // Thirty seconds have passed since the last restoration, or since startup.
   is_settled: Bool,
+  // What was left out of one line's draw.
+  surge: Surge,
   lines: [Estimate],
 }
 
@@ -226,13 +229,14 @@ pub spec fn held_watts(lines: [Line], meters: [Meter], ledgers: [Ledger]) -> Int
   })
 }
 
-// Takes the generator as it's ordered before this step.
+// Takes the reading without the surge, and the generator as it's ordered so far.
 pub spec fn Forecast.new(
   site: Site,
   reading: Reading,
   ledgers: [Ledger],
   is_ordered: Bool,
   since_restore: Duration,
+  surge: Surge,
 ) -> Forecast {
   now = reading.minute_of_day
   count = min(site.lines.size, min(reading.meters.size, ledgers.size))
@@ -244,6 +248,7 @@ pub spec fn Forecast.new(
     fuel: reading.fuel_milliliters,
     is_generator_running: reading.is_generator_running,
     is_settled: since_restore >= 30s,
+    surge,
     lines: [],
   }
 
@@ -528,6 +533,17 @@ pub spec fn Forecast.has_line_to_power(self, group: Group) -> Bool {
   }
 }
 
+// Whether a surge would make a group's lines an overload without the generator, and one of its
+// least important kind is on.
+pub spec fn Forecast.carries_surge(self, group: Group) -> Bool {
+  kind: Kind = if group == :essentials { :essential } else { :ordinary }
+  @surge.watts > 0
+    and @lines.get(@surge.line) is some(line)
+    and (line.is_in(group) or line.is_stuck_on)
+    and lit_watts(@lines, group) + @surge.watts > @instant_on(@charge)
+    and @lines.any(lit => lit.is_on and lit.kind == kind)
+}
+
 // Whether a group is overloaded, and has switches that will end that.
 pub spec fn Forecast.awaits_cuts(self, group: Group) -> Bool {
   lit_watts(@lines, group) > @instant_watts(group) and not @lines.any(line => line.is_stuck_on)
@@ -535,7 +551,7 @@ pub spec fn Forecast.awaits_cuts(self, group: Group) -> Bool {
 
 // Whether a group has a use for the generator. One that's running goes on until there's a quarter
 // of an hour's output over, or the battery hasn't room for five minutes'. One that isn't needs room
-// for half an hour's.
+// for half an hour's. A surge never starts it.
 pub spec fn Forecast.wants_generator(self, group: Group, is_ordered: Bool) -> Bool {
   output = @site.generator.watts
   room = @site.battery.capacity_watt_hours - @charge
@@ -548,7 +564,7 @@ pub spec fn Forecast.wants_generator(self, group: Group, is_ordered: Bool) -> Bo
     2 * room >= output and @lacking_watt_hours(group) > 0
   }
 
-  lacks_power or lacks_energy
+  lacks_power or lacks_energy or (is_ordered and @carries_surge(group))
 }
 
 // The fuel that ordinary lines may have. Less than half an hour's isn't worth a start.

@@ -2,7 +2,9 @@
 // is never run, and it shares no code or constant with the trackers or the engine, which are proved
 // to agree with it.
 
+import ./rules
 import ./site { Line, Meter, Reading, Site }
+import ./surge { Restoration, Surge }
 import ./tracker { Order }
 
 pub spec data Ledger {
@@ -71,6 +73,35 @@ pub spec fn Ledger.after_meter(
     since_order: @since_order + Duration.from_seconds(seconds),
     is_restored: @is_restored and is_on,
   }
+}
+
+// For 30 seconds, what a restored line draws above its estimate is surge, up to its
+// `starting_watts`. None is, if the village draws more than the available power.
+pub spec fn surge_in(
+  reading: Reading,
+  site: Site,
+  last: Restoration?,
+  waited: Duration,
+  is_ordered: Bool,
+) -> Surge {
+  Restoration { line: at, watts: estimate } = last else return Surge {}
+  line = site.lines.get(at) else return Surge {}
+  meter = reading.meters.get(at) else return Surge {}
+  fits = rules.metered_watts(reading.meters) <= rules.supply(site, reading, is_ordered)
+  if waited < 30s and fits and meter.state == :on and meter.watts > estimate {
+    Surge { line: at, watts: u32(min(meter.watts - estimate, line.starting_watts)) }
+  } else {
+    Surge {}
+  }
+}
+
+pub spec fn steady_meters(meters: [Meter], surge: Surge) -> [Meter] {
+  meter = meters.get(surge.line) else return meters
+  meters.with_item_at(surge.line, Meter { ..meter, watts: u32(max(meter.watts - surge.watts, 0)) })
+}
+
+pub spec fn without_surge(reading: Reading, surge: Surge) -> Reading {
+  Reading { ..reading, meters: steady_meters(reading.meters, surge) }
 }
 
 pub spec fn after_reading(ledgers: [Ledger], site: Site, reading: Reading) -> [Ledger] {

@@ -12,6 +12,7 @@ import ./site {
   Battery, Generator, Kind, MinuteOfDay, Reading, WattHours, Watts, max_lines, most_watt_hours,
   most_watts,
 }
+import ./surge { Surge }
 import ./switching { Boost, Budget, Circuit, Limit, Limits }
 
 // How long the generator may run before the line that it was started for is back: that line's rest,
@@ -118,6 +119,8 @@ pub type Outlook {
   is_generator_running: Bool,
   // A line may be restored at this step.
   is_settled: Bool,
+  // What the circuits leave out of the metered draw.
+  surge: Surge,
   // What the generator could make for the neighborhoods that are on, whether or not it's ordered
   // to, and the part of that which would be left once a dark one was back.
   whole_fuel_watt_hours: Amount,
@@ -138,6 +141,7 @@ pub spec fn Outlook.is_of(self, forecast: Forecast) -> Bool {
     and @generator_watts == forecast.site.generator.watts
     and @is_generator_running == forecast.is_generator_running
     and @is_settled == forecast.is_settled
+    and @surge == forecast.surge
     and @whole_fuel_watt_hours == forecast.fuel_watt_hours(0)
     and @fuel_watt_hours == forecast.fuel_watt_hours(forecast.lost_minutes())
     and @daylight.is_of(forecast.site)
@@ -164,6 +168,7 @@ pub fn Outlook.new(
   reading: Reading,
   circuits: [Circuit],
   is_settled: Bool,
+  surge: Surge,
 ) -> Outlook {
   proved require battery.reserve_watt_hours <= battery.capacity_watt_hours
   proved require circuits.size <= max_lines, generator.is_sound()
@@ -176,6 +181,7 @@ pub fn Outlook.new(
     generator_watts: generator.watts,
     is_generator_running: reading.is_generator_running,
     is_settled,
+    surge,
     whole_fuel_watt_hours: engine.prospect_watt_hours(generator, reading, minutes, 0),
     fuel_watt_hours: engine.prospect_watt_hours(generator, reading, minutes, lost_minutes),
     daylight,
@@ -250,6 +256,29 @@ fn Outlook.needs_boost(self, circuits: [Circuit], least: Kind, charge: Int) -> B
   circuits.any(circuit => circuit.is_among(least) and @makes_up(circuit.added_watts(), spare_watts))
 }
 
+// The energy that some lines lack, if they have to leave this much charge at the end.
+fn Outlook.lacking_watt_hours(self, need: Need, due: Int) -> Amount {
+  proved require 0 <= due <= @battery.capacity_watt_hours
+
+  need.watt_hours + need.late_watt_hours + due - @stock()
+}
+
+pub fn Outlook.shortfall_watt_hours(self) -> Int {
+  max(@lacking_watt_hours(@village, @due(@essential) + @evening_due()), 0)
+}
+
+// Whether the surge takes the lines that are at least as important as `least` over what the panels
+// and the inverter can give, while a line of that kind is on.
+fn Outlook.has_surge(self, circuits: [Circuit], least: Kind) -> Bool {
+  proved require circuits.size <= max_lines and least != :flexible
+
+  @surge.watts > 0
+    and circuits.get(@surge.line) is some(surging)
+    and (surging.is_among(least) or surging.is_stuck_on)
+    and @surge.watts > @spare_watts(circuits, least, @charge)
+    and circuits.any(circuit => circuit.is_on() and circuit.kind == least)
+}
+
 // What's lacked by the lines that are at least as important as `least`. Takes the charge that they
 // may draw on, and the charge that they have to leave at the end.
 fn Outlook.shortage(self, circuits: [Circuit], least: Kind, charge: Int, due: Int) -> Shortage {
@@ -262,7 +291,8 @@ fn Outlook.shortage(self, circuits: [Circuit], least: Kind, charge: Int, due: In
     needs_boost: @needs_boost(circuits, least, charge),
     awaits_cuts: @spare_watts(circuits, least, charge) < 0
       and not circuits.any(circuit => circuit.is_stuck_on),
-    watt_hours: need.watt_hours + need.late_watt_hours + due - @stock(),
+    has_surge: @has_surge(circuits, least),
+    watt_hours: @lacking_watt_hours(need, due),
   }
 }
 

@@ -17,6 +17,7 @@ import ./outlook { Outlook }
 import ./plan { Plan }
 import ./rules
 import ./site { BadReading, BadSite, Meter, MinuteOfDay, Reading, Site, most_watts }
+import ./surge { Restoration, Surge }
 import ./switching { Circuit }
 import ./tracker { Interval, Tracker }
 
@@ -55,7 +56,9 @@ pub type Rationer {
   time: CycleTime = 0,
   // This starts at zero in case the daemon restored a line just before it was restarted.
   since_restore: Duration = 0s,
+  restored: Restoration? = none,
 } where trackers.size == site.lines.size
+  claim if @restored is some(last) { last.line < @trackers.size }
   claim rules.is_valid(@site) and @daylight.is_of(@site)
   claim every tracker in @trackers { tracker.is_possible_at(@time) }
 
@@ -70,7 +73,9 @@ export fn Rationer.new(site: Site) -> Rationer fails BadSite {
   }
 
   claim if succeeds {
-    result.engine.ledger() == EngineLedger.new() and result.since_restore == 0s
+    result.engine.ledger() == EngineLedger.new()
+      and result.since_restore == 0s
+      and result.restored is none
   }
 
   site.check()
@@ -149,11 +154,24 @@ export fn Rationer.load(edit self, saved: [u8]) fails BadHistory {
 export fn Rationer.step(edit self, reading: Reading) -> Orders fails BadReading {
   spec lines = (old @site).lines
   spec meters = reading.meters
-  spec ledgers = ledger.after_reading((old self).ledgers(), old @site, reading)
-  spec dark = ledgers.map(each => each.dark_days.seconds())
   spec generator = (old @engine).ledger().after_reading(reading)
   spec waited = old @since_restore + Duration.from_seconds(reading.elapsed_seconds)
-  spec ahead = Forecast.new(old @site, reading, ledgers, generator.is_ordered, waited)
+  spec taken = ledger.surge_in(reading, old @site, old @restored, waited, generator.is_ordered)
+  spec steady = ledger.without_surge(reading, taken)
+  spec ledgers = ledger.after_reading((old self).ledgers(), old @site, steady)
+  spec dark = ledgers.map(each => each.dark_days.seconds())
+  spec ahead = Forecast.new(old @site, steady, ledgers, generator.is_ordered, waited, taken)
+
+  // The switches go by the same forecast as the generator, unless its stop makes the surge an
+  // overload.
+  spec is_run = rules.needs_generator(ahead, generator)
+  spec counted = if taken.watts > 0
+      and rules.metered_watts(meters) > rules.supply(old @site, reading, is_run) {
+    Forecast.new(old @site, reading, ledgers, is_run, waited, Surge {})
+  } else {
+    ahead
+  }
+
   claim terminates
   claim fails == (meters.size != lines.size or reading.minute_of_day >= 1440)
   claim if fails { identical(self, old self) } else { identical(@site, old @site) }
@@ -196,7 +214,7 @@ export fn Rationer.step(edit self, reading: Reading) -> Orders fails BadReading 
   }
 
   claim if succeeds {
-    result.shortfall_watt_hours == max(ahead.lacking_watt_hours(:village), 0)
+    result.shortfall_watt_hours == max(counted.lacking_watt_hours(:village), 0)
   }
 
   claim if succeeds and result.run_generator { reading.fuel_milliliters > 0 }
@@ -216,32 +234,31 @@ export fn Rationer.step(edit self, reading: Reading) -> Orders fails BadReading 
   }
 
   claim if succeeds {
-    rules.keeps_flexible_off_fuel(result.cuts, result.restore, result.run_generator, ahead)
+    rules.keeps_flexible_off_fuel(result.cuts, result.restore, result.run_generator, counted)
   }
 
   // No other line gets what the essential ones need, and no home is cut when there's enough.
   claim if succeeds {
-    rules.provides_for_essentials(result.cuts, result.restore, result.has_generator_failed, ahead)
+    rules.provides_for_essentials(result.cuts, result.restore, result.has_generator_failed, counted)
   }
 
   claim if succeeds {
-    rules.keeps_others_off_fuel_reserve(result.cuts, result.restore, ahead)
+    rules.keeps_others_off_fuel_reserve(result.cuts, result.restore, counted)
   }
 
   claim if succeeds {
-    rules.needs_no_fuel_after_bedtime(result.cuts, result.restore, ahead)
+    rules.needs_no_fuel_after_bedtime(result.cuts, result.restore, counted)
   }
 
   claim if succeeds {
-    rules.serves_village_before_flexible(result.cuts, result.restore, ahead)
+    rules.serves_village_before_flexible(result.cuts, result.restore, counted)
   }
 
-  claim if succeeds { rules.spares_village_in_plenty(result.cuts, ahead) }
+  claim if succeeds { rules.spares_village_in_plenty(result.cuts, counted) }
 
   // Lines are on as far as the plan allows, and no further.
   claim if succeeds {
-    allowed =
-      Plan.new(ahead, generator.after_order(result.run_generator), reading.is_generator_running)
+    allowed = Plan.new(counted, @engine.ledger(), reading.is_generator_running)
     allowed.covers(result.cuts, result.restore)
       and rules.cuts_only_as_needed(result.cuts, allowed)
       and rules.restores_in_turn(result.restore, allowed)
@@ -252,22 +269,19 @@ export fn Rationer.step(edit self, reading: Reading) -> Orders fails BadReading 
 
   // A neighborhood that has just come back is cut only for the essential lines, or on an overload.
   claim if succeeds {
-    allowed =
-      Plan.new(ahead, generator.after_order(result.run_generator), reading.is_generator_running)
+    allowed = Plan.new(counted, @engine.ledger(), reading.is_generator_running)
     rules.keeps_just_back_on(result.cuts, result.available_watts, allowed)
   }
 
   // At night, no neighborhood is lit on energy that a much darker one is waiting for.
   claim if succeeds {
-    allowed =
-      Plan.new(ahead, generator.after_order(result.run_generator), reading.is_generator_running)
-    rules.leaves_energy_for_darker(result.cuts, result.restore, ahead, allowed)
+    allowed = Plan.new(counted, @engine.ledger(), reading.is_generator_running)
+    rules.leaves_energy_for_darker(result.cuts, result.restore, counted, allowed)
   }
 
   // A switch that won't close has no room made for it, and is tried at most every half hour.
   claim if succeeds {
-    allowed =
-      Plan.new(ahead, generator.after_order(result.run_generator), reading.is_generator_running)
+    allowed = Plan.new(counted, @engine.ledger(), reading.is_generator_running)
     rules.cuts_for_no_broken_switch(result.cuts, result.faulty_lines, allowed)
   }
 
@@ -293,21 +307,39 @@ export fn Rationer.step(edit self, reading: Reading) -> Orders fails BadReading 
     }
   }
 
+  claim if succeeds {
+    if result.restore is some(line) {
+      @restored is some(last)
+        and last.line == line
+        and last.watts == ledgers[line].expected_watts(reading.minute_of_day)
+    } else {
+      @restored == old @restored
+    }
+  }
+
   if reading.meters.size != @site.lines.size { fail :wrong_meter_count }
   minute = MinuteOfDay.of(reading.minute_of_day) else fail :bad_minute_of_day
 
-  @observe(reading, minute)
   @engine.observe(reading)
-  circuits = @circuits(reading, minute)
-  is_settled = @since_restore >= settling_time
-  outlook =
-    Outlook.new(@site.battery, @site.generator, @daylight, minute, reading, circuits, is_settled)
-  proof outlook.demand_is_forecast(circuits, ahead)
-  demand = outlook.demand(circuits)
-  @engine.decide(@site.generator, reading, demand)
-  proof plan.runs_for_someone(ahead, generator)
-  backing = @engine.backing(@site.generator, reading, @daylight, minute)
+  @since_restore += Duration.from_seconds(reading.elapsed_seconds)
+  surge = @surge(reading)
+  steady_meters = surge.taken_from(reading.meters)
+  steady_reading = Reading { ..reading, meters: steady_meters }
+  @observe(steady_reading, minute)
 
+  var circuits = @circuits(steady_reading, minute)
+  var outlook = @outlook(reading, minute, circuits, surge)
+  proof outlook.demand_is_forecast(circuits, ahead)
+  @engine.decide(@site.generator, reading, outlook.demand(circuits))
+  proof plan.runs_for_someone(ahead, generator)
+
+  // The generator can't always be kept on through a surge, as at bedtime or the fuel reserve.
+  if surge.watts > 0 and @is_overloaded(reading) {
+    circuits = @circuits(reading, minute)
+    outlook = @outlook(reading, minute, circuits, Surge {})
+  }
+
+  backing = @engine.backing(@site.generator, reading, @daylight, minute)
   var orders = Orders {
     cuts: [],
     restore: none,
@@ -316,19 +348,19 @@ export fn Rationer.step(edit self, reading: Reading) -> Orders fails BadReading 
     run_generator: @engine.is_ordered,
     has_generator_failed: @engine.has_failed,
     available_watts: outlook.available_watts(backing),
-    shortfall_watt_hours: max(demand.village.watt_hours, 0),
+    shortfall_watt_hours: outlook.shortfall_watt_hours(),
   }
 
   budget = outlook.budget(circuits, backing)
   proof outlook.budget_is_plan(
-    ahead,
+    counted,
     circuits,
     backing,
     @engine.ledger(),
     reading.is_generator_running,
   )
-  proof plan.is_ranked(ahead, @engine.ledger(), reading.is_generator_running)
-  match switching.choose(circuits, budget, is_settled) {
+  proof plan.is_ranked(counted, @engine.ledger(), reading.is_generator_running)
+  match switching.choose(circuits, budget, @is_settled()) {
     :wait => {}
     :cut(cuts) => orders.cuts = cuts
     :restore(line) => orders.restore = line
@@ -347,7 +379,7 @@ export fn Rationer.step(edit self, reading: Reading) -> Orders fails BadReading 
   )
 
   proof plan.does_no_harm(
-    ahead,
+    counted,
     @engine.ledger(),
     reading.is_generator_running,
     orders.cuts,
@@ -355,35 +387,34 @@ export fn Rationer.step(edit self, reading: Reading) -> Orders fails BadReading 
   )
 
   proof plan.flexible_comes_last(
-    ahead,
+    counted,
     @engine.ledger(),
     reading.is_generator_running,
     orders.cuts,
     orders.restore,
   )
 
-  proof plan.plenty_is_kept(ahead, @engine.ledger(), reading.is_generator_running, orders.cuts)
+  proof plan.plenty_is_kept(counted, @engine.ledger(), reading.is_generator_running, orders.cuts)
 
   proof plan.broken_switch_is_never_due(
     orders.cuts,
     orders.faulty_lines,
-    Plan.new(ahead, @engine.ledger(), reading.is_generator_running),
+    Plan.new(counted, @engine.ledger(), reading.is_generator_running),
   )
 
   proof plan.just_back_is_kept(
     orders.cuts,
     orders.available_watts,
-    Plan.new(ahead, @engine.ledger(), reading.is_generator_running),
+    Plan.new(counted, @engine.ledger(), reading.is_generator_running),
   )
 
-  @remember(orders)
+  @remember(orders, circuits)
   orders
 }
 
 fn Rationer.observe(edit self, reading: Reading, minute: MinuteOfDay) {
   require reading.meters.size == @site.lines.size, minute == reading.minute_of_day
   claim @ledgers() == ledger.after_reading((old self).ledgers(), @site, reading)
-  claim @since_restore == old @since_restore + Duration.from_seconds(reading.elapsed_seconds)
 
   // An inverter can give about twice its rating for a moment.
   possible_watts = 2 * (Int(reading.solar_watts) + @site.battery.max_watts + @site.generator.watts)
@@ -391,20 +422,73 @@ fn Rationer.observe(edit self, reading: Reading, minute: MinuteOfDay) {
   for line, meter in reading.meters { @trackers[line].observe(@site.lines[line], meter, interval) }
 
   @time = darkness.advance(@time, reading.elapsed_seconds)
-  @since_restore += Duration.from_seconds(reading.elapsed_seconds)
 }
 
-fn Rationer.remember(edit self, orders: Orders) {
+// Whether the village draws more than the available power, with the generator as it's now ordered.
+fn Rationer.is_overloaded(self, reading: Reading) -> Bool {
+  require reading.meters.size == @site.lines.size
+  claim result
+    == (rules.metered_watts(reading.meters) > rules.supply(@site, reading, @engine.is_ordered))
+
+  has_generator = @engine.is_ordered and reading.is_generator_running
+  available_watts = Int(reading.solar_watts)
+    + (if reading.charge_watt_hours > 0 { @site.battery.max_watts } else { 0 })
+    + (if has_generator { @site.generator.watts } else { 0 })
+  reading.meters.sum(meter => if meter.state == :on { Int(meter.watts) } else { 0 })
+    > available_watts
+}
+
+fn Rationer.is_settled(self) -> Bool { @since_restore >= settling_time }
+
+// A reading that shows an overload counts in full.
+fn Rationer.surge(self, reading: Reading) -> Surge {
+  require reading.meters.size == @site.lines.size
+  claim result == ledger.surge_in(reading, @site, @restored, @since_restore, @engine.is_ordered)
+  claim result.is_shown_by(reading.meters)
+
+  last = @restored else return Surge {}
+  if @is_settled() or @is_overloaded(reading) { return Surge {} }
+  last.surge(@site.lines[last.line], reading.meters[last.line])
+}
+
+fn Rationer.outlook(
+  self,
+  reading: Reading,
+  minute: MinuteOfDay,
+  circuits: [Circuit],
+  surge: Surge,
+) -> Outlook {
+  proved require circuits.size == @site.lines.size
+
+  Outlook.new(
+    @site.battery,
+    @site.generator,
+    @daylight,
+    minute,
+    reading,
+    circuits,
+    @is_settled(),
+    surge,
+  )
+}
+
+fn Rationer.remember(edit self, orders: Orders, circuits: [Circuit]) {
+  proved require circuits.size == @trackers.size
   proved require every line in orders.cuts { line < @trackers.size }
   proved require if orders.restore is some(line) { line < @trackers.size }
   claim @ledgers() == ledger.after_orders((old self).ledgers(), orders.cuts, orders.restore)
   claim @since_restore == if orders.restore is none { old @since_restore } else { 0s }
+  claim if orders.restore is some(line) {
+    @restored is some(last) and last.line == line and last.watts == circuits[line].load.watts
+  } else {
+    @restored == old @restored
+  }
 
   for line in orders.cuts { @trackers[line].note(:cut) }
 
   if orders.restore is some(line) {
     @trackers[line].note(:restore)
-    @since_restore = 0s
+    (@since_restore, @restored) = (0s, Restoration { line, watts: u32(circuits[line].load.watts) })
   }
 }
 
@@ -466,7 +550,14 @@ fn Rationer.circuits(self, reading: Reading, minute: MinuteOfDay) -> List<Circui
   claim bridge.describes(result, @site.lines, reading.meters, @dark_seconds())
   claim if minute == reading.minute_of_day {
     switching.estimates(result)
-      == Forecast.new(@site, reading, @ledgers(), @engine.is_ordered, @since_restore).lines
+      == Forecast.new(
+        @site,
+        reading,
+        @ledgers(),
+        @engine.is_ordered,
+        @since_restore,
+        Surge {},
+      ).lines
   }
 
   (generator, until_bedtime) = (@site.generator, @daylight.until_bedtime(minute))

@@ -202,12 +202,13 @@ pub spec fn needs_generator(ahead: Forecast, engine: EngineLedger) -> Bool {
     and (for_essentials or for_village)
 }
 
-// Whether essential lines lack power, or have less energy to spare than the generator makes in a
-// quarter of an hour.
+// Whether essential lines lack power, if only for a surge, or have less energy to spare than the
+// generator makes in a quarter of an hour.
 spec fn are_essentials_short(ahead: Forecast) -> Bool {
   ahead.lines.any(line => line.is_in(:essentials))
     and (ahead.lacking_watts(:essentials) > 0
       or ahead.needs_boost(:essentials)
+      or ahead.carries_surge(:essentials)
       or -4 * ahead.lacking_watt_hours(:essentials) < ahead.site.generator.watts)
 }
 

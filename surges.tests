@@ -3,7 +3,7 @@
 import random
 import ./bench { Bedtime, Bench, Night, each_with, mill, site_without_mill, small_site, south }
 import ./rationer { Orders }
-import ./site { Site }
+import ./site { Kind, Site }
 
 fn with_mill(capacity: u32) -> Site {
   var site = small_site()
@@ -114,4 +114,61 @@ test "a surge that fits changes no order, and nothing that's learned" (
   }
 
   expect surging.rationer.save() == steady.rationer.save()
+}
+
+// What's due for the village's night leaves the mill just 3 kWh for its hour.
+test "only what's within `starting_watts` of the estimate is surge" {
+  (watts, is_load) = each((9000, false), (9001, true))
+  var bench = Bench { ..with_mill_starting(20_000), solar: 6000, charge: 18_200 }
+  bench.meters[mill].watts = u32(watts)
+  expect bench.step(5).cuts == if is_load { [mill] } else { [] }
+}
+
+test "a surge counts from the step that restored its line, even if the switch is slow" {
+  var bench = with_mill_starting(20_000)
+  bench.meters[mill].state = :off
+  expect bench.step(5).faulty_lines == [mill]
+  bench.meters[mill].state = :on
+  expect bench.step(5).cuts == []
+}
+
+test "a surge on a line that's switched on by hand is taken as load" {
+  var bench = Night(with_mill(20_000), 16, 20_000, 0).bench
+  (bench.solar, bench.meters[mill].watts) = (9000, 9000)
+  expect bench.step(5).cuts == [mill]
+}
+
+// Had 9 kW been its last draw, it wouldn't fit again for an hour.
+test "a surge isn't a line's last draw" {
+  var bench = with_mill_starting(100_000)
+  expect bench.step(5).cuts == []
+  (bench.meters[mill].state, bench.solar) = (:off, 2000)
+  expect bench.step(300).restore == mill
+}
+
+// It's 9 pm. South has just been restored, long into the generator's run, and its surge takes the
+// load to 13 kW.
+fn with_surge_on_generator(kind: Kind, fuel: u32) -> Bench {
+  var site = Site { ..site_without_mill(), bedtime_minute: 22 * 60 }
+  (site.lines[south].kind, site.lines[south].starting_watts) = (kind, 10_000)
+  var bench = Night(site, 21, 100_000, fuel).bench
+  bench.meters[south].state = :off
+  expect bench.step().run_generator
+  expect bench.step(1800).restore == south
+  bench.meters[south].watts = 11_000
+  bench
+}
+
+test "the generator isn't stopped in the middle of a surge that it's carrying" {
+  (kind, fuel) = each((Kind.ordinary, 50_000), (Kind.essential, 5000))
+  var bench = with_surge_on_generator(kind, u32(fuel))
+  expect bench.step(5) is Orders { run_generator: true, cuts: [], .. }
+  bench.meters[south].watts = 1000
+  expect bench.step(5) is Orders { run_generator: false, cuts: [], .. }
+}
+
+test "if it has to stop, at bedtime or the fuel reserve, that surge is an overload" {
+  var bench = with_surge_on_generator(:ordinary, 50_000)
+  if each(true, false) { bench.minute = 22 * 60 } else { bench.fuel = 5000 }
+  expect bench.step(5) is Orders { run_generator: false, cuts: [1, 2], available_watts: 10_000, .. }
 }

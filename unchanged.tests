@@ -32,6 +32,6 @@ fn checksum_of_orders(bedtime_hour: Int?) -> u32 {
 }
 
 test checksum_of_orders {
-  none => 2_666_392_039
-  22   => 1_868_864_316
+  none => 4_227_118_078
+  22   => 1_430_978_194
 }
