@@ -501,7 +501,7 @@ pub spec fn Forecast.could_light(self, home: Estimate, output: Int) -> Bool {
 pub spec fn Forecast.could_light_last(self, home: Estimate) -> Bool {
   Draw { watts, watt_hours } = village_draw(@lines)
   others = Draw { watts: watts - home.watts, watt_hours: watt_hours - home.watt_hours }
-  @could_light_beside(home, others, @site.generator.watts)
+  home.is_within_reach and @could_light_beside(home, others, @site.generator.watts)
 }
 
 // Whether a dark neighborhood needs the generator's power to come back, or to take nobody's place.

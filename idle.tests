@@ -207,3 +207,12 @@ test "it's started so that the clinic needn't take a place, unless that's about 
   expect orders.run_generator == is_in_time and orders.cuts.is_empty() == is_in_time
   expect bench.step(30).restore == clinic
 }
+
+// The two small homes lack power together, and the third went off drawing more than the site has.
+test "it isn't started for a neighborhood that its last draw keeps from starting" {
+  home = Feeder { is_essential: false, draw: 5, starting: 0, is_on: false }
+  var bench = village([home, home, Feeder { ..home, draw: 1, is_on: true }], 4, 4, 50_000).bench
+  bench.meters[2].watts = 9000
+  expect bench.step().cuts == [2]
+  expect not bench.step(0).run_generator
+}

@@ -442,11 +442,12 @@ pub type Contender { pub readonly home: Circuit, beside: Load }
 
 pub fn Contender.fits(self, budget: Budget) -> Bool { budget.has_room(@home, @beside) }
 
-// Whether it could be the last to come back, where the village's load includes its own.
+// Whether it could be the last to come back. Its own load is in the village's, if it's within
+// reach.
 pub fn Contender.fits_last(self, budget: Budget, village: Load) -> Bool {
   proved require village.is_within(max_lines)
 
-  budget.has_room(@home, village.minus(@home.load))
+  @home.is_within_reach and budget.has_room(@home, village.minus(@home.load))
 }
 
 // The budgets with the generator's power and without it.
