@@ -1,7 +1,9 @@
 // Carries what's proved about circuits in switching.stet over to the daemon's terms in rules.stet.
 
+import ./ledger { Ledger }
 import ./rules
 import ./site { Line, Meter }
+import ./surge { Surge }
 import ./switching { Circuit, Limit, Limits }
 
 // Whether the circuits are true to these lines, meters and dark times.
@@ -12,6 +14,20 @@ pub spec fn describes(circuits: [Circuit], lines: [Line], meters: [Meter], dark:
       and (circuit.state == :on) == (meters[at].state == :on)
       and (if circuit.state == :on { circuit.load.watts == meters[at].watts })
       and (if circuit.state is :ready | :worth_a_try { meters[at].state == :off })
+  }
+}
+
+// Whether they're true to what's known of each line's switch, and of what it draws once it's back.
+pub spec fn knows(circuits: [Circuit], lines: [Line], ledgers: [Ledger], minute: Int) -> Bool {
+  circuits.size == lines.size == ledgers.size and every at, circuit in circuits {
+    known = ledgers[at]
+    circuit.is_stuck_on == (known.disobeyed == :cut)
+      and circuit.surge_watts == known.surge_watts(lines[at], minute)
+      and circuit.surge_watts >= lines[at].starting_watts
+      and (if circuit.state != :on { circuit.load.watts == known.expected_watts(minute) })
+      and (if circuit.state is :ready | :worth_a_try and known.disobeyed == :restore {
+        known.since_order >= 30m and (circuit.state == :worth_a_try or circuit.kind == :essential)
+      })
   }
 }
 
@@ -79,4 +95,48 @@ pub proof fn forced_cuts_are_fewest(
   require switching.is_forced(cuts, circuits, limit), limit.watt_hours is none
   claim rules.cuts_fewest_essentials(cuts, lines, meters, faulty_lines, limit.watts)
   claim rules.cuts_essentials_only_on_overload(cuts, lines, meters, limit.watts)
+}
+
+// Whether `counted` is what the meters show, or leaves out a surge that's no overload.
+pub spec fn stands_for(counted: [Meter], meters: [Meter], supply_watts: Int) -> Bool {
+  counted == meters
+    or (counted.size == meters.size
+      and (every at, meter in meters { counted[at].state == meter.state })
+      and rules.metered_watts(counted) <= rules.metered_watts(meters) <= supply_watts)
+}
+
+pub proof fn surge_only_lessens(meters: [Meter], surge: Surge) {
+  spec steady = ledger.steady_meters(meters, surge)
+
+  claim steady.size == meters.size and every at, meter in meters { steady[at].state == meter.state }
+  claim rules.metered_watts(steady) <= rules.metered_watts(meters)
+  claim if surge.watts == 0 { steady == meters }
+}
+
+pub proof fn rules_hold_for_meters(
+  cuts: [Size],
+  lines: [Line],
+  counted: [Meter],
+  meters: [Meter],
+  dark: [Int],
+  faulty_lines: [Size],
+  supply_watts: Int,
+) {
+  require stands_for(counted, meters, supply_watts)
+  require rules.cuts_lit_lines(cuts, counted)
+  require rules.spares_essentials(cuts, lines, counted)
+  require rules.cuts_flexible_first(cuts, lines, counted)
+  require rules.cuts_least_dark_first(cuts, lines, counted, dark)
+  require rules.cuts_last_essential_first(cuts, lines, counted)
+  require rules.ends_overload(cuts, lines, counted, supply_watts)
+  require rules.cuts_fewest_essentials(cuts, lines, counted, faulty_lines, supply_watts)
+  require rules.cuts_essentials_only_on_overload(cuts, lines, counted, supply_watts)
+  claim rules.cuts_lit_lines(cuts, meters)
+  claim rules.spares_essentials(cuts, lines, meters)
+  claim rules.cuts_flexible_first(cuts, lines, meters)
+  claim rules.cuts_least_dark_first(cuts, lines, meters, dark)
+  claim rules.cuts_last_essential_first(cuts, lines, meters)
+  claim rules.ends_overload(cuts, lines, meters, supply_watts)
+  claim rules.cuts_fewest_essentials(cuts, lines, meters, faulty_lines, supply_watts)
+  claim rules.cuts_essentials_only_on_overload(cuts, lines, meters, supply_watts)
 }

@@ -50,14 +50,34 @@ pub fn Debts.new(take all: List<Debt>) -> Debts {
 }
 
 // The debts in the rules' terms.
-pub spec fn Debts.waits(self) -> [Wait] {
-  @all.map(debt => Wait { dark_seconds: debt.dark_seconds, watt_hours: debt.watt_hours })
+pub spec fn waits_of(debts: [Debt]) -> [Wait] {
+  debts.map(debt => Wait { dark_seconds: debt.dark_seconds, watt_hours: debt.watt_hours })
 }
+
+pub spec fn Debts.waits(self) -> [Wait] { waits_of(@all) }
 
 // The energy that a neighborhood with this much dark time has to leave for darker ones.
 pub fn Debts.owed_by(self, dark_seconds: Int) -> Int {
   claim result == plan.owed_watt_hours(@waits(), dark_seconds)
   claim 0 <= result <= max_lines * 2 * most_watt_hours
 
-  @totals[@darkest_first.partition_point(debt => debt.is_owed_by(dark_seconds))]
+  count = @darkest_first.partition_point(debt => debt.is_owed_by(dark_seconds))
+  proof first_are_owed(@all, @darkest_first, count, dark_seconds)
+  @totals[count]
+}
+
+spec fn owed_among(debts: [Debt], dark_seconds: Int) -> Int {
+  debts.sum(debt => if debt.is_owed_by(dark_seconds) { debt.watt_hours } else { 0 })
+}
+
+proof fn first_are_owed(all: [Debt], sorted: [Debt], count: Int, dark_seconds: Int) {
+  require is_permutation(all, sorted), 0 <= count <= sorted.size
+  require every debt in sorted[..count] { debt.is_owed_by(dark_seconds) }
+  require every debt in sorted[count..] { not debt.is_owed_by(dark_seconds) }
+  claim owed_among(all, dark_seconds) == sorted[..count].sum(debt => debt.watt_hours)
+
+  prove owed_among(all, dark_seconds) == owed_among(sorted, dark_seconds)
+  prove owed_among(sorted[..count], dark_seconds) == sorted[..count].sum(debt => debt.watt_hours)
+  prove owed_among(sorted[count..], dark_seconds) == 0
+  prove sorted == sorted[..count] + sorted[count..]
 }

@@ -114,6 +114,22 @@ pub spec fn Estimate.new(
   }
 }
 
+// The forecast can't tell a line that can't be started from one that's locked out. So no energy,
+// fuel or room is found for it, and no line waits for it.
+pub proof fn cannot_start_is_locked_out(
+  site: Site,
+  line: Line,
+  meter: Meter,
+  ledger: Ledger,
+  now: Int,
+  reach: Int,
+) {
+  require meter.state == :off, line.kind != :flexible
+  require line.starting_watts + ledger.pattern.watts(now) > reach
+  claim Estimate.new(site, line, meter, ledger, now, reach)
+    == Estimate.new(site, line, Meter { ..meter, state: :locked_out }, ledger, now, reach)
+}
+
 // Lines that are provided for together. The village is the essential and the ordinary ones.
 pub type Group = essentials | village
 
@@ -473,13 +489,17 @@ pub spec fn Forecast.keeps_home_on(self) -> Bool {
   if lit > without { return @is_generator_running }
   is_running_out = own_watts(@lines, :village) > @lasting_watts(:village)
     and (is_day(@site, @now) or firm_draw(@lines).watt_hours > @unfueled_watt_hours())
-  is_in_the_way = any line in @lines {
+  (@is_generator_running or @has_energy_for_lit_homes())
+    and (is_running_out or @is_home_in_the_way())
+}
+
+// Whether it would be in time to let a dark essential line come back in nobody's place.
+pub spec fn Forecast.is_home_in_the_way(self) -> Bool {
+  any line in @lines {
     line.is_dark_essential()
       and (@is_in_time() or not line.is_ready)
-      and @makes_up(lit + line.surge_watts, without)
+      and @makes_up(lit_watts(@lines, :village) + line.surge_watts, @instant_watts(:village))
   }
-
-  (@is_generator_running or @has_energy_for_lit_homes()) and (is_running_out or is_in_the_way)
 }
 
 // Whether a dark neighborhood could come back beside this draw, on the spare fuel's energy, with
@@ -527,6 +547,8 @@ pub spec fn Forecast.brings_home_back(self) -> Bool {
 // Whether the generator's power would keep on a line that would be cut, or let one come back that
 // couldn't without it.
 pub spec fn Forecast.has_line_to_power(self, group: Group) -> Bool {
+  opaque
+
   match group {
     :essentials => @keeps_essential_on() or @brings_essential_back()
     :village => @keeps_home_on() or @brings_home_back()

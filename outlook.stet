@@ -13,7 +13,7 @@ import ./site {
   most_watts,
 }
 import ./surge { Surge }
-import ./switching { Boost, Budget, Circuit, Limit, Limits }
+import ./switching { Boost, Budget, Circuit, Contender, Limit, Limits }
 
 // How long the generator may run before the line that it was started for is back: that line's rest,
 // a few readings, and the fuel gauge's rounding. With a full battery, that fuel is lost.
@@ -106,10 +106,47 @@ fn own_watts(circuits: [Circuit], least: Kind) -> Total {
 }
 
 // The energy for the lines that are on and won't make way.
-fn held_watt_hours(circuits: [Circuit]) -> Int {
+fn held_watt_hours(circuits: [Circuit]) -> Total {
   proved require circuits.size <= max_lines
+  claim result == forecast.held_watt_hours(switching.estimates(circuits))
 
   circuits.sum(circuit => if circuit.is_held() { circuit.load.watt_hours } else { 0 })
+}
+
+// What each dark neighborhood needs, if it could be started, and lit for an hour on this energy.
+fn debts_within(circuits: [Circuit], watt_hours: Int) -> List<Debt> {
+  claim result.size <= circuits.size
+  claim debts.waits_of(result) == plan.waits_within(switching.estimates(circuits), watt_hours)
+
+  var found = List<Debt>()
+  for at, home in circuits {
+    invariant found.size <= at
+    invariant debts.waits_of(found)
+      == plan.waits_within(switching.estimates(circuits)[..at], watt_hours)
+
+    if home.is_dark_home() and home.is_within_reach and home.load.watts <= watt_hours {
+      found.push(Debt {
+        dark_seconds: home.dark_seconds,
+        watt_hours: home.load.watt_hours + home.margin_watt_hours(),
+      })
+    }
+  }
+
+  found
+}
+
+// The most energy that any neighborhood that's on owes.
+fn most_owed_by(circuits: [Circuit], debts: Debts) -> Int {
+  claim result == plan.most_owed(debts.waits(), switching.estimates(circuits))
+  claim 0 <= result <= max_lines * 2 * most_watt_hours
+
+  least_dark = circuits.filter(home => home.is_lit_home()).map(home => home.dark_seconds).min()
+  prove every wait in debts.waits() {
+    plan.is_owed_by_any(wait, switching.estimates(circuits))
+      == (least_dark is some(seconds) and wait.dark_seconds >= seconds + 14_400)
+  }
+
+  if least_dark is some(seconds) { debts.owed_by(seconds) } else { 0 }
 }
 
 // In these names, the village is the essential and the ordinary lines together.
@@ -351,13 +388,29 @@ fn Outlook.overtaking_watts(self, circuits: [Circuit]) -> Int {
 // It can charge an empty battery for that line, too.
 fn Outlook.brings_essential_back(self, circuits: [Circuit]) -> Bool {
   proved require circuits.size <= max_lines
+  claim every ahead: Forecast {
+    if @is_of(ahead)
+        and switching.estimates(circuits) == ahead.lines
+        and lit_watts(circuits, :essential) + @overtaking_watts(circuits)
+          == ahead.watts_at_start() {
+      result == ahead.brings_essential_back()
+    }
+  }
 
   full = max(@charge, @battery.capacity_watt_hours)
   lit = lit_watts(circuits, :essential)
   least_watts = lit + @overtaking_watts(circuits)
   var watts: Int = lit
   for at, line in circuits {
-    invariant 0 <= watts <= (max_lines + at) * most_watts
+    invariant lit <= watts <= (max_lines + at) * most_watts
+    invariant every ahead: Forecast {
+      if @is_of(ahead)
+          and switching.estimates(circuits) == ahead.lines
+          and least_watts == ahead.watts_at_start() {
+        watts == ahead.watts_before(at)
+          and every before in 0..at { not ahead.needs_generator_to_start(before) }
+      }
+    }
 
     if not line.is_dark_essential() { continue }
     if @could_start(line, watts, @charge, 0) {
@@ -374,6 +427,11 @@ fn Outlook.brings_essential_back(self, circuits: [Circuit]) -> Bool {
 // Whether the spare fuel has the energy for all the neighborhoods that are on.
 fn Outlook.has_energy_for_lit_homes(self, circuits: [Circuit]) -> Bool {
   proved require circuits.size <= max_lines
+  claim every ahead: Forecast {
+    if @is_of(ahead) and switching.estimates(circuits) == ahead.lines {
+      result == ahead.has_energy_for_lit_homes()
+    }
+  }
 
   left = @ordinary_watt_hours(@whole_fuel_watt_hours) - switching.firm_load(circuits).watt_hours
   debts = @debts(circuits, @whole_fuel_watt_hours)
@@ -475,17 +533,15 @@ pub fn Outlook.available_watts(self, backing: Backing) -> Int {
 // started, or that all the neighborhoods' energy wouldn't light for an hour.
 fn Outlook.debts(self, circuits: [Circuit], fuel_watt_hours: Amount) -> Debts {
   proved require circuits.size <= max_lines
+  claim every ahead: Forecast {
+    if @is_of(ahead) and switching.estimates(circuits) == ahead.lines {
+      result.waits() == plan.waits(ahead, ahead.unfueled_watt_hours() + fuel_watt_hours)
+    }
+  }
 
   if @daylight.has(@now) { return Debts.new([]) }
   watt_hours = @ordinary_watt_hours(fuel_watt_hours) - held_watt_hours(circuits)
-  homes = circuits.filter(
-    home => home.is_dark_home() and home.is_within_reach and home.load.watts <= watt_hours
-  )
-
-  Debts.new(homes.map(home => Debt {
-    dark_seconds: home.dark_seconds,
-    watt_hours: home.load.watt_hours + home.margin_watt_hours(),
-  }))
+  Debts.new(debts_within(circuits, watt_hours))
 }
 
 pub fn Outlook.budget(self, circuits: [Circuit], backing: Backing) -> Budget {
@@ -497,8 +553,7 @@ pub fn Outlook.budget(self, circuits: [Circuit], backing: Backing) -> Budget {
 
 fn Outlook.budget_with(self, take debts: Debts, circuits: [Circuit], backing: Backing) -> Budget {
   free = @free_charge()
-  least_dark = circuits.filter(home => home.is_lit_home()).map(home => home.dark_seconds).min()
-  most_owed = if least_dark is some(seconds) { debts.owed_by(seconds) } else { 0 }
+  most_owed = most_owed_by(circuits, debts)
   Budget {
     keep: @limits(backing, @instant_watts(@charge), @instant_watts(free), most_owed),
     restore: @limits(backing, @lasting_watts(@charge), @lasting_watts(free), most_owed),
@@ -552,6 +607,22 @@ pub proof fn Outlook.demand_is_forecast(self, circuits: [Circuit], forecast: For
   claim @demand(circuits).is_of(forecast)
 
   @home_back_is_forecast(circuits, forecast)
+  @keeping_is_forecast(circuits, forecast)
+  @lacks_are_forecast(circuits, forecast)
+  @overtaking_is_forecast(circuits, forecast)
+  @energy_is_forecast(forecast)
+  prove @brings_essential_back(circuits) == forecast.brings_essential_back()
+  prove (@keeps_essential_on(circuits) or @brings_essential_back(circuits))
+    == forecast.has_line_to_power(:essentials)
+  prove (@keeps_home_on(circuits) or @brings_home_back(circuits))
+    == forecast.has_line_to_power(:village)
+  prove circuits.any(circuit => circuit.is_stuck_on) == forecast.lines.any(line => line.is_stuck_on)
+  spec village = @demand(circuits).village
+  prove village.watts == forecast.lacking_watts(:village)
+  prove village.awaits_cuts == forecast.awaits_cuts(:village)
+  prove village.watt_hours == forecast.lacking_watt_hours(:village)
+  prove village.is_power_useless
+    == (village.lacks_power() and not forecast.has_line_to_power(:village))
 }
 
 pub proof fn Outlook.budget_is_plan(
@@ -565,4 +636,22 @@ pub proof fn Outlook.budget_is_plan(
   require @is_of(forecast), backing.is_of(forecast, engine, is_running)
   require circuits.size <= max_lines, switching.estimates(circuits) == forecast.lines
   claim @budget(circuits, backing).plan(forecast.lines) == Plan.new(forecast, engine, is_running)
+
+  spec given = @budget(circuits, backing).plan(forecast.lines)
+  spec expected = Plan.new(forecast, engine, is_running)
+  @energy_is_forecast(forecast)
+  prove given.waits == expected.waits
+  prove plan.most_owed(given.waits, forecast.lines)
+    == plan.most_owed(expected.waits, forecast.lines)
+  prove most_owed_by(circuits, @debts(circuits, backing.watt_hours))
+    == plan.most_owed(expected.waits, forecast.lines)
+  prove given.keep.essential == expected.keep.essential
+  prove given.keep.ordinary == expected.keep.ordinary
+  prove given.keep == expected.keep
+  prove given.restore == expected.restore
+}
+
+pub proof fn Outlook.shortfall_is_forecast(self, forecast: Forecast) {
+  require @is_of(forecast)
+  claim @shortfall_watt_hours() == max(forecast.lacking_watt_hours(:village), 0)
 }

@@ -61,8 +61,11 @@ pub spec data Wait { dark_seconds: Int, watt_hours: Int }
 // could be started, and lit for an hour on the neighborhoods' part of it, and only at night.
 pub spec fn waits(ahead: Forecast, watt_hours: Int) -> [Wait] {
   if forecast.is_day(ahead.site, ahead.now) { return [] }
-  for_homes = watt_hours - forecast.held_watt_hours(ahead.lines)
-  ahead.lines
+  waits_within(ahead.lines, watt_hours - forecast.held_watt_hours(ahead.lines))
+}
+
+pub spec fn waits_within(lines: [Estimate], for_homes: Int) -> [Wait] {
+  lines
     .filter(line => line.is_dark_home() and line.is_within_reach and line.watts <= for_homes)
     .map(line => Wait {
       dark_seconds: line.dark_seconds,
@@ -77,14 +80,19 @@ pub spec fn owed_watt_hours(waits: [Wait], dark_seconds: Int) -> Int {
 
 // A neighborhood's energy comes after what's due for the essential lines, including those that are
 // off, and for the neighborhoods' evening.
-spec fn ordinary_watt_hours(ahead: Forecast, engine: EngineLedger) -> Int {
+pub spec fn ordinary_watt_hours(ahead: Forecast, engine: EngineLedger) -> Int {
   ahead.unfueled_watt_hours() + spare_watt_hours(ahead, engine)
 }
 
+pub spec fn is_owed_by_any(wait: Wait, lines: [Estimate]) -> Bool {
+  any line in lines {
+    line.is_lit_home() and wait.dark_seconds >= line.dark_seconds + 14_400
+  }
+}
+
 // The most that any neighborhood that's on has to leave.
-spec fn most_owed(waits: [Wait], lines: [Estimate]) -> Int {
-  least = lines.filter(line => line.is_lit_home()).map(line => line.dark_seconds).min()
-  if least is some(seconds) { owed_watt_hours(waits, seconds) } else { 0 }
+pub spec fn most_owed(waits: [Wait], lines: [Estimate]) -> Int {
+  waits.sum(wait => if is_owed_by_any(wait, lines) { wait.watt_hours } else { 0 })
 }
 
 // Takes the power that essential lines may have, and the power that the others may. A flexible

@@ -267,6 +267,12 @@ export fn Rationer.step(edit self, reading: Reading) -> Orders fails BadReading 
       }
   }
 
+  // Unless there's an overload, a line is cut only if it would have to be without the surge.
+  claim if succeeds and rules.metered_watts(meters) <= result.available_watts {
+    allowed = Plan.new(ahead, @engine.ledger(), reading.is_generator_running)
+    rules.cuts_only_as_needed(result.cuts, allowed)
+  }
+
   // A neighborhood that has just come back is cut only for the essential lines, or on an overload.
   claim if succeeds {
     allowed = Plan.new(counted, @engine.ledger(), reading.is_generator_running)
@@ -307,6 +313,7 @@ export fn Rationer.step(edit self, reading: Reading) -> Orders fails BadReading 
     }
   }
 
+  // A surge is measured from the estimate that its line was restored on.
   claim if succeeds {
     if result.restore is some(line) {
       @restored is some(last)
@@ -325,19 +332,39 @@ export fn Rationer.step(edit self, reading: Reading) -> Orders fails BadReading 
   surge = @surge(reading)
   steady_meters = surge.taken_from(reading.meters)
   steady_reading = Reading { ..reading, meters: steady_meters }
+  proof bridge.surge_only_lessens(meters, surge)
+  prove surge == taken and identical(steady_reading, steady)
   @observe(steady_reading, minute)
+  prove @ledgers() == ledgers
+  prove every at, known in ledgers {
+    (if known.disobeyed == :cut { meters[at].state == :on })
+      and (if known.disobeyed == :restore { meters[at].state == :off })
+  }
 
   var circuits = @circuits(steady_reading, minute)
   var outlook = @outlook(reading, minute, circuits, surge)
   proof outlook.demand_is_forecast(circuits, ahead)
   @engine.decide(@site.generator, reading, outlook.demand(circuits))
   proof plan.runs_for_someone(ahead, generator)
+  proof plan.night_is_quiet(ahead, generator)
 
   // The generator can't always be kept on through a surge, as at bedtime or the fuel reserve.
   if surge.watts > 0 and @is_overloaded(reading) {
     circuits = @circuits(reading, minute)
     outlook = @outlook(reading, minute, circuits, Surge {})
   }
+
+  spec shown: [Meter] = if surge.watts > 0 and @is_overloaded(reading) {
+    meters
+  } else {
+    steady_meters
+  }
+
+  prove @engine.is_ordered == is_run
+  prove outlook.is_of(counted) and switching.estimates(circuits) == counted.lines
+  prove bridge.describes(circuits, lines, shown, dark)
+  prove bridge.knows(circuits, lines, ledgers, minute)
+  proof outlook.shortfall_is_forecast(counted)
 
   backing = @engine.backing(@site.generator, reading, @daylight, minute)
   var orders = Orders {
@@ -366,16 +393,28 @@ export fn Rationer.step(edit self, reading: Reading) -> Orders fails BadReading 
     :restore(line) => orders.restore = line
   }
 
-  proof bridge.same_load(circuits, meters)
+  proof bridge.same_load(circuits, shown)
 
   // The rules about who is cut first follow from the order that switching.stet is proved to keep.
-  proof bridge.fair_cuts_keep_rules(orders.cuts, circuits, lines, meters, dark)
+  proof bridge.fair_cuts_keep_rules(orders.cuts, circuits, lines, shown, dark)
   proof bridge.enough_cuts_end_overload(
-    orders.cuts, circuits, budget.keep, lines, meters, dark, orders.available_watts,
+    orders.cuts, circuits, budget.keep, lines, shown, dark, orders.available_watts,
   )
 
   proof bridge.forced_cuts_are_fewest(
-    orders.cuts, circuits, budget.keep.essential, lines, meters, dark, orders.faulty_lines,
+    orders.cuts, circuits, budget.keep.essential, lines, shown, dark, orders.faulty_lines,
+  )
+
+  proof bridge.rules_hold_for_meters(
+    orders.cuts, lines, shown, meters, dark, orders.faulty_lines, orders.available_watts,
+  )
+
+  proof plan.darker_is_provided_for(
+    counted,
+    @engine.ledger(),
+    reading.is_generator_running,
+    orders.cuts,
+    orders.restore,
   )
 
   proof plan.does_no_harm(
@@ -548,6 +587,7 @@ fn Rationer.too_large_lines(self, reading: Reading, minute: MinuteOfDay) -> List
 fn Rationer.circuits(self, reading: Reading, minute: MinuteOfDay) -> List<Circuit> {
   require reading.meters.size == @site.lines.size
   claim bridge.describes(result, @site.lines, reading.meters, @dark_seconds())
+  claim bridge.knows(result, @site.lines, @ledgers(), minute)
   claim if minute == reading.minute_of_day {
     switching.estimates(result)
       == Forecast.new(

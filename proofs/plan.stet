@@ -53,7 +53,43 @@ pub proof fn is_ranked(ahead: Forecast, engine: EngineLedger, is_running: Bool) 
     ahead.solar_watts >= 0
   claim Plan.new(ahead, engine, is_running).is_ranked()
 
+  debts_are_sound(ahead, ordinary_watt_hours(ahead, engine))
   village_due_has_evening(ahead)
+}
+
+pub proof fn debts_are_sound(ahead: Forecast, watt_hours: Int) {
+  spec all = waits(ahead, watt_hours)
+
+  require are_sound(ahead.lines)
+
+  claim every wait in all { wait.watt_hours >= 0 }
+  claim most_owed(all, ahead.lines) >= 0
+  claim every line in ahead.lines {
+    owed_watt_hours(all, line.dark_seconds) >= 0
+      and if line.is_lit_home() {
+        owed_watt_hours(all, line.dark_seconds) <= most_owed(all, ahead.lines)
+      }
+  }
+
+  claim if not ahead.lines.any(line => line.is_dark_home()) { all.is_empty() }
+
+  prove every wait in all { wait.watt_hours >= 0 }
+  prove every line in ahead.lines {
+    owed_watt_hours(all, line.dark_seconds) >= 0
+      and if line.is_lit_home() {
+        owed_watt_hours(all, line.dark_seconds) <= most_owed(all, ahead.lines)
+      }
+  } by {
+    owes_at_most(all, line, ahead.lines)
+  }
+}
+
+proof fn owes_at_most(all: [Wait], line: Estimate, lines: [Estimate]) {
+  require lines.has(line), every wait in all { wait.watt_hours >= 0 }
+  claim owed_watt_hours(all, line.dark_seconds) >= 0
+  claim if line.is_lit_home() {
+    owed_watt_hours(all, line.dark_seconds) <= most_owed(all, lines)
+  }
 }
 
 // The evening is part of the village's night, and falls due later. So what's held back from a
@@ -134,6 +170,7 @@ pub proof fn does_no_harm(
   spec generator = ahead.site.generator
   spec essentials = ahead.needs(:essentials)
   is_ranked(ahead, engine, is_running)
+  debts_are_sound(ahead, ordinary_watt_hours(ahead, engine))
   cuts_only_lessen(cuts, cuts, lines)
   if generator.milliliters_per_hour > 0 {
     fuel_makes_no_more(
@@ -192,6 +229,11 @@ pub proof fn flexible_comes_last(
   }
 }
 
+pub proof fn night_is_quiet(ahead: Forecast, engine: EngineLedger) {
+  require rules.is_valid(ahead.site), 0 <= ahead.now < 1440
+  claim rules.keeps_night_quiet(rules.needs_generator(ahead, engine), ahead, engine)
+}
+
 pub proof fn runs_for_someone(ahead: Forecast, engine: EngineLedger) {
   require are_sound(ahead.lines), rules.is_valid(ahead.site), 0 <= ahead.now < 1440
   claim rules.wastes_no_fuel(rules.needs_generator(ahead, engine), ahead, engine)
@@ -211,6 +253,84 @@ pub proof fn runs_for_someone(ahead: Forecast, engine: EngineLedger) {
   prove ahead.fuel_watt_hours(ahead.lost_minutes()) <= rules.spare_fuel_watt_hours(ahead)
   prove every home in ahead.lines {
     essentials.watt_hours - essentials.unlit_watt_hours <= draw_beside(home, ahead.lines).watt_hours
+  }
+
+  spec lines = ahead.lines
+  spec lit = essentials.watt_hours - essentials.unlit_watt_hours
+  spec left = ahead.stock()
+    + rules.spare_fuel_watt_hours(ahead)
+    - essentials.watt_hours
+    - ahead.due(:essentials)
+  debts_are_sound(ahead, ahead.unfueled_watt_hours() + ahead.fuel_watt_hours(0))
+  village_due_has_evening(ahead)
+  prove lit <= forecast.firm_draw(lines).watt_hours
+  prove every home in lines {
+    if ahead.gains(home) { home.is_dark_home() and home.watt_hours <= left }
+  }
+
+  prove every at, home in lines {
+    if ahead.could_light_last(home) { home.is_dark_home() and home.watt_hours <= left }
+  } by {
+    if home.is_dark_home() and home.is_within_reach { village_has_home(lines, at) }
+  }
+}
+
+proof fn village_has_home(lines: [Estimate], at: Int) {
+  require are_sound(lines),
+    0 <= at < lines.size,
+    lines[at].is_dark_home(),
+    lines[at].is_within_reach
+  claim forecast.firm_draw(lines).watt_hours + lines[at].watt_hours
+    <= forecast.village_draw(lines).watt_hours
+
+  prove lines == lines[..at] + [lines[at]] + lines[at + 1..]
+  prove forecast.firm_draw(lines[..at]).watt_hours <= forecast.village_draw(lines[..at]).watt_hours
+  prove forecast.firm_draw(lines[at + 1..]).watt_hours
+    <= forecast.village_draw(lines[at + 1..]).watt_hours
+}
+
+pub proof fn darker_is_provided_for(
+  ahead: Forecast,
+  engine: EngineLedger,
+  is_running: Bool,
+  cuts: [Size],
+  restore: Size?,
+) {
+  spec allowed = Plan.new(ahead, engine, is_running)
+  spec most = ordinary_watt_hours(ahead, engine)
+
+  require are_sound(ahead.lines), allowed.covers(cuts, restore)
+  require if restore is some(line) { not ahead.lines[line].is_on }
+
+  claim rules.leaves_energy_for_darker(cuts, restore, ahead, allowed)
+
+  debts_are_sound(ahead, most)
+  prove every line in ahead.lines {
+    every darker in ahead.lines {
+      if not forecast.is_day(ahead.site, ahead.now)
+          and darker.is_dark_home()
+          and darker.dark_seconds >= line.dark_seconds + 14_400
+          and darker.is_within_reach
+          and darker.watts <= most - forecast.held_watt_hours(ahead.lines) {
+        darker.watt_hours + darker.watts / 2 <= owed_watt_hours(allowed.waits, line.dark_seconds)
+      }
+    }
+  } by {
+    prove allowed.waits.has(Wait {
+      dark_seconds: darker.dark_seconds,
+      watt_hours: darker.watt_hours + darker.watts / 2,
+    })
+
+    each_is_owed(allowed.waits, line.dark_seconds)
+  }
+}
+
+proof fn each_is_owed(all: [Wait], dark_seconds: Int) {
+  require every wait in all { wait.watt_hours >= 0 }
+  claim every wait in all {
+    if wait.dark_seconds >= dark_seconds + 14_400 {
+      wait.watt_hours <= owed_watt_hours(all, dark_seconds)
+    }
   }
 }
 
@@ -256,15 +376,30 @@ pub proof fn plenty_is_kept(ahead: Forecast, engine: EngineLedger, is_running: B
   claim rules.spares_village_in_plenty(cuts, ahead)
 
   is_ranked(ahead, engine, is_running)
+  debts_are_sound(ahead, ordinary_watt_hours(ahead, engine))
   prove spare_watt_hours(ahead, engine) >= 0
   if every line in lines {
     if line.kind == :flexible { not line.is_stuck_on } else { not line.is_waiting }
   } {
     prove ahead.needs(:essentials).unlit_watt_hours == 0
+    prove allowed.waits.is_empty()
+    prove every line in lines { allowed.owed_by(line) == 0 }
     prove every turn, at in cuts {
       if lines[at].kind != :flexible {
         draw_after(cuts[..turn], lines).watts <= ahead.needs(:village).watts
           and draw_after(cuts[..turn], lines).watt_hours <= ahead.needs(:village).watt_hours
+      }
+    }
+
+    if ahead.lacking_watt_hours(:village) <= 0
+        and ahead.needs(:village).watts <= ahead.instant_watts(:village) {
+      prove ahead.needs(:village).late_watt_hours >= 0
+      prove every turn, at in cuts {
+        if lines[at].kind != :flexible { allowed.can_keep(lines[at], cuts[..turn]) }
+      }
+
+      prove every at, line in lines {
+        if allowed.is_due(at) { line.kind == :flexible }
       }
     }
   }
