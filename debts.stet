@@ -37,7 +37,6 @@ pub fn Debts.new(take all: List<Debt>) -> Debts {
   darkest_first = all.sorted_by(debt => -debt.dark_seconds)
   var totals: List<Int> = [0]
   for at, debt in darkest_first {
-    invariant totals.size == at + 1
     invariant every count, total in totals {
       total == darkest_first[..count].sum(each => each.watt_hours)
         and 0 <= total <= count * 2 * most_watt_hours
@@ -76,8 +75,5 @@ proof fn first_are_owed(all: [Debt], sorted: [Debt], count: Int, dark_seconds: I
   require every debt in sorted[count..] { not debt.is_owed_by(dark_seconds) }
   claim owed_among(all, dark_seconds) == sorted[..count].sum(debt => debt.watt_hours)
 
-  prove owed_among(all, dark_seconds) == owed_among(sorted, dark_seconds)
   prove owed_among(sorted[..count], dark_seconds) == sorted[..count].sum(debt => debt.watt_hours)
-  prove owed_among(sorted[count..], dark_seconds) == 0
-  prove sorted == sorted[..count] + sorted[count..]
 }

@@ -119,11 +119,7 @@ fn debts_within(circuits: [Circuit], watt_hours: Int) -> List<Debt> {
   claim debts.waits_of(result) == plan.waits_within(switching.estimates(circuits), watt_hours)
 
   var found = List<Debt>()
-  for at, home in circuits {
-    invariant found.size <= at
-    invariant debts.waits_of(found)
-      == plan.waits_within(switching.estimates(circuits)[..at], watt_hours)
-
+  for home in circuits {
     if home.is_dark_home() and home.is_within_reach and home.load.watts <= watt_hours {
       found.push(Debt {
         dark_seconds: home.dark_seconds,
@@ -641,10 +637,6 @@ pub proof fn Outlook.budget_is_plan(
   spec expected = Plan.new(forecast, engine, is_running)
   @energy_is_forecast(forecast)
   prove given.waits == expected.waits
-  prove plan.most_owed(given.waits, forecast.lines)
-    == plan.most_owed(expected.waits, forecast.lines)
-  prove most_owed_by(circuits, @debts(circuits, backing.watt_hours))
-    == plan.most_owed(expected.waits, forecast.lines)
   prove given.keep.essential == expected.keep.essential
   prove given.keep.ordinary == expected.keep.ordinary
   prove given.keep == expected.keep

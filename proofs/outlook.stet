@@ -30,10 +30,6 @@ proof fn fits_is_could_light(home: Contender, boost: Boost, circuits: [Circuit],
   claim home.gains(boost, switching.firm_load(circuits)) == ahead.gains(line)
   claim home.fits_last(boost.boosted, switching.village_load(circuits))
     == ahead.could_light_last(line)
-
-  prove boost.boosted.owed_by(home.home) == ahead.owed_by(line)
-  prove boost.unboosted.owed_by(home.home) == ahead.owed_by(line)
-  prove home.fits(boost.boosted) == ahead.could_light(line, ahead.site.generator.watts)
 }
 
 proof fn any_fits(

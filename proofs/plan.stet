@@ -72,24 +72,6 @@ pub proof fn debts_are_sound(ahead: Forecast, watt_hours: Int) {
   }
 
   claim if not ahead.lines.any(line => line.is_dark_home()) { all.is_empty() }
-
-  prove every wait in all { wait.watt_hours >= 0 }
-  prove every line in ahead.lines {
-    owed_watt_hours(all, line.dark_seconds) >= 0
-      and if line.is_lit_home() {
-        owed_watt_hours(all, line.dark_seconds) <= most_owed(all, ahead.lines)
-      }
-  } by {
-    owes_at_most(all, line, ahead.lines)
-  }
-}
-
-proof fn owes_at_most(all: [Wait], line: Estimate, lines: [Estimate]) {
-  require lines.has(line), every wait in all { wait.watt_hours >= 0 }
-  claim owed_watt_hours(all, line.dark_seconds) >= 0
-  claim if line.is_lit_home() {
-    owed_watt_hours(all, line.dark_seconds) <= most_owed(all, lines)
-  }
 }
 
 // The evening is part of the village's night, and falls due later. So what's held back from a
@@ -282,11 +264,6 @@ proof fn village_has_home(lines: [Estimate], at: Int) {
     lines[at].is_within_reach
   claim forecast.firm_draw(lines).watt_hours + lines[at].watt_hours
     <= forecast.village_draw(lines).watt_hours
-
-  prove lines == lines[..at] + [lines[at]] + lines[at + 1..]
-  prove forecast.firm_draw(lines[..at]).watt_hours <= forecast.village_draw(lines[..at]).watt_hours
-  prove forecast.firm_draw(lines[at + 1..]).watt_hours
-    <= forecast.village_draw(lines[at + 1..]).watt_hours
 }
 
 pub proof fn darker_is_provided_for(
@@ -438,8 +415,6 @@ pub proof fn shelter_outlasts_move(stuck: [Size], cuts: [Size], allowed: Plan) {
 
   cuts_only_lessen(stuck, cuts, lines)
   if allowed.can_keep_just_back(stuck) {
-    prove every turn in 0..cuts.size { allowed.can_keep_just_back(cuts[..turn]) } by {
-      cuts_only_lessen(stuck, cuts[..turn], lines)
-    }
+    prove every turn in 0..cuts.size { allowed.can_keep_just_back(cuts[..turn]) }
   }
 }
