@@ -2,7 +2,8 @@
 
 ## Open questions
 - **Does a generator that has failed count toward starting a line?** Taken as yes, if there's fuel
-  for that line, since it's tried again. So a pump that needs it keeps its energy meanwhile.
+  for that line, since it's tried again. So a pump that needs it keeps its energy meanwhile, though
+  no neighborhood is kept dark for a darker one that does.
 - **Is a neighborhood cut for a darker one that's held off only by its last draw?** Taken as no,
   since that one "couldn't be started anyway". It's still in the shortfall, and the mill waits for
   it. Otherwise one broken meter could keep the other neighborhoods dark every night.
@@ -60,8 +61,9 @@ Dark time:
   dark hours needs in order to come back, even if charge goes unused for a while. The ten minutes
   and the order of cuts still stand, so a mill may go first.
 - Nothing is left for a darker one whose estimated surge the site couldn't supply beside the
-  essential and stuck lines, or if the energy that neighborhoods may have is less than an hour of
-  its estimated draw. That energy is what the plan has, with the spare fuel, beyond those lines'.
+  essential and stuck lines, without counting a generator that has failed. Nor is it if the energy
+  that neighborhoods may have is less than an hour of its estimated draw. That energy is what the
+  plan has, with the spare fuel, beyond what those lines need.
 - Otherwise a small neighborhood may use what a large one can't. So one that's much smaller than the
   rest can still have less dark time.
 

@@ -95,6 +95,16 @@ test "nothing is held for a neighborhood that can't be started" {
   expect bench.step(0).cuts == if is_held { [south] } else { [] }
 }
 
+// North needs the generator to start, and the spare fuel's energy isn't enough for both.
+test "nothing is held for a neighborhood that needs a generator which has failed" {
+  var site = site_without_mill()
+  site.lines[north].starting_watts = 6001
+  var bench = Bench { ..with_north_behind(14_400, 30_000, site), fuel: 10_000 }
+  expect bench.ask(0) is Orders { cuts: [2], run_generator: true, .. }
+  bench.meters[south].state = :off
+  expect bench.ask(300) is Orders { restore: some(2), has_generator_failed: true, .. }
+}
+
 test "nothing is held for a neighborhood while its last draw keeps it from starting" {
   var bench = with_north_behind(14_400, 30_000)
   bench.meters[north] = Meter { state: :on, watts: 9500 }

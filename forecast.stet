@@ -1,7 +1,7 @@
 // The projection that the rules judge a step by, worked out plainly from the reading and the
 // ledgers. This is never run, and it shares no code or constant with the planning.
 
-import ./ledger { Ledger }
+import ./ledger { EngineLedger, Ledger }
 import ./plan { Draw }
 import ./site { Kind, Line, Meter, Reading, Site }
 import ./surge { Surge }
@@ -229,6 +229,7 @@ pub spec data Forecast {
   solar_watts: Int,
   fuel: Int,
   is_generator_running: Bool,
+  has_generator_failed: Bool,
   // Thirty seconds have passed since the last restoration, or since startup.
   is_settled: Bool,
   // What was left out of one line's draw.
@@ -250,7 +251,7 @@ pub spec fn Forecast.new(
   site: Site,
   reading: Reading,
   ledgers: [Ledger],
-  is_ordered: Bool,
+  engine: EngineLedger,
   since_restore: Duration,
   surge: Surge,
 ) -> Forecast {
@@ -263,6 +264,7 @@ pub spec fn Forecast.new(
     solar_watts: reading.solar_watts,
     fuel: reading.fuel_milliliters,
     is_generator_running: reading.is_generator_running,
+    has_generator_failed: engine.has_failed,
     is_settled: since_restore >= 30s,
     surge,
     lines: [],
@@ -270,7 +272,7 @@ pub spec fn Forecast.new(
 
   held = held_watts(site.lines, reading.meters, ledgers)
   lines = range_list(0, count).map(at => {
-    reach = bare.supply_for(site.lines[at].kind, is_ordered) - held
+    reach = bare.supply_for(site.lines[at].kind, engine.is_ordered) - held
     Estimate.new(site, site.lines[at], reading.meters[at], ledgers[at], now, reach)
   })
 
@@ -283,6 +285,13 @@ spec fn Forecast.supply_for(self, kind: Kind, is_ordered: Bool) -> Int {
   has_fuel = (kind == :essential and @fuel > 0)
     or (kind == :ordinary and @spare_fuel(is_ordered) > 0 and @has_time_to_run(is_ordered))
   @solar_watts + @site.battery.max_watts + if has_fuel { @site.generator.watts } else { 0 }
+}
+
+// The largest surge that could be supplied beside the essential and stuck lines, without a
+// generator that has failed.
+pub spec fn Forecast.working_reach(self) -> Int {
+  output = if @has_generator_failed { 0 } else { @site.generator.watts }
+  @solar_watts + @site.battery.max_watts + output - lit_watts(@lines, :essentials)
 }
 
 pub spec fn Forecast.needs(self, group: Group) -> Needs { Needs.of(@lines, group) }

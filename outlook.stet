@@ -113,14 +113,17 @@ fn held_watt_hours(circuits: [Circuit]) -> Total {
   circuits.sum(circuit => if circuit.is_held() { circuit.load.watt_hours } else { 0 })
 }
 
-// What each dark neighborhood needs, if it could be started, and lit for an hour on this energy.
-fn debts_within(circuits: [Circuit], watt_hours: Int) -> List<Debt> {
+// What each dark neighborhood needs, if it could be started on this power, and lit for an hour on
+// this energy.
+fn debts_within(circuits: [Circuit], watts: Int, watt_hours: Int) -> List<Debt> {
   claim result.size <= circuits.size
-  claim debts.waits_of(result) == plan.waits_within(switching.estimates(circuits), watt_hours)
+  claim debts.waits_of(result)
+    == plan.waits_within(switching.estimates(circuits), watts, watt_hours)
 
   var found = List<Debt>()
   for home in circuits {
-    if home.is_dark_home() and home.is_within_reach and home.load.watts <= watt_hours {
+    could_start = home.is_within_reach and home.surge_watts <= watts
+    if home.is_dark_home() and could_start and home.load.watts <= watt_hours {
       found.push(Debt {
         dark_seconds: home.dark_seconds,
         watt_hours: home.load.watt_hours + home.margin_watt_hours(),
@@ -150,6 +153,7 @@ pub type Outlook {
   battery: Battery,
   generator_watts: Watts,
   is_generator_running: Bool,
+  has_generator_failed: Bool,
   // A line may be restored at this step.
   is_settled: Bool,
   // What the circuits leave out of the metered draw.
@@ -173,6 +177,7 @@ pub spec fn Outlook.is_of(self, forecast: Forecast) -> Bool {
     and @battery.max_watts == forecast.site.battery.max_watts
     and @generator_watts == forecast.site.generator.watts
     and @is_generator_running == forecast.is_generator_running
+    and @has_generator_failed == forecast.has_generator_failed
     and @is_settled == forecast.is_settled
     and @surge == forecast.surge
     and @whole_fuel_watt_hours == forecast.fuel_watt_hours(0)
@@ -200,6 +205,7 @@ pub fn Outlook.new(
   now: MinuteOfDay,
   reading: Reading,
   circuits: [Circuit],
+  has_generator_failed: Bool,
   is_settled: Bool,
   surge: Surge,
 ) -> Outlook {
@@ -213,6 +219,7 @@ pub fn Outlook.new(
     battery: Battery { ..battery, reserve_watt_hours },
     generator_watts: generator.watts,
     is_generator_running: reading.is_generator_running,
+    has_generator_failed,
     is_settled,
     surge,
     whole_fuel_watt_hours: engine.prospect_watt_hours(generator, reading, minutes, 0),
@@ -537,7 +544,9 @@ fn Outlook.debts(self, circuits: [Circuit], fuel_watt_hours: Amount) -> Debts {
 
   if @daylight.has(@now) { return Debts.new([]) }
   watt_hours = @ordinary_watt_hours(fuel_watt_hours) - held_watt_hours(circuits)
-  Debts.new(debts_within(circuits, watt_hours))
+  output = if @has_generator_failed { 0 } else { @generator_watts }
+  watts = Int(@solar_watts) + @battery.max_watts + output - lit_watts(circuits, :essential)
+  Debts.new(debts_within(circuits, watts, watt_hours))
 }
 
 pub fn Outlook.budget(self, circuits: [Circuit], backing: Backing) -> Budget {

@@ -61,12 +61,21 @@ pub spec data Wait { dark_seconds: Int, watt_hours: Int }
 // could be started, and lit for an hour on the neighborhoods' part of it, and only at night.
 pub spec fn waits(ahead: Forecast, watt_hours: Int) -> [Wait] {
   if forecast.is_day(ahead.site, ahead.now) { return [] }
-  waits_within(ahead.lines, watt_hours - forecast.held_watt_hours(ahead.lines))
+  waits_within(
+    ahead.lines,
+    ahead.working_reach(),
+    watt_hours - forecast.held_watt_hours(ahead.lines),
+  )
 }
 
-pub spec fn waits_within(lines: [Estimate], for_homes: Int) -> [Wait] {
+pub spec fn waits_within(lines: [Estimate], reach: Int, for_homes: Int) -> [Wait] {
   lines
-    .filter(line => line.is_dark_home() and line.is_within_reach and line.watts <= for_homes)
+    .filter(
+      line => line.is_dark_home()
+        and line.is_within_reach
+        and line.surge_watts <= reach
+        and line.watts <= for_homes
+    )
     .map(line => Wait {
       dark_seconds: line.dark_seconds,
       watt_hours: line.watt_hours + line.watts / 2,

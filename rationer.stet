@@ -160,14 +160,14 @@ export fn Rationer.step(edit self, reading: Reading) -> Orders fails BadReading 
   spec steady = ledger.without_surge(reading, taken)
   spec ledgers = ledger.after_reading((old self).ledgers(), old @site, steady)
   spec dark = ledgers.map(each => each.dark_days.seconds())
-  spec ahead = Forecast.new(old @site, steady, ledgers, generator.is_ordered, waited, taken)
+  spec ahead = Forecast.new(old @site, steady, ledgers, generator, waited, taken)
 
   // The switches go by the same forecast as the generator, unless its stop makes the surge an
   // overload.
   spec is_run = rules.needs_generator(ahead, generator)
   spec counted = if taken.watts > 0
       and rules.metered_watts(meters) > rules.supply(old @site, reading, is_run) {
-    Forecast.new(old @site, reading, ledgers, is_run, waited, Surge {})
+    Forecast.new(old @site, reading, ledgers, generator.after_order(is_run), waited, Surge {})
   } else {
     ahead
   }
@@ -506,6 +506,7 @@ fn Rationer.outlook(
     minute,
     reading,
     circuits,
+    @engine.has_failed,
     @is_settled(),
     surge,
   )
@@ -590,14 +591,7 @@ fn Rationer.circuits(self, reading: Reading, minute: MinuteOfDay) -> List<Circui
   claim bridge.knows(result, @site.lines, @ledgers(), minute)
   claim if minute == reading.minute_of_day {
     switching.estimates(result)
-      == Forecast.new(
-        @site,
-        reading,
-        @ledgers(),
-        @engine.is_ordered,
-        @since_restore,
-        Surge {},
-      ).lines
+      == Forecast.new(@site, reading, @ledgers(), @engine.ledger(), @since_restore, Surge {}).lines
   }
 
   (generator, until_bedtime) = (@site.generator, @daylight.until_bedtime(minute))

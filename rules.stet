@@ -307,6 +307,7 @@ pub spec fn leaves_energy_for_darker(
         if darker.is_dark_home()
             and darker.dark_seconds >= line.dark_seconds + 4 * 3600
             and darker.is_within_reach
+            and darker.surge_watts <= ahead.working_reach()
             and darker.watts <= for_homes {
           darker.watt_hours + darker.watts / 2 <= left
         }

@@ -288,6 +288,7 @@ pub proof fn darker_is_provided_for(
           and darker.is_dark_home()
           and darker.dark_seconds >= line.dark_seconds + 14_400
           and darker.is_within_reach
+          and darker.surge_watts <= ahead.working_reach()
           and darker.watts <= most - forecast.held_watt_hours(ahead.lines) {
         darker.watt_hours + darker.watts / 2 <= owed_watt_hours(allowed.waits, line.dark_seconds)
       }
