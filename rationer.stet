@@ -44,7 +44,7 @@ pub data Orders {
   // from the generator if it's running and is to keep running.
   available_watts: Int,
   // The energy that the battery lacks for every essential and ordinary line in service to stay on
-  // until morning, or by day for the next hour.
+  // until morning, or by day for the next hour. It leaves out any dark line that can't be started.
   shortfall_watt_hours: Int,
 }
 

@@ -31,11 +31,13 @@ pub data Line {
   // line, this is its draw while it's working, and is always used.
   usual_watts: Watts,
   // The extra that it draws for a few seconds when all its refrigerators and motors start together.
+  // It's taken as load if it's still there 30 seconds after the line was restored.
   starting_watts: Watts,
 }
 
 pub data Battery {
-  // The usable charge when it's full.
+  // The usable charge when it's full. Correct it once the battery has lost five minutes of the
+  // generator's output, or a charging run may not end.
   capacity_watt_hours: WattHours,
   // Charge that only essential lines may use, on top of what they're projected to need. It covers a
   // night on which they draw more than usual, or a morning that comes late. Make it at least a

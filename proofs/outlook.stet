@@ -1,4 +1,4 @@
-// Why the outlook and the rules' forecast agree on who the generator's power would light.
+// Why the outlook and the rules' forecast agree.
 
 part of outlook
 
@@ -146,4 +146,56 @@ proof fn Outlook.energy_is_forecast(self, ahead: Forecast) {
   claim @free_charge() == ahead.charge_for(:village)
   claim @solar_watts + @lasting_watts(@charge) == ahead.lasting_watts(:essentials)
   claim @solar_watts + @lasting_watts(@free_charge()) == ahead.lasting_watts(:village)
+}
+
+pub proof fn Outlook.demand_is_forecast(self, circuits: [Circuit], forecast: Forecast) {
+  require @is_of(forecast),
+    circuits.size <= max_lines,
+    switching.estimates(circuits) == forecast.lines
+  claim @demand(circuits).is_of(forecast)
+
+  @home_back_is_forecast(circuits, forecast)
+  @keeping_is_forecast(circuits, forecast)
+  @lacks_are_forecast(circuits, forecast)
+  @overtaking_is_forecast(circuits, forecast)
+  @energy_is_forecast(forecast)
+  prove @brings_essential_back(circuits) == forecast.brings_essential_back()
+  prove (@keeps_essential_on(circuits) or @brings_essential_back(circuits))
+    == forecast.has_line_to_power(:essentials)
+  prove (@keeps_home_on(circuits) or @brings_home_back(circuits))
+    == forecast.has_line_to_power(:village)
+  prove circuits.any(circuit => circuit.is_stuck_on) == forecast.lines.any(line => line.is_stuck_on)
+  spec village = @demand(circuits).village
+  prove village.watts == forecast.lacking_watts(:village)
+  prove village.awaits_cuts == forecast.awaits_cuts(:village)
+  prove village.watt_hours == forecast.lacking_watt_hours(:village)
+  prove village.is_power_useless
+    == (village.lacks_power() and not forecast.has_line_to_power(:village))
+}
+
+pub proof fn Outlook.budget_is_plan(
+  self,
+  forecast: Forecast,
+  circuits: [Circuit],
+  backing: Backing,
+  engine: EngineLedger,
+  is_running: Bool,
+) {
+  require @is_of(forecast), backing.is_of(forecast, engine, is_running)
+  require circuits.size <= max_lines, switching.estimates(circuits) == forecast.lines
+  claim @budget(circuits, backing).plan(forecast.lines) == Plan.new(forecast, engine, is_running)
+
+  spec given = @budget(circuits, backing).plan(forecast.lines)
+  spec expected = Plan.new(forecast, engine, is_running)
+  @energy_is_forecast(forecast)
+  prove given.waits == expected.waits
+  prove given.keep.essential == expected.keep.essential
+  prove given.keep.ordinary == expected.keep.ordinary
+  prove given.keep == expected.keep
+  prove given.restore == expected.restore
+}
+
+pub proof fn Outlook.shortfall_is_forecast(self, forecast: Forecast) {
+  require @is_of(forecast)
+  claim @shortfall_watt_hours() == max(forecast.lacking_watt_hours(:village), 0)
 }
