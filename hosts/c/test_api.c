@@ -149,24 +149,27 @@ static void test_history_survives_a_restart(void) {
   rationer_drop_Rationer(&after);
 }
 
-// The slowest case: each dark line could displace each lit one, and still wouldn't fit.
-static void test_a_huge_site(void) {
+// The slowest case: each dark line can be started and could displace each lit one, and still wouldn't
+// have the energy. Otherwise they're all too large to start.
+static void test_a_huge_site(bool can_start) {
   enum { COUNT = 10000 };
   static rationer_Line many_lines[COUNT];
   static rationer_Meter many_meters[COUNT];
   for (int line = 0; line < COUNT; line++) {
     many_lines[line] = (rationer_Line){.id = line, .kind = rationer_Kind_ordinary, .usual_watts = 1, .starting_watts = 20000};
+    if (can_start && line % 2) many_lines[line].usual_watts = 20000;
     many_meters[line] = (rationer_Meter){line % 2 ? rationer_Switch_off : rationer_Switch_on, 1};
   }
 
   rationer_Site huge = site;
   huge.lines = (rationer_LineList){many_lines, COUNT, 0};
+  if (can_start) huge.battery.max_watts = 40000;
   rationer_RationerOrBadSite made = rationer_Rationer_new(&huge);
   EXPECT(made.kind == rationer_RationerOrBadSite_ok);
 
   reading = (rationer_Reading){.elapsed_seconds = 3600, .charge_watt_hours = 100000, .meters = {many_meters, COUNT}};
   rationer_Orders orders = step(&made.ok);
-  EXPECT(orders.cuts.size == 0 && !orders.restore.is_some && orders.too_large_lines.size == COUNT / 2);
+  EXPECT(orders.cuts.size == 0 && !orders.restore.is_some && orders.too_large_lines.size == (can_start ? 0 : COUNT / 2));
   rationer_drop_Orders(&orders);
 
   reading.charge_watt_hours = 0;
@@ -245,7 +248,8 @@ int main(void) {
   test_the_generator_is_ordered();
   test_a_bedtime_is_kept_or_refused();
   test_history_survives_a_restart();
-  test_a_huge_site();
+  test_a_huge_site(false);
+  test_a_huge_site(true);
   test_the_largest_site(false);
   test_the_largest_site(true);
   test_bad_input_is_refused();
