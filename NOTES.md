@@ -145,19 +145,19 @@ The generator:
 - It's neither started nor kept running to give power to a neighborhood that would be dark anyway
   for lack of energy. That energy includes the spare fuel's, less 10 minutes of it unless the
   generator is already running, and what the neighborhood would get by taking others' places.
-- It isn't started to keep neighborhoods on while one of them is to be cut at that step, and isn't
-  stopped for that either. The reading after the cuts decides.
+- While a neighborhood is to be cut at that step, it isn't started to keep the others on, and an
+  overload doesn't stop it. The reading after the cuts decides.
 - It isn't started to save a place that's taken at that same step. A line that's resting, a mill
   that's cut first, or the 30 seconds after a restoration are taken to leave it the time to start.
-- It isn't started for a dark neighborhood until the lines that can come back without it have, unless
-  that one needs it even beside the essential lines alone, and would fit after all the others.
+- It isn't started for a dark neighborhood until the lines that can come back without it have,
+  unless that one needs it even beside the essential lines alone, and would fit after all of them.
 - It's started for a dark essential line if that would fit after those listed before it, and any
   that's restored at that step. It's counted on to charge an empty battery for that line.
 - It isn't run to give power to a line whose surge is more than the whole site could supply, beside
   the essential and stuck lines that are on. So on an overload it's started at the reading after the
   cuts, unless a switch is stuck on.
 - It runs for at least 30 minutes unless the fuel falls to the reserve, and stops when the battery
-  is full or the shortage is covered with 15 minutes of its output over.
+  has room for less than 5 minutes of its output, or the shortage is covered with 15 minutes over.
 - One night may use all the fuel above the reserve. None is held back for the rest of a cloudy week.
 - It burns the reserve only while an essential line is in service, and those lines are short or have
   less than 15 minutes of its output over.

@@ -50,8 +50,8 @@ from bedtime until morning.
 
 | Minutes in the demo's month | No bedtime | Bedtime at 22:00 |
 |-|-:|-:|
-| Neighborhoods dark from 17:00 to 22:00 | 7,402 | 3,926 |
-| Neighborhoods dark in all | 24,506 | 28,618 |
+| Neighborhoods dark from 17:00 to 22:00 | 7,443 | 3,926 |
+| Neighborhoods dark in all | 24,490 | 28,618 |
 | Generator running from 22:00 to 8:00 | 192 | 0 |
 
 **A bedtime has its costs.** There's more dark time in all. Neighborhoods are cut on dull
@@ -98,10 +98,11 @@ a learned draw,** and correcting its `usual_watts` isn't enough once there's a s
 reset puts its learned draw back to `usual_watts` for every hour, and forgets its last draw.
 **Resetting a line whose load is still high can trip the village.**
 
-The generator isn't run to give power to a neighborhood that would stay dark for lack of energy.
-**It may still run part loaded for a neighborhood that's on,** and to finish its shortest run of 30
-minutes. The plan counts on its whole output, so beside a full battery the fuel lights homes for
-less time than was planned.
+The generator is run for power only to keep on a line that would be cut, or to let one come back
+that couldn't without it. **It may still run part loaded for a neighborhood that's on,** and to
+finish its shortest run of 30 minutes. The plan counts on its whole output, so beside a full battery
+the fuel lights homes for less time than was planned. Neighborhoods that need it only in order to
+start can have it started at each change of turn.
 
 A charging run takes the battery as full once it has room for less than five minutes of the
 generator's output. **A battery that has lost more than that needs its `capacity_watt_hours`
@@ -122,7 +123,12 @@ The rules use these terms:
 - The **plan** is the load that the projection allows. At night it looks ahead until morning. By day
   it looks an hour ahead at the present sunshine, and stores a share of the coming night. It counts
   on the **spare fuel**, which is what's above the fuel reserve, even before the generator starts.
-- A dark line is **due** once it has had its rest, and has no other line to wait for.
+- A dark line is **due** once it has had its rest, can be started, and has no line to wait for.
+- A dark essential or ordinary line **can't be started** if its `starting_watts` and usual draw are
+  more than the site can supply for it, as NOTES.md describes. The projection is then just what it
+  would be if that line were locked out, so no energy, fuel or room is found for it.
+- A restored line's **surge** is left out of what's learned, and out of the plan unless there's an
+  overload. The metered load always includes it.
 
 One limit applies throughout. **A restart forgets timers and faults,** including a line's rest and
 its ten minutes.
@@ -139,9 +145,15 @@ Cuts:
   a dark essential line. So a cloud on a dull day, or the generator's stop at bedtime, can still cut
   it. It's never cut to give another neighborhood its turn. The ten minutes begin and end just as
   NOTES.md says.
-- A line is cut only if the plan can't carry it beside the lines that are still on, or to make room
-  for one that may take its place. Cuts go in order and stop once they're enough, so a small line
-  may go along with a large one that would have been enough alone.
+- A line is cut only if the plan can't carry it beside the lines that are still on and what it has
+  to leave for darker neighborhoods, or to make room for one that's due and may take its place. Cuts
+  go in order and stop once they're enough, so a small line may go along with a large one that would
+  have been enough alone.
+- Unless there's an overload, a line is cut only if it would have to be without the surge. The
+  generator's stop at bedtime or the fuel reserve can make a surge an overload.
+- At night, a neighborhood is left on or restored only if the plan also has the energy to bring back
+  any one that's waiting with four more dark hours. That doesn't hold of one that's stuck on or is
+  kept on for ten minutes, or if the darker one couldn't be started, or lit for an hour.
 - While the whole village is on and lacks neither energy nor power, only flexible lines are cut,
   unless one of those is stuck on.
 - No line is cut to make room for a neighborhood or mill whose switch is known not to close.
@@ -165,8 +177,9 @@ The generator:
 - At each step, it's ordered to run just when `rules.needs_generator` calls for it, and never with
   no fuel. NOTES.md gives that rule in words. Whether a run goes on to light anyone is only tested.
 - With the fuel at or below its reserve, it's ordered only while essential lines lack power, or have
-  less than 15 minutes of its output to spare. They can lack power because another line is stuck on.
-  There's no shortest run then, so passing clouds can start and stop it every minute.
+  less than 15 minutes of its output to spare. They can lack power for their own surge, or because
+  another line is stuck on. There's no shortest run then, so passing clouds can start and stop it
+  every minute.
 - With the fuel below its reserve, a neighborhood or mill that isn't stuck on has power only if the
   essential lines have those 15 minutes to spare, or a whole battery if that's less.
 - Beside a full battery with every neighborhood off, it's ordered only for essential lines, to
@@ -211,11 +224,14 @@ standard library, a few of whose claims aren't proved.
   faults.
 - That a run for the neighborhoods ends at the fuel reserve. If the battery's reserve is less than
   15 minutes of the generator's output, it can go on until the essential lines have that to spare.
+- That neighborhoods of unequal size share their nights, where one is up to twice the other.
 - That the generator's rules do their job: with charge to spare, no line stays dark that it could
-  start, even beside stuck switches, and it doesn't run on for a line that it can't bring back.
-- That over a whole night it isn't started or kept running for neighborhoods that stay dark, even
-  while others are on, and that one which needs its power still gets its turn. The exception is a
-  wasted start shortly before bedtime, as described above.
+  start beside the lines that are on, even if switches are stuck.
+- That every run charges the battery, carries a line or brings one back, on drawn sites of any size,
+  and that none is started in a night that the battery and the inverter can carry. A start can still
+  be wasted shortly before bedtime, as described above, or if lines come back while it's starting.
+- That a charging run ends beside a battery that tops out a little short of its capacity.
+- That a surge within the panels' and the inverter's power changes no order, or what's saved.
 - That a line that keeps overloading, or whose meter is broken, costs the others little.
 - That a neighborhood or mill whose switch won't close costs the other lines and the generator no
   more, over a night, than if it were locked out.
