@@ -229,7 +229,7 @@ standard library, a few of whose claims aren't proved.
   start beside the lines that are on, even if switches are stuck.
 - That every run charges the battery, carries a line or brings one back, on drawn sites of any size,
   and that none is started in a night that the battery and the inverter can carry. A start can still
-  be wasted shortly before bedtime, as described above, or if lines come back while it's starting.
+  be wasted shortly before bedtime, or if a line comes back or a turn falls due while it's starting.
 - That a charging run ends beside a battery that tops out a little short of its capacity.
 - That a surge within the panels' and the inverter's power changes no order, or what's saved.
 - That a line that keeps overloading, or whose meter is broken, costs the others little.

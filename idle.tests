@@ -67,17 +67,20 @@ fn village(feeders: [Feeder], inverter: Kilowatts, generator: Kilowatts, fuel: u
   night
 }
 
+// Whether the next reading gives a dark line the 30 minutes' lead that it needs to take a place.
+fn is_turn_due(bench: Bench) -> Bool {
+  lines = List.filled_by(bench.meters.size, at => (bench.meters[at].state, bench.dark_minutes(at)))
+  lines.any(((state, minutes)) => state == :off and lines.has((:on, minutes + 1 - 30)))
+}
+
 // It has work while the load, or the surge of a line that's restored, is more than the inverter
 // gives. It may wait for that through a line's rest and the other lines' turns, and a run that has
-// had work may finish its half hour.
-test "whatever the site's sizes, every run carries a line or brings one back" (
-  feeders: [Feeder; 4],
-  inverter: Kilowatts,
-  generator: Kilowatts,
-) {
+// had work may finish its half hour. So may one that a new turn overtakes while it's starting.
+fn expect_runs_have_work(feeders: [Feeder], inverter: Kilowatts, generator: Kilowatts) {
   var night = village(feeders, inverter, generator, each(u32(50_000), 5000))
   var run_minutes = 0, idle_minutes = 0, has_worked = false
   for _ in 0..4 * 60 {
+    is_overtaken = run_minutes == 1 and is_turn_due(night.bench)
     orders = night.run_a_minute()
     if not night.bench.is_generator_running {
       expect run_minutes == 0 or has_worked or night.bench.fuel == 0
@@ -88,7 +91,7 @@ test "whatever the site's sizes, every run carries a line or brings one back" (
     lit = night.bench.meters.sum(meter => if meter.state == :on { Int(meter.watts) } else { 0 })
     starting = orders.filter_map(each => each.restore).sum(at => 1000 * Int(feeders[at].starting))
     is_working = lit + starting > 1000 * inverter
-    (run_minutes, has_worked) = (run_minutes + 1, has_worked or is_working)
+    (run_minutes, has_worked) = (run_minutes + 1, has_worked or is_working or is_overtaken)
     idle_minutes = if is_working or (has_worked and run_minutes <= 30) {
       0
     } else {
@@ -97,6 +100,26 @@ test "whatever the site's sizes, every run carries a line or brings one back" (
 
     expect idle_minutes <= 8
   }
+}
+
+test "whatever the site's sizes, every run carries a line or brings one back" (
+  feeders: [Feeder; 4],
+  inverter: Kilowatts,
+  generator: Kilowatts,
+) {
+  expect_runs_have_work(feeders, inverter, generator)
+}
+
+// The first home needs it in one home's place. A minute later, the second may take two places.
+test "a run that a new turn overtakes ends with its half hour" {
+  feeders = [(2, 1), (0, 3), (3, 0), (2, 1)].map(((draw, starting)) => Feeder {
+    is_essential: false,
+    draw: u32(draw),
+    starting: u32(starting),
+    is_on: false,
+  })
+
+  expect_runs_have_work(feeders, 3, 1)
 }
 
 type Tens = u32 where it <= 50
