@@ -1,27 +1,18 @@
 # Notes
 
-## Open questions
-- **Does a generator that has failed count toward starting a line?** Taken as yes, if there's fuel
-  for that line, since it's tried again. So a pump that needs it keeps its energy meanwhile, though
-  no neighborhood is kept dark for a darker one that does.
-- **Is a neighborhood cut for a darker one that's held off only by its last draw?** Taken as no,
-  since that one "couldn't be started anyway". It's still in the shortfall, and the mill waits for
-  it. Otherwise one broken meter could keep the other neighborhoods dark every night.
-- **Should the generator start for the turn of a neighborhood that needs both its power and
-  another's place?** It still doesn't while the village lacks neither energy nor steady power, since
-  the ticket only takes runs away. Such a one stays dark and listed as too large, and the mill waits
-  for it. Starting for it would share the light, but could mean a run every hour.
-
 ## Rules that must always hold
 1. The clinic never loses power while a neighborhood still has it: an essential line is cut only
    after every ordinary line is off.
 2. The neighborhood that has had the fewest dark minutes lately is the first to be cut.
 3. Switching a line back on never trips the village: lines come back one at a time, and only if the
    estimated surge fits the available power.
-4. No home goes dark so that the mill can run: flexible lines are cut before any other.
+4. Flexible lines are cut before any other, and none is left on or restored while there's a
+   shortfall, unless it's stuck on.
 5. An overload is never left standing while there's a line that may be cut.
 6. A line that's locked out, because someone is working on it, is never switched on.
 7. The generator is never run dry, and the fuel that's kept for essential lines is left for them.
+   It burns that reserve only while an essential line is in service, and those lines are short or
+   have less than 15 minutes of its output over.
 8. A flexible line never runs on fuel unless it's stuck on: it's switched off whenever the generator
    is ordered to run.
 9. An essential line is never cut once the cuts before it have ended the overload.
@@ -30,23 +21,52 @@
 12. A reset never changes anyone's dark minutes.
 13. No line is cut to make room for a neighborhood or mill whose switch is known not to close.
 14. From bedtime until morning, the generator is ordered only for essential lines, or to finish its
-    shortest run.
+    shortest run. It isn't run for neighborhoods then, whether they lack energy or power.
 15. Unless it's stuck on, a neighborhood has power in the evening only if the battery, with what the
     generator can make by bedtime, is projected to carry the essential lines until morning.
-16. The bedtime's rules don't touch a site that has no bedtime.
-17. A neighborhood that came back less than ten minutes ago is never cut to give another
-    neighborhood its turn.
-18. While no neighborhood is in its ten minutes, a step gives the same orders as it would if there
-    were no such rule.
-19. No neighborhood is cut ahead of a less dark one that's in its ten minutes. The darker one stays
-    on with it, and keeps its place.
-20. The ten minutes don't hold through an overload. The neighborhood is cut in its usual turn, even
-    if cutting a darker one instead would have ended the overload.
-21. No fuel is burned and no line is cut for a line that the site can't start.
-22. From the evening time until morning, no neighborhood is lit on energy that one with four more
-    dark hours is waiting for, outside the exceptions under "Dark time".
-23. In the 30 seconds after a line is restored, a surge that fits the available power never cuts a
-    line.
+16. A neighborhood that the library restores stays on for ten minutes, even if the sun goes in, the
+    charge falls, bedtime comes or another neighborhood is due its turn.
+    - It's still cut at once if the plan lacks the energy for the essential lines alone, with the
+      reserves, or to make room for a dark essential line. That plan counts on the spare fuel.
+    - On an overload it's cut in its usual turn, even if cutting a darker one would have ended that.
+    - It's cut after any other neighborhood with equal dark time, and before any with more. So those
+      with more stay on for as long as it does. A dark neighborhood can't take any of those places,
+      and the generator's rules don't count on them.
+    - They may all use what's being stored for the evening.
+    - The ten minutes last while fewer than 600 seconds have passed since the step that restored it.
+      They end early if it's cut, or if a reading shows it off or locked out. One that's on at
+      startup or is switched on by hand gets none, and nor does a mill.
+17. No fuel is burned and no line is cut for a line that the site can't start. It's planned for as
+    if it were locked out, and no line waits for it.
+    - That's a dark essential or ordinary line whose `starting_watts` plus its usual draw at that
+      hour is more than the site can supply beside the essential and stuck lines that are on. So one
+      that's held off only by its last draw keeps its energy and is in the shortfall, and the mill
+      waits for it.
+    - That supply is the panels, the inverter's rating, and the generator if there's fuel that may
+      be burned for that line, as the generator was ordered before the step. So a neighborhood that
+      needs the generator isn't started on a run that's only for essential lines.
+    - A generator that has failed still counts, since it's tried again.
+18. From the evening time until morning, no neighborhood is lit on energy that one with four more
+    dark hours needs in order to come back, even if both are then dark and charge goes unused.
+    - The ten minutes and the order of cuts still stand, so a mill may go first.
+    - Nothing is left for a darker one whose estimated surge, with any high last draw, the site
+      couldn't supply beside the essential and stuck lines. A generator that has failed doesn't
+      count toward that.
+    - Nor is it if the energy that neighborhoods may have is less than an hour of its estimated
+      draw. That energy is what the plan has, with the spare fuel, beyond what those lines need.
+    - Otherwise a small neighborhood may use what a large one can't. So one that's much smaller than
+      the rest can still have less dark time.
+19. In the 30 seconds after a line is restored, a surge that fits the available power never cuts a
+    line or starts the generator.
+    - While fewer than 30 seconds have passed since the step that restored a line, what it draws
+      above the draw that was estimated at that step is surge, up to its `starting_watts`. That
+      isn't learned, and isn't its last draw.
+    - A reading that shows more than the available power counts in full, with the generator as it
+      was ordered before the step.
+    - A generator that's carrying a surge isn't stopped until that's over, unless it has no fuel
+      that may be burned for those lines. Rules 5, 7 and 14 then stand, and the surge is cut as an
+      overload.
+    - The list of lines that are too large to start goes by the meters, surge and all.
 
 ## Other rules
 A site of more than a million lines is refused, so that no sum can overflow.
@@ -57,15 +77,6 @@ Dark time:
   the line dark.
 - A new line starts with no dark minutes, so it's cut first, perhaps for whole nights, until it has
   caught up with the others.
-- At night, a neighborhood is cut or stays off unless that leaves what each dark one with four more
-  dark hours needs in order to come back, even if charge goes unused for a while. The ten minutes
-  and the order of cuts still stand, so a mill may go first.
-- Nothing is left for a darker one whose estimated surge the site couldn't supply beside the
-  essential and stuck lines, without counting a generator that has failed. Nor is it if the energy
-  that neighborhoods may have is less than an hour of its estimated draw. That energy is what the
-  plan has, with the spare fuel, beyond what those lines need.
-- Otherwise a small neighborhood may use what a large one can't. So one that's much smaller than the
-  rest can still have less dark time.
 
 Planning:
 - At night, the battery holds back what essential lines are projected to need until morning, and
@@ -76,7 +87,8 @@ Planning:
 - By day the plan looks an hour ahead at the present sunshine, and the essential lines' night is
   stored evenly between morning and evening. So neighborhoods can be cut on a very dull day.
 - A flexible line runs only on what's left once the whole village's night is provided for in the
-  same way, and never while the generator is ordered to run.
+  same way. By day that's only the share that's due so far, so on a dull morning a mill can use
+  energy that the neighborhoods lack that night.
 - Each line's draw is learned for each hour of the day, in about a week. A night that's unlike the
   others shows only as the charge falls, and the reserves have to cover it.
 - Nothing is learned from a meter that shows over twice what the site could supply. The reading
@@ -88,13 +100,6 @@ Planning:
   those 2 hours keeps it off for an hour again.
 - No energy is set aside for a line that's locked out, for a neighborhood or mill whose switch won't
   close, or between tries at an essential line's. The shortfall leaves them out too.
-- A dark essential or ordinary line that can't be started is planned for as if it were locked out,
-  and no line waits for it. It can't be started if its `starting_watts` plus its usual draw at that
-  hour is more than the site can supply beside the essential and stuck lines that are on. So one
-  that's held off only by its last draw keeps its energy.
-- That supply is the panels, the inverter's rating, and the generator if there's fuel that may be
-  burned for that line, as the generator was ordered before the step. So a neighborhood that needs
-  the generator isn't started on a run that's only for essential lines.
 
 Switching:
 - A line is off once it's seen off, and not once it's ordered off. So essential lines are cut one
@@ -102,8 +107,10 @@ Switching:
   if the inverter then has to trip by itself.
 - No forecast cuts an essential line. On an overload they go from the last listed to the first.
 - Ordinary lines with equal dark time are cut in the order listed, and restored in the reverse.
-- A dark line takes the place of less important ones at once, and of ordinary or flexible lines of
-  its own kind once it has had 30 more dark minutes than they have.
+- A dark line that has had its rest takes the places of lit ones if it would then fit. An essential
+  line takes those of neighborhoods and mills at once, but never another essential line's, and a
+  neighborhood takes those of mills at once. A neighborhood or mill takes the places of its own kind
+  once it has had 30 more dark minutes than they have.
 - Essential lines come back first, and then those that have been dark longest. One that can't fit is
   passed over, but flexible lines wait until every other line in service is on.
 - A line rests for 5 minutes after it goes off, and comes back only with energy to spare for half an
@@ -118,16 +125,6 @@ Switching:
   generator is neither started nor kept running for it. Since the switch may close after all, a try
   is followed by the usual 30 seconds in which nothing is restored.
 
-Surges:
-- While fewer than 30 seconds have passed since the step that restored a line, what it draws above
-  the draw that was estimated at that step is surge, up to its `starting_watts`. That isn't learned,
-  isn't its last draw, cuts no line and starts no generator.
-- A reading that shows more than the available power counts in full, with the generator as it was
-  ordered before the step.
-- A generator that's carrying a surge isn't stopped until that's over, unless it has no fuel that
-  may be burned for those lines. Rules 5, 7 and 14 then stand, and the surge is cut as an overload.
-- The list of lines that are too large to start goes by the meters, surge and all.
-
 The generator:
 - It starts as soon as a shortage of energy is foreseen, if the battery has room for half an hour of
   its output.
@@ -135,6 +132,8 @@ The generator:
   come back that couldn't without it. The lines in service also have to lack power all together, or
   one has to lack no more than its output beside those that are on. That counts the essential and
   ordinary lines, or for the reserve just the essential ones, and any line that's stuck on.
+- So while the village lacks neither energy nor steady power, it isn't started for the turn of a
+  neighborhood that needs both its power and another's place. The mill waits for that one.
 - A line would be cut if it lacks power now, if the charge that it may use is to run out within half
   an hour, or if a dark line is to take its place. At night, neighborhoods' charge isn't to run out
   if it's enough for as long as they're planned for.
@@ -159,15 +158,13 @@ The generator:
 - It runs for at least 30 minutes unless the fuel falls to the reserve, and stops when the battery
   has room for less than 5 minutes of its output, or the shortage is covered with 15 minutes over.
 - One night may use all the fuel above the reserve. None is held back for the rest of a cloudy week.
-- It burns the reserve only while an essential line is in service, and those lines are short or have
-  less than 15 minutes of its output over.
 - It isn't started for ordinary lines with less than 30 minutes of fuel above the reserve.
 - If it isn't running 3 minutes after its order, or stops by itself, it's reported and not relied
   on. It's tried again after 15 minutes.
 - One that was started by hand isn't counted on, unless the library wants it running too.
 
-With a bedtime, these come before the rules above. "The evening" runs from the evening time until
-bedtime.
+With a bedtime, these come before the other rules in this section. "The evening" runs from the
+evening time until bedtime.
 - A bedtime is at least an hour after the evening time, and is before the morning time. It may be
   midnight or later. Any other is refused as `bad_bedtime`.
 - By day, what the neighborhoods in service usually take over the evening is stored on top of the
@@ -185,24 +182,10 @@ bedtime.
   counted on for them unless it's ordered. An order for essential lines in the same step counts.
 - A start for a dark neighborhood counts on all the time until bedtime. The 10 minutes that are left
   out of the fuel aren't left out of that time.
-- From bedtime until morning, it isn't started or kept running for neighborhoods, whether they lack
-  energy or power, except to finish its shortest run. They share what the battery can spare until
-  morning, as on a night with no spare fuel.
+- From bedtime, the neighborhoods share what the battery can spare until morning, as on a night with
+  no spare fuel.
 - A run that's under way at bedtime goes on for essential lines as any other would, until they have
   15 minutes of its output over.
-
-A neighborhood's ten minutes come before the rules above on who is cut, with or without a bedtime:
-- They last while fewer than 600 seconds have passed since the step that restored it. They end early
-  if it's cut, or if a reading shows it off or locked out. One that's on at startup or is switched
-  on by hand gets none, and nor does a mill.
-- It stays on even if the sun goes in, the charge falls, bedtime comes or another neighborhood is
-  due its turn. It may use what's being stored for the evening.
-- It's still cut at once if the plan lacks the energy for the essential lines alone, with the
-  reserves, or to make room for a dark essential line. That plan counts on the spare fuel as usual.
-- It's also cut in its turn if the village draws more than the available power.
-- It's cut after any other neighborhood with equal dark time, and before any with more. So those
-  with more stay on for as long as it does.
-- A dark neighborhood can't take any of those places, so the generator's rules don't count on them.
 
 Restarts:
 - Dark time and learned demand are saved. Timers, faults, the bedtime and a neighborhood's ten

@@ -251,4 +251,4 @@ A `kind` or a `state` that isn't one of the header's constants aborts the proces
 out of memory, unless the call is made inside `rationer_TRY`. Nothing has been tried on real
 hardware.
 
-NOTES.md has the open questions, and the timings and smaller rules.
+NOTES.md has the rules that must always hold, and the timings and smaller rules.
