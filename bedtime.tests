@@ -1,10 +1,8 @@
 // A site with a bedtime, which stores the evening, lights it first, and then keeps quiet.
 
-import ./bench { Bedtime, Bench, Night, clinic, mill, north, site_without_mill, small_site, south }
+import ./bench { Bedtime, Bench, at, clinic, mill, north, site_without_mill, small_site, south }
 import ./rationer { Orders, Rationer }
 import ./site { Site }
-
-fn at(hour: Int, minute: Int = 0) -> u16 { u16(hour * 60 + minute) }
 
 // The evening time is 18:00, and the morning time is 8:00.
 fn with_bedtime(bedtime: u16? = at(22)) -> Site {
@@ -52,11 +50,11 @@ data Log {
   stops: List<u16> = [],
 }
 
-fn run_until_morning(edit night: Night) -> Log {
+fn run_until_morning(edit bench: Bench) -> Log {
   var log = Log {}, is_running = false
-  while night.bench.minute != at(8) {
-    now = night.bench.minute
-    for orders in night.run_a_minute() {
+  while bench.minute != at(8) {
+    now = bench.minute
+    for orders in bench.run() {
       for line in orders.cuts { log.cuts.push((now, line)) }
       if orders.restore is some(line) { log.restores.push((now, line)) }
       if orders.run_generator and not is_running { log.starts.push(now) }
@@ -75,10 +73,10 @@ test "from bedtime, the generator is started only for the clinic" {
 }
 
 test "a run for the clinic doesn't go on for the neighborhoods" {
-  var night = Night(with_bedtime(), 22, 9999, 50_000)
-  log = run_until_morning(edit night)
+  var bench = Bench(with_bedtime(), at(22), 9999, 50_000)
+  log = run_until_morning(edit bench)
   expect log.starts == [at(22)] and log.stops == [at(22, 30)]
-  expect night.bench.dark_minutes(clinic) == 0
+  expect bench.dark_minutes(clinic) == 0
 }
 
 test "from bedtime, the neighborhoods share the battery as if there were no spare fuel" {
@@ -139,17 +137,17 @@ test "the evening's shortfall is the whole night's" {
 }
 
 test "a battery that's enough for the evening lights it, and the homes go dark at bedtime" {
-  var night = Night(with_bedtime(), 18, 24_100, 0)
-  expect run_until_morning(edit night) == Log { cuts: [(at(22), north), (at(22), south)] }
+  var bench = Bench(with_bedtime(), at(18), 24_100, 0)
+  expect run_until_morning(edit bench) == Log { cuts: [(at(22), north), (at(22), south)] }
 }
 
 test "the generator charges the battery until bedtime, and the homes then take turns on it" {
-  var night = Night(with_bedtime(), 18, 17_000, 50_000)
-  log = run_until_morning(edit night)
-  expect log.starts == [at(18)] and log.stops == [at(22)] and night.bench.fuel == 42_000
+  var bench = Bench(with_bedtime(), at(18), 17_000, 50_000)
+  log = run_until_morning(edit bench)
+  expect log.starts == [at(18)] and log.stops == [at(22)] and bench.fuel == 42_000
   expect log.cuts[..2] == [(at(22), north), (at(22), south)]
   expect [north, south].all(home => log.restores.count(((_, line)) => line == home) > 1)
-  expect night.bench.dark_minutes(clinic) == 0
+  expect bench.dark_minutes(clinic) == 0
 }
 
 test "with less than half an hour to go, the generator isn't started or counted on" {
@@ -268,13 +266,13 @@ test "a night whose battery can carry the clinic is quiet from bedtime, and the 
   var site = with_bedtime(bedtime % 1440)
   site.battery.max_watts = 1000 + inverter_watts
   for home in [north, south] { site.lines[home].usual_watts = usual_watts[home - north] }
-  var night = Night(site, 18, 16_000 + spare_charge, fuel)
-  for home in [north, south] { night.bench.meters[home].watts = drawn_watts[home - north] }
+  var bench = Bench(site, at(18), 16_000 + spare_charge, fuel)
+  for home in [north, south] { bench.meters[home].watts = drawn_watts[home - north] }
 
   for minute in 18 * 60..32 * 60 {
-    orders = night.run_a_minute()
+    orders = bench.run()
     if minute >= bedtime { expect not orders.any(each => each.run_generator) }
   }
 
-  expect night.bench.dark_minutes(clinic) == 0
+  expect bench.dark_minutes(clinic) == 0
 }

@@ -1,4 +1,5 @@
-// A small village for tests, with switches that do as they're told and meters that a test sets.
+// A small village for tests. A test may set its meters and gauges by hand and call `step`, or let
+// time pass with `run`.
 
 import ./rationer { Orders, Rationer }
 import ./site { Battery, Generator, Line, Meter, Reading, Site }
@@ -7,6 +8,8 @@ pub const clinic = 0
 pub const north = 1
 pub const south = 2
 pub const mill = 3
+
+pub fn at(hour: Int, minute: Int = 0) -> u16 { u16(hour * 60 + minute) }
 
 pub fn small_site() -> Site {
   Site {
@@ -39,25 +42,40 @@ pub fn site_without_mill() -> Site {
 }
 
 pub data Bench {
+  // The equipment as it really is. The rationer keeps its own copy.
+  site: Site,
   rationer: Rationer,
   // A meter's watts are what its line draws whenever it's on.
   meters: List<Meter>,
-  // The time of day, which only moves when a test moves it.
-  minute: u16 = 12 * 60,
-  charge: u32 = 100_000,
+  minute: u16,
+  charge: u32,
+  fuel: u32,
   solar: u32 = 0,
-  fuel: u32 = 0,
   is_generator_running: Bool = false,
+  // It doesn't run, whatever it's told.
+  is_generator_dead: Bool = false,
   // A line whose switch never closes.
   broken_line: Size? = none,
+  // What the clock and the gauges are too coarse to show, so that nothing is lost to rounding. The
+  // last two are in 3,600ths of a watt-hour and of a milliliter.
+  odd_seconds: Int = 0,
+  odd_charge: Int = 0,
+  odd_fuel: Int = 0,
 }
 
-// Every line is on, and draws 1 kW.
-pub fn Bench.new(site: Site = small_site()) -> Bench {
-  Bench {
-    rationer: Rationer.new(site),
-    meters: List.filled(site.lines.size, Meter { state: :on, watts: 1000 }),
-  }
+// Every line is on, and draws what it usually does.
+pub fn Bench.new(
+  site: Site = small_site(),
+  minute: u16 = 12 * 60,
+  charge: u32 = 100_000,
+  fuel: u32 = 0,
+) -> Bench {
+  meters = site.lines.map(line => Meter { state: :on, watts: line.usual_watts })
+  Bench { site, rationer: Rationer.new(site), meters, minute, charge, fuel }
+}
+
+pub fn Bench.lit_watts(self) -> Int {
+  @meters.sum(meter => if meter.state == :on { Int(meter.watts) } else { 0 })
 }
 
 // Takes a reading after some time, and leaves the switches and the generator alone.
@@ -75,12 +93,12 @@ pub fn Bench.ask(edit self, seconds: u32) -> Orders {
   })
 }
 
-// Takes a reading after some time, and carries out the orders.
+// Takes a reading after some time, and carries out the orders. The clock and the gauges stay put.
 pub fn Bench.step(edit self, seconds: u32 = 60) -> Orders {
   orders = @ask(seconds)
   for line in orders.cuts { @meters[line].state = :off }
   if orders.restore is some(line) and orders.restore != @broken_line { @meters[line].state = :on }
-  @is_generator_running = orders.run_generator
+  @is_generator_running = orders.run_generator and not @is_generator_dead
   orders
 }
 
@@ -88,49 +106,32 @@ pub fn Bench.dark_minutes(self, line: Int) -> Int {
   @rationer.dark_minutes(line) else panic("no such line")
 }
 
-// A bench whose clock runs, and whose charge and fuel follow the load with no losses.
-pub data Night {
-  site: Site,
-  bench: Bench,
-  // Sixty times the bench's charge and fuel, so that no minute's use is rounded.
-  watt_minutes: Int,
-  fuel_sixtieths: Int,
-}
+// Takes a reading, and another straight after any cuts, and then lets the seconds pass. The charge
+// and the fuel follow the load with no losses.
+pub fn Bench.run(edit self, seconds: u32 = 60) -> List<Orders> {
+  var orders: List<Orders> = [@step(seconds)]
+  if not orders[0].cuts.is_empty() { orders.push(@step(0)) }
 
-// Every line is on, and draws what it usually does.
-pub fn Night.new(site: Site, hour: Int, charge: u32, fuel: u32) -> Night {
-  meters = site.lines.map(line => Meter { state: :on, watts: line.usual_watts })
-  Night {
-    site,
-    bench: Bench { ..Bench.new(site), meters, minute: u16(hour * 60), charge, fuel },
-    watt_minutes: 60 * Int(charge),
-    fuel_sixtieths: 60 * Int(fuel),
-  }
-}
-
-// Takes a reading, and another straight after any cuts, and then lets a minute pass.
-pub fn Night.run_a_minute(edit self) -> List<Orders> {
-  var orders: List<Orders> = [@bench.step()]
-  if not orders[0].cuts.is_empty() { orders.push(@bench.step(0)) }
-
-  @watt_minutes += @bench.solar
-  @watt_minutes -= @bench.meters.sum(meter => if meter.state == :on { Int(meter.watts) } else { 0 })
-  if @bench.is_generator_running {
-    @watt_minutes += @site.generator.watts
-    @fuel_sixtieths = max(@fuel_sixtieths - @site.generator.milliliters_per_hour, 0)
+  var watts = Int(@solar) - @lit_watts(), fuel = 3600 * Int(@fuel) + @odd_fuel
+  if @is_generator_running {
+    watts += @site.generator.watts
+    fuel = max(fuel - Int(@site.generator.milliliters_per_hour) * seconds, 0)
   }
 
-  @watt_minutes = @watt_minutes.clamp(0, 60 * Int(@site.battery.capacity_watt_hours))
-  (@bench.charge, @bench.fuel) = (u32(@watt_minutes / 60), u32(@fuel_sixtieths / 60))
-  @bench.minute = (@bench.minute + 1) % 1440
+  capacity = 3600 * Int(@site.battery.capacity_watt_hours)
+  charge = (3600 * Int(@charge) + @odd_charge + watts * seconds).clamp(0, capacity)
+  time = 60 * Int(@minute) + @odd_seconds + seconds
+  (@charge, @odd_charge) = (u32(charge / 3600), charge % 3600)
+  (@fuel, @odd_fuel) = (u32(fuel / 3600), fuel % 3600)
+  (@minute, @odd_seconds) = (u16(time / 60 % 1440), time % 60)
   orders
 }
 
 // Returns for how many of these minutes the generator was ordered.
-pub fn Night.run_for(edit self, minutes: Int) -> Int {
+pub fn Bench.run_for(edit self, minutes: Int) -> Int {
   var ordered_minutes = 0
   for _ in 0..minutes {
-    if @run_a_minute().any(orders => orders.run_generator) { ordered_minutes += 1 }
+    if @run().any(orders => orders.run_generator) { ordered_minutes += 1 }
   }
 
   ordered_minutes

@@ -1,28 +1,28 @@
 // What a switch that won't close may cost the rest of the village.
 
 import ./bench {
-  Bedtime, Night, clinic, each_with, mill, north, site_without_mill, small_site, south,
+  Bedtime, Bench, at, clinic, each_with, mill, north, site_without_mill, small_site, south,
 }
 import ./rationer { Orders }
 import ./site { Site, Switch }
 
 // It's 10 pm, and the line is off.
-fn with_broken(line: Size, site: Site, charge: u32, fuel: u32) -> Night {
-  var night = Night(site, 22, charge, fuel)
-  (night.bench.broken_line, night.bench.meters[line].state) = (line, :off)
-  night
+fn with_broken(line: Size, site: Site, charge: u32, fuel: u32) -> Bench {
+  var bench = Bench(site, at(22), charge, fuel)
+  (bench.broken_line, bench.meters[line].state) = (line, :off)
+  bench
 }
 
 // The minutes at which things were ordered, counted from 10 pm.
 data Log { cuts: List<(Int, Size)> = [], tries: List<Int> = [], starts: List<Int> = [] }
 
-fn run(edit night: Night, minutes: Int) -> Log {
+fn run(edit bench: Bench, minutes: Int) -> Log {
   var log = Log {}, is_running = false
   for minute in 0..minutes {
-    for orders in night.run_a_minute() {
+    for orders in bench.run() {
       expect log.tries.is_empty() == orders.faulty_lines.is_empty()
       for line in orders.cuts { log.cuts.push((minute, line)) }
-      if orders.restore == night.bench.broken_line { log.tries.push(minute) }
+      if orders.restore == bench.broken_line { log.tries.push(minute) }
       if orders.run_generator and not is_running { log.starts.push(minute) }
       is_running = orders.run_generator
     }
@@ -32,23 +32,23 @@ fn run(edit night: Night, minutes: Int) -> Log {
 }
 
 test "a neighborhood is cut for the first try at a switch that won't close, and never again" {
-  var night = with_broken(south, site_without_mill(), 24_000, 0)
-  log = run(edit night, 600)
+  var bench = with_broken(south, site_without_mill(), 24_000, 0)
+  log = run(edit bench, 600)
   expect log.cuts == [(29, north)]
   expect log.tries.size > 1 and log.tries[0] == 29
 }
 
 test "the generator isn't started again for a switch that won't close" {
-  var night = with_broken(south, site_without_mill(), 24_000, 50_000)
-  log = run(edit night, 600)
+  var bench = with_broken(south, site_without_mill(), 24_000, 50_000)
+  log = run(edit bench, 600)
   expect log.starts == [0] and log.cuts == []
 }
 
 test "a clinic whose switch won't close keeps its turn" {
   var site = site_without_mill()
   site.battery.max_watts = 4500
-  var night = with_broken(clinic, site, 100_000, 0)
-  log = run(edit night, 120)
+  var bench = with_broken(clinic, site, 100_000, 0)
+  log = run(edit bench, 120)
   expect log.tries == [0, 30, 60, 90] and log.cuts.map(((minute, _)) => minute) == log.tries
 }
 
@@ -75,14 +75,14 @@ test "a neighborhood or mill that won't close costs the others no more than if i
   // The fault is found in sunshine that has room for every line.
   line = if is_mill { mill } else { south }
   var broken = with_broken(Size(line), site, 1000 * kilowatt_hours, 500 * liters)
-  (broken.bench.minute, broken.bench.solar) = (12 * 60, 200_000)
-  expect broken.bench.step().restore == line
+  (broken.minute, broken.solar) = (12 * 60, 200_000)
+  expect broken.step().restore == line
 
-  (broken.bench.minute, broken.bench.solar) = (u16(hour * 60), 0)
+  (broken.minute, broken.solar) = (u16(hour * 60), 0)
   var locked = copy broken
-  locked.bench.meters[line].state = :locked_out
+  locked.meters[line].state = :locked_out
   for _ in 0..8 * 60 {
-    (given, expected) = (broken.run_a_minute(), locked.run_a_minute())
+    (given, expected) = (broken.run(), locked.run())
     expect given.map(orders => for_others(orders, line))
       == expected.map(orders => for_others(orders, line))
   }
@@ -98,12 +98,12 @@ fn for_others(orders: Orders, line: Int) -> Orders {
 }
 
 test "a switch that has been seen on or locked out has room made for it again" {
-  var night = with_broken(south, site_without_mill(), 24_000, 0)
-  _ = run(edit night, 70)
-  night.bench.meters[north].state = :locked_out
-  night.bench.meters[south].state = each(Switch.on, Switch.locked_out)
-  expect night.bench.ask(0).faulty_lines == []
+  var bench = with_broken(south, site_without_mill(), 24_000, 0)
+  _ = run(edit bench, 70)
+  bench.meters[north].state = :locked_out
+  bench.meters[south].state = each(Switch.on, Switch.locked_out)
+  expect bench.ask(0).faulty_lines == []
 
-  (night.bench.meters[north].state, night.bench.meters[south].state) = (:on, :off)
-  expect night.bench.ask(300).cuts == [north]
+  (bench.meters[north].state, bench.meters[south].state) = (:on, :off)
+  expect bench.ask(300).cuts == [north]
 }

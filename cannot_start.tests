@@ -1,44 +1,44 @@
 // A dark line that the site can't start, which is planned for as if it were locked out.
 
-import ./bench { Bedtime, Night, each_with, mill, north, site_without_mill, small_site, south }
+import ./bench { Bedtime, Bench, at, each_with, mill, north, site_without_mill, small_site, south }
 import ./rationer { Orders }
 import ./site { Kind, Line }
 
 const pump = south
 
 // It's 6 pm, and the pump is off. Beside the clinic, it may have 9 kW, or 13 with the generator.
-fn with_pump(kind: Kind, starting_watts: u32, charge: u32, fuel: u32) -> Night {
+fn with_pump(kind: Kind, starting_watts: u32, charge: u32, fuel: u32) -> Bench {
   var site = site_without_mill()
   site.lines[pump] = Line { id: 12, kind, usual_watts: 2000, starting_watts }
-  var night = Night(site, 18, charge, fuel)
-  night.bench.meters[pump].state = :off
-  night
+  var bench = Bench(site, at(18), charge, fuel)
+  bench.meters[pump].state = :off
+  bench
 }
 
 test "the fuel reserve isn't burned for a pump that can't be started, and it's listed throughout" {
-  var night = with_pump(:essential, 12_000, 17_000, 5000)
+  var bench = with_pump(:essential, 12_000, 17_000, 5000)
   for _ in 0..14 * 60 {
-    for orders in night.run_a_minute() {
+    for orders in bench.run() {
       expect orders is Orders { run_generator: false, too_large_lines: [2], .. }
     }
   }
 }
 
 test "no neighborhood is cut for a pump that can't be started" {
-  var night = with_pump(:essential, 12_000, 31_000, 0)
-  _ = night.run_for(14 * 60)
-  expect night.bench.dark_minutes(north) == 0
+  var bench = with_pump(:essential, 12_000, 31_000, 0)
+  _ = bench.run_for(14 * 60)
+  expect bench.dark_minutes(north) == 0
 }
 
 test "no fuel is burned for a neighborhood that can't be started" {
-  var night = with_pump(:ordinary, 12_000, 31_000, 30_000)
-  expect night.run_for(14 * 60) == 0
+  var bench = with_pump(:ordinary, 12_000, 31_000, 30_000)
+  expect bench.run_for(14 * 60) == 0
 }
 
 // The shortfall, and whether the generator is ordered.
 fn at_dusk(starting_watts: u32, fuel: u32) -> (Int, Bool) {
-  var night = with_pump(:essential, starting_watts, 17_000, fuel)
-  orders = night.bench.step()
+  var bench = with_pump(:essential, starting_watts, 17_000, fuel)
+  orders = bench.step()
   (orders.shortfall_watt_hours, orders.run_generator)
 }
 
@@ -52,11 +52,11 @@ test "the mill doesn't wait for a neighborhood that can't be started" {
   var site = small_site()
   site.lines[south].starting_watts = 40_000
   (site.lines[mill].usual_watts, site.lines[mill].starting_watts) = (3000, 6000)
-  var day = Night(site, 8, 100_000, 0)
-  day.bench.solar = 15_000
-  for line in [south, mill] { day.bench.meters[line].state = :off }
-  expect day.run_a_minute()[0].restore == mill
-  for _ in 1..10 * 60 { expect day.run_a_minute()[0].cuts == [] }
+  var bench = Bench(site, at(8), 100_000, 0)
+  bench.solar = 15_000
+  for line in [south, mill] { bench.meters[line].state = :off }
+  expect bench.run()[0].restore == mill
+  for _ in 1..10 * 60 { expect bench.run()[0].cuts == [] }
 }
 
 type Hundreds = u32 where it <= 30
@@ -88,16 +88,16 @@ test "a line that can't be started costs the others no more than if it were lock
   site.lines[south].starting_watts = supply + 1 + 50 * excess - site.lines[south].usual_watts
   fuel = if has_fuel { 500 * liters } else if is_essential { 0 } else { 5000 * liters / 60 }
 
-  var dark = Night(site, hour, 1000 * kilowatt_hours, fuel)
-  (dark.bench.solar, dark.bench.meters[south].state) = (200 * sun, :off)
+  var dark = Bench(site, at(hour), 1000 * kilowatt_hours, fuel)
+  (dark.solar, dark.meters[south].state) = (200 * sun, :off)
   var locked = copy dark
-  locked.bench.meters[south].state = :locked_out
+  locked.meters[south].state = :locked_out
   for _ in 0..8 * 60 {
-    given = dark.run_a_minute().map(orders => Orders {
+    given = dark.run().map(orders => Orders {
       ..orders,
       too_large_lines: orders.too_large_lines.filter(line => line != south),
     })
 
-    expect given == locked.run_a_minute()
+    expect given == locked.run()
   }
 }

@@ -1,6 +1,6 @@
 // When a charging run takes the battery as full.
 
-import ./bench { Bench, Night, clinic, north, site_without_mill, south }
+import ./bench { Bench, at, clinic, north, site_without_mill, south }
 import ./site { Site }
 
 fn with_large_generator() -> Site {
@@ -11,17 +11,17 @@ fn with_large_generator() -> Site {
 }
 
 // Runs from 6 pm to 8 am with 50 liters, on a battery whose charge never rises above `top`.
-fn night_up_to(top: u32, site: Site) -> Night {
-  var night = Night(site, 18, top, 50_000)
-  night.site.battery.capacity_watt_hours = top
-  for _ in 0..14 * 60 { _ = night.run_a_minute() }
-  night
+fn night_up_to(top: u32, site: Site) -> Bench {
+  var bench = Bench(site, at(18), top, 50_000)
+  bench.site.battery.capacity_watt_hours = top
+  _ = bench.run_for(14 * 60)
+  bench
 }
 
 test "a battery that tops out 100 Wh short of its capacity costs little fuel" {
-  night = night_up_to(19_900, with_large_generator())
-  expect [clinic, north, south].all(line => night.bench.dark_minutes(line) == 0)
-  expect night.bench.fuel >= 36_000
+  bench = night_up_to(19_900, with_large_generator())
+  expect [clinic, north, south].all(line => bench.dark_minutes(line) == 0)
+  expect bench.fuel >= 36_000
 }
 
 test "a charging run ends with room for less than five minutes of the generator's output" {
@@ -47,12 +47,12 @@ test "the generator doesn't outrun its half hour beside a battery that takes no 
   var site = site_without_mill()
   (site.battery.capacity_watt_hours, site.generator.watts) = (capacity, watts)
   top = capacity - watts * lost / 3600
-  var night = Night(site, 18, top, 50_000), run_minutes = 0
-  night.site.battery.capacity_watt_hours = top
+  var bench = Bench(site, at(18), top, 50_000), run_minutes = 0
+  bench.site.battery.capacity_watt_hours = top
   for _ in 0..14 * 60 {
-    is_full = night.bench.charge == top
-    _ = night.run_a_minute()
-    run_minutes = if night.bench.is_generator_running { run_minutes + 1 } else { 0 }
+    is_full = bench.charge == top
+    _ = bench.run()
+    run_minutes = if bench.is_generator_running { run_minutes + 1 } else { 0 }
     expect not (is_full and run_minutes > 30)
   }
 }

@@ -1,7 +1,7 @@
 // At night, a neighborhood doesn't get the energy that a much darker one is waiting for.
 
 import ./bench {
-  Bedtime, Bench, Night, clinic, each_with, north, site_without_mill, small_site, south,
+  Bedtime, Bench, at, clinic, each_with, north, site_without_mill, small_site, south,
 }
 import ./rationer { Orders }
 import ./site { Meter, Site }
@@ -9,12 +9,12 @@ import ./site { Meter, Site }
 // Returns each line's dark minutes. It starts at 6 pm with a full battery and no fuel, and the sun
 // gives 8 kW from 8 am to 6 pm.
 fn dark_minutes_in(days: Int, site: Site) -> List<Int> {
-  var night = Night(site, 18, site.battery.capacity_watt_hours, 0)
+  var bench = Bench(site, at(18), site.battery.capacity_watt_hours, 0)
   var minutes = List.filled(site.lines.size, 0)
   for _ in 0..days * 1440 {
-    night.bench.solar = if 8 * 60 <= night.bench.minute < 18 * 60 { 8000 } else { 0 }
-    _ = night.run_a_minute()
-    for line, meter in night.bench.meters {
+    bench.solar = if 8 * 60 <= bench.minute < 18 * 60 { 8000 } else { 0 }
+    _ = bench.run()
+    for line, meter in bench.meters {
       if meter.state != :on { minutes[line] += 1 }
     }
   }

@@ -1,22 +1,22 @@
 // Nights with a battery that's too small for them, when fuel is wasted unless it lights someone.
 
-import ./bench { Bedtime, Bench, Night, clinic, each_with, north, site_without_mill, south }
+import ./bench { Bedtime, Bench, at, clinic, each_with, north, site_without_mill, south }
 import ./rationer { Orders }
 import ./site { Line, Site }
 
 test "the spare fuel lights homes, and isn't burned beside a full battery while they're dark" {
   var site = site_without_mill()
   site.battery.capacity_watt_hours = 10_000
-  var night = Night(site, 18, 10_000, 11_000), wasted_minutes = 0, lit_minutes = 0
+  var bench = Bench(site, at(18), 10_000, 11_000), wasted_minutes = 0, lit_minutes = 0
   for _ in 0..14 * 60 {
-    _ = night.run_a_minute()
-    is_full = night.bench.charge == 10_000
-    lit_homes = [north, south].count(line => night.bench.meters[line].state == :on)
+    _ = bench.run()
+    is_full = bench.charge == 10_000
+    lit_homes = [north, south].count(line => bench.meters[line].state == :on)
     lit_minutes += lit_homes
-    if night.bench.is_generator_running and is_full and lit_homes == 0 { wasted_minutes += 1 }
+    if bench.is_generator_running and is_full and lit_homes == 0 { wasted_minutes += 1 }
   }
 
-  expect night.bench.dark_minutes(clinic) == 0 and night.bench.fuel > 4900
+  expect bench.dark_minutes(clinic) == 0 and bench.fuel > 4900
   expect wasted_minutes <= 30
   expect lit_minutes >= 180
 }
@@ -43,37 +43,33 @@ fn village(homes: [Home], clinic_watts: u32, kilowatt_hours: u32) -> Site {
   site
 }
 
-fn lit_watts(night: Night) -> Int {
-  night.bench.meters.sum(meter => if meter.state == :on { Int(meter.watts) } else { 0 })
-}
-
-fn has_lit_home(night: Night) -> Bool { night.bench.meters[1..].any(meter => meter.state == :on) }
+fn has_lit_home(bench: Bench) -> Bool { bench.meters[1..].any(meter => meter.state == :on) }
 
 // Whether the load needs the generator, because the inverter is too small, or the
 // battery hasn't half an hour's charge for it over the clinic's.
-fn needs_power(night: Night, minutes_left: Int) -> Bool {
-  clinic_watt_hours = (Int(night.site.lines[clinic].usual_watts) * minutes_left).ceil_div(60)
-  free = night.bench.charge - clinic_watt_hours - night.site.battery.reserve_watt_hours
-  lit_watts(night) > min(Int(night.site.battery.max_watts), 2 * free)
+fn needs_power(bench: Bench, minutes_left: Int) -> Bool {
+  clinic_watt_hours = (Int(bench.site.lines[clinic].usual_watts) * minutes_left).ceil_div(60)
+  free = bench.charge - clinic_watt_hours - bench.site.battery.reserve_watt_hours
+  bench.lit_watts() > min(Int(bench.site.battery.max_watts), 2 * free)
 }
 
 // It has work while it charges the battery, or carries a neighborhood. A start without work has to
 // bring a line back once that has had its rest of 5 minutes, and the shortest run is 30.
 fn expect_no_idle_runs(site: Site, liters: u32) {
-  var night = Night(site, 18, site.battery.capacity_watt_hours, 5000 + 1000 * liters)
+  var bench = Bench(site, at(18), site.battery.capacity_watt_hours, 5000 + 1000 * liters)
   var run_minutes = 0, idle_minutes = 0, has_worked = false
   for minutes_left in reverse 1..=14 * 60 {
-    room = site.battery.capacity_watt_hours - night.bench.charge
-    was_needed = needs_power(night, minutes_left)
-    orders = night.run_a_minute()
+    room = site.battery.capacity_watt_hours - bench.charge
+    was_needed = needs_power(bench, minutes_left)
+    orders = bench.run()
     if orders.any(each => not each.run_generator) {
       (run_minutes, idle_minutes, has_worked) = (0, 0, false)
     }
 
-    if not night.bench.is_generator_running { continue }
+    if not bench.is_generator_running { continue }
     has_restored = orders.any(each => each.restore is not none)
     is_charging = if run_minutes == 0 { room >= 2000 } else { room > 0 and has_worked }
-    is_working = is_charging or (was_needed and has_lit_home(night)) or has_restored
+    is_working = is_charging or (was_needed and has_lit_home(bench)) or has_restored
     run_minutes += 1
     has_worked = has_worked or is_working
     idle_minutes = if is_working or (has_worked and run_minutes <= 30) {

@@ -1,33 +1,33 @@
 // The generator is run for power only if some line is the better for it.
 
-import ./bench { Bench, Night, clinic, north, site_without_mill, south }
+import ./bench { Bench, at, clinic, north, site_without_mill, south }
 import ./rationer { Orders }
 import ./site { Line }
 
 // The inverter carries the clinic and one neighborhood. North has had 15 more dark hours than
 // south, which has just gone off.
-fn with_north_darker(starting_watts: u32) -> Night {
+fn with_north_darker(starting_watts: u32) -> Bench {
   var site = site_without_mill()
   site.battery.max_watts = 4000
   for home in [north, south] { site.lines[home].usual_watts = 2000 }
   site.lines[south].starting_watts = starting_watts
-  var night = Night(site, 18, 100_000, 50_000)
-  night.bench.meters[north].state = :locked_out
-  expect not night.bench.step(15 * 3600).run_generator
-  (night.bench.meters[north].state, night.bench.meters[south].state) = (:on, :off)
-  night
+  var bench = Bench(site, at(18), 100_000, 50_000)
+  bench.meters[north].state = :locked_out
+  expect not bench.step(15 * 3600).run_generator
+  (bench.meters[north].state, bench.meters[south].state) = (:on, :off)
+  bench
 }
 
 test "the generator isn't run for a neighborhood that it couldn't start beside a darker one" {
-  var night = with_north_darker(4000)
-  expect not night.bench.step(0).run_generator
-  expect night.run_for(14 * 60) == 0 and night.bench.dark_minutes(north) == 15 * 60
+  var bench = with_north_darker(4000)
+  expect not bench.step(0).run_generator
+  expect bench.run_for(14 * 60) == 0 and bench.dark_minutes(north) == 15 * 60
 }
 
 test "it runs all night for one that it can start" {
-  var night = with_north_darker(2000)
-  expect night.bench.step(0).run_generator
-  expect night.run_for(14 * 60) == 14 * 60 and night.bench.dark_minutes(south) == 5
+  var bench = with_north_darker(2000)
+  expect bench.step(0).run_generator
+  expect bench.run_for(14 * 60) == 14 * 60 and bench.dark_minutes(south) == 5
 }
 
 test "it isn't run for two neighborhoods that have to take turns even with it" {
@@ -37,10 +37,10 @@ test "it isn't run for two neighborhoods that have to take turns even with it" {
     (site.lines[home].usual_watts, site.lines[home].starting_watts) = (3000, 1000)
   }
 
-  var night = Night(site, 18, 100_000, 50_000)
-  night.bench.meters[south].state = :off
-  expect night.run_for(14 * 60) == 0
-  expect [north, south].all(home => night.bench.dark_minutes(home) == 420)
+  var bench = Bench(site, at(18), 100_000, 50_000)
+  bench.meters[south].state = :off
+  expect bench.run_for(14 * 60) == 0
+  expect [north, south].all(home => bench.dark_minutes(home) == 420)
 }
 
 type Kilowatts = u32 where it <= 8
@@ -48,7 +48,7 @@ type Kilowatts = u32 where it <= 8
 data Feeder { is_essential: Bool, draw: Kilowatts, starting: Kilowatts, is_on: Bool }
 
 // It's 6 pm, and the battery is so large that no run is for charging.
-fn village(feeders: [Feeder], inverter: Kilowatts, generator: Kilowatts, fuel: u32) -> Night {
+fn village(feeders: [Feeder], inverter: Kilowatts, generator: Kilowatts, fuel: u32) -> Bench {
   var site = site_without_mill()
   (site.battery.capacity_watt_hours, site.battery.max_watts) = (1_000_000, 1000 * inverter)
   site.generator.watts = 1000 * generator
@@ -59,12 +59,12 @@ fn village(feeders: [Feeder], inverter: Kilowatts, generator: Kilowatts, fuel: u
     starting_watts: 1000 * feeders[at].starting,
   })
 
-  var night = Night(site, 18, 1_000_000, fuel)
+  var bench = Bench(site, at(18), 1_000_000, fuel)
   for at, feeder in feeders {
-    if not feeder.is_on { night.bench.meters[at].state = :off }
+    if not feeder.is_on { bench.meters[at].state = :off }
   }
 
-  night
+  bench
 }
 
 // Whether the next reading gives a dark line the 30 minutes' lead that it needs to take a place.
@@ -77,20 +77,19 @@ fn is_turn_due(bench: Bench) -> Bool {
 // gives. It may wait for that through a line's rest and the other lines' turns, and a run that has
 // had work may finish its half hour. So may one that a new turn overtakes while it's starting.
 fn expect_runs_have_work(feeders: [Feeder], inverter: Kilowatts, generator: Kilowatts) {
-  var night = village(feeders, inverter, generator, each(u32(50_000), 5000))
+  var bench = village(feeders, inverter, generator, each(u32(50_000), 5000))
   var run_minutes = 0, idle_minutes = 0, has_worked = false
   for _ in 0..4 * 60 {
-    is_overtaken = run_minutes == 1 and is_turn_due(night.bench)
-    orders = night.run_a_minute()
-    if not night.bench.is_generator_running {
-      expect run_minutes == 0 or has_worked or night.bench.fuel == 0
+    is_overtaken = run_minutes == 1 and is_turn_due(bench)
+    orders = bench.run()
+    if not bench.is_generator_running {
+      expect run_minutes == 0 or has_worked or bench.fuel == 0
       (run_minutes, idle_minutes, has_worked) = (0, 0, false)
       continue
     }
 
-    lit = night.bench.meters.sum(meter => if meter.state == :on { Int(meter.watts) } else { 0 })
     starting = orders.filter_map(each => each.restore).sum(at => 1000 * Int(feeders[at].starting))
-    is_working = lit + starting > 1000 * inverter
+    is_working = bench.lit_watts() + starting > 1000 * inverter
     (run_minutes, has_worked) = (run_minutes + 1, has_worked or is_working or is_overtaken)
     idle_minutes = if is_working or (has_worked and run_minutes <= 30) {
       0
@@ -132,8 +131,8 @@ test "it isn't started in a night that the battery and the inverter can carry" (
   for line in [clinic, north, south] { site.lines[line].usual_watts = 60 * draws[line] }
   watt_hours = 14 * site.lines.sum(line => Int(line.usual_watts))
   site.battery.capacity_watt_hours = u32(watt_hours + 2001 + 10 * extra)
-  var night = Night(site, 18, site.battery.capacity_watt_hours, 50_000)
-  expect night.run_for(14 * 60) == 0
+  var bench = Bench(site, at(18), site.battery.capacity_watt_hours, 50_000)
+  expect bench.run_for(14 * 60) == 0
 }
 
 // The clinic needs all that the site has in order to start, and a pump that's listed after it can
@@ -141,8 +140,7 @@ test "it isn't started in a night that the battery and the inverter can carry" (
 test "it's started for the clinic only if the pump isn't about to take the room" {
   (seconds, is_in_time) = each((29, true), (30, false))
   clinic_line = Feeder { is_essential: true, draw: 4, starting: 2, is_on: false }
-  var bench =
-    village([clinic_line, Feeder { ..clinic_line, draw: 1, starting: 0 }], 2, 2, 50_000).bench
+  var bench = village([clinic_line, Feeder { ..clinic_line, draw: 1, starting: 0 }], 2, 2, 50_000)
   expect bench.step(u32(seconds)).run_generator == is_in_time
   expect (bench.step(30).restore == clinic) == is_in_time
 }
@@ -151,9 +149,9 @@ test "it's started for a clinic whose surge needs a battery too small for a char
   var site = site_without_mill()
   (site.battery.capacity_watt_hours, site.battery.reserve_watt_hours) = (1500, 0)
   site.lines[clinic].starting_watts = 5000
-  var night = Night(site, 18, 0, 50_000)
-  for edit meter in night.bench.meters { meter.state = :off }
-  expect night.run_for(2) == 2 and night.bench.meters[clinic].state == :on
+  var bench = Bench(site, at(18), 0, 50_000)
+  for edit meter in bench.meters { meter.state = :off }
+  expect bench.run_for(2) == 2 and bench.meters[clinic].state == :on
 }
 
 // The inverter carries the clinic and one neighborhood, and the generator the other.
@@ -162,7 +160,7 @@ fn with_room_for_one() -> Bench {
   site.battery.max_watts = 4000
   for home in [north, south] { site.lines[home].usual_watts = 1500 }
   site.lines[north].starting_watts = 1000
-  Night(site, 18, 100_000, 50_000).bench
+  Bench(site, at(18), 100_000, 50_000)
 }
 
 test "it's started during a neighborhood's rest, so that it needn't take another's place" {
@@ -181,7 +179,7 @@ test "a start waits for the neighborhood that comes back first, unless both woul
   (watts, is_room) = each((1000, true), (1001, false))
   var site = site_without_mill()
   (site.lines[north].usual_watts, site.lines[south].starting_watts) = (u32(watts), 11_000)
-  var bench = Night(site, 18, 100_000, 50_000).bench
+  var bench = Bench(site, at(18), 100_000, 50_000)
   for home in [north, south] { bench.meters[home].state = :off }
   orders = bench.step()
   expect orders.restore == north and orders.run_generator == is_room
@@ -192,8 +190,8 @@ test "it isn't started for a neighborhood that's about to have room without it" 
   home = Feeder { is_essential: false, draw: 1, starting: 1, is_on: false }
   lit_home = Feeder { is_essential: false, draw: 2, starting: 0, is_on: true }
   clinic_line = Feeder { is_essential: true, draw: 0, starting: 2, is_on: false }
-  var night = village([home, lit_home, clinic_line], 2, 1, 50_000)
-  expect night.run_for(60) == 0 and night.bench.meters.all(meter => meter.state == :on)
+  var bench = village([home, lit_home, clinic_line], 2, 1, 50_000)
+  expect bench.run_for(60) == 0 and bench.meters.all(meter => meter.state == :on)
 }
 
 // On the reserve there's no shortest run, so an early start would only be stopped again.
@@ -205,9 +203,9 @@ test "it's started once for an essential line that needs it only when the others
     is_on: false,
   })
 
-  var night = village(feeders, 5, 3, 5000)
-  expect night.run_for(2) == 0 and night.run_for(60) == 2
-  expect night.bench.meters[3].state == :on
+  var bench = village(feeders, 5, 3, 5000)
+  expect bench.run_for(2) == 0 and bench.run_for(60) == 2
+  expect bench.meters[3].state == :on
 }
 
 // There's a reading after the cut, and the generator may be running by then.
@@ -215,8 +213,8 @@ test "it's started for the clinic while the pump has to wait for a cut" {
   clinic_line = Feeder { is_essential: true, draw: 4, starting: 2, is_on: false }
   pump = Feeder { ..clinic_line, draw: 1, starting: 0 }
   home = Feeder { is_essential: false, draw: each(4, 5), starting: 0, is_on: true }
-  var night = village([clinic_line, pump, home], 2, 2, 50_000)
-  expect night.run_a_minute()[1].restore == clinic
+  var bench = village([clinic_line, pump, home], 2, 2, 50_000)
+  expect bench.run()[1].restore == clinic
 }
 
 // The clinic's surge needs the generator, or a neighborhood's place.
@@ -224,7 +222,7 @@ test "it's started so that the clinic needn't take a place, unless that's about 
   (seconds, is_in_time) = each((29, true), (30, false))
   var site = site_without_mill()
   site.lines[clinic].starting_watts = 7001
-  var bench = Night(site, 18, 100_000, 50_000).bench
+  var bench = Bench(site, at(18), 100_000, 50_000)
   bench.meters[clinic].state = :off
   orders = bench.step(u32(seconds))
   expect orders.run_generator == is_in_time and orders.cuts.is_empty() == is_in_time
@@ -234,7 +232,7 @@ test "it's started so that the clinic needn't take a place, unless that's about 
 // The two small homes lack power together, and the third went off drawing more than the site has.
 test "it isn't started for a neighborhood that its last draw keeps from starting" {
   home = Feeder { is_essential: false, draw: 5, starting: 0, is_on: false }
-  var bench = village([home, home, Feeder { ..home, draw: 1, is_on: true }], 4, 4, 50_000).bench
+  var bench = village([home, home, Feeder { ..home, draw: 1, is_on: true }], 4, 4, 50_000)
   bench.meters[2].watts = 9000
   expect bench.step().cuts == [2]
   expect not bench.step(0).run_generator

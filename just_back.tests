@@ -1,10 +1,8 @@
 // A neighborhood's ten minutes, for which it's kept on once the library has restored it.
 
-import ./bench { Bench, clinic, mill, north, site_without_mill, small_site, south }
+import ./bench { Bench, at, clinic, mill, north, site_without_mill, small_site, south }
 import ./rationer { Orders }
 import ./site { Site, Switch }
-
-fn at(hour: Int, minute: Int = 0) -> u16 { u16(hour * 60 + minute) }
 
 fn with_bedtime() -> Site { Site { ..site_without_mill(), bedtime_minute: at(22) } }
 

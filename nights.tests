@@ -1,6 +1,6 @@
 // Whole nights with a battery that drains, and readings that no sane meter would give.
 
-import ./bench { Bedtime, Bench, clinic, each_with, north, small_site, south }
+import ./bench { Bedtime, Bench, at, clinic, each_with, north, small_site, south }
 import ./rationer { Orders, Rationer }
 import ./site { Battery, Generator, Kind, Line, Meter, Reading, Site, Switch }
 
@@ -9,22 +9,10 @@ type Charge = u32 where it <= 60_000
 type Fuel = u32 where it <= 30_000
 
 // Runs from 10 pm to 8 am, five minutes at a time. The generator is dead from step `dies_at` on.
-fn run_night(edit bench: Bench, dies_at: Int) {
+fn run_night(edit bench: Bench, dies_at: Int = 999) {
   for step in 0..120 {
-    bench.minute = u16((22 * 60 + step * 5) % 1440)
-    if not bench.step(300).cuts.is_empty() {
-      if step >= dies_at { bench.is_generator_running = false }
-      _ = bench.step(0)
-    }
-
-    if step >= dies_at { bench.is_generator_running = false }
-    var watts = bench.meters.sum(meter => if meter.state == :on { Int(meter.watts) } else { 0 })
-    if bench.is_generator_running {
-      watts -= 4000
-      bench.fuel = u32(max(Int(bench.fuel) - 167, 0))
-    }
-
-    bench.charge = u32(max(Int(bench.charge) - watts.ceil_div(12), 0))
+    bench.is_generator_dead = step >= dies_at
+    _ = bench.run(300)
   }
 }
 
@@ -35,7 +23,7 @@ fn village(
   south_watts: u32,
   site: Site = small_site(),
 ) -> Bench {
-  var bench = Bench { ..Bench.new(site), charge, fuel }
+  var bench = Bench(site, at(22), charge, fuel)
   (bench.meters[north].watts, bench.meters[south].watts) = (north_watts, south_watts)
   bench
 }
@@ -50,7 +38,7 @@ test "a battery that could carry the clinic until morning does, whatever else go
   bedtime: Bedtime,
 ) {
   site = each_with(small_site(), bedtime)
-  var bench = village(10_200 + extra, fuel, north_watts, south_watts, site)
+  var bench = village(10_120 + extra, fuel, north_watts, south_watts, site)
   run_night(edit bench, dies_at)
   expect bench.dark_minutes(clinic) == 0 and bench.charge > 0
 }
@@ -59,7 +47,7 @@ test "a battery that could carry the clinic until morning does, whatever else go
 test "nobody goes dark if the battery and the spare fuel are enough" {
   charge = each(u32(13_000), 20_000, 33_000)
   var bench = village(charge, 5500 + (33_000 - charge) / 2, 1000, 1000)
-  run_night(edit bench, 999)
+  run_night(edit bench)
   expect [clinic, north, south].all(line => bench.dark_minutes(line) == 0)
 }
 
@@ -68,8 +56,8 @@ test "the fuel reserve is left alone while the battery can carry the clinic" (
   north_watts: Draw,
   south_watts: Draw,
 ) {
-  var bench = village(10_200 + extra, 5000, north_watts, south_watts)
-  run_night(edit bench, 999)
+  var bench = village(10_120 + extra, 5000, north_watts, south_watts)
+  run_night(edit bench)
   expect bench.fuel == 5000
 }
 
@@ -83,13 +71,13 @@ test "a run for the neighborhoods ends at the fuel reserve" (
 ) {
   site = each_with(small_site(), bedtime)
   var bench = village(12_000 + extra, 5000 + spare, north_watts, south_watts, site)
-  run_night(edit bench, 999)
+  run_night(edit bench)
   expect bench.fuel > 5000 - 167
 }
 
 test "the fuel reserve gets the clinic through a night that the battery couldn't" {
   var bench = village(1000, 5000, 1000, 1000)
-  run_night(edit bench, 999)
+  run_night(edit bench)
   expect bench.dark_minutes(clinic) == 0
 }
 
@@ -107,23 +95,9 @@ fn fuel_after_dark_day(battery_reserve: u32, neighborhoods: Switch) -> Int {
 
   for line in [north, south] { site.lines[line].usual_watts = 500 }
 
-  var bench = Bench { ..Bench.new(site), charge: 1000, fuel: 20_000 }
-  for line in [north, south] {
-    bench.meters[line] = Meter { state: neighborhoods, watts: 500 }
-  }
-
-  for minute in 8 * 60..32 * 60 {
-    bench.minute = u16(minute % 1440)
-    _ = bench.step()
-    var watts = bench.meters.sum(meter => if meter.state == :on { Int(meter.watts) } else { 0 })
-    if bench.is_generator_running {
-      watts -= 16_000
-      bench.fuel -= 100
-    }
-
-    bench.charge = u32(max(Int(bench.charge) - watts / 60, 0))
-  }
-
+  var bench = Bench(site, at(8), 1000, 20_000)
+  for line in [north, south] { bench.meters[line].state = neighborhoods }
+  _ = bench.run_for(24 * 60)
   bench.fuel
 }
 

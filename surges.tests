@@ -1,7 +1,7 @@
 // A restored line's own surge, which shows on its meter if readings come every few seconds.
 
 import random
-import ./bench { Bedtime, Bench, Night, each_with, mill, site_without_mill, small_site, south }
+import ./bench { Bedtime, Bench, at, each_with, mill, site_without_mill, small_site, south }
 import ./rationer { Orders }
 import ./site { Kind, Site }
 
@@ -14,33 +14,25 @@ fn with_mill(capacity: u32) -> Site {
 
 // Reads every 5 seconds for some hours. The first reading after a line is restored shows its
 // `starting_watts` on top.
-fn read_often(edit day: Night, hours: Int) -> List<Orders> {
-  var log = List<Orders>(), watt_seconds = 60 * day.watt_minutes
-  for tick in 1..=hours * 720 {
-    for at, line in day.site.lines {
-      is_starting = log.last() is some(orders) and orders.restore == at
-      day.bench.meters[at].watts = line.usual_watts
+fn read_often(edit bench: Bench, hours: Int) -> List<Orders> {
+  var log = List<Orders>()
+  for _ in 0..hours * 720 {
+    for index, line in bench.site.lines {
+      is_starting = log.last() is some(orders) and orders.restore == index
+      bench.meters[index].watts = line.usual_watts
         + if is_starting { line.starting_watts } else { 0 }
     }
 
-    log.push(day.bench.step(5))
-    if not log[log.size - 1].cuts.is_empty() { log.push(day.bench.step(0)) }
-
-    load = day.bench.meters.sum(meter => if meter.state == :on { Int(meter.watts) } else { 0 })
-    output = if day.bench.is_generator_running { day.site.generator.watts } else { 0 }
-    watt_seconds += 5 * (Int(day.bench.solar) + output - load)
-    watt_seconds = watt_seconds.clamp(0, 3600 * Int(day.site.battery.capacity_watt_hours))
-    day.bench.charge = u32(watt_seconds / 3600)
-    if tick % 12 == 0 { day.bench.minute += 1 }
+    log.append(bench.run(5))
   }
 
   log
 }
 
 test "a mill's surge doesn't cut it" {
-  var day = Night(with_mill(20_000), 16, 20_000, 0)
-  (day.bench.solar, day.bench.meters[mill].state) = (9000, :off)
-  log = read_often(edit day, 2)
+  var bench = Bench(with_mill(20_000), at(16), 20_000, 0)
+  (bench.solar, bench.meters[mill].state) = (9000, :off)
+  log = read_often(edit bench, 2)
   expect log.filter_map(orders => orders.restore) == [mill]
   expect log.all(orders => orders.cuts.is_empty())
 }
@@ -48,16 +40,16 @@ test "a mill's surge doesn't cut it" {
 test "a neighborhood's surge doesn't start the generator" {
   var site = site_without_mill()
   site.lines[south].starting_watts = 6000
-  var day = Night(site, 9, 6000, 50_000)
-  (day.bench.solar, day.bench.meters[south].state) = (5000, :off)
-  log = read_often(edit day, 1)
+  var bench = Bench(site, at(9), 6000, 50_000)
+  (bench.solar, bench.meters[south].state) = (5000, :off)
+  log = read_often(edit bench, 1)
   expect log.filter_map(orders => orders.restore) == [south]
   expect log.all(orders => orders.cuts.is_empty() and not orders.run_generator)
 }
 
 // It's 4 pm, and the battery stays full. The mill has just been restored, and draws 9 kW.
 fn with_mill_starting(capacity: u32) -> Bench {
-  var bench = Night(with_mill(capacity), 16, capacity, 0).bench
+  var bench = Bench(with_mill(capacity), at(16), capacity, 0)
   (bench.solar, bench.meters[mill].state) = (9000, :off)
   expect bench.step(60).restore == mill
   bench.meters[mill].watts = 9000
@@ -93,7 +85,7 @@ test "a surge that fits changes no order, and nothing that's learned" (
     site.lines[at].starting_watts = 300 * feeder.starting
   }
 
-  var steady = Night(site, 0, 0, 0).bench
+  var steady = Bench(site, at(0), 0, 0)
   var surging = copy steady, restored: Size? = none, since_restore = 0
   for _ in 0..500 {
     seconds = rng.below(if rng.below(4) == 0 { 600 } else { 15 })
@@ -103,8 +95,7 @@ test "a surge that fits changes no order, and nothing that's learned" (
 
     since_restore += seconds
     if restored is some(line) and since_restore < 30 {
-      load = steady.meters.sum(meter => if meter.state == :on { Int(meter.watts) } else { 0 })
-      room = max(steady.solar + 10_000 - load, 0)
+      room = max(steady.solar + 10_000 - steady.lit_watts(), 0)
       surging.meters[line].watts += u32(min(rng.below(site.lines[line].starting_watts + 1), room))
     }
 
@@ -133,7 +124,7 @@ test "a surge counts from the step that restored its line, even if the switch is
 }
 
 test "a surge on a line that's switched on by hand is taken as load" {
-  var bench = Night(with_mill(20_000), 16, 20_000, 0).bench
+  var bench = Bench(with_mill(20_000), at(16), 20_000, 0)
   (bench.solar, bench.meters[mill].watts) = (9000, 9000)
   expect bench.step(5).cuts == [mill]
 }
@@ -151,7 +142,7 @@ test "a surge isn't a line's last draw" {
 fn with_surge_on_generator(kind: Kind, fuel: u32) -> Bench {
   var site = Site { ..site_without_mill(), bedtime_minute: 22 * 60 }
   (site.lines[south].kind, site.lines[south].starting_watts) = (kind, 10_000)
-  var bench = Night(site, 21, 100_000, fuel).bench
+  var bench = Bench(site, at(21), 100_000, fuel)
   bench.meters[south].state = :off
   expect bench.step().run_generator
   expect bench.step(1800).restore == south
