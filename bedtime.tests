@@ -1,13 +1,10 @@
 // A site with a bedtime, which stores the evening, lights it first, and then keeps quiet.
 
-import ./bench { Bedtime, Bench, at, clinic, mill, north, site_without_mill, small_site, south }
+import ./bench {
+  Bedtime, Bench, at, clinic, mill, north, site_without_mill, small_site, south, with_bedtime,
+}
 import ./rationer { Orders, Rationer }
 import ./site { Site }
-
-// The evening time is 18:00, and the morning time is 8:00.
-fn with_bedtime(bedtime: u16? = at(22)) -> Site {
-  Site { ..site_without_mill(), bedtime_minute: bedtime }
-}
 
 test "a bedtime is at least an hour after the evening time, and is before the morning time" {
   _ = Rationer.new(with_bedtime(each(at(19), at(23, 59), at(0), at(7, 59))))
@@ -33,37 +30,13 @@ test "the bedtime isn't saved, and a history loads with or without one" {
 }
 
 fn bench_at(minute: u16, charge: u32, fuel: u32 = 0, site: Site = with_bedtime()) -> Bench {
-  Bench { ..Bench.new(site), minute, charge, fuel }
+  Bench(site, minute, charge, fuel)
 }
 
 // The orders for a new handle's first reading.
 fn first_orders(minute: u16, charge: u32, fuel: u32 = 0, site: Site = with_bedtime()) -> Orders {
   var bench = bench_at(minute, charge, fuel, site)
   bench.step()
-}
-
-// The times at which things were ordered.
-data Log {
-  cuts: List<(u16, Size)> = [],
-  restores: List<(u16, Size)> = [],
-  starts: List<u16> = [],
-  stops: List<u16> = [],
-}
-
-fn run_until_morning(edit bench: Bench) -> Log {
-  var log = Log {}, is_running = false
-  while bench.minute != at(8) {
-    now = bench.minute
-    for orders in bench.run() {
-      for line in orders.cuts { log.cuts.push((now, line)) }
-      if orders.restore is some(line) { log.restores.push((now, line)) }
-      if orders.run_generator and not is_running { log.starts.push(now) }
-      if is_running and not orders.run_generator { log.stops.push(now) }
-      is_running = orders.run_generator
-    }
-  }
-
-  log
 }
 
 test "from bedtime, the generator is started only for the clinic" {
@@ -74,7 +47,7 @@ test "from bedtime, the generator is started only for the clinic" {
 
 test "a run for the clinic doesn't go on for the neighborhoods" {
   var bench = Bench(with_bedtime(), at(22), 9999, 50_000)
-  log = run_until_morning(edit bench)
+  log = bench.run_until_morning()
   expect log.starts == [at(22)] and log.stops == [at(22, 30)]
   expect bench.dark_minutes(clinic) == 0
 }
@@ -138,15 +111,16 @@ test "the evening's shortfall is the whole night's" {
 
 test "a battery that's enough for the evening lights it, and the homes go dark at bedtime" {
   var bench = Bench(with_bedtime(), at(18), 24_100, 0)
-  expect run_until_morning(edit bench) == Log { cuts: [(at(22), north), (at(22), south)] }
+  log = bench.run_until_morning()
+  expect log.cuts == [(at(22), north), (at(22), south)] and log.restores == [] and log.starts == []
 }
 
 test "the generator charges the battery until bedtime, and the homes then take turns on it" {
   var bench = Bench(with_bedtime(), at(18), 17_000, 50_000)
-  log = run_until_morning(edit bench)
+  log = bench.run_until_morning()
   expect log.starts == [at(18)] and log.stops == [at(22)] and bench.fuel == 42_000
   expect log.cuts[..2] == [(at(22), north), (at(22), south)]
-  expect [north, south].all(home => log.restores.count(((_, line)) => line == home) > 1)
+  expect [north, south].all(home => log.restores_of(home).size > 1)
   expect bench.dark_minutes(clinic) == 0
 }
 

@@ -41,6 +41,11 @@ pub fn site_without_mill() -> Site {
   site
 }
 
+// The same with a bedtime. The evening time is 18:00, and the morning time is 8:00.
+pub fn with_bedtime(bedtime: u16? = at(22)) -> Site {
+  Site { ..site_without_mill(), bedtime_minute: bedtime }
+}
+
 pub data Bench {
   // The equipment as it really is. The rationer keeps its own copy.
   site: Site,
@@ -73,6 +78,10 @@ pub fn Bench.new(
   meters = site.lines.map(line => Meter { state: :on, watts: line.usual_watts })
   Bench { site, rationer: Rationer.new(site), meters, minute, charge, fuel }
 }
+
+// It's 10 pm, so each line needs 10 kWh until morning, and 2 kWh more are held in reserve. The
+// generator makes 4 kWh from 2 liters in an hour, and the last 5 liters are for the clinic.
+pub fn at_night(charge: u32, fuel: u32 = 0) -> Bench { Bench(small_site(), at(22), charge, fuel) }
 
 pub fn Bench.lit_watts(self) -> Int {
   @meters.sum(meter => if meter.state == :on { Int(meter.watts) } else { 0 })
@@ -127,12 +136,40 @@ pub fn Bench.run(edit self, seconds: u32 = 60) -> List<Orders> {
   orders
 }
 
-// Returns for how many of these minutes the generator was ordered.
-pub fn Bench.run_for(edit self, minutes: Int) -> Int {
-  var ordered_minutes = 0
+pub fn Bench.run_for(edit self, minutes: Int) -> Log {
+  var log = Log {}, is_ordered = false
   for _ in 0..minutes {
-    if @run().any(orders => orders.run_generator) { ordered_minutes += 1 }
+    now = @minute
+    given = @run()
+    if given.any(orders => orders.run_generator) { log.generator_minutes += 1 }
+    for orders in given {
+      for line in orders.cuts { log.cuts.push((now, line)) }
+      if orders.restore is some(line) { log.restores.push((now, line)) }
+      if orders.run_generator and not is_ordered { log.starts.push(now) }
+      if is_ordered and not orders.run_generator { log.stops.push(now) }
+      is_ordered = orders.run_generator
+      log.orders.push(orders)
+    }
   }
 
-  ordered_minutes
+  log
+}
+
+pub fn Bench.run_until_morning(edit self) -> Log {
+  @run_for((Int(@site.morning_minute) - @minute).floor_mod(1440))
+}
+
+// What was ordered, and at what time of day.
+pub data Log {
+  orders: List<Orders> = [],
+  cuts: List<(u16, Size)> = [],
+  restores: List<(u16, Size)> = [],
+  starts: List<u16> = [],
+  stops: List<u16> = [],
+  // The minutes in which the generator was ordered.
+  generator_minutes: Int = 0,
+}
+
+pub fn Log.restores_of(self, line: Int) -> List<u16> {
+  @restores.filter(((_, each)) => each == line).map(((minute, _)) => minute)
 }

@@ -1,7 +1,7 @@
 // What a switch that won't close may cost the rest of the village.
 
 import ./bench {
-  Bedtime, Bench, at, clinic, each_with, mill, north, site_without_mill, small_site, south,
+  Bedtime, Bench, Log, at, clinic, each_with, mill, north, site_without_mill, small_site, south,
 }
 import ./rationer { Orders }
 import ./site { Site, Switch }
@@ -13,19 +13,13 @@ fn with_broken(line: Size, site: Site, charge: u32, fuel: u32) -> Bench {
   bench
 }
 
-// The minutes at which things were ordered, counted from 10 pm.
-data Log { cuts: List<(Int, Size)> = [], tries: List<Int> = [], starts: List<Int> = [] }
-
-fn run(edit bench: Bench, minutes: Int) -> Log {
-  var log = Log {}, is_running = false
-  for minute in 0..minutes {
-    for orders in bench.run() {
-      expect log.tries.is_empty() == orders.faulty_lines.is_empty()
-      for line in orders.cuts { log.cuts.push((minute, line)) }
-      if orders.restore == bench.broken_line { log.tries.push(minute) }
-      if orders.run_generator and not is_running { log.starts.push(minute) }
-      is_running = orders.run_generator
-    }
+// Expects the switch to be reported from the reading after its first try.
+fn run_with_fault(edit bench: Bench, minutes: Int) -> Log {
+  log = bench.run_for(minutes)
+  var was_tried = false
+  for orders in log.orders {
+    expect was_tried != orders.faulty_lines.is_empty()
+    was_tried = was_tried or orders.restore == bench.broken_line
   }
 
   log
@@ -33,23 +27,25 @@ fn run(edit bench: Bench, minutes: Int) -> Log {
 
 test "a neighborhood is cut for the first try at a switch that won't close, and never again" {
   var bench = with_broken(south, site_without_mill(), 24_000, 0)
-  log = run(edit bench, 600)
-  expect log.cuts == [(29, north)]
-  expect log.tries.size > 1 and log.tries[0] == 29
+  log = run_with_fault(edit bench, 600)
+  expect log.cuts == [(at(22, 29), north)]
+  expect log.restores_of(south).size > 1 and log.restores_of(south)[0] == at(22, 29)
 }
 
 test "the generator isn't started again for a switch that won't close" {
   var bench = with_broken(south, site_without_mill(), 24_000, 50_000)
-  log = run(edit bench, 600)
-  expect log.starts == [0] and log.cuts == []
+  log = run_with_fault(edit bench, 600)
+  expect log.starts == [at(22)] and log.cuts == []
 }
 
 test "a clinic whose switch won't close keeps its turn" {
   var site = site_without_mill()
   site.battery.max_watts = 4500
   var bench = with_broken(clinic, site, 100_000, 0)
-  log = run(edit bench, 120)
-  expect log.tries == [0, 30, 60, 90] and log.cuts.map(((minute, _)) => minute) == log.tries
+  log = run_with_fault(edit bench, 120)
+  tries = log.restores_of(clinic)
+  expect tries == [at(22), at(22, 30), at(23), at(23, 30)]
+  expect log.cuts.map(((minute, _)) => minute) == tries
 }
 
 type Hundreds = u32 where it <= 30
@@ -99,7 +95,7 @@ fn for_others(orders: Orders, line: Int) -> Orders {
 
 test "a switch that has been seen on or locked out has room made for it again" {
   var bench = with_broken(south, site_without_mill(), 24_000, 0)
-  _ = run(edit bench, 70)
+  _ = run_with_fault(edit bench, 70)
   bench.meters[north].state = :locked_out
   bench.meters[south].state = each(Switch.on, Switch.locked_out)
   expect bench.ask(0).faulty_lines == []

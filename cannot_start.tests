@@ -17,10 +17,8 @@ fn with_pump(kind: Kind, starting_watts: u32, charge: u32, fuel: u32) -> Bench {
 
 test "the fuel reserve isn't burned for a pump that can't be started, and it's listed throughout" {
   var bench = with_pump(:essential, 12_000, 17_000, 5000)
-  for _ in 0..14 * 60 {
-    for orders in bench.run() {
-      expect orders is Orders { run_generator: false, too_large_lines: [2], .. }
-    }
+  for orders in bench.run_until_morning().orders {
+    expect orders is Orders { run_generator: false, too_large_lines: [2], .. }
   }
 }
 
@@ -32,7 +30,7 @@ test "no neighborhood is cut for a pump that can't be started" {
 
 test "no fuel is burned for a neighborhood that can't be started" {
   var bench = with_pump(:ordinary, 12_000, 31_000, 30_000)
-  expect bench.run_for(14 * 60) == 0
+  expect bench.run_for(14 * 60).generator_minutes == 0
 }
 
 // The shortfall, and whether the generator is ordered.

@@ -1,11 +1,5 @@
-import ./bench { Bench, clinic, mill, north, small_site, south }
+import ./bench { Bench, at_night, clinic, mill, north, small_site, south }
 import ./rationer { Orders }
-
-// It's 10 pm, and the village needs 32 kWh until morning, of which the clinic needs 10. The
-// generator makes 4 kWh from 2 liters in an hour, and the last 5 liters are for the clinic.
-fn at_night(charge: u32, fuel: u32) -> Bench {
-  Bench { ..Bench.new(), minute: 22 * 60, charge, fuel }
-}
 
 fn starts(charge: u32, fuel: u32) -> Bool {
   var bench = at_night(charge, fuel)

@@ -21,13 +21,13 @@ fn with_north_darker(starting_watts: u32) -> Bench {
 test "the generator isn't run for a neighborhood that it couldn't start beside a darker one" {
   var bench = with_north_darker(4000)
   expect not bench.step(0).run_generator
-  expect bench.run_for(14 * 60) == 0 and bench.dark_minutes(north) == 15 * 60
+  expect bench.run_for(14 * 60).generator_minutes == 0 and bench.dark_minutes(north) == 15 * 60
 }
 
 test "it runs all night for one that it can start" {
   var bench = with_north_darker(2000)
   expect bench.step(0).run_generator
-  expect bench.run_for(14 * 60) == 14 * 60 and bench.dark_minutes(south) == 5
+  expect bench.run_for(14 * 60).generator_minutes == 14 * 60 and bench.dark_minutes(south) == 5
 }
 
 test "it isn't run for two neighborhoods that have to take turns even with it" {
@@ -39,7 +39,7 @@ test "it isn't run for two neighborhoods that have to take turns even with it" {
 
   var bench = Bench(site, at(18), 100_000, 50_000)
   bench.meters[south].state = :off
-  expect bench.run_for(14 * 60) == 0
+  expect bench.run_for(14 * 60).generator_minutes == 0
   expect [north, south].all(home => bench.dark_minutes(home) == 420)
 }
 
@@ -132,7 +132,7 @@ test "it isn't started in a night that the battery and the inverter can carry" (
   watt_hours = 14 * site.lines.sum(line => Int(line.usual_watts))
   site.battery.capacity_watt_hours = u32(watt_hours + 2001 + 10 * extra)
   var bench = Bench(site, at(18), site.battery.capacity_watt_hours, 50_000)
-  expect bench.run_for(14 * 60) == 0
+  expect bench.run_for(14 * 60).generator_minutes == 0
 }
 
 // The clinic needs all that the site has in order to start, and a pump that's listed after it can
@@ -151,7 +151,7 @@ test "it's started for a clinic whose surge needs a battery too small for a char
   site.lines[clinic].starting_watts = 5000
   var bench = Bench(site, at(18), 0, 50_000)
   for edit meter in bench.meters { meter.state = :off }
-  expect bench.run_for(2) == 2 and bench.meters[clinic].state == :on
+  expect bench.run_for(2).generator_minutes == 2 and bench.meters[clinic].state == :on
 }
 
 // The inverter carries the clinic and one neighborhood, and the generator the other.
@@ -191,7 +191,7 @@ test "it isn't started for a neighborhood that's about to have room without it" 
   lit_home = Feeder { is_essential: false, draw: 2, starting: 0, is_on: true }
   clinic_line = Feeder { is_essential: true, draw: 0, starting: 2, is_on: false }
   var bench = village([home, lit_home, clinic_line], 2, 1, 50_000)
-  expect bench.run_for(60) == 0 and bench.meters.all(meter => meter.state == :on)
+  expect bench.run_for(60).generator_minutes == 0 and bench.meters.all(meter => meter.state == :on)
 }
 
 // On the reserve there's no shortest run, so an early start would only be stopped again.
@@ -204,7 +204,7 @@ test "it's started once for an essential line that needs it only when the others
   })
 
   var bench = village(feeders, 5, 3, 5000)
-  expect bench.run_for(2) == 0 and bench.run_for(60) == 2
+  expect bench.run_for(2).generator_minutes == 0 and bench.run_for(60).generator_minutes == 2
   expect bench.meters[3].state == :on
 }
 

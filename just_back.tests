@@ -1,10 +1,10 @@
 // A neighborhood's ten minutes, for which it's kept on once the library has restored it.
 
-import ./bench { Bench, at, clinic, mill, north, site_without_mill, small_site, south }
+import ./bench {
+  Bench, at, clinic, mill, north, site_without_mill, small_site, south, with_bedtime,
+}
 import ./rationer { Orders }
 import ./site { Site, Switch }
-
-fn with_bedtime() -> Site { Site { ..site_without_mill(), bedtime_minute: at(22) } }
 
 fn with_homes_off(minute: u16, charge: u32, site: Site = site_without_mill()) -> Bench {
   var bench = Bench { ..Bench.new(site), minute, charge }

@@ -1,7 +1,4 @@
-import ./bench { Bench, clinic, mill, north, small_site, south }
-
-// It's 10 pm, so each line needs 10 kWh until morning, and 2 kWh more are held in reserve.
-fn at_night(charge: u32) -> Bench { Bench { ..Bench.new(), minute: 22 * 60, charge } }
+import ./bench { Bench, at_night, clinic, mill, north, small_site, south }
 
 fn cuts_at_night(charge: u32) -> List<Size> {
   var bench = at_night(charge)
