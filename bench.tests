@@ -2,7 +2,7 @@
 // time pass with `run`.
 
 import ./rationer { Orders, Rationer }
-import ./site { Battery, Generator, Line, Meter, Reading, Site }
+import ./site { Battery, Generator, Kind, Line, Meter, Reading, Site }
 
 pub const clinic = 0
 pub const north = 1
@@ -46,6 +46,41 @@ pub fn with_bedtime(bedtime: u16? = at(22)) -> Site {
   Site { ..site_without_mill(), bedtime_minute: bedtime }
 }
 
+// The usual draw and the `starting_watts` of each of the small site's lines, in steps of 100 W and
+// of 300 W.
+pub type Sizes = [(Steps, Steps); 4]
+pub type Steps = u32 where it <= 30
+
+pub fn small_site_of(sizes: Sizes) -> Site {
+  var site = small_site()
+  for line, (draw, starting) in sizes {
+    (site.lines[line].usual_watts, site.lines[line].starting_watts) = (100 * draw, 300 * starting)
+  }
+
+  site
+}
+
+// A line, and the state of its switch.
+pub data Feeder {
+  kind: Kind,
+  watts: u32,
+  starting_watts: u32,
+  is_on: Bool = false,
+  is_stuck: Bool = false,
+}
+
+// The small site's equipment, with these lines.
+pub fn site_of(feeders: [Feeder]) -> Site {
+  lines = List.filled_by(feeders.size, line => Line {
+    id: u32(line),
+    kind: feeders[line].kind,
+    usual_watts: feeders[line].watts,
+    starting_watts: feeders[line].starting_watts,
+  })
+
+  Site { ..small_site(), lines }
+}
+
 pub data Bench {
   // The equipment as it really is. The rationer keeps its own copy.
   site: Site,
@@ -61,6 +96,8 @@ pub data Bench {
   is_generator_dead: Bool = false,
   // A line whose switch never closes.
   broken_line: Size? = none,
+  // Lines whose switches never open.
+  stuck_lines: List<Size> = [],
   // What the clock and the gauges are too coarse to show, so that nothing is lost to rounding. The
   // last two are in 3,600ths of a watt-hour and of a milliliter.
   odd_seconds: Int = 0,
@@ -83,8 +120,35 @@ pub fn Bench.new(
 // generator makes 4 kWh from 2 liters in an hour, and the last 5 liters are for the clinic.
 pub fn at_night(charge: u32, fuel: u32 = 0) -> Bench { Bench(small_site(), at(22), charge, fuel) }
 
-pub fn Bench.lit_watts(self) -> Int {
-  @meters.sum(meter => if meter.state == :on { Int(meter.watts) } else { 0 })
+// The battery is full, and so large that only power can be short.
+pub fn with_ample_battery(
+  feeders: [Feeder],
+  minute: u16,
+  fuel: u32,
+  inverter_watts: u32 = 10_000,
+  generator_watts: u32 = 4000,
+) -> Bench {
+  var site = site_of(feeders)
+  (site.battery.capacity_watt_hours, site.battery.max_watts) = (1_000_000, inverter_watts)
+  site.generator.watts = generator_watts
+  var bench = Bench(site, minute, 1_000_000, fuel)
+  for line, feeder in feeders {
+    if not feeder.is_on { bench.meters[line].state = :off }
+    if feeder.is_stuck { bench.stuck_lines.push(line) }
+  }
+
+  bench
+}
+
+pub fn Bench.lit_watts(self) -> Int { @lit_watts_of(_ => true) }
+
+pub fn Bench.lit_watts_of(self, is_counted: fn(Size) -> Bool) -> Int {
+  var watts = 0
+  for line, meter in @meters {
+    if meter.state == :on and is_counted(line) { watts += meter.watts }
+  }
+
+  watts
 }
 
 // Takes a reading after some time, and leaves the switches and the generator alone.
@@ -105,7 +169,10 @@ pub fn Bench.ask(edit self, seconds: u32) -> Orders {
 // Takes a reading after some time, and carries out the orders. The clock and the gauges stay put.
 pub fn Bench.step(edit self, seconds: u32 = 60) -> Orders {
   orders = @ask(seconds)
-  for line in orders.cuts { @meters[line].state = :off }
+  for line in orders.cuts {
+    if not @stuck_lines.has(line) { @meters[line].state = :off }
+  }
+
   if orders.restore is some(line) and orders.restore != @broken_line { @meters[line].state = :on }
   @is_generator_running = orders.run_generator and not @is_generator_dead
   orders

@@ -1,7 +1,8 @@
 // What a switch that won't close may cost the rest of the village.
 
 import ./bench {
-  Bedtime, Bench, Log, at, clinic, each_with, mill, north, site_without_mill, small_site, south,
+  Bedtime, Bench, Log, Sizes, at, clinic, each_with, mill, north, site_without_mill, small_site,
+  small_site_of, south,
 }
 import ./rationer { Orders }
 import ./site { Site, Switch }
@@ -48,25 +49,18 @@ test "a clinic whose switch won't close keeps its turn" {
   expect log.cuts.map(((minute, _)) => minute) == tries
 }
 
-type Hundreds = u32 where it <= 30
 type Kilo = u32 where it <= 60
 type Hour = Int where 0 <= it < 24
 
-data Feeder { draw: Hundreds, starting: Hundreds }
-
 test "a neighborhood or mill that won't close costs the others no more than if it were locked out" (
-  feeders: [Feeder; 4],
+  sizes: Sizes,
   is_mill: Bool,
   hour: Hour,
   kilowatt_hours: Kilo,
   liters: Kilo,
   bedtime: Bedtime,
 ) {
-  var site = each_with(small_site(), bedtime)
-  for at, feeder in feeders {
-    site.lines[at].usual_watts = 100 * feeder.draw
-    site.lines[at].starting_watts = 300 * feeder.starting
-  }
+  site = each_with(small_site_of(sizes), bedtime)
 
   // The fault is found in sunshine that has room for every line.
   line = if is_mill { mill } else { south }

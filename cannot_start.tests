@@ -1,6 +1,9 @@
 // A dark line that the site can't start, which is planned for as if it were locked out.
 
-import ./bench { Bedtime, Bench, at, each_with, mill, north, site_without_mill, small_site, south }
+import ./bench {
+  Bedtime, Bench, Sizes, at, each_with, mill, north, site_without_mill, small_site, small_site_of,
+  south,
+}
 import ./rationer { Orders }
 import ./site { Kind, Line }
 
@@ -61,11 +64,9 @@ type Hundreds = u32 where it <= 30
 type Kilo = u32 where it <= 60
 type Hour = Int where 0 <= it < 24
 
-data Feeder { draw: Hundreds, starting: Hundreds }
-
 // South is too large for the site, or would need the generator and has no fuel that it may burn.
 test "a line that can't be started costs the others no more than if it were locked out" (
-  feeders: [Feeder; 4],
+  sizes: Sizes,
   is_essential: Bool,
   has_fuel: Bool,
   excess: Kilo,
@@ -75,12 +76,7 @@ test "a line that can't be started costs the others no more than if it were lock
   liters: Kilo,
   bedtime: Bedtime,
 ) {
-  var site = each_with(small_site(), bedtime)
-  for at, feeder in feeders {
-    site.lines[at].usual_watts = 100 * feeder.draw
-    site.lines[at].starting_watts = 300 * feeder.starting
-  }
-
+  var site = each_with(small_site_of(sizes), bedtime)
   supply = 200 * sun + 10_000 + if has_fuel { 4000 } else { 0 }
   site.lines[south].kind = if is_essential { :essential } else { :ordinary }
   site.lines[south].starting_watts = supply + 1 + 50 * excess - site.lines[south].usual_watts

@@ -1,6 +1,8 @@
 // Nights with a battery that's too small for them, when fuel is wasted unless it lights someone.
 
-import ./bench { Bedtime, Bench, at, clinic, each_with, north, site_without_mill, south }
+import ./bench {
+  Bedtime, Bench, Feeder, at, clinic, each_with, north, site_of, site_without_mill, south,
+}
 import ./rationer { Orders }
 import ./site { Line, Site }
 
@@ -28,14 +30,17 @@ data Home { draw: Hundreds, starting: Kilo }
 
 // With the generator, the site could start any line beside all the others. So a neighborhood that
 // stays dark does so for lack of energy.
-fn village(homes: [Home], clinic_watts: u32, kilowatt_hours: u32) -> Site {
-  var site = site_without_mill()
-  site.lines = [Line { id: 99, kind: :essential, usual_watts: clinic_watts, starting_watts: 0 }]
-  for at, home in homes {
-    (usual_watts, starting_watts) = (100 * home.draw, 200 * home.starting)
-    site.lines.push(Line { id: u32(at), kind: :ordinary, usual_watts, starting_watts })
+fn site_for(homes: [Home], clinic_watts: u32, kilowatt_hours: u32) -> Site {
+  var feeders: List<Feeder> = [Feeder { kind: :essential, watts: clinic_watts, starting_watts: 0 }]
+  for home in homes {
+    feeders.push(Feeder {
+      kind: :ordinary,
+      watts: 100 * home.draw,
+      starting_watts: 200 * home.starting,
+    })
   }
 
+  var site = site_of(feeders)
   peak_watts = site.lines.sum(line => Int(line.usual_watts))
     + (site.lines.map(line => line.starting_watts).max() else 0)
   site.battery.max_watts = u32(max(peak_watts - 4000, 1000))
@@ -89,7 +94,7 @@ test "the generator isn't started or kept running without work, or a line to bri
   liters: Kilo,
   bedtime: Bedtime,
 ) {
-  site = village(homes, if has_clinic { 1000 } else { 0 }, kilowatt_hours)
+  site = site_for(homes, if has_clinic { 1000 } else { 0 }, kilowatt_hours)
   expect_no_idle_runs(each_with(site, bedtime), liters)
 }
 
@@ -104,7 +109,7 @@ test "the generator isn't started for homes that are being cut for lack of energ
 // there's too little to bring one back.
 test "the generator isn't started for a home that's about to be cut along with a larger one" {
   small = Home { draw: 23, starting: 0 }
-  expect_no_idle_runs(village([small, small, Home { draw: 24, starting: 20 }], 1000, 13), 16)
+  expect_no_idle_runs(site_for([small, small, Home { draw: 24, starting: 20 }], 1000, 13), 16)
 }
 
 // The first of these has 16 Wh to spare beyond the fuel that would be burned during its rest.
@@ -114,7 +119,7 @@ test "the generator isn't started for a line whose energy it would burn before t
     Home { draw: 2, starting: 0 },
     Home { draw: 3, starting: 0 },
   ]
-  expect_no_idle_runs(village(homes, 0, 0), 2)
+  expect_no_idle_runs(site_for(homes, 0, 0), 2)
 }
 
 // It's 10 pm, and the battery is full. The clinic and the reserve leave 8 kWh of it, each
@@ -172,7 +177,7 @@ test "the generator doesn't idle through a neighborhood's ten minutes" {
     Home { draw: 17, starting: 15 },
     Home { draw: 3, starting: 0 },
   ]
-  expect_no_idle_runs(village(homes, 0, 22), 14)
+  expect_no_idle_runs(site_for(homes, 0, 22), 14)
 }
 
 // Only with all the fuel counted is there an hour's energy for the largest, which the smallest then
@@ -183,7 +188,7 @@ test "the generator isn't started for a neighborhood that will have to wait for 
     Home { draw: 30, starting: 0 },
     Home { draw: 14, starting: 0 },
   ]
-  expect_no_idle_runs(village(homes, 0, 0), 1)
+  expect_no_idle_runs(site_for(homes, 0, 0), 1)
 }
 
 test "a generator that has failed is tried again for a neighborhood that needs its fuel" {

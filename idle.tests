@@ -1,6 +1,6 @@
 // The generator is run for power only if some line is the better for it.
 
-import ./bench { Bench, at, clinic, north, site_without_mill, south }
+import ./bench { Bench, Feeder, at, clinic, north, site_without_mill, south, with_ample_battery }
 import ./rationer { Orders }
 import ./site { Line }
 
@@ -43,41 +43,27 @@ test "it isn't run for two neighborhoods that have to take turns even with it" {
   expect [north, south].all(home => bench.dark_minutes(home) == 420)
 }
 
-type Kilowatts = u32 where it <= 8
+fn ordinary(watts: u32, starting_watts: u32, is_on: Bool = false) -> Feeder {
+  Feeder { kind: :ordinary, watts, starting_watts, is_on }
+}
 
-data Feeder { is_essential: Bool, draw: Kilowatts, starting: Kilowatts, is_on: Bool }
-
-// It's 6 pm, and the battery is so large that no run is for charging.
-fn village(feeders: [Feeder], inverter: Kilowatts, generator: Kilowatts, fuel: u32) -> Bench {
-  var site = site_without_mill()
-  (site.battery.capacity_watt_hours, site.battery.max_watts) = (1_000_000, 1000 * inverter)
-  site.generator.watts = 1000 * generator
-  site.lines = List.filled_by(feeders.size, at => Line {
-    id: u32(at),
-    kind: if feeders[at].is_essential { :essential } else { :ordinary },
-    usual_watts: 500 * feeders[at].draw,
-    starting_watts: 1000 * feeders[at].starting,
-  })
-
-  var bench = Bench(site, at(18), 1_000_000, fuel)
-  for at, feeder in feeders {
-    if not feeder.is_on { bench.meters[at].state = :off }
-  }
-
-  bench
+fn essential(watts: u32, starting_watts: u32, is_on: Bool = false) -> Feeder {
+  Feeder { kind: :essential, watts, starting_watts, is_on }
 }
 
 // Whether the next reading gives a dark line the 30 minutes' lead that it needs to take a place.
 fn is_turn_due(bench: Bench) -> Bool {
-  lines = List.filled_by(bench.meters.size, at => (bench.meters[at].state, bench.dark_minutes(at)))
+  lines =
+    List.filled_by(bench.meters.size, line => (bench.meters[line].state, bench.dark_minutes(line)))
   lines.any(((state, minutes)) => state == :off and lines.has((:on, minutes + 1 - 30)))
 }
 
 // It has work while the load, or the surge of a line that's restored, is more than the inverter
 // gives. It may wait for that through a line's rest and the other lines' turns, and a run that has
 // had work may finish its half hour. So may one that a new turn overtakes while it's starting.
-fn expect_runs_have_work(feeders: [Feeder], inverter: Kilowatts, generator: Kilowatts) {
-  var bench = village(feeders, inverter, generator, each(u32(50_000), 5000))
+fn expect_runs_have_work(feeders: [Feeder], inverter_watts: u32, generator_watts: u32) {
+  fuel = each(u32(50_000), 5000)
+  var bench = with_ample_battery(feeders, at(18), fuel, inverter_watts, generator_watts)
   var run_minutes = 0, idle_minutes = 0, has_worked = false
   for _ in 0..4 * 60 {
     is_overtaken = run_minutes == 1 and is_turn_due(bench)
@@ -88,8 +74,9 @@ fn expect_runs_have_work(feeders: [Feeder], inverter: Kilowatts, generator: Kilo
       continue
     }
 
-    starting = orders.filter_map(each => each.restore).sum(at => 1000 * Int(feeders[at].starting))
-    is_working = bench.lit_watts() + starting > 1000 * inverter
+    starting =
+      orders.filter_map(each => each.restore).sum(line => Int(feeders[line].starting_watts))
+    is_working = bench.lit_watts() + starting > inverter_watts
     (run_minutes, has_worked) = (run_minutes + 1, has_worked or is_working or is_overtaken)
     idle_minutes = if is_working or (has_worked and run_minutes <= 30) {
       0
@@ -101,24 +88,27 @@ fn expect_runs_have_work(feeders: [Feeder], inverter: Kilowatts, generator: Kilo
   }
 }
 
+type Steps = u32 where it <= 8
+
 test "whatever the site's sizes, every run carries a line or brings one back" (
-  feeders: [Feeder; 4],
-  inverter: Kilowatts,
-  generator: Kilowatts,
+  lines: [(Bool, Steps, Steps, Bool); 4],
+  inverter: Steps,
+  generator: Steps,
 ) {
-  expect_runs_have_work(feeders, inverter, generator)
+  feeders = lines.map(((is_essential, draw, starting, is_on)) => Feeder {
+    kind: if is_essential { :essential } else { :ordinary },
+    watts: 500 * draw,
+    starting_watts: 1000 * starting,
+    is_on,
+  })
+
+  expect_runs_have_work(feeders, 1000 * inverter, 1000 * generator)
 }
 
 // The first home needs it in one home's place. A minute later, the second may take two places.
 test "a run that a new turn overtakes ends with its half hour" {
-  feeders = [(2, 1), (0, 3), (3, 0), (2, 1)].map(((draw, starting)) => Feeder {
-    is_essential: false,
-    draw: u32(draw),
-    starting: u32(starting),
-    is_on: false,
-  })
-
-  expect_runs_have_work(feeders, 3, 1)
+  feeders = [ordinary(1000, 1000), ordinary(0, 3000), ordinary(1500, 0), ordinary(1000, 1000)]
+  expect_runs_have_work(feeders, 3000, 1000)
 }
 
 type Tens = u32 where it <= 50
@@ -139,8 +129,8 @@ test "it isn't started in a night that the battery and the inverter can carry" (
 // do without the generator.
 test "it's started for the clinic only if the pump isn't about to take the room" {
   (seconds, is_in_time) = each((29, true), (30, false))
-  clinic_line = Feeder { is_essential: true, draw: 4, starting: 2, is_on: false }
-  var bench = village([clinic_line, Feeder { ..clinic_line, draw: 1, starting: 0 }], 2, 2, 50_000)
+  feeders = [essential(2000, 2000), essential(500, 0)]
+  var bench = with_ample_battery(feeders, at(18), 50_000, 2000, 2000)
   expect bench.step(u32(seconds)).run_generator == is_in_time
   expect (bench.step(30).restore == clinic) == is_in_time
 }
@@ -187,33 +177,23 @@ test "a start waits for the neighborhood that comes back first, unless both woul
 
 // The clinic takes the lit home's place, and that leaves room for the dark one.
 test "it isn't started for a neighborhood that's about to have room without it" {
-  home = Feeder { is_essential: false, draw: 1, starting: 1, is_on: false }
-  lit_home = Feeder { is_essential: false, draw: 2, starting: 0, is_on: true }
-  clinic_line = Feeder { is_essential: true, draw: 0, starting: 2, is_on: false }
-  var bench = village([home, lit_home, clinic_line], 2, 1, 50_000)
+  feeders = [ordinary(500, 1000), ordinary(1000, 0, is_on: true), essential(0, 2000)]
+  var bench = with_ample_battery(feeders, at(18), 50_000, 2000, 1000)
   expect bench.run_for(60).generator_minutes == 0 and bench.meters.all(meter => meter.state == :on)
 }
 
 // On the reserve there's no shortest run, so an early start would only be stopped again.
 test "it's started once for an essential line that needs it only when the others are back" {
-  feeders = [(2, 0), (3, 0), (5, 5), (0, 3)].map(((draw, starting)) => Feeder {
-    is_essential: true,
-    draw: u32(draw),
-    starting: u32(starting),
-    is_on: false,
-  })
-
-  var bench = village(feeders, 5, 3, 5000)
+  feeders = [essential(1000, 0), essential(1500, 0), essential(2500, 5000), essential(0, 3000)]
+  var bench = with_ample_battery(feeders, at(18), 5000, 5000, 3000)
   expect bench.run_for(2).generator_minutes == 0 and bench.run_for(60).generator_minutes == 2
   expect bench.meters[3].state == :on
 }
 
 // There's a reading after the cut, and the generator may be running by then.
 test "it's started for the clinic while the pump has to wait for a cut" {
-  clinic_line = Feeder { is_essential: true, draw: 4, starting: 2, is_on: false }
-  pump = Feeder { ..clinic_line, draw: 1, starting: 0 }
-  home = Feeder { is_essential: false, draw: each(4, 5), starting: 0, is_on: true }
-  var bench = village([clinic_line, pump, home], 2, 2, 50_000)
+  feeders = [essential(2000, 2000), essential(500, 0), ordinary(each(2000, 2500), 0, is_on: true)]
+  var bench = with_ample_battery(feeders, at(18), 50_000, 2000, 2000)
   expect bench.run()[1].restore == clinic
 }
 
@@ -231,8 +211,8 @@ test "it's started so that the clinic needn't take a place, unless that's about 
 
 // The two small homes lack power together, and the third went off drawing more than the site has.
 test "it isn't started for a neighborhood that its last draw keeps from starting" {
-  home = Feeder { is_essential: false, draw: 5, starting: 0, is_on: false }
-  var bench = village([home, home, Feeder { ..home, draw: 1, is_on: true }], 4, 4, 50_000)
+  feeders = [ordinary(2500, 0), ordinary(2500, 0), ordinary(500, 0, is_on: true)]
+  var bench = with_ample_battery(feeders, at(18), 50_000, 4000, 4000)
   bench.meters[2].watts = 9000
   expect bench.step().cuts == [2]
   expect not bench.step(0).run_generator

@@ -16,7 +16,8 @@ fn run_night(edit bench: Bench, dies_at: Int = 999) {
   }
 }
 
-fn village(
+// It's 10 pm, and the neighborhoods draw this much, whatever is expected of them.
+fn with_homes_drawing(
   charge: u32,
   fuel: u32,
   north_watts: u32,
@@ -38,7 +39,7 @@ test "a battery that could carry the clinic until morning does, whatever else go
   bedtime: Bedtime,
 ) {
   site = each_with(small_site(), bedtime)
-  var bench = village(10_120 + extra, fuel, north_watts, south_watts, site)
+  var bench = with_homes_drawing(10_120 + extra, fuel, north_watts, south_watts, site)
   run_night(edit bench, dies_at)
   expect bench.dark_minutes(clinic) == 0 and bench.charge > 0
 }
@@ -46,7 +47,7 @@ test "a battery that could carry the clinic until morning does, whatever else go
 // The battery and the generator have 33 kWh between them, and the night needs 32.
 test "nobody goes dark if the battery and the spare fuel are enough" {
   charge = each(u32(13_000), 20_000, 33_000)
-  var bench = village(charge, 5500 + (33_000 - charge) / 2, 1000, 1000)
+  var bench = with_homes_drawing(charge, 5500 + (33_000 - charge) / 2, 1000, 1000)
   run_night(edit bench)
   expect [clinic, north, south].all(line => bench.dark_minutes(line) == 0)
 }
@@ -56,7 +57,7 @@ test "the fuel reserve is left alone while the battery can carry the clinic" (
   north_watts: Draw,
   south_watts: Draw,
 ) {
-  var bench = village(10_120 + extra, 5000, north_watts, south_watts)
+  var bench = with_homes_drawing(10_120 + extra, 5000, north_watts, south_watts)
   run_night(edit bench)
   expect bench.fuel == 5000
 }
@@ -70,13 +71,13 @@ test "a run for the neighborhoods ends at the fuel reserve" (
   bedtime: Bedtime,
 ) {
   site = each_with(small_site(), bedtime)
-  var bench = village(12_000 + extra, 5000 + spare, north_watts, south_watts, site)
+  var bench = with_homes_drawing(12_000 + extra, 5000 + spare, north_watts, south_watts, site)
   run_night(edit bench)
   expect bench.fuel > 5000 - 167
 }
 
 test "the fuel reserve gets the clinic through a night that the battery couldn't" {
-  var bench = village(1000, 5000, 1000, 1000)
+  var bench = with_homes_drawing(1000, 5000, 1000, 1000)
   run_night(edit bench)
   expect bench.dark_minutes(clinic) == 0
 }

@@ -1,7 +1,7 @@
 // What the generator's power does for lines of any size. It's noon on a dark day, with a full
 // battery, so energy is never short. The inverter gives 10 kW, and the generator 4 kW more.
 
-import ./bench { Bench, small_site }
+import ./bench { Feeder, at, with_ample_battery }
 import ./site { Kind, Line, Meter }
 
 const most_watts = 14_000
@@ -10,54 +10,30 @@ type Kilowatts = u32 where it <= 15
 type Draw = u32 where it <= 2 * most_watts
 type Lag = Int where 0 <= it <= 2
 
-data Feeder { kind: Kind, draw: Kilowatts, starting: Kilowatts, is_on: Bool, is_stuck: Bool }
+// A line's kind, its draw and its `starting_watts`, and whether it's on and whether it's stuck.
+type Drawn = (Kind, Kilowatts, Kilowatts, Bool, Bool)
 
-fn Feeder.surge_watts(self) -> Int { 1000 * (@draw + @starting) }
-
-fn village(feeders: [Feeder], fuel: u32) -> Bench {
-  var site = small_site()
-  site.battery.capacity_watt_hours = 1_000_000
-  site.lines = List.filled_by(feeders.size, at => Line {
-    id: u32(at),
-    kind: feeders[at].kind,
-    usual_watts: 1000 * feeders[at].draw,
-    starting_watts: 1000 * feeders[at].starting,
-  })
-
-  meters = feeders.map(feeder => Meter {
-    state: if feeder.is_on { :on } else { :off },
-    watts: 1000 * feeder.draw,
-  })
-
-  Bench { ..Bench.new(site), meters, charge: 1_000_000, fuel }
-}
-
-// A switch that's stuck stays on once it's on.
-fn run_a_minute(edit bench: Bench, feeders: [Feeder]) {
-  before = copy bench.meters
-  _ = bench.step()
-  for at, feeder in feeders {
-    if feeder.is_stuck and before[at].state == :on { bench.meters[at].state = :on }
-  }
+fn feeder_of(drawn: Drawn) -> Feeder {
+  (kind, draw, starting, is_on, is_stuck) = drawn
+  Feeder { kind, watts: 1000 * draw, starting_watts: 1000 * starting, is_on, is_stuck }
 }
 
 // Essential lines may have the last 5 liters, and ordinary lines may not.
-test "no line stays dark, or overloaded, if the generator could carry it" (feeders: [Feeder; 4]) {
+test "no line stays dark, or overloaded, if the generator could carry it" (drawn: [Drawn; 4]) {
+  feeders = drawn.map(feeder_of)
   (fuel, least) = each((50_000, Kind.ordinary), (5000, Kind.essential))
-  var bench = village(feeders, u32(fuel))
-  for _ in 0..20 { run_a_minute(edit bench, feeders) }
+  var bench = with_ample_battery(feeders, at(12), u32(fuel))
+  for _ in 0..20 { _ = bench.step() }
 
-  var lit_watts = 0
-  for at, meter in bench.meters {
-    is_firm = feeders[at].is_stuck or feeders[at].kind.importance >= least.importance
-    if meter.state == :on and is_firm { lit_watts += meter.watts }
-  }
+  firm_watts = bench.lit_watts_of(
+    line => feeders[line].is_stuck or feeders[line].kind.importance >= least.importance
+  )
 
-  for at, feeder in feeders {
+  for line, feeder in feeders {
     if feeder.kind.importance < least.importance { continue }
-    if bench.meters[at].state == :off {
-      expect lit_watts + feeder.surge_watts() > most_watts
-    } else if 10_000 < lit_watts <= most_watts {
+    if bench.meters[line].state == :off {
+      expect firm_watts + feeder.watts + feeder.starting_watts > most_watts
+    } else if 10_000 < firm_watts <= most_watts {
       expect bench.is_generator_running
     }
   }
@@ -66,11 +42,12 @@ test "no line stays dark, or overloaded, if the generator could carry it" (feede
 // The line draws anything that its meter could show, whatever was expected of it. A line rests for
 // 5 minutes before it's restored, and the shortest run is 30.
 test "the generator is only started to bring a line back, and doesn't run on without it" (
-  feeder: Feeder,
+  drawn: Drawn,
   draw: Draw,
 ) {
-  clinic = Feeder { kind: :essential, draw: 1, starting: 0, is_on: true, is_stuck: false }
-  var bench = village([clinic, feeder], each(u32(50_000), 5000))
+  clinic = Feeder { kind: :essential, watts: 1000, starting_watts: 0, is_on: true }
+  feeder = Feeder { ..feeder_of(drawn), is_stuck: false }
+  var bench = with_ample_battery([clinic, feeder], at(12), each(u32(50_000), 5000))
   bench.meters[1].watts = draw
 
   var has_restored = false, unused_minutes = 0
@@ -90,9 +67,9 @@ test "a line that overloads the site whenever it's on costs the others little" (
   excess: u32,
   lag: Lag,
 ) {
-  sound = Feeder { kind: :ordinary, draw: 1, starting: 2, is_on: true, is_stuck: false }
+  sound = Feeder { kind: :ordinary, watts: 1000, starting_watts: 2000, is_on: true }
   feeders = [Feeder { ..sound, kind }, Feeder { ..sound, kind: :essential }, sound, sound]
-  var bench = village(feeders, 0), minutes_on = 0
+  var bench = with_ample_battery(feeders, at(12), 0), minutes_on = 0
   for _ in 0..300 {
     minutes_on = if bench.meters[0].state == :on { minutes_on + 1 } else { 0 }
     bench.meters[0].watts = if minutes_on > lag { excess.saturating_add(10_001) } else { 1000 }

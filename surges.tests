@@ -1,7 +1,9 @@
 // A restored line's own surge, which shows on its meter if readings come every few seconds.
 
 import random
-import ./bench { Bedtime, Bench, at, each_with, mill, site_without_mill, small_site, south }
+import ./bench {
+  Bedtime, Bench, Sizes, at, each_with, mill, site_without_mill, small_site, small_site_of, south,
+}
 import ./rationer { Orders }
 import ./site { Kind, Site }
 
@@ -68,23 +70,15 @@ test "a reading that shows an overload counts in full" {
   expect bench.step(5).cuts == if is_overload { [mill] } else { [] }
 }
 
-type Hundreds = u32 where it <= 30
-
-data Feeder { draw: Hundreds, starting: Hundreds }
-
 // The weather and the charge jump about, so lines often come back. One bench's meters show some of
 // each surge for 30 seconds, as far as the panels and the inverter have room for it.
 test "a surge that fits changes no order, and nothing that's learned" (
-  feeders: [Feeder; 4],
+  sizes: Sizes,
   bedtime: Bedtime,
   seed: u64,
 ) {
-  var site = each_with(small_site(), bedtime), rng = random.new(seed)
-  for at, feeder in feeders {
-    site.lines[at].usual_watts = 100 * feeder.draw
-    site.lines[at].starting_watts = 300 * feeder.starting
-  }
-
+  site = each_with(small_site_of(sizes), bedtime)
+  var rng = random.new(seed)
   var steady = Bench(site, at(0), 0, 0)
   var surging = copy steady, restored: Size? = none, since_restore = 0
   for _ in 0..500 {
