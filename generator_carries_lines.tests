@@ -1,8 +1,52 @@
-// What the generator's power does for lines of any size. It's noon on a dark day, with a full
+// The generator is run for the lines that need its power. It's noon on a dark day, with a full
 // battery, so energy is never short. The inverter gives 10 kW, and the generator 4 kW more.
 
-import ./bench { Feeder, at, with_ample_battery }
+import ./bench { Bench, Feeder, at, clinic, north, small_site, south, with_ample_battery }
+import ./rationer { Orders }
 import ./site { Kind, Line, Meter }
+
+test "it's started for a surge that the inverter can't take alone, if it makes the difference" {
+  (starting_watts, helps) = each((11_000, true), (11_001, false))
+  var site = small_site()
+  site.lines[north].starting_watts = u32(starting_watts)
+  var bench = Bench { ..Bench.new(site), fuel: 50_000 }
+  bench.meters[north].state = :off
+  orders = bench.step()
+  expect orders.run_generator == helps and orders.restore is none
+  expect (bench.step().restore == north) == helps
+}
+
+test "it's started for the clinic's surge, even beside a pump that it could never start" {
+  var site = small_site()
+  site.lines[clinic].starting_watts = 10_000
+  (site.lines[south].kind, site.lines[south].starting_watts) = (:essential, 15_000)
+  var bench = Bench { ..Bench.new(site), fuel: 50_000 }
+  for line in [clinic, south] { bench.meters[line].state = :off }
+  expect bench.step().run_generator
+  expect bench.step().restore == clinic
+}
+
+test "the fuel reserve isn't burned for a stalled pump that's too much even for the generator" {
+  var site = small_site()
+  site.lines[south].kind = :essential
+  var bench = Bench { ..Bench.new(site), fuel: 5000 }
+  bench.meters[south].watts = 20_000
+  for _ in 0..120 { expect not bench.step().run_generator }
+  expect bench.meters[clinic].state == :on
+}
+
+test "an overload starts it straight after the cuts" {
+  var bench = Bench { ..Bench.new(), fuel: 50_000 }
+  bench.meters[north].watts = 9000
+  expect bench.step() is Orders { run_generator: false, cuts: [3, 1], .. }
+  expect bench.step(0).run_generator
+}
+
+test "a restarted daemon leaves it running if the village needs its power" {
+  var bench = Bench { ..Bench.new(), fuel: 50_000, is_generator_running: true }
+  bench.meters[north].watts = 9000
+  expect bench.step() is Orders { run_generator: true, cuts: [3], .. }
+}
 
 const most_watts = 14_000
 
@@ -45,9 +89,9 @@ test "the generator is only started to bring a line back, and doesn't run on wit
   drawn: Drawn,
   draw: Draw,
 ) {
-  clinic = Feeder { kind: :essential, watts: 1000, starting_watts: 0, is_on: true }
+  sound = Feeder { kind: :essential, watts: 1000, starting_watts: 0, is_on: true }
   feeder = Feeder { ..feeder_of(drawn), is_stuck: false }
-  var bench = with_ample_battery([clinic, feeder], at(12), each(u32(50_000), 5000))
+  var bench = with_ample_battery([sound, feeder], at(12), each(u32(50_000), 5000))
   bench.meters[1].watts = draw
 
   var has_restored = false, unused_minutes = 0

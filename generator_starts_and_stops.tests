@@ -1,3 +1,5 @@
+// When the generator is started for energy, how long it runs, and what happens if it fails.
+
 import ./bench { Bench, at_night, clinic, mill, north, small_site, south }
 import ./rationer { Orders }
 
@@ -75,17 +77,6 @@ test "it waits for room in a battery that's too small for the night" {
   expect not bench.step(1800).run_generator
 }
 
-test "it's started for a surge that the inverter can't take alone, if it makes the difference" {
-  (starting_watts, helps) = each((11_000, true), (11_001, false))
-  var site = small_site()
-  site.lines[north].starting_watts = u32(starting_watts)
-  var bench = Bench { ..Bench.new(site), fuel: 50_000 }
-  bench.meters[north].state = :off
-  orders = bench.step()
-  expect orders.run_generator == helps and orders.restore is none
-  expect (bench.step().restore == north) == helps
-}
-
 test "one that doesn't start is reported, isn't relied on, and is tried again" {
   var bench = at_night(22_000, 50_000)
   bench.meters[mill].state = :locked_out
@@ -108,36 +99,4 @@ test "a site can have no generator, but not one that burns nothing" {
   site.generator.watts = 0
   var bench = Bench { ..Bench.new(site), charge: 1, fuel: 50_000 }
   expect not bench.step().run_generator and bench.meters[clinic].state == :on
-}
-
-test "it's started for the clinic's surge, even beside a pump that it could never start" {
-  var site = small_site()
-  site.lines[clinic].starting_watts = 10_000
-  (site.lines[south].kind, site.lines[south].starting_watts) = (:essential, 15_000)
-  var bench = Bench { ..Bench.new(site), fuel: 50_000 }
-  for line in [clinic, south] { bench.meters[line].state = :off }
-  expect bench.step().run_generator
-  expect bench.step().restore == clinic
-}
-
-test "the fuel reserve isn't burned for a stalled pump that's too much even for the generator" {
-  var site = small_site()
-  site.lines[south].kind = :essential
-  var bench = Bench { ..Bench.new(site), fuel: 5000 }
-  bench.meters[south].watts = 20_000
-  for _ in 0..120 { expect not bench.step().run_generator }
-  expect bench.meters[clinic].state == :on
-}
-
-test "an overload starts it straight after the cuts" {
-  var bench = Bench { ..Bench.new(), fuel: 50_000 }
-  bench.meters[north].watts = 9000
-  expect bench.step() is Orders { run_generator: false, cuts: [3, 1], .. }
-  expect bench.step(0).run_generator
-}
-
-test "a restarted daemon leaves it running if the village needs its power" {
-  var bench = Bench { ..Bench.new(), fuel: 50_000, is_generator_running: true }
-  bench.meters[north].watts = 9000
-  expect bench.step() is Orders { run_generator: true, cuts: [3], .. }
 }

@@ -1,5 +1,6 @@
-// A record of the orders while no neighborhood is in its ten minutes, which a change to that rule
-// has to leave alone.
+// Checksums of the orders for 40,000 drawn readings, so that any change to an answer is noticed. No
+// neighborhood is in its ten minutes at any of them, so a change to that rule has to leave them
+// alone.
 
 import random
 import ./bench { Bench, north, small_site, south }

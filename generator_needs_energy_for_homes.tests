@@ -1,4 +1,5 @@
-// Nights with a battery that's too small for them, when fuel is wasted unless it lights someone.
+// The generator isn't run for a neighborhood that would stay dark for lack of energy. These nights
+// have a battery that's too small for them, so fuel is wasted unless it lights someone.
 
 import ./bench {
   Bedtime, Bench, Feeder, at, clinic, each_with, north, site_of, site_without_mill, south,
