@@ -1,6 +1,6 @@
 // When the generator is started for energy, how long it runs, and what happens if it fails.
 
-import ./bench { Bench, at_night, clinic, mill, north, small_site, south }
+import ./bench { Bench, at, at_night, clinic, mill, north, site_without_mill, small_site, south }
 import ./rationer { Orders }
 
 fn starts(charge: u32, fuel: u32) -> Bool {
@@ -99,4 +99,13 @@ test "a site can have no generator, but not one that burns nothing" {
   site.generator.watts = 0
   var bench = Bench { ..Bench.new(site), charge: 1, fuel: 50_000 }
   expect not bench.step().run_generator and bench.meters[clinic].state == :on
+}
+
+test "one that was started by hand is counted on only if the library wants it running" {
+  (charge, is_wanted, available_watts) = each((32_000, false, 10_000), (31_999, true, 14_000))
+  var bench = Bench(site_without_mill(), at(22), u32(charge), 50_000)
+  bench.is_generator_running = true
+  orders = bench.step()
+  expect orders.run_generator == is_wanted and orders.available_watts == available_watts
+  expect orders.cuts == []
 }
