@@ -3,12 +3,12 @@
 
 part of outlook
 
-// The power that's drawn now by the lines that are at least as important as `least`, alone.
-fn own_watts(circuits: [Circuit], least: Kind) -> Total {
-  proved require circuits.size <= max_lines and least != :flexible
-  claim result == forecast.own_watts(switching.estimates(circuits), group_of(least))
+// The power that's drawn now by a group's own lines.
+fn own_watts(circuits: [Circuit], group: Group) -> Total {
+  proved require circuits.size <= max_lines
+  claim result == forecast.own_watts(switching.estimates(circuits), group)
 
-  circuits.sum(circuit => if circuit.is_on() and circuit.is_among(least) {
+  circuits.sum(circuit => if circuit.is_on() and circuit.is_in(group) {
     circuit.load.watts
   } else {
     0
@@ -21,8 +21,8 @@ fn Outlook.keeps_essential_on(self, circuits: [Circuit]) -> Bool {
   proved require circuits.size <= max_lines
 
   circuits.any(circuit => circuit.is_on() and circuit.kind == :essential)
-    and (own_watts(circuits, :essential) > @solar_watts + @lasting_watts(@charge)
-      or @makes_up(0, @spare_watts(circuits, :essential, @charge)))
+    and (own_watts(circuits, :essentials) > @solar_watts + @lasting_watts(@charge)
+      or @makes_up(0, @spare_watts(circuits, :essentials, @charge)))
 }
 
 // Whether an essential line could come back beside `watts`, with this charge and generator power.
@@ -51,17 +51,17 @@ fn Outlook.overtaking_watts(self, circuits: [Circuit]) -> Int {
   proved require circuits.size <= max_lines
   claim 0 <= result <= most_watts
 
-  held = lit_watts(circuits, :essential)
+  held = lit_watts(circuits, :essentials)
   next = circuits.first_where(
     line => line.is_dark_essential()
       and (line.state == :resting or @could_start(line, held, @charge, 0))
   ) else return 0
 
   are_cuts_due = circuits.any(home => home.is_cuttable_home())
-    and (@spare_watts(circuits, :ordinary, @free_charge()) < 0
+    and (@spare_watts(circuits, :village, @free_charge()) < 0
       or not @has_energy_for_lit_homes(circuits))
   is_restored = next.state == :ready
-    and @could_start(next, lit_watts(circuits, :ordinary), @charge, 0)
+    and @could_start(next, lit_watts(circuits, :village), @charge, 0)
     and not (are_cuts_due or @is_in_time(circuits))
   if is_restored { next.load.watts } else { 0 }
 }
@@ -73,14 +73,14 @@ fn Outlook.brings_essential_back(self, circuits: [Circuit]) -> Bool {
   claim every ahead: Forecast {
     if @is_of(ahead)
         and switching.estimates(circuits) == ahead.lines
-        and lit_watts(circuits, :essential) + @overtaking_watts(circuits)
+        and lit_watts(circuits, :essentials) + @overtaking_watts(circuits)
           == ahead.watts_at_start() {
       result == ahead.brings_essential_back()
     }
   }
 
   full = max(@charge, @battery.capacity_watt_hours)
-  lit = lit_watts(circuits, :essential)
+  lit = lit_watts(circuits, :essentials)
   least_watts = lit + @overtaking_watts(circuits)
   var watts: Int = lit
   for at, line in circuits {
@@ -128,17 +128,17 @@ fn Outlook.keeps_home_on(self, circuits: [Circuit]) -> Bool {
   // One that's stuck stays on anyway, and is only helped through an overload.
   if not circuits.any(home => home.is_cuttable_home()) {
     return circuits.any(home => home.is_lit_home())
-      and @makes_up(0, @spare_watts(circuits, :ordinary, @charge))
+      and @makes_up(0, @spare_watts(circuits, :village, @charge))
   }
 
   // A start can't prevent cuts that are due now, and the reading after them shows who is left.
   free = @free_charge()
-  spare_watts = @spare_watts(circuits, :ordinary, free)
+  spare_watts = @spare_watts(circuits, :village, free)
   if spare_watts < 0 { return @is_generator_running }
   if not @is_generator_running and not @has_energy_for_lit_homes(circuits) { return false }
 
   // At night, the free charge doesn't run out if it's enough for them until morning.
-  is_draining = own_watts(circuits, :ordinary) > @solar_watts + @lasting_watts(free)
+  is_draining = own_watts(circuits, :village) > @solar_watts + @lasting_watts(free)
     and (@daylight.has(@now) or switching.firm_load(circuits).watt_hours > @ordinary_watt_hours(0))
   is_in_time = @is_in_time(circuits)
   is_draining
@@ -179,6 +179,6 @@ fn Outlook.brings_home_back(self, circuits: [Circuit]) -> Bool {
   if not is_anyone_first { return homes.any(home => home.gains(boost, lit)) }
 
   everyone = switching.village_load(circuits)
-  most_spare = @spare_watts(circuits, :essential, @free_charge())
+  most_spare = @spare_watts(circuits, :essentials, @free_charge())
   homes.any(home => home.home.surge_watts > most_spare and home.fits_last(boost.boosted, everyone))
 }

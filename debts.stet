@@ -1,7 +1,7 @@
 // The energy that dark neighborhoods are waiting for at night. A small neighborhood always fits
 // before a large one does, so it would take every night's energy unless it had to leave this alone.
 
-import ./plan { Wait }
+import ./plan
 import ./site { max_lines, most_watt_hours }
 
 // How much more dark time a neighborhood needs than another for that one to owe it its energy.
@@ -49,15 +49,15 @@ pub fn Debts.new(take all: List<Debt>) -> Debts {
 }
 
 // The debts in the rules' terms.
-pub spec fn waits_of(debts: [Debt]) -> [Wait] {
-  debts.map(debt => Wait { dark_seconds: debt.dark_seconds, watt_hours: debt.watt_hours })
+pub spec fn in_plan(debts: [Debt]) -> [plan.Debt] {
+  debts.map(debt => plan.Debt { dark_seconds: debt.dark_seconds, watt_hours: debt.watt_hours })
 }
 
-pub spec fn Debts.waits(self) -> [Wait] { waits_of(@all) }
+pub spec fn Debts.listed(self) -> [plan.Debt] { in_plan(@all) }
 
 // The energy that a neighborhood with this much dark time has to leave for darker ones.
 pub fn Debts.owed_by(self, dark_seconds: Int) -> Int {
-  claim result == plan.owed_watt_hours(@waits(), dark_seconds)
+  claim result == plan.owed_watt_hours(@listed(), dark_seconds)
   claim 0 <= result <= max_lines * 2 * most_watt_hours
 
   count = @darkest_first.partition_point(debt => debt.is_owed_by(dark_seconds))

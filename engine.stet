@@ -2,11 +2,11 @@
 // last moment, so that there's still charge to ration if it fails.
 
 import ./daylight { Daylight, MinutesLeft }
-import ./forecast { Forecast, Group }
+import ./forecast { Forecast }
 import ./ledger { EngineLedger }
 import ./plan
 import ./rules
-import ./site { Generator, Kind, MinuteOfDay, Reading, Watts, most_watts }
+import ./site { Generator, Group, Kind, MinuteOfDay, Reading, Watts, most_watts }
 
 // Short runs wear a diesel engine out.
 const shortest_run_minutes = 30

@@ -3,7 +3,7 @@
 
 import ./ledger { EngineLedger, Ledger }
 import ./plan { Draw }
-import ./site { Kind, Line, Meter, Reading, Site }
+import ./site { Group, Kind, Line, Meter, Reading, Site }
 import ./surge { Surge }
 
 pub spec fn is_day(site: Site, minute: Int) -> Bool {
@@ -129,9 +129,6 @@ pub proof fn cannot_start_is_locked_out(
   claim Estimate.new(site, line, meter, ledger, now, reach)
     == Estimate.new(site, line, Meter { ..meter, state: :locked_out }, ledger, now, reach)
 }
-
-// Lines that are provided for together. The village is the essential and the ordinary ones.
-pub type Group = essentials | village
 
 pub spec fn Estimate.is_in(self, group: Group) -> Bool {
   (@is_on or @is_waiting) and (@kind == :essential or (@kind == :ordinary and group == :village))
@@ -473,8 +470,8 @@ pub spec fn Forecast.needs_generator_to_start(self, at: Int) -> Bool {
 
 // What a neighborhood would have to leave for darker ones, with all the spare fuel counted.
 pub spec fn Forecast.owed_by(self, home: Estimate) -> Int {
-  waits = plan.waits(self, @unfueled_watt_hours() + @fuel_watt_hours(0))
-  plan.owed_watt_hours(waits, home.dark_seconds)
+  debts = plan.debts(self, @unfueled_watt_hours() + @fuel_watt_hours(0))
+  plan.owed_watt_hours(debts, home.dark_seconds)
 }
 
 // Whether no neighborhood is to be cut for lack of energy, even with all the spare fuel.

@@ -3,14 +3,14 @@
 part boost, proofs/outlook
 
 import ./daylight { Daylight, Minutes }
-import ./debts { Debt, Debts }
+import ./debts { Debt, Debts, in_plan }
 import ./engine { Amount, Backing, Demand, Shortage }
-import ./forecast { Forecast, Group, Needs }
+import ./forecast { Forecast, Needs }
 import ./ledger { EngineLedger }
 import ./plan { Plan }
 import ./site {
-  Battery, Generator, Kind, MinuteOfDay, Reading, WattHours, Watts, max_lines, most_watt_hours,
-  most_watts,
+  Battery, Generator, Group, Kind, MinuteOfDay, Reading, WattHours, Watts, max_lines,
+  most_watt_hours, most_watts,
 }
 import ./surge { Surge }
 import ./switching { Boost, Budget, Circuit, Contender, Limit, Limits }
@@ -49,27 +49,21 @@ spec fn Need.needs(self) -> Needs {
   }
 }
 
-spec fn group_of(least: Kind) -> Group {
-  if least == :essential { :essentials } else { :village }
-}
+// The power that's drawn now by a group's lines, and by any that are stuck on, since those can't be
+// made to give way.
+fn lit_watts(circuits: [Circuit], group: Group) -> Total {
+  proved require circuits.size <= max_lines
+  claim result == forecast.lit_watts(switching.estimates(circuits), group)
 
-// The power that's drawn now by the lines that are at least as important as `least`, and by any
-// that are stuck on, since those can't be made to give way.
-fn lit_watts(circuits: [Circuit], least: Kind) -> Total {
-  proved require circuits.size <= max_lines and least != :flexible
-  claim result == forecast.lit_watts(switching.estimates(circuits), group_of(least))
-
-  circuits.sum(circuit => if circuit.is_on() and (circuit.is_among(least) or circuit.is_stuck_on) {
+  circuits.sum(circuit => if circuit.is_on() and (circuit.is_in(group) or circuit.is_stuck_on) {
     circuit.load.watts
   } else {
     0
   })
 }
 
-// The need of the lines that are in service, and at least as important as `least`.
-fn need_of(circuits: [Circuit], least: Kind) -> Need {
-  proved require circuits.size <= max_lines and least != :flexible
-  spec group = group_of(least)
+fn need_of(circuits: [Circuit], group: Group) -> Need {
+  proved require circuits.size <= max_lines
   claim result.needs() == Needs.of(switching.estimates(circuits), group)
 
   var need = Need {}
@@ -80,7 +74,7 @@ fn need_of(circuits: [Circuit], least: Kind) -> Need {
     invariant need.late_watt_hours <= at * most_watt_hours
     invariant need.evening_watt_hours <= at * most_watt_hours
 
-    if not circuit.is_among(least) { continue }
+    if not circuit.is_in(group) { continue }
     need.has_lines = true
     if circuit.is_on() or circuit.is_within_reach { need.watts += circuit.load.watts }
     need.watt_hours += circuit.load.watt_hours
@@ -105,8 +99,7 @@ fn held_watt_hours(circuits: [Circuit]) -> Total {
 // this energy.
 fn debts_within(circuits: [Circuit], watts: Int, watt_hours: Int) -> List<Debt> {
   claim result.size <= circuits.size
-  claim debts.waits_of(result)
-    == plan.waits_within(switching.estimates(circuits), watts, watt_hours)
+  claim in_plan(result) == plan.debts_within(switching.estimates(circuits), watts, watt_hours)
 
   var found = List<Debt>()
   for home in circuits {
@@ -124,13 +117,13 @@ fn debts_within(circuits: [Circuit], watts: Int, watt_hours: Int) -> List<Debt> 
 
 // The most energy that any neighborhood that's on owes.
 fn most_owed_by(circuits: [Circuit], debts: Debts) -> Int {
-  claim result == plan.most_owed(debts.waits(), switching.estimates(circuits))
+  claim result == plan.most_owed(debts.listed(), switching.estimates(circuits))
   claim 0 <= result <= max_lines * 2 * most_watt_hours
 
   least_dark = circuits.filter(home => home.is_lit_home()).map(home => home.dark_seconds).min()
-  prove every wait in debts.waits() {
-    plan.is_owed_by_any(wait, switching.estimates(circuits))
-      == (least_dark is some(seconds) and wait.dark_seconds >= seconds + 14_400)
+  prove every debt in debts.listed() {
+    plan.is_owed_by_any(debt, switching.estimates(circuits))
+      == (least_dark is some(seconds) and debt.dark_seconds >= seconds + 14_400)
   }
 
   if least_dark is some(seconds) { debts.owed_by(seconds) } else { 0 }
@@ -216,8 +209,8 @@ pub fn Outlook.new(
     now,
     charge: reading.charge_watt_hours,
     solar_watts: reading.solar_watts,
-    essential: need_of(circuits, :essential),
-    village: need_of(circuits, :ordinary),
+    essential: need_of(circuits, :essentials),
+    village: need_of(circuits, :village),
   }
 }
 
@@ -261,11 +254,11 @@ fn Outlook.lasting_watts(self, charge: Int) -> Int {
   min(@instant_watts(charge), max(charge, 0) * 60 / minutes)
 }
 
-// The power that's left by the lines that are stuck on, or at least as important as `least`.
-fn Outlook.spare_watts(self, circuits: [Circuit], least: Kind, charge: Int) -> Amount {
-  proved require circuits.size <= max_lines and least != :flexible
+// The power that's left by a group's lines, and by any that are stuck on.
+fn Outlook.spare_watts(self, circuits: [Circuit], group: Group, charge: Int) -> Amount {
+  proved require circuits.size <= max_lines
 
-  @solar_watts + @instant_watts(charge) - lit_watts(circuits, least)
+  @solar_watts + @instant_watts(charge) - lit_watts(circuits, group)
 }
 
 // Whether the generator makes the difference to drawing this much more, with so much to spare.
@@ -275,13 +268,13 @@ fn Outlook.makes_up(self, added_watts: Int, spare_watts: Amount) -> Bool {
   0 < added_watts - spare_watts <= @generator_watts
 }
 
-// Whether it makes the difference to keeping on or starting a line that's at least as important as
-// `least`, beside all the others.
-fn Outlook.needs_boost(self, circuits: [Circuit], least: Kind, charge: Int) -> Bool {
-  proved require circuits.size <= max_lines and least != :flexible
+// Whether it makes the difference to keeping on or starting one of a group's lines, beside all
+// the others.
+fn Outlook.needs_boost(self, circuits: [Circuit], group: Group, charge: Int) -> Bool {
+  proved require circuits.size <= max_lines
 
-  spare_watts = @spare_watts(circuits, least, charge)
-  circuits.any(circuit => circuit.is_among(least) and @makes_up(circuit.added_watts(), spare_watts))
+  spare_watts = @spare_watts(circuits, group, charge)
+  circuits.any(circuit => circuit.is_in(group) and @makes_up(circuit.added_watts(), spare_watts))
 }
 
 // The energy that some lines lack, if they have to leave this much charge at the end.
@@ -295,31 +288,31 @@ pub fn Outlook.shortfall_watt_hours(self) -> Int {
   max(@lacking_watt_hours(@village, @due(@essential) + @evening_due()), 0)
 }
 
-// Whether the surge takes the lines that are at least as important as `least` over what the panels
-// and the inverter can give, while a line of that kind is on.
-fn Outlook.has_surge(self, circuits: [Circuit], least: Kind) -> Bool {
-  proved require circuits.size <= max_lines and least != :flexible
+// Whether the surge takes a group's lines over what the panels and the inverter can give, while one
+// of its least important kind is on.
+fn Outlook.has_surge(self, circuits: [Circuit], group: Group) -> Bool {
+  proved require circuits.size <= max_lines
 
   @surge.watts > 0
     and circuits.get(@surge.line) is some(surging)
-    and (surging.is_among(least) or surging.is_stuck_on)
-    and @surge.watts > @spare_watts(circuits, least, @charge)
-    and circuits.any(circuit => circuit.is_on() and circuit.kind == least)
+    and (surging.is_in(group) or surging.is_stuck_on)
+    and @surge.watts > @spare_watts(circuits, group, @charge)
+    and circuits.any(circuit => circuit.is_on() and circuit.kind == group.last_kind())
 }
 
-// What's lacked by the lines that are at least as important as `least`. Takes the charge that they
-// may draw on, and the charge that they have to leave at the end.
-fn Outlook.shortage(self, circuits: [Circuit], least: Kind, charge: Int, due: Int) -> Shortage {
-  proved require circuits.size <= max_lines and least != :flexible
+// What a group's lines lack. Takes the charge that they may draw on, and the charge that they have
+// to leave at the end.
+fn Outlook.shortage(self, circuits: [Circuit], group: Group, charge: Int, due: Int) -> Shortage {
+  proved require circuits.size <= max_lines
   proved require charge <= @charge, 0 <= due <= @battery.capacity_watt_hours
 
-  need = if least == :essential { @essential } else { @village }
+  need = if group == :essentials { @essential } else { @village }
   Shortage {
     watts: need.watts - @solar_watts - @lasting_watts(charge),
-    needs_boost: @needs_boost(circuits, least, charge),
-    awaits_cuts: @spare_watts(circuits, least, charge) < 0
+    needs_boost: @needs_boost(circuits, group, charge),
+    awaits_cuts: @spare_watts(circuits, group, charge) < 0
       and not circuits.any(circuit => circuit.is_stuck_on),
-    has_surge: @has_surge(circuits, least),
+    has_surge: @has_surge(circuits, group),
     watt_hours: @lacking_watt_hours(need, due),
   }
 }
@@ -331,11 +324,11 @@ pub fn Outlook.demand(self, circuits: [Circuit]) -> Demand {
   due = @due(@essential)
 
   // Essential lines spend the battery's reserve before they spend the fuel's.
-  var essential = @shortage(circuits, :essential, @charge, due - @battery.reserve_watt_hours)
+  var essential = @shortage(circuits, :essentials, @charge, due - @battery.reserve_watt_hours)
   essential.is_power_useless = essential.lacks_power()
     and not (@keeps_essential_on(circuits) or @brings_essential_back(circuits))
 
-  var village = @shortage(circuits, :ordinary, @free_charge(), due + @evening_due())
+  var village = @shortage(circuits, :village, @free_charge(), due + @evening_due())
   village.is_power_useless =
     village.lacks_power() and not (@keeps_home_on(circuits) or @brings_home_back(circuits))
 
@@ -358,14 +351,14 @@ fn Outlook.debts(self, circuits: [Circuit], fuel_watt_hours: Amount) -> Debts {
   proved require circuits.size <= max_lines
   claim every ahead: Forecast {
     if @is_of(ahead) and switching.estimates(circuits) == ahead.lines {
-      result.waits() == plan.waits(ahead, ahead.unfueled_watt_hours() + fuel_watt_hours)
+      result.listed() == plan.debts(ahead, ahead.unfueled_watt_hours() + fuel_watt_hours)
     }
   }
 
   if @daylight.has(@now) { return Debts.new([]) }
   watt_hours = @ordinary_watt_hours(fuel_watt_hours) - held_watt_hours(circuits)
   output = if @has_generator_failed { 0 } else { @generator_watts }
-  watts = Int(@solar_watts) + @battery.max_watts + output - lit_watts(circuits, :essential)
+  watts = Int(@solar_watts) + @battery.max_watts + output - lit_watts(circuits, :essentials)
   Debts.new(debts_within(circuits, watts, watt_hours))
 }
 

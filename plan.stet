@@ -55,20 +55,20 @@ pub spec fn spare_watt_hours(ahead: Forecast, engine: EngineLedger) -> Int {
 }
 
 // The energy that a dark neighborhood is waiting for.
-pub spec data Wait { dark_seconds: Int, watt_hours: Int }
+pub spec data Debt { dark_seconds: Int, watt_hours: Int }
 
 // Takes the most energy that may be planned for while a neighborhood is on. Only those count that
 // could be started, and lit for an hour on the neighborhoods' part of it, and only at night.
-pub spec fn waits(ahead: Forecast, watt_hours: Int) -> [Wait] {
+pub spec fn debts(ahead: Forecast, watt_hours: Int) -> [Debt] {
   if forecast.is_day(ahead.site, ahead.now) { return [] }
-  waits_within(
+  debts_within(
     ahead.lines,
     ahead.working_reach(),
     watt_hours - forecast.held_watt_hours(ahead.lines),
   )
 }
 
-pub spec fn waits_within(lines: [Estimate], reach: Int, for_homes: Int) -> [Wait] {
+pub spec fn debts_within(lines: [Estimate], reach: Int, for_homes: Int) -> [Debt] {
   lines
     .filter(
       line => line.is_dark_home()
@@ -76,15 +76,15 @@ pub spec fn waits_within(lines: [Estimate], reach: Int, for_homes: Int) -> [Wait
         and line.surge_watts <= reach
         and line.watts <= for_homes
     )
-    .map(line => Wait {
+    .map(line => Debt {
       dark_seconds: line.dark_seconds,
       watt_hours: line.watt_hours + line.watts / 2,
     })
 }
 
 // What a neighborhood has to leave for those that have had four more dark hours.
-pub spec fn owed_watt_hours(waits: [Wait], dark_seconds: Int) -> Int {
-  waits.sum(wait => if wait.dark_seconds >= dark_seconds + 14_400 { wait.watt_hours } else { 0 })
+pub spec fn owed_watt_hours(debts: [Debt], dark_seconds: Int) -> Int {
+  debts.sum(debt => if debt.dark_seconds >= dark_seconds + 14_400 { debt.watt_hours } else { 0 })
 }
 
 // A neighborhood's energy comes after what's due for the essential lines, including those that are
@@ -93,15 +93,15 @@ pub spec fn ordinary_watt_hours(ahead: Forecast, engine: EngineLedger) -> Int {
   ahead.unfueled_watt_hours() + spare_watt_hours(ahead, engine)
 }
 
-pub spec fn is_owed_by_any(wait: Wait, lines: [Estimate]) -> Bool {
+pub spec fn is_owed_by_any(debt: Debt, lines: [Estimate]) -> Bool {
   any line in lines {
-    line.is_lit_home() and wait.dark_seconds >= line.dark_seconds + 14_400
+    line.is_lit_home() and debt.dark_seconds >= line.dark_seconds + 14_400
   }
 }
 
 // The most that any neighborhood that's on has to leave.
-pub spec fn most_owed(waits: [Wait], lines: [Estimate]) -> Int {
-  waits.sum(wait => if is_owed_by_any(wait, lines) { wait.watt_hours } else { 0 })
+pub spec fn most_owed(debts: [Debt], lines: [Estimate]) -> Int {
+  debts.sum(debt => if is_owed_by_any(debt, lines) { debt.watt_hours } else { 0 })
 }
 
 // Takes the power that essential lines may have, and the power that the others may. A flexible
@@ -113,7 +113,7 @@ spec fn allowances(
   watts: Int,
 ) -> Allowances {
   for_homes = ordinary_watt_hours(ahead, engine)
-  left_by_homes = for_homes - most_owed(waits(ahead, for_homes), ahead.lines)
+  left_by_homes = for_homes - most_owed(debts(ahead, for_homes), ahead.lines)
   village = ahead.needs(:village)
   left_by_village =
     ahead.stock() - ahead.due(:village) - village.unlit_watt_hours - village.late_watt_hours
@@ -135,7 +135,7 @@ pub spec data Plan {
   restore: Allowances,
   // Whether there's the energy for the essential lines alone, with the reserves.
   has_essential_energy: Bool,
-  waits: [Wait],
+  debts: [Debt],
 }
 
 // Takes the generator as it's ordered at this step.
@@ -157,12 +157,12 @@ pub spec fn Plan.new(ahead: Forecast, engine: EngineLedger, is_running: Bool) ->
     ),
     has_essential_energy: ahead.needs(:essentials).watt_hours + ahead.due(:essentials)
       <= ahead.stock() + spare_watt_hours(ahead, engine),
-    waits: waits(ahead, ordinary_watt_hours(ahead, engine)),
+    debts: debts(ahead, ordinary_watt_hours(ahead, engine)),
   }
 }
 
 pub spec fn Plan.owed_by(self, line: Estimate) -> Int {
-  if line.kind == :ordinary { owed_watt_hours(@waits, line.dark_seconds) } else { 0 }
+  if line.kind == :ordinary { owed_watt_hours(@debts, line.dark_seconds) } else { 0 }
 }
 
 // Whether a line could stay on once these cuts were made.

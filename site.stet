@@ -23,6 +23,17 @@ pub table Kind | importance: Int {
   essential    | 2
 }
 
+// Lines that are provided for together. The village is the essential and the ordinary ones.
+pub type Group = essentials | village
+
+// The least important kind of line in it.
+pub fn Group.last_kind(self) -> Kind {
+  match self {
+    :essentials => :essential
+    :village => :ordinary
+  }
+}
+
 pub data Line {
   // Any number of the daemon's choosing that no other line has, such as its switch's address.
   id: u32,

@@ -6,7 +6,7 @@ import ./debts { Debts }
 import ./forecast { Estimate }
 import ./plan { Allowance, Allowances, Draw, Plan }
 import ./rules
-import ./site { Kind, max_lines, most_watt_hours, most_watts }
+import ./site { Group, Kind, max_lines, most_watt_hours, most_watts }
 
 // The power that's drawn now, and the energy that's needed for the time that is being planned.
 pub data Load { watts: Int = 0, watt_hours: Int = 0 }
@@ -94,9 +94,9 @@ pub spec fn estimates(circuits: [Circuit]) -> [Estimate] {
   circuits.map(circuit => circuit.estimate())
 }
 
-// Whether it's in service, and at least as important as `least`.
-pub fn Circuit.is_among(self, least: Kind) -> Bool {
-  (@is_on() or @is_waiting()) and @kind.importance >= least.importance
+// Whether it's in service, and is one of the group's lines.
+pub fn Circuit.is_in(self, group: Group) -> Bool {
+  (@is_on() or @is_waiting()) and @kind.importance >= group.last_kind().importance
 }
 
 // The most that having it on would add to what the village draws now.
@@ -191,7 +191,7 @@ pub spec fn Budget.plan(self, lines: [Estimate]) -> Plan {
     keep: @keep.allowances(),
     restore: @restore.allowances(),
     has_essential_energy: @has_essential_energy,
-    waits: @debts.waits(),
+    debts: @debts.listed(),
   }
 }
 
@@ -311,7 +311,7 @@ pub fn firm_load(circuits: [Circuit]) -> Load {
 }
 
 // Whether it's firm, or is an essential or ordinary line that could be started.
-fn Circuit.could_be_on(self) -> Bool { @is_firm() or (@is_among(:ordinary) and @is_within_reach) }
+fn Circuit.could_be_on(self) -> Bool { @is_firm() or (@is_in(:village) and @is_within_reach) }
 
 // The load once all those lines were on.
 pub fn village_load(circuits: [Circuit]) -> Load {
@@ -468,7 +468,7 @@ pub fn Contender.gains(self, boost: Boost, lit: Load) -> Bool {
     and not boost.unboosted.has_room(@home, lit)
 }
 
-pub spec fn Contender.is_among(self, circuits: [Circuit]) -> Bool {
+pub spec fn Contender.is_of(self, circuits: [Circuit]) -> Bool {
   circuits.has(@home)
     and @home.is_dark_home()
     and @beside.draw() == plan.draw_beside(@home.estimate(), estimates(circuits))
@@ -496,7 +496,7 @@ fn Circuit.place_key(self, shelter: Int?) -> (Int, Int) {
 // Returns every dark neighborhood. Sorting saves a pass over the lit lines for each one.
 pub fn contenders(circuits: [Circuit]) -> List<Contender> {
   proved require circuits.size <= max_lines
-  claim every contender in result { contender.is_among(circuits) }
+  claim every contender in result { contender.is_of(circuits) }
   claim every circuit in circuits {
     if circuit.is_dark_home() {
       any contender in result { contender.home == circuit }

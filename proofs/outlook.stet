@@ -8,8 +8,8 @@ spec fn is_fueled(budget: Budget, ahead: Forecast, output: Int) -> Bool {
     and budget.restore.ordinary.watts == ahead.lasting_watts(:village) + output
     and budget.restore.ordinary.watt_hours is some(most)
     and most == ahead.unfueled_watt_hours() + ahead.fuel_watt_hours(ahead.lost_minutes())
-    and budget.debts.waits()
-      == plan.waits(ahead, ahead.unfueled_watt_hours() + ahead.fuel_watt_hours(0))
+    and budget.debts.listed()
+      == plan.debts(ahead, ahead.unfueled_watt_hours() + ahead.fuel_watt_hours(0))
 }
 
 spec fn is_boost_of(boost: Boost, ahead: Forecast) -> Bool {
@@ -24,7 +24,7 @@ proof fn fits_is_could_light(home: Contender, boost: Boost, circuits: [Circuit],
   require is_boost_of(boost, ahead),
     circuits.size <= max_lines,
     switching.estimates(circuits) == ahead.lines
-  require home.is_among(circuits)
+  require home.is_of(circuits)
 
   claim home.fits(boost.unboosted) == ahead.could_light(line, 0)
   claim home.gains(boost, switching.firm_load(circuits)) == ahead.gains(line)
@@ -45,7 +45,7 @@ proof fn any_fits(
   require is_boost_of(boost, ahead),
     circuits.size <= max_lines,
     switching.estimates(circuits) == ahead.lines
-  require every home in homes { home.is_among(circuits) }
+  require every home in homes { home.is_of(circuits) }
   require every circuit in circuits {
     if circuit.is_dark_home() {
       any home in homes { home.home == circuit }
@@ -80,7 +80,7 @@ proof fn Outlook.home_back_is_forecast(self, circuits: [Circuit], ahead: Forecas
   require @is_of(ahead), circuits.size <= max_lines, switching.estimates(circuits) == ahead.lines
   claim @brings_home_back(circuits) == ahead.brings_home_back()
 
-  spec most_spare = @spare_watts(circuits, :essential, @free_charge())
+  spec most_spare = @spare_watts(circuits, :essentials, @free_charge())
   prove most_spare == ahead.instant_watts(:village) - forecast.lit_watts(ahead.lines, :essentials)
   @energy_is_forecast(ahead)
   prove is_boost_of(@boost(circuits), ahead)
@@ -95,7 +95,7 @@ proof fn Outlook.keeping_is_forecast(self, circuits: [Circuit], ahead: Forecast)
   claim @keeps_home_on(circuits) == ahead.keeps_home_on()
 
   @terms_are_forecast(circuits, ahead)
-  spec spare = @spare_watts(circuits, :ordinary, @free_charge())
+  spec spare = @spare_watts(circuits, :village, @free_charge())
   prove circuits.any(
     line => line.is_dark_essential()
       and (@is_in_time(circuits) or line.state == :resting)
@@ -110,7 +110,7 @@ proof fn Outlook.terms_are_forecast(self, circuits: [Circuit], ahead: Forecast) 
   claim circuits.any(home => home.is_cuttable_home())
     == ahead.lines.any(line => line.is_lit_home() and not line.is_stuck_on)
   claim circuits.any(home => home.is_lit_home()) == ahead.lines.any(line => line.is_lit_home())
-  claim @spare_watts(circuits, :ordinary, @free_charge())
+  claim @spare_watts(circuits, :village, @free_charge())
     == ahead.instant_watts(:village) - forecast.lit_watts(ahead.lines, :village)
   claim @solar_watts + @lasting_watts(@free_charge()) == ahead.lasting_watts(:village)
   claim @ordinary_watt_hours(0) == ahead.unfueled_watt_hours()
@@ -118,10 +118,10 @@ proof fn Outlook.terms_are_forecast(self, circuits: [Circuit], ahead: Forecast) 
 
 proof fn Outlook.overtaking_is_forecast(self, circuits: [Circuit], ahead: Forecast) {
   require @is_of(ahead), circuits.size <= max_lines, switching.estimates(circuits) == ahead.lines
-  claim lit_watts(circuits, :essential) + @overtaking_watts(circuits) == ahead.watts_at_start()
+  claim lit_watts(circuits, :essentials) + @overtaking_watts(circuits) == ahead.watts_at_start()
 
   @terms_are_forecast(circuits, ahead)
-  spec held = lit_watts(circuits, :essential)
+  spec held = lit_watts(circuits, :essentials)
   prove every at, line in circuits {
     (line.is_dark_essential() and (line.state == :resting or @could_start(line, held, @charge, 0)))
       == (ahead.lines[at].is_dark_essential()
@@ -131,10 +131,10 @@ proof fn Outlook.overtaking_is_forecast(self, circuits: [Circuit], ahead: Foreca
 
 proof fn Outlook.lacks_are_forecast(self, circuits: [Circuit], ahead: Forecast) {
   require @is_of(ahead), circuits.size <= max_lines, switching.estimates(circuits) == ahead.lines
-  claim @has_surge(circuits, :essential) == ahead.carries_surge(:essentials)
-  claim @has_surge(circuits, :ordinary) == ahead.carries_surge(:village)
-  claim @needs_boost(circuits, :essential, @charge) == ahead.needs_boost(:essentials)
-  claim @needs_boost(circuits, :ordinary, @free_charge()) == ahead.needs_boost(:village)
+  claim @has_surge(circuits, :essentials) == ahead.carries_surge(:essentials)
+  claim @has_surge(circuits, :village) == ahead.carries_surge(:village)
+  claim @needs_boost(circuits, :essentials, @charge) == ahead.needs_boost(:essentials)
+  claim @needs_boost(circuits, :village, @free_charge()) == ahead.needs_boost(:village)
 }
 
 proof fn Outlook.energy_is_forecast(self, ahead: Forecast) {
@@ -188,7 +188,7 @@ pub proof fn Outlook.budget_is_plan(
   spec given = @budget(circuits, backing).plan(forecast.lines)
   spec expected = Plan.new(forecast, engine, is_running)
   @energy_is_forecast(forecast)
-  prove given.waits == expected.waits
+  prove given.debts == expected.debts
   prove given.keep.essential == expected.keep.essential
   prove given.keep.ordinary == expected.keep.ordinary
   prove given.keep == expected.keep

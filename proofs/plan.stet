@@ -58,11 +58,11 @@ pub proof fn is_ranked(ahead: Forecast, engine: EngineLedger, is_running: Bool) 
 }
 
 pub proof fn debts_are_sound(ahead: Forecast, watt_hours: Int) {
-  spec all = waits(ahead, watt_hours)
+  spec all = debts(ahead, watt_hours)
 
   require are_sound(ahead.lines)
 
-  claim every wait in all { wait.watt_hours >= 0 }
+  claim every debt in all { debt.watt_hours >= 0 }
   claim most_owed(all, ahead.lines) >= 0
   claim every line in ahead.lines {
     owed_watt_hours(all, line.dark_seconds) >= 0
@@ -290,24 +290,24 @@ pub proof fn darker_is_provided_for(
           and darker.is_within_reach
           and darker.surge_watts <= ahead.working_reach()
           and darker.watts <= most - forecast.held_watt_hours(ahead.lines) {
-        darker.watt_hours + darker.watts / 2 <= owed_watt_hours(allowed.waits, line.dark_seconds)
+        darker.watt_hours + darker.watts / 2 <= owed_watt_hours(allowed.debts, line.dark_seconds)
       }
     }
   } by {
-    prove allowed.waits.has(Wait {
+    prove allowed.debts.has(Debt {
       dark_seconds: darker.dark_seconds,
       watt_hours: darker.watt_hours + darker.watts / 2,
     })
 
-    each_is_owed(allowed.waits, line.dark_seconds)
+    each_is_owed(allowed.debts, line.dark_seconds)
   }
 }
 
-proof fn each_is_owed(all: [Wait], dark_seconds: Int) {
-  require every wait in all { wait.watt_hours >= 0 }
-  claim every wait in all {
-    if wait.dark_seconds >= dark_seconds + 14_400 {
-      wait.watt_hours <= owed_watt_hours(all, dark_seconds)
+proof fn each_is_owed(all: [Debt], dark_seconds: Int) {
+  require every debt in all { debt.watt_hours >= 0 }
+  claim every debt in all {
+    if debt.dark_seconds >= dark_seconds + 14_400 {
+      debt.watt_hours <= owed_watt_hours(all, dark_seconds)
     }
   }
 }
@@ -360,7 +360,7 @@ pub proof fn plenty_is_kept(ahead: Forecast, engine: EngineLedger, is_running: B
     if line.kind == :flexible { not line.is_stuck_on } else { not line.is_waiting }
   } {
     prove ahead.needs(:essentials).unlit_watt_hours == 0
-    prove allowed.waits.is_empty()
+    prove allowed.debts.is_empty()
     prove every line in lines { allowed.owed_by(line) == 0 }
     prove every turn, at in cuts {
       if lines[at].kind != :flexible {
