@@ -6,7 +6,7 @@ part of outlook
 // The power that's drawn now by a group's own lines.
 fn own_watts(circuits: [Circuit], group: Group) -> Total {
   proved require circuits.size <= max_lines
-  claim result == forecast.own_watts(switching.estimates(circuits), group)
+  claim result == forecast.own_watts(estimates(circuits), group)
 
   circuits.sum(circuit => if circuit.is_on() and circuit.is_in(group) {
     circuit.load.watts
@@ -72,7 +72,7 @@ fn Outlook.brings_essential_back(self, circuits: [Circuit]) -> Bool {
   proved require circuits.size <= max_lines
   claim every ahead: Forecast {
     if @is_of(ahead)
-        and switching.estimates(circuits) == ahead.lines
+        and estimates(circuits) == ahead.lines
         and lit_watts(circuits, :essentials) + @overtaking_watts(circuits)
           == ahead.watts_at_start() {
       result == ahead.brings_essential_back()
@@ -87,7 +87,7 @@ fn Outlook.brings_essential_back(self, circuits: [Circuit]) -> Bool {
     invariant lit <= watts <= (max_lines + at) * most_watts
     invariant every ahead: Forecast {
       if @is_of(ahead)
-          and switching.estimates(circuits) == ahead.lines
+          and estimates(circuits) == ahead.lines
           and least_watts == ahead.watts_at_start() {
         watts == ahead.watts_before(at)
           and every before in 0..at { not ahead.needs_generator_to_start(before) }
@@ -110,7 +110,7 @@ fn Outlook.brings_essential_back(self, circuits: [Circuit]) -> Bool {
 fn Outlook.has_energy_for_lit_homes(self, circuits: [Circuit]) -> Bool {
   proved require circuits.size <= max_lines
   claim every ahead: Forecast {
-    if @is_of(ahead) and switching.estimates(circuits) == ahead.lines {
+    if @is_of(ahead) and estimates(circuits) == ahead.lines {
       result == ahead.has_energy_for_lit_homes()
     }
   }

@@ -1,10 +1,11 @@
 // Carries what's proved about circuits in switching.stet over to the daemon's terms in rules.stet.
 
+import ./circuit { Circuit }
 import ./ledger { Ledger }
 import ./rules
 import ./site { Line, Meter }
 import ./surge { Surge }
-import ./switching { Circuit, Limit, Limits }
+import ./switching { Limit, Limits }
 
 // Whether the circuits are true to these lines, meters and dark times.
 pub spec fn describes(circuits: [Circuit], lines: [Line], meters: [Meter], dark: [Int]) -> Bool {

@@ -2,6 +2,7 @@
 
 part boost, proofs/outlook
 
+import ./circuit { Circuit, estimates }
 import ./daylight { Daylight, Minutes }
 import ./debts { Debt, Debts, in_plan }
 import ./engine { Amount, Backing, Demand, Shortage }
@@ -13,7 +14,7 @@ import ./site {
   most_watt_hours, most_watts,
 }
 import ./surge { Surge }
-import ./switching { Boost, Budget, Circuit, Contender, Limit, Limits }
+import ./switching { Boost, Budget, Contender, Limit, Limits }
 
 // How long the generator may run before the line that it was started for is back: that line's rest,
 // a few readings, and the fuel gauge's rounding. With a full battery, that fuel is lost.
@@ -53,7 +54,7 @@ spec fn Need.needs(self) -> Needs {
 // made to give way.
 fn lit_watts(circuits: [Circuit], group: Group) -> Total {
   proved require circuits.size <= max_lines
-  claim result == forecast.lit_watts(switching.estimates(circuits), group)
+  claim result == forecast.lit_watts(estimates(circuits), group)
 
   circuits.sum(circuit => if circuit.is_on() and (circuit.is_in(group) or circuit.is_stuck_on) {
     circuit.load.watts
@@ -64,11 +65,11 @@ fn lit_watts(circuits: [Circuit], group: Group) -> Total {
 
 fn need_of(circuits: [Circuit], group: Group) -> Need {
   proved require circuits.size <= max_lines
-  claim result.needs() == Needs.of(switching.estimates(circuits), group)
+  claim result.needs() == Needs.of(estimates(circuits), group)
 
   var need = Need {}
   for at, circuit in circuits {
-    invariant need.needs() == Needs.of(switching.estimates(circuits)[..at], group)
+    invariant need.needs() == Needs.of(estimates(circuits)[..at], group)
     invariant need.watts <= at * most_watts and need.night_watt_hours <= at * most_watt_hours
     invariant need.unlit_watt_hours <= need.watt_hours <= at * most_watt_hours
     invariant need.late_watt_hours <= at * most_watt_hours
@@ -90,7 +91,7 @@ fn need_of(circuits: [Circuit], group: Group) -> Need {
 // The energy for the lines that are on and won't make way.
 fn held_watt_hours(circuits: [Circuit]) -> Total {
   proved require circuits.size <= max_lines
-  claim result == forecast.held_watt_hours(switching.estimates(circuits))
+  claim result == forecast.held_watt_hours(estimates(circuits))
 
   circuits.sum(circuit => if circuit.is_held() { circuit.load.watt_hours } else { 0 })
 }
@@ -99,7 +100,7 @@ fn held_watt_hours(circuits: [Circuit]) -> Total {
 // this energy.
 fn debts_within(circuits: [Circuit], watts: Int, watt_hours: Int) -> List<Debt> {
   claim result.size <= circuits.size
-  claim in_plan(result) == plan.debts_within(switching.estimates(circuits), watts, watt_hours)
+  claim in_plan(result) == plan.debts_within(estimates(circuits), watts, watt_hours)
 
   var found = List<Debt>()
   for home in circuits {
@@ -117,12 +118,12 @@ fn debts_within(circuits: [Circuit], watts: Int, watt_hours: Int) -> List<Debt> 
 
 // The most energy that any neighborhood that's on owes.
 fn most_owed_by(circuits: [Circuit], debts: Debts) -> Int {
-  claim result == plan.most_owed(debts.listed(), switching.estimates(circuits))
+  claim result == plan.most_owed(debts.listed(), estimates(circuits))
   claim 0 <= result <= max_lines * 2 * most_watt_hours
 
   least_dark = circuits.filter(home => home.is_lit_home()).map(home => home.dark_seconds).min()
   prove every debt in debts.listed() {
-    plan.is_owed_by_any(debt, switching.estimates(circuits))
+    plan.is_owed_by_any(debt, estimates(circuits))
       == (least_dark is some(seconds) and debt.dark_seconds >= seconds + 14_400)
   }
 
@@ -350,7 +351,7 @@ pub fn Outlook.available_watts(self, backing: Backing) -> Int {
 fn Outlook.debts(self, circuits: [Circuit], fuel_watt_hours: Amount) -> Debts {
   proved require circuits.size <= max_lines
   claim every ahead: Forecast {
-    if @is_of(ahead) and switching.estimates(circuits) == ahead.lines {
+    if @is_of(ahead) and estimates(circuits) == ahead.lines {
       result.listed() == plan.debts(ahead, ahead.unfueled_watt_hours() + fuel_watt_hours)
     }
   }

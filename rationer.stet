@@ -7,6 +7,7 @@ must not panic
 part proofs/restart
 
 import ./bridge
+import ./circuit { Circuit, estimates }
 import ./darkness { CycleTime }
 import ./daylight { Daylight }
 import ./engine { Engine }
@@ -18,7 +19,7 @@ import ./plan { Plan }
 import ./rules
 import ./site { BadReading, BadSite, Meter, MinuteOfDay, Reading, Site, most_watts }
 import ./surge { Restoration, Surge }
-import ./switching { Circuit }
+import ./switching
 import ./tracker { Interval, Tracker }
 
 // The time that a restored line's surge is given to die away before the next line is restored.
@@ -361,7 +362,7 @@ export fn Rationer.step(edit self, reading: Reading) -> Orders fails BadReading 
   }
 
   prove @engine.is_ordered == is_run
-  prove outlook.is_of(counted) and switching.estimates(circuits) == counted.lines
+  prove outlook.is_of(counted) and estimates(circuits) == counted.lines
   prove bridge.describes(circuits, lines, shown, dark)
   prove bridge.knows(circuits, lines, ledgers, minute)
   proof outlook.shortfall_is_forecast(counted)
@@ -590,7 +591,7 @@ fn Rationer.circuits(self, reading: Reading, minute: MinuteOfDay) -> List<Circui
   claim bridge.describes(result, @site.lines, reading.meters, @dark_seconds())
   claim bridge.knows(result, @site.lines, @ledgers(), minute)
   claim if minute == reading.minute_of_day {
-    switching.estimates(result)
+    estimates(result)
       == Forecast.new(@site, reading, @ledgers(), @engine.ledger(), @since_restore, Surge {}).lines
   }
 

@@ -2,131 +2,12 @@
 
 part proofs/switching
 
+import ./circuit { Circuit, Load, estimates, rotation_lead_seconds }
 import ./debts { Debts }
 import ./forecast { Estimate }
 import ./plan { Allowance, Allowances, Draw, Plan }
 import ./rules
 import ./site { Group, Kind, max_lines, most_watt_hours, most_watts }
-
-// The power that's drawn now, and the energy that's needed for the time that is being planned.
-pub data Load { watts: Int = 0, watt_hours: Int = 0 }
-
-// Whether it's no further from zero than this many lines could take it.
-spec fn Load.is_within(self, lines: Int) -> Bool {
-  @watts.abs() <= lines * most_watts and @watt_hours.abs() <= lines * most_watt_hours
-}
-
-spec fn Load.draw(self) -> Draw { Draw { watts: @watts, watt_hours: @watt_hours } }
-
-fn Load.plus(self, other: Load) -> Load {
-  proved require @is_within(3 * max_lines), other.is_within(1)
-
-  Load { watts: @watts + other.watts, watt_hours: @watt_hours + other.watt_hours }
-}
-
-fn Load.minus(self, other: Load) -> Load {
-  proved require @is_within(2 * max_lines), other.is_within(1)
-
-  Load { watts: @watts - other.watts, watt_hours: @watt_hours - other.watt_hours }
-}
-
-// A line that's `resting` will be `ready` to come back on in a few minutes. Nothing waits for one
-// that's `out_of_service`, as when it's locked out or can't be started, or for one whose switch
-// didn't close and is now `worth_a_try`.
-pub type State = on | resting | ready | worth_a_try | out_of_service
-
-// All that's known of one line at this moment.
-pub data Circuit {
-  kind: Kind,
-  state: State,
-  // It stayed on when it was last cut. It's still cut in its turn, but nothing is expected of that.
-  is_stuck_on: Bool = false,
-  // It's a neighborhood that was restored less than ten minutes ago, and has been on ever since.
-  is_just_back: Bool = false,
-  dark_seconds: Int,
-  // What it takes while it's on. For a line that's off, this is an estimate.
-  load: Load,
-  // The most that it's expected to draw as it comes back on.
-  surge_watts: Int,
-  // The site could supply that beside the essential and stuck lines, with any fuel that it may
-  // have.
-  is_within_reach: Bool = true,
-  // What it would use after bedtime, which an evening's `load` leaves out for a neighborhood.
-  late_watt_hours: Int = 0,
-  // What it would use in a whole night.
-  night_watt_hours: Int = 0,
-  // The part of that before bedtime, for a neighborhood on a site that has one.
-  evening_watt_hours: Int = 0,
-}
-  where 0 <= load.watts <= most_watts and 0 <= surge_watts <= 2 * most_watts,
-    0 <= load.watt_hours <= most_watt_hours and 0 <= night_watt_hours <= most_watt_hours,
-    0 <= late_watt_hours <= most_watt_hours - load.watt_hours,
-    0 <= evening_watt_hours <= night_watt_hours,
-    kind == :ordinary or late_watt_hours == evening_watt_hours == 0,
-    0 <= dark_seconds,
-    state != :worth_a_try or kind != :essential,
-    not is_just_back or (kind == :ordinary and state == :on)
-
-pub fn Circuit.is_on(self) -> Bool { @state == :on }
-
-pub spec fn Circuit.estimate(self) -> Estimate {
-  Estimate {
-    kind: @kind,
-    is_on: @state == :on,
-    is_waiting: @state is :resting | :ready,
-    is_ready: @state == :ready,
-    is_worth_a_try: @state == :worth_a_try,
-    is_stuck_on: @is_stuck_on,
-    is_just_back: @is_just_back,
-    dark_seconds: @dark_seconds,
-    watts: @load.watts,
-    surge_watts: @surge_watts,
-    is_within_reach: @is_within_reach,
-    watt_hours: @load.watt_hours,
-    late_watt_hours: @late_watt_hours,
-    night_watt_hours: @night_watt_hours,
-    evening_watt_hours: @evening_watt_hours,
-  }
-}
-
-// The circuits in the rules' terms.
-pub spec fn estimates(circuits: [Circuit]) -> [Estimate] {
-  circuits.map(circuit => circuit.estimate())
-}
-
-// Whether it's in service, and is one of the group's lines.
-pub fn Circuit.is_in(self, group: Group) -> Bool {
-  (@is_on() or @is_waiting()) and @kind.importance >= group.last_kind().importance
-}
-
-// The most that having it on would add to what the village draws now.
-pub fn Circuit.added_watts(self) -> Int {
-  if @is_on() { 0 } else { @surge_watts }
-}
-
-// The half hour's energy that it needs to spare in order to come back.
-pub fn Circuit.margin_watt_hours(self) -> Int { @load.watts / 2 }
-
-// The load that cutting it would take away.
-fn Circuit.relief(self) -> Load {
-  if @is_stuck_on { Load {} } else { @load }
-}
-
-fn Circuit.is_waiting(self) -> Bool { @state is :resting | :ready }
-
-// Whether it's on, and won't make way for any other line.
-pub fn Circuit.is_held(self) -> Bool { @is_on() and (@kind == :essential or @is_stuck_on) }
-
-// Whether it's on, and would stay on if the generator were ordered.
-pub fn Circuit.is_firm(self) -> Bool { @is_on() and (@kind != :flexible or @is_stuck_on) }
-
-pub fn Circuit.is_lit_home(self) -> Bool { @kind == :ordinary and @is_on() }
-
-pub fn Circuit.is_cuttable_home(self) -> Bool { @is_lit_home() and not @is_stuck_on }
-
-pub fn Circuit.is_dark_home(self) -> Bool { @kind == :ordinary and @is_waiting() }
-
-pub fn Circuit.is_dark_essential(self) -> Bool { @kind == :essential and @is_waiting() }
 
 // How much the whole village may be drawing for a line of some kind to be on. With no
 // `watt_hours`, only the power matters.
@@ -311,7 +192,9 @@ pub fn firm_load(circuits: [Circuit]) -> Load {
 }
 
 // Whether it's firm, or is an essential or ordinary line that could be started.
-fn Circuit.could_be_on(self) -> Bool { @is_firm() or (@is_in(:village) and @is_within_reach) }
+fn could_be_on(circuit: Circuit) -> Bool {
+  circuit.is_firm() or (circuit.is_in(:village) and circuit.is_within_reach)
+}
 
 // The load once all those lines were on.
 pub fn village_load(circuits: [Circuit]) -> Load {
@@ -320,8 +203,8 @@ pub fn village_load(circuits: [Circuit]) -> Load {
   claim result.draw() == forecast.village_draw(estimates(circuits))
 
   Load {
-    watts: circuits.sum(each => if each.could_be_on() { each.load.watts } else { 0 }),
-    watt_hours: circuits.sum(each => if each.could_be_on() { each.load.watt_hours } else { 0 }),
+    watts: circuits.sum(each => if could_be_on(each) { each.load.watts } else { 0 }),
+    watt_hours: circuits.sum(each => if could_be_on(each) { each.load.watt_hours } else { 0 }),
   }
 }
 
@@ -425,17 +308,6 @@ spec fn Move.restored(self) -> Size? {
   if self is :restore(line) { line } else { none }
 }
 
-// How much more dark time a waiting line needs than a lit one to take its place. Two lines that
-// share one place therefore swap every hour.
-const rotation_lead_seconds = 30 * 60
-
-fn Circuit.may_displace(self, lit: Circuit) -> Bool {
-  if @kind != lit.kind { return @kind.importance > lit.kind.importance }
-  @kind != :essential
-    and not lit.is_just_back
-    and @dark_seconds - lit.dark_seconds >= rotation_lead_seconds
-}
-
 // A dark neighborhood, and the load that would stay on if it took every place that it may.
 pub type Contender { pub readonly home: Circuit, beside: Load }
   claim @beside.is_within(max_lines)
@@ -477,20 +349,31 @@ pub spec fn Contender.is_of(self, circuits: [Circuit]) -> Bool {
 // The least dark time of any neighborhood that's just back. One with more can't be cut before it.
 fn shelter_seconds(circuits: [Circuit]) -> Int? {
   claim every circuit in circuits {
-    circuit.is_sheltered(result) == plan.is_sheltered(circuit.estimate(), estimates(circuits))
+    is_sheltered(circuit, result) == plan.is_sheltered(circuit.estimate(), estimates(circuits))
   }
 
   circuits.filter(circuit => circuit.is_just_back).map(circuit => circuit.dark_seconds).min()
 }
 
-fn Circuit.is_sheltered(self, shelter: Int?) -> Bool {
-  @is_just_back or (@kind == :ordinary and shelter is some(seconds) and @dark_seconds > seconds)
+fn is_sheltered(circuit: Circuit, shelter: Int?) -> Bool {
+  circuit.is_just_back
+    or (circuit.kind == :ordinary and shelter is some(seconds) and circuit.dark_seconds > seconds)
 }
 
-// In this order, a dark neighborhood comes after just those firm lines that won't make way for it.
-fn Circuit.place_key(self, shelter: Int?) -> (Int, Int) {
-  if not @is_on() { return (rotation_lead_seconds - @dark_seconds, 0) }
-  if @is_held() or @is_sheltered(shelter) { (Int.min_value(), 0) } else { (-@dark_seconds, 1) }
+// Sorts the lines so that a dark neighborhood comes after just those lit ones that won't make way
+// for it. The darkest come first. A dark line's time is less the lead that it needs to take a
+// place, and a line that never makes way counts as the darkest of all. On a tie the dark line comes
+// first, since exactly that lead is enough.
+fn place_key(circuit: Circuit, shelter: Int?) -> (Int, Bool) {
+  seconds = if not circuit.is_on() {
+    circuit.dark_seconds - rotation_lead_seconds
+  } else if circuit.is_held() or is_sheltered(circuit, shelter) {
+    Int.max_value()
+  } else {
+    circuit.dark_seconds
+  }
+
+  (-seconds, circuit.is_on())
 }
 
 // Returns every dark neighborhood. Sorting saves a pass over the lit lines for each one.
@@ -504,7 +387,7 @@ pub fn contenders(circuits: [Circuit]) -> List<Contender> {
   }
 
   shelter = shelter_seconds(circuits)
-  queue = circuits.sorted_by(circuit => circuit.place_key(shelter))
+  queue = circuits.sorted_by(circuit => place_key(circuit, shelter))
   var found = List<Contender>(), load = Load {}
   for at, circuit in queue {
     invariant load.is_within(at)

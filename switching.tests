@@ -1,12 +1,4 @@
-// A line that draws 100 W, surges to 250 W, and needs 1,000 Wh.
-fn lit(kind: Kind, dark_seconds: Int = 0) -> Circuit {
-  load = Load { watts: 100, watt_hours: 1000 }
-  Circuit { kind, state: :on, dark_seconds, load, surge_watts: 250 }
-}
-
-fn dark(kind: Kind, dark_seconds: Int = 0, state: State = :ready) -> Circuit {
-  Circuit { ..lit(kind, dark_seconds), state }
-}
+import ./circuit { dark, just_back, lit }
 
 fn up_to(watts: Int) -> Budget {
   limit = Limit { watts }
@@ -113,10 +105,6 @@ test "no line waits for one whose switch didn't close, and those keep their orde
   broken = dark(:ordinary, 9000, :worth_a_try)
   expect move_with(999, [broken, dark(each(Kind.ordinary, Kind.flexible))]) == :restore(1)
   expect move_with(999, [dark(:flexible, 9999, :worth_a_try), broken]) == :restore(1)
-}
-
-fn just_back(dark_seconds: Int) -> Circuit {
-  Circuit { ..lit(:ordinary, dark_seconds), is_just_back: true }
 }
 
 test "beside a neighborhood that's just back, only one that's no darker gives up its turn" {

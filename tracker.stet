@@ -1,12 +1,12 @@
 // What's remembered about one line from one reading to the next.
 
+import ./circuit { Circuit, Load, State }
 import ./darkness { CycleTime, DarkLog }
 import ./daylight { Daylight }
 import ./demand { Profile }
 import ./history { LineHistory }
 import ./ledger { Ledger }
 import ./site { Line, Meter, MinuteOfDay, Switch }
-import ./switching { Circuit, Load, State }
 
 // A compressor that's restarted before its pressure has fallen stalls, and can burn out.
 const rest_time = 5m

@@ -21,9 +21,7 @@ spec fn is_boost_of(boost: Boost, ahead: Forecast) -> Bool {
 proof fn fits_is_could_light(home: Contender, boost: Boost, circuits: [Circuit], ahead: Forecast) {
   spec line = home.home.estimate()
 
-  require is_boost_of(boost, ahead),
-    circuits.size <= max_lines,
-    switching.estimates(circuits) == ahead.lines
+  require is_boost_of(boost, ahead), circuits.size <= max_lines, estimates(circuits) == ahead.lines
   require home.is_of(circuits)
 
   claim home.fits(boost.unboosted) == ahead.could_light(line, 0)
@@ -42,9 +40,7 @@ proof fn any_fits(
   spec lit = switching.firm_load(circuits)
   spec everyone = switching.village_load(circuits)
 
-  require is_boost_of(boost, ahead),
-    circuits.size <= max_lines,
-    switching.estimates(circuits) == ahead.lines
+  require is_boost_of(boost, ahead), circuits.size <= max_lines, estimates(circuits) == ahead.lines
   require every home in homes { home.is_of(circuits) }
   require every circuit in circuits {
     if circuit.is_dark_home() {
@@ -77,7 +73,7 @@ proof fn any_fits(
 }
 
 proof fn Outlook.home_back_is_forecast(self, circuits: [Circuit], ahead: Forecast) {
-  require @is_of(ahead), circuits.size <= max_lines, switching.estimates(circuits) == ahead.lines
+  require @is_of(ahead), circuits.size <= max_lines, estimates(circuits) == ahead.lines
   claim @brings_home_back(circuits) == ahead.brings_home_back()
 
   spec most_spare = @spare_watts(circuits, :essentials, @free_charge())
@@ -90,7 +86,7 @@ proof fn Outlook.home_back_is_forecast(self, circuits: [Circuit], ahead: Forecas
 }
 
 proof fn Outlook.keeping_is_forecast(self, circuits: [Circuit], ahead: Forecast) {
-  require @is_of(ahead), circuits.size <= max_lines, switching.estimates(circuits) == ahead.lines
+  require @is_of(ahead), circuits.size <= max_lines, estimates(circuits) == ahead.lines
   claim @keeps_essential_on(circuits) == ahead.keeps_essential_on()
   claim @keeps_home_on(circuits) == ahead.keeps_home_on()
 
@@ -104,7 +100,7 @@ proof fn Outlook.keeping_is_forecast(self, circuits: [Circuit], ahead: Forecast)
 }
 
 proof fn Outlook.terms_are_forecast(self, circuits: [Circuit], ahead: Forecast) {
-  require @is_of(ahead), circuits.size <= max_lines, switching.estimates(circuits) == ahead.lines
+  require @is_of(ahead), circuits.size <= max_lines, estimates(circuits) == ahead.lines
   claim @is_in_time(circuits) == ahead.is_in_time()
   claim @has_energy_for_lit_homes(circuits) == ahead.has_energy_for_lit_homes()
   claim circuits.any(home => home.is_cuttable_home())
@@ -117,7 +113,7 @@ proof fn Outlook.terms_are_forecast(self, circuits: [Circuit], ahead: Forecast) 
 }
 
 proof fn Outlook.overtaking_is_forecast(self, circuits: [Circuit], ahead: Forecast) {
-  require @is_of(ahead), circuits.size <= max_lines, switching.estimates(circuits) == ahead.lines
+  require @is_of(ahead), circuits.size <= max_lines, estimates(circuits) == ahead.lines
   claim lit_watts(circuits, :essentials) + @overtaking_watts(circuits) == ahead.watts_at_start()
 
   @terms_are_forecast(circuits, ahead)
@@ -130,7 +126,7 @@ proof fn Outlook.overtaking_is_forecast(self, circuits: [Circuit], ahead: Foreca
 }
 
 proof fn Outlook.lacks_are_forecast(self, circuits: [Circuit], ahead: Forecast) {
-  require @is_of(ahead), circuits.size <= max_lines, switching.estimates(circuits) == ahead.lines
+  require @is_of(ahead), circuits.size <= max_lines, estimates(circuits) == ahead.lines
   claim @has_surge(circuits, :essentials) == ahead.carries_surge(:essentials)
   claim @has_surge(circuits, :village) == ahead.carries_surge(:village)
   claim @needs_boost(circuits, :essentials, @charge) == ahead.needs_boost(:essentials)
@@ -149,9 +145,7 @@ proof fn Outlook.energy_is_forecast(self, ahead: Forecast) {
 }
 
 pub proof fn Outlook.demand_is_forecast(self, circuits: [Circuit], forecast: Forecast) {
-  require @is_of(forecast),
-    circuits.size <= max_lines,
-    switching.estimates(circuits) == forecast.lines
+  require @is_of(forecast), circuits.size <= max_lines, estimates(circuits) == forecast.lines
   claim @demand(circuits).is_of(forecast)
 
   @home_back_is_forecast(circuits, forecast)
@@ -182,7 +176,7 @@ pub proof fn Outlook.budget_is_plan(
   is_running: Bool,
 ) {
   require @is_of(forecast), backing.is_of(forecast, engine, is_running)
-  require circuits.size <= max_lines, switching.estimates(circuits) == forecast.lines
+  require circuits.size <= max_lines, estimates(circuits) == forecast.lines
   claim @budget(circuits, backing).plan(forecast.lines) == Plan.new(forecast, engine, is_running)
 
   spec given = @budget(circuits, backing).plan(forecast.lines)

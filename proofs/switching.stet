@@ -32,12 +32,12 @@ spec fn staying_draw(home: Estimate, circuits: [Circuit], lines: [Estimate]) -> 
 proof fn stays_if_earlier(circuits: [Circuit], queue: [Circuit], at: Int, shelter: Int?) {
   require is_permutation(circuits, queue), 0 <= at < queue.size, queue[at].is_dark_home()
   require every earlier in queue[..at] {
-    earlier.place_key(shelter) <= queue[at].place_key(shelter)
+    place_key(earlier, shelter) <= place_key(queue[at], shelter)
   }
 
-  require every later in queue[at..] { queue[at].place_key(shelter) <= later.place_key(shelter) }
+  require every later in queue[at..] { place_key(queue[at], shelter) <= place_key(later, shelter) }
   require every each in circuits {
-    each.is_sheltered(shelter) == plan.is_sheltered(each.estimate(), estimates(circuits))
+    is_sheltered(each, shelter) == plan.is_sheltered(each.estimate(), estimates(circuits))
   }
 
   claim firm_draw(queue[..at]) == plan.draw_beside(queue[at].estimate(), estimates(circuits))
@@ -45,7 +45,7 @@ proof fn stays_if_earlier(circuits: [Circuit], queue: [Circuit], at: Int, shelte
   spec home = queue[at].estimate()
   spec lines = estimates(circuits)
   prove every each in queue {
-    each.is_sheltered(shelter) == plan.is_sheltered(each.estimate(), lines)
+    is_sheltered(each, shelter) == plan.is_sheltered(each.estimate(), lines)
   }
 
   prove every each in queue[..at] {
