@@ -10,6 +10,7 @@ import ./bridge
 import ./circuit { Circuit, estimates }
 import ./darkness { CycleTime }
 import ./daylight { Daylight }
+import ./dispatch
 import ./engine { Engine }
 import ./forecast { Forecast }
 import ./history { History }
@@ -342,18 +343,15 @@ export fn Rationer.step(edit self, reading: Reading) -> Orders fails BadReading 
       and (if known.disobeyed == :restore { meters[at].state == :off })
   }
 
-  var circuits = @circuits(steady_reading, minute)
-  var outlook = @outlook(reading, minute, circuits, surge)
-  proof outlook.demand_is_forecast(circuits, ahead)
-  @engine.decide(@site.generator, reading, outlook.demand(circuits))
+  var outlook = @outlook(steady_reading, minute)
+  proof dispatch.keeps_rule(outlook, @engine, ahead)
+  @engine.order(dispatch.should_run(outlook, @engine, surge, @is_settled()))
   proof plan.runs_for_someone(ahead, generator)
   proof plan.night_is_quiet(ahead, generator)
 
   // The generator can't always be kept on through a surge, as at bedtime or the fuel reserve.
-  if surge.watts > 0 and @is_overloaded(reading) {
-    circuits = @circuits(reading, minute)
-    outlook = @outlook(reading, minute, circuits, Surge {})
-  }
+  if surge.watts > 0 and @is_overloaded(reading) { outlook = @outlook(reading, minute) }
+  circuits = outlook.circuits
 
   spec shown: [Meter] = if surge.watts > 0 and @is_overloaded(reading) {
     meters
@@ -365,9 +363,8 @@ export fn Rationer.step(edit self, reading: Reading) -> Orders fails BadReading 
   prove outlook.is_of(counted) and estimates(circuits) == counted.lines
   prove bridge.describes(circuits, lines, shown, dark)
   prove bridge.knows(circuits, lines, ledgers, minute)
-  proof outlook.shortfall_is_forecast(counted)
+  proof outlook.terms_are_forecast(counted)
 
-  backing = @engine.backing(@site.generator, reading, @daylight, minute)
   var orders = Orders {
     cuts: [],
     restore: none,
@@ -375,18 +372,12 @@ export fn Rationer.step(edit self, reading: Reading) -> Orders fails BadReading 
     too_large_lines: @too_large_lines(reading, minute),
     run_generator: @engine.is_ordered,
     has_generator_failed: @engine.has_failed,
-    available_watts: outlook.available_watts(backing),
+    available_watts: outlook.available_watts(@engine),
     shortfall_watt_hours: outlook.shortfall_watt_hours(),
   }
 
-  budget = outlook.budget(circuits, backing)
-  proof outlook.budget_is_plan(
-    counted,
-    circuits,
-    backing,
-    @engine.ledger(),
-    reading.is_generator_running,
-  )
+  budget = outlook.budget(@engine)
+  proof outlook.budget_is_plan(counted, @engine)
   proof plan.is_ranked(counted, @engine.ledger(), reading.is_generator_running)
   match switching.choose(circuits, budget, @is_settled()) {
     :wait => {}
@@ -491,26 +482,10 @@ fn Rationer.surge(self, reading: Reading) -> Surge {
   last.surge(@site.lines[last.line], reading.meters[last.line])
 }
 
-fn Rationer.outlook(
-  self,
-  reading: Reading,
-  minute: MinuteOfDay,
-  circuits: [Circuit],
-  surge: Surge,
-) -> Outlook {
-  proved require circuits.size == @site.lines.size
+fn Rationer.outlook(self, reading: Reading, minute: MinuteOfDay) -> Outlook {
+  require reading.meters.size == @site.lines.size, minute == reading.minute_of_day
 
-  Outlook.new(
-    @site.battery,
-    @site.generator,
-    @daylight,
-    minute,
-    reading,
-    circuits,
-    @engine.has_failed,
-    @is_settled(),
-    surge,
-  )
+  Outlook.new(@site, @daylight, reading, @circuits(reading, minute), @engine.has_failed)
 }
 
 fn Rationer.remember(edit self, orders: Orders, circuits: [Circuit]) {

@@ -1,8 +1,6 @@
 // Chooses which lines to switch, given how much load the village can carry.
 
-part proofs/switching
-
-import ./circuit { Circuit, Load, estimates, rotation_lead_seconds }
+import ./circuit { Circuit, Load, estimates }
 import ./debts { Debts }
 import ./forecast { Estimate }
 import ./plan { Allowance, Allowances, Draw, Plan }
@@ -77,7 +75,7 @@ pub spec fn Budget.plan(self, lines: [Estimate]) -> Plan {
 }
 
 // Whether a line that's off could be added to `load`, with energy to spare for half an hour more.
-fn Budget.has_room(self, circuit: Circuit, load: Load) -> Bool {
+pub fn Budget.has_room(self, circuit: Circuit, load: Load) -> Bool {
   proved require load.is_within(2 * max_lines)
 
   margin = Load { watt_hours: circuit.margin_watt_hours() }
@@ -179,35 +177,6 @@ fn lit_load(circuits: [Circuit]) -> Load {
   }
 }
 
-// The load of the lines that would stay on if the generator were ordered.
-pub fn firm_load(circuits: [Circuit]) -> Load {
-  proved require circuits.size <= max_lines
-  claim result.is_within(max_lines)
-  claim result.draw() == forecast.firm_draw(estimates(circuits))
-
-  Load {
-    watts: circuits.sum(each => if each.is_firm() { each.load.watts } else { 0 }),
-    watt_hours: circuits.sum(each => if each.is_firm() { each.load.watt_hours } else { 0 }),
-  }
-}
-
-// Whether it's firm, or is an essential or ordinary line that could be started.
-fn could_be_on(circuit: Circuit) -> Bool {
-  circuit.is_firm() or (circuit.is_in(:village) and circuit.is_within_reach)
-}
-
-// The load once all those lines were on.
-pub fn village_load(circuits: [Circuit]) -> Load {
-  proved require circuits.size <= max_lines
-  claim result.is_within(max_lines)
-  claim result.draw() == forecast.village_draw(estimates(circuits))
-
-  Load {
-    watts: circuits.sum(each => if could_be_on(each) { each.load.watts } else { 0 }),
-    watt_hours: circuits.sum(each => if could_be_on(each) { each.load.watt_hours } else { 0 }),
-  }
-}
-
 // The power that the village will still draw once these cuts are made, if stuck lines stay on.
 pub spec fn watts_after(cuts: [Size], circuits: [Circuit]) -> Int {
   circuits.sum(circuit => if circuit.is_on() { circuit.load.watts } else { 0 })
@@ -306,107 +275,6 @@ spec fn Move.cuts(self) -> [Size] {
 
 spec fn Move.restored(self) -> Size? {
   if self is :restore(line) { line } else { none }
-}
-
-// A dark neighborhood, and the load that would stay on if it took every place that it may.
-pub type Contender { pub readonly home: Circuit, beside: Load }
-  claim @beside.is_within(max_lines)
-
-pub fn Contender.fits(self, budget: Budget) -> Bool { budget.has_room(@home, @beside) }
-
-// Whether it could be the last to come back. Its own load is in the village's, if it's within
-// reach.
-pub fn Contender.fits_last(self, budget: Budget, village: Load) -> Bool {
-  proved require village.is_within(max_lines)
-
-  @home.is_within_reach and budget.has_room(@home, village.minus(@home.load))
-}
-
-// The budgets with the generator's power and without it.
-pub data Boost {
-  boosted: Budget,
-  unboosted: Budget,
-  // It could be running before a line that has had its rest took another's place.
-  is_in_time: Bool,
-}
-
-// Whether it needs that power to come back, or to do so beside the `lit` load, in nobody's place.
-pub fn Contender.gains(self, boost: Boost, lit: Load) -> Bool {
-  proved require lit.is_within(max_lines)
-
-  if not @fits(boost.unboosted) { return @fits(boost.boosted) }
-  (boost.is_in_time or @home.state == :resting)
-    and boost.boosted.has_room(@home, lit)
-    and not boost.unboosted.has_room(@home, lit)
-}
-
-pub spec fn Contender.is_of(self, circuits: [Circuit]) -> Bool {
-  circuits.has(@home)
-    and @home.is_dark_home()
-    and @beside.draw() == plan.draw_beside(@home.estimate(), estimates(circuits))
-}
-
-// The least dark time of any neighborhood that's just back. One with more can't be cut before it.
-fn shelter_seconds(circuits: [Circuit]) -> Int? {
-  claim every circuit in circuits {
-    is_sheltered(circuit, result) == plan.is_sheltered(circuit.estimate(), estimates(circuits))
-  }
-
-  circuits.filter(circuit => circuit.is_just_back).map(circuit => circuit.dark_seconds).min()
-}
-
-fn is_sheltered(circuit: Circuit, shelter: Int?) -> Bool {
-  circuit.is_just_back
-    or (circuit.kind == :ordinary and shelter is some(seconds) and circuit.dark_seconds > seconds)
-}
-
-// Sorts the lines so that a dark neighborhood comes after just those lit ones that won't make way
-// for it. The darkest come first. A dark line's time is less the lead that it needs to take a
-// place, and a line that never makes way counts as the darkest of all. On a tie the dark line comes
-// first, since exactly that lead is enough.
-fn place_key(circuit: Circuit, shelter: Int?) -> (Int, Bool) {
-  seconds = if not circuit.is_on() {
-    circuit.dark_seconds - rotation_lead_seconds
-  } else if circuit.is_held() or is_sheltered(circuit, shelter) {
-    Int.max_value()
-  } else {
-    circuit.dark_seconds
-  }
-
-  (-seconds, circuit.is_on())
-}
-
-// Returns every dark neighborhood. Sorting saves a pass over the lit lines for each one.
-pub fn contenders(circuits: [Circuit]) -> List<Contender> {
-  proved require circuits.size <= max_lines
-  claim every contender in result { contender.is_of(circuits) }
-  claim every circuit in circuits {
-    if circuit.is_dark_home() {
-      any contender in result { contender.home == circuit }
-    }
-  }
-
-  shelter = shelter_seconds(circuits)
-  queue = circuits.sorted_by(circuit => place_key(circuit, shelter))
-  var found = List<Contender>(), load = Load {}
-  for at, circuit in queue {
-    invariant load.is_within(at)
-    invariant load.draw() == firm_draw(queue[..at])
-    invariant every each in queue[..at] {
-      if each.is_dark_home() {
-        any contender in found { contender.home == each }
-      }
-    }
-
-    if circuit.is_dark_home() {
-      proof stays_if_earlier(circuits, queue, at, shelter)
-      found.push(Contender { home: circuit, beside: load })
-    }
-
-    if circuit.is_firm() { load = load.plus(circuit.load) }
-  }
-
-  found
 }
 
 // Returns how many of the lines in `order` have to go for `waiting` to fit, or none if it wouldn't

@@ -114,12 +114,6 @@ test "beside a neighborhood that's just back, only one that's no darker gives up
   expect move_with(250, [just_back(60), lit(:ordinary, 59), waiting]) == :wait
 }
 
-test "a dark neighborhood doesn't count on the place of one that's just back, or of a darker one" {
-  homes = [lit(:ordinary, 59), lit(:ordinary, 60), just_back(60), lit(:ordinary, 61)]
-  [contender] = contenders([just_back(70), dark(:ordinary, 9000)] + homes) else panic("not one")
-  expect contender.beside == Load { watts: 300, watt_hours: 3000 }
-}
-
 test "room is made for an essential line in the usual order, whoever is just back" {
   expect move_with(350, [just_back(60), lit(:ordinary, 61), dark(:essential)]) == :cut([0])
   expect move_with(350, [just_back(60), lit(:ordinary, 59), dark(:essential)]) == :cut([1])
