@@ -7,10 +7,11 @@ part proofs/dispatch
 import ./circuit { Circuit, Load, estimates, rotation_lead_seconds }
 import ./engine { Engine, shortest_run_minutes }
 import ./forecast { Estimate, Forecast }
-import ./outlook { Amount, Backing, Outlook }
+import ./outlook { Backing, Outlook }
 import ./plan { Draw }
 import ./rules
 import ./site { Group, WattHours, Watts, max_lines, most_watts }
+import ./supply { Amount }
 import ./surge { Surge }
 import ./switching { Budget }
 
@@ -24,7 +25,7 @@ const lead_minutes = 10
 
 // The outlook leaves out `surge`. `is_settled` says that a line may be restored at this step.
 pub fn should_run(outlook: Outlook, engine: Engine, surge: Surge, is_settled: Bool) -> Bool {
-  (generator, fuel) = (outlook.generator, outlook.fuel)
+  (generator, fuel) = (outlook.supply.generator, outlook.supply.fuel)
   if generator.watts == 0 or fuel == 0 or engine.is_resting() { return false }
   if outlook.need(:essentials).has_lines
       and would_help(outlook, :essentials, engine.is_ordered, surge, is_settled) {
@@ -54,8 +55,8 @@ fn would_help(
 // fails. Once it's running, it makes a quarter of an hour's extra, so that it isn't soon needed
 // again.
 fn needs_charge(outlook: Outlook, group: Group, is_ordered: Bool) -> Bool {
-  output = Int(outlook.generator.watts)
-  room = Int(outlook.capacity_watt_hours) - outlook.charge
+  output = Int(outlook.supply.generator.watts)
+  room = Int(outlook.capacity_watt_hours) - outlook.supply.charge
   lacking = outlook.lacking_watt_hours(group)
   if is_ordered {
     room * 60 >= output * least_room_minutes and -lacking * 4 < output
@@ -70,7 +71,7 @@ fn carries_surge(outlook: Outlook, group: Group, surge: Surge) -> Bool {
   surge.watts > 0
     and outlook.circuits.get(surge.line) is some(surging)
     and (surging.is_in(group) or surging.is_stuck_on)
-    and surge.watts > outlook.instant_on(outlook.charge) - outlook.lit_watts(group)
+    and surge.watts > outlook.supply.instant_on(outlook.supply.charge) - outlook.lit_watts(group)
     and outlook.circuits.any(line => line.is_on() and line.kind == group.last_kind())
 }
 
@@ -83,7 +84,7 @@ fn needs_power(outlook: Outlook, group: Group, is_ordered: Bool, is_settled: Boo
 
   // It can't start in time to prevent cuts, and the reading after them shows whether it could bring
   // those lines back.
-  if not is_ordered and not outlook.is_generator_running and awaits_cuts(outlook, group) {
+  if not is_ordered and not outlook.supply.is_generator_running and awaits_cuts(outlook, group) {
     return false
   }
 
@@ -99,7 +100,7 @@ fn spare_watts(outlook: Outlook, group: Group) -> Amount {
 fn makes_up(outlook: Outlook, added_watts: Int, spare: Amount) -> Bool {
   proved require 0 <= added_watts <= 2 * most_watts
 
-  0 < added_watts - spare <= outlook.generator.watts
+  0 < added_watts - spare <= outlook.supply.generator.watts
 }
 
 // Whether it makes the difference to keeping on or starting one of a group's lines, beside all the
@@ -117,7 +118,7 @@ fn awaits_cuts(outlook: Outlook, group: Group) -> Bool {
 // Whether the generator could be running before the next line is brought back. Ordering it cuts any
 // mill first. This is the `is_in_time` of the functions below.
 fn could_start_in_time(outlook: Outlook, is_settled: Bool) -> Bool {
-  outlook.is_generator_running
+  outlook.supply.is_generator_running
     or not is_settled
     or outlook.circuits.any(line => line.is_on() and not line.is_firm())
 }
@@ -149,7 +150,7 @@ fn brings_essential_back(outlook: Outlook, is_in_time: Bool) -> Bool {
     }
   }
 
-  full = max(outlook.charge, outlook.capacity_watt_hours)
+  full = max(outlook.supply.charge, outlook.capacity_watt_hours)
   lit = outlook.lit_watts(:essentials)
   least_watts = lit + overtaking_watts(outlook, is_in_time)
   var watts: Int = lit
@@ -163,10 +164,16 @@ fn brings_essential_back(outlook: Outlook, is_in_time: Bool) -> Bool {
     }
 
     if not line.is_dark_essential() { continue }
-    if could_start(outlook, line, watts, outlook.charge, 0) {
+    if could_start(outlook, line, watts, outlook.supply.charge, 0) {
       watts += line.load.watts
-    } else if not could_start(outlook, line, lit, outlook.charge, 0)
-        and could_start(outlook, line, max(watts, least_watts), full, outlook.generator.watts) {
+    } else if not could_start(outlook, line, lit, outlook.supply.charge, 0)
+        and could_start(
+          outlook,
+          line,
+          max(watts, least_watts),
+          full,
+          outlook.supply.generator.watts,
+        ) {
       return true
     }
   }
@@ -182,7 +189,7 @@ fn could_start(
   charge: WattHours,
   output: Watts,
 ) -> Bool {
-  watts + line.surge_watts <= outlook.instant_on(charge) + output
+  watts + line.surge_watts <= outlook.supply.instant_on(charge) + output
     and watts + line.load.watts <= outlook.lasting_on(charge) + output
 }
 
@@ -193,13 +200,13 @@ fn overtaking_watts(outlook: Outlook, is_in_time: Bool) -> Int {
   held = outlook.lit_watts(:essentials)
   next = outlook.circuits.first_where(
     line => line.is_dark_essential()
-      and (line.state == :resting or could_start(outlook, line, held, outlook.charge, 0))
+      and (line.state == :resting or could_start(outlook, line, held, outlook.supply.charge, 0))
   ) else return 0
 
   are_cuts_due = outlook.circuits.any(home => home.is_cuttable_home())
     and (spare_watts(outlook, :village) < 0 or not has_energy_for_lit_homes(outlook))
   is_restored = next.state == :ready
-    and could_start(outlook, next, outlook.lit_watts(:village), outlook.charge, 0)
+    and could_start(outlook, next, outlook.lit_watts(:village), outlook.supply.charge, 0)
     and not (are_cuts_due or is_in_time)
   if is_restored { next.load.watts } else { 0 }
 }
@@ -212,13 +219,19 @@ fn keeps_home_on(outlook: Outlook, is_in_time: Bool) -> Bool {
   // One that's stuck stays on anyway, and is only helped through an overload.
   if not circuits.any(home => home.is_cuttable_home()) {
     return circuits.any(home => home.is_lit_home())
-      and makes_up(outlook, 0, outlook.instant_on(outlook.charge) - outlook.lit_watts(:village))
+      and makes_up(
+        outlook,
+        0,
+        outlook.supply.instant_on(outlook.supply.charge) - outlook.lit_watts(:village),
+      )
   }
 
   // A start can't prevent cuts that are due now, and the reading after them shows who is left.
   spare = spare_watts(outlook, :village)
-  if spare < 0 { return outlook.is_generator_running }
-  if not outlook.is_generator_running and not has_energy_for_lit_homes(outlook) { return false }
+  if spare < 0 { return outlook.supply.is_generator_running }
+  if not outlook.supply.is_generator_running and not has_energy_for_lit_homes(outlook) {
+    return false
+  }
 
   // At night, the free charge doesn't run out if it's enough for them until morning.
   is_draining = own_watts(circuits, :village) > outlook.lasting_watts(:village)
@@ -254,7 +267,7 @@ fn brings_home_back(outlook: Outlook, is_in_time: Bool) -> Bool {
   lit = firm_load(circuits)
 
   // A line that's back before it has started may take the room that was counted on, or free some.
-  is_anyone_first = not outlook.is_generator_running
+  is_anyone_first = not outlook.supply.is_generator_running
     and (circuits.any(line => line.is_dark_essential() and line.is_within_reach)
       or homes.any(
         home => home.fits(budgets.without_power) and not home.gains(budgets, lit, is_in_time)
@@ -275,7 +288,7 @@ fn brings_home_back(outlook: Outlook, is_in_time: Bool) -> Bool {
 data Budgets { with_power: Budget, without_power: Budget }
 
 fn Budgets.new(outlook: Outlook) -> Budgets {
-  lost_minutes = if outlook.is_generator_running { 0 } else { lead_minutes }
+  lost_minutes = if outlook.supply.is_generator_running { 0 } else { lead_minutes }
   backing = Backing {
     is_ordered: true,
     watts: 0,
@@ -286,7 +299,10 @@ fn Budgets.new(outlook: Outlook) -> Budgets {
   // make a darker neighborhood worth waiting for.
   debts = outlook.debts(outlook.fuel_watt_hours(lost_minutes: 0))
   Budgets {
-    with_power: outlook.budget_with(debts, Backing { ..backing, watts: outlook.generator.watts }),
+    with_power: outlook.budget_with(debts, Backing {
+      ..backing,
+      watts: outlook.supply.generator.watts,
+    }),
     without_power: outlook.budget_with(debts, backing),
   }
 }

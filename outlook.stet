@@ -14,10 +14,8 @@ import ./site {
   minutes_per_day, most_watt_hours, most_watts,
 }
 import ./surge { Surge }
+import ./supply { Amount, HeldWatts, Supply }
 import ./switching { Budget, Limit, Limits }
-
-// Power or energy for a whole site, with room to spare for the largest one's.
-pub type Amount = Int where -(1 << 60) <= it <= 1 << 60
 
 // The sum of something over a site's lines.
 pub type Total = Int where 0 <= it <= max_lines * most_watt_hours
@@ -74,6 +72,17 @@ fn need_of(circuits: [Circuit], group: Group) -> Need {
   need
 }
 
+// The power that's drawn by the neighborhoods that are on and aren't stuck.
+fn cuttable_watts(circuits: [Circuit]) -> Int {
+  proved require circuits.size <= max_lines
+  claim 0 <= result <= max_lines * most_watts
+  claim result
+    == forecast.lit_watts(estimates(circuits), :village)
+      - forecast.lit_watts(estimates(circuits), :essentials)
+
+  circuits.sum(circuit => if circuit.is_cuttable_home() { circuit.load.watts } else { 0 })
+}
+
 // The energy for the lines that are on and won't make way.
 fn held_watt_hours(circuits: [Circuit]) -> Total {
   proved require circuits.size <= max_lines
@@ -118,32 +127,32 @@ fn most_owed_by(circuits: [Circuit], debts: Debts) -> Int {
 
 pub type Outlook {
   pub readonly circuits: List<Circuit>,
-  pub readonly generator: Generator,
-  pub readonly fuel: u32,
-  pub readonly is_generator_running: Bool,
-  pub readonly charge: WattHours,
+  pub readonly supply: Supply,
+  held_watts: HeldWatts,
   pub readonly capacity_watt_hours: WattHours,
   reserve_watt_hours: WattHours,
-  inverter_watts: Watts,
-  solar_watts: Watts,
   has_generator_failed: Bool,
   daylight: Daylight,
   now: MinuteOfDay,
   essential: Need,
   village: Need,
-} where reserve_watt_hours <= capacity_watt_hours, circuits.size <= max_lines, generator.is_sound()
+}
+  where reserve_watt_hours <= capacity_watt_hours,
+    circuits.size <= max_lines,
+    supply.generator.is_sound()
 
 // Whether it's made from the same facts as the rules' forecast.
 pub spec fn Outlook.is_of(self, ahead: Forecast) -> Bool {
   estimates(@circuits) == ahead.lines
-    and @generator == ahead.site.generator
-    and @fuel == ahead.fuel
-    and @is_generator_running == ahead.is_generator_running
-    and @charge == ahead.charge
+    and @held_watts == forecast.lit_watts(ahead.lines, :essentials)
+    and @supply.generator == ahead.site.generator
+    and @supply.fuel == ahead.fuel
+    and @supply.is_generator_running == ahead.is_generator_running
+    and @supply.charge == ahead.charge
     and @capacity_watt_hours == ahead.site.battery.capacity_watt_hours
     and @reserve_watt_hours == ahead.battery_reserve()
-    and @inverter_watts == ahead.site.battery.max_watts
-    and @solar_watts == ahead.solar_watts
+    and @supply.inverter_watts == ahead.site.battery.max_watts
+    and @supply.solar_watts == ahead.solar_watts
     and @has_generator_failed == ahead.has_generator_failed
     and @daylight.is_of(ahead.site)
     and @now == ahead.now
@@ -164,6 +173,7 @@ pub fn Outlook.new(
   daylight: Daylight,
   reading: Reading,
   take circuits: List<Circuit>,
+  held_watts: HeldWatts,
   has_generator_failed: Bool,
 ) -> Outlook {
   proved require site.is_sound(),
@@ -173,14 +183,10 @@ pub fn Outlook.new(
   (essential, village) = (need_of(circuits, :essentials), need_of(circuits, :village))
   Outlook {
     circuits,
-    generator: site.generator,
-    fuel: reading.fuel_milliliters,
-    is_generator_running: reading.is_generator_running,
-    charge: reading.charge_watt_hours,
+    supply: Supply.new(site, reading),
+    held_watts,
     capacity_watt_hours: site.battery.capacity_watt_hours,
     reserve_watt_hours: battery_reserve(site.battery, site.generator, reading.fuel_milliliters),
-    inverter_watts: site.battery.max_watts,
-    solar_watts: reading.solar_watts,
     has_generator_failed,
     daylight,
     now: reading.minute_of_day,
@@ -202,7 +208,7 @@ fn Outlook.minutes(self) -> Minutes { @daylight.horizon(@now).minutes }
 // The energy that there is until the end of the horizon. The evening's last light isn't counted,
 // because it's about to go.
 fn Outlook.stock(self) -> Int {
-  @charge + if @is_day() { @solar_watts * @minutes() / 60 } else { 0 }
+  @supply.charge + if @is_day() { @supply.solar_watts * @minutes() / 60 } else { 0 }
 }
 
 // What has to be left at the end of the horizon, for these lines to get through the coming night.
@@ -221,38 +227,29 @@ fn Outlook.evening_due(self) -> Int {
 // The charge that a group may draw on. The rest is held for the essential lines. What's stored for
 // the evening isn't, so that it can supply a surge.
 fn Outlook.charge_for(self, group: Group) -> Amount {
-  if group == :essentials { return @charge }
-  @charge - @due(@essential) - if @is_day() { 0 } else { @essential.watt_hours }
+  if group == :essentials { return @supply.charge }
+  @supply.charge - @due(@essential) - if @is_day() { 0 } else { @essential.watt_hours }
 }
 
-// The power that the panels and this much charge can give now.
-pub fn Outlook.instant_on(self, charge: Int) -> Int {
-  Int(@solar_watts) + if charge > 0 { @inverter_watts } else { 0 }
-}
-
-// The power that they can keep up for half an hour, or until morning if that's sooner.
+// The power that the panels and this much charge can keep up for half an hour, or until morning if
+// that's sooner.
 pub fn Outlook.lasting_on(self, charge: Int) -> Int {
   proved require charge <= most_watts
 
   minutes = if @is_day() { 30 } else { min(30, @minutes()) }
-  min(@instant_on(charge), @solar_watts + max(charge, 0) * 60 / minutes)
+  min(@supply.instant_on(charge), @supply.solar_watts + max(charge, 0) * 60 / minutes)
 }
 
-// The same two, on the charge that a group may draw on.
-pub fn Outlook.instant_watts(self, group: Group) -> Int { @instant_on(@charge_for(group)) }
+// The power that a group can have without the generator, at this moment and for that long.
+pub fn Outlook.instant_watts(self, group: Group) -> Int { @supply.instant_on(@charge_for(group)) }
 
 pub fn Outlook.lasting_watts(self, group: Group) -> Int { @lasting_on(@charge_for(group)) }
 
 // The power that's drawn now by a group's lines, and by any that are stuck on, since those can't be
 // made to give way.
 pub fn Outlook.lit_watts(self, group: Group) -> Total {
-  claim result == forecast.lit_watts(estimates(@circuits), group)
-
-  @circuits.sum(line => if line.is_on() and (line.is_in(group) or line.is_stuck_on) {
-    line.load.watts
-  } else {
-    0
-  })
+  if group == :essentials { return @held_watts }
+  @held_watts + cuttable_watts(@circuits)
 }
 
 // The energy that a group lacks without the generator. A negative number is a surplus.
@@ -267,13 +264,9 @@ pub fn Outlook.lacking_watt_hours(self, group: Group) -> Amount {
 
 pub fn Outlook.shortfall_watt_hours(self) -> Int { max(@lacking_watt_hours(:village), 0) }
 
-// The energy that the fuel above the reserve could make within the horizon and before any bedtime,
-// if the generator ran and didn't fail, and some minutes' fuel were lost.
+// What the spare fuel could make within the horizon and before any bedtime.
 pub fn Outlook.fuel_watt_hours(self, lost_minutes: MinutesLeft) -> Amount {
-  if @generator.watts == 0 { return 0 }
-  spare = max(Int(@fuel) - @generator.reserve_milliliters, 0)
-  minutes = spare * 60 / @generator.milliliters_per_hour - lost_minutes
-  minutes.clamp(0, @daylight.running_minutes(@now)) * @generator.watts / 60
+  @supply.fuel_watt_hours(@daylight.running_minutes(@now), lost_minutes)
 }
 
 // What the generator can be relied on for.
@@ -286,21 +279,16 @@ pub data Backing {
 }
 
 fn Outlook.backing(self, engine: Engine) -> Backing {
-  has_fuel = engine.has_fuel_for(:ordinary, @generator, @fuel, @until_bedtime())
+  has_fuel = engine.has_fuel_for(:ordinary, @supply.generator, @supply.fuel, @until_bedtime())
   Backing {
     is_ordered: engine.is_ordered,
-    watts: if engine.is_ordered and @is_generator_running { @generator.watts } else { 0 },
+    watts: @supply.running_watts(engine.is_ordered),
     watt_hours: if has_fuel and not engine.has_failed {
       @fuel_watt_hours(lost_minutes: 0)
     } else {
       0
     },
   }
-}
-
-// The most that the village can draw at this moment.
-pub fn Outlook.available_watts(self, engine: Engine) -> Int {
-  @instant_on(@charge) + @backing(engine).watts
 }
 
 // What the dark neighborhoods are waiting for at night. Nothing is held for one that couldn't be
@@ -314,8 +302,7 @@ pub fn Outlook.debts(self, fuel_watt_hours: Amount) -> Debts {
 
   if @is_day() { return Debts.new([]) }
   watt_hours = @ordinary_watt_hours(fuel_watt_hours) - held_watt_hours(@circuits)
-  output = if @has_generator_failed { 0 } else { @generator.watts }
-  watts = Int(@solar_watts) + @inverter_watts + output - @lit_watts(:essentials)
+  watts = @supply.reach_watts(@held_watts, not @has_generator_failed)
   Debts.new(debts_within(@circuits, watts, watt_hours))
 }
 

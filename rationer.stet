@@ -19,6 +19,7 @@ import ./outlook { Outlook }
 import ./plan { Plan }
 import ./rules
 import ./site { BadReading, BadSite, Meter, MinuteOfDay, Reading, Site, most_watts }
+import ./supply { HeldWatts, Supply }
 import ./surge { Restoration, Surge }
 import ./switching
 import ./tracker { Interval, Tracker }
@@ -372,7 +373,7 @@ export fn Rationer.step(edit self, reading: Reading) -> Orders fails BadReading 
     too_large_lines: @too_large_lines(reading, minute),
     run_generator: @engine.is_ordered,
     has_generator_failed: @engine.has_failed,
-    available_watts: outlook.available_watts(@engine),
+    available_watts: outlook.supply.available_watts(@engine.is_ordered),
     shortfall_watt_hours: outlook.shortfall_watt_hours(),
   }
 
@@ -461,12 +462,8 @@ fn Rationer.is_overloaded(self, reading: Reading) -> Bool {
   claim result
     == (rules.metered_watts(reading.meters) > rules.supply(@site, reading, @engine.is_ordered))
 
-  has_generator = @engine.is_ordered and reading.is_generator_running
-  available_watts = Int(reading.solar_watts)
-    + (if reading.charge_watt_hours > 0 { @site.battery.max_watts } else { 0 })
-    + (if has_generator { @site.generator.watts } else { 0 })
-  reading.meters.sum(meter => if meter.state == :on { Int(meter.watts) } else { 0 })
-    > available_watts
+  watts = reading.meters.sum(meter => if meter.state == :on { Int(meter.watts) } else { 0 })
+  watts > Supply.new(@site, reading).available_watts(@engine.is_ordered)
 }
 
 fn Rationer.is_settled(self) -> Bool { @since_restore >= settling_time }
@@ -485,7 +482,9 @@ fn Rationer.surge(self, reading: Reading) -> Surge {
 fn Rationer.outlook(self, reading: Reading, minute: MinuteOfDay) -> Outlook {
   require reading.meters.size == @site.lines.size, minute == reading.minute_of_day
 
-  Outlook.new(@site, @daylight, reading, @circuits(reading, minute), @engine.has_failed)
+  held_watts = @held_watts(reading.meters)
+  circuits = @circuits(reading, minute, held_watts)
+  Outlook.new(@site, @daylight, reading, circuits, held_watts, @engine.has_failed)
 }
 
 fn Rationer.remember(edit self, orders: Orders, circuits: [Circuit]) {
@@ -519,12 +518,9 @@ fn Rationer.faulty_lines(self) -> List<Size> {
   lines
 }
 
-// The power that's drawn by the lines that won't make way: the essential ones, and any that are
-// stuck on.
-fn Rationer.held_watts(self, meters: [Meter]) -> Int {
+fn Rationer.held_watts(self, meters: [Meter]) -> HeldWatts {
   require meters.size == @site.lines.size
   claim result == forecast.held_watts(@site.lines, meters, @ledgers())
-  claim 0 <= result <= meters.size * most_watts
 
   var watts = 0
   for line, meter in meters {
@@ -538,18 +534,11 @@ fn Rationer.held_watts(self, meters: [Meter]) -> Int {
   watts
 }
 
-// The largest surge that the panels and the inverter's rating could supply beside those lines.
-fn Rationer.reach_watts(self, reading: Reading) -> Int {
-  require reading.meters.size == @site.lines.size
-
-  Int(reading.solar_watts) + @site.battery.max_watts - @held_watts(reading.meters)
-}
-
 fn Rationer.too_large_lines(self, reading: Reading, minute: MinuteOfDay) -> List<Size> {
   require reading.meters.size == @site.lines.size, minute == reading.minute_of_day
   claim rules.lists_too_large(result, @engine.is_ordered, @site, reading, @ledgers())
 
-  reach = @reach_watts(reading) + if @engine.is_ordered { @site.generator.watts } else { 0 }
+  reach = Supply.new(@site, reading).reach_watts(@held_watts(reading.meters), @engine.is_ordered)
   var lines = List<Size>()
   for at, line in @site.lines {
     is_off = reading.meters[at].state == :off
@@ -561,8 +550,14 @@ fn Rationer.too_large_lines(self, reading: Reading, minute: MinuteOfDay) -> List
   lines
 }
 
-fn Rationer.circuits(self, reading: Reading, minute: MinuteOfDay) -> List<Circuit> {
+fn Rationer.circuits(
+  self,
+  reading: Reading,
+  minute: MinuteOfDay,
+  held_watts: HeldWatts,
+) -> List<Circuit> {
   require reading.meters.size == @site.lines.size
+  proved require held_watts == forecast.held_watts(@site.lines, reading.meters, @ledgers())
   claim bridge.describes(result, @site.lines, reading.meters, @dark_seconds())
   claim bridge.knows(result, @site.lines, @ledgers(), minute)
   claim if minute == reading.minute_of_day {
@@ -570,12 +565,11 @@ fn Rationer.circuits(self, reading: Reading, minute: MinuteOfDay) -> List<Circui
       == Forecast.new(@site, reading, @ledgers(), @engine.ledger(), @since_restore, Surge {}).lines
   }
 
-  (generator, until_bedtime) = (@site.generator, @daylight.until_bedtime(minute))
-  reach_without_fuel = @reach_watts(reading)
+  (supply, until_bedtime) = (Supply.new(@site, reading), @daylight.until_bedtime(minute))
   List.filled_by(@trackers.size, at => {
     line = @site.lines[at]
-    has_fuel = @engine.has_fuel_for(line.kind, generator, reading.fuel_milliliters, until_bedtime)
-    reach = reach_without_fuel + if has_fuel { generator.watts } else { 0 }
+    has_fuel = @engine.has_fuel_for(line.kind, supply.generator, supply.fuel, until_bedtime)
+    reach = supply.reach_watts(held_watts, has_fuel)
     @trackers[at].circuit(line, reading.meters[at], @daylight, minute, reach)
   })
 }

@@ -73,7 +73,7 @@ proof fn overtaking_is_forecast(outlook: Outlook, ahead: Forecast) {
   homes_are_forecast(outlook, ahead)
   prove every at, line in outlook.circuits {
     (line.is_dark_essential()
-        and (line.state == :resting or could_start(outlook, line, held, outlook.charge, 0)))
+        and (line.state == :resting or could_start(outlook, line, held, outlook.supply.charge, 0)))
       == (ahead.lines[at].is_dark_essential()
         and (not ahead.lines[at].is_ready
           or ahead.could_start(ahead.lines[at], held, ahead.charge, 0)))
