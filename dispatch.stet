@@ -25,6 +25,16 @@ const lead_minutes = 10
 
 // The outlook leaves out `surge`. `is_settled` says that a line may be restored at this step.
 pub fn should_run(outlook: Outlook, engine: Engine, surge: Surge, is_settled: Bool) -> Bool {
+  claim every ahead: Forecast {
+    if outlook.is_of(ahead) and surge == ahead.surge and is_settled == ahead.is_settled {
+      result == rules.needs_generator(ahead, engine.ledger())
+    }
+  } by {
+    outlook.terms_are_forecast(ahead)
+    help_is_forecast(outlook, :essentials, engine.is_ordered, ahead)
+    help_is_forecast(outlook, :village, engine.is_ordered, ahead)
+  }
+
   (generator, fuel) = (outlook.supply.generator, outlook.supply.fuel)
   if generator.watts == 0 or fuel == 0 or engine.is_resting() { return false }
   if outlook.need(:essentials).has_lines

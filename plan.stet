@@ -139,8 +139,13 @@ pub spec data Plan {
 }
 
 // Takes the generator as it's ordered at this step.
-pub spec fn Plan.new(ahead: Forecast, engine: EngineLedger, is_running: Bool) -> Plan {
-  output = if engine.is_ordered and is_running { ahead.site.generator.watts } else { 0 }
+pub spec fn Plan.new(ahead: Forecast, engine: EngineLedger) -> Plan {
+  output = if engine.is_ordered and ahead.is_generator_running {
+    ahead.site.generator.watts
+  } else {
+    0
+  }
+
   Plan {
     lines: ahead.lines,
     keep: allowances(

@@ -4,7 +4,7 @@
 // A panic would abort the daemon that holds the village's switches.
 must not panic
 
-part proofs/restart
+part proofs/restart, proofs/step
 
 import ./bridge
 import ./circuit { Circuit, estimates }
@@ -14,6 +14,7 @@ import ./dispatch
 import ./engine { Engine }
 import ./forecast { Forecast }
 import ./history { History }
+import ./judge { Judge }
 import ./ledger { EngineLedger, Ledger }
 import ./outlook { Outlook }
 import ./plan { Plan }
@@ -155,216 +156,78 @@ export fn Rationer.load(edit self, saved: [u8]) fails BadHistory {
 // Takes a reading, and returns what to do about it. Call it every few seconds, or at least once a
 // minute, and once more straight after making cuts. A reading that's refused changes nothing.
 export fn Rationer.step(edit self, reading: Reading) -> Orders fails BadReading {
-  spec lines = (old @site).lines
-  spec meters = reading.meters
-  spec generator = (old @engine).ledger().after_reading(reading)
-  spec waited = old @since_restore + Duration.from_seconds(reading.elapsed_seconds)
-  spec taken = ledger.surge_in(reading, old @site, old @restored, waited, generator.is_ordered)
-  spec steady = ledger.without_surge(reading, taken)
-  spec ledgers = ledger.after_reading((old self).ledgers(), old @site, steady)
-  spec dark = ledgers.map(each => each.dark_days.seconds())
-  spec ahead = Forecast.new(old @site, steady, ledgers, generator, waited, taken)
-
-  // The switches go by the same forecast as the generator, unless its stop makes the surge an
-  // overload.
-  spec is_run = rules.needs_generator(ahead, generator)
-  spec counted = if taken.watts > 0
-      and rules.metered_watts(meters) > rules.supply(old @site, reading, is_run) {
-    Forecast.new(old @site, reading, ledgers, generator.after_order(is_run), waited, Surge {})
-  } else {
-    ahead
-  }
+  spec judge = Judge.new(
+    old @site,
+    (old self).ledgers(),
+    (old @engine).ledger(),
+    old @restored,
+    old @since_restore,
+    reading,
+  )
 
   claim terminates
-  claim fails == (meters.size != lines.size or reading.minute_of_day >= 1440)
+  claim fails == (reading.meters.size != (old @site).lines.size or reading.minute_of_day >= 1440)
   claim if fails { identical(self, old self) } else { identical(@site, old @site) }
 
-  // All that it knows of a line comes from that line's meter, and the orders that it was given.
-  claim if succeeds {
-    @ledgers() == ledger.after_orders(ledgers, result.cuts, result.restore)
-  }
+  // The orders keep every rule.
+  claim if succeeds { judge.accepts_generator(result) }
+  claim if succeeds { judge.accepts_cuts(result) }
+  claim if succeeds { judge.accepts_restoration(result) }
+  claim if succeeds { judge.accepts_rationing(result) }
+  claim if succeeds { judge.finds_no_harm(result) }
+  claim if succeeds { judge.accepts_reports(result) }
 
-  claim if succeeds { rules.reports_faults(result.faulty_lines, ledgers) }
-  claim if succeeds {
-    rules.lists_too_large(result.too_large_lines, result.run_generator, @site, reading, ledgers)
-  }
-
-  claim if succeeds { rules.cuts_lit_lines(result.cuts, meters) }
-  claim if succeeds { rules.spares_essentials(result.cuts, lines, meters) }
-  claim if succeeds { rules.cuts_flexible_first(result.cuts, lines, meters) }
-  claim if succeeds {
-    rules.cuts_least_dark_first(result.cuts, lines, meters, dark)
-  }
-
-  claim if succeeds {
-    rules.cuts_essentials_only_on_overload(result.cuts, lines, meters, result.available_watts)
-  }
-
-  claim if succeeds {
-    rules.cuts_fewest_essentials(
-      result.cuts, lines, meters, result.faulty_lines, result.available_watts,
-    )
-  }
-
-  claim if succeeds { rules.cuts_last_essential_first(result.cuts, lines, meters) }
-
-  claim if succeeds {
-    rules.ends_overload(result.cuts, lines, meters, result.available_watts)
-  }
-
-  claim if succeeds {
-    result.available_watts == rules.supply(@site, reading, result.run_generator)
-  }
-
-  claim if succeeds {
-    result.shortfall_watt_hours == max(counted.lacking_watt_hours(:village), 0)
-  }
-
-  claim if succeeds and result.run_generator { reading.fuel_milliliters > 0 }
-  claim if succeeds { rules.saves_fuel_reserve(result.run_generator, ahead) }
-  claim if succeeds {
-    rules.keeps_night_quiet(result.run_generator, ahead, generator)
-  }
-
-  claim if succeeds { rules.wastes_no_fuel(result.run_generator, ahead, generator) }
-  claim if succeeds {
-    result.run_generator == rules.needs_generator(ahead, generator)
-  }
-
-  claim if succeeds { result.has_generator_failed == generator.has_failed }
-  claim if succeeds {
-    @engine.ledger() == generator.after_order(result.run_generator)
-  }
-
-  claim if succeeds {
-    rules.keeps_flexible_off_fuel(result.cuts, result.restore, result.run_generator, counted)
-  }
-
-  // No other line gets what the essential ones need, and no home is cut when there's enough.
-  claim if succeeds {
-    rules.provides_for_essentials(result.cuts, result.restore, result.has_generator_failed, counted)
-  }
-
-  claim if succeeds {
-    rules.keeps_others_off_fuel_reserve(result.cuts, result.restore, counted)
-  }
-
-  claim if succeeds {
-    rules.needs_no_fuel_after_bedtime(result.cuts, result.restore, counted)
-  }
-
-  claim if succeeds {
-    rules.serves_village_before_flexible(result.cuts, result.restore, counted)
-  }
-
-  claim if succeeds { rules.spares_village_in_plenty(result.cuts, counted) }
-
-  // Lines are on as far as the plan allows, and no further.
-  claim if succeeds {
-    allowed = Plan.new(counted, @engine.ledger(), reading.is_generator_running)
-    allowed.covers(result.cuts, result.restore)
-      and rules.cuts_only_as_needed(result.cuts, allowed)
-      and rules.restores_in_turn(result.restore, allowed)
-      and if waited >= 30s and (rules.could_restore(allowed) or rules.could_try(allowed)) {
-        rules.makes_a_move(result.cuts, result.restore, allowed)
-      }
-  }
-
-  // Unless there's an overload, a line is cut only if it would have to be without the surge.
-  claim if succeeds and rules.metered_watts(meters) <= result.available_watts {
-    allowed = Plan.new(ahead, @engine.ledger(), reading.is_generator_running)
-    rules.cuts_only_as_needed(result.cuts, allowed)
-  }
-
-  // A neighborhood that has just come back is cut only for the essential lines, or on an overload.
-  claim if succeeds {
-    allowed = Plan.new(counted, @engine.ledger(), reading.is_generator_running)
-    rules.keeps_just_back_on(result.cuts, result.available_watts, allowed)
-  }
-
-  // At night, no neighborhood is lit on energy that a much darker one is waiting for.
-  claim if succeeds {
-    allowed = Plan.new(counted, @engine.ledger(), reading.is_generator_running)
-    rules.leaves_energy_for_darker(result.cuts, result.restore, counted, allowed)
-  }
-
-  // A switch that won't close has no room made for it, and is tried at most every half hour.
-  claim if succeeds {
-    allowed = Plan.new(counted, @engine.ledger(), reading.is_generator_running)
-    rules.cuts_for_no_broken_switch(result.cuts, result.faulty_lines, allowed)
-  }
-
-  claim if succeeds and result.restore is some(line) and result.faulty_lines.has(line) {
-    ledgers[line].since_order >= 30m
-  }
-
-  // A line that's restored is off and not locked out, and its surge fits.
-  claim if succeeds and result.restore is some(line) {
-    surge = ledgers[line].surge_watts(lines[line], reading.minute_of_day)
-    meters[line].state == :off
-      and result.cuts.is_empty()
-      and surge >= lines[line].starting_watts
-      and rules.metered_watts(meters) + surge <= result.available_watts
-  }
-
-  // Restorations are at least 30 seconds apart.
-  claim if succeeds {
-    if result.restore is none {
-      @since_restore == waited
-    } else {
-      waited >= 30s and @since_restore == 0s
-    }
-  }
-
-  // A surge is measured from the estimate that its line was restored on.
-  claim if succeeds {
-    if result.restore is some(line) {
-      @restored is some(last)
-        and last.line == line
-        and last.watts == ledgers[line].expected_watts(reading.minute_of_day)
-    } else {
-      @restored == old @restored
-    }
-  }
+  // All that it remembers comes from the readings, and the orders that it gave.
+  claim if succeeds { @remembers(judge, result, old @restored) }
 
   if reading.meters.size != @site.lines.size { fail :wrong_meter_count }
   minute = MinuteOfDay.of(reading.minute_of_day) else fail :bad_minute_of_day
 
+  // Nothing is learned from a restored line's surge, and the generator isn't started for it.
   @engine.observe(reading)
   @since_restore += Duration.from_seconds(reading.elapsed_seconds)
   surge = @surge(reading)
-  steady_meters = surge.taken_from(reading.meters)
-  steady_reading = Reading { ..reading, meters: steady_meters }
-  proof bridge.surge_only_lessens(meters, surge)
-  prove surge == taken and identical(steady_reading, steady)
-  @observe(steady_reading, minute)
-  prove @ledgers() == ledgers
-  prove every at, known in ledgers {
-    (if known.disobeyed == :cut { meters[at].state == :on })
-      and (if known.disobeyed == :restore { meters[at].state == :off })
-  }
-
-  var outlook = @outlook(steady_reading, minute)
-  proof dispatch.keeps_rule(outlook, @engine, ahead)
-  @engine.order(dispatch.should_run(outlook, @engine, surge, @is_settled()))
-  proof plan.runs_for_someone(ahead, generator)
-  proof plan.night_is_quiet(ahead, generator)
+  without_surge = Reading { ..reading, meters: surge.taken_from(reading.meters) }
+  @observe(without_surge, minute)
+  for_generator = @outlook(without_surge, minute)
+  @engine.order(dispatch.should_run(for_generator, @engine, surge, @is_settled()))
 
   // The generator can't always be kept on through a surge, as at bedtime or the fuel reserve.
-  if surge.watts > 0 and @is_overloaded(reading) { outlook = @outlook(reading, minute) }
-  circuits = outlook.circuits
+  is_surge_too_much = surge.watts > 0 and @is_overloaded(reading)
+  for_switches = if is_surge_too_much { @outlook(reading, minute) } else { for_generator }
+  orders = @orders(for_switches, reading, minute)
 
-  spec shown: [Meter] = if surge.watts > 0 and @is_overloaded(reading) {
-    meters
-  } else {
-    steady_meters
-  }
+  proof generator_is_accepted(orders, judge)
+  proof @switching_is_accepted(orders, for_switches, judge)
 
-  prove @engine.is_ordered == is_run
-  prove outlook.is_of(counted) and estimates(circuits) == counted.lines
-  prove bridge.describes(circuits, lines, shown, dark)
-  prove bridge.knows(circuits, lines, ledgers, minute)
-  proof outlook.terms_are_forecast(counted)
+  @remember(orders, for_switches.circuits)
+  orders
+}
+
+// Whether it knows just what the judge did, and that these orders were given. A surge is measured
+// from the estimate that its line was restored on.
+spec fn Rationer.remembers(
+  self,
+  judge: Judge,
+  orders: Orders,
+  last_restored: Restoration?,
+) -> Bool {
+  @ledgers() == ledger.after_orders(judge.ledgers, orders.cuts, orders.restore)
+    and @engine.ledger() == judge.engine.after_order(orders.run_generator)
+    and if orders.restore is some(line) {
+      @since_restore == 0s
+        and @restored is some(last)
+        and last.line == line
+        and judge.ledgers.get(line) is some(known)
+        and last.watts == known.expected_watts(judge.reading.minute_of_day)
+    } else {
+      @since_restore == judge.since_restore and @restored == last_restored
+    }
+}
+
+// Chooses which lines to switch, with the generator as it's now ordered, and adds the reports.
+fn Rationer.orders(self, outlook: Outlook, reading: Reading, minute: MinuteOfDay) -> Orders {
+  require reading.meters.size == @site.lines.size, minute == reading.minute_of_day
 
   var orders = Orders {
     cuts: [],
@@ -377,70 +240,12 @@ export fn Rationer.step(edit self, reading: Reading) -> Orders fails BadReading 
     shortfall_watt_hours: outlook.shortfall_watt_hours(),
   }
 
-  budget = outlook.budget(@engine)
-  proof outlook.budget_is_plan(counted, @engine)
-  proof plan.is_ranked(counted, @engine.ledger(), reading.is_generator_running)
-  match switching.choose(circuits, budget, @is_settled()) {
+  match switching.choose(outlook.circuits, outlook.budget(@engine), @is_settled()) {
     :wait => {}
     :cut(cuts) => orders.cuts = cuts
     :restore(line) => orders.restore = line
   }
 
-  proof bridge.same_load(circuits, shown)
-
-  // The rules about who is cut first follow from the order that switching.stet is proved to keep.
-  proof bridge.fair_cuts_keep_rules(orders.cuts, circuits, lines, shown, dark)
-  proof bridge.enough_cuts_end_overload(
-    orders.cuts, circuits, budget.keep, lines, shown, dark, orders.available_watts,
-  )
-
-  proof bridge.forced_cuts_are_fewest(
-    orders.cuts, circuits, budget.keep.essential, lines, shown, dark, orders.faulty_lines,
-  )
-
-  proof bridge.rules_hold_for_meters(
-    orders.cuts, lines, shown, meters, dark, orders.faulty_lines, orders.available_watts,
-  )
-
-  proof plan.darker_is_provided_for(
-    counted,
-    @engine.ledger(),
-    reading.is_generator_running,
-    orders.cuts,
-    orders.restore,
-  )
-
-  proof plan.does_no_harm(
-    counted,
-    @engine.ledger(),
-    reading.is_generator_running,
-    orders.cuts,
-    orders.restore,
-  )
-
-  proof plan.flexible_comes_last(
-    counted,
-    @engine.ledger(),
-    reading.is_generator_running,
-    orders.cuts,
-    orders.restore,
-  )
-
-  proof plan.plenty_is_kept(counted, @engine.ledger(), reading.is_generator_running, orders.cuts)
-
-  proof plan.broken_switch_is_never_due(
-    orders.cuts,
-    orders.faulty_lines,
-    Plan.new(counted, @engine.ledger(), reading.is_generator_running),
-  )
-
-  proof plan.just_back_is_kept(
-    orders.cuts,
-    orders.available_watts,
-    Plan.new(counted, @engine.ledger(), reading.is_generator_running),
-  )
-
-  @remember(orders, circuits)
   orders
 }
 
@@ -481,6 +286,11 @@ fn Rationer.surge(self, reading: Reading) -> Surge {
 
 fn Rationer.outlook(self, reading: Reading, minute: MinuteOfDay) -> Outlook {
   require reading.meters.size == @site.lines.size, minute == reading.minute_of_day
+  claim bridge.describes(result.circuits, @site.lines, reading.meters, @dark_seconds())
+  claim bridge.knows(result.circuits, @site.lines, @ledgers(), minute)
+  claim every surge: Surge {
+    result.is_of(Forecast.new(@site, reading, @ledgers(), @engine.ledger(), @since_restore, surge))
+  }
 
   held_watts = @held_watts(reading.meters)
   circuits = @circuits(reading, minute, held_watts)

@@ -3,16 +3,6 @@
 
 part of dispatch
 
-pub proof fn keeps_rule(outlook: Outlook, engine: Engine, ahead: Forecast) {
-  require outlook.is_of(ahead)
-  claim should_run(outlook, engine, ahead.surge, ahead.is_settled)
-    == rules.needs_generator(ahead, engine.ledger())
-
-  outlook.terms_are_forecast(ahead)
-  help_is_forecast(outlook, :essentials, engine.is_ordered, ahead)
-  help_is_forecast(outlook, :village, engine.is_ordered, ahead)
-}
-
 proof fn help_is_forecast(outlook: Outlook, group: Group, is_ordered: Bool, ahead: Forecast) {
   require outlook.is_of(ahead)
   claim would_help(outlook, group, is_ordered, ahead.surge, ahead.is_settled)

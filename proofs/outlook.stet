@@ -31,7 +31,7 @@ proof fn Outlook.energy_is_forecast(self, ahead: Forecast) {
 
 pub proof fn Outlook.budget_is_plan(self, ahead: Forecast, engine: Engine) {
   spec given = @budget(engine).plan(ahead.lines)
-  spec expected = Plan.new(ahead, engine.ledger(), ahead.is_generator_running)
+  spec expected = Plan.new(ahead, engine.ledger())
 
   require @is_of(ahead)
 

@@ -46,12 +46,12 @@ pub proof fn cuts_only_lessen(cuts: [Size], more: [Size], lines: [Estimate]) {
   claim 0 <= draw_after(more, lines).watt_hours <= draw_after(cuts, lines).watt_hours
 }
 
-pub proof fn is_ranked(ahead: Forecast, engine: EngineLedger, is_running: Bool) {
+pub proof fn is_ranked(ahead: Forecast, engine: EngineLedger) {
   require are_sound(ahead.lines),
     rules.is_valid(ahead.site),
     0 <= ahead.now < 1440,
     ahead.solar_watts >= 0
-  claim Plan.new(ahead, engine, is_running).is_ranked()
+  claim Plan.new(ahead, engine).is_ranked()
 
   debts_are_sound(ahead, ordinary_watt_hours(ahead, engine))
   village_due_has_evening(ahead)
@@ -122,18 +122,12 @@ proof fn shares_add_up(
   prove late_share * (end - later) * (end - start) <= late * (now - start) * (end - later)
 }
 
-pub proof fn does_no_harm(
-  ahead: Forecast,
-  engine: EngineLedger,
-  is_running: Bool,
-  cuts: [Size],
-  restore: Size?,
-) {
+pub proof fn does_no_harm(ahead: Forecast, engine: EngineLedger, cuts: [Size], restore: Size?) {
   require are_sound(ahead.lines),
     rules.is_valid(ahead.site),
     0 <= ahead.now < 1440,
     ahead.solar_watts >= 0
-  require Plan.new(ahead, engine, is_running).covers(cuts, restore)
+  require Plan.new(ahead, engine).covers(cuts, restore)
   require every line in ahead.lines { line.surge_watts >= 0 }
   require every at, line in ahead.lines {
     if line.kind == :essential and line.is_on and not stays_on(at, cuts, ahead.lines) {
@@ -151,7 +145,7 @@ pub proof fn does_no_harm(
   spec lines = ahead.lines
   spec generator = ahead.site.generator
   spec essentials = ahead.needs(:essentials)
-  is_ranked(ahead, engine, is_running)
+  is_ranked(ahead, engine)
   debts_are_sound(ahead, ordinary_watt_hours(ahead, engine))
   cuts_only_lessen(cuts, cuts, lines)
   if generator.milliliters_per_hour > 0 {
@@ -183,14 +177,13 @@ proof fn fuel_ends_at_bedtime(ahead: Forecast, engine: EngineLedger) {
 pub proof fn flexible_comes_last(
   ahead: Forecast,
   engine: EngineLedger,
-  is_running: Bool,
   cuts: [Size],
   restore: Size?,
 ) {
   spec lines = ahead.lines
 
   require are_sound(lines), rules.is_valid(ahead.site), 0 <= ahead.now < 1440
-  require Plan.new(ahead, engine, is_running).covers(cuts, restore)
+  require Plan.new(ahead, engine).covers(cuts, restore)
   require every at, line in lines {
     if line.kind != :flexible and line.is_on and not stays_on(at, cuts, lines) {
       every other, each in lines {
@@ -269,11 +262,10 @@ proof fn village_has_home(lines: [Estimate], at: Int) {
 pub proof fn darker_is_provided_for(
   ahead: Forecast,
   engine: EngineLedger,
-  is_running: Bool,
   cuts: [Size],
   restore: Size?,
 ) {
-  spec allowed = Plan.new(ahead, engine, is_running)
+  spec allowed = Plan.new(ahead, engine)
   spec most = ordinary_watt_hours(ahead, engine)
 
   require are_sound(ahead.lines), allowed.covers(cuts, restore)
@@ -334,9 +326,9 @@ pub proof fn no_one_cut_would_do(line: Estimate, cuts: [Size], allowed: Plan) {
   }
 }
 
-pub proof fn plenty_is_kept(ahead: Forecast, engine: EngineLedger, is_running: Bool, cuts: [Size]) {
+pub proof fn plenty_is_kept(ahead: Forecast, engine: EngineLedger, cuts: [Size]) {
   spec lines = ahead.lines
-  spec allowed = Plan.new(ahead, engine, is_running)
+  spec allowed = Plan.new(ahead, engine)
 
   require are_sound(lines),
     rules.is_valid(ahead.site),
@@ -353,7 +345,7 @@ pub proof fn plenty_is_kept(ahead: Forecast, engine: EngineLedger, is_running: B
 
   claim rules.spares_village_in_plenty(cuts, ahead)
 
-  is_ranked(ahead, engine, is_running)
+  is_ranked(ahead, engine)
   debts_are_sound(ahead, ordinary_watt_hours(ahead, engine))
   prove spare_watt_hours(ahead, engine) >= 0
   if every line in lines {
