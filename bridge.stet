@@ -1,11 +1,12 @@
 // Carries what's proved about circuits in switching.stet over to the daemon's terms in rules.stet.
 
-import ./circuit { Circuit }
+import ./circuit { Circuit, estimates }
 import ./ledger { Ledger }
+import ./plan { Plan }
 import ./rules
 import ./site { Line, Meter }
 import ./surge { Surge }
-import ./switching { Limit, Limits }
+import ./switching { Limits }
 
 // Whether the circuits are true to these lines, meters and dark times.
 pub spec fn describes(circuits: [Circuit], lines: [Line], meters: [Meter], dark: [Int]) -> Bool {
@@ -32,20 +33,33 @@ pub spec fn knows(circuits: [Circuit], lines: [Line], ledgers: [Ledger], minute:
   }
 }
 
-pub proof fn same_load(circuits: [Circuit], meters: [Meter]) {
-  require circuits.size == meters.size
+// The plan's draw after some cuts is what the meters show, less what those cuts take away.
+pub proof fn draw_is_metered(
+  cuts: [Size],
+  circuits: [Circuit],
+  meters: [Meter],
+  faulty_lines: [Size],
+) {
+  require circuits.size == meters.size, reports_stuck(faulty_lines, circuits)
   require every at, circuit in circuits {
     (circuit.state == :on) == (meters[at].state == :on)
       and (if circuit.state == :on { circuit.load.watts == meters[at].watts })
   }
 
-  claim switching.watts_after([], circuits) == rules.metered_watts(meters)
+  require rules.cuts_lit_lines(cuts, meters)
+  claim plan.draw_after(cuts, estimates(circuits)).watts
+    == rules.metered_watts(meters) - rules.relief_watts(cuts, meters, faulty_lines)
+  decreases cuts.size
 
-  if circuits.size > 0 {
-    same_load(circuits[..circuits.size - 1], meters[..meters.size - 1])
+  if cuts.last() is some(last) {
+    earlier = cuts[..cuts.size - 1]
+    draw_is_metered(earlier, circuits, meters, faulty_lines)
+    plan.one_more_cut(earlier, last, estimates(circuits))
+    prove earlier + [last] == cuts
   }
 }
 
+// Rules 1, 2 and 4 follow from the order of cuts.
 pub proof fn fair_cuts_keep_rules(
   cuts: [Size],
   circuits: [Circuit],
@@ -61,6 +75,7 @@ pub proof fn fair_cuts_keep_rules(
   claim rules.cuts_last_essential_first(cuts, lines, meters)
 }
 
+// Rule 5.
 pub proof fn enough_cuts_end_overload(
   cuts: [Size],
   circuits: [Circuit],
@@ -68,11 +83,15 @@ pub proof fn enough_cuts_end_overload(
   lines: [Line],
   meters: [Meter],
   dark: [Int],
+  faulty_lines: [Size],
   supply_watts: Int,
 ) {
   require describes(circuits, lines, meters, dark), switching.are_fair(cuts, circuits)
+  require reports_stuck(faulty_lines, circuits)
   require switching.is_enough(cuts, circuits, limits), limits.most_watts() <= supply_watts
   claim rules.ends_overload(cuts, lines, meters, supply_watts)
+
+  draw_is_metered(cuts, circuits, meters, faulty_lines)
 }
 
 // Whether the lines that are on and reported as faulty are just those that are stuck.
@@ -82,10 +101,11 @@ pub spec fn reports_stuck(faulty_lines: [Size], circuits: [Circuit]) -> Bool {
   }
 }
 
+// Rule 9. No line takes an essential one's place, so one is cut only if the plan can't carry it.
 pub proof fn forced_cuts_are_fewest(
   cuts: [Size],
   circuits: [Circuit],
-  limit: Limit,
+  allowed: Plan,
   lines: [Line],
   meters: [Meter],
   dark: [Int],
@@ -93,9 +113,18 @@ pub proof fn forced_cuts_are_fewest(
 ) {
   require describes(circuits, lines, meters, dark), reports_stuck(faulty_lines, circuits)
   require switching.are_fair(cuts, circuits)
-  require switching.is_forced(cuts, circuits, limit), limit.watt_hours is none
-  claim rules.cuts_fewest_essentials(cuts, lines, meters, faulty_lines, limit.watts)
-  claim rules.cuts_essentials_only_on_overload(cuts, lines, meters, limit.watts)
+  require allowed.lines == estimates(circuits), allowed.keep.essential.watt_hours is none
+  require rules.cuts_only_as_needed(cuts, allowed)
+  claim rules.cuts_fewest_essentials(
+    cuts, lines, meters, faulty_lines, allowed.keep.essential.watts,
+  )
+
+  prove every turn in 0..cuts.size {
+    plan.draw_after(cuts[..turn], allowed.lines).watts
+      == rules.metered_watts(meters) - rules.relief_watts(cuts[..turn], meters, faulty_lines)
+  } by {
+    draw_is_metered(cuts[..turn], circuits, meters, faulty_lines)
+  }
 }
 
 // Whether `counted` is what the meters show, or leaves out a surge that's no overload.
@@ -114,6 +143,7 @@ pub proof fn surge_only_lessens(meters: [Meter], surge: Surge) {
   claim if surge.watts == 0 { steady == meters }
 }
 
+// Those rules also hold of the meters as they were read, with the surge.
 pub proof fn rules_hold_for_meters(
   cuts: [Size],
   lines: [Line],
@@ -131,7 +161,6 @@ pub proof fn rules_hold_for_meters(
   require rules.cuts_last_essential_first(cuts, lines, counted)
   require rules.ends_overload(cuts, lines, counted, supply_watts)
   require rules.cuts_fewest_essentials(cuts, lines, counted, faulty_lines, supply_watts)
-  require rules.cuts_essentials_only_on_overload(cuts, lines, counted, supply_watts)
   claim rules.cuts_lit_lines(cuts, meters)
   claim rules.spares_essentials(cuts, lines, meters)
   claim rules.cuts_flexible_first(cuts, lines, meters)
@@ -139,5 +168,4 @@ pub proof fn rules_hold_for_meters(
   claim rules.cuts_last_essential_first(cuts, lines, meters)
   claim rules.ends_overload(cuts, lines, meters, supply_watts)
   claim rules.cuts_fewest_essentials(cuts, lines, meters, faulty_lines, supply_watts)
-  claim rules.cuts_essentials_only_on_overload(cuts, lines, meters, supply_watts)
 }

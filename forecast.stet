@@ -114,8 +114,8 @@ pub spec fn Estimate.new(
   }
 }
 
-// The forecast can't tell a line that can't be started from one that's locked out. So no energy,
-// fuel or room is found for it, and no line waits for it.
+// Rule 17: the forecast can't tell a line that can't be started from one that's locked out. So no
+// energy, fuel or room is found for it, and no line waits for it.
 pub proof fn cannot_start_is_locked_out(
   site: Site,
   line: Line,

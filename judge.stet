@@ -70,7 +70,6 @@ pub spec fn Judge.accepts_cuts(self, orders: Orders) -> Bool {
     and rules.cuts_fewest_essentials(
       cuts, lines, meters, orders.faulty_lines, orders.available_watts,
     )
-    and rules.cuts_essentials_only_on_overload(cuts, lines, meters, orders.available_watts)
 }
 
 // Rules 3 and 6: a line that's restored is off and not locked out, and its surge fits. A switch

@@ -87,17 +87,6 @@ pub spec fn metered_watts(meters: [Meter]) -> Int {
   meters.sum(meter => if meter.state == :on { meter.watts } else { 0 })
 }
 
-// An essential line is cut only if the village is drawing more than can be supplied.
-pub spec fn cuts_essentials_only_on_overload(
-  cuts: [Size],
-  lines: [Line],
-  meters: [Meter],
-  supply_watts: Int,
-) -> Bool {
-  metered_watts(meters) > supply_watts
-    or every line in cuts { not is_lit(line, :essential, lines, meters) }
-}
-
 // A line is reported just when its switch hasn't done as it was told.
 pub spec fn reports_faults(faulty_lines: [Size], ledgers: [Ledger]) -> Bool {
   (every line in faulty_lines { line < ledgers.size })

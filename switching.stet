@@ -177,40 +177,21 @@ fn lit_load(circuits: [Circuit]) -> Load {
   }
 }
 
-// The power that the village will still draw once these cuts are made, if stuck lines stay on.
-pub spec fn watts_after(cuts: [Size], circuits: [Circuit]) -> Int {
-  circuits.sum(circuit => if circuit.is_on() { circuit.load.watts } else { 0 })
-    - cuts.sum(line => if circuits.get(line) is some(circuit) and not circuit.is_stuck_on {
-      circuit.load.watts
-    } else {
-      0
-    })
-}
-
 // A line that could be cut is only left on if there's power for it.
 pub spec fn is_enough(cuts: [Size], circuits: [Circuit], limits: Limits) -> Bool {
-  watts_after(cuts, circuits) <= limits.most_watts() or every line in 0..circuits.size {
-    if may_cut(line, circuits) { cuts.has(line) }
-  }
-}
-
-// Whether each essential line that's cut would still be over its limit after the cuts before it.
-pub spec fn is_forced(cuts: [Size], circuits: [Circuit], limit: Limit) -> Bool {
-  limit.watt_hours is not none or every turn, line in cuts {
-    line < circuits.size
-      and if circuits[line].kind == :essential { watts_after(cuts[..turn], circuits) > limit.watts }
-  }
+  plan.draw_after(cuts, estimates(circuits)).watts <= limits.most_watts()
+    or every line in 0..circuits.size {
+      if may_cut(line, circuits) { cuts.has(line) }
+    }
 }
 
 // Returns the lines to cut, in order, to bring the load within the limits. No line is cut out of
 // turn, so a neighborhood that stays on because it's just back keeps the darker ones on too.
 fn shed(circuits: [Circuit], budget: Budget) -> List<Size> {
-  spec limits = budget.keep
   spec allowed = budget.plan(estimates(circuits))
   proved require circuits.size <= max_lines
   claim are_fair(result, circuits)
-  claim is_enough(result, circuits, limits)
-  claim is_forced(result, circuits, limits.essential)
+  claim is_enough(result, circuits, budget.keep)
   claim rules.are_forced(result, allowed)
   claim if allowed.is_ranked() {
     every line in 0..circuits.size {
@@ -224,8 +205,7 @@ fn shed(circuits: [Circuit], budget: Budget) -> List<Size> {
   order = cut_order(circuits)
   var load = lit_load(circuits), cuts = List<Size>()
   for turn, line in order {
-    invariant cuts == order[..turn] and load.watts == watts_after(cuts, circuits)
-    invariant is_forced(cuts, circuits, limits.essential)
+    invariant cuts == order[..turn]
     invariant load.is_within(max_lines + turn)
     invariant load.draw() == plan.draw_after(cuts, estimates(circuits))
 
@@ -305,11 +285,7 @@ fn cuts_to_fit(
 
   claim if result is none { not rules.could_fit(waiting.estimate(), allowed) }
   claim if result is some(count) {
-    every line in order[..count] { circuits[line].kind != :essential }
-  }
-
-  claim if result is some(count) and lit.watts == watts_after([], circuits) {
-    watts_after(order[..count], circuits) <= budget.keep.most_watts()
+    plan.draw_after(order[..count], estimates(circuits)).watts <= budget.keep.most_watts()
   }
 
   var load = lit
@@ -340,9 +316,9 @@ fn cuts_to_fit(
 // Restores the most deserving line that there can be room for, or makes the room for it.
 fn bring_back(circuits: [Circuit], budget: Budget) -> Move {
   proved require circuits.size <= max_lines
-  claim if result is :cut(cuts) { is_forced(cuts, circuits, budget.keep.essential) }
   claim if result is :cut(cuts) {
-    are_fair(cuts, circuits) and watts_after(cuts, circuits) <= budget.keep.most_watts()
+    are_fair(cuts, circuits)
+      and plan.draw_after(cuts, estimates(circuits)).watts <= budget.keep.most_watts()
   }
 
   claim if result is :restore(line) { may_restore(line, circuits, budget.keep) }
@@ -423,13 +399,13 @@ fn line_to_try(circuits: [Circuit], budget: Budget) -> Size? {
 pub spec fn may_restore(line: Int, circuits: [Circuit], limits: Limits) -> Bool {
   0 <= line < circuits.size
     and circuits[line].state is :ready | :worth_a_try
-    and watts_after([], circuits) + circuits[line].surge_watts <= limits.most_watts()
+    and plan.draw_after([], estimates(circuits)).watts + circuits[line].surge_watts
+      <= limits.most_watts()
 }
 
 // Decides this step's move. `is_settled` says that the last restored line's surge is over.
 pub fn choose(circuits: [Circuit], budget: Budget, is_settled: Bool) -> Move {
   proved require circuits.size <= max_lines
-  claim if result is :cut(cuts) { is_forced(cuts, circuits, budget.keep.essential) }
   claim if result is :cut(cuts) { are_fair(cuts, circuits) }
   claim if result is :restore(line) { is_settled and may_restore(line, circuits, budget.keep) }
 

@@ -1,4 +1,4 @@
-// Lemmas about plans.
+// Lemmas about plans. The numbers are those of NOTES.md's rules.
 
 part of plan
 
@@ -46,6 +46,8 @@ pub proof fn cuts_only_lessen(cuts: [Size], more: [Size], lines: [Estimate]) {
   claim 0 <= draw_after(more, lines).watt_hours <= draw_after(cuts, lines).watt_hours
 }
 
+// Cutting in order can stop at the first line that the plan carries, since it carries the later
+// ones.
 pub proof fn is_ranked(ahead: Forecast, engine: EngineLedger) {
   require are_sound(ahead.lines),
     rules.is_valid(ahead.site),
@@ -122,6 +124,8 @@ proof fn shares_add_up(
   prove late_share * (end - later) * (end - start) <= late * (now - start) * (end - later)
 }
 
+// Rules 7, 8 and 15: orders within the plan give no other line the essential lines' energy or fuel,
+// and run no mill on fuel.
 pub proof fn does_no_harm(ahead: Forecast, engine: EngineLedger, cuts: [Size], restore: Size?) {
   require are_sound(ahead.lines),
     rules.is_valid(ahead.site),
@@ -174,6 +178,7 @@ proof fn fuel_ends_at_bedtime(ahead: Forecast, engine: EngineLedger) {
   claim spare_watt_hours(ahead, engine) <= ahead.running_minutes() * ahead.site.generator.watts / 60
 }
 
+// Rule 4: no flexible line has power while there's a shortfall.
 pub proof fn flexible_comes_last(
   ahead: Forecast,
   engine: EngineLedger,
@@ -204,11 +209,14 @@ pub proof fn flexible_comes_last(
   }
 }
 
+// Rule 14: the generator isn't run for neighborhoods after bedtime.
 pub proof fn night_is_quiet(ahead: Forecast, engine: EngineLedger) {
   require rules.is_valid(ahead.site), 0 <= ahead.now < 1440
   claim rules.keeps_night_quiet(rules.needs_generator(ahead, engine), ahead, engine)
 }
 
+// The generator's rule that it isn't run for a neighborhood that would be dark anyway for lack of
+// energy, which `rules.wastes_no_fuel` states for a full battery.
 pub proof fn runs_for_someone(ahead: Forecast, engine: EngineLedger) {
   require are_sound(ahead.lines), rules.is_valid(ahead.site), 0 <= ahead.now < 1440
   claim rules.wastes_no_fuel(rules.needs_generator(ahead, engine), ahead, engine)
@@ -259,6 +267,7 @@ proof fn village_has_home(lines: [Estimate], at: Int) {
     <= forecast.village_draw(lines).watt_hours
 }
 
+// Rule 18: a much darker neighborhood's energy is left for it.
 pub proof fn darker_is_provided_for(
   ahead: Forecast,
   engine: EngineLedger,
@@ -326,6 +335,7 @@ pub proof fn no_one_cut_would_do(line: Estimate, cuts: [Size], allowed: Plan) {
   }
 }
 
+// No home is cut while there's enough, so cutting everything wouldn't satisfy the rules.
 pub proof fn plenty_is_kept(ahead: Forecast, engine: EngineLedger, cuts: [Size]) {
   spec lines = ahead.lines
   spec allowed = Plan.new(ahead, engine)
@@ -375,6 +385,7 @@ pub proof fn plenty_is_kept(ahead: Forecast, engine: EngineLedger, cuts: [Size])
   }
 }
 
+// Rule 13: no room is made for a switch that won't close.
 pub proof fn broken_switch_is_never_due(cuts: [Size], faulty_lines: [Size], allowed: Plan) {
   require rules.cuts_only_as_needed(cuts, allowed)
   require every at, line in allowed.lines {
@@ -386,6 +397,7 @@ pub proof fn broken_switch_is_never_due(cuts: [Size], faulty_lines: [Size], allo
   claim rules.cuts_for_no_broken_switch(cuts, faulty_lines, allowed)
 }
 
+// Rule 16: a neighborhood's ten minutes.
 pub proof fn just_back_is_kept(cuts: [Size], supply_watts: Int, allowed: Plan) {
   require are_sound(allowed.lines), rules.cuts_only_as_needed(cuts, allowed)
   require allowed.keep.essential == Allowance { watts: supply_watts, watt_hours: none }

@@ -66,13 +66,15 @@ proof fn Rationer.switching_is_accepted(self, orders: Orders, outlook: Outlook, 
   plan.is_ranked(ahead, engine)
 
   bridge.surge_only_lessens(meters, ahead.surge)
-  bridge.same_load(circuits, counted)
+  bridge.draw_is_metered([], circuits, counted, orders.faulty_lines)
   bridge.fair_cuts_keep_rules(orders.cuts, circuits, lines, counted, dark)
   bridge.enough_cuts_end_overload(
-    orders.cuts, circuits, budget.keep, lines, counted, dark, orders.available_watts,
+    orders.cuts, circuits, budget.keep, lines, counted, dark, orders.faulty_lines,
+    orders.available_watts,
   )
+
   bridge.forced_cuts_are_fewest(
-    orders.cuts, circuits, budget.keep.essential, lines, counted, dark, orders.faulty_lines,
+    orders.cuts, circuits, allowed, lines, counted, dark, orders.faulty_lines,
   )
   bridge.rules_hold_for_meters(
     orders.cuts, lines, counted, meters, dark, orders.faulty_lines, orders.available_watts,
