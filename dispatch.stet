@@ -275,13 +275,15 @@ fn brings_home_back(outlook: Outlook, is_in_time: Bool) -> Bool {
   budgets = Budgets.new(outlook)
   homes = contenders(circuits)
   lit = firm_load(circuits)
+  if outlook.supply.is_generator_running {
+    return homes.any(home => home.gains(budgets, lit, is_in_time))
+  }
 
   // A line that's back before it has started may take the room that was counted on, or free some.
-  is_anyone_first = not outlook.supply.is_generator_running
-    and (circuits.any(line => line.is_dark_essential() and line.is_within_reach)
-      or homes.any(
-        home => home.fits(budgets.without_power) and not home.gains(budgets, lit, is_in_time)
-      ))
+  is_anyone_first = circuits.any(line => line.is_dark_essential() and line.is_within_reach)
+    or homes.any(
+      home => home.fits(budgets.without_power) and not home.gains(budgets, lit, is_in_time)
+    )
   if not is_anyone_first {
     return homes.any(home => home.gains(budgets, lit, is_in_time))
   }

@@ -12,7 +12,7 @@ proof fn help_is_forecast(outlook: Outlook, group: Group, is_ordered: Bool, ahea
   lacks_are_forecast(outlook, group, ahead)
   keeping_is_forecast(outlook, ahead)
   overtaking_is_forecast(outlook, ahead)
-  home_back_is_forecast(outlook, ahead)
+  home_back_is_forecast(outlook, ahead.is_in_time(), ahead)
   prove brings_essential_back(outlook, ahead.is_in_time()) == ahead.brings_essential_back()
   prove has_line_to_power(outlook, group, ahead.is_in_time()) == ahead.has_line_to_power(group)
 }
@@ -70,15 +70,16 @@ proof fn overtaking_is_forecast(outlook: Outlook, ahead: Forecast) {
   }
 }
 
-proof fn home_back_is_forecast(outlook: Outlook, ahead: Forecast) {
-  require outlook.is_of(ahead)
-  claim brings_home_back(outlook, ahead.is_in_time()) == ahead.brings_home_back()
+proof fn home_back_is_forecast(outlook: Outlook, is_in_time: Bool, ahead: Forecast) {
+  require outlook.is_of(ahead), is_in_time == ahead.is_in_time()
+  claim brings_home_back(outlook, is_in_time) == ahead.brings_home_back()
 
   spec circuits = outlook.circuits
   spec most_spare = outlook.instant_watts(:village) - outlook.lit_watts(:essentials)
   outlook.terms_are_forecast(ahead)
+  prove most_spare == ahead.instant_watts(:village) - forecast.lit_watts(ahead.lines, :essentials)
   prove are_fueled(Budgets.new(outlook), ahead)
-  any_fits(contenders(circuits), Budgets.new(outlook), circuits, ahead, most_spare)
+  any_fits(contenders(circuits), Budgets.new(outlook), circuits, ahead, most_spare, is_in_time)
   prove circuits.any(line => line.is_dark_essential() and line.is_within_reach)
     == ahead.lines.any(line => line.is_dark_essential() and line.is_within_reach)
 }
@@ -104,12 +105,13 @@ proof fn any_fits(
   circuits: [Circuit],
   ahead: Forecast,
   most_spare: Int,
+  is_in_time: Bool,
 ) {
   spec lit = firm_load(circuits)
   spec everyone = village_load(circuits)
-  spec is_in_time = ahead.is_in_time()
 
   require are_fueled(budgets, ahead), circuits.size <= max_lines, estimates(circuits) == ahead.lines
+  require is_in_time == ahead.is_in_time()
   require every home in homes { home.is_of(circuits) }
   require every circuit in circuits {
     if circuit.is_dark_home() {

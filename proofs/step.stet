@@ -48,6 +48,7 @@ proof fn Rationer.switching_is_accepted(self, orders: Orders, outlook: Outlook, 
   require bridge.describes(circuits, @site.lines, counted, judge.dark_seconds())
   require bridge.knows(circuits, @site.lines, judge.ledgers, ahead.now)
   require if is_overload { ahead.surge.watts == 0 } else { identical(ahead, judge.for_generator) }
+  require ahead.surge.watts == 0 or judge.since_restore < 30s
   require orders == @orders(outlook, judge.reading, MinuteOfDay(ahead.now))
 
   claim judge.accepts_reports(orders)
