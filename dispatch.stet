@@ -30,7 +30,6 @@ pub fn should_run(outlook: Outlook, engine: Engine, surge: Surge, is_settled: Bo
       result == rules.needs_generator(ahead, engine.ledger())
     }
   } by {
-    outlook.terms_are_forecast(ahead)
     help_is_forecast(outlook, :essentials, engine.is_ordered, ahead)
     help_is_forecast(outlook, :village, engine.is_ordered, ahead)
   }

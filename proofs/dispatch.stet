@@ -77,8 +77,6 @@ proof fn home_back_is_forecast(outlook: Outlook, is_in_time: Bool, ahead: Foreca
   spec circuits = outlook.circuits
   spec most_spare = outlook.instant_watts(:village) - outlook.lit_watts(:essentials)
   outlook.terms_are_forecast(ahead)
-  prove most_spare == ahead.instant_watts(:village) - forecast.lit_watts(ahead.lines, :essentials)
-  prove are_fueled(Budgets.new(outlook), ahead)
   any_fits(contenders(circuits), Budgets.new(outlook), circuits, ahead, most_spare, is_in_time)
   prove circuits.any(line => line.is_dark_essential() and line.is_within_reach)
     == ahead.lines.any(line => line.is_dark_essential() and line.is_within_reach)

@@ -31,8 +31,9 @@ proof fn generator_is_accepted(orders: Orders, judge: Judge) {
   require orders.run_generator == rules.needs_generator(judge.for_generator, judge.engine)
   claim judge.accepts_generator(orders)
 
-  plan.runs_for_someone(judge.for_generator, judge.engine)
+  // Both rules follow from `rules.needs_generator`.
   plan.night_is_quiet(judge.for_generator, judge.engine)
+  plan.runs_for_someone(judge.for_generator, judge.engine)
 }
 
 // `outlook` is the one that the switches went by.
@@ -68,6 +69,8 @@ proof fn Rationer.switching_is_accepted(self, orders: Orders, outlook: Outlook, 
 
   bridge.surge_only_lessens(meters, ahead.surge)
   bridge.draw_is_metered([], circuits, counted, orders.faulty_lines)
+
+  // The rules about cuts follow from the order that switching.stet is proved to keep.
   bridge.fair_cuts_keep_rules(orders.cuts, circuits, lines, counted, dark)
   bridge.enough_cuts_end_overload(
     orders.cuts, circuits, budget.keep, lines, counted, dark, orders.faulty_lines,
@@ -81,6 +84,7 @@ proof fn Rationer.switching_is_accepted(self, orders: Orders, outlook: Outlook, 
     orders.cuts, lines, counted, meters, dark, orders.faulty_lines, orders.available_watts,
   )
 
+  // Orders that are within the plan do no harm.
   plan.darker_is_provided_for(ahead, engine, orders.cuts, orders.restore)
   plan.does_no_harm(ahead, engine, orders.cuts, orders.restore)
   plan.flexible_comes_last(ahead, engine, orders.cuts, orders.restore)
