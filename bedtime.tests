@@ -1,8 +1,6 @@
 // A site with a bedtime, which stores the evening, lights it first, and then keeps quiet.
 
-import ./bench {
-  Bedtime, Bench, at, clinic, mill, north, site_without_mill, small_site, south, with_bedtime,
-}
+import ./bench { Bedtime, Bench, at, clinic, mill, north, small_site, south, with_bedtime }
 import ./rationer { Orders, Rationer }
 import ./site { Site }
 

@@ -1,8 +1,8 @@
 // What a switch that won't close may cost the rest of the village.
 
 import ./bench {
-  Bedtime, Bench, Log, Sizes, at, clinic, each_with, mill, north, site_without_mill, small_site,
-  small_site_of, south,
+  Bedtime, Bench, Log, Sizes, at, clinic, each_with, mill, north, site_without_mill, small_site_of,
+  south,
 }
 import ./rationer { Orders }
 import ./site { Site, Switch }

@@ -1,12 +1,9 @@
 // The generator's state, and the limits on running it that come from its wear, its fuel and the
 // bedtime. dispatch.stet decides when it runs.
 
-import ./daylight { Daylight, MinutesLeft }
-import ./forecast { Forecast }
+import ./daylight { MinutesLeft }
 import ./ledger { EngineLedger }
-import ./plan
-import ./rules
-import ./site { Generator, Group, Kind, MinuteOfDay, Reading, Watts, most_watts }
+import ./site { Generator, Kind, Reading }
 
 // Short runs wear a diesel engine out.
 pub const shortest_run_minutes = 30

@@ -3,7 +3,7 @@
 
 import ./bench { Bench, Feeder, at, clinic, north, small_site, south, with_ample_battery }
 import ./rationer { Orders }
-import ./site { Kind, Line, Meter }
+import ./site { Kind }
 
 test "it's started for a surge that the inverter can't take alone, if it makes the difference" {
   (starting_watts, helps) = each((11_000, true), (11_001, false))

@@ -5,7 +5,7 @@ import ./bench {
   Bedtime, Bench, Feeder, at, clinic, each_with, north, site_of, site_without_mill, south,
 }
 import ./rationer { Orders }
-import ./site { Line, Site }
+import ./site { Site }
 
 test "the spare fuel lights homes, and isn't burned beside a full battery while they're dark" {
   var site = site_without_mill()

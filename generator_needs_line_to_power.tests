@@ -2,7 +2,7 @@
 
 import ./bench { Bench, Feeder, at, clinic, north, site_without_mill, south, with_ample_battery }
 import ./rationer { Orders }
-import ./site { Line }
+import ./site
 
 // The inverter carries the clinic and one neighborhood. North has had 15 more dark hours than
 // south, which has just gone off.

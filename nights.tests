@@ -2,7 +2,7 @@
 
 import ./bench { Bedtime, Bench, at, clinic, each_with, north, small_site, south }
 import ./rationer { Orders, Rationer }
-import ./site { Battery, Generator, Kind, Line, Meter, Reading, Site, Switch }
+import ./site { Battery, Generator, Line, Meter, Reading, Site, Switch }
 
 type Draw = u32 where it <= 4000
 type Charge = u32 where it <= 60_000

@@ -7,13 +7,11 @@ import ./daylight { Daylight, Minutes, MinutesLeft }
 import ./debts { Debt, Debts, in_plan }
 import ./engine { Engine }
 import ./forecast { Forecast, Needs }
-import ./ledger { EngineLedger }
 import ./plan { Plan }
 import ./site {
-  Battery, Generator, Group, Kind, MinuteOfDay, Reading, Site, WattHours, Watts, max_lines,
+  Battery, Generator, Group, MinuteOfDay, Reading, Site, WattHours, Watts, max_lines,
   minutes_per_day, most_watt_hours, most_watts,
 }
-import ./surge { Surge }
 import ./supply { Amount, HeldWatts, Supply }
 import ./switching { Budget, Limit, Limits }
 

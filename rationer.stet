@@ -169,7 +169,7 @@ export fn Rationer.step(edit self, reading: Reading) -> Orders fails BadReading 
   claim fails == (reading.meters.size != (old @site).lines.size or reading.minute_of_day >= 1440)
   claim if fails { identical(self, old self) } else { identical(@site, old @site) }
 
-  // The orders keep every rule.
+  // The orders keep the rules, which judge.stet lists.
   claim if succeeds { judge.accepts_generator(result) }
   claim if succeeds { judge.accepts_cuts(result) }
   claim if succeeds { judge.accepts_restoration(result) }
@@ -284,6 +284,7 @@ fn Rationer.surge(self, reading: Reading) -> Surge {
   last.surge(@site.lines[last.line], reading.meters[last.line])
 }
 
+// Projects the night from a reading, with the generator as it's now ordered.
 fn Rationer.outlook(self, reading: Reading, minute: MinuteOfDay) -> Outlook {
   require reading.meters.size == @site.lines.size, minute == reading.minute_of_day
   claim bridge.describes(result.circuits, @site.lines, reading.meters, @dark_seconds())

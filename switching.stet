@@ -3,9 +3,9 @@
 import ./circuit { Circuit, Load, estimates }
 import ./debts { Debts }
 import ./forecast { Estimate }
-import ./plan { Allowance, Allowances, Draw, Plan }
+import ./plan { Allowance, Allowances, Plan }
 import ./rules
-import ./site { Group, Kind, max_lines, most_watt_hours, most_watts }
+import ./site { Kind, max_lines, most_watt_hours, most_watts }
 
 // How much the whole village may be drawing for a line of some kind to be on. With no
 // `watt_hours`, only the power matters.
