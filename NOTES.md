@@ -1,11 +1,16 @@
 # Notes
 
 ## Rules that must always hold
+The **available power** is that of the panels, the inverter unless the battery is empty, and the
+generator if it's running and is to keep running. An **overload** is a draw of more than that, so
+stopping the generator can cause one. The **plan** is the load that the projection allows. It counts
+on the **spare fuel**, which is what's above the fuel reserve, even before the generator starts.
+
 1. The clinic never loses power while a neighborhood still has it: an essential line is cut only
    after every ordinary line is off.
 2. The neighborhood that has had the fewest dark minutes lately is the first to be cut.
-3. Switching a line back on never trips the village: lines come back one at a time, and only if the
-   estimated surge fits the available power.
+3. Switching a line back on never trips the village: lines come back one at a time, at least 30
+   seconds apart, never along with a cut, and only if the estimated surge fits the available power.
 4. Flexible lines are cut before any other, and none is left on or restored while there's a
    shortfall, unless it's stuck on.
 5. An overload is never left standing while there's a line that may be cut.
@@ -14,11 +19,17 @@
    It burns that reserve only while an essential line is in service, and those lines are short or
    have less than 15 minutes of its output over.
 8. A flexible line never runs on fuel unless it's stuck on: it's switched off whenever the generator
-   is ordered to run.
+   is ordered to run. It may later run on charge that the generator left in the battery.
 9. An essential line is never cut once the cuts before it have ended the overload.
 10. No reading or saved file can abort the daemon, as long as it's of the header's types.
-11. Every line that's too large to start is listed, and no other.
-12. A reset never changes anyone's dark minutes.
+11. Every line that's too large to start is listed, in the site's order, and no other.
+    - That's an essential or ordinary line that's off but not locked out, and whose estimated surge
+      is more than the panels, the inverter's rating and an ordered generator could supply beside
+      the essential and stuck lines that are on. This goes by the meters, with any surge.
+    - The list changes no order. After bedtime it includes any dark neighborhood that could only be
+      started with the generator, and that needs no reset.
+12. A reset never changes anyone's dark minutes. It puts one line's learned draw back to
+    `usual_watts` for every hour, and forgets its last draw.
 13. No line is cut to make room for a neighborhood or mill whose switch is known not to close.
 14. From bedtime until morning, the generator is ordered only for essential lines, or to finish its
     shortest run. It isn't run for neighborhoods then, whether they lack energy or power.
@@ -37,7 +48,7 @@
       They end early if it's cut, or if a reading shows it off or locked out. One that's on at
       startup or is switched on by hand gets none, and nor does a mill.
 17. No fuel is burned and no line is cut for a line that the site can't start. It's planned for as
-    if it were locked out, and no line waits for it.
+    if it were locked out, and no line waits for it, until it can be started.
     - That's a dark essential or ordinary line whose `starting_watts` plus its usual draw at that
       hour is more than the site can supply beside the essential and stuck lines that are on. So one
       that's held off only by its last draw keeps its energy and is in the shortfall, and the mill
@@ -66,7 +77,6 @@
     - A generator that's carrying a surge isn't stopped until that's over, unless it has no fuel
       that may be burned for those lines. Rules 5, 7 and 14 then stand, and the surge is cut as an
       overload.
-    - The list of lines that are too large to start goes by the meters, surge and all.
 
 ## Other rules
 A site of more than a million lines is refused, so that no sum can overflow.
@@ -85,12 +95,14 @@ Planning:
 - While the fuel is below its reserve, the battery's reserve is at least 15 minutes of the
   generator's output, or the whole battery if that's less.
 - By day the plan looks an hour ahead at the present sunshine, and the essential lines' night is
-  stored evenly between morning and evening. So neighborhoods can be cut on a very dull day.
+  stored evenly between morning and evening. So a cloud on a dull day can cut a neighborhood, even
+  in its ten minutes.
 - A flexible line runs only on what's left once the whole village's night is provided for in the
-  same way. By day that's only the share that's due so far, so on a dull morning a mill can use
-  energy that the neighborhoods lack that night.
+  same way.
 - Each line's draw is learned for each hour of the day, in about a week. A night that's unlike the
   others shows only as the charge falls, and the reserves have to cover it.
+- Estimates don't fade, and a saved one outlasts a change to an essential or ordinary line's
+  `usual_watts`.
 - Nothing is learned from a meter that shows over twice what the site could supply. The reading
   still counts as an overload. If the meter's last such reading was from 5 minutes to 2 hours
   before, it's also taken as the line's last draw, so the line stays off for an hour.
@@ -103,9 +115,10 @@ Planning:
 
 Switching:
 - A line is off once it's seen off, and not once it's ordered off. So essential lines are cut one
-  reading after the last ordinary line, and never while an ordinary line's switch is stuck on, even
-  if the inverter then has to trip by itself.
+  reading after the last ordinary line.
 - No forecast cuts an essential line. On an overload they go from the last listed to the first.
+- Cuts go in order and stop once they're enough, so a small line may go along with a large one that
+  would have been enough alone.
 - Ordinary lines with equal dark time are cut in the order listed, and restored in the reverse.
 - A dark line that has had its rest takes the places of lit ones if it would then fit. An essential
   line takes those of neighborhoods and mills at once, but never another essential line's, and a
@@ -157,6 +170,8 @@ The generator:
   cuts, unless a switch is stuck on.
 - It runs for at least 30 minutes unless the fuel falls to the reserve, and stops when the battery
   has room for less than 5 minutes of its output, or the shortage is covered with 15 minutes over.
+- If the battery's reserve is less than 15 minutes of its output, a run for the neighborhoods can go
+  on into the fuel reserve, until the essential lines have that much to spare.
 - One night may use all the fuel above the reserve. None is held back for the rest of a cloudy week.
 - It isn't started for ordinary lines with less than 30 minutes of fuel above the reserve.
 - If it isn't running 3 minutes after its order, or stops by itself, it's reported and not relied
@@ -166,7 +181,8 @@ The generator:
 With a bedtime, these come before the other rules in this section. "The evening" runs from the
 evening time until bedtime.
 - A bedtime is at least an hour after the evening time, and is before the morning time. It may be
-  midnight or later. Any other is refused as `bad_bedtime`.
+  midnight or later. Any other is refused as `bad_bedtime`. A daemon that leaves the field zeroed
+  has none.
 - By day, what the neighborhoods in service usually take over the evening is stored on top of the
   essential lines' night and the reserve, as far as the battery has room. It falls due evenly from
   halfway between the morning and evening times until the evening time, looking an hour ahead. That
@@ -188,6 +204,5 @@ evening time until bedtime.
   15 minutes of its output over.
 
 Restarts:
-- Dark time and learned demand are saved. Timers, faults, the bedtime and a neighborhood's ten
-  minutes aren't.
+- Only dark time and learned demand are saved, so the bedtime has to be given again.
 - The time that a daemon was down counts only if it's passed as `elapsed_seconds`.

@@ -10,6 +10,14 @@ compile() {
   cc -O2 -Wall -Wextra -Werror -iquote dist/c "$@" dist/c/rationer_rt.c dist/c/librationer.a -pthread -lm -o "$program"
 }
 
+# README.md's example runs as shown, and prints what it's said to.
+block() { awk -v fence='```'"$1" '$0 == "```" { is_inside = 0 } is_inside { print } $0 == fence { is_inside = 1 }' README.md; }
+block c > dist/example.c
+block text > dist/example.txt
+block sh | sed 's| example.c | -Wall -Wextra -Werror dist/example.c |; s|^stet .*|& >\&2|' | sh -eu > dist/printed.txt
+test -s dist/example.txt
+diff dist/example.txt dist/printed.txt
+
 compile dist/test_api hosts/c/test_api.c
 dist/test_api
 
